@@ -1,0 +1,102 @@
+// One pupil's day, and the arithmetic of her test clock.
+//
+// Everything is counted a minute at a time. A minute is either one that she could work in or not,
+// so interruptions that overlap can't be counted twice.
+import ./clock { Minute }
+
+pub type Allowance = Int where it >= 1
+
+pub data Lunch { from: Minute, until: Minute }
+
+// A stretch in which she couldn't work. It has no end while she's still out.
+pub data Gap { from: Minute, until: Minute? }
+
+pub data Day {
+  start: Minute,
+  allowance: Allowance,
+  gaps: List<Gap>,
+  lunch: Lunch,
+  must_leave: Minute,
+}
+
+// What the claims mean by a minute that's open for work. The code has its own version, `can_work`.
+pub spec fn is_open(day: Day, minute: Int) -> Bool {
+  day.start <= minute < day.must_leave
+    and (minute < day.lunch.from or minute >= day.lunch.until)
+    and every gap in day.gaps {
+      minute < gap.from or (gap.until is some(until) and minute >= until)
+    }
+}
+
+pub spec fn open_minutes(day: Day, from: Int, until: Int) -> Int {
+  range_list(from, until).count(minute => is_open(day, minute))
+}
+
+pub fn Gap.covers(self, minute: Int) -> Bool {
+  @from <= minute and (@until is none or minute < (@until else 0))
+}
+
+pub fn Day.is_out(self, minute: Int) -> Bool { @gaps.any(gap => gap.covers(minute)) }
+
+pub fn Day.is_lunch(self, minute: Int) -> Bool { @lunch.from <= minute < @lunch.until }
+
+pub fn Day.can_work(self, minute: Int) -> Bool {
+  claim result == is_open(self, minute)
+
+  @start <= minute < @must_leave and not @is_lunch(minute) and not @is_out(minute)
+}
+
+// How much of her allowance she has used by `now`.
+pub fn Day.worked(self, now: Minute) -> Int {
+  claim result == min(@allowance, open_minutes(self, 0, now))
+
+  var total = 0
+  for minute in 0..now {
+    invariant total == open_minutes(self, 0, minute)
+
+    if @can_work(minute) { total += 1 }
+  }
+
+  min(@allowance, total)
+}
+
+// When her allowance runs out, or none if she has to leave before it does.
+pub fn Day.finish(self) -> Minute? {
+  claim match result {
+    some(end) =>
+      end <= @must_leave and open_minutes(self, 0, end) == @allowance and is_open(self, end - 1)
+    none => open_minutes(self, 0, @must_leave) < @allowance
+  }
+
+  var total = 0
+  for minute in 0..@must_leave {
+    invariant total == open_minutes(self, 0, minute) and total < @allowance
+
+    if @can_work(minute) { total += 1 }
+    if total == @allowance { return minute + 1 }
+  }
+
+  none
+}
+
+// The minutes before `end` that interruptions took from her. She wouldn't have worked through lunch
+// anyway, so that doesn't count.
+pub fn Day.lost(self, end: Minute) -> Int {
+  claim result == range_list(0, end).count(
+    minute => @start <= minute < @must_leave and not @is_lunch(minute) and not is_open(self, minute)
+  )
+
+  var total = 0
+  for minute in 0..end {
+    if @start <= minute < @must_leave and @is_out(minute) and not @is_lunch(minute) { total += 1 }
+  }
+
+  total
+}
+
+pub fn Day.is_still_out(self) -> Bool { @gaps.any(gap => gap.until is none) }
+
+// Her day as it would be if everything that still keeps her out ended at `minute`.
+pub fn Day.back_at(self, minute: Minute) -> Day {
+  Day { ..self, gaps: @gaps.map(gap => Gap { from: gap.from, until: gap.until else minute }) }
+}
