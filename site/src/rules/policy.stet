@@ -1,0 +1,45 @@
+// The sample district policy: the parts that a district might set differently.
+import json { Json }
+import ./clock { Minute }
+import ./day { Allowance, Lunch }
+
+pub type LostLimit = Int where 0 <= it <= 600, "Enter from 0 to 600 minutes."
+pub type BusMargin = Int where 0 <= it <= 60, "Enter from 0 to 60 minutes."
+pub type TestLength = Int where 1 <= it <= 600, "Enter from 1 to 600 minutes."
+
+pub data Policy {
+  most_minutes_lost: LostLimit = 45,
+  minutes_to_reach_bus: BusMargin = 5,
+  may_pause_for_lunch: Bool = true,
+}
+
+pub Policy is Json
+
+pub table ExtraTime | percent: Int | label: Str {
+  standard          | 100          | "Standard time"
+  quarter           | 125          | "25% extra"
+  half              | 150          | "50% extra"
+  double            | 200          | "Double time"
+}
+
+// Part of a minute is rounded up, in the pupil's favor.
+pub fn allowance(length: TestLength, extra: ExtraTime) -> Allowance {
+  claim (result - 1) * 100 < length * extra.percent <= result * 100
+
+  (length * extra.percent).ceil_div(100)
+}
+
+// A pupil has to stop in time for her bus, and for lunch too if she may not come back from it.
+pub fn Policy.must_leave(self, start: Minute, lunch: Lunch, bus: Minute) -> Minute {
+  spec for_bus = max(0, bus - @minutes_to_reach_bus)
+  spec is_lunch_final = not @may_pause_for_lunch and start < lunch.until
+  claim result <= for_bus
+  claim if is_lunch_final { result <= lunch.from }
+  claim result == for_bus or (is_lunch_final and result == lunch.from)
+
+  leaves_for_bus = max(0, bus - @minutes_to_reach_bus)
+  if @may_pause_for_lunch or lunch.until <= start { return leaves_for_bus }
+  min(leaves_for_bus, lunch.from)
+}
+
+expect ExtraTime.all.map(extra => allowance(45, extra)) == [45, 57, 68, 90]

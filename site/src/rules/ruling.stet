@@ -1,0 +1,118 @@
+// Applies the policy to one pupil: what she's owed, and what happens next.
+import ./clock { Minute }
+import ./day { Day, is_open, open_minutes }
+import ./policy { LostLimit }
+
+// All that the policy needs to know about a pupil.
+pub data Situation { day: Day, discussed: Bool, left_alone: Bool }
+
+pub type Reason = discussed | left_alone | no_time | out_too_long
+
+pub type Outcome =
+  | finished(at: Minute)
+  | resume(from: Minute, finish: Minute)
+  | wait(back_by: Minute)
+  | makeup(Reason)
+
+pub type Ruling {
+  pub readonly situation: Situation,
+  pub readonly now: Minute,
+  pub readonly worked: Int,
+  pub readonly owed: Int,
+  pub readonly outcome: Outcome,
+}
+  // Time worked plus time owed is the full allowance, and no minute is counted twice.
+  claim @worked + @owed == @situation.day.allowance and @worked >= 0 and @owed >= 0
+  claim @worked == min(@situation.day.allowance, open_minutes(@situation.day, 0, @now))
+  // Nobody is called finished while she's owed time, or kept back when she isn't.
+  claim (@outcome is :finished(_)) == (@owed == 0)
+  // Nobody is told to resume unless she gets exactly what she's owed before she must leave.
+  claim if @outcome is :resume(from, finish) {
+    @now <= from < finish <= @situation.day.must_leave
+      and open_minutes(@situation.day, from, finish) == @owed
+      and is_open(@situation.day, from)
+  }
+
+pub fn Situation.is_compromised(self) -> Bool { @discussed or @left_alone }
+
+// Whether the test can be finished today, without her having lost more than the policy allows.
+pub fn can_finish(day: Day, limit: LostLimit) -> Bool {
+  day.finish() is some(finish) and day.lost(finish) <= limit
+}
+
+pub fn decide(situation: Situation, now: Minute, limit: LostLimit) -> Ruling {
+  spec day = situation.day
+  spec outcome = result.outcome
+  claim result.situation == situation and result.now == now
+  claim (outcome is :resume(_, _))
+    == (result.owed > 0
+      and not situation.is_compromised()
+      and not day.is_still_out()
+      and can_finish(day, limit))
+  claim if outcome is :wait(back_by) {
+    now <= back_by
+      and not situation.is_compromised()
+      and day.is_still_out()
+      and can_finish(day.back_at(back_by), limit)
+  }
+
+  // Nobody is sent to a makeup if she could be allowed to finish today.
+  claim if outcome is :makeup(_) {
+    situation.is_compromised() or not can_finish(as_if_back(day, now), limit)
+  }
+
+  worked = situation.day.worked(now)
+  owed = situation.day.allowance - worked
+  Ruling { situation, now, worked, owed, outcome: outcome_of(situation, now, limit) }
+}
+
+fn outcome_of(situation: Situation, now: Minute, limit: LostLimit) -> Outcome {
+  day = situation.day
+  if day.finish() is some(finish) and finish <= now { return :finished(finish) }
+  if situation.discussed { return :makeup(:discussed) }
+  if situation.left_alone { return :makeup(:left_alone) }
+
+  at_best = as_if_back(day, now)
+  finish = at_best.finish() else return :makeup(:no_time)
+  if at_best.lost(finish) > limit { return :makeup(:out_too_long) }
+  if day.is_still_out() { return :wait(latest_return(day, now, limit)) }
+  :resume(first_open_minute(day, now, finish), finish)
+}
+
+// The best that a pupil who is still out can hope for is to get back in right now.
+pub fn as_if_back(day: Day, now: Minute) -> Day {
+  if day.is_still_out() { day.back_at(now) } else { day }
+}
+
+fn first_open_minute(day: Day, now: Minute, finish: Minute) -> Minute {
+  proved require now < finish and is_open(day, finish - 1)
+  claim now <= result < finish and is_open(day, result)
+  claim open_minutes(day, now, result) == 0
+
+  for minute in now..finish - 1 {
+    invariant open_minutes(day, now, minute) == 0
+
+    if day.can_work(minute) { return minute }
+  }
+
+  finish - 1
+}
+
+// A later return never helps, so the last one that will do is found by halving.
+fn latest_return(day: Day, now: Minute, limit: LostLimit) -> Minute {
+  proved require can_finish(day.back_at(now), limit)
+  claim now <= result and can_finish(day.back_at(result), limit)
+  claim result == clock.last_minute or not can_finish(day.back_at(result + 1), limit)
+
+  var in_time: Minute = now, too_late = clock.last_minute + 1
+  while too_late - in_time > 1 {
+    invariant now <= in_time < too_late <= clock.last_minute + 1
+    invariant can_finish(day.back_at(in_time), limit)
+    invariant too_late > clock.last_minute or not can_finish(day.back_at(too_late), limit)
+
+    middle = (in_time + too_late) / 2
+    if can_finish(day.back_at(middle), limit) { in_time = middle } else { too_late = middle }
+  }
+
+  in_time
+}
