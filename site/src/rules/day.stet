@@ -2,11 +2,13 @@
 //
 // Everything is counted a minute at a time. A minute is either one that she could work in or not,
 // so interruptions that overlap can't be counted twice.
+import json { Json }
 import ./clock { Minute }
 
 pub type Allowance = Int where it >= 1
 
 pub data Lunch { from: Minute, until: Minute }
+pub Lunch is Json
 
 // A stretch in which she couldn't work. It has no end while she's still out.
 pub data Gap { from: Minute, until: Minute? }

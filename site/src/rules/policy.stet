@@ -22,6 +22,8 @@ pub table ExtraTime | percent: Int | label: Str {
   double            | 200          | "Double time"
 }
 
+pub ExtraTime is Json
+
 // Part of a minute is rounded up, in the pupil's favor.
 pub fn allowance(length: TestLength, extra: ExtraTime) -> Allowance {
   claim (result - 1) * 100 < length * extra.percent <= result * 100

@@ -1,0 +1,147 @@
+// Everything that the proctor has told the page. It's saved as it is, so any answer may be missing.
+import json { Json }
+import time
+import unicode
+import ./clock { Minute, at }
+import ./day { Lunch }
+import ./interruption { Cause, Interruption, PupilId, Wave, Who }
+import ./policy { ExtraTime, Policy, TestLength }
+
+// The test, and the fixed times of the school day.
+pub data Sitting {
+  title: Text = "Reading test",
+  room: Text = "",
+  proctor: Text = "",
+  date: time.Date? = none,
+  start: Minute = at(10, 0),
+  length: TestLength = 60,
+  lunch: Lunch = Lunch { from: at(11, 30), until: at(12, 0) },
+  bus: Minute = at(14, 45),
+}
+
+pub data Pupil {
+  key id: PupilId,
+  name: Text,
+  extra: ExtraTime = :standard,
+  own_bus: Minute? = none,
+}
+
+pub data Incident {
+  sitting: Sitting = Sitting {},
+  policy: Policy = Policy {},
+  pupils: List<Pupil> = [],
+  // Trips out of the room are among these, since they stop a pupil's clock in the same way.
+  interruptions: List<Interruption> = [],
+  nobody_left: Bool = false,
+  discussed: Who = :unanswered,
+  now: Minute? = none,
+  remarks: Text = "",
+  // An id is never used again, so a new pupil can't inherit the answers of one who was removed.
+  next_id: Int = 1,
+}
+
+pub Incident is Json
+
+fn Incident.new_id(edit self) -> Int {
+  @next_id += 1
+  @next_id - 1
+}
+
+pub fn Incident.disruptions(self) -> List<Interruption> {
+  @interruptions.filter(each => not each.cause.is_trip())
+}
+
+pub fn Incident.trips(self) -> List<Interruption> {
+  @interruptions.filter(each => each.cause.is_trip())
+}
+
+pub fn Incident.pupils_in(self, who: Who) -> List<Pupil> {
+  @pupils.filter(pupil => who.has(pupil.id))
+}
+
+pub fn Incident.bus_of(self, pupil: Pupil) -> Minute { pupil.own_bus else @sitting.bus }
+
+// A list with a name on each line may have commas in its names, as in "Okafor, Ada".
+pub fn names_in(typed: Str) -> List<Text> {
+  text = unicode.trim(typed)
+  separator: u8 = if text.has('\n') { '\n' } else { ',' }
+  text.split(separator)
+    .list()
+    .map(name => Text(unicode.trim(name)))
+    .filter(name => not name.is_empty())
+}
+
+pub fn Incident.add_pupils(edit self, names: [Text]) {
+  for name in names {
+    id = @new_id()
+    @pupils.push(Pupil { id, name })
+  }
+}
+
+pub fn Incident.change_pupil(edit self, id: PupilId, make_change: fn(edit Pupil)) {
+  for edit pupil in @pupils {
+    if pupil.id == id { make_change(edit pupil) }
+  }
+}
+
+pub fn Incident.add_interruption(edit self, cause: Cause) {
+  id = @new_id()
+  @interruptions.push(Interruption {
+    id,
+    cause,
+    who: if cause.is_trip() { :only([]) } else { :unanswered },
+  })
+
+  if cause.is_trip() { @nobody_left = false }
+}
+
+pub fn Incident.change_interruption(edit self, id: Int, make_change: fn(edit Interruption)) {
+  for edit each in @interruptions {
+    if each.id == id { make_change(edit each) }
+  }
+}
+
+pub fn Incident.add_wave(edit self, interruption_id: Int) {
+  id = @new_id()
+  @change_interruption(interruption_id, (edit each) => each.waves.push(Wave { id }))
+}
+
+pub fn Incident.say_nobody_left(edit self) {
+  @interruptions = @disruptions()
+  @nobody_left = true
+}
+
+// Ends everything that still keeps this pupil from working.
+pub fn Incident.bring_back(edit self, pupil: PupilId, minute: Minute) {
+  spare_id = @new_id()
+  for edit each in @interruptions {
+    if not each.who.has(pupil) or each.return_of(pupil) != :still_out { continue }
+    if each.who == :only([pupil]) and each.waves.is_empty() {
+      each.back = :at(minute)
+    } else {
+      each.bring_back(pupil, minute, spare_id)
+    }
+  }
+}
+
+// Stops these pupils' clocks, so that what they're owed stays the same however late it gets.
+pub fn Incident.stop(edit self, take pupils: List<PupilId>, minute: Minute) {
+  id = @new_id()
+  @interruptions.push(Interruption {
+    id,
+    cause: :stopped,
+    from: minute,
+    who: :only(pupils),
+    back: :still_out,
+  })
+}
+
+// The same class and policy, ready for another day.
+pub fn Incident.for_next_test(self) -> Incident {
+  Incident {
+    sitting: Sitting { ..@sitting, date: none },
+    policy: @policy,
+    pupils: @pupils,
+    next_id: @next_id,
+  }
+}

@@ -1,0 +1,85 @@
+// One thing that kept pupils from working, as the proctor describes it.
+//
+// An answer is given once for everyone, and only the pupils who differ from it are named.
+import json { Json }
+import ./clock { Minute }
+
+pub type PupilId = Int
+
+pub table Cause   | label: Str                 | noun: Str {
+  network         | "The network failed"       | "Network failure"
+  website         | "The test site went down"  | "Test site failure"
+  device          | "A device stopped working" | "Device failure"
+  power           | "The power went out"       | "Power outage"
+  alarm           | "An alarm went off"        | "Alarm"
+  other           | "Something else"           | "Other interruption"
+  stopped         | "I stopped their test"     | "Stopped by the proctor"
+  left_with_adult | "With an adult"            | "Out of the room with an adult"
+  left_alone      | "Without an adult"         | "Out of the room without an adult"
+}
+
+pub fn Cause.is_trip(self) -> Bool { self is :left_with_adult | :left_alone }
+
+pub type Who = unanswered | nobody | everyone | only(List<PupilId>)
+
+pub fn Who.has(self, pupil: PupilId) -> Bool {
+  match self {
+    :unanswered | :nobody => false
+    :everyone => true
+    :only(pupils) => pupils.has(pupil)
+  }
+}
+
+pub type Return = unanswered | at(Minute) | still_out
+
+pub fn Return.minute(self) -> Minute? {
+  :at(minute) = self else return none
+  minute
+}
+
+// Pupils who got back in at a different time from the rest.
+pub data Wave { key id: Int, pupils: List<PupilId> = [], back: Return = :unanswered }
+
+pub data Interruption {
+  key id: Int,
+  cause: Cause,
+  from: Minute? = none,
+  who: Who = :unanswered,
+  back: Return = :unanswered,
+  waves: List<Wave> = [],
+}
+
+pub Interruption is Json
+
+pub fn Interruption.wave_of(self, pupil: PupilId) -> Wave? {
+  @waves.first_where(wave => wave.pupils.has(pupil))
+}
+
+pub fn Interruption.return_of(self, pupil: PupilId) -> Return {
+  if @wave_of(pupil) is some(wave) { wave.back } else { @back }
+}
+
+// Makes these pupils the wave's members, which takes them out of any other.
+pub fn Interruption.fill_wave(edit self, wave_id: Int, pupils: [PupilId]) {
+  for edit wave in @waves {
+    if wave.id == wave_id {
+      wave.pupils = pupils
+    } else {
+      wave.pupils.retain(pupil => not pupils.has(pupil))
+    }
+  }
+}
+
+// Records when one pupil got back in, and leaves everyone else's answer as it was. `spare_id` names
+// her wave if nobody else came back at that minute.
+pub fn Interruption.bring_back(edit self, pupil: PupilId, minute: Minute, spare_id: Int) {
+  for edit wave in @waves { wave.pupils.retain(other => other != pupil) }
+  @waves.retain(wave => not wave.pupils.is_empty())
+  if @back == :at(minute) { return }
+
+  if @waves.find_where(wave => wave.back == :at(minute)) is some(index) {
+    @waves[index].pupils.push(pupil)
+  } else {
+    @waves.push(Wave { id: spare_id, pupils: [pupil], back: :at(minute) })
+  }
+}

@@ -1,0 +1,39 @@
+fn outage() -> Interruption {
+  Interruption {
+    id: 1,
+    cause: :network,
+    from: 600,
+    who: :everyone,
+    back: :at(610),
+    waves: [
+      Wave { id: 2, pupils: [1, 2], back: :at(620) },
+      Wave { id: 3, pupils: [3], back: :still_out },
+    ],
+  }
+}
+
+fn returns(interruption: Interruption) -> List<Return> {
+  List.filled_by(5, pupil => interruption.return_of(pupil))
+}
+
+test "a pupil who isn't in a wave got back in with the rest" {
+  expect returns(outage()) == [:at(610), :at(620), :at(620), :still_out, :at(610)]
+}
+
+test "putting a pupil in one wave takes her out of another" {
+  var changed = outage()
+  changed.fill_wave(3, [2, 3])
+  expect returns(changed) == [:at(610), :at(620), :still_out, :still_out, :at(610)]
+}
+
+test "bringing one pupil back changes nobody else" {
+  for moved in 0..5 {
+    for back in [610, 620, 630] {
+      var changed = outage(), expected = returns(outage())
+      changed.bring_back(moved, back, 9)
+      expected[moved] = :at(back)
+      expect returns(changed) == expected
+      expect changed.waves.all(wave => not wave.pupils.is_empty())
+    }
+  }
+}
