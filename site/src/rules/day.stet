@@ -31,6 +31,8 @@ pub spec fn is_open(day: Day, minute: Int) -> Bool {
 }
 
 pub spec fn open_minutes(day: Day, from: Int, until: Int) -> Int {
+  claim result >= 0
+
   range_list(from, until).count(minute => is_open(day, minute))
 }
 

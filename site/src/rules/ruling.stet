@@ -24,14 +24,12 @@ pub type Ruling {
   // Time worked plus time owed is the full allowance, and no minute is counted twice.
   claim @worked + @owed == @situation.day.allowance and @worked >= 0 and @owed >= 0
   claim @worked == min(@situation.day.allowance, open_minutes(@situation.day, 0, @now))
-  // Nobody is called finished while she's owed time, or kept back when she isn't.
-  claim (@outcome is :finished(_)) == (@owed == 0)
-  // Nobody is told to resume unless she gets exactly what she's owed before she must leave.
-  claim if @outcome is :resume(from, finish) {
-    @now <= from < finish <= @situation.day.must_leave
-      and open_minutes(@situation.day, from, finish) == @owed
-      and is_open(@situation.day, from)
-  }
+
+spec fn fits(day: Day, now: Int, from: Int, finish: Int, owed: Int) -> Bool {
+  now <= from < finish <= day.must_leave
+    and is_open(day, from)
+    and open_minutes(day, from, finish) == owed
+}
 
 pub fn Situation.is_compromised(self) -> Bool { @discussed or @left_alone }
 
@@ -44,6 +42,12 @@ pub fn decide(situation: Situation, now: Minute, limit: LostLimit) -> Ruling {
   spec day = situation.day
   spec outcome = result.outcome
   claim result.situation == situation and result.now == now
+
+  // Nobody is called finished while she's owed time, or kept back when she isn't.
+  claim (outcome is :finished(_)) == (result.owed == 0)
+
+  // Nobody is told to resume unless she gets exactly what she's owed before she must leave.
+  claim if outcome is :resume(from, finish) { fits(day, now, from, finish, result.owed) }
   claim (outcome is :resume(_, _))
     == (result.owed > 0
       and not situation.is_compromised()
@@ -63,10 +67,16 @@ pub fn decide(situation: Situation, now: Minute, limit: LostLimit) -> Ruling {
 
   worked = situation.day.worked(now)
   owed = situation.day.allowance - worked
-  Ruling { situation, now, worked, owed, outcome: outcome_of(situation, now, limit) }
+  next = outcome_of(situation, now, limit)
+  Ruling { situation, now, worked, owed, outcome: next }
 }
 
+// Where there are several reasons for a makeup, the first is the one that's given.
 fn outcome_of(situation: Situation, now: Minute, limit: LostLimit) -> Outcome {
+  spec owed = situation.day.allowance - open_minutes(situation.day, 0, now)
+  claim (result is :finished(_)) == (owed <= 0)
+  claim if result is :resume(from, finish) { fits(situation.day, now, from, finish, owed) }
+
   day = situation.day
   if day.finish() is some(finish) and finish <= now { return :finished(finish) }
   if situation.discussed { return :makeup(:discussed) }

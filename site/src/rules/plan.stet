@@ -1,0 +1,136 @@
+// From the proctor's answers to a ruling for every pupil, and the groups that the class falls into.
+import ./clock { Minute }
+import ./day { Day, Gap, is_open }
+import ./incident { Incident, Pupil }
+import ./interruption { Cause, Interruption }
+import ./policy { ExtraTime }
+import ./ruling { Ruling, Situation }
+
+// One interruption, as one pupil met it.
+pub data Setback { cause: Cause, gap: Gap }
+
+// What happened to a pupil, and what follows from it. Pupils with the same story form a group.
+pub data Story { extra: ExtraTime, setbacks: List<Setback>, ruling: Ruling }
+
+pub data Entry { pupil: Pupil, story: Story }
+
+pub data Group { story: Story, pupils: List<Pupil> }
+
+// Whether the proctor's answers say that this pupil was kept from working in this minute.
+spec fn was_kept_out(incident: Incident, pupil: Pupil, minute: Int) -> Bool {
+  any each in incident.interruptions {
+    each.who.has(pupil.id)
+      and (each.from is some(from) and from <= minute)
+      and not (each.return_of(pupil.id) is :at(back) and back <= minute)
+  }
+}
+
+fn setback_of(interruption: Interruption, pupil: Pupil) -> Setback? {
+  if not interruption.who.has(pupil.id) { return none }
+  gap = Gap { from: try interruption.from, until: interruption.return_of(pupil.id).minute() }
+  Setback { cause: interruption.cause, gap }
+}
+
+fn story_of(incident: Incident, pupil: Pupil, now: Minute) -> Story {
+  claim is_faithful(incident, pupil, now, result.ruling)
+  claim is_safe(incident, pupil, result.ruling)
+
+  sitting = incident.sitting
+  setbacks = incident.interruptions.filter_map(each => setback_of(each, pupil))
+  day = Day {
+    start: sitting.start,
+    allowance: policy.allowance(sitting.length, pupil.extra),
+    gaps: setbacks.map(setback => setback.gap),
+    lunch: sitting.lunch,
+    must_leave: incident.policy.must_leave(sitting.start, sitting.lunch, incident.bus_of(pupil)),
+  }
+
+  situation = Situation {
+    day,
+    discussed: incident.discussed.has(pupil.id),
+    left_alone: incident.interruptions.any(
+      each => each.cause == :left_alone and each.who.has(pupil.id)
+    ),
+  }
+
+  Story {
+    extra: pupil.extra,
+    setbacks,
+    ruling: ruling.decide(situation, now, incident.policy.most_minutes_lost),
+  }
+}
+
+// The ruling is the policy's, and is about this pupil's own allowance, bus and interruptions.
+spec fn is_faithful(incident: Incident, pupil: Pupil, now: Minute, decided: Ruling) -> Bool {
+  (sitting, day) = (incident.sitting, decided.situation.day)
+  must_leave =
+    incident.policy.must_leave(sitting.start, sitting.lunch, pupil.own_bus else sitting.bus)
+  decided == ruling.decide(decided.situation, now, incident.policy.most_minutes_lost)
+    and decided.worked + decided.owed == policy.allowance(sitting.length, pupil.extra)
+    and every minute: Int {
+      is_open(day, minute)
+        == (sitting.start <= minute < must_leave
+          and not (sitting.lunch.from <= minute < sitting.lunch.until)
+          and not was_kept_out(incident, pupil, minute))
+    }
+}
+
+// A pupil who is told to resume doesn't miss her bus, or come back from a lunch that ends the test.
+// She hasn't discussed the questions, or left the room alone.
+spec fn is_safe(incident: Incident, pupil: Pupil, decided: Ruling) -> Bool {
+  :resume(_, finish) = decided.outcome else return true
+  sitting = incident.sitting
+  finish + incident.policy.minutes_to_reach_bus <= (pupil.own_bus else sitting.bus)
+    and (incident.policy.may_pause_for_lunch
+      or finish <= sitting.lunch.from
+      or sitting.lunch.until <= sitting.start)
+    and not incident.discussed.has(pupil.id)
+    and every each in incident.interruptions {
+      each.cause != :left_alone or not each.who.has(pupil.id)
+    }
+}
+
+pub fn entries_of(incident: Incident, now: Minute) -> List<Entry> {
+  // Every pupil gets exactly one ruling, and a ruling has exactly one outcome.
+  claim result.map(entry => entry.pupil) == incident.pupils
+  claim every entry in result { is_faithful(incident, entry.pupil, now, entry.story.ruling) }
+  claim every entry in result { is_safe(incident, entry.pupil, entry.story.ruling) }
+
+  incident.pupils.map(pupil => Entry { pupil, story: story_of(incident, pupil, now) })
+}
+
+pub fn groups_of(entries: [Entry]) -> List<Group> {
+  // The class is split only where stories differ, and each pupil is in the group for her own.
+  claim every later in 0..result.size {
+    every earlier in 0..later { result[earlier].story != result[later].story }
+  }
+
+  claim every entry in entries {
+    any group in result { group.story == entry.story }
+  }
+
+  claim every group in result {
+    group.pupils == entries.filter(entry => entry.story == group.story).map(entry => entry.pupil)
+  }
+
+  distinct_stories(entries).map(story => Group { story, pupils: pupils_with(entries, story) })
+}
+
+fn pupils_with(entries: [Entry], story: Story) -> List<Pupil> {
+  entries.filter(entry => entry.story == story).map(entry => entry.pupil)
+}
+
+fn distinct_stories(entries: [Entry]) -> List<Story> {
+  claim every later in 0..result.size {
+    every earlier in 0..later { result[earlier] != result[later] }
+  }
+
+  claim every entry in entries { result.has(entry.story) }
+
+  var stories = List<Story>()
+  for entry in entries {
+    if not stories.has(entry.story) { stories.push(entry.story) }
+  }
+
+  stories
+}
