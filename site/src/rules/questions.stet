@@ -1,0 +1,145 @@
+// The guide's questions, and what's still missing or impossible in the answers to each.
+import unicode
+import ./clock { Minute }
+import ./incident { Incident }
+import ./interruption { Interruption, Return }
+
+pub table Step | label: Str      | question: Str {
+  sitting      | "The test"      | "Which test is it?"
+  pupils       | "The class"     | "Who is taking it?"
+  what         | "What happened" | "What happened?"
+  who          | "Who"           | "Who was affected?"
+  back         | "Back in"       | "When did they get back in?"
+  left         | "Left the room" | "Did anyone leave the room?"
+  talk         | "Talked"        | "Did anyone discuss the questions?"
+  now          | "Time now"      | "What time is it now?"
+}
+
+pub fn Step.next(self) -> Step? { Step.all.get(Int(self) + 1) }
+
+pub fn Step.previous(self) -> Step? { Step.all.get(Int(self) - 1) }
+
+// Such as "Network failure at 10:28 am".
+pub fn title_of(interruption: Interruption) -> Text {
+  from = interruption.from else return interruption.cause.noun
+  "{interruption.cause.noun} at {clock.text(from)}"
+}
+
+pub fn problems(incident: Incident, step: Step) -> List<Text> {
+  match step {
+    :sitting => sitting_problems(incident)
+    :pupils => pupil_problems(incident)
+    :what if incident.disruptions().is_empty() => ["Choose what happened."]
+    :what => incident.disruptions().filter_map(each => start_problem(incident, each))
+    :who => incident.disruptions().filter_map(each => who_problem(incident, each))
+    :back => incident.disruptions().filter_map(each => return_problem(incident, each))
+    :left => trip_problems(incident)
+    :talk => talk_problems(incident)
+    :now => now_problems(incident)
+  }
+}
+
+// A plan is only made once this is empty, so that nothing is taken for granted on a pupil's behalf.
+pub fn open_steps(incident: Incident) -> List<Step> {
+  Step.all.filter(step => not problems(incident, step).is_empty())
+}
+
+// A step that has nothing to ask yet has no problems, but it hasn't been answered either.
+pub fn is_answered(incident: Incident, step: Step) -> Bool {
+  if step is :who and incident.disruptions().is_empty() { return false }
+  if step is :back and not is_answered(incident, :who) { return false }
+  problems(incident, step).is_empty()
+}
+
+fn sitting_problems(incident: Incident) -> List<Text> {
+  sitting = incident.sitting
+  var found = List<Text>()
+  if sitting.lunch.until <= sitting.lunch.from { found.push("Lunch has to end after it begins.") }
+  if sitting.lunch.from <= sitting.start < sitting.lunch.until {
+    found.push("The test can't begin during lunch.")
+  }
+
+  if sitting.bus <= sitting.start { found.push("The buses have to leave after the test begins.") }
+  found
+}
+
+fn pupil_problems(incident: Incident) -> List<Text> {
+  if incident.pupils.is_empty() { return ["Add at least one pupil."] }
+  var found = List<Text>(), seen = Set<Text>()
+  for pupil in incident.pupils {
+    name_key = unicode.name_key(pupil.name)
+    if seen.has(name_key) {
+      found.push("Two pupils are called {pupil.name}. Add an initial to tell them apart.")
+    }
+
+    seen.add(name_key)
+    if pupil.own_bus is some(bus) and bus <= incident.sitting.start {
+      found.push("{pupil.name}'s bus leaves at {clock.text(bus)}, before the test has begun.")
+    }
+  }
+
+  found
+}
+
+fn start_problem(incident: Incident, interruption: Interruption) -> Text? {
+  from = interruption.from else return "{title_of(interruption)}: say when it began."
+  start = incident.sitting.start
+  if from >= start { return none }
+  "{title_of(interruption)}: the test didn't begin until {clock.text(start)}."
+}
+
+fn who_problem(incident: Incident, interruption: Interruption) -> Text? {
+  if not incident.pupils_in(interruption.who).is_empty() { return none }
+  "{title_of(interruption)}: choose at least one pupil."
+}
+
+fn return_problem(incident: Incident, interruption: Interruption) -> Text? {
+  affected = incident.pupils_in(interruption.who)
+  for pupil in affected {
+    if misfit(incident, interruption, interruption.return_of(pupil.id)) is some(why) {
+      return "{title_of(interruption)}: {why}"
+    }
+  }
+
+  if interruption.waves.all(wave => not wave.pupils.is_empty()) { return none }
+  "{title_of(interruption)}: say who got back in at the other time, or remove it."
+}
+
+fn misfit(incident: Incident, interruption: Interruption, back: Return) -> Text? {
+  match back {
+    :unanswered => "give a time that they were back, or tick \"Still out\"."
+    :at(minute) if minute < (interruption.from else 0) => "{clock.text(minute)} is before it began."
+    // This is nearly always "pm" where "am" was meant.
+    :at(minute) if minute > last_bus(incident) => "{clock.text(minute)} is after the last bus."
+    else => none
+  }
+}
+
+pub fn last_bus(incident: Incident) -> Minute {
+  incident.pupils.map(pupil => incident.bus_of(pupil)).max() else incident.sitting.bus
+}
+
+fn trip_problems(incident: Incident) -> List<Text> {
+  trips = incident.trips()
+  if trips.is_empty() and not incident.nobody_left { return ["Say whether anyone left the room."] }
+  trips.filter_map(
+    trip => who_problem(incident, trip)
+      else start_problem(incident, trip)
+      else return_problem(incident, trip)
+  )
+}
+
+fn talk_problems(incident: Incident) -> List<Text> {
+  match incident.discussed {
+    :unanswered => ["Say whether anyone discussed the questions."]
+    :only(_) if incident.pupils_in(incident.discussed).is_empty() => ["Choose who discussed them."]
+    else => []
+  }
+}
+
+fn now_problems(incident: Incident) -> List<Text> {
+  now = incident.now else return ["Say what time it is."]
+  incident.interruptions
+    .filter(each => (each.from else 0) > now)
+    .map(each => "{title_of(each)}: that's later than the time now, {clock.text(now)}.")
+}

@@ -1,0 +1,64 @@
+import ./clock { at }
+import ./example
+import ./interruption { Wave }
+
+fn after(step: Step, make_change: fn(edit Incident)) -> List<Text> {
+  var incident = example.room_12()
+  make_change(edit incident)
+  problems(incident, step)
+}
+
+test "the example is complete, and a blank incident takes no answer for granted" {
+  expect open_steps(example.room_12()).is_empty()
+  expect open_steps(Incident {}) == [:pupils, :what, :left, :talk, :now]
+  expect Step.all.filter(step => is_answered(Incident {}, step)) == [:sitting]
+}
+
+test "a school day has to be in order" {
+  expect after(:sitting, (edit it) => it.sitting.lunch.until = at(11, 30))
+    == ["Lunch has to end after it begins."]
+  expect after(:sitting, (edit it) => it.sitting.start = at(11, 30))
+    == ["The test can't begin during lunch."]
+  expect after(:sitting, (edit it) => it.sitting.bus = at(2, 45))
+    == ["The buses have to leave after the test begins."]
+}
+
+test "pupils have to be told apart, and can't leave before the test" {
+  expect after(:pupils, (edit it) => it.add_pupils(["ben"]))
+    == ["Two pupils are called ben. Add an initial to tell them apart."]
+  expect after(:pupils, (edit it) => it.pupils[0].own_bus = at(1, 0))
+    == ["Aisha's bus leaves at 1:00 am, before the test has begun."]
+}
+
+test "an interruption needs a start within the test, and someone whom it affected" {
+  expect after(:what, (edit it) => it.interruptions[0].from = none)
+    == ["Network failure: say when it began."]
+  expect after(:what, (edit it) => it.interruptions[0].from = at(9, 59))
+    == ["Network failure at 9:59 am: the test didn't begin until 10:00 am."]
+  expect after(:who, (edit it) => it.pupils.retain(pupil => pupil.name != "Mateo"))
+    == ["Device failure at 10:36 am: choose at least one pupil."]
+}
+
+test "each affected pupil needs a return that's possible" {
+  prefix = "Network failure at 10:28 am:"
+  expect after(:back, (edit it) => it.interruptions[0].waves[0].back = :unanswered)
+    == ["{prefix} give a time that they were back, or tick \"Still out\"."]
+  expect after(:back, (edit it) => it.interruptions[0].back = :at(at(10, 27)))
+    == ["{prefix} 10:27 am is before it began."]
+  expect after(:back, (edit it) => it.interruptions[0].back = :at(at(22, 41)))
+    == ["{prefix} 10:41 pm is after the last bus."]
+  expect after(:back, (edit it) => it.interruptions[0].waves.push(Wave { id: 300 }))
+    == ["{prefix} say who got back in at the other time, or remove it."]
+}
+
+test "a yes needs names" {
+  expect after(:left, (edit it) => it.add_interruption(:left_with_adult))
+    == ["Out of the room with an adult: choose at least one pupil."]
+  expect after(:talk, (edit it) => it.discussed = :only([])) == ["Choose who discussed them."]
+}
+
+test "nothing can have begun later than now" {
+  expect after(:now, (edit it) => it.now = at(10, 35))
+    == ["Device failure at 10:36 am: that's later than the time now, 10:35 am."]
+  expect after(:now, (edit it) => it.now = at(10, 36)).is_empty()
+}
