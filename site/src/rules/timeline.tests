@@ -1,0 +1,39 @@
+import ./clock { at }
+import ./day { gap, morning }
+import ./ruling { Situation, Sketch }
+
+fn decided(day: Day, now: Minute) -> Ruling {
+  ruling.decide(Situation { day, discussed: false, left_alone: false }, now, 45)
+}
+
+fn drawn(day: Day, now: Minute) -> List<(Kind, Int)> {
+  (past(decided(day, now)) + future(decided(day, now))).map(each => (each.kind, each.minutes()))
+}
+
+test "overlapping interruptions are one stretch, and lunch splits what's owed" {
+  day = morning([gap(at(10, 10), at(10, 40)), gap(at(10, 30), at(10, 50))])
+  expect drawn(day, at(11, 0))
+    == [(:worked, 10), (:lost, 40), (:worked, 10), (:owed, 30), (:lunch, 30), (:owed, 10)]
+}
+
+test "a waiting pupil is drawn at her deadline, and a makeup from now" {
+  day = morning([gap(at(10, 40), none)])
+  expect drawn(Day { ..day, must_leave: at(11, 20) }, at(10, 50))
+    == [(:worked, 40), (:lost, 10), (:waiting, 10), (:owed, 20)]
+  expect drawn(Day { ..day, must_leave: at(11, 0) }, at(10, 50))
+    == [(:worked, 40), (:lost, 10), (:deferred, 20)]
+}
+
+type Soon = Int where 10 <= it <= 200
+
+test "the stretches join up, and add up to the ruling's own figures" (sketch: Sketch, now: Soon) {
+  ruled = decided(sketch.day(), now)
+  stretches = past(ruled) + future(ruled)
+  for index in 1..stretches.size { expect stretches[index].from == stretches[index - 1].until }
+  expect stretches.filter(each => each.kind == :worked).sum(each => each.minutes()) == ruled.worked
+  expect stretches.filter(each => each.kind is :owed | :deferred).sum(each => each.minutes())
+    == ruled.owed
+}
+
+expect axis(at(9, 50), at(11, 10)).ticks().map(clock.face)
+  == ["10:00", "10:15", "10:30", "10:45", "11:00", "11:15"]
