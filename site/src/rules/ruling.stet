@@ -14,6 +14,23 @@ pub type Outcome =
   | wait(back_by: Minute)
   | makeup(Reason)
 
+// An outcome without its details.
+pub table Verdict | label: Str {
+  resume          | "Resume"
+  wait            | "Wait"
+  makeup          | "Makeup"
+  finished        | "Finished"
+}
+
+pub fn Outcome.verdict(self) -> Verdict {
+  match self {
+    :resume(_, _) => :resume
+    :wait(_) => :wait
+    :makeup(_) => :makeup
+    :finished(_) => :finished
+  }
+}
+
 pub type Ruling {
   pub readonly situation: Situation,
   pub readonly now: Minute,

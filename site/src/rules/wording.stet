@@ -1,0 +1,128 @@
+// A ruling in words, for the proctor.
+import ./clock { Minute }
+import ./day { Day }
+import ./incident { Incident, Pupil }
+import ./plan { Setback, Story }
+import ./ruling { Reason, Ruling }
+
+pub fn minutes(count: Int) -> Text { count.with_noun("minute", "minutes") }
+
+pub fn pupils(count: Int) -> Text { count.with_noun("pupil", "pupils") }
+
+// Such as "Ada, Ben and Cy". A name that has a comma in it makes the others take semicolons.
+pub fn names(group: [Pupil]) -> Text {
+  all = group.map(pupil => pupil.name)
+  if all.size < 2 { return all.join("") }
+  separator = if all.any(name => name.has(',')) { "; " } else { ", " }
+  "{all[..all.size - 1].join(separator)} and {all[all.size - 1]}"
+}
+
+pub fn few_names(group: [Pupil]) -> Text {
+  if group.size <= 4 { return names(group) }
+  "{group[..3].map(pupil => pupil.name).join(", ")} and {group.size - 3} more"
+}
+
+pub table reason(why: Reason) -> Str {
+  :discussed    => "Discussed the questions"
+  :left_alone   => "Left the room without an adult"
+  :no_time      => "Not enough time left today"
+  :out_too_long => "Kept out for too long"
+}
+
+// Questions that may have got out aren't used again.
+pub fn form(decided: Ruling) -> Str {
+  if decided.situation.is_compromised() { "A different form" } else { "The same form" }
+}
+
+pub fn headline(decided: Ruling) -> Text {
+  match decided.outcome {
+    :finished(end) => "Time was up at {clock.text(end)}"
+    :resume(_, finish) => "Finish at {clock.text(finish)}"
+    :wait(back_by) => "Must be back by {clock.text(back_by)}"
+    :makeup(why) => reason(why)
+  }
+}
+
+pub fn setback(met: Setback) -> Text {
+  ending = if met.gap.until is some(until) { "to {clock.text(until)}" } else { "and still out" }
+  "{met.cause.noun}, from {clock.text(met.gap.from)} {ending}"
+}
+
+// Whether a pupil who resumes will have to stop for lunch and come back.
+pub fn pauses_for_lunch(decided: Ruling) -> Bool {
+  lunch = decided.situation.day.lunch
+  decided.outcome is :resume(from, finish) and from < lunch.from < finish
+}
+
+// What sets this group apart, other than its times.
+pub fn tags(story: Story, pupil: Pupil) -> List<Text> {
+  situation = story.ruling.situation
+  var found = List<Text>()
+  if story.extra != :standard { found.push(story.extra.label) }
+  if pupil.own_bus is some(bus) and not must_leave_for_lunch(situation.day) {
+    found.push("Bus at {clock.text(bus)}")
+  }
+
+  if story.setbacks.any(met => met.cause.is_trip()) { found.push("Left the room") }
+  if situation.discussed { found.push("Talked") }
+  found
+}
+
+// The steps from a pupil's allowance to her outcome, for a proctor who has to defend it.
+pub fn workings(incident: Incident, story: Story) -> List<Text> {
+  decided = story.ruling
+  allowance = decided.situation.day.allowance
+  extra = if story.extra == :standard { "" } else { " ({story.extra.label.lower_ascii()})" }
+  var lines: List<Text> = [
+    "Allowed {minutes(allowance)}{extra}, from {clock.text(incident.sitting.start)}.",
+  ]
+  for met in story.setbacks { lines.push("{setback(met)}.") }
+  if loss(decided) is some(line) { lines.push(line) }
+  lines.push(
+    "Worked {minutes(decided.worked)}, so is owed {allowance} − {decided.worked} = {minutes(decided.owed)}."
+  )
+  lines.push(conclusion(incident, decided))
+  lines
+}
+
+pub fn lost_so_far(decided: Ruling) -> Int {
+  day = decided.situation.day
+  day.lost(counted_until(decided))
+}
+
+fn counted_until(decided: Ruling) -> Minute {
+  if decided.outcome is :finished(end) { end } else { decided.now }
+}
+
+fn loss(decided: Ruling) -> Text? {
+  day = decided.situation.day
+  if day.gaps.is_empty() { return none }
+  lost = lost_so_far(decided)
+  added_up = day.gaps.sum(gap => Day { ..day, gaps: [gap] }.lost(counted_until(decided)))
+  if added_up == lost { return "Lost {minutes(lost)}." }
+  "Lost {minutes(lost)}, and not {added_up}, since time that overlaps is counted once."
+}
+
+fn must_leave_for_lunch(day: Day) -> Bool { day.must_leave == day.lunch.from }
+
+fn leaving(day: Day) -> Text {
+  "leaving for {if must_leave_for_lunch(day) { "lunch" } else { "the bus" }} at {clock.text(day.must_leave)}"
+}
+
+fn conclusion(incident: Incident, decided: Ruling) -> Text {
+  day = decided.situation.day
+  match decided.outcome {
+    :finished(end) if decided.situation.is_compromised() =>
+      "Had the full time by {clock.text(end)}, but the coordinator has to review the test."
+    :finished(end) => "Had the full time by {clock.text(end)}."
+    :resume(from, finish) => {
+      pause = if pauses_for_lunch(decided) { ", with a pause for lunch," } else { "" }
+      "Working from {clock.text(from)}{pause} ends at {clock.text(finish)}. That fits before {leaving(day)}."
+    }
+    :wait(back_by) =>
+      "Can still finish today if back in by {clock.text(back_by)}. After that it's a makeup."
+    :makeup(:no_time) => "That doesn't fit before {leaving(day)}, so it's given at a makeup."
+    :makeup(:out_too_long) => "The policy allows {minutes(incident.policy.most_minutes_lost)} to be lost, so the rest is given at a makeup."
+    :makeup(why) => "{reason(why)}, so the rest is given at a makeup, on a different form."
+  }
+}
