@@ -16,6 +16,11 @@ pub data Stretch { kind: Kind, from: Minute, until: Int }
 
 pub fn Stretch.minutes(self) -> Int { @until - @from }
 
+pub fn Stretch.text(self) -> Text { "{@kind.label}: {@minutes().with_noun("minute", "minutes")}" }
+
+// What a screen reader is told in place of the drawing.
+pub fn describe(stretches: [Stretch]) -> Text { stretches.map(each => each.text()).join(". ") }
+
 // What has happened up to now, and nothing of what's to come.
 pub fn past(decided: Ruling) -> List<Stretch> {
   day = decided.situation.day
