@@ -31,8 +31,16 @@ h1, h2, h3 { font-family: var(--font-heading); letter-spacing: -0.01em }
   box-shadow: 0 1px 2px rgb(60 45 20 / 0.05);
 }
 
+.hint { margin: 0; color: var(--muted-foreground) }
+
+.fields { display: grid; grid-template-columns: repeat(auto-fill, minmax(min(9rem, 45%), 1fr)); gap: 0.8rem 1rem }
+.fields input { width: 100%; min-width: 0 }
+
+input.time { width: 7rem; font-variant-numeric: tabular-nums }
+
 .eyebrow {
   margin: 0;
+  font-family: var(--font-sans);
   color: var(--muted-foreground);
   font-size: 0.78rem;
   font-weight: 600;

@@ -2,6 +2,8 @@
 import calls { CallError }
 import icons { Icon }
 import widgets/tooltips
+import ./state
+import ./views/interview
 import ./views/welcome
 
 pub view Layout(children: view()) {
@@ -10,6 +12,9 @@ pub view Layout(children: view()) {
       <a class="home" href="/">
         <Icon name={icons.circle_pause}/><span>"The Test Was Interrupted"</span>
       </a>
+      <button class="ghost" disabled={not state.can_undo} on.click={state.undo_change()}>
+        <Icon name={icons.undo_2}/><span>"Undo"</span>
+      </button>
     </header>
     children()
     <footer class="screen-only">

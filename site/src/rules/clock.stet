@@ -55,16 +55,3 @@ fn hour_and_minute(typed: Str) -> (Int, Int)? {
   if number % 100 > 59 { return none }
   (number / 100, number % 100)
 }
-
-// A time in a text field.
-pub data Typed { minute: Minute }
-
-pub Typed is Shown {
-  fn text(self) -> Text { text(@minute) }
-}
-
-pub Typed is FromText {
-  misfit = "must be a time, such as 10:28"
-
-  fn read(text: Str) -> Typed? { Typed { minute: try parse(text) } }
-}

@@ -51,6 +51,18 @@ pub fn is_answered(incident: Incident, step: Step) -> Bool {
   problems(incident, step).is_empty()
 }
 
+// Until the proctor has said what time it is, the picture goes a little past the last that she
+// gave.
+pub fn latest_time(incident: Incident) -> Minute {
+  times = incident.interruptions.flat_map(each => {
+    returns = each.waves.map(wave => wave.back) + [each.back]
+    (returns.map(back => back.minute()) + [each.from]).filter_map(minute => minute)
+  })
+
+  latest = times.max() else return incident.sitting.start
+  min(latest + 5, clock.last_minute)
+}
+
 fn sitting_problems(incident: Incident) -> List<Text> {
   sitting = incident.sitting
   var found = List<Text>()

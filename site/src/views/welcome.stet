@@ -18,6 +18,9 @@ pub view Welcome() at "/" in Layout {
         "Answer a few questions about what happened. You'll see who can resume, how many minutes "
         "each pupil is owed and who needs a makeup, and your incident note will be written."
       </p>
+      <div class="row">
+        <a class="button primary" href="/ask/sitting">"Start the questions"</a>
+      </div>
       <div class="first-aid">
         <h2>"If it has only just happened"</h2>
         <ol>

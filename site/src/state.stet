@@ -1,0 +1,40 @@
+// The proctor's answers, which are kept in the browser, and the plan that follows from them.
+import router
+import storage
+import extra/undo
+import ./rules/incident { Incident }
+import ./rules/plan
+import ./rules/questions { Step }
+
+// The answers before a change, and the question that was on the screen, if any was.
+data Before { answers: Incident, step: Step? }
+
+var history = undo.History<Before>.new(max_steps: 200)
+
+// Undo would erase what another tab has done, so a change from there ends the history.
+live saved = storage.slot("incident", Incident {}, on.outside_change: @history.clear())
+
+pub live answers = @saved.value
+pub live open_steps = questions.open_steps(@answers)
+pub live now = @answers.now else questions.latest_time(@answers)
+pub live entries = plan.entries_of(@answers, @now)
+pub live groups = plan.groups_of(@entries)
+pub live can_undo = @history.can_undo()
+
+pub fn change(make_change: fn(edit Incident)) {
+  var changed = copy @answers
+  make_change(edit changed)
+  if changed == @answers { return }
+  @history.record(Before { answers: @answers, step: step_on_screen() })
+  @saved.set(changed)
+}
+
+// Goes back to the question whose answer it takes back, so that nothing changes out of sight.
+pub fn undo_change() {
+  var before = Before { answers: @answers, step: none }
+  if not @history.undo(edit before) { return }
+  @saved.set(before.answers)
+  if before.step is some(step) and step != step_on_screen() { router.push("/ask/{step.name}") }
+}
+
+fn step_on_screen() -> Step? { Step.from_name(try router.segments().get(1)) }

@@ -1,0 +1,96 @@
+// One question at a time, beside a picture of the class that splits as the answers differ.
+import icons { Icon }
+import router
+import ../app { Layout }
+import ../rules/questions { Step }
+import ../rules/wording
+import ../state
+import ./chart { Chart }
+import ./steps/sitting { SittingFields }
+
+pub view Interview(step: Step) at "/ask/{step}" in Layout {
+  <title>{step.question}</title>
+  <main class="interview">
+    <Progress current={step}/>
+    <Question step={step}/>
+    <Picture/>
+  </main>
+}
+
+view Progress(current: Step) {
+  <nav aria-label="Questions">
+    for step in Step.all {
+      is_answered = questions.is_answered(state.answers, step)
+      <a
+        href="/ask/{step.name}"
+        aria-label={step.label}
+        aria-current={if step == current { "step" }}
+        class.answered={is_answered}
+      >
+        <span class="dot">
+          if is_answered { <Icon name={icons.check}/> } else { "{Int(step) + 1}" }
+        </span>
+        <span class="name">{step.label}</span>
+      </a>
+    }
+  </nav>
+}
+
+view Question(step: Step) {
+  // Nothing is called a problem until she has tried to go on.
+  var has_tried = false
+  live problems = questions.problems(state.answers, step)
+
+  fn go_on() {
+    @has_tried = true
+    if not @problems.is_empty() { return }
+    if step.next() is some(next) { router.push("/ask/{next.name}") } else { router.push("/plan") }
+  }
+
+  <form class="sheet question" on.submit={go_on()}>
+    <hgroup>
+      <p class="eyebrow">"Question {Int(step) + 1} of {Step.all.size}"</p>
+      <h1>{step.question}</h1>
+    </hgroup>
+    match step {
+      :sitting => <SittingFields/>
+      else => {}
+    }
+    <div class="moves">
+      if step.previous() is some(previous) {
+        <a class="button ghost" href="/ask/{previous.name}">
+          <Icon name={icons.arrow_left}/>"Back"
+        </a>
+      }
+      <button class="primary">
+        if step.next() is none { "See the plan" } else { "Next" }
+        <Icon name={icons.arrow_right}/>
+      </button>
+    </div>
+    // This is below the buttons, so that they don't move from under a click that mends the answer.
+    if @has_tried and not @problems.is_empty() {
+      <ul class="problems" role="alert">
+        for index, problem in @problems key index { <li>{problem}</li> }
+      </ul>
+    }
+  </form>
+}
+
+view Picture() {
+  live count = state.groups.size
+
+  <aside class="sheet" aria-label="The class so far">
+    <h2>"The class so far"</h2>
+    if @count == 0 {
+      <p class="muted">
+        "Your class will appear here as one group. It's only split where your answers differ."
+      </p>
+    } else {
+      <p class="muted" role="status">
+        "{wording.pupils(state.entries.size)}, "
+        if @count == 1 { "all in one group." } else { "in {@count} groups whose answers differ." }
+      </p>
+      <Chart incident={state.answers} groups={state.groups} now={state.now} detail={:sketch}/>
+    }
+  </aside>
+}

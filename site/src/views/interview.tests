@@ -1,0 +1,56 @@
+import test_tabs { css, open_tab, role }
+
+with test_tabs
+
+test "a time is shown as it was understood, and is still there after a reload" {
+  tab = open_tab("/")
+  tab.click("Start the questions")
+  tab.type("Buses leave", "315")
+  tab.press("tab")
+  expect tab.value("Buses leave") == "3:15 pm"
+  tab.reload()
+  expect tab.value("Buses leave") == "3:15 pm"
+}
+
+test "an impossible answer stops Next until it's mended" {
+  tab = open_tab("/ask/sitting")
+  tab.type("Lunch ends", "11:00")
+  tab.click("Next")
+  expect tab.texts(css(".problems li")) == ["Lunch has to end after it begins."]
+  tab.type("Lunch ends", "12:10")
+  tab.press("enter")
+  expect tab.texts(css("h1")) == ["Who is taking it?"]
+}
+
+test "what isn't a time or a length stops Next, and isn't saved" {
+  tab = open_tab("/ask/sitting")
+  for (field, typed, kept) in [
+    ("Test began at", "10:5", "10:00 am"), ("Standard minutes", "0", "60"),
+  ] {
+    tab.type(field, typed)
+    tab.click("Next")
+    expect tab.address() == "/ask/sitting"
+    tab.reload()
+    expect tab.value(field) == kept
+  }
+}
+
+test "Undo goes back to the question whose answer it takes back" {
+  tab = open_tab("/ask/sitting")
+  expect tab.is_disabled("Undo")
+  tab.type("Standard minutes", "45")
+  tab.click("Next")
+  tab.click("Undo")
+  expect tab.value("Standard minutes") == "60" and tab.is_disabled("Undo")
+}
+
+test "a second tab's change arrives, and can't be erased by Undo in the first" {
+  first = open_tab("/ask/sitting")
+  second = open_tab("/ask/sitting")
+  first.type("Room", "12")
+  first.press("tab")
+  second.type("Standard minutes", "45")
+  second.press("tab")
+  expect first.value("Standard minutes") == "45" and second.value("Room") == "12"
+  expect first.is_disabled("Undo")
+}
