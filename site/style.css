@@ -10,6 +10,7 @@
   --desk: light-dark(#f6f2ea, #171614);
   --sheet: light-dark(#fffdf9, #211f1c);
   --rule: light-dark(#e3dccd, #3a3731);
+  --background: var(--sheet);
 
   /* The chart and the cards use the same color for the same thing. */
   --worked: light-dark(#24466b, #8fb2dc);

@@ -1,4 +1,5 @@
 // Everything that the proctor has told the page. It's saved as it is, so any answer may be missing.
+import fields
 import json { Json }
 import time
 import unicode
@@ -25,6 +26,8 @@ pub data Pupil {
   extra: ExtraTime = :standard,
   own_bus: Minute? = none,
 }
+
+pub Pupil is fields.Fields
 
 pub data Incident {
   sitting: Sitting = Sitting {},

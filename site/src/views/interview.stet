@@ -6,6 +6,7 @@ import ../rules/questions { Step }
 import ../rules/wording
 import ../state
 import ./chart { Chart }
+import ./steps/pupils { PupilFields }
 import ./steps/sitting { SittingFields }
 
 pub view Interview(step: Step) at "/ask/{step}" in Layout {
@@ -54,6 +55,7 @@ view Question(step: Step) {
     </hgroup>
     match step {
       :sitting => <SittingFields/>
+      :pupils => <PupilFields/>
       else => {}
     }
     <div class="moves">

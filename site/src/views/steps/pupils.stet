@@ -1,0 +1,115 @@
+import icons { Icon }
+import extra/data_table
+import ../../rules/clock
+import ../../rules/example
+import ../../rules/incident { Pupil }
+import ../../rules/policy { ExtraTime }
+import ../../state
+import ../fields { TimeField }
+
+pub view PupilFields() {
+  var typed = ""
+
+  fn add_typed() {
+    names = incident.names_in(@typed)
+    state.change((edit it) => it.add_pupils(names))
+    @typed = ""
+  }
+
+  <div class="adding">
+    <label>
+      "Names"
+      // Leaving the field adds them too, so that they aren't lost by going on.
+      <textarea
+        rows="2"
+        placeholder="One on each line, or with commas between"
+        value={edit @typed}
+        on.change={add_typed()}
+      ></textarea>
+    </label>
+    <button type="button" on.click={add_typed()}><Icon name={icons.plus}/>"Add"</button>
+  </div>
+  if state.answers.pupils.is_empty() { <Shortcuts/> } else { <Roster/> }
+}
+
+type SeatCount = Int where 1 <= it <= 200, "Enter from 1 to 200 seats."
+
+view Shortcuts() {
+  var seats: SeatCount = 24
+
+  fn add_seats() {
+    names = List.filled_by(@seats, index => "Seat {index + 1}")
+    state.change((edit it) => it.add_pupils(names))
+  }
+
+  <p class="hint">"No time for names? Go by seat numbers, and rename them later."</p>
+  <div class="row">
+    <input
+      class="seats"
+      aria-label="Number of seats"
+      inputmode="numeric"
+      value={edit @seats}
+      on.keydown.enter.prevent={add_seats()}
+    />
+    <button type="button" on.click={add_seats()}>"Add numbered seats"</button>
+    <button
+      type="button"
+      class="ghost end"
+      on.click={state.change((edit it) => it.add_pupils(example.names))}
+    >
+      "Use a sample class"
+    </button>
+  </div>
+}
+
+view Roster() {
+  live columns = [
+    data_table.column("name", "Name", sortable: false),
+    data_table.column("extra", "Allowance", sortable: false),
+    data_table.column("own_bus", "Own bus", sortable: false, has_data: false),
+    data_table.actions_column("Remove"),
+  ]
+  live table =
+    data_table.table(state.answers.pupils, pupil => "{pupil.id}", @columns, is_paged: false)
+
+  <p class="hint">"Mark anyone who has extra time, or a bus at a different time from the rest."</p>
+  <data_table.Table table={@table} label="Pupils" cards={false} class="roster">
+    view cell(pupil, field) { <Cell pupil={pupil} field={field}/> }
+  </data_table.Table>
+}
+
+view Cell(pupil: Pupil, field: Str) {
+  fn change(make_change: fn(edit Pupil)) {
+    state.change((edit it) => it.change_pupil(pupil.id, make_change))
+  }
+
+  match field {
+    "name" => <input
+      class="name"
+      aria-label="Name of {pupil.name}"
+      value={pupil.name}
+      on.change={if not value.is_blank() { change((edit it) => it.name = value.trim()) }}
+    />
+    "extra" => <select
+      aria-label="Allowance for {pupil.name}"
+      value={pupil.extra}
+      on.change={change((edit it) => it.extra = value)}
+    >
+      for extra in ExtraTime.all { <option value={extra.name}>{extra.label}</option> }
+    </select>
+    "own_bus" => <TimeField
+      aria-label="Bus for {pupil.name}"
+      placeholder={clock.text(state.answers.sitting.bus)}
+      minute={pupil.own_bus}
+      on.change={change((edit it) => it.own_bus = value)}
+    />
+    else => <button
+      type="button"
+      class="ghost icon"
+      aria-label="Remove {pupil.name}"
+      on.click={state.change((edit it) => it.pupils.retain(other => other.id != pupil.id))}
+    >
+      <Icon name={icons.x}/>
+    </button>
+  }
+}
