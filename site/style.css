@@ -37,6 +37,30 @@ h1, h2, h3 { font-family: var(--font-heading); letter-spacing: -0.01em }
 .fields { display: grid; grid-template-columns: repeat(auto-fill, minmax(min(9rem, 45%), 1fr)); gap: 0.8rem 1rem }
 .fields input { width: 100%; min-width: 0 }
 
+/* The answers about one interruption. */
+.block { display: grid; grid-template-columns: minmax(0, 1fr); gap: 0.8rem; margin: 0; padding: 0.9rem 1rem 1rem; border: 0; border-radius: var(--radius); background: var(--desk) }
+.block h2 { margin: 0; font-size: 1.15rem; font-weight: 700 }
+
+.choices { display: grid; grid-template-columns: repeat(auto-fit, minmax(min(11rem, 40%), 1fr)); gap: 0.6rem }
+
+.choice {
+  height: auto;
+  min-height: 3.2rem;
+  padding: 0.5rem 0.9rem;
+  justify-content: flex-start;
+  gap: 0.6rem;
+  border: 1.5px solid var(--rule);
+  background: var(--sheet);
+  color: var(--foreground);
+  line-height: 1.2;
+  text-align: left;
+  white-space: normal;
+}
+
+.choice svg { flex: none; width: 1.25rem; height: 1.25rem }
+.choice:hover { border-color: var(--worked) }
+.choice[aria-pressed="true"] { border-color: var(--worked); background: var(--worked); color: var(--sheet) }
+
 input.time { width: 7rem; font-variant-numeric: tabular-nums }
 
 .eyebrow {

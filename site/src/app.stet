@@ -1,5 +1,4 @@
 // The frame around every screen.
-import calls { CallError }
 import icons { Icon }
 import widgets/tooltips
 import ./state
@@ -24,7 +23,7 @@ pub view Layout(children: view()) {
   </div>
 }
 
-view NotFound(error: CallError) at else in Layout {
+view NotFound() at else in Layout {
   <title>"Not found"</title>
   <main class="sheet stack">
     <h1>"There's no such page"</h1>

@@ -3,6 +3,7 @@ import router
 import storage
 import extra/undo
 import ./rules/incident { Incident }
+import ./rules/interruption { Interruption }
 import ./rules/plan
 import ./rules/questions { Step }
 
@@ -27,6 +28,14 @@ pub fn change(make_change: fn(edit Incident)) {
   if changed == @answers { return }
   @history.record(Before { answers: @answers, step: step_on_screen() })
   @saved.set(changed)
+}
+
+pub fn change_interruption(id: Int, make_change: fn(edit Interruption)) {
+  change((edit it) => it.change_interruption(id, make_change))
+}
+
+pub fn remove_interruption(id: Int) {
+  change((edit it) => it.interruptions.retain(each => each.id != id))
 }
 
 // Goes back to the question whose answer it takes back, so that nothing changes out of sight.

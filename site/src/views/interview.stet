@@ -6,6 +6,8 @@ import ../rules/questions { Step }
 import ../rules/wording
 import ../state
 import ./chart { Chart }
+import ./steps/what { WhatFields }
+import ./steps/who { WhoFields }
 import ./steps/pupils { PupilFields }
 import ./steps/sitting { SittingFields }
 
@@ -56,6 +58,8 @@ view Question(step: Step) {
     match step {
       :sitting => <SittingFields/>
       :pupils => <PupilFields/>
+      :what => <WhatFields/>
+      :who => <WhoFields/>
       else => {}
     }
     <div class="moves">

@@ -1,0 +1,63 @@
+// Ways to say which pupils an answer is about.
+import icons { Icon }
+import ../rules/interruption { PupilId, Who }
+import ../state
+
+// The question is put to the whole class, and the names only appear if the answer isn't the same
+// for all of them.
+pub view WhoPicker(who: Who, on.change: Who, offers_nobody: Bool = false) {
+  <div class="choices">
+    if offers_nobody {
+      <button
+        type="button"
+        class="choice"
+        aria-pressed={who == :nobody}
+        on.click={on.change(:nobody)}
+      >
+        <Icon name={icons.check}/>"Nobody"
+      </button>
+    }
+    <button
+      type="button"
+      class="choice"
+      aria-pressed={who == :everyone}
+      on.click={on.change(:everyone)}
+    >
+      <Icon name={icons.users}/>"Everyone"
+    </button>
+    <button
+      type="button"
+      class="choice"
+      aria-pressed={who is :only(_)}
+      on.click={if who is not :only(_) { on.change(:only([])) }}
+    >
+      <Icon name={icons.split}/>"Only some"
+    </button>
+  </div>
+  if who is :only(chosen) {
+    <Seats chosen={chosen} on.change={on.change(:only(value))}/>
+  }
+}
+
+view Seats(chosen: List<PupilId>, on.change: List<PupilId>) {
+  live all = state.answers.pupils.map(pupil => pupil.id)
+  live count = @all.count(id => chosen.has(id))
+
+  fn tick(pupil: PupilId, is_ticked: Bool) {
+    on.change(@all.filter(id => if id == pupil { is_ticked } else { chosen.has(id) }))
+  }
+
+  <div class="seats" role="group" aria-label="Pupils">
+    for pupil in state.answers.pupils {
+      <label>
+        <input type="checkbox" checked={chosen.has(pupil.id)} on.change={tick(pupil.id, checked)}/>
+        <span>{pupil.name}</span>
+      </label>
+    }
+  </div>
+  <div class="row tally">
+    <span class="muted">"{@count} of {@all.size} chosen"</span>
+    <button type="button" class="link end" on.click={on.change(@all)}>"Tick all"</button>
+    <button type="button" class="link" on.click={on.change([])}>"Clear"</button>
+  </div>
+}

@@ -1,0 +1,69 @@
+import icons { Icon }
+import ../../rules/interruption { Cause, Interruption }
+import ../../rules/questions
+import ../../state
+import ../fields { TimeField }
+
+const offered: List<Cause> = [:network, :website, :device, :power, :alarm, :other]
+
+pub view WhatFields() {
+  live happened = state.answers.disruptions()
+
+  fn add(cause: Cause) {
+    id = state.answers.next_id
+    state.change((edit it) => it.add_interruption(cause))
+    Window.focus("began-{id}")
+  }
+
+  for interruption in @happened { <Happening interruption={interruption}/> }
+  <p class="hint">
+    if @happened.is_empty() {
+      "Choose what stopped the test. If several things did, add each of them."
+    } else {
+      "Did anything else go wrong? Add that too. Time that overlaps is only counted once."
+    }
+  </p>
+  <div class="choices">
+    for cause in offered {
+      <button type="button" class="choice" on.click={add(cause)}>
+        <CauseIcon cause={cause}/>{cause.label}
+      </button>
+    }
+  </div>
+}
+
+view Happening(interruption: Interruption) {
+  <section class="block" aria-label={questions.title_of(interruption)}>
+    <div class="happening">
+      <h2><CauseIcon cause={interruption.cause}/>{interruption.cause.noun}</h2>
+      <label>
+        "Began at"
+        <TimeField
+          id="began-{interruption.id}"
+          minute={interruption.from}
+          on.change={state.change_interruption(interruption.id, (edit it) => it.from = value)}
+        />
+      </label>
+      <button
+        type="button"
+        class="ghost icon"
+        aria-label="Remove {questions.title_of(interruption)}"
+        on.click={state.remove_interruption(interruption.id)}
+      >
+        <Icon name={icons.x}/>
+      </button>
+    </div>
+  </section>
+}
+
+view CauseIcon(cause: Cause) {
+  match cause {
+    :network => <Icon name={icons.wifi_off}/>
+    :website => <Icon name={icons.cloud_off}/>
+    :device => <Icon name={icons.laptop}/>
+    :power => <Icon name={icons.zap_off}/>
+    :alarm => <Icon name={icons.bell_ring}/>
+    :stopped => <Icon name={icons.hand}/>
+    :other | :left_with_adult | :left_alone => <Icon name={icons.circle_ellipsis}/>
+  }
+}

@@ -1,0 +1,24 @@
+import ../../rules/questions
+import ../../state
+import ../pickers { WhoPicker }
+
+pub view WhoFields() {
+  live happened = state.answers.disruptions()
+
+  if @happened.is_empty() {
+    <p class="hint">"First " <a href="/ask/what">"say what happened"</a> "."</p>
+  } else {
+    <p class="hint">
+      "Leave out anyone who could keep working, or who had already handed the test in."
+    </p>
+  }
+  for interruption in @happened {
+    <section class="block" aria-label={questions.title_of(interruption)}>
+      <h2>{questions.title_of(interruption)}</h2>
+      <WhoPicker
+        who={interruption.who}
+        on.change={state.change_interruption(interruption.id, (edit it) => it.who = value)}
+      />
+    </section>
+  }
+}
