@@ -70,6 +70,12 @@ pub fn Interruption.fill_wave(edit self, wave_id: Int, pupils: [PupilId]) {
   }
 }
 
+pub fn Interruption.time_wave(edit self, wave_id: Int, back: Return) {
+  for edit wave in @waves {
+    if wave.id == wave_id { wave.back = back }
+  }
+}
+
 // Records when one pupil got back in, and leaves everyone else's answer as it was. `spare_id` names
 // her wave if nobody else came back at that minute.
 pub fn Interruption.bring_back(edit self, pupil: PupilId, minute: Minute, spare_id: Int) {

@@ -1,6 +1,6 @@
 // Steps that several page tests take.
 import json
-import test_tabs { BrowserTab, open_blank_tab }
+import test_tabs { BrowserTab, open_blank_tab, role }
 import ../rules/incident { Incident }
 
 // Opens the page as if these answers had been saved in it earlier.
@@ -22,4 +22,10 @@ pub fn small_class() -> Incident {
 pub fn fill(tab: BrowserTab, field: Str, text: Str) {
   tab.type(field, text)
   tab.press("tab")
+}
+
+pub fn pick(tab: BrowserTab, field: Str, name: Str) {
+  tab.type(field, name)
+  tab.click(role(:option, name))
+  tab.press("escape")
 }

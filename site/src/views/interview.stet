@@ -8,6 +8,7 @@ import ../state
 import ./chart { Chart }
 import ./steps/what { WhatFields }
 import ./steps/who { WhoFields }
+import ./steps/back { BackFields }
 import ./steps/pupils { PupilFields }
 import ./steps/sitting { SittingFields }
 
@@ -60,6 +61,7 @@ view Question(step: Step) {
       :pupils => <PupilFields/>
       :what => <WhatFields/>
       :who => <WhoFields/>
+      :back => <BackFields/>
       else => {}
     }
     <div class="moves">

@@ -1,5 +1,8 @@
 // Ways to say which pupils an answer is about.
 import icons { Icon }
+import text_search
+import widgets/combobox
+import ../rules/incident { Pupil }
 import ../rules/interruption { PupilId, Who }
 import ../state
 
@@ -60,4 +63,28 @@ view Seats(chosen: List<PupilId>, on.change: List<PupilId>) {
     <button type="button" class="link end" on.click={on.change(@all)}>"Tick all"</button>
     <button type="button" class="link" on.click={on.change([])}>"Clear"</button>
   </div>
+}
+
+// A few pupils, found by typing or picked from a list.
+pub view NamesPicker(
+  label: Str,
+  offered: List<Pupil>,
+  chosen: List<PupilId>,
+  on.change: List<PupilId>,
+) {
+  var search = ""
+
+  <combobox.MultiSelect
+    aria-label={label}
+    placeholder="Add a pupil"
+    no_options="Nobody else by that name"
+    chosen={offered.filter(pupil => chosen.has(pupil.id)).map(option_for)}
+    options={offered.filter(pupil => text_search.contains(pupil.name, @search)).map(option_for)}
+    on.search={@search = value}
+    on.change={on.change(value.filter_map(option => option.value.to_int()))}
+  />
+}
+
+fn option_for(pupil: Pupil) -> combobox.Option {
+  combobox.Option { value: "{pupil.id}", label: pupil.name }
 }

@@ -1,0 +1,1 @@
+.return { flex-wrap: nowrap; white-space: nowrap }

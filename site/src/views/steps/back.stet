@@ -1,0 +1,95 @@
+import icons { Icon }
+import ../../rules/incident { Pupil }
+import ../../rules/interruption { Interruption, Wave }
+import ../../rules/questions
+import ../../rules/wording
+import ../../state
+import ../fields { ReturnField }
+import ../pickers { NamesPicker }
+
+pub view BackFields() {
+  live happened =
+    state.answers.disruptions().filter(each => not state.answers.pupils_in(each.who).is_empty())
+
+  if @happened.is_empty() {
+    <p class="hint">"First " <a href="/ask/who">"say who was affected"</a> "."</p>
+  } else {
+    <p class="hint">
+      "Give the time when they could work again. If you're holding them to restart together, give the time when you will."
+    </p>
+  }
+  for interruption in @happened { <Returns interruption={interruption}/> }
+}
+
+view Returns(interruption: Interruption) {
+  live affected = state.answers.pupils_in(interruption.who)
+  live rest = @affected.filter(pupil => interruption.wave_of(pupil.id) is none)
+  live whose = if @rest.size <= 4 {
+    wording.names(@rest)
+  } else if @rest.size == @affected.size {
+    "All {@rest.size}"
+  } else {
+    "The other {@rest.size}"
+  }
+
+  <section class="block" aria-label={questions.title_of(interruption)}>
+    <h2>{questions.title_of(interruption)}</h2>
+    if not @rest.is_empty() {
+      <div class="wave">
+        <strong>{@whose}</strong>
+        <ReturnField
+          whose={@whose}
+          back={interruption.back}
+          on.change={state.change_interruption(interruption.id, (edit it) => it.back = value)}
+        />
+      </div>
+    }
+    for index, wave in interruption.waves {
+      <WaveFields
+        interruption_id={interruption.id}
+        affected={@affected}
+        wave={wave}
+        name="group {index + 2}"
+      />
+    }
+    if @affected.size > 1 {
+      <button
+        type="button"
+        class="link more"
+        on.click={state.change((edit it) => it.add_wave(interruption.id))}
+      >
+        <Icon name={icons.split}/>"Some got back in at a different time"
+      </button>
+    }
+  </section>
+}
+
+view WaveFields(interruption_id: Int, affected: List<Pupil>, wave: Wave, name: Str) {
+  fn change(make_change: fn(edit Interruption)) {
+    state.change_interruption(interruption_id, make_change)
+  }
+
+  <div class="wave">
+    <div>
+      <NamesPicker
+        label="Pupils in {name}"
+        offered={affected}
+        chosen={wave.pupils}
+        on.change={change((edit it) => it.fill_wave(wave.id, value))}
+      />
+    </div>
+    <ReturnField
+      whose={name}
+      back={wave.back}
+      on.change={change((edit it) => it.time_wave(wave.id, value))}
+    />
+    <button
+      type="button"
+      class="ghost icon"
+      aria-label="Remove {name}"
+      on.click={change((edit it) => it.waves.retain(other => other.id != wave.id))}
+    >
+      <Icon name={icons.x}/>
+    </button>
+  </div>
+}
