@@ -1,7 +1,9 @@
 // The proctor's answers, which are kept in the browser, and the plan that follows from them.
 import router
 import storage
+import time
 import extra/undo
+import ./rules/clock { Minute }
 import ./rules/incident { Incident }
 import ./rules/interruption { Interruption }
 import ./rules/plan
@@ -47,3 +49,9 @@ pub fn undo_change() {
 }
 
 fn step_on_screen() -> Step? { Step.from_name(try router.segments().get(1)) }
+
+// The time on this device's clock.
+pub fn wall_clock() -> Minute {
+  local = time.time_of_day(Clock.now() + Duration.from_ms(Window.utc_offset_minutes() * 60_000))
+  clock.at(local.hour, local.minute)
+}

@@ -116,13 +116,24 @@ pub fn Incident.say_nobody_left(edit self) {
 
 // Ends everything that still keeps this pupil from working.
 pub fn Incident.bring_back(edit self, pupil: PupilId, minute: Minute) {
-  spare_id = @new_id()
-  for edit each in @interruptions {
+  for index in 0..@interruptions.size {
+    each = @interruptions[index]
     if not each.who.has(pupil) or each.return_of(pupil) != :still_out { continue }
-    if each.who == :only([pupil]) and each.waves.is_empty() {
-      each.back = :at(minute)
+    others = @pupils_in(each.who).map(other => other.id).filter(id => id != pupil)
+    id = @new_id()
+    if others.is_empty() {
+      @interruptions[index] = Interruption {
+        ..each,
+        who: :only([pupil]),
+        back: :at(minute),
+        waves: [],
+      }
+    } else if each.cause.is_trip() {
+      // A trip has only one time back, so she gets a trip of her own.
+      @interruptions[index].who = :only(others)
+      @interruptions.push(Interruption { ..each, id, who: :only([pupil]), back: :at(minute) })
     } else {
-      each.bring_back(pupil, minute, spare_id)
+      @interruptions[index].bring_back(pupil, minute, id)
     }
   }
 }

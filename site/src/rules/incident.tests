@@ -13,6 +13,7 @@ test "a new pupil doesn't inherit the answers of one who was removed" {
 
 test "bringing a pupil back ends only what still keeps her out" {
   var incident = Incident {
+    pupils: [Pupil { id: 7, name: "Ada" }, Pupil { id: 8, name: "Ben" }],
     interruptions: [
       Interruption { id: 1, cause: :network, from: 600, who: :everyone, back: :at(605) },
       Interruption { id: 2, cause: :power, from: 610, who: :everyone, back: :still_out },
@@ -26,6 +27,23 @@ test "bringing a pupil back ends only what still keeps her out" {
   expect incident.interruptions.map(each => each.return_of(7))
     == [:at(605), :at(620), :at(620), :still_out]
   expect incident.interruptions[1].return_of(8) == :still_out
+}
+
+test "one of two pupils who left together comes back on a trip of her own" {
+  var incident = Incident {}
+  incident.add_pupils(["Ada", "Ben"])
+  incident.interruptions = [
+    Interruption {
+      id: 9,
+      cause: :left_with_adult,
+      from: 610,
+      who: :only([1, 2]),
+      back: :still_out,
+    },
+  ]
+  incident.bring_back(2, 620)
+  expect incident.trips().map(trip => (trip.who, trip.from, trip.back))
+    == [(:only([1]), 610, :still_out), (:only([2]), 610, :at(620))]
 }
 
 test "saying that nobody left removes the trips, and adding one takes that back" {

@@ -9,6 +9,9 @@ import ./chart { Chart }
 import ./steps/what { WhatFields }
 import ./steps/who { WhoFields }
 import ./steps/back { BackFields }
+import ./steps/left { LeftFields }
+import ./steps/now { NowFields }
+import ./steps/talk { TalkFields }
 import ./steps/pupils { PupilFields }
 import ./steps/sitting { SittingFields }
 
@@ -62,7 +65,9 @@ view Question(step: Step) {
       :what => <WhatFields/>
       :who => <WhoFields/>
       :back => <BackFields/>
-      else => {}
+      :left => <LeftFields/>
+      :talk => <TalkFields/>
+      :now => <NowFields/>
     }
     <div class="moves">
       if step.previous() is some(previous) {

@@ -1,0 +1,2 @@
+.top { display: grid; grid-template-columns: minmax(0, 1fr) auto; align-items: center; gap: 0.6rem }
+.more { justify-self: start }

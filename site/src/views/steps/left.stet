@@ -1,0 +1,88 @@
+import icons { Icon }
+import ../../rules/interruption { Cause, Interruption }
+import ../../state
+import ../fields { ReturnField, TimeField }
+import ../pickers { NamesPicker }
+
+pub view LeftFields() {
+  live trips = state.answers.trips()
+
+  // Going alone is the answer until she says otherwise, since it's the one that keeps the test
+  // safe.
+  fn add_trip() { state.change((edit it) => it.add_interruption(:left_alone)) }
+
+  <p class="hint">
+    "A pupil's clock stops while she's out. If no adult was with her, she finishes at a makeup."
+  </p>
+  <div class="choices">
+    <button
+      type="button"
+      class="choice"
+      aria-pressed={state.answers.nobody_left}
+      on.click={state.change((edit it) => it.say_nobody_left())}
+    >
+      <Icon name={icons.check}/>"Nobody left"
+    </button>
+    <button
+      type="button"
+      class="choice"
+      aria-pressed={not @trips.is_empty()}
+      on.click={if @trips.is_empty() { add_trip() }}
+    >
+      <Icon name={icons.door_open}/>"Someone left"
+    </button>
+  </div>
+  for index, trip in @trips { <Trip trip={trip} name="trip {index + 1}"/> }
+  if not @trips.is_empty() {
+    <button type="button" class="link more" on.click={add_trip()}>
+      <Icon name={icons.plus}/>"Someone left at another time"
+    </button>
+  }
+}
+
+view Trip(trip: Interruption, name: Str) {
+  fn change(make_change: fn(edit Interruption)) { state.change_interruption(trip.id, make_change) }
+
+  <section class="block" aria-label={name}>
+    <div class="top">
+      <div>
+        <NamesPicker
+          label="Pupils on {name}"
+          offered={state.answers.pupils}
+          chosen={state.answers.pupils_in(trip.who).map(pupil => pupil.id)}
+          on.change={change((edit it) => it.who = :only(value))}
+        />
+      </div>
+      <button
+        type="button"
+        class="ghost icon"
+        aria-label="Remove {name}"
+        on.click={state.remove_interruption(trip.id)}
+      >
+        <Icon name={icons.x}/>
+      </button>
+    </div>
+    <div class="row">
+      <TimeField
+        aria-label="Time out for {name}"
+        placeholder="Time out"
+        minute={trip.from}
+        on.change={change((edit it) => it.from = value)}
+      />
+      "to"
+      <ReturnField whose={name} back={trip.back} on.change={change((edit it) => it.back = value)}/>
+    </div>
+    <div class="choices">
+      for cause in [Cause.left_with_adult, Cause.left_alone] {
+        <button
+          type="button"
+          class="choice"
+          aria-pressed={trip.cause == cause}
+          on.click={change((edit it) => it.cause = cause)}
+        >
+          {cause.label}
+        </button>
+      }
+    </div>
+  </section>
+}
