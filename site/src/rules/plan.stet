@@ -135,14 +135,8 @@ fn distinct_stories(entries: [Entry]) -> List<Story> {
   stories
 }
 
-// The groups in the order that a proctor deals with them: by outcome, and then by the clock.
 pub fn in_order(groups: [Group]) -> List<Group> {
   claim is_permutation(result, groups)
 
-  groups.sorted_by(group => match group.story.ruling.outcome {
-    :resume(_, finish) => (0, Int(finish))
-    :wait(back_by) => (1, Int(back_by))
-    :makeup(why) => (2, Int(why))
-    :finished(end) => (3, Int(end))
-  })
+  groups.sorted_by(group => group.story.ruling.outcome.rank())
 }

@@ -31,6 +31,16 @@ pub fn Outcome.verdict(self) -> Verdict {
   }
 }
 
+// The order that a proctor deals with outcomes in: by verdict, and then by the clock.
+pub fn Outcome.rank(self) -> (Int, Int) {
+  match self {
+    :resume(_, finish) => (0, finish)
+    :wait(back_by) => (1, back_by)
+    :makeup(why) => (2, Int(why))
+    :finished(end) => (3, end)
+  }
+}
+
 pub type Ruling {
   pub readonly situation: Situation,
   pub readonly now: Minute,

@@ -9,17 +9,18 @@ pub fn minutes(count: Int) -> Text { count.with_noun("minute", "minutes") }
 
 pub fn pupils(count: Int) -> Text { count.with_noun("pupil", "pupils") }
 
-// Such as "Ada, Ben and Cy". A name that has a comma in it makes the others take semicolons.
-pub fn names(group: [Pupil]) -> Text {
-  all = group.map(pupil => pupil.name)
-  if all.size < 2 { return all.join("") }
-  separator = if all.any(name => name.has(',')) { "; " } else { ", " }
-  "{all[..all.size - 1].join(separator)} and {all[all.size - 1]}"
+// Such as "Ada, Ben and Cy". An item that has a comma in it makes the list take semicolons.
+pub fn list(items: [Text]) -> Text {
+  if items.size < 2 { return items.join("") }
+  separator = if items.any(item => item.has(',')) { "; " } else { ", " }
+  "{items[..items.size - 1].join(separator)} and {items[items.size - 1]}"
 }
+
+pub fn names(group: [Pupil]) -> Text { list(group.map(pupil => pupil.name)) }
 
 pub fn few_names(group: [Pupil]) -> Text {
   if group.size <= 4 { return names(group) }
-  "{group[..3].map(pupil => pupil.name).join(", ")} and {group.size - 3} more"
+  list(group[..3].map(pupil => pupil.name) + ["{group.size - 3} more"])
 }
 
 pub table reason(why: Reason) -> Str {
@@ -52,6 +53,21 @@ pub fn setback(met: Setback) -> Text {
 pub fn pauses_for_lunch(decided: Ruling) -> Bool {
   lunch = decided.situation.day.lunch
   decided.outcome is :resume(from, finish) and from < lunch.from < finish
+}
+
+// What a pupil who resumes has to know, besides when she finishes.
+pub fn cautions(decided: Ruling) -> List<Text> {
+  :resume(from, _) = decided.outcome else return []
+  lunch = decided.situation.day.lunch
+  var found = List<Text>()
+  if from > decided.now { found.push("Start again at {clock.text(from)}.") }
+  if pauses_for_lunch(decided) {
+    found.push(
+      "Pause for a supervised lunch, {clock.face(lunch.from)} to {clock.face(lunch.until)}."
+    )
+  }
+
+  found
 }
 
 // What sets this group apart, other than its times.
