@@ -18,7 +18,7 @@
   --resume: light-dark(#1c6e4a, #74cc9f);
   --wait: light-dark(#8f5a00, #ecb95c);
   --makeup: light-dark(#7039a0, #c9a2ef);
-  --lunch: light-dark(#e9dfc6, #48412f);
+  --lunch: light-dark(#e4e2de, #403e3a);
 }
 
 body { background: var(--desk) }

@@ -1,8 +1,10 @@
 // The frame around every screen.
 import icons { Icon }
+import widgets/dialog
 import widgets/tooltips
 import ./state
 import ./views/interview
+import ./views/plan/plan_page
 import ./views/welcome
 
 pub view Layout(children: view()) {
@@ -19,6 +21,7 @@ pub view Layout(children: view()) {
     <footer class="screen-only">
       "This follows a sample policy, and your district's own comes first. What you enter stays in this browser."
     </footer>
+    <dialog.ConfirmDialog/>
     <tooltips.Tooltips/>
   </div>
 }

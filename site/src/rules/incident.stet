@@ -20,6 +20,11 @@ pub data Sitting {
   bus: Minute = at(14, 45),
 }
 
+// Such as "Grade 6 reading, Room 12", or as much of that as was given.
+pub fn Sitting.heading(self) -> Text {
+  [@title, @room].filter(part => not part.is_empty()).join(", ")
+}
+
 pub data Pupil {
   key id: PupilId,
   name: Text,

@@ -95,7 +95,7 @@ pub fn workings(incident: Incident, story: Story) -> List<Text> {
   for met in story.setbacks { lines.push("{setback(met)}.") }
   if loss(decided) is some(line) { lines.push(line) }
   lines.push(
-    "Worked {minutes(decided.worked)}, so is owed {allowance} − {decided.worked} = {minutes(decided.owed)}."
+    "Worked {minutes(decided.worked)}, which leaves {allowance} − {decided.worked} = {minutes(decided.owed)} owed."
   )
   lines.push(conclusion(incident, decided))
   lines

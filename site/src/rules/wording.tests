@@ -20,7 +20,7 @@ test "the workings show that an overlap is counted once" {
     "Network failure, from 10:28 am to 10:41 am.",
     "Device failure, from 10:36 am to 10:47 am.",
     "Lost 19 minutes, and not 24, since time that overlaps is counted once.",
-    "Worked 36 minutes, so is owed 60 − 36 = 24 minutes.",
+    "Worked 36 minutes, which leaves 60 − 36 = 24 minutes owed.",
     "Working from 10:55 am ends at 11:19 am. That fits before leaving for the bus at 2:40 pm.",
   ]
 }

@@ -48,6 +48,7 @@
 }
 
 @container (width < 0.9rem) { .stretch b { visibility: hidden } }
+@container (width < 2.6rem) { .stretch i { visibility: hidden } }
 
 @media (prefers-reduced-motion: no-preference) {
   .stretch { transition: left 0.3s, width 0.3s }
@@ -55,7 +56,7 @@
 
 .kind-worked { background: var(--worked); color: var(--sheet) }
 .kind-owed { background: var(--resume); color: var(--sheet) }
-.kind-lunch { background: var(--lunch) }
+.kind-lunch { background: var(--lunch); color: var(--muted-foreground) }
 
 .kind-lost {
   background: repeating-linear-gradient(-50deg,

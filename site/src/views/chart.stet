@@ -80,7 +80,9 @@ view Lane(group: Group, stretches: List<Stretch>, axis: Axis, detail: Detail) {
         style.width="{axis.percent(stretch.minutes())}%"
         data-tip={if detail != :sketch { stretch.text() }}
       >
-        if detail != :sketch and stretch.kind != :lunch { <b>{stretch.minutes()}</b> }
+        if detail != :sketch {
+          if stretch.kind == :lunch { <i>"lunch"</i> } else { <b>{stretch.minutes()}</b> }
+        }
       </span>
     }
     if axis.has(@must_leave) {

@@ -6,6 +6,9 @@ h1 { margin: 0; font-size: clamp(2.2rem, 4.4vw, 3.4rem); font-weight: 700; line-
 h1 em { color: var(--lost) }
 .lead { margin: 0; font-size: 1.1rem; line-height: 1.5 }
 
+.ways-in > * { min-height: 2.9rem; padding-inline: 1.3rem }
+.ways-in > :not(.primary) { border: 1.5px solid var(--rule); background: var(--sheet) }
+
 .first-aid { margin-top: 0.5rem; padding-top: 1.2rem; border-top: 1px solid var(--rule) }
 .first-aid h2 { margin: 0; font-size: 1.2rem }
 .first-aid ol { margin: 0.4rem 0 0; padding-left: 1.3rem }

@@ -1,8 +1,12 @@
 // The first screen: what the guide is for, and a morning that it has worked out.
+import router
+import widgets/dialog
 import ../app { Layout }
 import ../rules/clock { at }
 import ../rules/example
+import ../rules/incident { Incident }
 import ../rules/plan
+import ../state
 import ./chart { Chart }
 
 pub view Welcome() at "/" in Layout {
@@ -18,9 +22,7 @@ pub view Welcome() at "/" in Layout {
         "Answer a few questions about what happened. You'll see who can resume, how many minutes "
         "each pupil is owed and who needs a makeup, and your incident note will be written."
       </p>
-      <div class="row">
-        <a class="button primary" href="/ask/sitting">"Start the questions"</a>
-      </div>
+      <WaysIn/>
       <div class="first-aid">
         <h2>"If it has only just happened"</h2>
         <ol>
@@ -43,4 +45,44 @@ pub view Welcome() at "/" in Layout {
       />
     </figure>
   </main>
+}
+
+view WaysIn() {
+  // The example isn't her work, so it can be replaced without asking.
+  live has_own_answers = state.answers != Incident {} and state.answers != example.room_12()
+
+  fn start() {
+    state.change((edit it) => it = Incident {})
+    router.push("/ask/sitting")
+  }
+
+  action open_example() {
+    skip if running
+
+    if @has_own_answers {
+      detail = "The example takes the place of the answers that you've given."
+      if not await dialog.confirm(
+        "Replace your answers?",
+        detail,
+        accept: "Replace them",
+        is_destructive: true,
+      ) {
+        return
+      }
+    }
+
+    state.change((edit it) => it = example.room_12())
+    router.push("/plan")
+  }
+
+  <div class="row ways-in">
+    if not @has_own_answers {
+      <button class="primary" on.click={start()}>"Start the questions"</button>
+    } else if state.open_steps.first() is some(step) {
+      <a class="button primary" href="/ask/{step.name}">"Go on with your answers"</a>
+    } else {
+      <a class="button primary" href="/plan">"Go back to your plan"</a>
+    }
+    <button on.click={open_example()}>"Explore the example"</button>
+  </div>
 }

@@ -1,0 +1,69 @@
+import test_tabs { css, open_tab }
+import ../../rules/clock { at }
+import ../../rules/example
+import ../helpers { open_with, small_class }
+
+with test_tabs
+
+test "Room 12's plan gives each pupil's time, as worked by hand" {
+  tab = open_tab("/")
+  tab.click("Explore the example")
+  expect tab.texts(css("h1")) == ["18 can resume, 2 are waiting and 4 need a makeup."]
+  expect tab.texts(css(".outcome-card .verdict")) == ["18 pupils", "2 pupils", "4 pupils"]
+  expect tab.texts(css(".outcome-card.verdict-resume li")) == [
+    "11:00 am 5 minutes owed Ivy and Omar",
+    "11:13 am 18 minutes owed Aisha, Ben, Elena, Finn, Grace, Priya, Quinn, Rosa, Uma and Wren",
+    "11:19 am 24 minutes owed Mateo",
+    "11:24 am 29 minutes owed Dara, Kofi and Sam",
+    "12:13 pm 48 minutes owed Hana and Victor Pause for a supervised lunch, 11:30 to 12:00.",
+  ]
+  expect tab.texts(css(".verdict-wait .figure")) == ["by 11:13 32 minutes owed"]
+  expect tab.texts(css(".verdict-wait .told p")) == ["Theo and Zoe"]
+  expect tab.texts(css(".outcome-card.verdict-makeup li")) == [
+    "18 min A different form Caleb and Nora Discussed the questions.",
+    "18 min A different form Jonah Left the room without an adult.",
+    "29 min The same form Lily Not enough time left today.",
+  ]
+}
+
+test "the chart draws each stretch to scale, and opens a group's workings" {
+  tab = open_with(example.room_12(), "/plan")
+  mateo = "details:nth-of-type(3)"
+  expect tab.texts(css("{mateo} .stretch")) == ["28", "19", "8", "24"]
+  expect tab.texts(css("{mateo} .headline")) == ["Finish at 11:19 am"]
+
+  // The axis runs from 10:00 to 12:20, which is 140 minutes.
+  track = tab.bounding_box(css("{mateo} .track"))
+  minute = track.width / 140.0
+  lost = tab.bounding_box(css("{mateo} .kind-lost"))
+  expect (lost.x - track.x - 28.0 * minute).abs() < 1.0 and (lost.width - 19.0 * minute).abs() < 1.0
+  expect (tab.bounding_box(css(".now")).x - track.x - 55.0 * minute).abs() < 2.0
+  expect (tab.bounding_box(css(".must-leave")).x + 2.0 - track.x - 75.0 * minute).abs() < 1.0
+
+  overlap = "Lost 19 minutes, and not 24, since time that overlaps is counted once."
+  expect not tab.is_visible(overlap)
+  tab.click(css("{mateo} summary"))
+  expect tab.is_visible(overlap)
+}
+
+test "a pupil who finished after talking is sent for review" {
+  var room = example.room_12()
+  room.now = at(11, 15)
+  tab = open_with(room, "/plan")
+  expect tab.texts(css(".outcome-card.verdict-finished li")) == [
+    "11:00 am Nothing owed Ivy and Omar",
+    "11:13 am Nothing owed Aisha, Ben, Elena, Finn, Grace, Priya, Quinn, Rosa, Uma and Wren",
+    "11:13 am Nothing owed Caleb, Jonah and Nora The coordinator has to review this test.",
+  ]
+}
+
+test "there's no plan while a question is open" {
+  tab = open_with(small_class(), "/plan")
+  expect tab.count(css(".outcome-card")) == 0
+  expect tab.texts(css("main li a")) == [
+    "What happened?",
+    "Did anyone leave the room?",
+    "Did anyone discuss the questions?",
+    "What time is it now?",
+  ]
+}

@@ -1,0 +1,46 @@
+// The plan, which is only shown once every question has a possible answer.
+import icons { Icon }
+import ../../app { Layout }
+import ../../rules/briefing
+import ../../rules/questions
+import ../../state
+import ./next_steps { NextSteps }
+
+pub view PlanPage() at "/plan" in Layout {
+  <title>"The plan"</title>
+  <main class="plan">
+    if state.open_steps.is_empty() {
+      <Heading/>
+      <NextSteps/>
+    } else {
+      <OpenQuestions/>
+    }
+  </main>
+}
+
+view Heading() {
+  <header class="screen-only">
+    <hgroup>
+      <p class="eyebrow">{state.answers.sitting.heading()}</p>
+      <h1>{briefing.summary(state.entries)}</h1>
+    </hgroup>
+    <div class="row">
+      <a class="button ghost" href="/ask/what"><Icon name={icons.pencil}/>"Change answers"</a>
+    </div>
+  </header>
+}
+
+view OpenQuestions() {
+  <section class="sheet open-questions">
+    <h1>"The plan needs a few more answers"</h1>
+    <p class="hint">"A guess here could cost a pupil her time, so the guide doesn't make one."</p>
+    <ul>
+      for step in state.open_steps {
+        <li>
+          <a href="/ask/{step.name}">{step.question}</a>
+          <span class="hint">{questions.problems(state.answers, step).join(" ")}</span>
+        </li>
+      }
+    </ul>
+  </section>
+}

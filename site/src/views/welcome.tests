@@ -1,0 +1,24 @@
+import test_tabs { css, open_tab }
+import ./helpers { open_with, small_class }
+
+with test_tabs
+
+test "the example doesn't replace her answers without asking" {
+  tab = open_with(small_class(), "/")
+  tab.click("Explore the example")
+  tab.click("Cancel")
+  tab.click("Go on with your answers")
+  expect tab.address() == "/ask/what" and tab.texts(css(".names")) == ["Ada, Ben, Cy and Di"]
+  tab.back()
+  tab.click("Explore the example")
+  tab.click("Replace them")
+  expect tab.is_visible("Grade 6 reading, Room 12")
+}
+
+test "starting after the example leaves none of it behind" {
+  tab = open_tab("/")
+  tab.click("Explore the example")
+  tab.back()
+  tab.click("Start the questions")
+  expect tab.value("Room") == "" and tab.count(css(".names")) == 0
+}
