@@ -1,6 +1,7 @@
 // The frame around every screen.
 import icons { Icon }
 import widgets/dialog
+import widgets/toasts
 import widgets/tooltips
 import ./state
 import ./views/interview
@@ -22,6 +23,7 @@ pub view Layout(children: view()) {
       "This follows a sample policy, and your district's own comes first. What you enter stays in this browser."
     </footer>
     <dialog.ConfirmDialog/>
+    <toasts.ToastList/>
     <tooltips.Tooltips/>
   </div>
 }

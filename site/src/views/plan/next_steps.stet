@@ -6,6 +6,7 @@ import ../../rules/ruling { Verdict }
 import ../../rules/wording
 import ../../state
 import ../chart { Chart }
+import ./updates { BackIn, StopTests }
 
 pub view NextSteps() {
   <div class="cards">
@@ -52,6 +53,7 @@ view Card(verdict: Verdict, title: Str, row: view(Batch)) {
       <ul>
         for batch in @batches key batch.pupils[0].id { <li>row(batch)</li> }
       </ul>
+      if verdict == :makeup { <StopTests/> }
     </section>
   }
 }
@@ -86,6 +88,7 @@ view Waiting(batch: Batch) {
     <p>{wording.names(batch.pupils)}</p>
     <small>"Any later than {clock.text(back_by)}, and it's a makeup."</small>
   </div>
+  <BackIn pupils={batch.pupils}/>
 }
 
 view Deferred(batch: Batch) {

@@ -5,6 +5,7 @@ import ../../rules/briefing
 import ../../rules/questions
 import ../../state
 import ./next_steps { NextSteps }
+import ./updates { AsOf }
 
 pub view PlanPage() at "/plan" in Layout {
   <title>"The plan"</title>
@@ -25,6 +26,7 @@ view Heading() {
       <h1>{briefing.summary(state.entries)}</h1>
     </hgroup>
     <div class="row">
+      <AsOf/>
       <a class="button ghost" href="/ask/what"><Icon name={icons.pencil}/>"Change answers"</a>
     </div>
   </header>

@@ -1,0 +1,72 @@
+import test_tabs { BrowserTab, css }
+import ../../rules/example
+import ../helpers { fill, open_with }
+
+with test_tabs
+
+fn open_example() -> BrowserTab { open_with(example.room_12(), "/plan") }
+
+fn makeup_minutes(tab: BrowserTab) -> List<Text> {
+  tab.texts(css(".verdict-makeup .figure strong"))
+}
+
+test "a waiting pupil gets a finishing time when she's back, and the other goes on waiting" {
+  tab = open_example()
+  tab.click("Theo")
+  fill(tab, "Time back for Theo and Zoe", "1105")
+  tab.click("Back in")
+  expect tab.texts(css(".verdict-resume li", showing: "Zoe")) == [
+    "12:07 pm 32 minutes owed Zoe Start again at 11:05 am. Pause for a supervised lunch, 11:30 to 12:00.",
+  ]
+  expect tab.texts(css(".verdict-wait .told p")) == ["Theo"]
+  expect tab.value("Time back for Theo") == ""
+
+  tab.type("Time back for Theo", "1114")
+  tab.press("enter")
+  expect tab.texts(css(".verdict-makeup li", showing: "Theo"))
+    == ["32 min The same form Theo Kept out for too long."]
+  expect tab.texts(css("h1")) == ["19 can resume and 5 need a makeup."]
+}
+
+test "a return that's missing or impossible is refused, and the plan stays" {
+  tab = open_example()
+  tab.click("Back in")
+  fill(tab, "Time back for Theo and Zoe", "1005")
+  tab.click("Back in")
+  expect tab.is_visible("Network failure at 10:28 am: 10:05 am is before it began.")
+  expect tab.texts(css(".verdict-wait .told p")) == ["Theo and Zoe"] and tab.is_disabled("Undo")
+}
+
+test "stopped pupils keep their minutes as the time moves on, and finishing times stay put" {
+  tab = open_example()
+  tab.click("Stopped at 10:55 am")
+  fill(tab, "As of", "1110")
+  expect makeup_minutes(tab) == ["18 min", "18 min", "29 min"]
+  expect tab.texts(css(".verdict-resume .figure")) == [
+    "11:13 am 3 minutes owed",
+    "11:19 am 9 minutes owed",
+    "11:24 am 14 minutes owed",
+    "12:13 pm 33 minutes owed",
+  ]
+}
+
+test "moving the time on asks whether the makeups were stopped" {
+  tab = open_example()
+  fill(tab, "As of", "1100")
+  tab.click("Cancel")
+  expect tab.value("As of") == "10:55 am"
+  fill(tab, "As of", "1100")
+  tab.click("They kept working")
+  expect makeup_minutes(tab) == ["13 min", "13 min", "24 min"]
+  tab.click("Undo")
+  fill(tab, "As of", "1100")
+  tab.click("I stopped them")
+  expect makeup_minutes(tab) == ["18 min", "18 min", "29 min"] and tab.value("As of") == "11:00 am"
+}
+
+test "the time can't be moved to before something happened" {
+  tab = open_example()
+  fill(tab, "As of", "1034")
+  expect tab.is_visible("Device failure at 10:36 am: that's later than the time now, 10:34 am.")
+  expect tab.value("As of") == "10:55 am"
+}
