@@ -1,18 +1,42 @@
 // The plan, which is only shown once every question has a possible answer.
 import icons { Icon }
+import widgets/tabs
 import ../../app { Layout }
 import ../../rules/briefing
 import ../../rules/questions
 import ../../state
 import ./next_steps { NextSteps }
+import ./tables { EveryPupil, MakeupList }
 import ./updates { AsOf }
 
-pub view PlanPage() at "/plan" in Layout {
+pub table Part | label: Str {
+  steps        | "What to do"
+  pupils       | "Every pupil"
+  makeups      | "Makeup list"
+}
+
+pub view PlanPage(edit part: Part = :steps) at "/plan" in Layout {
   <title>"The plan"</title>
   <main class="plan">
     if state.open_steps.is_empty() {
       <Heading/>
-      <NextSteps/>
+      <tabs.Tabs
+        id="parts"
+        class="screen-only"
+        aria-label="Parts of the plan"
+        items={Part.all}
+        selected={@part}
+        on.select={@part = value}
+      >
+        view label(each) { {each.label} }
+      </tabs.Tabs>
+      <tabs.Panel id="parts" class="panel">
+        match @part {
+          :steps => <NextSteps/>
+          :pupils => <EveryPupil/>
+          :makeups => <MakeupList/>
+        }
+      </tabs.Panel>
     } else {
       <OpenQuestions/>
     }

@@ -1,0 +1,88 @@
+// The plan with a row for each pupil: the whole class's minutes, and the makeup list.
+import fields
+import extra/data_table
+import ../../rules/briefing
+import ../../rules/plan { Entry }
+import ../../rules/ruling { Verdict }
+import ../../rules/wording
+import ../../state
+import ./paper { Paper }
+
+data Row {
+  id: Int,
+  name: Text,
+  allowance: Int,
+  worked: Int,
+  owed: Int,
+  lost: Int,
+  verdict: Verdict,
+  details: Text,
+  form: Text,
+}
+
+Row is fields.Fields
+
+fn row_for(entry: Entry) -> Row {
+  decided = entry.story.ruling
+  Row {
+    id: entry.pupil.id,
+    name: entry.pupil.name,
+    allowance: decided.situation.day.allowance,
+    worked: decided.worked,
+    owed: decided.owed,
+    lost: wording.lost_so_far(decided),
+    verdict: decided.outcome.verdict(),
+    details: wording.headline(decided),
+    form: wording.form(decided),
+  }
+}
+
+pub view EveryPupil() {
+  live columns = [
+    data_table.column("name", "Pupil"),
+    data_table.column("worked", "Worked"),
+    data_table.column("owed", "Owed"),
+    data_table.column("allowance", "Allowance"),
+    data_table.column("lost", "Lost"),
+    data_table.column("verdict", "Outcome", cell_class: "card-top"),
+    data_table.column("details", "Details", sortable: false),
+  ]
+  live table =
+    data_table.table(state.entries.map(row_for), row => "{row.id}", @columns, is_paged: false)
+
+  <Paper title="Every pupil" about="In minutes. Worked plus owed is always the full allowance.">
+    <data_table.Table table={@table} label="Every pupil">
+      view cell(row, field) {
+        if field == "verdict" {
+          <span class="verdict verdict-{row.verdict.name}">{row.verdict.label}</span>
+        } else {
+          {@table.cell_text(row, field)}
+        }
+      }
+    </data_table.Table>
+  </Paper>
+}
+
+pub view MakeupList() {
+  live columns = [
+    data_table.column("name", "Pupil"),
+    data_table.column("owed", "Minutes to give"),
+    data_table.column("form", "Test form"),
+    data_table.column("details", "Reason"),
+  ]
+  live rows = briefing.with_verdict(state.entries, :makeup).map(row_for)
+  live table = data_table.table(@rows, row => "{row.id}", @columns, is_paged: false)
+  live waiting = briefing.with_verdict(state.entries, :wait).map(entry => entry.pupil)
+
+  <Paper
+    title="Makeup list"
+    about="Each pupil goes on from where she stopped, for the minutes that she's owed."
+  >
+    <data_table.Table table={@table} label="Makeup list" empty="Nobody needs a makeup."/>
+    if not @waiting.is_empty() {
+      <p class="hint">
+        "Still waiting to get back in, and may have to be added: {wording.names(@waiting)}."
+      </p>
+    }
+  </Paper>
+}
