@@ -44,4 +44,22 @@ pub fn Policy.must_leave(self, start: Minute, lunch: Lunch, bus: Minute) -> Minu
   min(leaves_for_bus, lunch.from)
 }
 
+// The whole policy in words, as it's shown to the proctor and quoted in her note.
+pub fn Policy.rules(self) -> List<Text> {
+  lunch = if @may_pause_for_lunch {
+    "Pupils may pause for a supervised lunch, and finish after it."
+  } else {
+    "A test that began before lunch has to end by lunch."
+  }
+
+  [
+    "A pupil's clock stops whenever she can't work. Interruptions that overlap count once.",
+    "Extra time is rounded up to a whole minute.",
+    "A pupil resumes only if all the time that she's owed fits before she must leave, which is at least {@minutes_to_reach_bus.with_noun("minute", "minutes")} before her bus.",
+    lunch,
+    "A pupil who loses more than {@most_minutes_lost.with_noun("minute", "minutes")} finishes at a makeup.",
+    "A pupil who discussed the questions, or left the room without an adult, finishes at a makeup on a different form.",
+  ]
+}
+
 expect ExtraTime.all.map(extra => allowance(45, extra)) == [45, 57, 68, 90]

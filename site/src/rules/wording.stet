@@ -70,6 +70,23 @@ pub fn cautions(decided: Ruling) -> List<Text> {
   found
 }
 
+// The outcome in full, as it goes on the record.
+pub fn instructions(decided: Ruling) -> List<Text> {
+  owed = minutes(decided.owed)
+  match decided.outcome {
+    :resume(_, finish) =>
+      ["resume with {owed} owed, and finish at {clock.text(finish)}."] + cautions(decided)
+    :wait(back_by) => [
+      "waiting with {owed} owed. A makeup is needed unless back in by {clock.text(back_by)}.",
+    ]
+    :makeup(why) => ["makeup of {owed}, on {form(decided).lower_ascii()}. {reason(why)}."]
+    :finished(end) if decided.situation.is_compromised() => [
+      "had the full time by {clock.text(end)}. The coordinator has to review this test.",
+    ]
+    :finished(end) => ["had the full time by {clock.text(end)}."]
+  }
+}
+
 // What sets this group apart, other than its times.
 pub fn tags(story: Story, pupil: Pupil) -> List<Text> {
   situation = story.ruling.situation

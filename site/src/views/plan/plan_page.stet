@@ -5,6 +5,7 @@ import ../../app { Layout }
 import ../../rules/briefing
 import ../../rules/questions
 import ../../state
+import ./incident_note { IncidentNote }
 import ./next_steps { NextSteps }
 import ./tables { EveryPupil, MakeupList }
 import ./updates { AsOf }
@@ -13,6 +14,7 @@ pub table Part | label: Str {
   steps        | "What to do"
   pupils       | "Every pupil"
   makeups      | "Makeup list"
+  note         | "Incident note"
 }
 
 pub view PlanPage(edit part: Part = :steps) at "/plan" in Layout {
@@ -35,6 +37,7 @@ pub view PlanPage(edit part: Part = :steps) at "/plan" in Layout {
           :steps => <NextSteps/>
           :pupils => <EveryPupil/>
           :makeups => <MakeupList/>
+          :note => <IncidentNote/>
         }
       </tabs.Panel>
     } else {

@@ -1,0 +1,134 @@
+// The incident note, written from the proctor's answers and the plan.
+import ./briefing
+import ./clock { Minute }
+import ./incident { Incident, Pupil }
+import ./interruption { Interruption, Return }
+import ./plan { Entry }
+import ./policy
+import ./questions
+import ./ruling { Verdict }
+import ./wording
+
+pub data Section { key heading: Text, lines: List<Text> }
+
+// Sections that have nothing to say are left out.
+pub fn sections(incident: Incident, now: Minute) -> List<Section> {
+  entries = plan.entries_of(incident, now)
+  all: List<Section> = [
+    Section { heading: "The test", lines: about_the_test(incident) },
+    Section {
+      heading: "What happened",
+      lines: incident.disruptions().map(each => account(incident, each)),
+    },
+    Section { heading: "Test security", lines: security(incident) },
+    Section { heading: "Outcomes as of {clock.text(now)}", lines: outcomes(entries) },
+    Section { heading: "Policy applied", lines: incident.policy.rules() },
+    Section {
+      heading: "Proctor's remarks",
+      lines: incident.remarks.lines()
+        .filter(line => not line.is_blank())
+        .map(line => Text(line.trim())),
+    },
+  ]
+
+  all.filter(section => not section.lines.is_empty())
+}
+
+pub fn as_text(note: [Section]) -> Text {
+  var text = "INCIDENT NOTE\n"
+  for section in note {
+    text.add("\n{section.heading}\n")
+    for line in section.lines { text.add("- {line}\n") }
+  }
+
+  text
+}
+
+fn about_the_test(incident: Incident) -> List<Text> {
+  sitting = incident.sitting
+  var lines = List<Text>()
+  if not sitting.heading().is_empty() { lines.push("{sitting.heading()}.") }
+  if sitting.date is some(date) { lines.push("Date: {date}.") }
+  if not sitting.proctor.is_empty() { lines.push("Proctor: {sitting.proctor}.") }
+  lines.push(
+    "{wording.pupils(incident.pupils.size)} began at {clock.text(sitting.start)}, with a standard time of {wording.minutes(sitting.length)}."
+  )
+  lines.push(
+    "Lunch is from {clock.text(sitting.lunch.from)} to {clock.text(sitting.lunch.until)}, and the buses leave at {clock.text(sitting.bus)}."
+  )
+  for pupil in incident.pupils {
+    if pupil.extra != :standard {
+      lines.push(
+        "{pupil.name} is allowed {wording.minutes(policy.allowance(sitting.length, pupil.extra))}."
+      )
+    }
+
+    if pupil.own_bus is some(bus) {
+      lines.push("{pupil.name}'s bus leaves at {clock.text(bus)}.")
+    }
+  }
+
+  lines
+}
+
+fn account(incident: Incident, interruption: Interruption) -> Text {
+  affected = incident.pupils_in(interruption.who)
+  var text = "{questions.title_of(interruption)}: {whom(incident, affected)}."
+  returns = returns_in_order(interruption, affected)
+  for back in returns {
+    pupils = affected.filter(pupil => interruption.return_of(pupil.id) == back)
+    status = if back is :at(minute) { "Back at {clock.text(minute)}" } else { "Still out" }
+    if returns.size > 1 {
+      text.add(" {status}: {wording.names(pupils)}.")
+    } else if interruption.cause != :stopped or back != :still_out {
+      text.add(" {status}.")
+    }
+  }
+
+  text
+}
+
+fn returns_in_order(interruption: Interruption, affected: [Pupil]) -> List<Return> {
+  var returns = List<Return>()
+  for pupil in affected {
+    back = interruption.return_of(pupil.id)
+    if not returns.has(back) { returns.push(back) }
+  }
+
+  returns.sorted_by(back => (back.minute() is none, back.minute() else 0))
+}
+
+// Names whichever is shorter: those who were affected, or those who weren't.
+fn whom(incident: Incident, some_of_them: [Pupil]) -> Text {
+  others = incident.pupils.filter(pupil => not some_of_them.has(pupil))
+  if others.is_empty() { return "the whole class" }
+  if others.size < some_of_them.size {
+    "everyone except {wording.names(others)}"
+  } else {
+    wording.names(some_of_them)
+  }
+}
+
+fn security(incident: Incident) -> List<Text> {
+  var lines = incident.trips().map(trip => account(incident, trip))
+  if lines.is_empty() { lines.push("Nobody left the room.") }
+  talkers = incident.pupils_in(incident.discussed)
+  lines.push(
+    if talkers.is_empty() {
+      "Nobody discussed the questions."
+    } else {
+      "Discussed the questions: {whom(incident, talkers)}."
+    }
+  )
+  lines
+}
+
+fn outcomes(entries: [Entry]) -> List<Text> {
+  batches = Verdict.all.flat_map(verdict => briefing.batches(entries, verdict))
+  var lines: List<Text> = [briefing.summary(entries)]
+  for batch in batches {
+    lines.push("{wording.names(batch.pupils)}: {wording.instructions(batch.ruling).join(" ")}")
+  }
+
+  lines
+}

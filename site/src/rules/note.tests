@@ -1,0 +1,57 @@
+import ./clock { at }
+import ./example
+
+fn section(incident: Incident, heading: Str) -> List<Text> {
+  found = sections(incident, at(10, 55)).first_where(each => each.heading.starts_with(heading))
+  found?.lines else []
+}
+
+test "the note says who was affected, and when each was back" {
+  room = example.room_12()
+  expect section(room, "What happened") == [
+    "Network failure at 10:28 am: everyone except Ivy and Omar. Back at 10:41 am: Aisha, Ben, Caleb, Elena, Finn, Grace, Hana, Jonah, Mateo, Nora, Priya, Quinn, Rosa, Uma, Victor and Wren. Back at 10:52 am: Dara, Kofi, Lily and Sam. Still out: Theo and Zoe.",
+    "Device failure at 10:36 am: Mateo. Back at 10:47 am.",
+  ]
+  expect section(room, "Test security") == [
+    "Out of the room without an adult at 10:33 am: Jonah. Back at 10:38 am.",
+    "Discussed the questions: Caleb and Nora.",
+  ]
+}
+
+test "the note gives the facts that the outcomes rest on" {
+  expect section(example.room_12(), "The test") == [
+    "Grade 6 reading, Room 12.",
+    "Date: 2027-04-20.",
+    "Proctor: Ms. Alvarez.",
+    "24 pupils began at 10:00 am, with a standard time of 60 minutes.",
+    "Lunch is from 11:30 am to 12:00 pm, and the buses leave at 2:45 pm.",
+    "Hana is allowed 90 minutes.",
+    "Lily's bus leaves at 11:20 am.",
+    "Victor is allowed 90 minutes.",
+  ]
+}
+
+test "the note gives every pupil's outcome" {
+  expect section(example.room_12(), "Outcomes as of 10:55 am") == [
+    "18 can resume, 2 are waiting and 4 need a makeup.",
+    "Ivy and Omar: resume with 5 minutes owed, and finish at 11:00 am.",
+    "Aisha, Ben, Elena, Finn, Grace, Priya, Quinn, Rosa, Uma and Wren: resume with 18 minutes owed, and finish at 11:13 am.",
+    "Mateo: resume with 24 minutes owed, and finish at 11:19 am.",
+    "Dara, Kofi and Sam: resume with 29 minutes owed, and finish at 11:24 am.",
+    "Hana and Victor: resume with 48 minutes owed, and finish at 12:13 pm. Pause for a supervised lunch, 11:30 to 12:00.",
+    "Theo and Zoe: waiting with 32 minutes owed. A makeup is needed unless back in by 11:13 am.",
+    "Caleb and Nora: makeup of 18 minutes, on a different form. Discussed the questions.",
+    "Jonah: makeup of 18 minutes, on a different form. Left the room without an adult.",
+    "Lily: makeup of 29 minutes, on the same form. Not enough time left today.",
+  ]
+}
+
+test "a quiet room, and a stopped test, are put on the record too" {
+  var room = example.room_12()
+  room.say_nobody_left()
+  room.discussed = :nobody
+  room.stop([room.pupils[11].id], at(10, 55))
+  expect section(room, "Test security")
+    == ["Nobody left the room.", "Nobody discussed the questions."]
+  expect section(room, "What happened").last() == "Stopped by the proctor at 10:55 am: Lily."
+}

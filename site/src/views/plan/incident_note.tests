@@ -1,0 +1,24 @@
+import test_tabs { css }
+import ../../rules/example
+import ../helpers { open_with }
+
+with test_tabs
+
+test "what's copied is what's shown, with a remark that was typed a moment before" {
+  tab = open_with(example.room_12(), "/plan?part=note")
+  expect not tab.is_visible("Proctor's remarks")
+  tab.type("Your remarks", "Called the office at 10:30.")
+  tab.click("Copy")
+  expect tab.is_visible("Proctor's remarks") and tab.is_visible("The note is copied.")
+  copied = tab.copied() else ""
+  expect copied.starts_with("INCIDENT NOTE\n\nThe test\n- Grade 6 reading, Room 12.\n")
+  expect copied.ends_with("Proctor's remarks\n- Called the office at 10:30.\n")
+  expect copied.lines().filter_map(line => line.strip_prefix("- ").map(rest => Text(rest)))
+    == tab.texts(css("article section p"))
+}
+
+test "the note can be downloaded" {
+  tab = open_with(example.room_12(), "/plan?part=note")
+  tab.click("Download")
+  expect tab.downloads().map(file => file.name) == ["incident-note.txt"]
+}
