@@ -87,6 +87,20 @@ pub fn instructions(decided: Ruling) -> List<Text> {
   }
 }
 
+// A heading and a message for the pupil herself. It gives no reason for a makeup.
+pub fn slip(decided: Ruling) -> (Text, Text) {
+  owed = minutes(decided.owed)
+  match decided.outcome {
+    :resume(_, _) => {
+      left: Text = "At {clock.text(decided.now)} you had {owed} left."
+      (headline(decided), ([left] + cautions(decided)).join(" "))
+    }
+    :wait(_) => ("Please wait quietly", "Your clock is stopped. You still have {owed}.")
+    :makeup(_) => ("Stop for today", "You still have {owed}, to use on another day.")
+    :finished(_) => ("You're finished", "You've had all of your time.")
+  }
+}
+
 // What sets this group apart, other than its times.
 pub fn tags(story: Story, pupil: Pupil) -> List<Text> {
   situation = story.ruling.situation

@@ -7,12 +7,14 @@ import ../../rules/questions
 import ../../state
 import ./incident_note { IncidentNote }
 import ./next_steps { NextSteps }
+import ./slips { DeskSlips }
 import ./tables { EveryPupil, MakeupList }
 import ./updates { AsOf }
 
 pub table Part | label: Str {
   steps        | "What to do"
   pupils       | "Every pupil"
+  slips        | "Desk slips"
   makeups      | "Makeup list"
   note         | "Incident note"
 }
@@ -36,6 +38,7 @@ pub view PlanPage(edit part: Part = :steps) at "/plan" in Layout {
         match @part {
           :steps => <NextSteps/>
           :pupils => <EveryPupil/>
+          :slips => <DeskSlips/>
           :makeups => <MakeupList/>
           :note => <IncidentNote/>
         }

@@ -1,0 +1,16 @@
+import test_tabs { css }
+import ../../rules/example
+import ../helpers { open_with }
+
+with test_tabs
+
+test "each pupil gets one slip, with her own time and no reason for a makeup" {
+  tab = open_with(example.room_12(), "/plan?part=slips")
+  expect tab.texts(css("li .name")) == example.names
+  slips = tab.texts(css("main li"))
+  expect slips[0] == "Aisha Finish at 11:13 am At 10:55 am you had 18 minutes left."
+  expect slips[2] == "Caleb Stop for today You still have 18 minutes, to use on another day."
+  expect slips[7]
+    == "Hana Finish at 12:13 pm At 10:55 am you had 48 minutes left. Pause for a supervised lunch, 11:30 to 12:00."
+  expect slips[23] == "Zoe Please wait quietly Your clock is stopped. You still have 32 minutes."
+}
