@@ -1,4 +1,5 @@
 // The proctor's answers, which are kept in the browser, and the plan that follows from them.
+import locale
 import router
 import storage
 import time
@@ -38,6 +39,17 @@ pub fn change_interruption(id: Int, make_change: fn(edit Interruption)) {
 
 pub fn remove_interruption(id: Int) {
   change((edit it) => it.interruptions.retain(each => each.id != id))
+}
+
+// Puts these answers in place of the current ones, dated today, and asks the first question.
+pub fn begin(fresh: Incident) {
+  today = locale.local_date(Clock.now())
+  change((edit it) => {
+    it = fresh
+    it.sitting.date = today
+  })
+
+  router.push("/ask/sitting")
 }
 
 // Goes back to the question whose answer it takes back, so that nothing changes out of sight.

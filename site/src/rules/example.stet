@@ -64,6 +64,7 @@ pub fn room_12() -> Incident {
       proctor: "Ms. Alvarez",
       date: time.Date.of(2027, 4, 20),
     },
+    is_sitting_checked: true,
     now: at(10, 55),
   }
 

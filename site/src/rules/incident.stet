@@ -36,6 +36,8 @@ pub Pupil is fields.Fields
 
 pub data Incident {
   sitting: Sitting = Sitting {},
+  // The sitting starts out with sample times, which mustn't be used until she has looked them over.
+  is_sitting_checked: Bool = false,
   policy: Policy = Policy {},
   pupils: List<Pupil> = [],
   // Trips out of the room are among these, since they stop a pupil's clock in the same way.
@@ -53,6 +55,10 @@ pub Incident is Json
 fn Incident.new_id(edit self) -> Int {
   @next_id += 1
   @next_id - 1
+}
+
+pub fn Incident.is_begun(self) -> Bool {
+  @is_sitting_checked or not @pupils.is_empty() or not @interruptions.is_empty()
 }
 
 pub fn Incident.disruptions(self) -> List<Interruption> {
@@ -157,10 +163,5 @@ pub fn Incident.stop(edit self, take pupils: List<PupilId>, minute: Minute) {
 
 // The same class and policy, ready for another day.
 pub fn Incident.for_next_test(self) -> Incident {
-  Incident {
-    sitting: Sitting { ..@sitting, date: none },
-    policy: @policy,
-    pupils: @pupils,
-    next_id: @next_id,
-  }
+  Incident { sitting: @sitting, policy: @policy, pupils: @pupils, next_id: @next_id }
 }

@@ -66,6 +66,7 @@ pub fn latest_time(incident: Incident) -> Minute {
 fn sitting_problems(incident: Incident) -> List<Text> {
   sitting = incident.sitting
   var found = List<Text>()
+  if not incident.is_sitting_checked { found.push("Look over the times, and press Next.") }
   if sitting.lunch.until <= sitting.lunch.from { found.push("Lunch has to end after it begins.") }
   if sitting.lunch.from <= sitting.start < sitting.lunch.until {
     found.push("The test can't begin during lunch.")

@@ -10,8 +10,8 @@ fn after(step: Step, make_change: fn(edit Incident)) -> List<Text> {
 
 test "the example is complete, and a blank incident takes no answer for granted" {
   expect open_steps(example.room_12()).is_empty()
-  expect open_steps(Incident {}) == [:pupils, :what, :left, :talk, :now]
-  expect Step.all.filter(step => is_answered(Incident {}, step)) == [:sitting]
+  expect open_steps(Incident {}) == [:sitting, :pupils, :what, :left, :talk, :now]
+  expect not Step.all.any(step => is_answered(Incident {}, step))
 }
 
 test "a school day has to be in order" {

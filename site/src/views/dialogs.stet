@@ -1,5 +1,4 @@
 // The dialogs that the top bar opens.
-import router
 import widgets/dialog
 import ../rules/incident { Incident }
 import ../state
@@ -48,9 +47,8 @@ pub view PolicyDialog(on.close) {
 
 pub view StartOverDialog(on.close) {
   fn start_with(fresh: Incident) {
-    state.change((edit it) => it = fresh)
+    state.begin(fresh)
     on.close()
-    router.push("/ask/sitting")
   }
 
   <dialog.Dialog aria-label="Start over" on.close={on.close()}>

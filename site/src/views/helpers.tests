@@ -13,7 +13,7 @@ pub fn open_with(answers: Incident, address: Str) -> BrowserTab {
 }
 
 pub fn small_class() -> Incident {
-  var answers = Incident {}
+  var answers = Incident { is_sitting_checked: true }
   answers.add_pupils(["Ada", "Ben", "Cy", "Di"])
   answers
 }

@@ -24,8 +24,10 @@ nav a[aria-current] { background: var(--sheet); box-shadow: 0 0 0 1.5px var(--wo
 
 .dot { display: grid; place-items: center; width: 1.6rem; height: 1.6rem; border-radius: 50%; background: var(--rule); color: var(--foreground); font-size: 0.8rem; font-weight: 700 }
 .answered .dot { background: var(--worked); color: var(--sheet) }
+.ready .dot { background: var(--resume); color: var(--sheet) }
 .name { padding-right: 0.5rem }
-@media (width < 68rem) { .name { display: none } }
+@media (width < 74rem) { .name { display: none } }
+@media (width < 26rem) { nav a { padding: 0.15rem } }
 
 .question { display: grid; grid-template-columns: minmax(0, 1fr); gap: 1.2rem; max-width: none }
 h1 { margin: 0.15rem 0 0; font-size: clamp(1.6rem, 3vw, 2.1rem); font-weight: 700; line-height: 1.15 }

@@ -40,6 +40,10 @@ view Progress(current: Step) {
         <span class="name">{step.label}</span>
       </a>
     }
+    <a href="/plan" aria-label="The plan" class.ready={state.open_steps.is_empty()}>
+      <span class="dot"><Icon name={icons.flag}/></span>
+      <span class="name">"The plan"</span>
+    </a>
   </nav>
 }
 
@@ -50,6 +54,7 @@ view Question(step: Step) {
 
   fn go_on() {
     @has_tried = true
+    if step == :sitting { state.change((edit it) => it.is_sitting_checked = true) }
     if not @problems.is_empty() { return }
     if step.next() is some(next) { router.push("/ask/{next.name}") } else { router.push("/plan") }
   }

@@ -12,6 +12,14 @@ test "a time is shown as it was understood, and is still there after a reload" {
   expect tab.value("Buses leave") == "3:15 pm"
 }
 
+test "the sample times aren't used until she has looked them over" {
+  tab = open_tab("/plan")
+  tab.click("Which test is it?")
+  tab.click("Next")
+  tab.click("The plan")
+  expect tab.is_visible("Who is taking it?") and not tab.is_visible("Which test is it?")
+}
+
 test "an impossible answer stops Next until it's mended" {
   tab = open_tab("/ask/sitting")
   tab.type("Lunch ends", "11:00")
@@ -39,7 +47,7 @@ test "Undo goes back to the question whose answer it takes back" {
   tab = open_tab("/ask/sitting")
   expect tab.is_disabled("Undo")
   tab.type("Standard minutes", "45")
-  tab.click("Next")
+  tab.click("The class")
   tab.click("Undo")
   expect tab.value("Standard minutes") == "60" and tab.is_disabled("Undo")
 }

@@ -49,12 +49,8 @@ pub view Welcome() at "/" in Layout {
 
 view WaysIn() {
   // The example isn't her work, so it can be replaced without asking.
-  live has_own_answers = state.answers != Incident {} and state.answers != example.room_12()
-
-  fn start() {
-    state.change((edit it) => it = Incident {})
-    router.push("/ask/sitting")
-  }
+  live is_example = state.answers == example.room_12()
+  live has_own_answers = not @is_example and state.answers.is_begun()
 
   action open_example() {
     skip if running
@@ -77,7 +73,12 @@ view WaysIn() {
 
   <div class="row ways-in">
     if not @has_own_answers {
-      <button class="primary" on.click={start()}>"Start the questions"</button>
+      <button
+        class="primary"
+        on.click={state.begin(if @is_example { Incident {} } else { state.answers })}
+      >
+        "Start the questions"
+      </button>
     } else if state.open_steps.first() is some(step) {
       <a class="button primary" href="/ask/{step.name}">"Go on with your answers"</a>
     } else {
