@@ -61,6 +61,10 @@ h1, h2, h3 { font-family: var(--font-heading); letter-spacing: -0.01em }
 .choice:hover { border-color: var(--worked) }
 .choice[aria-pressed="true"] { border-color: var(--worked); background: var(--worked); color: var(--sheet) }
 
+button.link:has(svg) { display: inline-flex; align-items: center; gap: 0.4rem }
+dialog { width: min(32rem, 100% - 1.5rem); max-width: none }
+.floating-panel[role="listbox"], .floating-panel:has([role="listbox"]) { max-height: 15rem !important }
+
 input.time { width: 7rem; font-variant-numeric: tabular-nums }
 
 .eyebrow {

@@ -53,9 +53,9 @@ pub fn Policy.rules(self) -> List<Text> {
   }
 
   [
-    "A pupil's clock stops whenever she can't work. Interruptions that overlap count once.",
+    "The clock stops for any pupil who can't work. Interruptions that overlap count once.",
     "Extra time is rounded up to a whole minute.",
-    "A pupil resumes only if all the time that she's owed fits before she must leave, which is at least {@minutes_to_reach_bus.with_noun("minute", "minutes")} before her bus.",
+    "Pupils resume only if all the time that they're owed fits before they must leave, which is at least {@minutes_to_reach_bus.with_noun("minute", "minutes")} before their bus.",
     lunch,
     "A pupil who loses more than {@most_minutes_lost.with_noun("minute", "minutes")} finishes at a makeup.",
     "A pupil who discussed the questions, or left the room without an adult, finishes at a makeup on a different form.",

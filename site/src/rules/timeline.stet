@@ -80,6 +80,6 @@ pub fn Axis.ticks(self) -> List<Minute> {
   step = [10, 15, 30, 60, 120].first_where(each => (@until - @from) / each <= 5) else 240
   List
     .filled_by(@until / step + 1, n => n * step)
-    .filter(minute => @from <= minute)
+    .filter(minute => @from <= minute < @until)
     .filter_map(minute => Minute.of(minute))
 }

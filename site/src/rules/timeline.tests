@@ -35,5 +35,5 @@ test "the stretches join up, and add up to the ruling's own figures" (sketch: Sk
     == ruled.owed
 }
 
-expect axis(at(9, 50), at(11, 10)).ticks().map(clock.face)
+expect axis(at(9, 50), at(11, 12)).ticks().map(clock.face)
   == ["10:00", "10:15", "10:30", "10:45", "11:00", "11:15"]

@@ -1,7 +1,7 @@
 .chart { container-type: inline-size; print-color-adjust: exact }
 
 /* A lane has its names above its track, until the chart is wide enough to put them beside it. */
-.lanes { --before: 0rem; --after: 0rem; position: relative; isolation: isolate; padding-top: 2.3rem }
+.lanes { --before: 0rem; --after: 0rem; position: relative; isolation: isolate; margin-top: 0.3rem; padding-top: 2.3rem }
 
 .lane {
   display: grid;

@@ -1,7 +1,8 @@
-.policy { width: min(38rem, 100% - 1.5rem); max-width: none }
-ol { margin: 0; padding-left: 1.3rem }
+.policy { width: min(38rem, 100% - 1.5rem) }
+ol { margin: 0 0 1rem; padding-left: 1.3rem }
 li { margin: 0.3rem 0; line-height: 1.35 }
 form { max-width: none }
+form footer { margin-top: 0; padding-top: 0; border: 0 }
 
 .setting { display: flex; align-items: center; justify-content: space-between; gap: 1rem }
 .setting input[inputmode] { width: 4.5rem }

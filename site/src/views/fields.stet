@@ -22,6 +22,7 @@ fn spelled(minute: Minute) -> Typed { Typed { minute, spelling: clock.text(minut
 pub view TimeField(minute: Minute?, on.change: Minute?, ...input) {
   <input
     class="time"
+    inputmode="numeric"
     autocomplete="off"
     value={minute.map(spelled)}
     on.change={on.change(value?.minute)}
@@ -33,6 +34,7 @@ pub view TimeField(minute: Minute?, on.change: Minute?, ...input) {
 pub view FixedTimeField(minute: Minute, on.change: Minute, ...input) {
   <input
     class="time"
+    inputmode="numeric"
     autocomplete="off"
     value={spelled(minute)}
     on.change={on.change(value.minute)}

@@ -7,6 +7,7 @@ h1 em { color: var(--lost) }
 .lead { margin: 0; font-size: 1.1rem; line-height: 1.5 }
 
 .ways-in > * { min-height: 2.9rem; padding-inline: 1.3rem }
+@media (width < 30rem) { .ways-in > * { flex: 1 } }
 .ways-in > :not(.primary) { border: 1.5px solid var(--rule); background: var(--sheet) }
 
 .first-aid { margin-top: 0.5rem; padding-top: 1.2rem; border-top: 1px solid var(--rule) }

@@ -1,4 +1,4 @@
-.layout { display: flex; flex-wrap: wrap-reverse; align-items: end; gap: 1rem 2.5rem }
+.layout { display: flex; flex-wrap: wrap-reverse; align-items: flex-end; gap: 1rem 2.5rem }
 article { flex: 3 1 34rem; min-width: 0; font-family: var(--font-heading); font-size: 1.05rem }
 label { flex: 1 1 15rem }
 textarea { min-height: 7rem }

@@ -1,4 +1,6 @@
 .plan { display: grid; grid-template-columns: minmax(0, 1fr); gap: 1rem; align-content: start }
+.plan :global([role="tablist"]) { flex-wrap: wrap; row-gap: 0 }
+
 .panel { display: grid; grid-template-columns: minmax(0, 1fr); gap: 1rem; margin: 0; padding: 0 }
 @media print { .plan, .panel { display: block } }
 

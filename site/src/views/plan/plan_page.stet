@@ -65,7 +65,7 @@ view Heading() {
 view OpenQuestions() {
   <section class="sheet open-questions">
     <h1>"The plan needs a few more answers"</h1>
-    <p class="hint">"A guess here could cost a pupil her time, so the guide doesn't make one."</p>
+    <p class="hint">"A guess here could cost a pupil time, so the guide doesn't make one."</p>
     <ul>
       for step in state.open_steps {
         <li>

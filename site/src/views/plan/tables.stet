@@ -40,12 +40,12 @@ fn row_for(entry: Entry) -> Row {
 pub view EveryPupil() {
   live columns = [
     data_table.column("name", "Pupil"),
-    data_table.column("worked", "Worked"),
-    data_table.column("owed", "Owed"),
-    data_table.column("allowance", "Allowance"),
-    data_table.column("lost", "Lost"),
-    data_table.column("verdict", "Outcome", cell_class: "card-top"),
-    data_table.column("details", "Details", sortable: false),
+    data_table.column("worked", "Worked", width: 110),
+    data_table.column("owed", "Owed", width: 110),
+    data_table.column("allowance", "Allowance", width: 130),
+    data_table.column("lost", "Lost", width: 110),
+    data_table.column("verdict", "Outcome", width: 140, cell_class: "card-top"),
+    data_table.column("details", "Details", sortable: false, cell_class: "wrap"),
   ]
   live table =
     data_table.table(state.entries.map(row_for), row => "{row.id}", @columns, is_paged: false)
@@ -66,9 +66,9 @@ pub view EveryPupil() {
 pub view MakeupList() {
   live columns = [
     data_table.column("name", "Pupil"),
-    data_table.column("owed", "Minutes to give"),
+    data_table.column("owed", "Minutes to give", width: 160),
     data_table.column("form", "Test form"),
-    data_table.column("details", "Reason"),
+    data_table.column("details", "Reason", cell_class: "wrap"),
   ]
   live rows = briefing.with_verdict(state.entries, :makeup).map(row_for)
   live table = data_table.table(@rows, row => "{row.id}", @columns, is_paged: false)
@@ -76,7 +76,7 @@ pub view MakeupList() {
 
   <Paper
     title="Makeup list"
-    about="Each pupil goes on from where she stopped, for the minutes that she's owed."
+    about="Pupils go on from where they stopped, for the minutes that they're owed."
   >
     <data_table.Table table={@table} label="Makeup list" empty="Nobody needs a makeup."/>
     if not @waiting.is_empty() {

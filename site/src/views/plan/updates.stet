@@ -84,7 +84,7 @@ pub view StopTests() {
     } else {
       <span>"Stop their tests, so that these minutes are kept."</span>
       <button on.click={stop()}>
-        <Icon name={icons.hand}/>"Stopped at {clock.text(state.now)}"
+        <Icon name={icons.hand}/>"Stop at {clock.text(state.now)}"
       </button>
     }
   </div>

@@ -39,7 +39,7 @@ test "a return that's missing or impossible is refused, and the plan stays" {
 
 test "stopped pupils keep their minutes as the time moves on, and finishing times stay put" {
   tab = open_example()
-  tab.click("Stopped at 10:55 am")
+  tab.click("Stop at 10:55 am")
   fill(tab, "As of", "1110")
   expect makeup_minutes(tab) == ["18 min", "18 min", "29 min"]
   expect tab.texts(css(".verdict-resume .figure")) == [

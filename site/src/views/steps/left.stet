@@ -12,7 +12,7 @@ pub view LeftFields() {
   fn add_trip() { state.change((edit it) => it.add_interruption(:left_alone)) }
 
   <p class="hint">
-    "A pupil's clock stops while she's out. If no adult was with her, she finishes at a makeup."
+    "The clock stops for anyone who is out. If no adult was with them, they finish at a makeup."
   </p>
   <div class="choices">
     <button

@@ -73,7 +73,7 @@ view Roster() {
     data_table.table(state.answers.pupils, pupil => "{pupil.id}", @columns, is_paged: false)
 
   <p class="hint">"Mark anyone who has extra time, or a bus at a different time from the rest."</p>
-  <data_table.Table table={@table} label="Pupils" cards={false} class="roster">
+  <data_table.Table table={@table} label="Pupils" class="roster">
     view cell(pupil, field) { <Cell pupil={pupil} field={field}/> }
   </data_table.Table>
 }
