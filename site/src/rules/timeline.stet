@@ -30,7 +30,7 @@ pub fn past(decided: Ruling) -> List<Stretch> {
 
 // Where the minutes that she's owed will go. A waiting pupil's are drawn as late as they can be.
 pub fn future(decided: Ruling) -> List<Stretch> {
-  (day, now) = (decided.situation.day, decided.now)
+  (day, now) = (decided.situation.day, max(decided.now, decided.situation.day.start))
   match decided.outcome {
     :finished(_) => []
     :resume(_, finish) => runs(now, finish, minute => kind_of(day, minute, :owed, :lost))
@@ -39,7 +39,7 @@ pub fn future(decided: Ruling) -> List<Stretch> {
       runs(now, at_worst.finish() else now, minute => kind_of(at_worst, minute, :owed, :waiting))
     }
     :makeup(_) => {
-      from = min(now, day.must_leave)
+      from = max(day.start, min(now, day.must_leave))
       [Stretch { kind: :deferred, from, until: from + decided.owed }]
     }
   }

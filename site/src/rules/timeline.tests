@@ -24,6 +24,12 @@ test "a waiting pupil is drawn at her deadline, and a makeup from now" {
     == [(:worked, 40), (:lost, 10), (:deferred, 20)]
 }
 
+test "nothing is drawn before the test began" {
+  expect drawn(morning([]), at(9, 0)) == [(:owed, 60)]
+  early_bus = Day { ..morning([]), must_leave: at(9, 57) }
+  expect future(decided(early_bus, at(10, 30))).map(each => each.from) == [at(10, 0)]
+}
+
 type Soon = Int where 10 <= it <= 200
 
 test "the stretches join up, and add up to the ruling's own figures" (sketch: Sketch, now: Soon) {
