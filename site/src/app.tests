@@ -1,4 +1,7 @@
 import test_tabs { css, open_tab }
+import ./rules/example
+import ./rules/questions { Step }
+import ./views/helpers { fill, open_with, pick }
 
 with test_tabs
 
@@ -11,4 +14,82 @@ test "an address that doesn't exist leads back to the start" {
   tab = open_tab("/ask/nothing")
   tab.click("Go back to the start.")
   expect tab.is_visible("An example: Room 12")
+}
+
+test "a proctor goes from the first screen to a plan for her own class" {
+  tab = open_tab("/")
+  tab.click("Start the questions")
+  for (field, typed) in [
+    ("Test began at", "1230"), ("Standard minutes", "45"), ("Buses leave", "2"),
+  ] {
+    fill(tab, field, typed)
+  }
+
+  tab.click("Next")
+
+  tab.type("Names", "Ada, Ben, Cy, Di")
+  tab.click("Add")
+  tab.type("Allowance for Ben", "25% extra")
+  tab.type("Allowance for Di", "Double time")
+  tab.click("Next")
+
+  tab.click("The network failed")
+  fill(tab, "Began at", "1250")
+  tab.click("Next")
+  tab.click("Everyone")
+  tab.click("Next")
+  fill(tab, "Time back for Ada, Ben, Cy and Di", "1")
+  tab.click("Next")
+
+  // Cy's trip overlaps the outage by five minutes, and outlasts it by four.
+  tab.click("Someone left")
+  tab.click("With an adult")
+  pick(tab, "Pupils on trip 1", "Cy")
+  fill(tab, "Time out for trip 1", "1255")
+  fill(tab, "Time back for trip 1", "104")
+  tab.click("Next")
+  tab.click("Nobody")
+  tab.click("Next")
+  tab.type("The time now", "105")
+  tab.click("See the plan")
+
+  tab.reload()
+  expect tab.texts(css(".outcome-card li")) == [
+    "1:25 pm 20 minutes owed Ada",
+    "1:29 pm 24 minutes owed Cy",
+    "1:37 pm 32 minutes owed Ben",
+    "65 min The same form Di Not enough time left today.",
+  ]
+}
+
+fn every_screen() -> List<Text> {
+  ["/"]
+    + Step.all.map(step => "/ask/{step.name}")
+    + plan_page.Part.all.map(part => "/plan?part={part.name}")
+}
+
+test "every screen fits a small phone" {
+  set_time_limit(120s)
+  tab = open_with(example.room_12(), "/")
+  tab.resize(360, 740)
+  for address in every_screen() {
+    tab.visit(address)
+    expect tab.count(css("h1")) == 1 and not tab.overflows_horizontally(css("html"))
+  }
+}
+
+test "damaged answers give a blank guide, and not a broken one" {
+  tab = open_tab("/")
+  tab.store(:local, "incident", `{"now": 99999}`)
+  tab.visit("/plan")
+  expect tab.is_visible("The plan needs a few more answers")
+}
+
+test "clicking and typing at random breaks nothing" {
+  set_time_limit(120s)
+  for address in ["/ask/what", "/ask/back", "/ask/left", "/plan"] {
+    tab = open_with(example.room_12(), address)
+    tab.run_random_steps(25)
+    tab.close()
+  }
 }
