@@ -22,6 +22,7 @@
 }
 
 body { background: var(--desk) }
+h1:focus { outline: 0 }
 h1, h2, h3 { font-family: var(--font-heading); letter-spacing: -0.01em }
 
 .sheet {

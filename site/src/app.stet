@@ -1,18 +1,41 @@
-// The frame around every screen.
+// The frame of the page, and the choice of screen.
 import icons { Icon }
+import router
+import site
 import widgets/dialog
 import widgets/toasts
 import widgets/tooltips
 import ./state
 import ./views/dialogs { PolicyDialog, StartOverDialog }
-import ./views/interview
-import ./views/plan/plan_page
-import ./views/welcome
+import ./views/interview { Interview }
+import ./views/plan/plan_page { Part, PlanPage }
+import ./views/welcome { Welcome }
 
-pub view Layout(children: view()) {
-  <div class="frame">
+// The page has one address, so that any host can serve it from any folder. It opens offline, since
+// a failed network is the usual reason to need it.
+const config = site.Config { base: "./", offline: site.Offline { files: ["favicon.svg"] } }
+
+view Page() {
+  live part = Part.from_name(router.query("plan") else "")
+  live screen = (state.step, @part is none)
+
+  // A new screen starts at its top, and a screen reader at its heading.
+  task show_top {
+    restart on @screen
+    await next_draw()
+    Window.focus("heading")
+    Window.scroll_to("top")
+  }
+
+  <div class="frame" id="top">
     <TopBar/>
-    children()
+    if state.step is some(step) {
+      <Interview step={step}/>
+    } else if @part is some(part) {
+      <PlanPage part={part}/>
+    } else {
+      <Welcome/>
+    }
     <footer class="screen-only">
       "This follows a sample policy, and your district's own comes first. What you enter stays in this browser."
     </footer>
@@ -28,7 +51,7 @@ view TopBar() {
   var opened: Opened? = none
 
   <header class="screen-only">
-    <a class="home" href="/">
+    <a class="home" href="?">
       <Icon name={icons.circle_pause}/><span>"The Test Was Interrupted"</span>
     </a>
     <button
@@ -51,12 +74,4 @@ view TopBar() {
     some(:start_over) => <StartOverDialog on.close={@opened = none}/>
     none => {}
   }
-}
-
-view NotFound() at else in Layout {
-  <title>"Not found"</title>
-  <main class="sheet stack">
-    <h1>"There's no such page"</h1>
-    <p><a href="/">"Go back to the start."</a>" Your answers are still there."</p>
-  </main>
 }

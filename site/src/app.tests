@@ -10,9 +10,8 @@ test "the first screen draws the example's nine groups" {
   expect tab.texts(css(".lane .count")) == ["2", "10", "1", "3", "2", "2", "2", "1", "1"]
 }
 
-test "an address that doesn't exist leads back to the start" {
-  tab = open_tab("/ask/nothing")
-  tab.click("Go back to the start.")
+test "an address that names no screen shows the first" {
+  tab = open_tab("/?ask=nothing")
   expect tab.is_visible("An example: Room 12")
 }
 
@@ -63,9 +62,7 @@ test "a proctor goes from the first screen to a plan for her own class" {
 }
 
 fn every_screen() -> List<Text> {
-  ["/"]
-    + Step.all.map(step => "/ask/{step.name}")
-    + plan_page.Part.all.map(part => "/plan?part={part.name}")
+  ["/"] + Step.all.map(step => "/?ask={step.name}") + Part.all.map(part => "/?plan={part.name}")
 }
 
 test "every screen fits a small phone" {
@@ -78,16 +75,23 @@ test "every screen fits a small phone" {
   }
 }
 
+test "a new question starts at its top, with the focus on its heading" {
+  tab = open_with(example.room_12(), "/?ask=who")
+  tab.resize(390, 600)
+  tab.click("Next")
+  expect tab.is_focused(css("h1")) and tab.bounding_box(css(".home")).y >= 0.0
+}
+
 test "damaged answers give a blank guide, and not a broken one" {
   tab = open_tab("/")
   tab.store(:local, "incident", `{"now": 99999}`)
-  tab.visit("/plan")
+  tab.visit("/?plan=steps")
   expect tab.is_visible("The plan needs a few more answers")
 }
 
 test "clicking and typing at random breaks nothing" {
   set_time_limit(120s)
-  for address in ["/ask/what", "/ask/back", "/ask/left", "/plan"] {
+  for address in ["/?ask=what", "/?ask=back", "/?ask=left", "/?plan=steps"] {
     tab = open_with(example.room_12(), address)
     tab.run_random_steps(25)
     tab.close()

@@ -18,6 +18,7 @@ var history = undo.History<Before>.new(max_steps: 200)
 // Undo would erase what another tab has done, so a change from there ends the history.
 live saved = storage.slot("incident", Incident {}, on.outside_change: @history.clear())
 
+pub live step = Step.from_name(router.query("ask") else "")
 pub live answers = @saved.value
 pub live open_steps = questions.open_steps(@answers)
 pub live now = @answers.now else questions.latest_time(@answers)
@@ -29,7 +30,7 @@ pub fn change(make_change: fn(edit Incident)) {
   var changed = copy @answers
   make_change(edit changed)
   if changed == @answers { return }
-  @history.record(Before { answers: @answers, step: step_on_screen() })
+  @history.record(Before { answers: @answers, step: @step })
   @saved.set(changed)
 }
 
@@ -49,7 +50,7 @@ pub fn begin(fresh: Incident) {
     it.sitting.date = today
   })
 
-  router.push("/ask/sitting")
+  router.push("?ask=sitting")
 }
 
 // Goes back to the question whose answer it takes back, so that nothing changes out of sight.
@@ -57,10 +58,8 @@ pub fn undo_change() {
   var before = Before { answers: @answers, step: none }
   if not @history.undo(edit before) { return }
   @saved.set(before.answers)
-  if before.step is some(step) and step != step_on_screen() { router.push("/ask/{step.name}") }
+  if before.step is some(asked) and asked != @step { router.push("?ask={asked.name}") }
 }
-
-fn step_on_screen() -> Step? { Step.from_name(try router.segments().get(1)) }
 
 // The time on this device's clock.
 pub fn wall_clock() -> Minute {

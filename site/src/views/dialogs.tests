@@ -6,7 +6,7 @@ import ./helpers { fill, open_with }
 with test_tabs
 
 test "each setting of the policy changes its wording, and the plan" {
-  tab = open_with(example.room_12(), "/plan")
+  tab = open_with(example.room_12(), "/?plan=steps")
   tab.click("Policy")
 
   // Hana and Victor can't come back from lunch, and the two who are waiting have to beat it.
@@ -26,7 +26,7 @@ test "each setting of the policy changes its wording, and the plan" {
 test "a pupil resumes once there's just enough time to reach her bus" {
   var room = example.room_12()
   room.pupils[11].own_bus = at(11, 26)
-  tab = open_with(room, "/plan")
+  tab = open_with(room, "/?plan=steps")
   for (margin, resuming) in [("3", "Dara, Kofi and Sam"), ("2", "Dara, Kofi, Lily and Sam")] {
     tab.click("Policy")
     fill(tab, "Minutes to reach the bus", margin)
@@ -36,10 +36,10 @@ test "a pupil resumes once there's just enough time to reach her bus" {
 }
 
 test "starting over can keep the class, or erase it from the browser" {
-  tab = open_with(example.room_12(), "/plan")
+  tab = open_with(example.room_12(), "/?plan=steps")
   tab.click("Start over")
   tab.click("Keep the class")
-  expect tab.address() == "/ask/sitting" and tab.value("Room") == "Room 12"
+  expect tab.address() == "/?ask=sitting" and tab.value("Room") == "Room 12"
   expect tab.is_visible("24 pupils, in 3 groups whose answers differ.")
   expect (tab.stored(:local, "incident") else "").contains("Aisha")
   tab.click("Start over")

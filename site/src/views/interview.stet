@@ -1,7 +1,6 @@
 // One question at a time, beside a picture of the class that splits as the answers differ.
 import icons { Icon }
 import router
-import ../app { Layout }
 import ../rules/questions { Step }
 import ../rules/wording
 import ../state
@@ -15,11 +14,11 @@ import ./steps/talk { TalkFields }
 import ./steps/pupils { PupilFields }
 import ./steps/sitting { SittingFields }
 
-pub view Interview(step: Step) at "/ask/{step}" in Layout {
+pub view Interview(step: Step) {
   <title>{step.question}</title>
   <main class="interview">
     <Progress current={step}/>
-    <Question step={step}/>
+    <Question key={step} step={step}/>
     <Picture/>
   </main>
 }
@@ -29,7 +28,7 @@ view Progress(current: Step) {
     for step in Step.all {
       is_answered = questions.is_answered(state.answers, step)
       <a
-        href="/ask/{step.name}"
+        href="?ask={step.name}"
         aria-label={step.label}
         aria-current={if step == current { "step" }}
         class.answered={is_answered}
@@ -40,7 +39,7 @@ view Progress(current: Step) {
         <span class="name">{step.label}</span>
       </a>
     }
-    <a href="/plan" aria-label="The plan" class.ready={state.open_steps.is_empty()}>
+    <a href="?plan=steps" aria-label="The plan" class.ready={state.open_steps.is_empty()}>
       <span class="dot"><Icon name={icons.flag}/></span>
       <span class="name">"The plan"</span>
     </a>
@@ -56,13 +55,17 @@ view Question(step: Step) {
     @has_tried = true
     if step == :sitting { state.change((edit it) => it.is_sitting_checked = true) }
     if not @problems.is_empty() { return }
-    if step.next() is some(next) { router.push("/ask/{next.name}") } else { router.push("/plan") }
+    if step.next() is some(next) {
+      router.push("?ask={next.name}")
+    } else {
+      router.push("?plan=steps")
+    }
   }
 
   <form class="sheet question" on.submit={go_on()}>
     <hgroup>
       <p class="eyebrow">"Question {Int(step) + 1} of {Step.all.size}"</p>
-      <h1>{step.question}</h1>
+      <h1 id="heading" tabindex="-1">{step.question}</h1>
     </hgroup>
     match step {
       :sitting => <SittingFields/>
@@ -76,7 +79,7 @@ view Question(step: Step) {
     }
     <div class="moves">
       if step.previous() is some(previous) {
-        <a class="button ghost" href="/ask/{previous.name}">
+        <a class="button ghost" href="?ask={previous.name}">
           <Icon name={icons.arrow_left}/>"Back"
         </a>
       }

@@ -13,7 +13,7 @@ test "a time is shown as it was understood, and is still there after a reload" {
 }
 
 test "the sample times aren't used until she has looked them over" {
-  tab = open_tab("/plan")
+  tab = open_tab("/?plan=steps")
   tab.click("Which test is it?")
   tab.click("Next")
   tab.click("The plan")
@@ -21,7 +21,7 @@ test "the sample times aren't used until she has looked them over" {
 }
 
 test "an impossible answer stops Next until it's mended" {
-  tab = open_tab("/ask/sitting")
+  tab = open_tab("/?ask=sitting")
   tab.type("Lunch ends", "11:00")
   tab.click("Next")
   expect tab.texts(css(".problems li")) == ["Lunch has to end after it begins."]
@@ -31,20 +31,20 @@ test "an impossible answer stops Next until it's mended" {
 }
 
 test "what isn't a time or a length stops Next, and isn't saved" {
-  tab = open_tab("/ask/sitting")
+  tab = open_tab("/?ask=sitting")
   for (field, typed, kept) in [
     ("Test began at", "10:5", "10:00 am"), ("Standard minutes", "0", "60"),
   ] {
     tab.type(field, typed)
     tab.click("Next")
-    expect tab.address() == "/ask/sitting"
+    expect tab.address() == "/?ask=sitting"
     tab.reload()
     expect tab.value(field) == kept
   }
 }
 
 test "Undo goes back to the question whose answer it takes back" {
-  tab = open_tab("/ask/sitting")
+  tab = open_tab("/?ask=sitting")
   expect tab.is_disabled("Undo")
   tab.type("Standard minutes", "45")
   tab.click("The class")
@@ -53,8 +53,8 @@ test "Undo goes back to the question whose answer it takes back" {
 }
 
 test "a second tab's change arrives, and can't be erased by Undo in the first" {
-  first = open_tab("/ask/sitting")
-  second = open_tab("/ask/sitting")
+  first = open_tab("/?ask=sitting")
+  second = open_tab("/?ask=sitting")
   first.type("Room", "12")
   first.press("tab")
   second.type("Standard minutes", "45")

@@ -1,7 +1,6 @@
 // The first screen: what the guide is for, and a morning that it has worked out.
 import router
 import widgets/dialog
-import ../app { Layout }
 import ../rules/clock { at }
 import ../rules/example
 import ../rules/incident { Incident }
@@ -9,7 +8,7 @@ import ../rules/plan
 import ../state
 import ./chart { Chart }
 
-pub view Welcome() at "/" in Layout {
+pub view Welcome() {
   live room = example.room_12()
   live now = @room.now else at(10, 55)
 
@@ -17,7 +16,9 @@ pub view Welcome() at "/" in Layout {
   <main class="welcome">
     <div class="pitch">
       <p class="eyebrow">"A guide for proctors"</p>
-      <h1>"The test was " <em>"interrupted."</em> " Nobody has to lose a minute."</h1>
+      <h1 id="heading" tabindex="-1">
+        "The test was " <em>"interrupted."</em> " Nobody has to lose a minute."
+      </h1>
       <p class="lead">
         "Answer a few questions about what happened. You'll see who can resume, how many minutes "
         "each pupil is owed and who needs a makeup, and your incident note will be written."
@@ -68,7 +69,7 @@ view WaysIn() {
     }
 
     state.change((edit it) => it = example.room_12())
-    router.push("/plan")
+    router.push("?plan=steps")
   }
 
   <div class="row ways-in">
@@ -80,9 +81,9 @@ view WaysIn() {
         "Start the questions"
       </button>
     } else if state.open_steps.first() is some(step) {
-      <a class="button primary" href="/ask/{step.name}">"Go on with your answers"</a>
+      <a class="button primary" href="?ask={step.name}">"Go on with your answers"</a>
     } else {
-      <a class="button primary" href="/plan">"Go back to your plan"</a>
+      <a class="button primary" href="?plan=steps">"Go back to your plan"</a>
     }
     <button on.click={open_example()}>"Explore the example"</button>
   </div>

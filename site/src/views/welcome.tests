@@ -8,7 +8,7 @@ test "the example doesn't replace her answers without asking" {
   tab.click("Explore the example")
   tab.click("Cancel")
   tab.click("Go on with your answers")
-  expect tab.address() == "/ask/what" and tab.texts(css(".names")) == ["Ada, Ben, Cy and Di"]
+  expect tab.address() == "/?ask=what" and tab.texts(css(".names")) == ["Ada, Ben, Cy and Di"]
   tab.back()
   tab.click("Explore the example")
   tab.click("Replace them")

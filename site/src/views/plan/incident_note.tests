@@ -5,7 +5,7 @@ import ../helpers { open_with }
 with test_tabs
 
 test "what's copied is what's shown, with a remark that was typed a moment before" {
-  tab = open_with(example.room_12(), "/plan?part=note")
+  tab = open_with(example.room_12(), "/?plan=note")
   expect not tab.is_visible("Proctor's remarks")
   tab.type("Your remarks", "Called the office at 10:30.")
   tab.click("Copy")
@@ -18,7 +18,7 @@ test "what's copied is what's shown, with a remark that was typed a moment befor
 }
 
 test "the note can be downloaded" {
-  tab = open_with(example.room_12(), "/plan?part=note")
+  tab = open_with(example.room_12(), "/?plan=note")
   tab.click("Download")
   expect tab.downloads().map(file => file.name) == ["incident-note.txt"]
 }

@@ -27,7 +27,7 @@ test "Room 12's plan gives each pupil's time, as worked by hand" {
 }
 
 test "the chart draws each stretch to scale, and opens a group's workings" {
-  tab = open_with(example.room_12(), "/plan")
+  tab = open_with(example.room_12(), "/?plan=steps")
   mateo = "details:nth-of-type(3)"
   expect tab.texts(css("{mateo} .stretch")) == ["28", "19", "8", "24"]
   expect tab.texts(css("{mateo} .headline")) == ["Finish at 11:19 am"]
@@ -49,7 +49,7 @@ test "the chart draws each stretch to scale, and opens a group's workings" {
 test "a pupil who finished after talking is sent for review" {
   var room = example.room_12()
   room.now = at(11, 15)
-  tab = open_with(room, "/plan")
+  tab = open_with(room, "/?plan=steps")
   expect tab.texts(css(".outcome-card.verdict-finished li")) == [
     "11:00 am Nothing owed Ivy and Omar",
     "11:13 am Nothing owed Aisha, Ben, Elena, Finn, Grace, Priya, Quinn, Rosa, Uma and Wren",
@@ -58,7 +58,7 @@ test "a pupil who finished after talking is sent for review" {
 }
 
 test "there's no plan while a question is open" {
-  tab = open_with(small_class(), "/plan")
+  tab = open_with(small_class(), "/?plan=steps")
   expect tab.count(css(".outcome-card")) == 0
   expect tab.texts(css("main li a")) == [
     "What happened?",

@@ -5,7 +5,7 @@ import ../helpers { open_with }
 with test_tabs
 
 test "each pupil gets one slip, with her own time and no reason for a makeup" {
-  tab = open_with(example.room_12(), "/plan?part=slips")
+  tab = open_with(example.room_12(), "/?plan=slips")
   expect tab.texts(css("li .name")) == example.names
   slips = tab.texts(css("main li"))
   expect slips[0] == "Aisha Finish at 11:13 am At 10:55 am you had 18 minutes left."

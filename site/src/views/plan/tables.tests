@@ -7,7 +7,7 @@ import ../helpers { open_with, small_class }
 with test_tabs
 
 test "each pupil has one row, in which worked and owed make up her allowance" {
-  tab = open_with(example.room_12(), "/plan")
+  tab = open_with(example.room_12(), "/?plan=steps")
   tab.resize(1280, 1600)
   tab.click("Every pupil")
   expect tab.texts(css("tbody td:first-child")).filter(name => not name.is_empty()) == example.names
@@ -21,7 +21,7 @@ test "each pupil has one row, in which worked and owed make up her allowance" {
 }
 
 test "the makeup list gives each pupil's minutes and form, and warns of who may be added" {
-  tab = open_with(example.room_12(), "/plan?part=makeups")
+  tab = open_with(example.room_12(), "/?plan=makeups")
   expect tab.texts(css("tbody tr")).filter(row => not row.is_empty()) == [
     "Caleb 18 A different form Discussed the questions",
     "Jonah 18 A different form Left the room without an adult",
@@ -37,5 +37,5 @@ test "an empty makeup list says so" {
     Interruption { id: 50, cause: :alarm, from: at(10, 5), who: :everyone, back: :at(at(10, 15)) },
   ]
   (answers.nobody_left, answers.discussed, answers.now) = (true, :nobody, at(10, 15))
-  expect open_with(answers, "/plan?part=makeups").is_visible("Nobody needs a makeup.")
+  expect open_with(answers, "/?plan=makeups").is_visible("Nobody needs a makeup.")
 }

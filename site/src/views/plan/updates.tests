@@ -4,7 +4,7 @@ import ../helpers { fill, open_with }
 
 with test_tabs
 
-fn open_example() -> BrowserTab { open_with(example.room_12(), "/plan") }
+fn open_example() -> BrowserTab { open_with(example.room_12(), "/?plan=steps") }
 
 fn makeup_minutes(tab: BrowserTab) -> List<Text> {
   tab.texts(css(".verdict-makeup .figure strong"))

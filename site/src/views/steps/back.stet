@@ -12,7 +12,7 @@ pub view BackFields() {
     state.answers.disruptions().filter(each => not state.answers.pupils_in(each.who).is_empty())
 
   if @happened.is_empty() {
-    <p class="hint">"First " <a href="/ask/who">"say who was affected"</a> "."</p>
+    <p class="hint">"First " <a href="?ask=who">"say who was affected"</a> "."</p>
   } else {
     <p class="hint">
       "Give the time when they could work again. If you're holding them to restart together, give the time when you will."

@@ -9,7 +9,7 @@ fn open_outage() -> BrowserTab {
   answers.interruptions = [
     Interruption { id: 50, cause: :network, from: at(10, 28), who: :everyone },
   ]
-  open_with(answers, "/ask/back")
+  open_with(answers, "/?ask=back")
 }
 
 test "one time does for the whole class, and only those who differ are split off" {

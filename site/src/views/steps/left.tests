@@ -4,7 +4,7 @@ import ../helpers { fill, open_with, pick, small_class }
 with test_tabs
 
 test "nobody is assumed to have stayed, or to have kept quiet" {
-  tab = open_with(small_class(), "/ask/left")
+  tab = open_with(small_class(), "/?ask=left")
   tab.click("Next")
   expect tab.texts(css(".problems li")) == ["Say whether anyone left the room."]
   tab.click("Nobody left")
@@ -14,12 +14,12 @@ test "nobody is assumed to have stayed, or to have kept quiet" {
   tab.click("Only some")
   tab.click("Ben")
   tab.click("Next")
-  expect tab.address() == "/ask/now"
+  expect tab.address() == "/?ask=now"
   expect tab.texts(css(".label")) == ["Ada, Cy and Di", "Ben Talked"]
 }
 
 test "a trip needs a pupil and both of its times, and goes if nobody left after all" {
-  tab = open_with(small_class(), "/ask/left")
+  tab = open_with(small_class(), "/?ask=left")
   tab.double_click("Someone left")
   expect tab.count(css("main section")) == 1
   tab.click("With an adult")

@@ -8,7 +8,7 @@ with test_tabs
 test "the clock button gives the time where the proctor is" {
   tab = open_blank_tab()
   tab.set_time_zone("Asia/Kolkata")
-  tab.visit("/ask/now")
+  tab.visit("/?ask=now")
   tab.click("Use the clock")
   there = time.time_of_day(Clock.now() + 330m)
   expect tab.value("The time now") == clock.text(clock.at(there.hour, there.minute))
@@ -16,7 +16,7 @@ test "the clock button gives the time where the proctor is" {
 
 test "a time after the last bus gets a warning" {
   warning = "The buses have left by then, so nobody can be told to resume."
-  tab = open_with(small_class(), "/ask/now")
+  tab = open_with(small_class(), "/?ask=now")
   fill(tab, "The time now", "10:55 pm")
   expect tab.is_visible(warning)
   fill(tab, "The time now", "10:55")

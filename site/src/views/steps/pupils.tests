@@ -3,7 +3,7 @@ import test_tabs { css, open_tab }
 with test_tabs
 
 test "the class starts as one group, and splits by allowance and by bus" {
-  tab = open_tab("/ask/pupils")
+  tab = open_tab("/?ask=pupils")
   tab.type("Names", "Ada, Ben, Cy, Di")
   tab.click("Add")
   expect tab.is_visible("4 pupils, all in one group.")
@@ -19,14 +19,14 @@ test "the class starts as one group, and splits by allowance and by bus" {
 }
 
 test "names that were typed but not added aren't lost by leaving" {
-  tab = open_tab("/ask/pupils")
+  tab = open_tab("/?ask=pupils")
   tab.type("Names", "Ada\nBen")
   tab.click("What happened")
   expect tab.texts(css(".names")) == ["Ada and Ben"]
 }
 
 test "seats can be numbered, renamed and removed, but a name can't be blank" {
-  tab = open_tab("/ask/pupils")
+  tab = open_tab("/?ask=pupils")
   tab.type("Number of seats", "3")
   tab.click("Add numbered seats")
   tab.type("Name of Seat 1", "Ada")
@@ -39,7 +39,7 @@ test "seats can be numbered, renamed and removed, but a name can't be blank" {
 }
 
 test "an empty class doesn't go on" {
-  tab = open_tab("/ask/pupils")
+  tab = open_tab("/?ask=pupils")
   tab.click("Next")
   expect tab.texts(css(".problems li")) == ["Add at least one pupil."]
 }

@@ -4,7 +4,7 @@ import ../helpers { fill, open_with, small_class }
 with test_tabs
 
 test "choosing what happened asks when it began, and won't go on without that" {
-  tab = open_with(small_class(), "/ask/what")
+  tab = open_with(small_class(), "/?ask=what")
   tab.click("Next")
   expect tab.texts(css(".problems li")) == ["Choose what happened."]
   tab.click("The network failed")
@@ -16,7 +16,7 @@ test "choosing what happened asks when it began, and won't go on without that" {
 }
 
 test "something that was added by mistake can be removed" {
-  tab = open_with(small_class(), "/ask/what")
+  tab = open_with(small_class(), "/?ask=what")
   tab.click("The power went out")
   tab.click("An alarm went off")
   tab.click("Remove Power outage")
@@ -24,7 +24,7 @@ test "something that was added by mistake can be removed" {
 }
 
 test "the class splits only if some weren't affected" {
-  tab = open_with(small_class(), "/ask/what")
+  tab = open_with(small_class(), "/?ask=what")
   tab.click("The network failed")
   fill(tab, "Began at", "1028")
   tab.click("Next")

@@ -6,7 +6,7 @@ pub view WhoFields() {
   live happened = state.answers.disruptions()
 
   if @happened.is_empty() {
-    <p class="hint">"First " <a href="/ask/what">"say what happened"</a> "."</p>
+    <p class="hint">"First " <a href="?ask=what">"say what happened"</a> "."</p>
   } else {
     <p class="hint">
       "Leave out anyone who could keep working, or who had already handed the test in."
