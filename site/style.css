@@ -94,6 +94,7 @@ input.time { width: 7rem; font-variant-numeric: tabular-nums }
 }
 
 @media print {
+  :root { --sheet: white }
   body { background: none }
   .screen-only { display: none !important }
   .sheet { border: 0; padding: 0; box-shadow: none; background: none }

@@ -77,7 +77,7 @@
 .now { top: 2.2rem; border-left: 2px solid var(--foreground); translate: -1px }
 .tick span, .now span { position: absolute; bottom: 100%; translate: -50%; line-height: 1.1rem }
 .now span { margin-bottom: 1.05rem; padding: 0 0.45rem; border-radius: 1em; background: var(--foreground); color: var(--sheet); font-weight: 700 }
-.tick:first-child span { translate: -0.6rem }
+.tick:first-child span { translate: 0 }
 
 .legend { display: flex; flex-wrap: wrap; gap: 0.2rem 1.1rem; margin: 0.8rem 0 0; padding: 0; color: var(--muted-foreground); font-size: 0.8rem; list-style: none }
 .legend li { display: flex; align-items: center; gap: 0.4rem; margin: 0 }

@@ -3,4 +3,5 @@
 .seats { width: 4rem }
 /* Half a row shows at the bottom, as a sign that there are more. */
 .roster { max-height: 21.5rem }
+@media (width < 40rem) { .roster { max-height: 32.5rem } }
 .name { width: 100%; min-width: 5rem }
