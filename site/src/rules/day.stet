@@ -102,5 +102,11 @@ pub fn Day.is_still_out(self) -> Bool { @gaps.any(gap => gap.until is none) }
 
 // Her day as it would be if everything that still keeps her out ended at `minute`.
 pub fn Day.back_at(self, minute: Minute) -> Day {
+  claim result == Day { ..self, gaps: result.gaps } and result.gaps.size == @gaps.size
+  claim every index, gap in @gaps {
+    result.gaps[index]
+      == Gap { from: gap.from, until: if gap.until is none { some(minute) } else { gap.until } }
+  }
+
   Day { ..self, gaps: @gaps.map(gap => Gap { from: gap.from, until: gap.until else minute }) }
 }

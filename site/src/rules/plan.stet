@@ -66,6 +66,10 @@ spec fn is_faithful(incident: Incident, pupil: Pupil, now: Minute, decided: Ruli
   must_leave =
     incident.policy.must_leave(sitting.start, sitting.lunch, pupil.own_bus else sitting.bus)
   decided == ruling.decide(decided.situation, now, incident.policy.most_minutes_lost)
+    and decided.situation.discussed == incident.discussed.has(pupil.id)
+    and decided.situation.left_alone == (any each in incident.interruptions {
+      each.cause == :left_alone and each.who.has(pupil.id)
+    })
     and decided.worked + decided.owed == policy.allowance(sitting.length, pupil.extra)
     and every minute: Int {
       is_open(day, minute)
@@ -137,6 +141,9 @@ fn distinct_stories(entries: [Entry]) -> List<Story> {
 
 pub fn in_order(groups: [Group]) -> List<Group> {
   claim is_permutation(result, groups)
+  claim every index in 1..result.size {
+    result[index - 1].story.ruling.outcome.rank() <= result[index].story.ruling.outcome.rank()
+  }
 
   groups.sorted_by(group => group.story.ruling.outcome.rank())
 }

@@ -41,6 +41,7 @@ pub fn Outcome.rank(self) -> (Int, Int) {
   }
 }
 
+// Only `decide` makes one of these, so its claims hold for every ruling too.
 pub type Ruling {
   pub readonly situation: Situation,
   pub readonly now: Minute,
@@ -62,6 +63,11 @@ pub fn Situation.is_compromised(self) -> Bool { @discussed or @left_alone }
 
 // Whether the test can be finished today, without her having lost more than the policy allows.
 pub fn can_finish(day: Day, limit: LostLimit) -> Bool {
+  claim if result { open_minutes(day, 0, day.must_leave) >= day.allowance }
+  claim if not result {
+    open_minutes(day, 0, day.must_leave) < day.allowance or day.lost(day.must_leave) > limit
+  }
+
   day.finish() is some(finish) and day.lost(finish) <= limit
 }
 
@@ -75,6 +81,9 @@ pub fn decide(situation: Situation, now: Minute, limit: LostLimit) -> Ruling {
 
   // Nobody is told to resume unless she gets exactly what she's owed before she must leave.
   claim if outcome is :resume(from, finish) { fits(day, now, from, finish, result.owed) }
+
+  // Everyone who can resume is told to, and nobody is kept waiting for a chance that she hasn't
+  // got.
   claim (outcome is :resume(_, _))
     == (result.owed > 0
       and not situation.is_compromised()
@@ -87,6 +96,16 @@ pub fn decide(situation: Situation, now: Minute, limit: LostLimit) -> Ruling {
       and can_finish(day.back_at(back_by), limit)
   }
 
+  // The reason that's given for a makeup is true.
+  claim if outcome is :makeup(reason) {
+    match reason {
+      :discussed => situation.discussed
+      :left_alone => situation.left_alone
+      :no_time => open_minutes(as_if_back(day, now), 0, day.must_leave) < day.allowance
+      :out_too_long => as_if_back(day, now).lost(day.must_leave) > limit
+    }
+  }
+
   // Nobody is sent to a makeup if she could be allowed to finish today.
   claim if outcome is :makeup(_) {
     situation.is_compromised() or not can_finish(as_if_back(day, now), limit)
@@ -94,8 +113,7 @@ pub fn decide(situation: Situation, now: Minute, limit: LostLimit) -> Ruling {
 
   worked = situation.day.worked(now)
   owed = situation.day.allowance - worked
-  next = outcome_of(situation, now, limit)
-  Ruling { situation, now, worked, owed, outcome: next }
+  Ruling { situation, now, worked, owed, outcome: outcome_of(situation, now, limit) }
 }
 
 // Where there are several reasons for a makeup, the first is the one that's given.
