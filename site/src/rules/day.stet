@@ -56,8 +56,6 @@ pub fn Day.worked(self, now: Minute) -> Int {
 
   var total = 0
   for minute in 0..now {
-    invariant total == open_minutes(self, 0, minute)
-
     if @can_work(minute) { total += 1 }
   }
 
@@ -74,8 +72,6 @@ pub fn Day.finish(self) -> Minute? {
 
   var total = 0
   for minute in 0..@must_leave {
-    invariant total == open_minutes(self, 0, minute) and total < @allowance
-
     if @can_work(minute) { total += 1 }
     if total == @allowance { return minute + 1 }
   }

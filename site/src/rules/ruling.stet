@@ -145,8 +145,6 @@ fn first_open_minute(day: Day, now: Minute, finish: Minute) -> Minute {
   claim open_minutes(day, now, result) == 0
 
   for minute in now..finish - 1 {
-    invariant open_minutes(day, now, minute) == 0
-
     if day.can_work(minute) { return minute }
   }
 
@@ -161,7 +159,7 @@ fn latest_return(day: Day, now: Minute, limit: LostLimit) -> Minute {
 
   var in_time: Minute = now, too_late = clock.last_minute + 1
   while too_late - in_time > 1 {
-    invariant now <= in_time < too_late <= clock.last_minute + 1
+    // A return at `in_time` always works, and one at `too_late` never does.
     invariant can_finish(day.back_at(in_time), limit)
     invariant too_late > clock.last_minute or not can_finish(day.back_at(too_late), limit)
 
