@@ -20,6 +20,7 @@
 .count {
   flex: none;
   min-width: 1.55rem;
+  padding: 0 0.2rem;
   border-radius: 0.35rem;
   background: var(--desk);
   box-shadow: inset 0 0 0 1px var(--rule);

@@ -63,7 +63,7 @@ view Finishing(batch: Batch) {
 
   <Figure big={clock.text(finish)} small="{wording.minutes(batch.ruling.owed)} owed"/>
   <div class="told">
-    <p>{wording.names(batch.pupils)}</p>
+    <Names batch={batch}/>
     for caution in wording.cautions(batch.ruling) { <small>{caution}</small> }
   </div>
 }
@@ -73,7 +73,7 @@ view Finished(batch: Batch) {
 
   <Figure big={clock.text(end)} small="Nothing owed"/>
   <div class="told">
-    <p>{wording.names(batch.pupils)}</p>
+    <Names batch={batch}/>
     if batch.ruling.situation.is_compromised() {
       <small>"The coordinator has to review this test."</small>
     }
@@ -85,7 +85,7 @@ view Waiting(batch: Batch) {
 
   <Figure big="by {clock.face(back_by)}" small="{wording.minutes(batch.ruling.owed)} owed"/>
   <div class="told">
-    <p>{wording.names(batch.pupils)}</p>
+    <Names batch={batch}/>
     <small>"Any later than {clock.text(back_by)}, and it's a makeup."</small>
   </div>
   <BackIn pupils={batch.pupils}/>
@@ -94,9 +94,17 @@ view Waiting(batch: Batch) {
 view Deferred(batch: Batch) {
   <Figure big="{batch.ruling.owed} min" small={wording.form(batch.ruling)}/>
   <div class="told">
-    <p>{wording.names(batch.pupils)}</p>
+    <Names batch={batch}/>
     <small>"{wording.headline(batch.ruling)}."</small>
   </div>
+}
+
+view Names(batch: Batch) {
+  live is_everyone = batch.pupils.size == state.entries.size and batch.pupils.size > 4
+
+  <p>
+    if @is_everyone { "The whole class" } else { {wording.names(batch.pupils)} }
+  </p>
 }
 
 view Figure(big: Str, small: Str) {

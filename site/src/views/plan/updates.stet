@@ -113,6 +113,7 @@ pub view BackIn(pupils: List<Pupil>) {
     on.submit={record()}
   >
     if pupils.size > 1 {
+      <strong>"Who's back?"</strong>
       for pupil in pupils {
         <label>
           <input
@@ -123,6 +124,15 @@ pub view BackIn(pupils: List<Pupil>) {
           {pupil.name}
         </label>
       }
+    }
+    if pupils.size > 3 {
+      <button
+        type="button"
+        class="link"
+        on.click={@still_out = if @still_out.is_empty() { ids(pupils) } else { [] }}
+      >
+        if @still_out.is_empty() { "Clear" } else { "Tick all" }
+      </button>
     }
     <span class="entry">
       <TimeField

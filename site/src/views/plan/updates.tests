@@ -1,6 +1,8 @@
 import test_tabs { BrowserTab, css }
+import ../../rules/clock { at }
 import ../../rules/example
-import ../helpers { fill, open_with }
+import ../../rules/interruption { Interruption }
+import ../helpers { fill, open_with, small_class }
 
 with test_tabs
 
@@ -26,6 +28,28 @@ test "a waiting pupil gets a finishing time when she's back, and the other goes 
   expect tab.texts(css(".verdict-makeup li", showing: "Theo"))
     == ["32 min The same form Theo Kept out for too long."]
   expect tab.texts(css("h1")) == ["19 can resume and 5 need a makeup."]
+}
+
+test "a class that's all locked out comes back a few at a time" {
+  var answers = small_class()
+  answers.add_pupils(["Ed"])
+  answers.interruptions = [
+    Interruption { id: 50, cause: :network, from: at(10, 20), who: :everyone, back: :still_out },
+  ]
+  (answers.nobody_left, answers.discussed, answers.now) = (true, :nobody, at(10, 25))
+  tab = open_with(answers, "/?plan=steps")
+  expect tab.texts(css(".told p")) == ["The whole class"]
+  tab.click("Clear")
+  expect tab.is_disabled("Back in")
+  tab.click("Ada")
+  fill(tab, "Time back for Ada, Ben, Cy and 2 more", "1023")
+  tab.click("Back in")
+  fill(tab, "Time back for Ben, Cy, Di and Ed", "1030")
+  tab.click("Back in")
+  expect tab.texts(css(".outcome-card li")) == [
+    "11:03 am 38 minutes owed Ada",
+    "11:10 am 40 minutes owed Ben, Cy, Di and Ed Start again at 10:30 am.",
+  ]
 }
 
 test "a return that's missing or impossible is refused, and the plan stays" {
