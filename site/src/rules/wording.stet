@@ -2,7 +2,7 @@
 import ./clock { Minute }
 import ./day { Day }
 import ./incident { Incident, Pupil }
-import ./plan { Setback, Story }
+import ./plan { Group, Setback, Story }
 import ./ruling { Reason, Ruling }
 
 pub fn minutes(count: Int) -> Text { count.with_noun("minute", "minutes") }
@@ -102,11 +102,12 @@ pub fn slip(decided: Ruling) -> (Text, Text) {
 }
 
 // What sets this group apart, other than its times.
-pub fn tags(story: Story, pupil: Pupil) -> List<Text> {
+pub fn tags(group: Group) -> List<Text> {
+  story = group.story
   situation = story.ruling.situation
   var found = List<Text>()
   if story.extra != :standard { found.push(story.extra.label) }
-  if pupil.own_bus is some(bus) and not must_leave_for_lunch(situation.day) {
+  if group.pupils[0].own_bus is some(bus) and group.pupils.all(pupil => pupil.own_bus == bus) {
     found.push("Bus at {clock.text(bus)}")
   }
 
@@ -150,10 +151,9 @@ fn loss(decided: Ruling) -> Text? {
   "Lost {minutes(lost)}, and not {added_up}, since time that overlaps is counted once."
 }
 
-fn must_leave_for_lunch(day: Day) -> Bool { day.must_leave == day.lunch.from }
-
-fn leaving(day: Day) -> Text {
-  "leaving for {if must_leave_for_lunch(day) { "lunch" } else { "the bus" }} at {clock.text(day.must_leave)}"
+fn leaving(incident: Incident, day: Day) -> Text {
+  is_for_lunch = not incident.policy.may_pause_for_lunch and day.must_leave == day.lunch.from
+  "leaving for {if is_for_lunch { "lunch" } else { "the bus" }} at {clock.text(day.must_leave)}"
 }
 
 fn conclusion(incident: Incident, decided: Ruling) -> Text {
@@ -164,11 +164,12 @@ fn conclusion(incident: Incident, decided: Ruling) -> Text {
     :finished(end) => "Had the full time by {clock.text(end)}."
     :resume(from, finish) => {
       pause = if pauses_for_lunch(decided) { ", with a pause for lunch," } else { "" }
-      "Working from {clock.text(from)}{pause} ends at {clock.text(finish)}. That fits before {leaving(day)}."
+      "Working from {clock.text(from)}{pause} ends at {clock.text(finish)}. That fits before {leaving(incident, day)}."
     }
     :wait(back_by) =>
       "Can still finish today if back in by {clock.text(back_by)}. After that it's a makeup."
-    :makeup(:no_time) => "That doesn't fit before {leaving(day)}, so it's given at a makeup."
+    :makeup(:no_time) =>
+      "That doesn't fit before {leaving(incident, day)}, so it's given at a makeup."
     :makeup(:out_too_long) => "The policy allows {minutes(incident.policy.most_minutes_lost)} to be lost, so the rest is given at a makeup."
     :makeup(why) => "{reason(why)}, so the rest is given at a makeup, on a different form."
   }

@@ -36,3 +36,10 @@ test "the workings name what a pupil has to leave for" {
   expect workings_for(room, "Hana").last()
     == "That doesn't fit before leaving for lunch at 11:30 am, so it's given at a makeup."
 }
+
+test "a bus that means leaving just as lunch begins is still called a bus" {
+  var room = example.room_12()
+  room.pupils[7].own_bus = at(11, 35)
+  expect workings_for(room, "Hana").last()
+    == "That doesn't fit before leaving for the bus at 11:30 am, so it's given at a makeup."
+}

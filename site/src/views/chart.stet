@@ -69,7 +69,7 @@ view Lane(group: Group, stretches: List<Stretch>, axis: Axis, detail: Detail) {
     <span class="count">{group.pupils.size}</span>
     <span class="label">
       <span class="names">{wording.few_names(group.pupils)}</span>
-      for tag in wording.tags(group.story, group.pupils[0]) { <small>{tag}</small> }
+      for tag in wording.tags(group) { <small>{tag}</small> }
     </span>
   </span>
   <span class="track" role="img" aria-label={timeline.describe(stretches)}>
