@@ -8,6 +8,8 @@ with test_tabs
 test "the first screen draws the example's nine groups" {
   tab = open_tab("/")
   expect tab.texts(css(".lane .count")) == ["2", "10", "1", "3", "2", "2", "2", "1", "1"]
+  expect tab.texts(css(".kind-owed b")) == ["5", "18", "24", "29", "35", "13", "17", "15"]
+  expect tab.texts(css(".kind-deferred b")) == ["18", "18", "29"]
 }
 
 test "an address that names no screen shows the first" {

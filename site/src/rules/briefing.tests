@@ -43,3 +43,13 @@ test "every pupil is in exactly one batch, and is told her own figures" (
     expect given.count(other => other == one) == expected.count(other => other == one)
   }
 }
+
+test "a pupil who has gone for her bus has no clock to stop" {
+  running = [at(11, 5), at(11, 15)].map(now => {
+    var room = example.room_12()
+    room.pupils.retain(pupil => pupil.name == "Lily")
+    wording.names(not_yet_stopped(plan.entries_of(room, now)))
+  })
+
+  expect running == ["Lily", ""]
+}

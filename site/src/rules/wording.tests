@@ -1,4 +1,5 @@
 import ./clock { at }
+import ./day { gap, morning }
 import ./example
 
 fn workings_for(incident: Incident, name: Str) -> List<Text> {
@@ -42,4 +43,18 @@ test "a bus that means leaving just as lunch begins is still called a bus" {
   room.pupils[7].own_bus = at(11, 35)
   expect workings_for(room, "Hana").last()
     == "That doesn't fit before leaving for the bus at 11:30 am, so it's given at a makeup."
+}
+
+fn decided_at(now: Minute, day: Day) -> Ruling {
+  ruling.decide(ruling.Situation { day, discussed: false, left_alone: false }, now, 45)
+}
+
+test "nobody pauses for a lunch that begins as she finishes" {
+  expect cautions(decided_at(at(11, 0), morning([gap(at(10, 10), at(10, 40))]))).is_empty()
+  expect cautions(decided_at(at(11, 0), morning([gap(at(10, 10), at(10, 41))])))
+    == ["Pause for a supervised lunch, 11:30 to 12:00."]
+}
+
+test "an outage after a pupil's time was up costs her nothing" {
+  expect lost_so_far(decided_at(at(11, 20), morning([gap(at(11, 5), none)]))) == 0
 }

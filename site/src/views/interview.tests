@@ -1,4 +1,5 @@
-import test_tabs { css, open_tab, role }
+import test_tabs { css, open_tab }
+import ./helpers { fill }
 
 with test_tabs
 
@@ -61,4 +62,24 @@ test "a second tab's change arrives, and can't be erased by Undo in the first" {
   second.press("tab")
   expect first.value("Standard minutes") == "45" and second.value("Room") == "12"
   expect first.is_disabled("Undo")
+}
+
+test "each fact about the test is kept in its own field" {
+  facts = [
+    ("Test began at", "9:05 am"),
+    ("Standard minutes", "75"),
+    ("Lunch begins", "11:10 am"),
+    ("Lunch ends", "11:50 am"),
+    ("Buses leave", "3:20 pm"),
+    ("Test", "Science"),
+    ("Room", "Library"),
+    ("Proctor", "Mr. Osei"),
+    ("Date", "2027-05-03"),
+  ]
+
+  tab = open_tab("/?ask=sitting")
+  for (field, typed) in facts { fill(tab, field, typed) }
+  tab.click("Next")
+  tab.visit("/?ask=sitting")
+  for (field, typed) in facts { expect tab.value(field) == typed }
 }

@@ -18,7 +18,8 @@ test "Room 12's plan gives each pupil's time, as worked by hand" {
     "12:13 pm 48 minutes owed Hana and Victor Pause for a supervised lunch, 11:30 to 12:00.",
   ]
   expect tab.texts(css(".verdict-wait .figure")) == ["by 11:13 32 minutes owed"]
-  expect tab.texts(css(".verdict-wait .told p")) == ["Theo and Zoe"]
+  expect tab.texts(css(".verdict-wait .told"))
+    == ["Theo and Zoe Any later than 11:13 am, and it's a makeup."]
   expect tab.texts(css(".outcome-card.verdict-makeup li")) == [
     "18 min A different form Caleb and Nora Discussed the questions.",
     "18 min A different form Jonah Left the room without an adult.",
@@ -39,6 +40,8 @@ test "the chart draws each stretch to scale, and opens a group's workings" {
   expect (lost.x - track.x - 28.0 * minute).abs() < 1.0 and (lost.width - 19.0 * minute).abs() < 1.0
   expect (tab.bounding_box(css(".now")).x - track.x - 55.0 * minute).abs() < 2.0
   expect (tab.bounding_box(css(".must-leave")).x + 2.0 - track.x - 75.0 * minute).abs() < 1.0
+
+  expect (tab.bounding_box(css(".tick", showing: "11:30")).x - track.x - 90.0 * minute).abs() < 1.0
 
   overlap = "Lost 19 minutes, and not 24, since time that overlaps is counted once."
   expect not tab.is_visible(overlap)
