@@ -37,7 +37,8 @@ view Page() {
       <Welcome/>
     }
     <footer class="screen-only">
-      "This follows a sample policy, and your district's own comes first. What you enter stays in this browser, and the page opens offline once it has loaded."
+      "This follows a sample policy, and your district's own comes first. What you enter stays in "
+      "this browser, and the page opens offline once it has loaded."
     </footer>
     <dialog.ConfirmDialog/>
     <toasts.ToastList/>
