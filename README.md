@@ -74,7 +74,7 @@ site/src/rules/.
   arithmetic is also compared with a second way of counting, on generated days.
 - Saving, Undo, two tabs at once, and fitting a phone.
 
-Printing, dark mode and opening offline were only checked by hand.
+The print styles, dark mode and opening offline were only checked by hand.
 
 ## The code
 
