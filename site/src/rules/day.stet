@@ -36,6 +36,23 @@ pub spec fn open_minutes(day: Day, from: Int, until: Int) -> Int {
   range_list(from, until).count(minute => is_open(day, minute))
 }
 
+// A minute that an interruption took from her. She wouldn't have worked through lunch anyway, so
+// that doesn't count.
+pub spec fn is_lost(day: Day, minute: Int) -> Bool {
+  day.start <= minute < day.must_leave
+    and (minute < day.lunch.from or minute >= day.lunch.until)
+    and not is_open(day, minute)
+}
+
+pub spec fn lost_minutes(day: Day, until: Int) -> Int {
+  range_list(0, until).count(minute => is_lost(day, minute))
+}
+
+// What the claims mean by a pupil who hasn't got back in. The code has `is_still_out`.
+pub spec fn is_locked_out(day: Day) -> Bool {
+  not every gap in day.gaps { gap.until is not none }
+}
+
 pub fn Gap.covers(self, minute: Int) -> Bool {
   @from <= minute and (@until is none or minute < (@until else 0))
 }
@@ -79,12 +96,9 @@ pub fn Day.finish(self) -> Minute? {
   none
 }
 
-// The minutes before `end` that interruptions took from her. She wouldn't have worked through lunch
-// anyway, so that doesn't count.
+// The minutes before `end` that interruptions took from her.
 pub fn Day.lost(self, end: Minute) -> Int {
-  claim result == range_list(0, end).count(
-    minute => @start <= minute < @must_leave and not @is_lunch(minute) and not is_open(self, minute)
-  )
+  claim result == lost_minutes(self, end)
 
   var total = 0
   for minute in 0..end {
@@ -94,7 +108,11 @@ pub fn Day.lost(self, end: Minute) -> Int {
   total
 }
 
-pub fn Day.is_still_out(self) -> Bool { @gaps.any(gap => gap.until is none) }
+pub fn Day.is_still_out(self) -> Bool {
+  claim result == is_locked_out(self)
+
+  @gaps.any(gap => gap.until is none)
+}
 
 // Her day as it would be if everything that still keeps her out ended at `minute`.
 pub fn Day.back_at(self, minute: Minute) -> Day {

@@ -22,7 +22,14 @@ pub fn Cause.is_trip(self) -> Bool { self is :left_with_adult | :left_alone }
 
 pub type Who = unanswered | nobody | everyone | only(List<PupilId>)
 
+// What the claims mean by an answer that names a pupil. The code has its own version, `Who.has`.
+pub spec fn is_named(who: Who, pupil: PupilId) -> Bool {
+  who == :everyone or (who is :only(pupils) and any id in pupils { id == pupil })
+}
+
 pub fn Who.has(self, pupil: PupilId) -> Bool {
+  claim result == is_named(self, pupil)
+
   match self {
     :unanswered | :nobody => false
     :everyone => true
@@ -56,6 +63,16 @@ pub fn Interruption.wave_of(self, pupil: PupilId) -> Wave? {
 }
 
 pub fn Interruption.return_of(self, pupil: PupilId) -> Return {
+  // She got back in with the first wave that names her, or with the rest if none does.
+  claim every index, wave in @waves {
+    if wave.pupils.has(pupil)
+        and every earlier in @waves[..index] { not earlier.pupils.has(pupil) } {
+      result == wave.back
+    }
+  }
+
+  claim if every wave in @waves { not wave.pupils.has(pupil) } { result == @back }
+
   if @wave_of(pupil) is some(wave) { wave.back } else { @back }
 }
 

@@ -1,8 +1,8 @@
 // From the proctor's answers to a ruling for every pupil, and the groups that the class falls into.
 import ./clock { Minute }
-import ./day { Day, Gap, is_open }
+import ./day { Day, Gap, is_locked_out, is_open }
 import ./incident { Incident, Pupil }
-import ./interruption { Cause, Interruption }
+import ./interruption { Cause, Interruption, is_named }
 import ./policy { ExtraTime }
 import ./ruling { Ruling, Situation }
 
@@ -19,9 +19,18 @@ pub data Group { story: Story, pupils: List<Pupil> }
 // Whether the proctor's answers say that this pupil was kept from working in this minute.
 spec fn was_kept_out(incident: Incident, pupil: Pupil, minute: Int) -> Bool {
   any each in incident.interruptions {
-    each.who.has(pupil.id)
+    is_named(each.who, pupil.id)
       and (each.from is some(from) and from <= minute)
       and not (each.return_of(pupil.id) is :at(back) and back <= minute)
+  }
+}
+
+// Whether they say that something kept her out, and give no time at which she was back.
+spec fn has_no_return(incident: Incident, pupil: Pupil) -> Bool {
+  any each in incident.interruptions {
+    is_named(each.who, pupil.id)
+      and each.from is not none
+      and each.return_of(pupil.id) is not :at(_)
   }
 }
 
@@ -66,11 +75,13 @@ spec fn is_faithful(incident: Incident, pupil: Pupil, now: Minute, decided: Ruli
   must_leave =
     incident.policy.must_leave(sitting.start, sitting.lunch, pupil.own_bus else sitting.bus)
   decided == ruling.decide(decided.situation, now, incident.policy.most_minutes_lost)
-    and decided.situation.discussed == incident.discussed.has(pupil.id)
+    and decided.situation.discussed == is_named(incident.discussed, pupil.id)
     and decided.situation.left_alone == (any each in incident.interruptions {
-      each.cause == :left_alone and each.who.has(pupil.id)
+      each.cause == :left_alone and is_named(each.who, pupil.id)
     })
     and decided.worked + decided.owed == policy.allowance(sitting.length, pupil.extra)
+    and (day.start, day.lunch, day.must_leave) == (sitting.start, sitting.lunch, must_leave)
+    and is_locked_out(day) == has_no_return(incident, pupil)
     and every minute: Int {
       is_open(day, minute)
         == (sitting.start <= minute < must_leave
@@ -80,7 +91,7 @@ spec fn is_faithful(incident: Incident, pupil: Pupil, now: Minute, decided: Ruli
 }
 
 // A pupil who is told to resume doesn't miss her bus, or come back from a lunch that ends the test.
-// She hasn't discussed the questions, or left the room alone.
+// She isn't locked out, and hasn't discussed the questions or left the room alone.
 spec fn is_safe(incident: Incident, pupil: Pupil, decided: Ruling) -> Bool {
   :resume(_, finish) = decided.outcome else return true
   sitting = incident.sitting
@@ -88,9 +99,10 @@ spec fn is_safe(incident: Incident, pupil: Pupil, decided: Ruling) -> Bool {
     and (incident.policy.may_pause_for_lunch
       or finish <= sitting.lunch.from
       or sitting.lunch.until <= sitting.start)
-    and not incident.discussed.has(pupil.id)
+    and not has_no_return(incident, pupil)
+    and not is_named(incident.discussed, pupil.id)
     and every each in incident.interruptions {
-      each.cause != :left_alone or not each.who.has(pupil.id)
+      each.cause != :left_alone or not is_named(each.who, pupil.id)
     }
 }
 

@@ -27,6 +27,12 @@ pub ExtraTime is Json
 // Part of a minute is rounded up, in the pupil's favor.
 pub fn allowance(length: TestLength, extra: ExtraTime) -> Allowance {
   claim (result - 1) * 100 < length * extra.percent <= result * 100
+  claim result - length == match extra {
+    :standard => 0
+    :quarter => (length + 3) / 4
+    :half => (length + 1) / 2
+    :double => length
+  }
 
   (length * extra.percent).ceil_div(100)
 }
