@@ -1,6 +1,6 @@
 // Applies the policy to one pupil: what she's owed, and what happens next.
 import ./clock { Minute }
-import ./day { Day, is_open, open_minutes }
+import ./day { Day, is_locked_out, is_open, lost_minutes, open_minutes }
 import ./policy { LostLimit }
 
 // All that the policy needs to know about a pupil.
@@ -59,10 +59,24 @@ spec fn fits(day: Day, now: Int, from: Int, finish: Int, owed: Int) -> Bool {
     and open_minutes(day, from, finish) == owed
 }
 
+// Her allowance runs out at exactly this time.
+spec fn ends_at(day: Day, end: Int) -> Bool {
+  open_minutes(day, 0, end) == day.allowance and is_open(day, end - 1)
+}
+
+// What the claims mean by a test that may be finished today: by some time before she must leave,
+// she has had her whole allowance and lost no more than the limit. The code has `can_finish`.
+pub spec fn may_finish(day: Day, limit: Int) -> Bool {
+  any end in 0..=day.must_leave {
+    open_minutes(day, 0, end) >= day.allowance and lost_minutes(day, end) <= limit
+  }
+}
+
 pub fn Situation.is_compromised(self) -> Bool { @discussed or @left_alone }
 
 // Whether the test can be finished today, without her having lost more than the policy allows.
 pub fn can_finish(day: Day, limit: LostLimit) -> Bool {
+  claim result == may_finish(day, limit)
   claim if result { open_minutes(day, 0, day.must_leave) >= day.allowance }
   claim if not result {
     open_minutes(day, 0, day.must_leave) < day.allowance or day.lost(day.must_leave) > limit
@@ -71,46 +85,59 @@ pub fn can_finish(day: Day, limit: LostLimit) -> Bool {
   day.finish() is some(finish) and day.lost(finish) <= limit
 }
 
+// Between them, the claims leave just one ruling possible for any situation.
 pub fn decide(situation: Situation, now: Minute, limit: LostLimit) -> Ruling {
   spec day = situation.day
+  spec at_best = day.back_at(now)
+  spec is_trusted = not situation.discussed and not situation.left_alone
   spec outcome = result.outcome
   claim result.situation == situation and result.now == now
 
-  // Nobody is called finished while she's owed time, or kept back when she isn't.
+  // Nobody is called finished while she's owed time, or kept back when she isn't. The time that's
+  // given is when her allowance ran out.
   claim (outcome is :finished(_)) == (result.owed == 0)
+  claim if outcome is :finished(end) { end <= now and ends_at(day, end) }
 
   // Nobody is told to resume unless she gets exactly what she's owed before she must leave.
   claim if outcome is :resume(from, finish) { fits(day, now, from, finish, result.owed) }
 
+  // She starts again as soon as she can, and is within the limit on lost minutes when she finishes.
+  claim if outcome is :resume(from, finish) {
+    open_minutes(day, now, from) == 0
+      and ends_at(day, finish)
+      and lost_minutes(day, finish) <= limit
+  }
+
   // Everyone who can resume is told to, and nobody is kept waiting for a chance that she hasn't
   // got.
   claim (outcome is :resume(_, _))
-    == (result.owed > 0
-      and not situation.is_compromised()
-      and not day.is_still_out()
-      and can_finish(day, limit))
+    == (result.owed > 0 and is_trusted and not is_locked_out(day) and may_finish(day, limit))
   claim if outcome is :wait(back_by) {
-    now <= back_by
-      and not situation.is_compromised()
-      and day.is_still_out()
-      and can_finish(day.back_at(back_by), limit)
+    now <= back_by and is_trusted and is_locked_out(day) and may_finish(day.back_at(back_by), limit)
   }
 
-  // The reason that's given for a makeup is true.
+  // Any return up to a waiting pupil's deadline will do, and none after it will.
+  claim if outcome is :wait(back_by) {
+    every back: Minute { may_finish(day.back_at(back), limit) == (back <= back_by) }
+  }
+
+  // The reason that's given for a makeup is true, and no reason that comes before it is.
   claim if outcome is :makeup(reason) {
     match reason {
       :discussed => situation.discussed
-      :left_alone => situation.left_alone
-      :no_time => open_minutes(as_if_back(day, now), 0, day.must_leave) < day.allowance
-      :out_too_long => as_if_back(day, now).lost(day.must_leave) > limit
+      :left_alone => situation.left_alone and not situation.discussed
+      :no_time => is_trusted and open_minutes(at_best, 0, day.must_leave) < day.allowance
+      :out_too_long => is_trusted and any end in 0..=day.must_leave {
+        ends_at(at_best, end) and lost_minutes(at_best, end) > limit
+      }
     }
   }
 
   // Nobody is sent to a makeup if she could be allowed to finish today.
-  claim if outcome is :makeup(_) {
-    situation.is_compromised() or not can_finish(as_if_back(day, now), limit)
-  }
+  claim if outcome is :makeup(_) { not is_trusted or not may_finish(at_best, limit) }
 
+  prove may_finish(day, limit) == can_finish(day, limit)
+  prove may_finish(at_best, limit) == can_finish(as_if_back(day, now), limit)
   worked = situation.day.worked(now)
   owed = situation.day.allowance - worked
   Ruling { situation, now, worked, owed, outcome: outcome_of(situation, now, limit) }
@@ -136,6 +163,8 @@ fn outcome_of(situation: Situation, now: Minute, limit: LostLimit) -> Outcome {
 
 // The best that a pupil who is still out can hope for is to get back in right now.
 pub fn as_if_back(day: Day, now: Minute) -> Day {
+  claim result == day.back_at(now)
+
   if day.is_still_out() { day.back_at(now) } else { day }
 }
 
@@ -156,6 +185,7 @@ fn latest_return(day: Day, now: Minute, limit: LostLimit) -> Minute {
   proved require can_finish(day.back_at(now), limit)
   claim now <= result and can_finish(day.back_at(result), limit)
   claim result == clock.last_minute or not can_finish(day.back_at(result + 1), limit)
+  claim every back: Minute { may_finish(day.back_at(back), limit) == (back <= result) }
 
   var in_time: Minute = now, too_late = clock.last_minute + 1
   while too_late - in_time > 1 {
@@ -167,5 +197,35 @@ fn latest_return(day: Day, now: Minute, limit: LostLimit) -> Minute {
     if can_finish(day.back_at(middle), limit) { in_time = middle } else { too_late = middle }
   }
 
+  prove every back: Minute { may_finish(day.back_at(back), limit) == (back <= in_time) } by {
+    if back <= in_time {
+      later_never_helps(day, back, in_time, limit)
+    } else {
+      later_never_helps(day, in_time + 1, back, limit)
+    }
+  }
+
   in_time
+}
+
+proof fn later_never_helps(day: Day, early: Minute, late: Minute, limit: Int) {
+  require early <= late
+  claim if may_finish(day.back_at(late), limit) { may_finish(day.back_at(early), limit) }
+
+  less_time_never_helps(day.back_at(early), day.back_at(late), limit)
+}
+
+// If she may finish on a day, she may on the same day with more of its minutes open.
+pub proof fn less_time_never_helps(better: Day, worse: Day, limit: Int) {
+  require better == Day { ..worse, gaps: better.gaps }
+  require every minute: Int {
+    if is_open(worse, minute) { is_open(better, minute) }
+  }
+
+  claim if may_finish(worse, limit) { may_finish(better, limit) }
+
+  prove every end in 0..=worse.must_leave {
+    open_minutes(worse, 0, end) <= open_minutes(better, 0, end)
+      and lost_minutes(better, end) <= lost_minutes(worse, end)
+  }
 }
