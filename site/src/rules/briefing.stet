@@ -8,13 +8,32 @@ import ./wording
 // `ruling` is the first pupil's. The others' differ from it only in how they got there.
 pub data Batch { ruling: Ruling, pupils: List<Pupil> }
 
+// What the claims mean by one ruling standing for another: the same outcome with the same times,
+// the same minutes owed, and the same need for a different form or a review.
+pub spec fn stands_for(given: Ruling, own: Ruling) -> Bool {
+  given.outcome == own.outcome
+    and given.owed == own.owed
+    and (given.situation.discussed or given.situation.left_alone)
+      == (own.situation.discussed or own.situation.left_alone)
+}
+
 fn is_told_the_same(a: Ruling, b: Ruling) -> Bool {
+  claim result == stands_for(a, b)
+
   a.outcome == b.outcome
     and a.owed == b.owed
     and a.situation.is_compromised() == b.situation.is_compromised()
 }
 
 pub fn with_verdict(entries: [Entry], verdict: Verdict) -> List<Entry> {
+  claim every entry in result {
+    entries.has(entry) and entry.story.ruling.outcome.verdict() == verdict
+  }
+
+  claim every entry in entries {
+    entry.story.ruling.outcome.verdict() != verdict or result.has(entry)
+  }
+
   entries.filter(entry => entry.story.ruling.outcome.verdict() == verdict)
 }
 
@@ -29,9 +48,68 @@ pub proof fn verdicts_cover_the_class(entries: [Entry]) {
   if entries.size > 0 { verdicts_cover_the_class(entries[..entries.size - 1]) }
 }
 
+pub spec fn told_by(given: Ruling, entries: [Entry]) -> List<Pupil> {
+  entries.filter(entry => stands_for(given, entry.story.ruling)).map(entry => entry.pupil)
+}
+
+spec fn is_due_before(a: Ruling, b: Ruling) -> Bool {
+  match (a.outcome, b.outcome) {
+    (:resume(_, first), :resume(_, second)) => first < second
+    (:wait(first), :wait(second)) => first < second
+    (:finished(first), :finished(second)) => first < second
+    else => false
+  }
+}
+
 pub fn batches(entries: [Entry], verdict: Verdict) -> List<Batch> {
+  // A batch holds just the pupils whom its ruling stands for, so nobody is told another's time.
+  claim every batch in result {
+    batch.ruling.outcome.verdict() == verdict and batch.pupils == told_by(batch.ruling, entries)
+  }
+
+  // Its ruling is a real pupil's, so no batch is empty.
+  claim every batch in result {
+    any entry in entries { entry.story.ruling == batch.ruling }
+  }
+
+  // Every pupil with this verdict is in a batch, and nobody is in two.
+  claim every entry in entries {
+    entry.story.ruling.outcome.verdict() != verdict
+      or any batch in result { stands_for(batch.ruling, entry.story.ruling) }
+  }
+
+  claim every later in 0..result.size {
+    every earlier in 0..later { not stands_for(result[earlier].ruling, result[later].ruling) }
+  }
+
+  // The times come in the order that the proctor has to call them.
+  claim every later in 0..result.size {
+    every earlier in 0..later {
+      not is_due_before(result[later].ruling, result[earlier].ruling)
+    }
+  }
+
   var found = List<Batch>()
-  for entry in with_verdict(entries, verdict) {
+  for at, entry in entries {
+    invariant every batch in found {
+      batch.ruling.outcome.verdict() == verdict
+        and batch.pupils == told_by(batch.ruling, entries[..at])
+    }
+
+    invariant every batch in found {
+      any done in entries[..at] { done.story.ruling == batch.ruling }
+    }
+
+    invariant every done in entries[..at] {
+      done.story.ruling.outcome.verdict() != verdict
+        or any batch in found { stands_for(batch.ruling, done.story.ruling) }
+    }
+
+    invariant every later in 0..found.size {
+      every earlier in 0..later { not stands_for(found[earlier].ruling, found[later].ruling) }
+    }
+
+    if entry.story.ruling.outcome.verdict() != verdict { continue }
     decided = entry.story.ruling
     if found.find_where(batch => is_told_the_same(batch.ruling, decided)) is some(index) {
       found[index].pupils.push(entry.pupil)

@@ -23,6 +23,10 @@ pub table Verdict | label: Str {
 }
 
 pub fn Outcome.verdict(self) -> Verdict {
+  claim (result == :resume) == (self is :resume(_, _))
+  claim (result == :wait) == (self is :wait(_))
+  claim (result == :makeup) == (self is :makeup(_))
+
   match self {
     :resume(_, _) => :resume
     :wait(_) => :wait
