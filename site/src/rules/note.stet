@@ -6,13 +6,20 @@ import ./interruption { Interruption, Return }
 import ./plan { Entry }
 import ./policy
 import ./questions
-import ./ruling { Verdict }
+import ./ruling { Ruling, Verdict }
 import ./wording
 
 pub data Section { key heading: Text, lines: List<Text> }
 
 // Sections that have nothing to say are left out.
 pub fn sections(incident: Incident, now: Minute) -> List<Section> {
+  spec ruled = plan.entries_of(incident, now)
+  claim any section in result {
+    every entry in ruled {
+      any line in section.lines { is_line_for(line, entry, ruled) }
+    }
+  }
+
   entries = plan.entries_of(incident, now)
   all: List<Section> = [
     Section { heading: "The test", lines: about_the_test(incident) },
@@ -21,7 +28,10 @@ pub fn sections(incident: Incident, now: Minute) -> List<Section> {
       lines: incident.disruptions().map(each => account(incident, each)),
     },
     Section { heading: "Test security", lines: security(incident) },
-    Section { heading: "Outcomes as of {clock.text(now)}", lines: outcomes(entries) },
+    Section {
+      heading: "Outcomes as of {clock.text(now)}",
+      lines: [briefing.summary(entries)] + outcomes(entries),
+    },
     Section { heading: "Policy applied", lines: incident.policy.rules() },
     Section {
       heading: "Proctor's remarks",
@@ -123,12 +133,65 @@ fn security(incident: Incident) -> List<Text> {
   lines
 }
 
+// The line gives this pupil's own instructions, after the names of all who are told the same.
+spec fn is_line_for(line: Text, entry: Entry, entries: [Entry]) -> Bool {
+  own = entry.story.ruling
+  line == outcome_line(briefing.told_by(own, entries), own)
+}
+
+spec fn is_same_sitting(a: Ruling, b: Ruling) -> Bool {
+  a.now == b.now and a.situation.day.lunch == b.situation.day.lunch
+}
+
+fn outcome_line(pupils: [Pupil], decided: Ruling) -> Text {
+  "{wording.names(pupils)}: {wording.instructions(decided).join(" ")}"
+}
+
 fn outcomes(entries: [Entry]) -> List<Text> {
+  proved require every a in entries {
+    every b in entries { is_same_sitting(a.story.ruling, b.story.ruling) }
+  }
+
+  // Every pupil has her own line, and every line is some pupil's own.
+  claim every entry in entries {
+    any line in result { is_line_for(line, entry, entries) }
+  }
+
+  claim every line in result {
+    any entry in entries { is_line_for(line, entry, entries) }
+  }
+
   batches = Verdict.all.flat_map(verdict => briefing.batches(entries, verdict))
-  var lines: List<Text> = [briefing.summary(entries)]
-  for batch in batches {
-    lines.push("{wording.names(batch.pupils)}: {wording.instructions(batch.ruling).join(" ")}")
+  prove every batch in batches { batch.pupils == briefing.told_by(batch.ruling, entries) }
+  prove every batch in batches {
+    any entry in entries { entry.story.ruling == batch.ruling }
+  }
+
+  prove every entry in entries {
+    any batch in batches { briefing.stands_for(batch.ruling, entry.story.ruling) }
+  }
+
+  lines = batches.map(batch => outcome_line(batch.pupils, batch.ruling))
+  prove every entry in entries {
+    any line in lines { is_line_for(line, entry, entries) }
+  } by {
+    if batches.find_where(batch => briefing.stands_for(batch.ruling, entry.story.ruling))
+        is some(index) {
+      told_in_the_same_words(batches[index].pupils, batches[index].ruling, entry.story.ruling)
+      filter_same(
+        entries,
+        other => briefing.stands_for(batches[index].ruling, other.story.ruling),
+        other => briefing.stands_for(entry.story.ruling, other.story.ruling),
+      )
+      prove batches[index].pupils == briefing.told_by(entry.story.ruling, entries)
+      prove is_line_for(lines[index], entry, entries)
+    }
   }
 
   lines
+}
+
+proof fn told_in_the_same_words(pupils: [Pupil], a: Ruling, b: Ruling) {
+  require briefing.stands_for(a, b), is_same_sitting(a, b)
+  claim outcome_line(pupils, a) == outcome_line(pupils, b)
 }
