@@ -6,7 +6,11 @@ import unicode
 import ./clock { Minute, at }
 import ./day { Lunch }
 import ./interruption { Cause, Interruption, PupilId, Wave, Who }
+import ./plan
 import ./policy { ExtraTime, Policy, TestLength }
+import ./ruling
+
+part proofs/incident
 
 // The test, and the fixed times of the school day.
 pub data Sitting {
@@ -149,8 +153,34 @@ pub fn Incident.bring_back(edit self, pupil: PupilId, minute: Minute) {
   }
 }
 
+// All that the plan says about this pupil is the same, whatever time it's made for.
+spec fn is_unaffected(before: Incident, after: Incident, pupil: Pupil) -> Bool {
+  every now: Minute {
+    plan.story_of(after, pupil, now) == plan.story_of(before, pupil, now)
+  }
+}
+
+// From `minute` on she's owed what she was then, and if she needed a makeup, she still does.
+spec fn is_held(before: Incident, after: Incident, pupil: Pupil, minute: Minute) -> Bool {
+  then = plan.story_of(before, pupil, minute).ruling
+  every later: Minute {
+    since = plan.story_of(after, pupil, later).ruling
+    if minute <= later {
+      since.owed == then.owed and (then.outcome is not :makeup(_) or since.outcome is :makeup(_))
+    }
+  }
+}
+
 // Stops these pupils' clocks, so that what they're owed stays the same however late it gets.
 pub fn Incident.stop(edit self, take pupils: List<PupilId>, minute: Minute) {
+  claim self == Incident { ..old self, interruptions: @interruptions, next_id: @next_id }
+  claim every other in @pupils { pupils.has(other.id) or is_unaffected(old self, self, other) }
+  claim every pupil in @pupils {
+    if pupils.has(pupil.id) { is_held(old self, self, pupil, minute) }
+  } by {
+    a_stop_holds(old self, self, pupil, minute)
+  }
+
   id = @new_id()
   @interruptions.push(Interruption {
     id,

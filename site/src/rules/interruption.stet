@@ -4,6 +4,8 @@
 import json { Json }
 import ./clock { Minute }
 
+part proofs/interruption
+
 pub type PupilId = Int
 
 pub table Cause   | label: Str                 | noun: Str {
@@ -96,13 +98,43 @@ pub fn Interruption.time_wave(edit self, wave_id: Int, back: Return) {
 // Records when one pupil got back in, and leaves everyone else's answer as it was. `spare_id` names
 // her wave if nobody else came back at that minute.
 pub fn Interruption.bring_back(edit self, pupil: PupilId, minute: Minute, spare_id: Int) {
+  claim self == Interruption { ..old self, waves: @waves }
+  claim @return_of(pupil) == :at(minute)
+  claim every other: PupilId {
+    other == pupil or @return_of(other) == (old self).return_of(other)
+  }
+
   for edit wave in @waves { wave.pupils.retain(other => other != pupil) }
+  prove every index, wave in @waves {
+    wave == Wave { ..(old @waves)[index], pupils: wave.pupils }
+      and wave.pupils == (old @waves)[index].pupils.filter(other => other != pupil)
+  }
+
+  spec without_her = self
+  prove every other: PupilId {
+    other == pupil or @return_of(other) == (old self).return_of(other)
+  } by {
+    if other != pupil { same_waves_same_return(old self, self, other) }
+  }
+
   @waves.retain(wave => not wave.pupils.is_empty())
+  spec tidied = self
+  prove every wave in @waves { not wave.pupils.has(pupil) }
+  prove every other: PupilId { @return_of(other) == without_her.return_of(other) } by {
+    empty_waves_are_ignored(without_her.waves, other)
+  }
+
   if @back == :at(minute) { return }
 
   if @waves.find_where(wave => wave.back == :at(minute)) is some(index) {
     @waves[index].pupils.push(pupil)
   } else {
     @waves.push(Wave { id: spare_id, pupils: [pupil], back: :at(minute) })
+  }
+
+  prove every other: PupilId {
+    other == pupil or @return_of(other) == tidied.return_of(other)
+  } by {
+    if other != pupil { same_waves_same_return(tidied, self, other) }
   }
 }

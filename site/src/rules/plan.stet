@@ -40,7 +40,7 @@ fn setback_of(interruption: Interruption, pupil: Pupil) -> Setback? {
   Setback { cause: interruption.cause, gap }
 }
 
-fn story_of(incident: Incident, pupil: Pupil, now: Minute) -> Story {
+pub fn story_of(incident: Incident, pupil: Pupil, now: Minute) -> Story {
   claim is_faithful(incident, pupil, now, result.ruling)
   claim is_safe(incident, pupil, result.ruling)
 

@@ -1,7 +1,9 @@
 // Applies the policy to one pupil: what she's owed, and what happens next.
 import ./clock { Minute }
-import ./day { Day, is_locked_out, is_open, lost_minutes, open_minutes }
+import ./day { Day, Gap, is_locked_out, is_open, lost_minutes, open_minutes }
 import ./policy { LostLimit }
+
+part proofs/ruling
 
 // All that the policy needs to know about a pupil.
 pub data Situation { day: Day, discussed: Bool, left_alone: Bool }
@@ -210,26 +212,4 @@ fn latest_return(day: Day, now: Minute, limit: LostLimit) -> Minute {
   }
 
   in_time
-}
-
-proof fn later_never_helps(day: Day, early: Minute, late: Minute, limit: Int) {
-  require early <= late
-  claim if may_finish(day.back_at(late), limit) { may_finish(day.back_at(early), limit) }
-
-  less_time_never_helps(day.back_at(early), day.back_at(late), limit)
-}
-
-// If she may finish on a day, she may on the same day with more of its minutes open.
-pub proof fn less_time_never_helps(better: Day, worse: Day, limit: Int) {
-  require better == Day { ..worse, gaps: better.gaps }
-  require every minute: Int {
-    if is_open(worse, minute) { is_open(better, minute) }
-  }
-
-  claim if may_finish(worse, limit) { may_finish(better, limit) }
-
-  prove every end in 0..=worse.must_leave {
-    open_minutes(worse, 0, end) <= open_minutes(better, 0, end)
-      and lost_minutes(better, end) <= lost_minutes(worse, end)
-  }
 }
