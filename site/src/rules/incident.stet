@@ -5,7 +5,7 @@ import time
 import unicode
 import ./clock { Minute, at }
 import ./day { Lunch }
-import ./interruption { Cause, Interruption, PupilId, Wave, Who }
+import ./interruption { Cause, Interruption, PupilId, Wave, Who, is_named }
 import ./plan
 import ./policy { ExtraTime, Policy, TestLength }
 import ./ruling
@@ -129,9 +129,70 @@ pub fn Incident.say_nobody_left(edit self) {
   @nobody_left = true
 }
 
+// All that the plan says about this pupil is the same, whatever time it's made for.
+spec fn is_unaffected(before: Incident, after: Incident, pupil: Pupil) -> Bool {
+  every now: Minute {
+    plan.story_of(after, pupil, now) == plan.story_of(before, pupil, now)
+  }
+}
+
+// For this pupil, `after` is the same interruption as `before`, ended at `minute` if it hadn't
+// been.
+spec fn is_ended(
+  before: Interruption,
+  after: Interruption,
+  pupil: PupilId,
+  minute: Minute,
+) -> Bool {
+  back = before.return_of(pupil)
+  is_named(before.who, pupil)
+    and is_named(after.who, pupil)
+    and (after.cause, after.from) == (before.cause, before.from)
+    and after.return_of(pupil) == if back == :still_out { :at(minute) } else { back }
+}
+
 // Ends everything that still keeps this pupil from working.
 pub fn Incident.bring_back(edit self, pupil: PupilId, minute: Minute) {
+  claim self == Incident { ..old self, interruptions: @interruptions, next_id: @next_id }
+  claim every other in @pupils { other.id == pupil or is_unaffected(old self, self, other) } by {
+    if other.id != pupil { same_answers_same_story(old self, self, other) }
+  }
+
+  // None of her own interruptions is lost or made up, and none is left open.
+  claim every before in old @interruptions {
+    not is_named(before.who, pupil)
+      or any after in @interruptions { is_ended(before, after, pupil, minute) }
+  }
+
+  claim every after in @interruptions {
+    not is_named(after.who, pupil)
+      or any before in old @interruptions { is_ended(before, after, pupil, minute) }
+  }
+
   for index in 0..@interruptions.size {
+    invariant self == Incident { ..old self, interruptions: @interruptions, next_id: @next_id }
+    invariant @interruptions.size >= (old @interruptions).size
+    invariant every later in index..(old @interruptions).size {
+      @interruptions[later] == (old @interruptions)[later]
+    }
+
+    invariant every other in @pupils {
+      other.id == pupil or say_the_same(old @interruptions, @interruptions, other.id)
+    }
+
+    invariant every before in (old @interruptions)[..index] {
+      not is_named(before.who, pupil) or any place, after in @interruptions {
+        (place < index or place >= (old @interruptions).size)
+          and is_ended(before, after, pupil, minute)
+      }
+    }
+
+    invariant every place, after in @interruptions {
+      index <= place < (old @interruptions).size
+        or not is_named(after.who, pupil)
+        or any before in old @interruptions { is_ended(before, after, pupil, minute) }
+    }
+
     each = @interruptions[index]
     if not each.who.has(pupil) or each.return_of(pupil) != :still_out { continue }
     others = @pupils_in(each.who).map(other => other.id).filter(id => id != pupil)
@@ -146,17 +207,16 @@ pub fn Incident.bring_back(edit self, pupil: PupilId, minute: Minute) {
     } else if each.cause.is_trip() {
       // A trip has only one time back, so she gets a trip of her own.
       @interruptions[index].who = :only(others)
-      @interruptions.push(Interruption { ..each, id, who: :only([pupil]), back: :at(minute) })
+      @interruptions.push(Interruption {
+        ..each,
+        id,
+        who: :only([pupil]),
+        back: :at(minute),
+        waves: [],
+      })
     } else {
       @interruptions[index].bring_back(pupil, minute, id)
     }
-  }
-}
-
-// All that the plan says about this pupil is the same, whatever time it's made for.
-spec fn is_unaffected(before: Incident, after: Incident, pupil: Pupil) -> Bool {
-  every now: Minute {
-    plan.story_of(after, pupil, now) == plan.story_of(before, pupil, now)
   }
 }
 

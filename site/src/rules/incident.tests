@@ -46,6 +46,24 @@ test "one of two pupils who left together comes back on a trip of her own" {
     == [(:only([1]), 610, :still_out), (:only([2]), 610, :at(620))]
 }
 
+test "a pupil comes back from a trip even if it was saved with a wave that has her still out" {
+  var incident = Incident {}
+  incident.add_pupils(["Ada", "Ben"])
+  incident.interruptions = [
+    Interruption {
+      id: 9,
+      cause: :left_with_adult,
+      from: 610,
+      who: :only([1, 2]),
+      back: :at(615),
+      waves: [Wave { id: 10, pupils: [2], back: :still_out }],
+    },
+  ]
+  incident.bring_back(2, 620)
+  expect incident.trips().filter(trip => trip.who.has(2)).map(trip => trip.return_of(2))
+    == [:at(620)]
+}
+
 test "saying that nobody left removes the trips, and adding one takes that back" {
   var incident = Incident {}
   incident.add_interruption(:network)

@@ -34,7 +34,7 @@ spec fn has_no_return(incident: Incident, pupil: Pupil) -> Bool {
   }
 }
 
-fn setback_of(interruption: Interruption, pupil: Pupil) -> Setback? {
+pub fn setback_of(interruption: Interruption, pupil: Pupil) -> Setback? {
   if not interruption.who.has(pupil.id) { return none }
   gap = Gap { from: try interruption.from, until: interruption.return_of(pupil.id).minute() }
   Setback { cause: interruption.cause, gap }

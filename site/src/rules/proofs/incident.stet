@@ -25,3 +25,38 @@ proof fn a_stop_holds(before: Incident, after: Incident, pupil: Pupil, minute: M
     }
   }
 }
+
+spec fn says_the_same(before: Interruption, after: Interruption, pupil: PupilId) -> Bool {
+  is_named(after.who, pupil) == is_named(before.who, pupil)
+    and (after.cause, after.from) == (before.cause, before.from)
+    and (not is_named(before.who, pupil) or after.return_of(pupil) == before.return_of(pupil))
+}
+
+// Each interruption says of this pupil what it did before, and any new ones don't name her.
+spec fn say_the_same(before: [Interruption], after: [Interruption], pupil: PupilId) -> Bool {
+  before.size <= after.size and every index, each in after {
+    if index < before.size {
+      says_the_same(before[index], each, pupil)
+    } else {
+      not is_named(each.who, pupil)
+    }
+  }
+}
+
+proof fn same_answers_same_story(before: Incident, after: Incident, pupil: Pupil) {
+  require after == Incident { ..before, interruptions: after.interruptions, next_id: after.next_id }
+  require say_the_same(before.interruptions, after.interruptions, pupil.id)
+  claim is_unaffected(before, after, pupil)
+
+  same_setbacks(before.interruptions, after.interruptions, pupil)
+}
+
+proof fn same_setbacks(before: [Interruption], after: [Interruption], pupil: Pupil) {
+  require say_the_same(before, after, pupil.id)
+  claim after.filter_map(each => plan.setback_of(each, pupil))
+    == before.filter_map(each => plan.setback_of(each, pupil))
+
+  if after.size > 0 {
+    same_setbacks(before[..min(before.size, after.size - 1)], after[..after.size - 1], pupil)
+  }
+}
