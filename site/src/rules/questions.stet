@@ -1,8 +1,10 @@
 // The guide's questions, and what's still missing or impossible in the answers to each.
 import unicode
 import ./clock { Minute }
-import ./incident { Incident }
-import ./interruption { Interruption, Return }
+import ./incident { Incident, Pupil }
+import ./interruption { Interruption, Return, Who, is_named }
+
+part proofs/questions
 
 pub table Step | label: Str      | question: Str {
   sitting      | "The test"      | "Which test is it?"
@@ -26,6 +28,8 @@ pub fn title_of(interruption: Interruption) -> Text {
 }
 
 pub fn problems(incident: Incident, step: Step) -> List<Text> {
+  claim result.is_empty() == is_settled(incident, step)
+
   match step {
     :sitting => sitting_problems(incident)
     :pupils => pupil_problems(incident)
@@ -39,9 +43,75 @@ pub fn problems(incident: Incident, step: Step) -> List<Text> {
   }
 }
 
+// What the claims mean by answers that are all there, and could all be true.
+pub spec fn is_complete(incident: Incident) -> Bool {
+  is_sitting_possible(incident)
+    and incident.pupils.size > 0
+    and are_pupils_possible(incident.pupils, incident.sitting.start)
+    and (any each in incident.interruptions { each.cause is not :left_with_adult | :left_alone })
+    and (incident.nobody_left
+      or any each in incident.interruptions { each.cause is :left_with_adult | :left_alone })
+    and (incident.discussed == :nobody or names_someone(incident, incident.discussed))
+    and incident.now is some(now)
+    and every each in incident.interruptions {
+      (each.from is some(from) and incident.sitting.start <= from <= now)
+        and names_someone(incident, each.who)
+        and are_returns_possible(incident, each)
+    }
+}
+
+spec fn is_sitting_possible(incident: Incident) -> Bool {
+  (start, lunch) = (incident.sitting.start, incident.sitting.lunch)
+  incident.is_sitting_checked
+    and lunch.from < lunch.until
+    and (start < lunch.from or lunch.until <= start)
+    and start < incident.sitting.bus
+}
+
+// Each pupil has a name of her own, and no bus of her own that leaves before the test.
+spec fn are_pupils_possible(pupils: [Pupil], start: Minute) -> Bool {
+  (every pupil in pupils {
+    if pupil.own_bus is some(bus) { start < bus }
+  })
+    and every later in 0..pupils.size {
+      every earlier in 0..later {
+        unicode.name_key(pupils[earlier].name) != unicode.name_key(pupils[later].name)
+      }
+    }
+}
+
+spec fn names_someone(incident: Incident, who: Who) -> Bool {
+  any pupil in incident.pupils { is_named(who, pupil.id) }
+}
+
+// Each pupil whom it affected is said to be still out, or was back after it began and before the
+// last bus.
+spec fn are_returns_possible(incident: Incident, interruption: Interruption) -> Bool {
+  (every wave in interruption.waves { wave.pupils.size > 0 }) and every pupil in incident.pupils {
+    not is_named(interruption.who, pupil.id) or match interruption.return_of(pupil.id) {
+      :unanswered => false
+      :at(back) => (interruption.from else 0) <= back
+        and any rider in incident.pupils { back <= (rider.own_bus else incident.sitting.bus) }
+      :still_out => true
+    }
+  }
+}
+
 // A plan is only made once this is empty, so that nothing is taken for granted on a pupil's behalf.
 pub fn open_steps(incident: Incident) -> List<Step> {
-  Step.all.filter(step => not problems(incident, step).is_empty())
+  claim result.is_empty() == is_complete(incident)
+
+  steps = Step.all.filter(step => not problems(incident, step).is_empty())
+  prove steps.is_empty()
+    == (problems(incident, :sitting).is_empty()
+      and problems(incident, :pupils).is_empty()
+      and problems(incident, :what).is_empty()
+      and problems(incident, :who).is_empty()
+      and problems(incident, :back).is_empty()
+      and problems(incident, :left).is_empty()
+      and problems(incident, :talk).is_empty()
+      and problems(incident, :now).is_empty())
+  steps
 }
 
 // A step that has nothing to ask yet has no problems, but it hasn't been answered either.
@@ -64,6 +134,8 @@ pub fn latest_time(incident: Incident) -> Minute {
 }
 
 fn sitting_problems(incident: Incident) -> List<Text> {
+  claim result.is_empty() == is_sitting_possible(incident)
+
   sitting = incident.sitting
   var found = List<Text>()
   if not incident.is_sitting_checked { found.push("Look over the times, and press Next.") }
@@ -77,9 +149,17 @@ fn sitting_problems(incident: Incident) -> List<Text> {
 }
 
 fn pupil_problems(incident: Incident) -> List<Text> {
+  claim result.is_empty()
+    == (incident.pupils.size > 0 and are_pupils_possible(incident.pupils, incident.sitting.start))
+
   if incident.pupils.is_empty() { return ["Add at least one pupil."] }
   var found = List<Text>(), seen = Set<Text>()
-  for pupil in incident.pupils {
+  for at, pupil in incident.pupils {
+    invariant found.is_empty() == are_pupils_possible(incident.pupils[..at], incident.sitting.start)
+    invariant every key: Text {
+      seen.has(key) == any done in incident.pupils[..at] { unicode.name_key(done.name) == key }
+    }
+
     name_key = unicode.name_key(pupil.name)
     if seen.has(name_key) {
       found.push("Two pupils are called {pupil.name}. Add an initial to tell them apart.")
@@ -102,11 +182,15 @@ fn start_problem(incident: Incident, interruption: Interruption) -> Text? {
 }
 
 fn who_problem(incident: Incident, interruption: Interruption) -> Text? {
+  claim (result is none) == names_someone(incident, interruption.who)
+
   if not incident.pupils_in(interruption.who).is_empty() { return none }
   "{title_of(interruption)}: choose at least one pupil."
 }
 
 fn return_problem(incident: Incident, interruption: Interruption) -> Text? {
+  claim (result is none) == are_returns_possible(incident, interruption)
+
   affected = incident.pupils_in(interruption.who)
   for pupil in affected {
     if misfit(incident, interruption, interruption.return_of(pupil.id)) is some(why) {
