@@ -1,7 +1,10 @@
 // The plan as the proctor gives it out, where pupils who are told the same thing are taken
 // together.
-import ./incident { Pupil }
+import ./clock { Minute }
+import ./day { is_locked_out, is_open, open_minutes }
+import ./incident { Incident, Pupil }
 import ./plan { Entry }
+import ./questions
 import ./ruling { Ruling, Verdict }
 import ./wording
 
@@ -141,10 +144,74 @@ fn tally(verdict: Verdict, count: Int) -> Text? {
 
 // Pupils who need a makeup, but whose clocks would run on if the time were moved later.
 pub fn not_yet_stopped(entries: [Entry]) -> List<Pupil> {
+  // The proctor is never asked to stop a pupil who could finish today.
+  claim every pupil in result {
+    any entry in entries {
+      entry.pupil == pupil and entry.story.ruling.outcome is :makeup(_)
+    }
+  }
+
+  // Any other pupil who needs a makeup is out, or has gone.
+  claim every entry in entries {
+    decided = entry.story.ruling
+    if decided.outcome is :makeup(_) and not result.has(entry.pupil) {
+      is_locked_out(decided.situation.day) or decided.situation.day.must_leave <= decided.now
+    }
+  }
+
   with_verdict(entries, :makeup)
     .filter(entry => {
       day = entry.story.ruling.situation.day
       not day.is_still_out() and entry.story.ruling.now < day.must_leave
     })
     .map(entry => entry.pupil)
+}
+
+// A pupil who needs a makeup can't lose minutes to the clock without the proctor being asked.
+pub proof fn unlisted_clocks_have_stopped(incident: Incident, now: Minute, later: Minute) {
+  require questions.is_complete(incident), incident.now == now, now <= later
+
+  spec entries = plan.entries_of(incident, now)
+  claim every entry in entries {
+    if entry.story.ruling.outcome is :makeup(_) and not not_yet_stopped(entries).has(entry.pupil) {
+      plan.story_of(incident, entry.pupil, later).ruling.owed == entry.story.ruling.owed
+    }
+  } by {
+    today = entry.story.ruling.situation.day
+    prove entry.story == plan.story_of(incident, entry.pupil, now)
+    prove plan.story_of(incident, entry.pupil, later).ruling.situation.day == today
+    prove every gap in today.gaps { gap.from <= now }
+    prove entry.story.ruling.now == now
+    prove is_locked_out(today) or today.must_leave <= now
+    prove every minute in now..later { not is_open(today, minute) }
+    prove open_minutes(today, now, later) == 0
+  }
+}
+
+// From her restart, a pupil's finishing time is her owed minutes on the clock, and lunch as well
+// just when she's told to pause for it.
+pub proof fn only_lunch_breaks_the_work(incident: Incident, pupil: Pupil, now: Minute) {
+  require questions.is_complete(incident), incident.now == now
+
+  spec decided = plan.story_of(incident, pupil, now).ruling
+  spec lunch = incident.sitting.lunch
+  spec pause = if wording.pauses_for_lunch(decided) { lunch.until - lunch.from } else { 0 }
+  claim if decided.outcome is :resume(from, finish) { finish == from + decided.owed + pause }
+
+  if decided.outcome is :resume(from, finish) {
+    today = decided.situation.day
+    prove every gap in today.gaps { gap.from <= now }
+    prove every minute in from..finish {
+      is_open(today, minute) == (minute < lunch.from or minute >= lunch.until)
+    }
+
+    if from < lunch.from < finish {
+      prove lunch.until < finish
+      prove open_minutes(today, from, lunch.from) == lunch.from - from
+      prove open_minutes(today, lunch.from, lunch.until) == 0
+      prove open_minutes(today, lunch.until, finish) == finish - lunch.until
+    } else {
+      prove open_minutes(today, from, finish) == finish - from
+    }
+  }
 }
