@@ -90,6 +90,14 @@ pub fn names_in(typed: Str) -> List<Text> {
 }
 
 pub fn Incident.add_pupils(edit self, names: [Text]) {
+  // The new pupils come after the others, and each has an id that hadn't been given out.
+  spec size = (old @pupils).size
+  claim self == Incident { ..old self, pupils: @pupils, next_id: old @next_id + names.size }
+  claim @pupils.size == size + names.size and @pupils[..size] == old @pupils
+  claim every index, name in names {
+    @pupils[size + index] == Pupil { id: old @next_id + index, name }
+  }
+
   for name in names {
     id = @new_id()
     @pupils.push(Pupil { id, name })
@@ -125,6 +133,10 @@ pub fn Incident.add_wave(edit self, interruption_id: Int) {
 }
 
 pub fn Incident.say_nobody_left(edit self) {
+  claim self == Incident { ..old self, interruptions: @interruptions, nobody_left: true }
+  claim @interruptions
+    == (old @interruptions).filter(each => each.cause is not :left_with_adult | :left_alone)
+
   @interruptions = @disruptions()
   @nobody_left = true
 }
@@ -253,5 +265,12 @@ pub fn Incident.stop(edit self, take pupils: List<PupilId>, minute: Minute) {
 
 // The same class and policy, ready for another day.
 pub fn Incident.for_next_test(self) -> Incident {
+  claim (result.sitting, result.policy, result.pupils) == (@sitting, @policy, @pupils)
+  claim result.next_id >= @next_id
+
+  // No answer about the last test is taken for granted in the next.
+  claim result.interruptions.is_empty() and result.discussed == :unanswered and result.now is none
+  claim not result.is_sitting_checked and not result.nobody_left and result.remarks.is_empty()
+
   Incident { sitting: @sitting, policy: @policy, pupils: @pupils, next_id: @next_id }
 }
