@@ -53,3 +53,10 @@ test "a pupil who has gone for her bus has no clock to stop" {
 
   expect running == ["Lily", ""]
 }
+
+test "the summary has the right words for one pupil, and for several" {
+  later = plan.entries_of(example.room_12(), at(11, 5))
+  expect summary(later) == "16 can resume, 2 are waiting, 4 need a makeup and 2 have finished."
+  expect summary(later.filter(entry => entry.pupil.name is "Ben" | "Ivy" | "Lily" | "Zoe"))
+    == "1 can resume, 1 is waiting, 1 needs a makeup and 1 has finished."
+}

@@ -84,7 +84,12 @@ pub fn Interruption.fill_wave(edit self, wave_id: Int, pupils: [PupilId]) {
   claim every index, wave in @waves {
     before = (old @waves)[index]
     (wave.id, wave.back) == (before.id, before.back) and every pupil: PupilId {
-      wave.pupils.has(pupil) == if wave.id == wave_id { pupils.has(pupil) } else { before.pupils.has(pupil) and not pupils.has(pupil) }
+      wave.pupils.has(pupil)
+        == if wave.id == wave_id {
+          pupils.has(pupil)
+        } else {
+          before.pupils.has(pupil) and not pupils.has(pupil)
+        }
     }
   }
 
@@ -99,7 +104,8 @@ pub fn Interruption.fill_wave(edit self, wave_id: Int, pupils: [PupilId]) {
 
 pub fn Interruption.time_wave(edit self, wave_id: Int, back: Return) {
   claim self == Interruption { ..old self, waves: @waves }
-  claim @waves == (old @waves).map(wave => if wave.id == wave_id { Wave { ..wave, back } } else { wave })
+  claim @waves
+    == (old @waves).map(wave => if wave.id == wave_id { Wave { ..wave, back } } else { wave })
 
   for edit wave in @waves {
     if wave.id == wave_id { wave.back = back }

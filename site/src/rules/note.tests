@@ -55,3 +55,41 @@ test "a quiet room, and a stopped test, are put on the record too" {
     == ["Nobody left the room.", "Nobody discussed the questions."]
   expect section(room, "What happened").last() == "Stopped by the proctor at 10:55 am: Lily."
 }
+
+test "the note says when a whole group is still out, or is back from a stop" {
+  var room = example.room_12()
+  room.interruptions[1].back = :still_out
+  lily = room.pupils[11].id
+  room.stop([lily], at(10, 53))
+  room.bring_back(lily, at(10, 54))
+  expect section(room, "What happened")[1..] == [
+    "Device failure at 10:36 am: Mateo. Still out.",
+    "Stopped by the proctor at 10:53 am: Lily. Back at 10:54 am.",
+  ]
+}
+
+test "the note only speaks of the whole class if nobody is left out" {
+  var room = example.room_12()
+  room.discussed = :everyone
+  expect section(room, "Test security").last() == "Discussed the questions: the whole class."
+  room.discussed = :only(room.pupils[1..].map(pupil => pupil.id))
+  expect section(room, "Test security").last() == "Discussed the questions: everyone except Aisha."
+}
+
+test "the note quotes the policy with the settings that were applied" {
+  var room = example.room_12()
+  room.policy = policy.Policy {
+    most_minutes_lost: 20,
+    minutes_to_reach_bus: 7,
+    may_pause_for_lunch: false,
+  }
+
+  expect section(room, "Policy applied") == [
+    "The clock stops for any pupil who can't work. Interruptions that overlap count once.",
+    "Extra time is rounded up to a whole minute.",
+    "Pupils resume only if all the time that they're owed fits before they must leave, which is at least 7 minutes before their bus.",
+    "A test that began before lunch has to end by lunch.",
+    "A pupil who loses more than 20 minutes finishes at a makeup.",
+    "A pupil who discussed the questions, or left the room without an adult, finishes at a makeup on a different form.",
+  ]
+}

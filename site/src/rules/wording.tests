@@ -58,3 +58,99 @@ test "nobody pauses for a lunch that begins as she finishes" {
 test "an outage after a pupil's time was up costs her nothing" {
   expect lost_so_far(decided_at(at(11, 20), morning([gap(at(11, 5), none)]))) == 0
 }
+
+// Everything that's said about one ruling: its headline, its line in the note, its slip, and the
+// end of its workings.
+fn said(decided: Ruling) -> List<Text> {
+  (heading, message) = slip(decided)
+  [
+    headline(decided),
+    instructions(decided).join(" "),
+    heading,
+    message,
+    conclusion(Incident {}, decided),
+  ]
+}
+
+test "a pupil who has finished is given the time that she did, and not the time now" {
+  expect said(decided_at(at(11, 20), morning([gap(at(10, 10), at(10, 15))]))) == [
+    "Time was up at 11:05 am",
+    "had the full time by 11:05 am.",
+    "You're finished",
+    "You've had all of your time.",
+    "Had the full time by 11:05 am.",
+  ]
+}
+
+test "a finished pupil is sent for review if she talked or left alone, and her slip doesn't say so" {
+  for (discussed, left_alone) in [(true, false), (false, true), (true, true)] {
+    situation = ruling.Situation { day: morning([]), discussed, left_alone }
+    expect said(ruling.decide(situation, at(11, 20), 45)) == [
+      "Time was up at 11:00 am",
+      "had the full time by 11:00 am. The coordinator has to review this test.",
+      "You're finished",
+      "You've had all of your time.",
+      "Had the full time by 11:00 am, but the coordinator has to review the test.",
+    ]
+  }
+}
+
+test "a pupil is told of a restart that's even one minute away" {
+  day = morning([gap(at(10, 30), at(10, 51))])
+  expect said(decided_at(at(10, 50), day)) == [
+    "Finish at 11:21 am",
+    "resume with 30 minutes owed, and finish at 11:21 am. Start again at 10:51 am.",
+    "Finish at 11:21 am",
+    "At 10:50 am you had 30 minutes left. Start again at 10:51 am.",
+    "Working from 10:51 am ends at 11:21 am. That fits before leaving for the bus at 2:40 pm.",
+  ]
+  expect cautions(decided_at(at(10, 51), day)).is_empty()
+}
+
+test "a waiting pupil's deadline is the same wherever it's given" {
+  expect said(decided_at(at(10, 40), morning([gap(at(10, 25), none)]))) == [
+    "Must be back by 11:10 am",
+    "waiting with 35 minutes owed. A makeup is needed unless back in by 11:10 am.",
+    "Please wait quietly",
+    "Your clock is stopped. You still have 35 minutes.",
+    "Can still finish today if back in by 11:10 am. After that it's a makeup.",
+  ]
+}
+
+test "a pupil who was kept out for too long keeps her form, and the workings give the limit" {
+  expect said(decided_at(at(11, 11), morning([gap(at(10, 25), none)]))) == [
+    "Kept out for too long",
+    "makeup of 35 minutes, on the same form. Kept out for too long.",
+    "Stop for today",
+    "You still have 35 minutes, to use on another day.",
+    "The policy allows 45 minutes to be lost, so the rest is given at a makeup.",
+  ]
+}
+
+test "a pupil who left alone gets a different form, and her slip gives no reason" {
+  day = morning([gap(at(10, 25), at(10, 30))])
+  situation = ruling.Situation { day, discussed: false, left_alone: true }
+  expect said(ruling.decide(situation, at(10, 40), 45)) == [
+    "Left the room without an adult",
+    "makeup of 25 minutes, on a different form. Left the room without an adult.",
+    "Stop for today",
+    "You still have 25 minutes, to use on another day.",
+    "Left the room without an adult, so the rest is given at a makeup, on a different form.",
+  ]
+}
+
+test "a group is only tagged with what's true of everyone in it" {
+  var room = example.room_12()
+
+  // Ivy's own bus leaves with the others, so she's still in a group with Omar.
+  room.pupils[8].own_bus = room.sitting.bus
+  tagged = plan.groups_of(plan.entries_of(room, at(10, 55)))
+    .filter(group => not tags(group).is_empty())
+    .map(group => "{names(group.pupils)}: {tags(group).join(", ")}")
+  expect tagged == [
+    "Caleb and Nora: Talked",
+    "Hana and Victor: 50% extra",
+    "Jonah: Left the room",
+    "Lily: Bus at 11:20 am",
+  ]
+}
