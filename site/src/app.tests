@@ -99,3 +99,12 @@ test "clicking and typing at random breaks nothing" {
     tab.close()
   }
 }
+
+test "the plan opens, and takes a return, after the network has failed" {
+  tab = open_with(example.room_12(), "/?plan=steps")
+  tab.set_network(:offline)
+  tab.reload()
+  fill(tab, "Time back for Theo and Zoe", "1055")
+  tab.click("Back in")
+  expect tab.texts(css("h1")) == ["20 can resume and 4 need a makeup."]
+}

@@ -1,6 +1,6 @@
 import test_tabs { css }
 import ../../rules/example
-import ../helpers { open_with }
+import ../helpers { fill, open_with }
 
 with test_tabs
 
@@ -21,4 +21,18 @@ test "the note can be downloaded" {
   tab = open_with(example.room_12(), "/?plan=note")
   tab.click("Download")
   expect tab.downloads().map(file => file.name) == ["incident-note.txt"]
+  tab.click("Copy")
+  expect tab.downloads()[0].text() == tab.copied()
+}
+
+test "the note follows the plan when the time is moved on" {
+  tab = open_with(example.room_12(), "/?plan=note")
+  expect tab.texts(css("article p", showing: "Mateo: "))
+    == ["Mateo: resume with 24 minutes owed, and finish at 11:19 am."]
+  fill(tab, "As of", "1120")
+  tab.click("I stopped them")
+  expect tab.is_visible("Outcomes as of 11:20 am")
+  expect tab.texts(css("article p", showing: "Mateo: "))
+    == ["Mateo: had the full time by 11:19 am."]
+  expect tab.is_visible("Stopped by the proctor at 10:55 am: Caleb, Jonah, Lily and Nora.")
 }

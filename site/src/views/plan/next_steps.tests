@@ -1,6 +1,7 @@
 import test_tabs { css, open_tab }
 import ../../rules/clock { at }
 import ../../rules/example
+import ../../rules/interruption { Interruption }
 import ../helpers { open_with, small_class }
 
 with test_tabs
@@ -69,4 +70,16 @@ test "there's no plan while a question is open" {
     "Did anyone discuss the questions?",
     "What time is it now?",
   ]
+}
+
+test "a time isn't given to the whole class if one pupil has another" {
+  var answers = small_class()
+  answers.add_pupils(["Ed", "Flo"])
+  answers.pupils[5].extra = :quarter
+  answers.interruptions = [
+    Interruption { id: 50, cause: :alarm, from: at(10, 5), who: :everyone, back: :at(at(10, 15)) },
+  ]
+  (answers.nobody_left, answers.discussed, answers.now) = (true, :nobody, at(10, 15))
+  expect open_with(answers, "/?plan=steps").texts(css(".outcome-card li"))
+    == ["11:10 am 55 minutes owed Ada, Ben, Cy, Di and Ed", "11:25 am 70 minutes owed Flo"]
 }

@@ -14,3 +14,12 @@ test "each pupil gets one slip, with her own time and no reason for a makeup" {
     == "Hana Finish at 12:13 pm At 10:55 am you had 48 minutes left. Pause for a supervised lunch, 11:30 to 12:00."
   expect slips[23] == "Zoe Please wait quietly Your clock is stopped. You still have 32 minutes."
 }
+
+test "a printout has the room and the time that it's as of, and no controls" {
+  tab = open_with(example.room_12(), "/?plan=slips")
+  dated = "Grade 6 reading, Room 12 (as of 10:55 am)"
+  expect not tab.is_visible(dated) and tab.is_visible("Print") and tab.is_visible("Undo")
+  tab.set_printing(true)
+  expect tab.is_visible(dated) and not tab.is_visible("Print") and not tab.is_visible("Undo")
+  expect tab.texts(css("li .name")) == example.names
+}

@@ -1,4 +1,5 @@
-import test_tabs { BrowserTab, css }
+import test_tabs { BrowserTab, css, wait }
+import time
 import ../../rules/clock { at }
 import ../../rules/example
 import ../../rules/interruption { Interruption }
@@ -86,6 +87,26 @@ test "moving the time on asks whether the makeups were stopped" {
   fill(tab, "As of", "1100")
   tab.click("I stopped them")
   expect makeup_minutes(tab) == ["18 min", "18 min", "29 min"] and tab.value("As of") == "11:00 am"
+}
+
+test "one minute, and one pupil whose clock is running, are enough for it to ask" {
+  var room = example.room_12()
+  room.say_nobody_left()
+  room.discussed = :nobody
+  tab = open_with(room, "/?plan=steps")
+  expect not tab.is_visible("Their clocks aren't running.") and tab.is_visible("Stop at 10:55 am")
+  fill(tab, "As of", "1056")
+  tab.click("I stopped them")
+  expect makeup_minutes(tab) == ["29 min"] and tab.is_visible("Their clocks aren't running.")
+}
+
+test "taking the time from the clock asks too" {
+  tab = open_example()
+  clock_shows = time.time_of_day(Clock.now())
+  wait(1m * (at(11, 5) - at(clock_shows.hour, clock_shows.minute)))
+  tab.click("Use the clock")
+  tab.click("I stopped them")
+  expect makeup_minutes(tab) == ["18 min", "18 min", "29 min"] and tab.value("As of") == "11:05 am"
 }
 
 test "the time can't be moved to before something happened" {
