@@ -26,7 +26,9 @@ pub live entries = plan.entries_of(@answers, @now)
 pub live groups = plan.groups_of(@entries)
 pub live can_undo = @history.can_undo()
 
+// Another tab may have saved something that this one hasn't heard of, so it looks first.
 pub fn change(make_change: fn(edit Incident)) {
+  @saved.read_again()
   var changed = copy @answers
   make_change(edit changed)
   if changed == @answers { return }
@@ -55,6 +57,7 @@ pub fn begin(fresh: Incident) {
 
 // Goes back to the question whose answer it takes back, so that nothing changes out of sight.
 pub fn undo_change() {
+  @saved.read_again()
   var before = Before { answers: @answers, step: none }
   if not @history.undo(edit before) { return }
   @saved.set(before.answers)

@@ -15,15 +15,17 @@ live not_stopped = briefing.not_yet_stopped(state.entries)
 
 // A change that would reopen a question is refused, so that a slip doesn't take the plan away.
 fn update(make_change: fn(edit Incident)) -> ignorable Bool {
-  var changed = copy state.answers
-  make_change(edit changed)
-  if questions.open_steps(changed).first() is some(step) {
-    toasts.show(questions.problems(changed, step)[0], kind: :error)
-    return false
-  }
+  var problem: Text? = none
+  state.change((edit it) => {
+    var changed = copy it
+    make_change(edit changed)
+    problem =
+      questions.open_steps(changed).first().map(step => questions.problems(changed, step)[0])
+    if problem is none { it = changed }
+  })
 
-  state.change((edit it) => it = copy changed)
-  true
+  if problem is some(why) { toasts.show(why, kind: :error) }
+  problem is none
 }
 
 fn ids(pupils: [Pupil]) -> List<PupilId> { pupils.map(pupil => pupil.id) }

@@ -1,3 +1,4 @@
+import json
 import test_tabs { BrowserTab, css, wait }
 import time
 import ../../rules/clock { at }
@@ -114,4 +115,43 @@ test "the time can't be moved to before something happened" {
   fill(tab, "As of", "1034")
   expect tab.is_visible("Device failure at 10:36 am: that's later than the time now, 10:34 am.")
   expect tab.value("As of") == "10:55 am"
+}
+
+// Another tab saves Zoe's return, and this one isn't told, as if it had been frozen.
+fn bring_zoe_back_unheard(tab: BrowserTab) {
+  var room = json.decode<Incident>(tab.stored(:local, "incident") else "")
+  room.bring_back(room.pupils[23].id, at(10, 54))
+  tab.store(:local, "incident", json.encode(room), is_heard: false)
+}
+
+test "an update keeps what another tab has saved, even before this one hears of it" {
+  tab = open_example()
+  bring_zoe_back_unheard(tab)
+  tab.click("Stop at 10:55 am")
+  tab.reload()
+  expect tab.texts(css(".verdict-wait .told p")) == ["Theo"]
+  expect tab.is_visible("Their clocks aren't running.")
+}
+
+test "a new setting keeps what another tab has saved, and Undo takes back only the setting" {
+  tab = open_example()
+  tab.click("Stop at 10:55 am")
+  bring_zoe_back_unheard(tab)
+  tab.click("Policy")
+  tab.type("Most minutes that may be lost", "50")
+  tab.click("Done")
+  expect tab.texts(css(".verdict-wait .told"))
+    == ["Theo Any later than 11:18 am, and it's a makeup."]
+  tab.click("Undo")
+  expect tab.texts(css(".verdict-wait .told"))
+    == ["Theo Any later than 11:13 am, and it's a makeup."]
+  expect tab.is_disabled("Undo")
+}
+
+test "Undo doesn't erase what another tab has saved, even before this one hears of it" {
+  tab = open_example()
+  tab.click("Stop at 10:55 am")
+  bring_zoe_back_unheard(tab)
+  tab.click("Undo")
+  expect tab.texts(css(".verdict-wait .told p")) == ["Theo"] and tab.is_disabled("Undo")
 }
