@@ -180,10 +180,9 @@ pub proof fn unlisted_clocks_have_stopped(incident: Incident, now: Minute, later
     today = entry.story.ruling.situation.day
     prove entry.story == plan.story_of(incident, entry.pupil, now)
     prove plan.story_of(incident, entry.pupil, later).ruling.situation.day == today
+
+    // She has gone, or is in a gap that has already begun and doesn't end.
     prove every gap in today.gaps { gap.from <= now }
-    prove entry.story.ruling.now == now
-    prove is_locked_out(today) or today.must_leave <= now
-    prove every minute in now..later { not is_open(today, minute) }
     prove open_minutes(today, now, later) == 0
   }
 }
@@ -200,13 +199,14 @@ pub proof fn only_lunch_breaks_the_work(incident: Incident, pupil: Pupil, now: M
 
   if decided.outcome is :resume(from, finish) {
     today = decided.situation.day
+
+    // Every gap began before her restart, and so had ended by then.
     prove every gap in today.gaps { gap.from <= now }
     prove every minute in from..finish {
       is_open(today, minute) == (minute < lunch.from or minute >= lunch.until)
     }
 
     if from < lunch.from < finish {
-      prove lunch.until < finish
       prove open_minutes(today, from, lunch.from) == lunch.from - from
       prove open_minutes(today, lunch.from, lunch.until) == 0
       prove open_minutes(today, lunch.until, finish) == finish - lunch.until

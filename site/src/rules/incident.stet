@@ -182,8 +182,6 @@ pub fn Incident.bring_back(edit self, pupil: PupilId, minute: Minute) {
   }
 
   for index in 0..@interruptions.size {
-    invariant self == Incident { ..old self, interruptions: @interruptions, next_id: @next_id }
-    invariant @interruptions.size >= (old @interruptions).size
     invariant every later in index..(old @interruptions).size {
       @interruptions[later] == (old @interruptions)[later]
     }
@@ -197,12 +195,6 @@ pub fn Incident.bring_back(edit self, pupil: PupilId, minute: Minute) {
         (place < index or place >= (old @interruptions).size)
           and is_ended(before, after, pupil, minute)
       }
-    }
-
-    invariant every place, after in @interruptions {
-      index <= place < (old @interruptions).size
-        or not is_named(after.who, pupil)
-        or any before in old @interruptions { is_ended(before, after, pupil, minute) }
     }
 
     each = @interruptions[index]

@@ -167,10 +167,6 @@ fn outcomes(entries: [Entry]) -> List<Text> {
     any entry in entries { entry.story.ruling == batch.ruling }
   }
 
-  prove every entry in entries {
-    any batch in batches { briefing.stands_for(batch.ruling, entry.story.ruling) }
-  }
-
   lines = batches.map(batch => outcome_line(batch.pupils, batch.ruling))
   prove every entry in entries {
     any line in lines { is_line_for(line, entry, entries) }

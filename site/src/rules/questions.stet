@@ -101,17 +101,7 @@ spec fn are_returns_possible(incident: Incident, interruption: Interruption) -> 
 pub fn open_steps(incident: Incident) -> List<Step> {
   claim result.is_empty() == is_complete(incident)
 
-  steps = Step.all.filter(step => not problems(incident, step).is_empty())
-  prove steps.is_empty()
-    == (problems(incident, :sitting).is_empty()
-      and problems(incident, :pupils).is_empty()
-      and problems(incident, :what).is_empty()
-      and problems(incident, :who).is_empty()
-      and problems(incident, :back).is_empty()
-      and problems(incident, :left).is_empty()
-      and problems(incident, :talk).is_empty()
-      and problems(incident, :now).is_empty())
-  steps
+  Step.all.filter(step => not problems(incident, step).is_empty())
 }
 
 // A step that has nothing to ask yet has no problems, but it hasn't been answered either.
@@ -155,7 +145,6 @@ fn pupil_problems(incident: Incident) -> List<Text> {
   if incident.pupils.is_empty() { return ["Add at least one pupil."] }
   var found = List<Text>(), seen = Set<Text>()
   for at, pupil in incident.pupils {
-    invariant found.is_empty() == are_pupils_possible(incident.pupils[..at], incident.sitting.start)
     invariant every key: Text {
       seen.has(key) == any done in incident.pupils[..at] { unicode.name_key(done.name) == key }
     }

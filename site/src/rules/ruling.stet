@@ -203,10 +203,12 @@ fn latest_return(day: Day, now: Minute, limit: LostLimit) -> Minute {
     if can_finish(day.back_at(middle), limit) { in_time = middle } else { too_late = middle }
   }
 
+  // An earlier return is no worse than `in_time`, and a later one no better than the minute after.
   prove every back: Minute { may_finish(day.back_at(back), limit) == (back <= in_time) } by {
     if back <= in_time {
       later_never_helps(day, back, in_time, limit)
     } else {
+      // This is the return that the search found too late.
       later_never_helps(day, in_time + 1, back, limit)
     }
   }

@@ -19,7 +19,6 @@ proof fn a_stop_holds(before: Incident, after: Incident, pupil: Pupil, minute: M
   } by {
     stopped = plan.story_of(after, pupil, later).ruling.situation
     prove stopped.day.gaps == then.situation.day.gaps + [day.Gap { from: minute, until: none }]
-    prove stopped.left_alone == then.situation.left_alone
     if minute <= later {
       ruling.a_stop_holds(then.situation, stopped, minute, later, before.policy.most_minutes_lost)
     }

@@ -17,6 +17,7 @@ pub proof fn less_time_never_helps(better: Day, worse: Day, limit: Int) {
 
   claim if may_finish(worse, limit) { may_finish(better, limit) }
 
+  // Whatever end will do for the worse day will do for the better.
   prove every end in 0..=worse.must_leave {
     open_minutes(worse, 0, end) <= open_minutes(better, 0, end)
       and lost_minutes(better, end) <= lost_minutes(worse, end)
@@ -42,14 +43,8 @@ pub proof fn a_stop_holds(
     decide(after, later, limit).outcome is :makeup(_)
   }
 
-  prove every each: Int {
-    is_open(after.day, each) == (is_open(before.day, each) and each < minute)
-  }
-
   prove open_minutes(after.day, 0, minute) == open_minutes(before.day, 0, minute)
   prove open_minutes(after.day, minute, later) == 0
-  prove open_minutes(after.day, 0, later) == open_minutes(before.day, 0, minute)
-  prove is_locked_out(after.day)
 
   less_time_never_helps(before.day.back_at(minute), after.day.back_at(later), limit)
 }
