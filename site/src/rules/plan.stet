@@ -107,6 +107,10 @@ spec fn is_safe(incident: Incident, pupil: Pupil, decided: Ruling) -> Bool {
 }
 
 pub fn entries_of(incident: Incident, now: Minute) -> List<Entry> {
+  // No answers, however odd, leave the class without rulings.
+  claim never panics
+  claim terminates
+
   // Every pupil gets exactly one ruling, and a ruling has exactly one outcome.
   claim result.map(entry => entry.pupil) == incident.pupils
   claim every entry in result { is_faithful(incident, entry.pupil, now, entry.story.ruling) }
@@ -129,6 +133,8 @@ pub fn groups_of(entries: [Entry]) -> List<Group> {
     group.pupils == entries.filter(entry => entry.story == group.story).map(entry => entry.pupil)
   }
 
+  claim every group in result { not group.pupils.is_empty() }
+
   distinct_stories(entries).map(story => Group { story, pupils: pupils_with(entries, story) })
 }
 
@@ -142,6 +148,9 @@ fn distinct_stories(entries: [Entry]) -> List<Story> {
   }
 
   claim every entry in entries { result.has(entry.story) }
+  claim every story in result {
+    any entry in entries { entry.story == story }
+  }
 
   var stories = List<Story>()
   for entry in entries {
