@@ -46,40 +46,89 @@ The brief leaves the policy open, so this one is made up, and is no real distric
 
 ## What's proved
 
-These hold for any answers. The claims are in `day`, `policy`, `ruling`, `plan` and `briefing`, under
-site/src/rules/.
+These hold for any answers, unless they say otherwise. The claims are in site/src/rules/.
+
+**Each pupil's ruling** (`day`, `policy`, `interruption`, `ruling` and `plan`)
 
 - Worked plus owed is the allowance, and neither is negative. Worked is the number of minutes so far,
   up to the allowance, that were after the start, before the pupil had to leave, and outside lunch
-  and every interruption. So no overlap is counted twice.
-- The allowance is the standard time with the pupil's percentage, rounded up.
+  and every interruption that names her. So no overlap is counted twice.
+- An interruption ends for her at the time of the first wave that names her, or with the rest of the
+  class if none does. If that gives no time, she's locked out.
+- The allowance is the standard time, plus 25%, 50% or 100% if she has that, rounded up.
 - The plan has exactly one ruling for each pupil, and the four outcomes' counts add up to the class.
-  A pupil is finished exactly when she's owed nothing.
-- A pupil who is told to resume has exactly her owed minutes free between her restart and her finish.
-  That finish is in time for her bus, and for lunch if she may not pause. She didn't discuss the
-  questions, or leave alone.
-- Everyone who can resume under the policy is told to, and the reason that's given for a makeup is
-  true. A waiting pupil can finish today if she's back at her deadline.
-- The chart's groups all differ in their facts, and each holds just the pupils who have its facts.
+  Making the rulings never panics or hangs.
+- A pupil is finished exactly when she's owed nothing, and the time that's given is when her
+  allowance ran out.
+- A pupil who is told to resume restarts at her first free minute, and finishes as her owed minutes
+  run out. That's in time for her bus, and for lunch if she may not pause. By then she has lost no
+  more than the limit. She isn't locked out, and didn't discuss the questions or leave alone.
+- Everyone who can resume under the policy is told to, and nobody is sent to a makeup who could
+  finish today. The reason for a makeup is true, and "kept out for too long" counts only the minutes
+  lost before she would finish.
+- A waiting pupil can finish today if she's back at or before her deadline, and can't if she's later.
+
+**What the proctor is given** (`briefing`, `note` and `plan`)
+
+- In the lists of finishing times, deadlines and makeups, each pupil is in exactly one row, which has
+  her own outcome, times and minutes, and her own need for a different form or a review. The times
+  are in order. The makeup list has just the pupils who need a makeup.
+- The note has a line for each pupil that's made from her own ruling, and no line for an outcome
+  that nobody has.
+- The chart's groups all differ in their facts, none is empty, and each holds just the pupils who
+  have its facts.
+
+**Changing the answers** (`incident` and `interruption`)
+
+- Recording a return or a stop leaves every other pupil's ruling as it was, at any time of day.
+- A return ends each of that pupil's interruptions that was marked "Still out", and keeps the rest.
+- Until she's brought back, a stopped pupil is owed what she was at the stop, however late it gets.
+  If she needed a makeup then, she still does.
+- Giving a wave a time changes no other wave, and filling one only takes its pupils out of the
+  others. "Nobody left" removes just the trips. Keeping the class for the next test keeps the
+  policy and the day's times, and no answer about what happened.
+
+**Complete answers** (`questions` and `briefing`)
+
+- No question is open exactly when every answer is there and could be true, as `is_complete` spells
+  out. The next two points are proved for such answers only.
+- A finishing time is the restart plus the minutes owed, plus lunch just when the pupil pauses for it.
+- The pupils whom the plan offers to stop all need a makeup. Any other pupil who needs one is owed
+  the same however late it gets.
+
+**Where the proofs stop.** They're about values, and end before those are put into words or drawn.
+The note's claim says whose ruling a line is made from, and not that its words are right. Apart from
+making the rulings, they say nothing of a call that panics. The compiler also checks that the page's
+code makes no requests (package.stet).
 
 ## What's only tested
 
-- Looking up whether an answer names a pupil, which return time is hers and whether she's still out.
-  The claims rely on these, and on the comparison of her lost minutes with the policy's limit.
-- That any return before a waiting pupil's deadline also works, and that none after it does.
-- Reading typed times and names, changing the answers, and finding those that are missing or
-  impossible.
-- Everything that's shown: the lists of finishing times, the chart, the tables, the slips and the
-  note. Page tests read these back and compare them with figures that were worked by hand. The
-  arithmetic is also compared with a second way of counting, on generated days.
-- Saving, Undo, two tabs at once, and fitting a phone.
+- The words for each outcome, the summary, the rest of the note, and the chart's stretches.
+- That the page draws what the rules give it: the lists, the chart, the tables, the slips and the
+  note, as shown, copied and downloaded. Page tests read these back and compare them with figures
+  that were worked by hand.
+- That the page shows no plan while a question is open, and that each control changes the answer
+  that it's for.
+- That moving the time later on the plan asks whether the makeups were stopped. The "Time now"
+  question doesn't ask, and counts them as working unless a stop was recorded.
+- Reading typed times and names, the words for a missing answer, and that no id is used twice.
+- Saving, Undo, two tabs at once, fitting a phone, and what a printout shows and hides.
+- Opening offline, in a simulated browser.
 
-The print styles, dark mode and opening offline were only checked by hand.
+The arithmetic is also compared with a second way of counting, on generated days.
+
+That a time or a setting is in range is checked at run time, as it's typed or loaded. Saved answers
+that can't be read give a blank guide.
+
+Dark mode, the layout on paper and opening a released copy offline were only checked by hand.
 
 ## The code
 
-site/src/rules/ has the rules and the wording, with no vars or views. site/src/state.stet keeps the
-answers, and site/src/views/ draws them.
+site/src/rules/ has the rules and the wording, with no vars or views, and its proofs/ has lemmas.
+site/src/state.stet keeps the answers, and site/src/views/ draws them.
+
+A `spec fn` says what a claim means, and is kept apart from the code that it checks, however alike
+they look.
 
 The page uses Stet's look, data tables, dialogs, tabs, toasts, tooltips, icons, undo and MultiSelect.
 It leaves out these parts:
