@@ -54,7 +54,8 @@ These hold for any answers, unless they say otherwise. The claims are in site/sr
   up to the allowance, that were after the start, before the pupil had to leave, and outside lunch
   and every interruption that names her. So no overlap is counted twice.
 - An interruption ends for her at the time of the first wave that names her, or with the rest of the
-  class if none does. If that gives no time, she's locked out.
+  class if none does. If that gives no time, she's locked out. One that has no start counts for
+  nothing, and keeps its question open.
 - The allowance is the standard time, plus 25%, 50% or 100% if she has that, rounded up.
 - The plan has exactly one ruling for each pupil, and the four outcomes' counts add up to the class.
   Making the rulings never panics or hangs.
@@ -82,16 +83,16 @@ These hold for any answers, unless they say otherwise. The claims are in site/sr
 
 - Recording a return or a stop leaves every other pupil's ruling as it was, at any time of day.
 - A return ends each of that pupil's interruptions that was marked "Still out", and keeps the rest.
-- Until she's brought back, a stopped pupil is owed what she was at the stop, however late it gets.
-  If she needed a makeup then, she still does.
+- A stopped pupil is owed what she was at the stop, however late it gets, and if she needed a makeup
+  then, she still does. That's until she's brought back, or an answer or the policy is corrected.
 - Giving a wave a time changes no other wave, and filling one only takes its pupils out of the
   others. "Nobody left" removes just the trips. Keeping the class for the next test keeps the
   policy and the day's times, and no answer about what happened.
 
 **Complete answers** (`questions` and `briefing`)
 
-- No question is open exactly when every answer is there and could be true, as `is_complete` spells
-  out. The next two points are proved for such answers only.
+- Some question is open if, and only if, an answer is missing or impossible, as `is_complete` spells
+  out. The next two points are proved only for complete answers.
 - A finishing time is the restart plus the minutes owed, plus lunch just when the pupil pauses for it.
 - The pupils whom the plan offers to stop all need a makeup. Any other pupil who needs one is owed
   the same however late it gets.
