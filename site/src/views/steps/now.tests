@@ -1,6 +1,7 @@
-import test_tabs { open_blank_tab }
+import test_tabs { css, open_blank_tab }
 import time
 import ../../rules/clock
+import ../../rules/example
 import ../helpers { fill, open_with, small_class }
 
 with test_tabs
@@ -21,4 +22,14 @@ test "a time after the last bus gets a warning" {
   expect tab.is_visible(warning)
   fill(tab, "The time now", "10:55")
   expect not tab.is_visible(warning)
+}
+
+test "a later time asks whether the makeups were stopped, and they keep their minutes" {
+  tab = open_with(example.room_12(), "/?ask=now")
+  fill(tab, "The time now", "1115")
+  expect tab.is_visible("Did you stop them at 10:55 am?")
+  tab.click("I stopped them")
+  tab.click("See the plan")
+  expect tab.texts(css(".verdict-makeup li", showing: "Caleb"))
+    == ["18 min A different form Caleb and Nora Discussed the questions."]
 }
