@@ -169,7 +169,7 @@ pub fn not_yet_stopped(entries: [Entry]) -> List<Pupil> {
 
 // A pupil who needs a makeup can't lose minutes to the clock without the proctor being asked.
 pub proof fn unlisted_clocks_have_stopped(incident: Incident, now: Minute, later: Minute) {
-  require questions.is_complete(incident), incident.now == now, now <= later
+  require now <= later
 
   spec entries = plan.entries_of(incident, now)
   claim every entry in entries {

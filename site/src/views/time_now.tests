@@ -1,0 +1,74 @@
+import test_tabs { BrowserTab, css, wait }
+import time
+import ../rules/clock { at }
+import ../rules/example
+import ../rules/interruption { Interruption, Return }
+import ./helpers { fill, open_with }
+
+with test_tabs
+
+type Way = tab_away | press_enter | clear_first | use_the_clock
+
+fn give_11_10(tab: BrowserTab, field: Str, way: Way) {
+  match way {
+    :tab_away => fill(tab, field, "1110")
+    :press_enter => {
+      tab.type(field, "1110")
+      tab.press("enter")
+    }
+    :clear_first => {
+      fill(tab, field, "")
+      fill(tab, field, "1110")
+    }
+    :use_the_clock => {
+      shown = time.time_of_day(Clock.now())
+      wait(1m * (at(11, 10) - at(shown.hour, shown.minute)))
+      tab.click("Use the clock")
+    }
+  }
+}
+
+// Room 12's four makeups, with the minutes that they were owed at 10:55.
+fn expect_stop_keeps_their_minutes(tab: BrowserTab) {
+  expect (tab.texts(css("dialog p")).first() else "").starts_with(
+    "Caleb, Jonah, Lily and Nora will finish at a makeup."
+  )
+  tab.click("I stopped them")
+  tab.visit("/?plan=makeups")
+  expect tab.value("As of") == "11:10 am"
+  for (name, owed) in [("Caleb", 18), ("Jonah", 18), ("Lily", 29), ("Nora", 18)] {
+    expect tab.texts(css("tbody tr", showing: name))[0].starts_with("{name} {owed} ")
+  }
+}
+
+test "wherever and however a later time is given, a stopped pupil keeps her minutes" {
+  set_time_limit(120s)
+  for (address, field) in [("/?plan=steps", "As of"), ("/?ask=now", "The time now")] {
+    for way in Way.all {
+      tab = open_with(example.room_12(), address)
+      give_11_10(tab, field, way)
+      expect_stop_keeps_their_minutes(tab)
+      tab.close()
+    }
+  }
+}
+
+// The longer outage sends others to a makeup too, but nobody had been told that at 10:55.
+test "she keeps them when the time is moved on for a second interruption, however that ends" {
+  set_time_limit(120s)
+  for back in [Return.at(at(11, 8)), Return.at(at(13, 0)), Return.still_out] {
+    var room = example.room_12()
+    room.interruptions.push(Interruption {
+      id: 150,
+      cause: :power,
+      from: at(11, 5),
+      who: :everyone,
+      back,
+    })
+
+    tab = open_with(room, "/?ask=now")
+    give_11_10(tab, "The time now", :tab_away)
+    expect_stop_keeps_their_minutes(tab)
+    tab.close()
+  }
+}
