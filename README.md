@@ -74,6 +74,8 @@ These hold for any answers, unless they say otherwise. The claims are in site/sr
 - In the lists of finishing times, deadlines and makeups, each pupil is in exactly one row, which has
   her own outcome, times and minutes, and her own need for a different form or a review. The times
   are in order. The makeup list has just the pupils who need a makeup.
+- The pupils whom she's asked to stop all need a makeup, going by what has begun so far. Any other
+  pupil who needs one is owed the same however late it gets.
 - The note has a line for each pupil that's made from her own ruling, and no line for an outcome
   that nobody has.
 - The chart's groups all differ in their facts, none is empty, and each holds just the pupils who
@@ -92,10 +94,8 @@ These hold for any answers, unless they say otherwise. The claims are in site/sr
 **Complete answers** (`questions` and `briefing`)
 
 - Some question is open if, and only if, an answer is missing or impossible, as `is_complete` spells
-  out. The next two points are proved only for complete answers.
+  out. The next point is proved only for complete answers.
 - A finishing time is the restart plus the minutes owed, plus lunch just when the pupil pauses for it.
-- The pupils whom the plan offers to stop all need a makeup. Any other pupil who needs one is owed
-  the same however late it gets.
 
 **Where the proofs stop.** They're about values, and end before those are put into words or drawn.
 The note's claim says whose ruling a line is made from, and not that its words are right. Apart from
@@ -110,8 +110,8 @@ code makes no requests (package.stet).
   that were worked by hand.
 - That the page shows no plan while a question is open, and that each control changes the answer
   that it's for.
-- That moving the time later on the plan asks whether the makeups were stopped. The "Time now"
-  question doesn't ask, and counts them as working unless a stop was recorded.
+- That moving the time later, on the plan or on the "Time now" question, asks whether the makeups
+  were stopped.
 - Reading typed times and names, the words for a missing answer, and that no id is used twice.
 - Saving, Undo, two tabs at once, fitting a phone, and what a printout shows and hides.
 - Opening offline, in a simulated browser.

@@ -142,8 +142,11 @@ fn tally(verdict: Verdict, count: Int) -> Text? {
   "{count} {if count == 1 { one } else { several }}"
 }
 
-// Pupils who need a makeup, but whose clocks would run on if the time were moved later.
-pub fn not_yet_stopped(entries: [Entry]) -> List<Pupil> {
+// Pupils who need a makeup at `now`, but whose clocks would run on if the time were moved later.
+// What began after `now` is left out, since the proctor couldn't have stopped anyone for it yet.
+pub fn not_yet_stopped(incident: Incident, now: Minute) -> List<Pupil> {
+  spec entries = plan.entries_of(incident.as_of(now), now)
+
   // The proctor is never asked to stop a pupil who could finish today.
   claim every pupil in result {
     any entry in entries {
@@ -159,10 +162,10 @@ pub fn not_yet_stopped(entries: [Entry]) -> List<Pupil> {
     }
   }
 
-  with_verdict(entries, :makeup)
+  with_verdict(plan.entries_of(incident.as_of(now), now), :makeup)
     .filter(entry => {
       day = entry.story.ruling.situation.day
-      not day.is_still_out() and entry.story.ruling.now < day.must_leave
+      not day.is_still_out() and now < day.must_leave
     })
     .map(entry => entry.pupil)
 }
@@ -171,19 +174,27 @@ pub fn not_yet_stopped(entries: [Entry]) -> List<Pupil> {
 pub proof fn unlisted_clocks_have_stopped(incident: Incident, now: Minute, later: Minute) {
   require now <= later
 
-  spec entries = plan.entries_of(incident, now)
+  spec entries = plan.entries_of(incident.as_of(now), now)
   claim every entry in entries {
-    if entry.story.ruling.outcome is :makeup(_) and not not_yet_stopped(entries).has(entry.pupil) {
+    if entry.story.ruling.outcome is :makeup(_)
+        and not not_yet_stopped(incident, now).has(entry.pupil) {
       plan.story_of(incident, entry.pupil, later).ruling.owed == entry.story.ruling.owed
     }
   } by {
-    today = entry.story.ruling.situation.day
-    prove entry.story == plan.story_of(incident, entry.pupil, now)
-    prove plan.story_of(incident, entry.pupil, later).ruling.situation.day == today
+    prove entry.story == plan.story_of(incident.as_of(now), entry.pupil, now)
+    known = entry.story.ruling.situation.day
+    today = plan.story_of(incident, entry.pupil, later).ruling.situation.day
+
+    // What began later changes no minute before now, and opens none after it.
+    prove every minute in 0..now { is_open(today, minute) == is_open(known, minute) }
+    prove every minute in now..later { is_open(known, minute) or not is_open(today, minute) }
+    prove open_minutes(today, 0, now) == open_minutes(known, 0, now)
 
     // She has gone, or is in a gap that has already begun and doesn't end.
-    prove every gap in today.gaps { gap.from <= now }
-    prove open_minutes(today, now, later) == 0
+    prove every gap in known.gaps { gap.from <= now }
+    if is_locked_out(known) or known.must_leave <= now {
+      prove open_minutes(today, now, later) == 0
+    }
   }
 }
 

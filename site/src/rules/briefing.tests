@@ -48,7 +48,7 @@ test "a pupil who has gone for her bus has no clock to stop" {
   running = [at(11, 5), at(11, 15)].map(now => {
     var room = example.room_12()
     room.pupils.retain(pupil => pupil.name == "Lily")
-    wording.names(not_yet_stopped(plan.entries_of(room, now)))
+    wording.names(not_yet_stopped(room, now))
   })
 
   expect running == ["Lily", ""]

@@ -73,6 +73,18 @@ pub fn Incident.trips(self) -> List<Interruption> {
   @interruptions.filter(each => each.cause.is_trip())
 }
 
+// The answers without anything that began after `minute`.
+pub fn Incident.as_of(self, minute: Minute) -> Incident {
+  claim result == Incident { ..self, interruptions: result.interruptions }
+  claim every each: Interruption {
+    result.interruptions.has(each)
+      == (@interruptions.has(each) and each.from is some(from) and from <= minute)
+  }
+
+  begun = @interruptions.filter(each => each.from is some(from) and from <= minute)
+  Incident { ..self, interruptions: begun }
+}
+
 pub fn Incident.pupils_in(self, who: Who) -> List<Pupil> {
   @pupils.filter(pupil => who.has(pupil.id))
 }

@@ -1,8 +1,6 @@
 // The controls that keep the plan up to date as the morning goes on.
 import icons { Icon }
-import widgets/dialog
 import widgets/toasts
-import ../../rules/briefing
 import ../../rules/clock { Minute }
 import ../../rules/incident { Incident, Pupil }
 import ../../rules/interruption { PupilId }
@@ -10,8 +8,7 @@ import ../../rules/questions
 import ../../rules/wording
 import ../../state
 import ../fields { FixedTimeField, TimeField }
-
-live not_stopped = briefing.not_yet_stopped(state.entries)
+import ../time_now
 
 // A change that would reopen a question is refused, so that a slip doesn't take the plan away.
 fn update(make_change: fn(edit Incident)) -> ignorable Bool {
@@ -31,57 +28,24 @@ fn update(make_change: fn(edit Incident)) -> ignorable Bool {
 fn ids(pupils: [Pupil]) -> List<PupilId> { pupils.map(pupil => pupil.id) }
 
 pub view AsOf() {
-  var asking_about: Minute? = none
-
-  // Time that passes counts as worked, which would be wrong for a pupil who was stopped. So it
-  // asks.
   fn propose(minute: Minute) {
-    if minute > state.now and not @not_stopped.is_empty() {
-      @asking_about = minute
-    } else {
-      move_to(minute, [])
-    }
-  }
-
-  fn move_to(minute: Minute, stopped: List<PupilId>) {
-    stopped_at = state.now
-    @asking_about = none
-    update((edit it) => {
-      if not stopped.is_empty() { it.stop(stopped, stopped_at) }
-      it.now = minute
-    })
+    if minute > state.now { time_now.propose(minute) } else { update((edit it) => it.now = minute) }
   }
 
   <label class="as-of">
     "As of" <FixedTimeField minute={state.now} on.change={propose(value)}/>
   </label>
   <button on.click={propose(state.wall_clock())}><Icon name={icons.clock}/>"Use the clock"</button>
-  if @asking_about is some(minute) {
-    <dialog.AlertDialog aria-label="Were they stopped?" on.close={@asking_about = none}>
-      <h2>"Did you stop them at {clock.text(state.now)}?"</h2>
-      <p>
-        "{wording.names(@not_stopped)} will finish at a makeup. Any time that they've worked since "
-        "{clock.text(state.now)} comes off what they're owed."
-      </p>
-      <footer>
-        <button class="ghost" on.click={@asking_about = none}>"Cancel"</button>
-        <button on.click={move_to(minute, [])}>"They kept working"</button>
-        <button class="primary" on.click={move_to(minute, ids(@not_stopped))}>
-          "I stopped them"
-        </button>
-      </footer>
-    </dialog.AlertDialog>
-  }
 }
 
 pub view StopTests() {
   fn stop() {
-    (stopped, now) = (ids(@not_stopped), state.now)
+    (stopped, now) = (ids(time_now.not_stopped), state.now)
     update((edit it) => it.stop(stopped, now))
   }
 
   <div class="follow-up screen-only" tabindex="-1">
-    if @not_stopped.is_empty() {
+    if time_now.not_stopped.is_empty() {
       <span><Icon name={icons.check}/>" Their clocks aren't running."</span>
     } else {
       <span>"Stop their tests, so that these minutes are kept."</span>
