@@ -155,3 +155,28 @@ test "Undo doesn't erase what another tab has saved, even before this one hears 
   tab.click("Undo")
   expect tab.texts(css(".verdict-wait .told p")) == ["Theo"] and tab.is_disabled("Undo")
 }
+
+test "two pupils who left together and come back together stay in one group" {
+  var answers = small_class()
+  answers.interruptions = [
+    Interruption {
+      id: 50,
+      cause: :left_with_adult,
+      from: at(10, 10),
+      who: :only([1, 2]),
+      back: :still_out,
+    },
+    Interruption {
+      id: 51,
+      cause: :network,
+      from: at(10, 20),
+      who: :everyone,
+      back: :at(at(10, 25)),
+    },
+  ]
+  (answers.discussed, answers.now, answers.next_id) = (:nobody, at(10, 30), 60)
+  tab = open_with(answers, "/?plan=steps")
+  fill(tab, "Time back for Ada and Ben", "1028")
+  tab.click("Back in")
+  expect tab.texts(css(".names")) == ["Cy and Di", "Ada and Ben"]
+}
