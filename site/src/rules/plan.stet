@@ -106,6 +106,20 @@ spec fn is_safe(incident: Incident, pupil: Pupil, decided: Ruling) -> Bool {
     }
 }
 
+// What a pupil met, in no particular order.
+spec fn met_by(incident: Incident, pupil: Pupil) -> [Setback] {
+  incident.interruptions.filter_map(each => setback_of(each, pupil))
+}
+
+// Pupils with the same answers have the same story, in whatever order the answers were given.
+pub proof fn same_answers_are_not_split(incident: Incident, a: Pupil, b: Pupil, now: Minute) {
+  require a.extra == b.extra, incident.bus_of(a) == incident.bus_of(b)
+  require is_named(incident.discussed, a.id) == is_named(incident.discussed, b.id)
+  require every each in incident.interruptions { each.from is not none }
+  require is_permutation(met_by(incident, a), met_by(incident, b))
+  claim story_of(incident, a, now) == story_of(incident, b, now)
+}
+
 pub fn entries_of(incident: Incident, now: Minute) -> List<Entry> {
   // No answers, however odd, leave the class without rulings.
   claim never panics
