@@ -79,7 +79,7 @@ These hold for any answers, unless they say otherwise. The claims are in site/sr
 - The note has a line for each pupil that's made from her own ruling, and no line for an outcome
   that nobody has.
 - The chart's groups all differ in their facts, none is empty, and each holds just the pupils who
-  have its facts.
+  have its facts. The order in which interruptions were entered splits nobody, once each has a start.
 
 **Changing the answers** (`incident` and `interruption`)
 

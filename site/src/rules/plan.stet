@@ -6,6 +6,8 @@ import ./interruption { Cause, Interruption, is_named }
 import ./policy { ExtraTime }
 import ./ruling { Ruling, Situation }
 
+part proofs/plan
+
 // One interruption, as one pupil met it.
 pub data Setback { cause: Cause, gap: Gap }
 
@@ -40,12 +42,26 @@ pub fn setback_of(interruption: Interruption, pupil: Pupil) -> Setback? {
   Setback { cause: interruption.cause, gap }
 }
 
+// Different setbacks never tie, so the order that they were entered in makes no difference.
+fn Setback.rank(self) -> (Int, Int, Int) {
+  (@gap.from, @gap.until else clock.last_minute + 1, Int(@cause))
+}
+
+fn by_the_clock(setbacks: [Setback]) -> List<Setback> {
+  claim is_permutation(result, setbacks)
+  claim every met in setbacks { result.has(met) }
+  claim every met in result { setbacks.has(met) }
+  claim every index in 1..result.size { result[index - 1].rank() <= result[index].rank() }
+
+  setbacks.sorted_by(met => met.rank())
+}
+
 pub fn story_of(incident: Incident, pupil: Pupil, now: Minute) -> Story {
   claim is_faithful(incident, pupil, now, result.ruling)
   claim is_safe(incident, pupil, result.ruling)
 
   sitting = incident.sitting
-  setbacks = incident.interruptions.filter_map(each => setback_of(each, pupil))
+  setbacks = by_the_clock(incident.interruptions.filter_map(each => setback_of(each, pupil)))
   day = Day {
     start: sitting.start,
     allowance: policy.allowance(sitting.length, pupil.extra),
@@ -107,7 +123,7 @@ spec fn is_safe(incident: Incident, pupil: Pupil, decided: Ruling) -> Bool {
 }
 
 // What a pupil met, in no particular order.
-spec fn met_by(incident: Incident, pupil: Pupil) -> [Setback] {
+pub spec fn met_by(incident: Incident, pupil: Pupil) -> [Setback] {
   incident.interruptions.filter_map(each => setback_of(each, pupil))
 }
 
@@ -118,6 +134,17 @@ pub proof fn same_answers_are_not_split(incident: Incident, a: Pupil, b: Pupil, 
   require every each in incident.interruptions { each.from is not none }
   require is_permutation(met_by(incident, a), met_by(incident, b))
   claim story_of(incident, a, now) == story_of(incident, b, now)
+
+  permutation_sorted(
+    by_the_clock(met_by(incident, a)),
+    by_the_clock(met_by(incident, b)),
+    (x, y) => x.rank() < y.rank(),
+  )
+  (first, second) = (story_of(incident, a, now), story_of(incident, b, now))
+  prove first.setbacks == second.setbacks
+  lone_trips_are_met(incident, a)
+  lone_trips_are_met(incident, b)
+  prove identical(first.ruling.situation, second.ruling.situation)
 }
 
 pub fn entries_of(incident: Incident, now: Minute) -> List<Entry> {

@@ -27,7 +27,11 @@ pub proof fn less_time_never_helps(better: Day, worse: Day, limit: Int) {
 // The same situation, but for one more gap, which begins at `minute` and doesn't end.
 pub spec fn is_stopped_at(before: Situation, after: Situation, minute: Minute) -> Bool {
   after == Situation { ..before, day: Day { ..before.day, gaps: after.day.gaps } }
-    and after.day.gaps == before.day.gaps + [Gap { from: minute, until: none }]
+    and after.day.gaps.has(Gap { from: minute, until: none })
+    and (every gap in before.day.gaps { after.day.gaps.has(gap) })
+    and every gap in after.day.gaps {
+      before.day.gaps.has(gap) or gap == Gap { from: minute, until: none }
+    }
 }
 
 pub proof fn a_stop_holds(

@@ -1,0 +1,23 @@
+// Why putting a pupil's setbacks in order neither loses one nor makes one up.
+part of plan
+
+pub proof fn gaps_are_met(incident: Incident, pupil: Pupil, now: Minute) {
+  spec gaps = story_of(incident, pupil, now).ruling.situation.day.gaps
+  claim every met in met_by(incident, pupil) { gaps.has(met.gap) }
+  claim every gap in gaps {
+    any met in met_by(incident, pupil) { met.gap == gap }
+  }
+}
+
+proof fn lone_trips_are_met(incident: Incident, pupil: Pupil) {
+  require every each in incident.interruptions { each.from is not none }
+  claim incident.interruptions.any(each => each.cause == :left_alone and each.who.has(pupil.id))
+    == met_by(incident, pupil).any(met => met.cause == :left_alone)
+
+  prove every each in incident.interruptions {
+    not each.who.has(pupil.id)
+      or (setback_of(each, pupil) is some(met)
+        and met.cause == each.cause
+        and met_by(incident, pupil).has(met))
+  }
+}
