@@ -36,3 +36,10 @@ test "the note follows the plan when the time is moved on" {
     == ["Mateo: had the full time by 11:19 am."]
   expect tab.is_visible("Stopped by the proctor at 10:55 am: Caleb, Jonah, Lily and Nora.")
 }
+
+test "remarks that are still being typed aren't lost by a reload" {
+  tab = open_with(example.room_12(), "/?plan=note")
+  tab.type("Your remarks", "Called the office at 10:30.")
+  tab.reload()
+  expect tab.value("Your remarks") == "Called the office at 10:30."
+}
