@@ -108,3 +108,33 @@ test "the plan opens, and takes a return, after the network has failed" {
   tab.click("Back in")
   expect tab.texts(css("h1")) == ["20 can resume and 4 need a makeup."]
 }
+
+type Exit = reload | back | close
+
+test "what's being typed is kept, however the proctor leaves the screen" {
+  set_time_limit(120s)
+  for (screen, field, typed, saved) in [
+    ("The test", "Room", "Library", `"room":"Library"`),
+    ("The test", "Standard minutes", "75", `"length":75`),
+    ("The class", "Names", "Ed\nFlo", `"name":"Flo"`),
+    ("The class", "Bus for Ben", "130", `"own_bus":810`),
+    ("The plan", "Your remarks", "Called.", `"remarks":"Called."`),
+  ] {
+    for exit in Exit.all {
+      tab = open_with(example.room_12(), "/?ask=talk")
+      tab.click(screen)
+      if screen == "The plan" { tab.click("Incident note") }
+      tab.type(field, typed)
+      match exit {
+        :reload => tab.reload()
+        :back => tab.back()
+        :close => {}
+      }
+
+      tab.close()
+      later = open_tab("/?ask=talk")
+      expect (later.stored(:local, "incident") else "").contains(saved)
+      later.close()
+    }
+  }
+}
