@@ -1,4 +1,5 @@
 // The frame of the page, and the choice of screen.
+import browser
 import icons { Icon }
 import router
 import site
@@ -15,6 +16,20 @@ import ./views/welcome { Welcome }
 // The page has one address, so that any host can serve it from any folder. It opens offline, since
 // a failed network is the usual reason to need it.
 const config = site.Config { base: "./", offline: site.Offline { files: ["favicon.svg"] } }
+
+// A field is saved when the focus leaves it, which a reload, Back or closing the tab doesn't do.
+task save_typing {
+  window.on_pagehide(_ => leave_field())
+
+  // By "popstate" the field has already gone, and only newer browsers have an earlier event.
+  if window.supports("navigation") {
+    window.navigation.on_navigate(move => if move.navigation_type == :traverse { leave_field() })
+  }
+
+  await sleep(forever)
+}
+
+fn leave_field() { document.active_element?.blur() }
 
 view Page() {
   live part = Part.from_name(router.query("plan") else "")
