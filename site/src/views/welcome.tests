@@ -22,3 +22,16 @@ test "starting after the example leaves none of it behind" {
   tab.click("Start the questions")
   expect tab.value("Room") == "" and tab.count(css(".names")) == 0
 }
+
+test "the example doesn't replace her district's policy without asking" {
+  tab = open_tab("/")
+  tab.click("Policy")
+  tab.type("Most minutes that may be lost", "20")
+  tab.click("Done")
+  tab.click("Explore the example")
+  expect tab.is_visible("Replace your answers?")
+  tab.click("Cancel")
+  tab.click("Start the questions")
+  tab.click("Policy")
+  expect tab.value("Most minutes that may be lost") == "20"
+}
