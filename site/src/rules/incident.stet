@@ -61,8 +61,9 @@ fn Incident.new_id(edit self) -> Int {
   @next_id - 1
 }
 
+// Whether the proctor has entered anything. The date doesn't count, since it's filled in for her.
 pub fn Incident.is_begun(self) -> Bool {
-  @is_sitting_checked or not @pupils.is_empty() or not @interruptions.is_empty()
+  self != Incident { sitting: Sitting { date: @sitting.date }, next_id: @next_id }
 }
 
 pub fn Incident.disruptions(self) -> List<Interruption> {

@@ -5,6 +5,7 @@ import ../rules/clock { at }
 import ../rules/example
 import ../rules/incident { Incident }
 import ../rules/plan
+import ../rules/policy { Policy }
 import ../state
 import ./chart { Chart }
 
@@ -53,11 +54,15 @@ view WaysIn() {
   live is_example = state.answers == example.room_12()
   live has_own_answers = not @is_example and state.answers.is_begun()
 
+  // Setting the policy doesn't start the questions.
+  live is_under_way =
+    @has_own_answers and Incident { ..state.answers, policy: Policy {} }.is_begun()
+
   action open_example() {
     skip if running
 
     if @has_own_answers {
-      detail = "The example takes the place of the answers that you've given."
+      detail = "The example takes the place of the answers and the policy that you've given."
       if not await dialog.confirm(
         "Replace your answers?",
         detail,
@@ -73,7 +78,7 @@ view WaysIn() {
   }
 
   <div class="row ways-in">
-    if not @has_own_answers {
+    if not @is_under_way {
       <button
         class="primary"
         on.click={state.begin(if @is_example { Incident {} } else { state.answers })}
