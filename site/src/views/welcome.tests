@@ -1,3 +1,4 @@
+import json
 import test_tabs { css, open_tab }
 import ./helpers { open_with, small_class }
 
@@ -34,4 +35,11 @@ test "the example doesn't replace her district's policy without asking" {
   tab.click("Start the questions")
   tab.click("Policy")
   expect tab.value("Most minutes that may be lost") == "20"
+}
+
+test "starting the questions doesn't erase a class that another tab has just saved" {
+  tab = open_tab("/")
+  tab.store(:local, "incident", json.encode(small_class()), is_heard: false)
+  tab.click("Start the questions")
+  expect tab.texts(css(".names")) == ["Ada, Ben, Cy and Di"]
 }
