@@ -1,5 +1,8 @@
-import test_tabs { css, open_tab }
+import json
+import test_tabs { BrowserTab, css, open_tab }
 import ./rules/example
+import ./rules/incident { Incident }
+import ./rules/policy
 import ./rules/questions { Step }
 import ./views/helpers { fill, open_with, pick }
 
@@ -137,4 +140,59 @@ test "what's being typed is kept, however the proctor leaves the screen" {
       later.close()
     }
   }
+}
+
+// What's saved after these steps, if another tab saved `newer` just before them.
+fn saved_after(
+  older: Incident,
+  newer: Incident,
+  address: Str,
+  steps: fn(BrowserTab),
+  is_heard: Bool,
+) -> Text? {
+  tab = open_with(older, address)
+  tab.store(:local, "incident", json.encode(newer), is_heard: is_heard)
+  steps(tab)
+  saved = tab.stored(:local, "incident")
+  tab.close()
+  saved
+}
+
+fn expect_hearing_changes_nothing(
+  older: Incident,
+  newer: Incident,
+  address: Str,
+  steps: fn(BrowserTab),
+) {
+  expect saved_after(older, newer, address, steps, false)
+    == saved_after(older, newer, address, steps, true)
+}
+
+test "a command does the same whether or not its tab has heard what another has saved" {
+  set_time_limit(120s)
+  room = example.room_12()
+  var quiet = copy room
+  quiet.say_nobody_left()
+  quiet.discussed = :nobody
+  quiet.pupils.retain(pupil => pupil.name != "Lily")
+  strict = Incident { policy: policy.Policy { most_minutes_lost: 20 } }
+
+  expect_hearing_changes_nothing(Incident {}, strict, "/", tab => tab.click("Start the questions"))
+  expect_hearing_changes_nothing(Incident {}, quiet, "/", tab => tab.click("Explore the example"))
+  expect_hearing_changes_nothing(quiet, room, "/?ask=talk", tab => {
+    tab.click("Start over")
+    tab.click("Keep the class")
+  })
+
+  // Only in `room` is there anyone to ask about when the time moves on.
+  expect_hearing_changes_nothing(quiet, room, "/?ask=now", tab => fill(tab, "The time now", "1110"))
+  expect_hearing_changes_nothing(quiet, room, "/?plan=note", tab => fill(tab, "As of", "1110"))
+  var one_talker = copy quiet
+  one_talker.discussed = :only([quiet.pupils[0].id])
+  expect_hearing_changes_nothing(
+    one_talker,
+    room,
+    "/?plan=steps",
+    tab => tab.click("Stop at 10:55 am"),
+  )
 }
