@@ -114,6 +114,7 @@ code makes no requests (package.stet).
   were stopped.
 - Reading typed times and names, the words for a missing answer, and that no id is used twice.
 - Saving, Undo, two tabs at once, fitting a phone, and what a printout shows and hides.
+  If two tabs change the same answer, such as the list of who talked, the later change wins.
 - That what's being typed is kept by a reload, by closing the tab and by Back. For Back, the browser
   has to have the Navigation API.
 - Opening offline, in a simulated browser.

@@ -26,9 +26,12 @@ pub live entries = plan.entries_of(@answers, @now)
 pub live groups = plan.groups_of(@entries)
 pub live can_undo = @history.can_undo()
 
-// Another tab may have saved something that this one hasn't heard of, so it looks first.
+// Another tab may have saved something that this one hasn't heard of. So a handler calls this
+// before it decides anything from the answers.
+pub fn catch_up() { @saved.read_again() }
+
 pub fn change(make_change: fn(edit Incident)) {
-  @saved.read_again()
+  catch_up()
   var changed = copy @answers
   make_change(edit changed)
   if changed == @answers { return }
@@ -44,11 +47,11 @@ pub fn remove_interruption(id: Int) {
   change((edit it) => it.interruptions.retain(each => each.id != id))
 }
 
-// Puts these answers in place of the current ones, dated today, and asks the first question.
-pub fn begin(fresh: Incident) {
+// Keeps what `kept` gives of the answers, dates that today, and asks the first question.
+pub fn begin(kept: fn(Incident) -> Incident) {
   today = locale.local_date(Clock.now())
   change((edit it) => {
-    it = fresh
+    it = kept(it)
     it.sitting.date = today
   })
 
@@ -57,7 +60,7 @@ pub fn begin(fresh: Incident) {
 
 // Goes back to the question whose answer it takes back, so that nothing changes out of sight.
 pub fn undo_change() {
-  @saved.read_again()
+  catch_up()
   var before = Before { answers: @answers, step: none }
   if not @history.undo(edit before) { return }
   @saved.set(before.answers)

@@ -46,8 +46,8 @@ pub view PolicyDialog(on.close) {
 }
 
 pub view StartOverDialog(on.close) {
-  fn start_with(fresh: Incident) {
-    state.begin(fresh)
+  fn start_with(kept: fn(Incident) -> Incident) {
+    state.begin(kept)
     on.close()
   }
 
@@ -58,8 +58,8 @@ pub view StartOverDialog(on.close) {
     </p>
     <footer>
       <button class="ghost" on.click={on.close()}>"Cancel"</button>
-      <button class="danger" on.click={start_with(Incident {})}>"Erase everything"</button>
-      <button class="primary" on.click={start_with(state.answers.for_next_test())}>
+      <button class="danger" on.click={start_with(_ => Incident {})}>"Erase everything"</button>
+      <button class="primary" on.click={start_with(it => it.for_next_test())}>
         "Keep the class"
       </button>
     </footer>

@@ -12,6 +12,7 @@ pub live not_stopped = briefing.not_yet_stopped(state.answers, state.now)
 var asking_about: Minute? = none
 
 pub fn propose(minute: Minute) {
+  state.catch_up()
   if state.answers.now is some(now) and minute > now and not @not_stopped.is_empty() {
     @asking_about = minute
   } else {

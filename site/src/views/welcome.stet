@@ -61,6 +61,7 @@ view WaysIn() {
   action open_example() {
     skip if running
 
+    state.catch_up()
     if @has_own_answers {
       detail = "The example takes the place of the answers and the policy that you've given."
       if not await dialog.confirm(
@@ -81,7 +82,7 @@ view WaysIn() {
     if not @is_under_way {
       <button
         class="primary"
-        on.click={state.begin(if @is_example { Incident {} } else { state.answers })}
+        on.click={state.begin(it => if @is_example { Incident {} } else { it })}
       >
         "Start the questions"
       </button>

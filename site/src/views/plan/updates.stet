@@ -29,6 +29,7 @@ fn ids(pupils: [Pupil]) -> List<PupilId> { pupils.map(pupil => pupil.id) }
 
 pub view AsOf() {
   fn propose(minute: Minute) {
+    state.catch_up()
     if minute > state.now { time_now.propose(minute) } else { update((edit it) => it.now = minute) }
   }
 
@@ -40,8 +41,9 @@ pub view AsOf() {
 
 pub view StopTests() {
   fn stop() {
+    state.catch_up()
     (stopped, now) = (ids(time_now.not_stopped), state.now)
-    update((edit it) => it.stop(stopped, now))
+    if not stopped.is_empty() { update((edit it) => it.stop(stopped, now)) }
   }
 
   <div class="follow-up screen-only" tabindex="-1">
