@@ -1,4 +1,5 @@
 import test_tabs { css }
+import ../../rules/clock { at }
 import ../../rules/example
 import ../helpers { open_with }
 
@@ -22,4 +23,11 @@ test "a printout has the room and the time that it's as of, and no controls" {
   tab.set_printing(true)
   expect tab.is_visible(dated) and not tab.is_visible("Print") and not tab.is_visible("Undo")
   expect tab.texts(css("li .name")) == example.names
+}
+
+test "a slip that's made as lunch begins still says that lunch is supervised" {
+  var room = example.room_12()
+  room.now = at(11, 30)
+  expect open_with(room, "/?plan=slips").texts(css("main li"))[7]
+    == "Hana Finish at 12:13 pm At 11:30 am you had 13 minutes left. Start again at 12:00 pm, after a supervised lunch."
 }
