@@ -1,6 +1,7 @@
 import ./clock { at }
 import ./day { gap, morning }
 import ./example
+import ./ruling { Sketch }
 
 fn workings_for(incident: Incident, name: Str) -> List<Text> {
   entries = plan.entries_of(incident, at(10, 55))
@@ -153,4 +154,23 @@ test "a group is only tagged with what's true of everyone in it" {
     "Jonah: Left the room",
     "Lily: Bus at 11:20 am",
   ]
+}
+
+type Soon = Int where 10 <= it <= 200
+
+test "a pupil is told of a supervised lunch just when she may work after one that isn't over" (
+  sketch: Sketch,
+  now: Soon,
+) {
+  day = sketch.day()
+  decided = decided_at(now, day)
+  may_work_after_lunch = match decided.outcome {
+    :resume(_, finish) => finish > day.lunch.until
+    :wait(back_by) => back_by >= day.lunch.until
+    :makeup(_) | :finished(_) => false
+  }
+
+  for told in [instructions(decided).join(" "), slip(decided).1] {
+    expect told.contains("supervised lunch") == (may_work_after_lunch and now < day.lunch.until)
+  }
 }
