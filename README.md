@@ -33,7 +33,7 @@ The brief leaves the policy open, so this one is made up, and is no real distric
 - Extra time is 25%, 50% or 100%, rounded up to a whole minute.
 - Pupils must leave 5 minutes before their bus, and may pause for a supervised lunch. Losing more
   than 45 minutes means a makeup. These three are the settings. Without the pause, pupils must leave
-  at lunch.
+  at lunch. With it, anyone who may work after lunch is told that it's supervised.
 - Discussing the questions, or leaving without an adult, means a makeup on a different form. If the
   pupil has already had her full time, she's finished, and is flagged for the coordinator.
 - A makeup is for the minutes that are owed, and not for the whole test again.

@@ -55,16 +55,20 @@ pub fn pauses_for_lunch(decided: Ruling) -> Bool {
   decided.outcome is :resume(from, finish) and from < lunch.from < finish
 }
 
-// What a pupil who resumes has to know, besides when she finishes.
+// What a pupil who may finish today has to know, besides her time.
 pub fn cautions(decided: Ruling) -> List<Text> {
-  :resume(from, _) = decided.outcome else return []
-  lunch = decided.situation.day.lunch
+  (now, lunch) = (decided.now, decided.situation.day.lunch)
+  supervised: Text = "a supervised lunch, {clock.face(lunch.from)} to {clock.face(lunch.until)}"
   var found = List<Text>()
-  if from > decided.now { found.push("Start again at {clock.text(from)}.") }
-  if pauses_for_lunch(decided) {
-    found.push(
-      "Pause for a supervised lunch, {clock.face(lunch.from)} to {clock.face(lunch.until)}."
-    )
+  match decided.outcome {
+    :resume(from, _) => {
+      after = if now < lunch.until <= from { ", after a supervised lunch" } else { "" }
+      if from > now { found.push("Start again at {clock.text(from)}{after}.") }
+      if pauses_for_lunch(decided) { found.push("Pause for {supervised}.") }
+    }
+    :wait(back_by) if now < lunch.until <= back_by =>
+      found.push("If still out, go to {supervised}.")
+    else => {}
   }
 
   found
@@ -78,7 +82,7 @@ pub fn instructions(decided: Ruling) -> List<Text> {
       ["resume with {owed} owed, and finish at {clock.text(finish)}."] + cautions(decided)
     :wait(back_by) => [
       "waiting with {owed} owed. A makeup is needed unless back in by {clock.text(back_by)}.",
-    ]
+    ] + cautions(decided)
     :makeup(why) => ["makeup of {owed}, on {form(decided).lower_ascii()}. {reason(why)}."]
     :finished(end) if decided.situation.is_compromised() => [
       "had the full time by {clock.text(end)}. The coordinator has to review this test.",
@@ -95,7 +99,10 @@ pub fn slip(decided: Ruling) -> (Text, Text) {
       left: Text = "At {clock.text(decided.now)} you had {owed} left."
       (headline(decided), ([left] + cautions(decided)).join(" "))
     }
-    :wait(_) => ("Please wait quietly", "Your clock is stopped. You still have {owed}.")
+    :wait(_) => {
+      left: Text = "Your clock is stopped. You still have {owed}."
+      ("Please wait quietly", ([left] + cautions(decided)).join(" "))
+    }
     :makeup(_) => ("Stop for today", "You still have {owed}, to use on another day.")
     :finished(_) => ("You're finished", "You've had all of your time.")
   }

@@ -87,6 +87,7 @@ view Waiting(batch: Batch) {
   <div class="told">
     <Names batch={batch}/>
     <small>"Any later than {clock.text(back_by)}, and it's a makeup."</small>
+    for caution in wording.cautions(batch.ruling) { <small>{caution}</small> }
   </div>
   <BackIn pupils={batch.pupils}/>
 }

@@ -83,3 +83,14 @@ test "a time isn't given to the whole class if one pupil has another" {
   expect open_with(answers, "/?plan=steps").texts(css(".outcome-card li"))
     == ["11:10 am 55 minutes owed Ada, Ben, Cy, Di and Ed", "11:25 am 70 minutes owed Flo"]
 }
+
+test "a pupil who may still be waiting at lunch is told that it's supervised" {
+  var answers = small_class()
+  answers.interruptions = [
+    Interruption { id: 50, cause: :device, from: at(10, 55), who: :only([1]), back: :still_out },
+  ]
+  (answers.nobody_left, answers.discussed, answers.now) = (true, :nobody, at(11, 20))
+  expect open_with(answers, "/?plan=steps").texts(css(".verdict-wait .told")) == [
+    "Ada Any later than 12:10 pm, and it's a makeup. If still out, go to a supervised lunch, 11:30 to 12:00.",
+  ]
+}
