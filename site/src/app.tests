@@ -112,10 +112,9 @@ test "the plan opens, and takes a return, after the network has failed" {
   expect tab.texts(css("h1")) == ["20 can resume and 4 need a makeup."]
 }
 
-type Exit = reload | back | close
-
-test "what's being typed is kept, however the proctor leaves the screen" {
-  set_time_limit(120s)
+// Types in a field of each kind and doesn't leave it. `leave` gives a tab that's open afterward.
+fn expect_typing_is_kept(leave: fn(BrowserTab) -> BrowserTab) {
+  var tab = open_with(example.room_12(), "/?ask=talk")
   for (screen, field, typed, saved) in [
     ("The test", "Room", "Library", `"room":"Library"`),
     ("The test", "Standard minutes", "75", `"length":75`),
@@ -123,23 +122,37 @@ test "what's being typed is kept, however the proctor leaves the screen" {
     ("The class", "Bus for Ben", "130", `"own_bus":810`),
     ("The plan", "Your remarks", "Called.", `"remarks":"Called."`),
   ] {
-    for exit in Exit.all {
-      tab = open_with(example.room_12(), "/?ask=talk")
-      tab.click(screen)
-      if screen == "The plan" { tab.click("Incident note") }
-      tab.type(field, typed)
-      match exit {
-        :reload => tab.reload()
-        :back => tab.back()
-        :close => {}
-      }
-
-      tab.close()
-      later = open_tab("/?ask=talk")
-      expect (later.stored(:local, "incident") else "").contains(saved)
-      later.close()
-    }
+    tab.click("Talked")
+    tab.click(screen)
+    if screen == "The plan" { tab.click("Incident note") }
+    tab.type(field, typed)
+    tab = leave(tab)
+    expect (tab.stored(:local, "incident") else "").contains(saved)
   }
+}
+
+test "what's being typed is kept by a reload" {
+  set_time_limit(120s)
+  expect_typing_is_kept(tab => {
+    tab.reload()
+    tab
+  })
+}
+
+test "what's being typed is kept by Back" {
+  set_time_limit(120s)
+  expect_typing_is_kept(tab => {
+    tab.back()
+    tab
+  })
+}
+
+test "what's being typed is kept by closing the tab" {
+  set_time_limit(120s)
+  expect_typing_is_kept(tab => {
+    tab.close()
+    open_tab("/?ask=talk")
+  })
 }
 
 // What's saved after these steps, if another tab saved `newer` just before them.
