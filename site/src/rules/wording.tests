@@ -174,3 +174,10 @@ test "a pupil is told of a supervised lunch just when she may work after one tha
     expect told.contains("supervised lunch") == (may_work_after_lunch and now < day.lunch.until)
   }
 }
+
+test "the workings count a late restart that's still to come" {
+  var room = example.room_12()
+  room.bring_back(room.pupils[19].id, at(11, 14))
+  expect workings_for(room, "Theo").last()
+    == "Lost time will come to 46 minutes. The policy allows 45 minutes to be lost, so the rest is given at a makeup."
+}
