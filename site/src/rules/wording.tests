@@ -1,6 +1,7 @@
 import ./clock { at }
 import ./day { gap, morning }
 import ./example
+import ./policy
 import ./ruling { Sketch }
 
 fn workings_for(incident: Incident, name: Str) -> List<Text> {
@@ -180,4 +181,22 @@ test "the workings count a late restart that's still to come" {
   room.bring_back(room.pupils[19].id, at(11, 14))
   expect workings_for(room, "Theo").last()
     == "Lost time will come to 46 minutes. The policy allows 45 minutes to be lost, so the rest is given at a makeup."
+}
+
+type Few = Int where 0 <= it <= 20
+
+test "workings that blame the limit give a loss that's over it" (
+  sketch: Sketch,
+  now: Soon,
+  limit: Few,
+) {
+  situation = ruling.Situation { day: sketch.day(), discussed: false, left_alone: false }
+  decided = ruling.decide(situation, now, limit)
+  if decided.outcome != :makeup(:out_too_long) { return }
+  answers = Incident { policy: policy.Policy { most_minutes_lost: limit } }
+  lines = workings(answers, Story { extra: :standard, setbacks: [], ruling: decided })
+  losses = lines
+    .filter(line => line.starts_with("Lost "))
+    .filter_map(line => line.words().list().filter_map(word => word.to_int()).first())
+  expect losses.any(lost => lost > limit)
 }
