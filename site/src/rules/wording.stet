@@ -177,7 +177,17 @@ fn conclusion(incident: Incident, decided: Ruling) -> Text {
       "Can still finish today if back in by {clock.text(back_by)}. After that it's a makeup."
     :makeup(:no_time) =>
       "That doesn't fit before {leaving(incident, day)}, so it's given at a makeup."
-    :makeup(:out_too_long) => "The policy allows {minutes(incident.policy.most_minutes_lost)} to be lost, so the rest is given at a makeup."
+    :makeup(:out_too_long) => {
+      at_best = ruling.as_if_back(day, decided.now)
+      in_all = at_best.lost(at_best.finish() else panic("she had the time to finish"))
+      to_come: Text = if in_all > lost_so_far(decided) {
+        "Lost time will come to {minutes(in_all)}. "
+      } else {
+        ""
+      }
+
+      "{to_come}The policy allows {minutes(incident.policy.most_minutes_lost)} to be lost, so the rest is given at a makeup."
+    }
     :makeup(why) => "{reason(why)}, so the rest is given at a makeup, on a different form."
   }
 }
