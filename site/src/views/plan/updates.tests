@@ -180,3 +180,12 @@ test "two pupils who left together and come back together stay in one group" {
   tab.click("Back in")
   expect tab.texts(css(".names")) == ["Cy and Di", "Ada and Ben"]
 }
+
+test "Undo on a question shows the plan whose return it takes back" {
+  tab = open_example()
+  fill(tab, "Time back for Theo and Zoe", "1055")
+  tab.click("Back in")
+  tab.click("Change answers")
+  tab.click("Undo")
+  expect tab.texts(css(".verdict-wait .told p")) == ["Theo and Zoe"]
+}
