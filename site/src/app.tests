@@ -209,3 +209,27 @@ test "a command does the same whether or not its tab has heard what another has 
     tab => tab.click("Stop at 10:55 am"),
   )
 }
+
+test "Undo goes back to the screen of the change, from any other" {
+  set_time_limit(120s)
+  tab = open_with(example.room_12(), "/?plan=steps")
+  screens = ["/?ask=talk", "/?plan=steps", "/?plan=note"]
+  for changed_on in screens {
+    for undone_on in screens {
+      go_to(tab, changed_on)
+      tab.click("Policy")
+      tab.click("Pupils may pause for lunch")
+      tab.click("Done")
+      go_to(tab, undone_on)
+      tab.click("Undo")
+      expect tab.address() == changed_on and tab.is_disabled("Undo")
+    }
+  }
+}
+
+// Follows links, since loading the page would end its history.
+fn go_to(tab: BrowserTab, address: Str) {
+  if tab.address().contains("plan=") { tab.click("Change answers") }
+  tab.click(if address == "/?ask=talk" { "Talked" } else { "The plan" })
+  if address == "/?plan=note" { tab.click("Incident note") }
+}
