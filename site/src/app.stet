@@ -1,7 +1,6 @@
 // The frame of the page, and the choice of screen.
 import browser
 import icons { Icon }
-import router
 import site
 import widgets/dialog
 import widgets/toasts
@@ -32,7 +31,7 @@ task save_typing {
 fn leave_field() { document.active_element?.blur() }
 
 view Page() {
-  live part = Part.from_name(router.query("plan") else "")
+  live part = Part.from_name(state.part else "")
   live screen = (state.step, @part is none)
 
   // A new screen starts at its top, and a screen reader at its heading.

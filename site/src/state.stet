@@ -10,8 +10,8 @@ import ./rules/interruption { Interruption }
 import ./rules/plan
 import ./rules/questions { Step }
 
-// The answers before a change, and the question that was on the screen, if any was.
-data Before { answers: Incident, step: Step? }
+// The answers before a change, and the question or the part of the plan that was on the screen.
+data Before { answers: Incident, step: Step?, part: Text? }
 
 var history = undo.History<Before>.new(max_steps: 200)
 
@@ -19,6 +19,7 @@ var history = undo.History<Before>.new(max_steps: 200)
 live saved = storage.slot("incident", Incident {}, on.outside_change: @history.clear())
 
 pub live step = Step.from_name(router.query("ask") else "")
+pub live part = router.query("plan")
 pub live answers = @saved.value
 pub live open_steps = questions.open_steps(@answers)
 pub live now = @answers.now else questions.latest_time(@answers)
@@ -35,7 +36,7 @@ pub fn change(make_change: fn(edit Incident)) {
   var changed = copy @answers
   make_change(edit changed)
   if changed == @answers { return }
-  @history.record(Before { answers: @answers, step: @step })
+  @history.record(Before { answers: @answers, step: @step, part: @part })
   @saved.set(changed)
 }
 
@@ -58,13 +59,18 @@ pub fn begin(kept: fn(Incident) -> Incident) {
   router.push("?ask=sitting")
 }
 
-// Goes back to the question whose answer it takes back, so that nothing changes out of sight.
+// Goes back to the screen whose change it takes back, so that nothing changes out of sight.
 pub fn undo_change() {
   catch_up()
-  var before = Before { answers: @answers, step: none }
+  var before = Before { answers: @answers, step: none, part: none }
   if not @history.undo(edit before) { return }
   @saved.set(before.answers)
-  if before.step is some(asked) and asked != @step { router.push("?ask={asked.name}") }
+  if (before.step, before.part) == (@step, @part) { return }
+  if before.step is some(asked) {
+    router.push("?ask={asked.name}")
+  } else if before.part is some(shown) {
+    router.push("?plan={shown}")
+  }
 }
 
 // The time on this device's clock.
