@@ -43,3 +43,10 @@ test "an empty class doesn't go on" {
   tab.click("Next")
   expect tab.texts(css(".problems li")) == ["Add at least one pupil."]
 }
+
+test "too many seats don't turn into a class of 24" {
+  tab = open_tab("/?ask=pupils")
+  tab.type("Number of seats", "300")
+  tab.click("Add numbered seats")
+  expect tab.count(css(".names")) == 0
+}
