@@ -50,3 +50,17 @@ test "too many seats don't turn into a class of 24" {
   tab.click("Add numbered seats")
   expect tab.count(css(".names")) == 0
 }
+
+test "the class has just the number of seats that was typed, or isn't made" {
+  set_time_limit(120s)
+  tab = open_tab("/?ask=pupils")
+  for is_by_key in [false, true] {
+    for typed in ["", "0", "1", "30", "3o", "-4", "2.5", "200", "201"] {
+      tab.type("Number of seats", typed)
+      if is_by_key { tab.press("enter") } else { tab.click("Add numbered seats") }
+      is_valid = typed is "1" | "30" | "200"
+      expect tab.texts(css(".count")) == if is_valid { [typed] } else { [] }
+      if is_valid { tab.click("Undo") }
+    }
+  }
+}
