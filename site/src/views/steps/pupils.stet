@@ -35,10 +35,11 @@ pub view PupilFields() {
 type SeatCount = Int where 1 <= it <= 200, "Enter from 1 to 200 seats."
 
 view Shortcuts() {
-  var seats: SeatCount = 24
+  var seats: SeatCount? = 24
 
   fn add_seats() {
-    names = List.filled_by(@seats, index => "Seat {index + 1}")
+    count = @seats else return
+    names = List.filled_by(count, index => "Seat {index + 1}")
     state.change((edit it) => it.add_pupils(names))
   }
 
@@ -60,6 +61,9 @@ view Shortcuts() {
       "Use a sample class"
     </button>
   </div>
+  if @seats is none {
+    <p class="hint" role="status">"Enter from 1 to 200 seats."</p>
+  }
 }
 
 view Roster() {
