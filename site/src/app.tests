@@ -92,6 +92,9 @@ test "damaged answers give a blank guide, and not a broken one" {
   tab.store(:local, "incident", `{"now": 99999}`)
   tab.visit("/?plan=steps")
   expect tab.is_visible("The plan needs a few more answers")
+  expect tab.is_visible(
+    "The answers that were saved in this browser couldn't be read, so the guide is blank."
+  )
 }
 
 test "clicking and typing at random breaks nothing" {

@@ -1,4 +1,4 @@
-import test_tabs { css }
+import test_tabs { css, open_tab }
 import ../rules/clock { at }
 import ../rules/example
 import ./helpers { fill, open_with }
@@ -45,4 +45,13 @@ test "starting over can keep the class, or erase it from the browser" {
   tab.click("Start over")
   tab.click("Erase everything")
   expect tab.value("Room") == "" and not (tab.stored(:local, "incident") else "").contains("Aisha")
+}
+
+test "erasing everything also erases saved answers that couldn't be read" {
+  tab = open_tab("/")
+  tab.store(:local, "incident", `{"now": 99999, "remarks": "Aisha talked."}`)
+  tab.reload()
+  tab.click("Start over")
+  tab.click("Erase everything")
+  expect tab.stored(:local, "incident.unread") is none
 }
