@@ -1,3 +1,4 @@
+import json
 import test_tabs { css, open_tab }
 import ../rules/clock { at }
 import ../rules/example
@@ -54,4 +55,28 @@ test "erasing everything also erases saved answers that couldn't be read" {
   tab.click("Start over")
   tab.click("Erase everything")
   expect tab.stored(:local, "incident.unread") is none
+}
+
+test "whatever was saved is shown or said to be unreadable, and no name outlasts an erase" {
+  set_time_limit(120s)
+  good = json.encode(example.room_12())
+  for saved in [
+    good,
+    good.replace(`"length":60`, `"length":0`),
+    good.replace(`"remarks":""`, `"remarks":"","from_a_later_version":"Aisha"`),
+    good.first_bytes(good.size / 2),
+  ].map(text => Text(text)) {
+    tab = open_tab("/?ask=talk")
+    tab.store(:local, "incident", saved)
+    tab.reload()
+    expect tab.is_visible("Aisha") != tab.has_text(css("body"), "couldn't be read")
+    tab.click("Start over")
+    tab.click("Erase everything")
+    expect not tab.has_text(css("body"), "couldn't be read")
+    for key in tab.stored_keys(:local) {
+      expect not (tab.stored(:local, key) else "").contains("Aisha")
+    }
+
+    tab.close()
+  }
 }
