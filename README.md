@@ -122,7 +122,8 @@ code makes no requests (package.stet).
 The arithmetic is also compared with a second way of counting, on generated days.
 
 That a time or a setting is in range is checked at run time, as it's typed or loaded. Saved answers
-that can't be read give a blank guide.
+that can't be read give a blank guide, which says so. A copy of them stays in the browser until
+**Erase everything**.
 
 Dark mode, the layout on paper and opening a released copy offline were only checked by hand.
 

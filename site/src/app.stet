@@ -43,7 +43,14 @@ view Page() {
   }
 
   <div class="frame" id="top">
-    <TopBar/>
+    <div class="stack screen-only">
+      <TopBar/>
+      if state.is_unreadable {
+        <p class="alert warning" role="alert">
+          "The answers that were saved in this browser couldn't be read, so the guide is blank."
+        </p>
+      }
+    </div>
     if state.step is some(step) {
       <Interview step={step}/>
     } else if @part is some(part) {
@@ -67,7 +74,7 @@ type Opened = policy | start_over
 view TopBar() {
   var opened: Opened? = none
 
-  <header class="screen-only">
+  <header>
     <a class="home" href="?">
       <Icon name={icons.circle_pause}/><span>"The Test Was Interrupted"</span>
     </a>

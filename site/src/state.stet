@@ -25,6 +25,7 @@ pub live open_steps = questions.open_steps(@answers)
 pub live now = @answers.now else questions.latest_time(@answers)
 pub live entries = plan.entries_of(@answers, @now)
 pub live groups = plan.groups_of(@entries)
+pub live is_unreadable = @saved.is_unreadable
 pub live can_undo = @history.can_undo()
 
 // Another tab may have saved something that this one hasn't heard of. So a handler calls this
@@ -57,6 +58,11 @@ pub fn begin(kept: fn(Incident) -> Incident) {
   })
 
   router.push("?ask=sitting")
+}
+
+// The slot keeps a copy of any saved text that it couldn't read in full, and that names pupils too.
+pub fn erase_copies() {
+  for key in ["incident.unread", "incident.replaced"] { _ = Storage.set(:local, key, none) }
 }
 
 // Goes back to the screen whose change it takes back, so that nothing changes out of sight.

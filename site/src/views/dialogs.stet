@@ -51,6 +51,11 @@ pub view StartOverDialog(on.close) {
     on.close()
   }
 
+  fn erase() {
+    start_with(_ => Incident {})
+    state.erase_copies()
+  }
+
   <dialog.Dialog aria-label="Start over" on.close={on.close()}>
     <h2>"Start over?"</h2>
     <p>
@@ -58,7 +63,7 @@ pub view StartOverDialog(on.close) {
     </p>
     <footer>
       <button class="ghost" on.click={on.close()}>"Cancel"</button>
-      <button class="danger" on.click={start_with(_ => Incident {})}>"Erase everything"</button>
+      <button class="danger" on.click={erase()}>"Erase everything"</button>
       <button class="primary" on.click={start_with(it => it.for_next_test())}>
         "Keep the class"
       </button>
