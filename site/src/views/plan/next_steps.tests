@@ -94,3 +94,9 @@ test "a pupil who may still be waiting at lunch is told that it's supervised" {
     "Ada Any later than 12:10 pm, and it's a makeup. If still out, go to a supervised lunch, 11:30 to 12:00.",
   ]
 }
+
+test "printed finishing times say which room and time they're for" {
+  tab = open_with(example.room_12(), "/?plan=steps")
+  tab.set_printing(true)
+  expect tab.is_visible("Grade 6 reading, Room 12 (as of 10:55 am)")
+}
