@@ -236,3 +236,15 @@ fn go_to(tab: BrowserTab, address: Str) {
   tab.click(if address == "/?ask=talk" { "Talked" } else { "The plan" })
   if address == "/?plan=note" { tab.click("Incident note") }
 }
+
+test "every part of the plan is printed with its room and time, once" {
+  set_time_limit(120s)
+  tab = open_with(example.room_12(), "/?plan=steps")
+  for part in Part.all {
+    tab.click(part.label)
+    tab.set_printing(true)
+    expect tab.texts(css("p", showing: "(as of")) == ["Grade 6 reading, Room 12 (as of 10:55 am)"]
+    tab.set_printing(false)
+    expect not tab.is_visible("Grade 6 reading, Room 12 (as of 10:55 am)")
+  }
+}
