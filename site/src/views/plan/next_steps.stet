@@ -6,9 +6,11 @@ import ../../rules/ruling { Verdict }
 import ../../rules/wording
 import ../../state
 import ../chart { Chart }
+import ./paper { PrintedFor }
 import ./updates { BackIn, StopTests }
 
 pub view NextSteps() {
+  <PrintedFor/>
   <div class="cards">
     <div class="column">
       <Card verdict={:resume} title="Finishing times">

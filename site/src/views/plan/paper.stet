@@ -9,9 +9,7 @@ pub view Paper(title: Str, about: Str, children: view(), buttons: view() = view(
       <hgroup>
         <h2>{title}</h2>
         <p class="screen-only">{about}</p>
-        <p class="print-only">
-          "{state.answers.sitting.heading()} (as of {clock.text(state.now)})"
-        </p>
+        <PrintedFor/>
       </hgroup>
       <div class="row screen-only">
         buttons()
@@ -20,4 +18,9 @@ pub view Paper(title: Str, about: Str, children: view(), buttons: view() = view(
     </header>
     children()
   </section>
+}
+
+// Minutes that are owed mean nothing on paper without the time that they were counted at.
+pub view PrintedFor() {
+  <p class="print-only">"{state.answers.sitting.heading()} (as of {clock.text(state.now)})"</p>
 }
