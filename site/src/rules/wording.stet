@@ -32,6 +32,9 @@ pub table reason(why: Reason) -> Str {
 
 // Questions that may have got out aren't used again.
 pub fn form(decided: Ruling) -> Str {
+  spec is_trusted = not decided.situation.discussed and not decided.situation.left_alone
+  claim (result == "The same form") == is_trusted
+
   if decided.situation.is_compromised() { "A different form" } else { "The same form" }
 }
 
