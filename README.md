@@ -19,6 +19,31 @@ There's no server. Answers stay in the browser, and a released copy opens offlin
 
 It's written in Stet, whose pages are experimental. It has only been tried in Chromium.
 
+## Questions for the owner
+
+The spec doesn't settle these. The first three can cost a pupil minutes or a makeup, so decide them
+before a release.
+
+1. **Should the questions ask when a pupil was stopped?** One who talked and was then held back is
+   counted as working from her return, until a stop is recorded on the plan. If the proctor first
+   answers after that pupil's time would have run out, she's "finished" and flagged for review. A
+   makeup pupil who is still out also starts to lose minutes when her wave is given a time. The
+   alternative is one more question, for each pupil who needs a makeup.
+2. **Should a pupil who finished after losing more than the limit be flagged?** After a 60-minute
+   outage, the note says that she "had the full time", and then quotes the 45-minute rule. The
+   alternative is to send her for review, like one who talked.
+3. **Should the plan warn when it's out of date?** "Resume" is true at the plan's own time. If the
+   pupil only restarts when she's told, ten minutes later, she may not finish before her bus. The
+   alternative is to compare that time with the device's clock.
+4. **How far ahead may a return be?** Any time up to the last bus is taken as a planned restart, and
+   the note says "Back at". So 1:41 for 10:41 sends most of Room 12 to a makeup. The alternative is
+   to ask whether a time that's still to come was meant.
+5. **Should the guide ask who has handed in?** It tells such a pupil to resume, or gives her a makeup
+   if she talked afterward.
+6. **Should the answers outlast a crash of the browser?** One that's killed, as by a power cut, can
+   lose the last minute of entries. Stet's `:unsent` storage keeps them, but the answers that are
+   already saved would have to be moved there, and an earlier release wouldn't find them.
+
 ## The rules
 
 1. Time already worked plus time owed is each pupil's full allowance, and interruptions that overlap
@@ -40,7 +65,7 @@ The brief leaves the policy open, so this one is made up, and is no real distric
 - A pupil who is still locked out is never told to resume. She waits, with the latest time at which
   she can get back in and still finish today.
 - The plan is as of a time that the proctor gives, and doesn't tick by itself. There's no plan while
-  an answer is missing or impossible.
+  an answer is missing or impossible. Once given, that time can be changed but not cleared.
 - The guide doesn't know who has handed in early. Such a pupil is left out of the interruption, and
   is shown with the ordinary finishing time.
 
@@ -69,13 +94,14 @@ These hold for any answers, unless they say otherwise. The claims are in site/sr
   lost before she would finish.
 - A waiting pupil can finish today if she's back at or before her deadline, and can't if she's later.
 
-**What the proctor is given** (`briefing`, `note` and `plan`)
+**What the proctor is given** (`briefing`, `note`, `plan` and `wording`)
 
 - In the lists of finishing times, deadlines and makeups, each pupil is in exactly one row, which has
   her own outcome, times and minutes, and her own need for a different form or a review. The times
   are in order. The makeup list has just the pupils who need a makeup.
 - The pupils whom she's asked to stop all need a makeup, going by what has begun so far. Any other
   pupil who needs one is owed the same however late it gets.
+- A pupil's form is "the same form" just when she neither talked nor left alone.
 - The note has a line for each pupil that's made from her own ruling, and no line for an outcome
   that nobody has.
 - The chart's groups all differ in their facts, none is empty, and each holds just the pupils who
@@ -115,8 +141,8 @@ code makes no requests (package.stet).
 - Reading typed times and names, the words for a missing answer, and that no id is used twice.
 - Saving, Undo, two tabs at once, fitting a phone, and what a printout shows and hides.
   If two tabs change the same answer, such as the list of who talked, the later change wins.
-- That what's being typed is kept by a reload, by closing the tab and by Back. For Back, the browser
-  has to have the Navigation API.
+- That an answer that's being typed is kept by a reload, by closing the tab and by Back. For Back,
+  the browser has to have the Navigation API. An entry that still has to be confirmed isn't kept.
 - Opening offline, in a simulated browser.
 
 The arithmetic is also compared with a second way of counting, on generated days.
