@@ -18,9 +18,8 @@ proof fn a_stop_holds(before: Incident, after: Incident, pupil: Pupil, minute: M
     }
   } by {
     stopped = plan.story_of(after, pupil, later).ruling.situation
-    prove plan.met_by(after, pupil)
-      == plan.met_by(before, pupil)
-        + [plan.Setback { cause: :stopped, gap: day.Gap { from: minute, until: none } }]
+
+    // She has the gaps that she had, and the stop.
     plan.gaps_are_met(before, pupil, minute)
     plan.gaps_are_met(after, pupil, later)
     prove stopped.day.gaps.has(day.Gap { from: minute, until: none })

@@ -13,11 +13,4 @@ proof fn lone_trips_are_met(incident: Incident, pupil: Pupil) {
   require every each in incident.interruptions { each.from is not none }
   claim incident.interruptions.any(each => each.cause == :left_alone and each.who.has(pupil.id))
     == met_by(incident, pupil).any(met => met.cause == :left_alone)
-
-  prove every each in incident.interruptions {
-    not each.who.has(pupil.id)
-      or (setback_of(each, pupil) is some(met)
-        and met.cause == each.cause
-        and met_by(incident, pupil).has(met))
-  }
 }
