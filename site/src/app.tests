@@ -248,3 +248,29 @@ test "every part of the plan is printed with its room and time, once" {
     expect not tab.is_visible("Grade 6 reading, Room 12 (as of 10:55 am)")
   }
 }
+
+test "pupils who were stopped before the time was first given keep their makeups" {
+  set_time_limit(120s)
+  tab = open_with(Incident { ..example.room_12(), now: none }, "/?ask=talk")
+  tab.click("Next")
+  expect tab.texts(css("h1")) == ["Did you stop anyone's test?"]
+  tab.click("I stopped someone")
+  pick(tab, "Pupils in stop 1", "Caleb")
+  pick(tab, "Pupils in stop 1", "Nora")
+  fill(tab, "Time of stop 1", "1045")
+  tab.click("I stopped someone at another time")
+  pick(tab, "Pupils in stop 2", "Jonah")
+  fill(tab, "Time of stop 2", "1038")
+  tab.click("Next")
+  tab.type("The time now", "1120")
+  tab.click("See the plan")
+
+  expect tab.texts(css(".outcome-card.verdict-makeup li", showing: "A different form")) == [
+    "28 min A different form Caleb and Nora Discussed the questions.",
+    "32 min A different form Jonah Left the room without an adult.",
+  ]
+  expect tab.texts(css(".outcome-card.verdict-finished li", showing: "Aisha"))
+    == ["11:13 am Nothing owed Aisha, Ben, Elena, Finn, Grace, Priya, Quinn, Rosa, Uma and Wren"]
+  expect tab.texts(css(".outcome-card.verdict-resume li", showing: "Dara"))
+    == ["11:24 am 4 minutes owed Dara, Kofi and Sam"]
+}
