@@ -48,6 +48,7 @@ pub data Incident {
   interruptions: List<Interruption> = [],
   nobody_left: Bool = false,
   discussed: Who = :unanswered,
+  nobody_stopped: Bool = false,
   now: Minute? = none,
   remarks: Text = "",
   // An id is never used again, so a new pupil can't inherit the answers of one who was removed.

@@ -52,6 +52,7 @@ pub spec fn is_complete(incident: Incident) -> Bool {
     and (incident.nobody_left
       or any each in incident.interruptions { each.cause is :left_with_adult | :left_alone })
     and (incident.discussed == :nobody or names_someone(incident, incident.discussed))
+    and (incident.nobody_stopped or any each in incident.interruptions { each.cause == :stopped })
     and incident.now is some(now)
     and every each in incident.interruptions {
       (each.from is some(from) and incident.sitting.start <= from <= now)
