@@ -1,6 +1,6 @@
 # The Test Was Interrupted
 
-A guide for a proctor whose exam has been interrupted. It asks eight short questions, and tells her
+A guide for a proctor whose exam has been interrupted. It asks nine short questions, and tells her
 who can resume, how many minutes each pupil is owed and who needs a makeup. She gets finishing
 times, a makeup list, a slip for each desk and an incident note.
 
@@ -21,14 +21,6 @@ It's written in Stet, whose pages are experimental. It has only been tried in Ch
 
 ## Questions for the owner
 
-The spec doesn't settle these. The first three can cost a pupil minutes or a makeup, so decide them
-before a release.
-
-1. **Should the questions ask when a pupil was stopped?** One who talked and was then held back is
-   counted as working from her return, until a stop is recorded on the plan. If the proctor first
-   answers after that pupil's time would have run out, she's "finished" and flagged for review. A
-   makeup pupil who is still out also starts to lose minutes when her wave is given a time. The
-   alternative is one more question, for each pupil who needs a makeup.
 2. **Should a pupil who finished after losing more than the limit be flagged?** After a 60-minute
    outage, the note says that she "had the full time", and then quotes the 45-minute rule. The
    alternative is to send her for review, like one who talked.
@@ -38,11 +30,6 @@ before a release.
 4. **How far ahead may a return be?** Any time up to the last bus is taken as a planned restart, and
    the note says "Back at". So 1:41 for 10:41 sends most of Room 12 to a makeup. The alternative is
    to ask whether a time that's still to come was meant.
-5. **Should the guide ask who has handed in?** It tells such a pupil to resume, or gives her a makeup
-   if she talked afterward.
-6. **Should the answers outlast a crash of the browser?** One that's killed, as by a power cut, can
-   lose the last minute of entries. Stet's `:unsent` storage keeps them, but the answers that are
-   already saved would have to be moved there, and an earlier release wouldn't find them.
 
 ## The rules
 
@@ -55,6 +42,10 @@ The brief leaves the policy open, so this one is made up, and is no real distric
 
 - The clock stops during an interruption, a trip out of the room and lunch. A pupil who is back in
   is taken to be working, until the proctor says that she stopped the test.
+- The guide asks who was stopped, and when, before it asks the time. A stopped pupil is owed what she
+  was at the stop, whether that's recorded at once or afterward. Stops that were made on the plan
+  show on that question too, and removing the last one leaves it unanswered. A stop can't be before
+  the start or after the time now.
 - Extra time is 25%, 50% or 100%, rounded up to a whole minute.
 - Pupils must leave 5 minutes before their bus, and may pause for a supervised lunch. Losing more
   than 45 minutes means a makeup. These three are the settings. Without the pause, pupils must leave
@@ -67,7 +58,11 @@ The brief leaves the policy open, so this one is made up, and is no real distric
 - The plan is as of a time that the proctor gives, and doesn't tick by itself. There's no plan while
   an answer is missing or impossible. Once given, that time can be changed but not cleared.
 - The guide doesn't know who has handed in early. Such a pupil is left out of the interruption, and
-  is shown with the ordinary finishing time.
+  is shown with the ordinary finishing time. Handing in early will have a ticket of its own.
+- Answers that were saved before the guide asked about stops open with the plan that they had. If
+  they had no plan yet, the question is asked.
+- Answers stay in the browser's local storage. That's a limit: a browser that crashes or is killed,
+  as by a power cut, can lose the last minute of entries.
 
 ## What's proved
 
@@ -114,13 +109,13 @@ These hold for any answers, unless they say otherwise. The claims are in site/sr
 - A stopped pupil is owed what she was at the stop, however late it gets, and if she needed a makeup
   then, she still does. That's until she's brought back, or an answer or the policy is corrected.
 - Giving a wave a time changes no other wave, and filling one only takes its pupils out of the
-  others. "Nobody left" removes just the trips. Keeping the class for the next test keeps the
-  policy and the day's times, and no answer about what happened.
+  others. "Nobody left" removes just the trips, and "Nobody" just the stops. Keeping the class for
+  the next test keeps the policy and the day's times, and no answer about what happened.
 
 **Complete answers** (`questions` and `briefing`)
 
 - Some question is open if, and only if, an answer is missing or impossible, as `is_complete` spells
-  out. The next point is proved only for complete answers.
+  out. That includes whether anyone was stopped. The next point is proved only for complete answers.
 - A finishing time is the restart plus the minutes owed, plus lunch just when the pupil pauses for it.
 
 **Where the proofs stop.** They're about values, and end before those are put into words or drawn.
@@ -139,8 +134,8 @@ code makes no requests (package.stet).
 - That moving the time later, on the plan or on the "Time now" question, asks whether the makeups
   were stopped.
 - Reading typed times and names, the words for a missing answer, and that no id is used twice.
-- Saving, Undo, two tabs at once, fitting a phone, and what a printout shows and hides.
-  If two tabs change the same answer, such as the list of who talked, the later change wins.
+- Saving, opening older answers, Undo, two tabs at once, fitting a phone, and what a printout shows
+  and hides. If two tabs change the same answer, such as the list of who talked, the later change wins.
 - That an answer that's being typed is kept by a reload, by closing the tab and by Back. For Back,
   the browser has to have the Navigation API. An entry that still has to be confirmed isn't kept.
 - Opening offline, in a simulated browser.

@@ -54,6 +54,8 @@ test "a proctor goes from the first screen to a plan for her own class" {
   tab.click("Next")
   tab.click("Nobody")
   tab.click("Next")
+  tab.click("Nobody")
+  tab.click("Next")
   tab.type("The time now", "105")
   tab.click("See the plan")
 
@@ -99,7 +101,7 @@ test "damaged answers give a blank guide, and not a broken one" {
 
 test "clicking and typing at random breaks nothing" {
   set_time_limit(120s)
-  for address in ["/?ask=what", "/?ask=back", "/?ask=left", "/?plan=steps"] {
+  for address in ["/?ask=what", "/?ask=back", "/?ask=left", "/?ask=stopped", "/?plan=steps"] {
     tab = open_with(example.room_12(), address)
     tab.run_random_steps(25)
     tab.close()
@@ -251,7 +253,7 @@ test "every part of the plan is printed with its room and time, once" {
 
 test "pupils who were stopped before the time was first given keep their makeups" {
   set_time_limit(120s)
-  tab = open_with(Incident { ..example.room_12(), now: none }, "/?ask=talk")
+  tab = open_with(Incident { ..example.room_12(), nobody_stopped: false, now: none }, "/?ask=talk")
   tab.click("Next")
   expect tab.texts(css("h1")) == ["Did you stop anyone's test?"]
   tab.click("I stopped someone")

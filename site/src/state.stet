@@ -16,7 +16,12 @@ data Before { answers: Incident, step: Step?, part: Text? }
 var history = undo.History<Before>.new(max_steps: 200)
 
 // Undo would erase what another tab has done, so a change from there ends the history.
-live saved = storage.slot("incident", Incident {}, on.outside_change: @history.clear())
+live saved = storage.slot(
+  "incident",
+  Incident {},
+  from_text: incident.from_saved,
+  on.outside_change: @history.clear(),
+)
 
 pub live step = Step.from_name(router.query("ask") else "")
 pub live part = router.query("plan")

@@ -65,6 +65,7 @@ pub fn room_12() -> Incident {
       date: time.Date.of(2027, 4, 20),
     },
     is_sitting_checked: true,
+    nobody_stopped: true,
     now: at(10, 55),
   }
 

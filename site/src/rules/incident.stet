@@ -8,6 +8,7 @@ import ./day { Lunch }
 import ./interruption { Cause, Interruption, PupilId, Wave, Who, is_named }
 import ./plan
 import ./policy { ExtraTime, Policy, TestLength }
+import ./questions
 import ./ruling
 
 part proofs/incident
@@ -44,7 +45,8 @@ pub data Incident {
   is_sitting_checked: Bool = false,
   policy: Policy = Policy {},
   pupils: List<Pupil> = [],
-  // Trips out of the room are among these, since they stop a pupil's clock in the same way.
+  // Trips out of the room and stops are among these, since they stop a pupil's clock in the same
+  // way.
   interruptions: List<Interruption> = [],
   nobody_left: Bool = false,
   discussed: Who = :unanswered,
@@ -56,6 +58,21 @@ pub data Incident {
 }
 
 pub Incident is Json
+
+// This has no value in answers that were saved before the guide asked who was stopped.
+data StopAnswer { nobody_stopped: Bool? = none }
+
+StopAnswer is Json
+
+// Such answers keep the plan that they had. If they had none yet, the question is asked.
+pub fn from_saved(text: Str) -> Incident? {
+  saved = try json.try_decode<Incident>(text)
+  if json.try_decode<StopAnswer>(text)?.nobody_stopped is not none { return saved }
+  Incident {
+    ..saved,
+    nobody_stopped: questions.open_steps(saved) == [:stopped] and saved.stops().is_empty(),
+  }
+}
 
 fn Incident.new_id(edit self) -> Int {
   @next_id += 1
@@ -73,6 +90,10 @@ pub fn Incident.disruptions(self) -> List<Interruption> {
 
 pub fn Incident.trips(self) -> List<Interruption> {
   @interruptions.filter(each => each.cause.is_trip())
+}
+
+pub fn Incident.stops(self) -> List<Interruption> {
+  @interruptions.filter(each => each.cause == :stopped)
 }
 
 // The answers without anything that began after `minute`.
@@ -129,10 +150,12 @@ pub fn Incident.add_interruption(edit self, cause: Cause) {
   @interruptions.push(Interruption {
     id,
     cause,
-    who: if cause.is_trip() { :only([]) } else { :unanswered },
+    who: if cause.is_trip() or cause == :stopped { :only([]) } else { :unanswered },
+    back: if cause == :stopped { :still_out } else { :unanswered },
   })
 
   if cause.is_trip() { @nobody_left = false }
+  if cause == :stopped { @nobody_stopped = false }
 }
 
 pub fn Incident.change_interruption(edit self, id: Int, make_change: fn(edit Interruption)) {
@@ -153,6 +176,14 @@ pub fn Incident.say_nobody_left(edit self) {
 
   @interruptions = @disruptions()
   @nobody_left = true
+}
+
+pub fn Incident.say_nobody_stopped(edit self) {
+  claim self == Incident { ..old self, interruptions: @interruptions, nobody_stopped: true }
+  claim @interruptions == (old @interruptions).filter(each => each.cause is not :stopped)
+
+  @interruptions = @interruptions.filter(each => each.cause != :stopped)
+  @nobody_stopped = true
 }
 
 // All that the plan says about this pupil is the same, whatever time it's made for.
@@ -251,7 +282,13 @@ spec fn is_held(before: Incident, after: Incident, pupil: Pupil, minute: Minute)
 
 // Stops these pupils' clocks, so that what they're owed stays the same however late it gets.
 pub fn Incident.stop(edit self, take pupils: List<PupilId>, minute: Minute) {
-  claim self == Incident { ..old self, interruptions: @interruptions, next_id: @next_id }
+  claim self == Incident {
+    ..old self,
+    interruptions: @interruptions,
+    nobody_stopped: false,
+    next_id: @next_id,
+  }
+
   claim every other in @pupils { pupils.has(other.id) or is_unaffected(old self, self, other) }
   claim every pupil in @pupils {
     if pupils.has(pupil.id) { is_held(old self, self, pupil, minute) }
@@ -267,6 +304,8 @@ pub fn Incident.stop(edit self, take pupils: List<PupilId>, minute: Minute) {
     who: :only(pupils),
     back: :still_out,
   })
+
+  @nobody_stopped = false
 }
 
 // The same class and policy, ready for another day.
@@ -277,6 +316,7 @@ pub fn Incident.for_next_test(self) -> Incident {
   // No answer about the last test is taken for granted in the next.
   claim result.interruptions.is_empty() and result.discussed == :unanswered and result.now is none
   claim not result.is_sitting_checked and not result.nobody_left and result.remarks.is_empty()
+  claim not result.nobody_stopped
 
   Incident { sitting: @sitting, policy: @policy, pupils: @pupils, next_id: @next_id }
 }

@@ -1,3 +1,5 @@
+import ./example
+
 expect names_in(" Ada, Ben ,,Cy\n") == ["Ada", "Ben", "Cy"]
 expect names_in("Okafor, Ada\r\n\r\nLi, Ben\r\n") == ["Okafor, Ada", "Li, Ben"]
 expect names_in(" \n ").is_empty()
@@ -140,7 +142,27 @@ test "saying that nobody left removes the trips, and adding one takes that back"
 }
 
 test "an incident reads back as it was saved" (incident: Incident) {
-  expect json.try_decode<Incident>(json.encode(incident)) == incident
+  expect from_saved(json.encode(incident)) == incident
+}
+
+// What the release before the question about stops would have saved.
+fn reopened(incident: Incident) -> Incident? {
+  from_saved(
+    json.encode(Incident { ..incident, nobody_stopped: false })
+      .replace(`"nobody_stopped":false,`, "")
+  )
+}
+
+test "older answers are taken to say that nobody was stopped only if they had a plan with no stop" {
+  var room = example.room_12()
+  expect reopened(room) == room
+  expect reopened(Incident { ..room, now: none })?.nobody_stopped == false
+  room.stop([3], at(10, 55))
+  expect reopened(room) == room and questions.open_steps(room).is_empty()
+
+  // A stop could be all that had happened.
+  room.interruptions.retain(each => each.cause is :stopped | :left_alone)
+  expect reopened(room) == room and questions.open_steps(room).is_empty()
 }
 
 test "any one entry is enough for the answers to count as begun" (given: Incident) {
@@ -153,6 +175,7 @@ test "any one entry is enough for the answers to count as begun" (given: Inciden
     Incident { interruptions: given.interruptions },
     Incident { nobody_left: given.nobody_left },
     Incident { discussed: given.discussed },
+    Incident { nobody_stopped: given.nobody_stopped },
     Incident { now: given.now },
     Incident { remarks: given.remarks },
   ]

@@ -14,6 +14,7 @@ pub table Step | label: Str      | question: Str {
   back         | "Back in"       | "When did they get back in?"
   left         | "Left the room" | "Did anyone leave the room?"
   talk         | "Talked"        | "Did anyone discuss the questions?"
+  stopped      | "Stopped"       | "Did you stop anyone's test?"
   now          | "Time now"      | "What time is it now?"
 }
 
@@ -34,13 +35,20 @@ pub fn problems(incident: Incident, step: Step) -> List<Text> {
     :sitting => sitting_problems(incident)
     :pupils => pupil_problems(incident)
     :what if incident.disruptions().is_empty() => ["Choose what happened."]
-    :what => incident.disruptions().filter_map(each => start_problem(incident, each))
-    :who => incident.disruptions().filter_map(each => who_problem(incident, each))
+    :what => failures(incident).filter_map(each => start_problem(incident, each))
+    :who => failures(incident).filter_map(each => who_problem(incident, each))
     :back => incident.disruptions().filter_map(each => return_problem(incident, each))
     :left => trip_problems(incident)
     :talk => talk_problems(incident)
+    :stopped => stop_problems(incident)
     :now => now_problems(incident)
   }
+}
+
+// A stop is listed with the rest of what happened, but its own question asks for its pupils and
+// time.
+fn failures(incident: Incident) -> List<Interruption> {
+  incident.disruptions().filter(each => each.cause != :stopped)
 }
 
 // What the claims mean by answers that are all there, and could all be true.
@@ -222,6 +230,15 @@ fn talk_problems(incident: Incident) -> List<Text> {
     :only(_) if incident.pupils_in(incident.discussed).is_empty() => ["Choose who discussed them."]
     else => []
   }
+}
+
+fn stop_problems(incident: Incident) -> List<Text> {
+  stops = incident.stops()
+  if stops.is_empty() and not incident.nobody_stopped {
+    return ["Say whether you stopped anyone's test."]
+  }
+
+  stops.filter_map(stop => who_problem(incident, stop) else start_problem(incident, stop))
 }
 
 fn now_problems(incident: Incident) -> List<Text> {

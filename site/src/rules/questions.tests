@@ -10,7 +10,7 @@ fn after(step: Step, make_change: fn(edit Incident)) -> List<Text> {
 
 test "the example is complete, and a blank incident takes no answer for granted" {
   expect open_steps(example.room_12()).is_empty()
-  expect open_steps(Incident {}) == [:sitting, :pupils, :what, :left, :talk, :now]
+  expect open_steps(Incident {}) == [:sitting, :pupils, :what, :left, :talk, :stopped, :now]
   expect not Step.all.any(step => is_answered(Incident {}, step))
 }
 
@@ -54,6 +54,8 @@ test "each affected pupil needs a return that's possible" {
 test "a yes needs names" {
   expect after(:left, (edit it) => it.add_interruption(:left_with_adult))
     == ["Out of the room with an adult: choose at least one pupil."]
+  expect after(:stopped, (edit it) => it.add_interruption(:stopped))
+    == ["Stopped by the proctor: choose at least one pupil."]
   expect after(:talk, (edit it) => it.discussed = :only([])) == ["Choose who discussed them."]
 }
 

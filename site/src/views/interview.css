@@ -5,7 +5,7 @@
   aside { position: sticky; top: 1rem }
 }
 
-nav { grid-column: 1 / -1; display: flex; justify-content: space-between; gap: 0.1rem }
+nav { grid-column: 1 / -1; display: flex; flex-wrap: wrap; justify-content: space-between; gap: 0.1rem }
 
 nav a {
   display: flex;

@@ -10,6 +10,7 @@ import ./steps/who { WhoFields }
 import ./steps/back { BackFields }
 import ./steps/left { LeftFields }
 import ./steps/now { NowFields }
+import ./steps/stopped { StoppedFields }
 import ./steps/talk { TalkFields }
 import ./steps/pupils { PupilFields }
 import ./steps/sitting { SittingFields }
@@ -75,6 +76,7 @@ view Question(step: Step) {
       :back => <BackFields/>
       :left => <LeftFields/>
       :talk => <TalkFields/>
+      :stopped => <StoppedFields/>
       :now => <NowFields/>
     }
     <div class="moves">

@@ -2,7 +2,13 @@
 part of incident
 
 proof fn a_stop_holds(before: Incident, after: Incident, pupil: Pupil, minute: Minute) {
-  require after == Incident { ..before, interruptions: after.interruptions, next_id: after.next_id }
+  require after == Incident {
+    ..before,
+    interruptions: after.interruptions,
+    nobody_stopped: false,
+    next_id: after.next_id,
+  }
+
   require after.interruptions.last() is some(added)
     and after.interruptions == before.interruptions + [added]
     and (added.cause, added.from) == (Cause.stopped, some(minute))

@@ -8,9 +8,12 @@ spec fn is_settled(incident: Incident, step: Step) -> Bool {
     :sitting => is_sitting_possible(incident)
     :pupils =>
       incident.pupils.size > 0 and are_pupils_possible(incident.pupils, incident.sitting.start)
-    :what => (any each in all { not each.cause.is_trip() })
-      and every each in all { each.cause.is_trip() or began_in_the_test(incident, each) }
-    :who => every each in all { each.cause.is_trip() or names_someone(incident, each.who) }
+    :what => (any each in all { not each.cause.is_trip() }) and every each in all {
+      each.cause.is_trip() or each.cause == :stopped or began_in_the_test(incident, each)
+    }
+    :who => every each in all {
+      each.cause.is_trip() or each.cause == :stopped or names_someone(incident, each.who)
+    }
     :back => every each in all { each.cause.is_trip() or are_returns_possible(incident, each) }
     :left => (incident.nobody_left or any each in all { each.cause.is_trip() })
       and every each in all {
@@ -22,6 +25,11 @@ spec fn is_settled(incident: Incident, step: Step) -> Bool {
     :talk => incident.discussed == :nobody
       or names_someone(incident, incident.discussed)
       or incident.discussed == :everyone
+    :stopped => (incident.nobody_stopped or any each in all { each.cause == :stopped })
+      and every each in all {
+        each.cause != :stopped
+          or (began_in_the_test(incident, each) and names_someone(incident, each.who))
+      }
     :now => incident.now is some(now) and every each in all { (each.from else 0) <= now }
   }
 }

@@ -68,6 +68,7 @@ test "there's no plan while a question is open" {
     "What happened?",
     "Did anyone leave the room?",
     "Did anyone discuss the questions?",
+    "Did you stop anyone's test?",
     "What time is it now?",
   ]
 }
@@ -80,6 +81,7 @@ test "a time isn't given to the whole class if one pupil has another" {
     Interruption { id: 50, cause: :alarm, from: at(10, 5), who: :everyone, back: :at(at(10, 15)) },
   ]
   (answers.nobody_left, answers.discussed, answers.now) = (true, :nobody, at(10, 15))
+  answers.say_nobody_stopped()
   expect open_with(answers, "/?plan=steps").texts(css(".outcome-card li"))
     == ["11:10 am 55 minutes owed Ada, Ben, Cy, Di and Ed", "11:25 am 70 minutes owed Flo"]
 }
@@ -90,6 +92,7 @@ test "a pupil who may still be waiting at lunch is told that it's supervised" {
     Interruption { id: 50, cause: :device, from: at(10, 55), who: :only([1]), back: :still_out },
   ]
   (answers.nobody_left, answers.discussed, answers.now) = (true, :nobody, at(11, 20))
+  answers.say_nobody_stopped()
   expect open_with(answers, "/?plan=steps").texts(css(".verdict-wait .told")) == [
     "Ada Any later than 12:10 pm, and it's a makeup. If still out, go to a supervised lunch, 11:30 to 12:00.",
   ]

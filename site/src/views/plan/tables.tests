@@ -37,5 +37,6 @@ test "an empty makeup list says so" {
     Interruption { id: 50, cause: :alarm, from: at(10, 5), who: :everyone, back: :at(at(10, 15)) },
   ]
   (answers.nobody_left, answers.discussed, answers.now) = (true, :nobody, at(10, 15))
+  answers.say_nobody_stopped()
   expect open_with(answers, "/?plan=makeups").is_visible("Nobody needs a makeup.")
 }

@@ -14,7 +14,7 @@ test "nobody is assumed to have stayed, or to have kept quiet" {
   tab.click("Only some")
   tab.click("Ben")
   tab.click("Next")
-  expect tab.address() == "/?ask=now"
+  expect tab.address() == "/?ask=stopped"
   expect tab.texts(css(".label")) == ["Ada, Cy and Di", "Ben Talked"]
 }
 
