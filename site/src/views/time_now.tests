@@ -72,3 +72,17 @@ test "she keeps them when the time is moved on for a second interruption, howeve
     tab.close()
   }
 }
+
+test "a stop that's recorded afterward isn't replaced by one at the plan's old time" {
+  var room = example.room_12()
+  room.stop([room.pupils[2].id], at(11, 5))
+  tab = open_with(room, "/?ask=now")
+  give_11_10(tab, "The time now", :tab_away)
+  tab.click("I stopped them")
+  tab.click("See the plan")
+  expect tab.texts(css(".outcome-card.verdict-makeup li", showing: "A different form")) == [
+    "8 min A different form Caleb Discussed the questions.",
+    "18 min A different form Nora Discussed the questions.",
+    "18 min A different form Jonah Left the room without an adult.",
+  ]
+}
