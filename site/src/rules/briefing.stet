@@ -3,6 +3,7 @@
 import ./clock { Minute }
 import ./day { is_locked_out, is_open, open_minutes }
 import ./incident { Incident, Pupil }
+import ./interruption { is_named }
 import ./plan { Entry }
 import ./questions
 import ./ruling { Ruling, Verdict }
@@ -142,6 +143,16 @@ fn tally(verdict: Verdict, count: Int) -> Text? {
   "{count} {if count == 1 { one } else { several }}"
 }
 
+// The proctor has said that she stopped this pupil at some time after `minute`.
+spec fn has_later_stop(incident: Incident, pupil: Pupil, minute: Minute) -> Bool {
+  any each in incident.interruptions {
+    each.cause == :stopped
+      and is_named(each.who, pupil.id)
+      and each.from is some(from)
+      and from > minute
+  }
+}
+
 // Pupils who need a makeup at `now`, but whose clocks would run on if the time were moved later.
 // What began after `now` is left out, since the proctor couldn't have stopped anyone for it yet.
 pub fn not_yet_stopped(incident: Incident, now: Minute) -> List<Pupil> {
@@ -153,6 +164,9 @@ pub fn not_yet_stopped(incident: Incident, now: Minute) -> List<Pupil> {
       entry.pupil == pupil and entry.story.ruling.outcome is :makeup(_)
     }
   }
+
+  // Nor is she offered an earlier stop in place of one that she has recorded.
+  claim every pupil in result { not has_later_stop(incident, pupil, now) }
 
   // Any other pupil who needs a makeup is out, or has gone.
   claim every entry in entries {
