@@ -94,8 +94,9 @@ These hold for any answers, unless they say otherwise. The claims are in site/sr
 - In the lists of finishing times, deadlines and makeups, each pupil is in exactly one row, which has
   her own outcome, times and minutes, and her own need for a different form or a review. The times
   are in order. The makeup list has just the pupils who need a makeup.
-- The pupils whom the guide offers to stop all need a makeup, going by what has begun so far. Any
-  other pupil who needs one is owed the same however late it gets.
+- The pupils whom the guide offers to stop all need a makeup, going by what has begun so far, and
+  have no later stop on record. Any other pupil who needs one has such a stop, or is owed the same
+  however late it gets.
 - A pupil's form is "the same form" just when she neither talked nor left alone.
 - The note has a line for each pupil that's made from her own ruling, and no line for an outcome
   that nobody has.

@@ -168,30 +168,33 @@ pub fn not_yet_stopped(incident: Incident, now: Minute) -> List<Pupil> {
   // Nor is she offered an earlier stop in place of one that she has recorded.
   claim every pupil in result { not has_later_stop(incident, pupil, now) }
 
-  // Any other pupil who needs a makeup is out, or has gone.
+  // Any other pupil who needs a makeup is out, has gone, or is known to have worked until a stop.
   claim every entry in entries {
     decided = entry.story.ruling
     if decided.outcome is :makeup(_) and not result.has(entry.pupil) {
-      is_locked_out(decided.situation.day) or decided.situation.day.must_leave <= decided.now
+      is_locked_out(decided.situation.day) or decided.situation.day.must_leave <= decided.now or has_later_stop(incident, entry.pupil, now)
     }
   }
 
+  later_stops = incident.stops().filter(stop => stop.from is some(from) and from > now)
   with_verdict(plan.entries_of(incident.as_of(now), now), :makeup)
     .filter(entry => {
       day = entry.story.ruling.situation.day
-      not day.is_still_out() and now < day.must_leave
+      not day.is_still_out() and now < day.must_leave and not later_stops.any(stop => stop.who.has(entry.pupil.id))
     })
     .map(entry => entry.pupil)
 }
 
-// A pupil who needs a makeup can't lose minutes to the clock without the proctor being asked.
+// A pupil who needs a makeup can't lose minutes to the clock without the proctor being asked,
+// unless she has already said when that pupil was stopped.
 pub proof fn unlisted_clocks_have_stopped(incident: Incident, now: Minute, later: Minute) {
   require now <= later
 
   spec entries = plan.entries_of(incident.as_of(now), now)
   claim every entry in entries {
     if entry.story.ruling.outcome is :makeup(_)
-        and not not_yet_stopped(incident, now).has(entry.pupil) {
+        and not not_yet_stopped(incident, now).has(entry.pupil)
+        and not has_later_stop(incident, entry.pupil, now) {
       plan.story_of(incident, entry.pupil, later).ruling.owed == entry.story.ruling.owed
     }
   } by {
