@@ -109,6 +109,7 @@ These hold for any answers, unless they say otherwise. The claims are in site/sr
 - A return ends each of that pupil's interruptions that was marked "Still out", and keeps the rest.
 - A stopped pupil is owed what she was at the stop, however late it gets, and if she needed a makeup
   then, she still does. That's until she's brought back, or an answer or the policy is corrected.
+  Her minutes are kept by any stop that's among the answers, wherever and whenever it was recorded.
 - Giving a wave a time changes no other wave, and filling one only takes its pupils out of the
   others. "Nobody left" removes just the trips, and "Nobody" just the stops. Keeping the class for
   the next test keeps the policy and the day's times, and no answer about what happened.

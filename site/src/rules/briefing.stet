@@ -172,7 +172,9 @@ pub fn not_yet_stopped(incident: Incident, now: Minute) -> List<Pupil> {
   claim every entry in entries {
     decided = entry.story.ruling
     if decided.outcome is :makeup(_) and not result.has(entry.pupil) {
-      is_locked_out(decided.situation.day) or decided.situation.day.must_leave <= decided.now or has_later_stop(incident, entry.pupil, now)
+      is_locked_out(decided.situation.day)
+        or decided.situation.day.must_leave <= decided.now
+        or has_later_stop(incident, entry.pupil, now)
     }
   }
 
@@ -180,7 +182,9 @@ pub fn not_yet_stopped(incident: Incident, now: Minute) -> List<Pupil> {
   with_verdict(plan.entries_of(incident.as_of(now), now), :makeup)
     .filter(entry => {
       day = entry.story.ruling.situation.day
-      not day.is_still_out() and now < day.must_leave and not later_stops.any(stop => stop.who.has(entry.pupil.id))
+      not day.is_still_out()
+        and now < day.must_leave
+        and not later_stops.any(stop => stop.who.has(entry.pupil.id))
     })
     .map(entry => entry.pupil)
 }

@@ -1,6 +1,6 @@
 // From the proctor's answers to a ruling for every pupil, and the groups that the class falls into.
 import ./clock { Minute }
-import ./day { Day, Gap, is_locked_out, is_open }
+import ./day { Day, Gap, is_locked_out, is_open, open_minutes }
 import ./incident { Incident, Pupil }
 import ./interruption { Cause, Interruption, is_named }
 import ./policy { ExtraTime }
@@ -145,6 +145,33 @@ pub proof fn same_answers_are_not_split(incident: Incident, a: Pupil, b: Pupil, 
   lone_trips_are_met(incident, a)
   lone_trips_are_met(incident, b)
   prove identical(first.ruling.situation, second.ruling.situation)
+}
+
+// A stop keeps what a pupil would have been owed at that minute without it. This asks only that the
+// stop is among the answers, so it doesn't matter where or when it was recorded.
+pub proof fn any_stop_holds(
+  incident: Incident,
+  stop: Interruption,
+  pupil: Pupil,
+  minute: Minute,
+  later: Minute,
+) {
+  require incident.interruptions.has(stop), stop.from == some(minute), minute <= later
+  require is_named(stop.who, pupil.id), stop.return_of(pupil.id) == :still_out
+
+  spec unstopped = Incident {
+    ..incident,
+    interruptions: incident.interruptions.filter(each => each != stop),
+  }
+
+  claim story_of(incident, pupil, later).ruling.owed
+    == story_of(unstopped, pupil, minute).ruling.owed
+
+  held = story_of(incident, pupil, later).ruling.situation.day
+  free = story_of(unstopped, pupil, minute).ruling.situation.day
+  prove every at in 0..minute { is_open(held, at) == is_open(free, at) }
+  prove open_minutes(held, 0, minute) == open_minutes(free, 0, minute)
+  prove open_minutes(held, minute, later) == 0
 }
 
 pub fn entries_of(incident: Incident, now: Minute) -> List<Entry> {
