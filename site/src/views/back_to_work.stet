@@ -1,0 +1,1 @@
+// Replacing "Still out" with a time.
