@@ -1,8 +1,10 @@
-import test_tabs { BrowserTab, css }
+import json
+import test_tabs { BrowserTab, css, role }
 import ../rules/clock { at }
 import ../rules/example
 import ../rules/incident { Incident }
-import ./helpers { fill, open_with }
+import ../rules/interruption { Interruption }
+import ./helpers { fill, open_with, pick }
 
 with test_tabs
 
@@ -43,4 +45,108 @@ test "a late return asks whether they went back to work, before it takes their m
   fill(tab, "As of", "230")
   expect tab.value("As of") == "2:30 pm"
   expect theos_makeup(tab)[0].starts_with("32 min The same form Theo and Zoe")
+}
+
+// The ways in which a pupil who is still out can come to have a time.
+type Way =
+  | press_enter
+  | untick_first
+  | untick_and_reload
+  | mend_a_time_too_early
+  | mend_a_time_to_come
+  | new_group
+  | join_a_group
+  | leave_the_group
+  | remove_the_group
+  | with_the_rest
+  | from_a_trip
+  | in_a_tab_that_is_behind
+
+// Theo is still out at 11:28, and has been since 10:28.
+fn open_for(way: Way) -> BrowserTab {
+  var room = late_morning()
+  match way {
+    :with_the_rest => room.interruptions = [
+      Interruption {
+        id: 101,
+        cause: :device,
+        from: at(10, 28),
+        who: :only([20]),
+        back: :still_out,
+      },
+      room.interruptions[2],
+      room.interruptions[3],
+    ]
+    :from_a_trip => {
+      room.interruptions[0].waves[1].pupils = [24]
+      room.interruptions[2] = Interruption {
+        id: 105,
+        cause: :left_with_adult,
+        from: at(10, 28),
+        who: :only([20]),
+        back: :still_out,
+      }
+
+      return open_with(room, "/?ask=left")
+    }
+    :in_a_tab_that_is_behind => {
+      tab = open_with(example.room_12(), "/?plan=steps")
+      tab.store(:local, "incident", json.encode(room), is_heard: false)
+      return tab
+    }
+    else => {}
+  }
+
+  open_with(room, "/?ask=back")
+}
+
+fn give_theo_a_time(tab: BrowserTab, way: Way) {
+  field = "Time back for group 3"
+  match way {
+    :press_enter => {
+      tab.type(field, "1120")
+      tab.press("enter")
+    }
+    :untick_first | :untick_and_reload => {
+      tab.click("Still out: group 3")
+      if way == :untick_and_reload { tab.reload() }
+      fill(tab, field, "1120")
+    }
+    :mend_a_time_too_early | :mend_a_time_to_come => {
+      fill(tab, field, if way == :mend_a_time_too_early { "1020" } else { "120" })
+      fill(tab, field, "1120")
+    }
+    :new_group => {
+      tab.click(css("section:first-of-type .more"))
+      pick(tab, "Pupils in group 4", "Theo")
+      fill(tab, "Time back for group 4", "1120")
+    }
+    :join_a_group => {
+      tab.type("Pupils in group 2", "Theo")
+      tab.click(role(:option, "Theo"))
+    }
+    :leave_the_group => tab.click("Remove: Theo")
+    :remove_the_group => tab.click("Remove group 3")
+    :with_the_rest => fill(tab, "Time back for Theo", "1120")
+    :from_a_trip => fill(tab, "Time back for trip 1", "1120")
+    :in_a_tab_that_is_behind => {
+      fill(tab, "Time back for Theo and Zoe", "1120")
+      tab.click("Back in")
+    }
+  }
+}
+
+test "however he's given a time, Theo keeps his makeup unless he's said to have worked" {
+  set_time_limit(180s)
+  ways_that_cost_him = Way.all.filter(way => {
+    tab = open_for(way)
+    give_theo_a_time(tab, way)
+    if tab.count(css("dialog")) > 0 { tab.click("No") }
+    tab.visit("/?plan=steps")
+    is_kept = theos_makeup(tab).any(row => row.starts_with("32 min"))
+    tab.close()
+    not is_kept
+  })
+
+  expect ways_that_cost_him == []
 }
