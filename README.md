@@ -46,6 +46,10 @@ The brief leaves the policy open, so this one is made up, and is no real distric
   was at the stop, whether that's recorded at once or afterward. Stops that were made on the plan
   show on that question too, and removing the last one leaves it unanswered. A stop can't be before
   the start or after the time now.
+- If a time in place of "Still out" would take minutes from a pupil on the makeup list, the guide
+  first asks whether she went back to work. **No** records a stop at that time, **Yes** counts the
+  minutes, and **Cancel** changes nothing. That includes moving her to a group that has a time, and
+  giving the time after a blank, an impossible one or one that hasn't come.
 - Extra time is 25%, 50% or 100%, rounded up to a whole minute.
 - Pupils must leave 5 minutes before their bus, and may pause for a supervised lunch. Losing more
   than 45 minutes means a makeup. These three are the settings. Without the pause, pupils must leave

@@ -6,6 +6,7 @@ import widgets/dialog
 import widgets/toasts
 import widgets/tooltips
 import ./state
+import ./views/back_to_work { WorkQuestion }
 import ./views/dialogs { PolicyDialog, StartOverDialog }
 import ./views/interview { Interview }
 import ./views/plan/plan_page { Part, PlanPage }
@@ -63,6 +64,7 @@ view Page() {
       "this browser, and the page opens offline once it has loaded."
     </footer>
     <StopQuestion/>
+    <WorkQuestion/>
     <dialog.ConfirmDialog/>
     <toasts.ToastList/>
     <tooltips.Tooltips/>

@@ -56,6 +56,9 @@ pub data Interruption {
   who: Who = :unanswered,
   back: Return = :unanswered,
   waves: List<Wave> = [],
+  // Pupils whose "Still out" was taken back, and who have had only a blank, an impossible time or
+  // one that's still to come in its place.
+  were_still_out: List<PupilId> = [],
 }
 
 pub Interruption is Json

@@ -1,6 +1,7 @@
 // The controls that keep the plan up to date as the morning goes on.
 import icons { Icon }
 import widgets/toasts
+import ../../rules/briefing
 import ../../rules/clock { Minute }
 import ../../rules/incident { Incident, Pupil }
 import ../../rules/interruption { PupilId }
@@ -65,7 +66,13 @@ pub view BackIn(pupils: List<Pupil>) {
 
   fn record() {
     minute = @back else return
-    if not update((edit it) => for pupil in @returning { it.bring_back(pupil, minute) }) { return }
+
+    // Another tab may have moved the time on, and so put a pupil who was waiting on the makeup
+    // list.
+    state.catch_up()
+    makeups = briefing.with_verdict(state.entries, :makeup).map(entry => entry.pupil.id)
+    back_in = @returning.filter(id => not makeups.has(id))
+    if not update((edit it) => for pupil in back_in { it.bring_back(pupil, minute) }) { return }
     @back = none
     @still_out = []
   }

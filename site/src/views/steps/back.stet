@@ -2,8 +2,10 @@ import icons { Icon }
 import ../../rules/incident { Pupil }
 import ../../rules/interruption { Interruption, Wave }
 import ../../rules/questions
+import ../../rules/returns { Revision }
 import ../../rules/wording
 import ../../state
+import ../back_to_work
 import ../fields { ReturnField }
 import ../pickers { NamesPicker }
 
@@ -40,7 +42,7 @@ view Returns(interruption: Interruption) {
         <ReturnField
           whose={@whose}
           back={interruption.back}
-          on.change={state.change_interruption(interruption.id, (edit it) => it.back = value)}
+          on.change={back_to_work.propose(interruption.id, :time_the_rest(value))}
         />
       </div>
     }
@@ -65,9 +67,7 @@ view Returns(interruption: Interruption) {
 }
 
 view WaveFields(interruption_id: Int, affected: List<Pupil>, wave: Wave, name: Str) {
-  fn change(make_change: fn(edit Interruption)) {
-    state.change_interruption(interruption_id, make_change)
-  }
+  fn propose(revision: Revision) { back_to_work.propose(interruption_id, revision) }
 
   <div class="wave">
     <div>
@@ -75,19 +75,15 @@ view WaveFields(interruption_id: Int, affected: List<Pupil>, wave: Wave, name: S
         label="Pupils in {name}"
         offered={affected}
         chosen={wave.pupils}
-        on.change={change((edit it) => it.fill_wave(wave.id, value))}
+        on.change={propose(:fill_wave(wave.id, value))}
       />
     </div>
-    <ReturnField
-      whose={name}
-      back={wave.back}
-      on.change={change((edit it) => it.time_wave(wave.id, value))}
-    />
+    <ReturnField whose={name} back={wave.back} on.change={propose(:time_wave(wave.id, value))}/>
     <button
       type="button"
       class="ghost icon"
       aria-label="Remove {name}"
-      on.click={change((edit it) => it.waves.retain(other => other.id != wave.id))}
+      on.click={propose(:remove_wave(wave.id))}
     >
       <Icon name={icons.x}/>
     </button>

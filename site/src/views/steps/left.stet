@@ -1,6 +1,7 @@
 import icons { Icon }
 import ../../rules/interruption { Cause, Interruption }
 import ../../state
+import ../back_to_work
 import ../fields { ReturnField, TimeField }
 import ../pickers { NamesPicker }
 
@@ -70,7 +71,11 @@ view Trip(trip: Interruption, name: Str) {
         on.change={change((edit it) => it.from = value)}
       />
       "to"
-      <ReturnField whose={name} back={trip.back} on.change={change((edit it) => it.back = value)}/>
+      <ReturnField
+        whose={name}
+        back={trip.back}
+        on.change={back_to_work.propose(trip.id, :time_the_rest(value))}
+      />
     </div>
     <div class="choices">
       for cause in [Cause.left_with_adult, Cause.left_alone] {

@@ -1,0 +1,93 @@
+// Changing when pupils got back in. One who is back in is taken to be working, which would cost her
+// minutes of a makeup if she wasn't.
+import ./clock { Minute }
+import ./incident { Incident, Pupil }
+import ./interruption { Interruption, PupilId, Return }
+import ./plan
+
+// The changes that the questions can make to an interruption's returns.
+pub type Revision =
+  | time_the_rest(Return)
+  | time_wave(wave_id: Int, back: Return)
+  | fill_wave(wave_id: Int, pupils: List<PupilId>)
+  | remove_wave(wave_id: Int)
+
+pub data Comeback { pupil: Pupil, at: Minute }
+
+// When she got back in, if that's a possible time and has come.
+fn came_back_at(each: Interruption, pupil: PupilId, now: Minute?) -> Minute? {
+  back = try each.return_of(pupil).minute()
+  if (try each.from) <= back <= (now else clock.last_minute) { back } else { none }
+}
+
+fn is_awaited(each: Interruption, pupil: PupilId, now: Minute?) -> Bool {
+  each.return_of(pupil) == :still_out
+    or (each.were_still_out.has(pupil) and came_back_at(each, pupil, now) is none)
+}
+
+fn revised(answers: Incident, before: Interruption, revision: Revision) -> Interruption {
+  claim (result.cause, result.from, result.who) == (before.cause, before.from, before.who)
+
+  var after = copy before
+  match revision {
+    :time_the_rest(back) => after.back = back
+    :time_wave(wave_id, back) => after.time_wave(wave_id, back)
+    :fill_wave(wave_id, pupils) => after.fill_wave(wave_id, pupils)
+    :remove_wave(wave_id) => after.waves.retain(wave => wave.id != wave_id)
+  }
+
+  were_still_out = answers.pupils_in(before.who)
+    .map(pupil => pupil.id)
+    .filter(
+      id => is_awaited(before, id, answers.now)
+        and after.return_of(id) != :still_out
+        and came_back_at(after, id, answers.now) is none
+    )
+  Interruption { ..after, were_still_out }
+}
+
+fn replaced(answers: Incident, index: Int, each: Interruption) -> Incident {
+  var changed = copy answers
+  changed.interruptions[index] = each
+  changed
+}
+
+// The pupils on the makeup list whose "Still out" this would replace with a time that costs them
+// minutes.
+pub fn in_doubt(answers: Incident, id: Int, revision: Revision) -> List<Comeback> {
+  now = answers.now else return []
+  index = answers.interruptions.find_where(each => each.id == id) else return []
+  before = answers.interruptions[index]
+  after = revised(answers, before, revision)
+  if_out = replaced(answers, index, Interruption { ..before, back: :still_out, waves: [] })
+  if_back = replaced(answers, index, after)
+  answers.pupils_in(before.who).filter_map(pupil => {
+    if not is_awaited(before, pupil.id, now) { return none }
+    at = try came_back_at(after, pupil.id, now)
+    kept = plan.story_of(if_out, pupil, now).ruling
+    if kept.outcome is not :makeup(_)
+        or plan.story_of(if_back, pupil, now).ruling.owed >= kept.owed {
+      return none
+    }
+
+    some(Comeback { pupil, at })
+  })
+}
+
+pub fn times_of(comebacks: [Comeback]) -> List<Minute> {
+  var times = List<Minute>()
+  for comeback in comebacks {
+    if not times.has(comeback.at) { times.push(comeback.at) }
+  }
+
+  times
+}
+
+// Those in `idle` didn't go back to work, so they're stopped at the time that they got back in.
+pub fn revise(edit answers: Incident, id: Int, revision: Revision, idle: [Comeback] = []) {
+  index = answers.interruptions.find_where(each => each.id == id) else return
+  answers.interruptions[index] = revised(answers, answers.interruptions[index], revision)
+  for minute in times_of(idle) {
+    answers.stop(idle.filter(each => each.at == minute).map(each => each.pupil.id), minute)
+  }
+}

@@ -1,0 +1,51 @@
+import ./clock { at }
+import ./example
+
+const network = 101
+const theo_and_zoe = 103
+
+fn room_at(now: Minute?) -> Incident { Incident { ..example.room_12(), now } }
+
+fn asked(room: Incident, revision: Revision, id: Int = network) -> List<Text> {
+  in_doubt(room, id, revision).map(each => "{each.pupil.name} {clock.face(each.at)}")
+}
+
+fn back_at(minute: Minute) -> Revision { :time_wave(theo_and_zoe, :at(minute)) }
+
+test "one minute of a makeup is enough to ask about" {
+  expect asked(room_at(at(11, 28)), back_at(at(11, 27))) == ["Theo 11:27", "Zoe 11:27"]
+  expect asked(room_at(at(11, 28)), back_at(at(11, 28))).is_empty()
+
+  // They couldn't have worked through lunch.
+  expect asked(room_at(at(11, 50)), back_at(at(11, 35))).is_empty()
+}
+
+test "a return that would use up the whole makeup is asked about" {
+  expect asked(room_at(at(14, 30)), back_at(at(11, 20))) == ["Theo 11:20", "Zoe 11:20"]
+}
+
+test "nobody is asked about who is only waiting, or before there's a time now" {
+  expect asked(room_at(at(11, 13)), back_at(at(11, 5))).is_empty()
+  expect asked(room_at(none), back_at(at(11, 20))).is_empty()
+}
+
+test "a pupil whom something else keeps out loses nothing, and isn't asked about" {
+  var room = room_at(at(11, 28))
+  room.stop([20], at(11, 15))
+  expect asked(room, back_at(at(11, 20))) == ["Zoe 11:20"]
+}
+
+test "a first answer, or a corrected time, replaces no Still out" {
+  var room = room_at(at(11, 28))
+  expect asked(room, :time_the_rest(:at(at(10, 30)))).is_empty()
+  room.interruptions[0].waves[1].back = :unanswered
+  expect asked(room, back_at(at(11, 20))).is_empty()
+}
+
+test "a Still out that was taken back is forgotten once her return has come" {
+  var room = room_at(at(11, 20))
+  revise(edit room, network, back_at(at(11, 22)))
+  expect asked(room, back_at(at(11, 15))) == ["Theo 11:15", "Zoe 11:15"]
+  room.now = at(11, 28)
+  expect asked(room, back_at(at(11, 15))).is_empty()
+}
