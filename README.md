@@ -107,13 +107,16 @@ These hold for any answers, unless they say otherwise. The claims are in site/sr
 - The chart's groups all differ in their facts, none is empty, and each holds just the pupils who
   have its facts. The order in which interruptions were entered splits nobody, once each has a start.
 
-**Changing the answers** (`incident` and `interruption`)
+**Changing the answers** (`incident`, `interruption` and `returns`)
 
 - Recording a return or a stop leaves every other pupil's ruling as it was, at any time of day.
 - A return ends each of that pupil's interruptions that was marked "Still out", and keeps the rest.
 - A stopped pupil is owed what she was at the stop, however late it gets, and if she needed a makeup
   then, she still does. That's until she's brought back, or an answer or the policy is corrected.
   Her minutes are kept by any stop that's among the answers, wherever and whenever it was recorded.
+- When one pupil's "Still out" is replaced with a possible time, the rule picks her to be asked about
+  just if she needs a makeup and would be owed less. At the time that it gives, she still had all
+  of those minutes, so a stop there keeps them.
 - Giving a wave a time changes no other wave, and filling one only takes its pupils out of the
   others. "Nobody left" removes just the trips, and "Nobody" just the stops. Keeping the class for
   the next test keeps the policy and the day's times, and no answer about what happened.
@@ -139,6 +142,8 @@ code makes no requests (package.stet).
   that it's for.
 - That moving the time later, on the plan or on the "Time now" question, asks whether the makeups
   were stopped.
+- That each control that changes a return applies that rule to the whole class and asks, also after
+  a blank or a mistyped time, and that **No** records the stop.
 - Reading typed times and names, the words for a missing answer, and that no id is used twice.
 - Saving, opening older answers, Undo, two tabs at once, fitting a phone, and what a printout shows
   and hides. If two tabs change the same answer, such as the list of who talked, the later change wins.

@@ -187,7 +187,7 @@ pub fn Incident.say_nobody_stopped(edit self) {
 }
 
 // All that the plan says about this pupil is the same, whatever time it's made for.
-spec fn is_unaffected(before: Incident, after: Incident, pupil: Pupil) -> Bool {
+pub spec fn is_unaffected(before: Incident, after: Incident, pupil: Pupil) -> Bool {
   every now: Minute {
     plan.story_of(after, pupil, now) == plan.story_of(before, pupil, now)
   }

@@ -1,9 +1,12 @@
 // Changing when pupils got back in. One who is back in is taken to be working, which would cost her
 // minutes of a makeup if she wasn't.
 import ./clock { Minute }
+import ./day
 import ./incident { Incident, Pupil }
 import ./interruption { Interruption, PupilId, Return }
 import ./plan
+
+part proofs/returns
 
 // The changes that the questions can make to an interruption's returns.
 pub type Revision =
@@ -47,9 +50,58 @@ fn revised(answers: Incident, before: Interruption, revision: Revision) -> Inter
 }
 
 fn replaced(answers: Incident, index: Int, each: Interruption) -> Incident {
+  proved require 0 <= index < answers.interruptions.size
+
   var changed = copy answers
   changed.interruptions[index] = each
   changed
+}
+
+// Her return, if making `after` the interruption at `index` would cost her minutes of a makeup.
+fn costly_return(
+  answers: Incident,
+  index: Int,
+  after: Interruption,
+  pupil: Pupil,
+  now: Minute,
+) -> Comeback? {
+  proved require 0 <= index < answers.interruptions.size
+  proved require after.from == answers.interruptions[index].from
+    and after.who == answers.interruptions[index].who
+  proved require after.who.has(pupil.id)
+  spec is_out = answers.interruptions[index].return_of(pupil.id) == :still_out
+  spec listed = plan.story_of(answers, pupil, now).ruling
+  spec changed = replaced(answers, index, after)
+
+  // One who is still out is asked about just when she's on the makeup list, and a possible time
+  // would leave her fewer minutes.
+  claim if is_out {
+    (result is not none)
+      == (listed.outcome is :makeup(_)
+        and (after.from is some(from) and after.return_of(pupil.id) is :at(back) and from <= back)
+        and plan.story_of(changed, pupil, now).ruling.owed < listed.owed)
+  }
+
+  // At the time that she's asked about, she still had them all. So a stop there keeps them.
+  claim if result is some(asked) {
+    asked.pupil == pupil
+      and after.return_of(pupil.id) == :at(asked.at)
+      and asked.at <= now
+      and (not is_out or plan.story_of(changed, pupil, asked.at).ruling.owed == listed.owed)
+  }
+
+  before = answers.interruptions[index]
+  proof if is_out {
+    nothing_is_worked_before_a_return(answers, index, after, pupil, now)
+  }
+
+  if not is_awaited(before, pupil.id, now) { return none }
+  at = try came_back_at(after, pupil.id, now)
+  if_out = replaced(answers, index, Interruption { ..before, back: :still_out, waves: [] })
+  proof if is_out { incident.same_answers_same_story(answers, if_out, pupil) }
+  kept = plan.story_of(if_out, pupil, now).ruling
+  owed = plan.story_of(replaced(answers, index, after), pupil, now).ruling.owed
+  if kept.outcome is :makeup(_) and owed < kept.owed { Comeback { pupil, at } } else { none }
 }
 
 // The pupils on the makeup list whose "Still out" this would replace with a time that costs them
@@ -57,21 +109,8 @@ fn replaced(answers: Incident, index: Int, each: Interruption) -> Incident {
 pub fn in_doubt(answers: Incident, id: Int, revision: Revision) -> List<Comeback> {
   now = answers.now else return []
   index = answers.interruptions.find_where(each => each.id == id) else return []
-  before = answers.interruptions[index]
-  after = revised(answers, before, revision)
-  if_out = replaced(answers, index, Interruption { ..before, back: :still_out, waves: [] })
-  if_back = replaced(answers, index, after)
-  answers.pupils_in(before.who).filter_map(pupil => {
-    if not is_awaited(before, pupil.id, now) { return none }
-    at = try came_back_at(after, pupil.id, now)
-    kept = plan.story_of(if_out, pupil, now).ruling
-    if kept.outcome is not :makeup(_)
-        or plan.story_of(if_back, pupil, now).ruling.owed >= kept.owed {
-      return none
-    }
-
-    some(Comeback { pupil, at })
-  })
+  after = revised(answers, answers.interruptions[index], revision)
+  answers.pupils_in(after.who).filter_map(pupil => costly_return(answers, index, after, pupil, now))
 }
 
 pub fn times_of(comebacks: [Comeback]) -> List<Minute> {

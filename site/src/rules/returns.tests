@@ -49,3 +49,40 @@ test "a Still out that was taken back is forgotten once her return has come" {
   room.now = at(11, 28)
   expect asked(room, back_at(at(11, 15))).is_empty()
 }
+
+type Late = Int where at(11, 14) <= it <= at(14, 30)
+type Typed = Int where at(10, 15) <= it <= at(12, 30)
+
+// One of the network's two waves, or a third that's empty.
+type Place = Int where 0 <= it <= 2
+
+type Entry = blank(Place) | time(Place, Typed) | move_theo(Place) | remove(Place)
+
+test "after any entries, Theo has his 32 minutes for good if the answer was No" (
+  entries: List<Entry>,
+  now: Late,
+) {
+  var room = room_at(now)
+  room.add_wave(network)
+  waves = room.interruptions[0].waves.map(wave => wave.id)
+  theo = copy room.pupils[19]
+  for entry in entries {
+    revision: Revision = match entry {
+      :blank(place) => :time_wave(waves[place], :unanswered)
+      :time(place, minute) => :time_wave(waves[place], :at(minute))
+      :move_theo(place) => :fill_wave(waves[place], [theo.id])
+      :remove(place) => :remove_wave(waves[place])
+    }
+
+    idle = in_doubt(room, network, revision)
+    revise(edit room, network, revision, idle: idle)
+
+    // Anything after this would correct a time, and not replace Still out.
+    if room.interruptions[0].return_of(theo.id) is :at(back) and at(10, 28) <= back <= now {
+      until = if idle.any(each => each.pupil == theo) { clock.last_minute } else { now }
+      decided = plan.story_of(room, theo, until).ruling
+      expect decided.owed == 32 and decided.outcome is :makeup(_)
+      return
+    }
+  }
+}

@@ -48,7 +48,7 @@ spec fn says_the_same(before: Interruption, after: Interruption, pupil: PupilId)
 }
 
 // Each interruption says of this pupil what it did before, and any new ones don't name her.
-spec fn say_the_same(before: [Interruption], after: [Interruption], pupil: PupilId) -> Bool {
+pub spec fn say_the_same(before: [Interruption], after: [Interruption], pupil: PupilId) -> Bool {
   before.size <= after.size and every index, each in after {
     if index < before.size {
       says_the_same(before[index], each, pupil)
@@ -58,7 +58,7 @@ spec fn say_the_same(before: [Interruption], after: [Interruption], pupil: Pupil
   }
 }
 
-proof fn same_answers_same_story(before: Incident, after: Incident, pupil: Pupil) {
+pub proof fn same_answers_same_story(before: Incident, after: Incident, pupil: Pupil) {
   require after == Incident { ..before, interruptions: after.interruptions, next_id: after.next_id }
   require say_the_same(before.interruptions, after.interruptions, pupil.id)
   claim is_unaffected(before, after, pupil)
