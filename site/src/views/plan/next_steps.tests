@@ -1,7 +1,8 @@
 import test_tabs { css, open_tab }
 import ../../rules/clock { at }
 import ../../rules/example
-import ../../rules/interruption { Interruption }
+import ../../rules/incident { Incident }
+import ../../rules/interruption { Interruption, Wave }
 import ../helpers { open_with, small_class }
 
 with test_tabs
@@ -102,4 +103,61 @@ test "printed finishing times say which room and time they're for" {
   tab = open_with(example.room_12(), "/?plan=steps")
   tab.set_printing(true)
   expect tab.is_visible("Grade 6 reading, Room 12 (as of 10:55 am)")
+}
+
+// Room 12 at 12:40, after one outage from 10:28. Hana was back at 10:58, and the rest at `back`.
+fn long_outage(back: clock.Minute) -> Incident {
+  outage = Interruption {
+    id: 101,
+    cause: :network,
+    from: at(10, 28),
+    who: :everyone,
+    back: :at(back),
+    waves: [Wave { id: 102, pupils: [8], back: :at(at(10, 58)) }],
+  }
+
+  Incident {
+    ..example.room_12(),
+    interruptions: [outage],
+    nobody_left: true,
+    discussed: :nobody,
+    now: at(12, 40),
+  }
+}
+
+const back_late = "Aisha, Ben, Caleb, Dara, Elena, Finn, Grace, Ivy, Jonah, Kofi, Mateo, Nora, Omar, Priya, Quinn, Rosa, Sam, Theo, Uma, Wren and Zoe"
+const flag = "Lost more than the 45-minute limit. The coordinator has to review this test."
+
+test "a pupil who finished after losing more than the limit is flagged, apart from one who didn't" {
+  set_time_limit(120s)
+  tab = open_with(long_outage(at(11, 28)), "/?plan=steps")
+  expect tab.texts(css(".outcome-card.verdict-finished li"))
+    == ["12:30 pm Nothing owed {back_late} {flag}", "12:30 pm Nothing owed Hana"]
+  tab.click(css("summary", showing: "Aisha"))
+  expect tab.texts(css(".workings li")).last()
+    == "Had the full time by 12:30 pm, but lost more than the 45-minute limit, so the coordinator has to review the test."
+
+  tab.click("Incident note")
+  expect tab.texts(css("article p", showing: "had the full time")) == [
+    "{back_late}: had the full time by 12:30 pm. {flag}",
+    "Hana: had the full time by 12:30 pm.",
+  ]
+
+  tab.click("Every pupil")
+  expect tab.texts(css("tbody tr", showing: "Aisha"))
+    == ["Aisha 60 0 60 60 Finished Time was up at 12:30 pm. {flag}"]
+  expect tab.texts(css("tbody tr", showing: "Hana"))
+    == ["Hana 90 0 90 30 Finished Time was up at 12:30 pm"]
+}
+
+test "losing exactly the limit isn't flagged, and a minute more is" {
+  set_time_limit(120s)
+  for (back, row) in [
+    (at(11, 13), "12:15 pm Nothing owed {back_late}"),
+    (at(11, 14), "12:16 pm Nothing owed {back_late} {flag}"),
+  ] {
+    tab = open_with(long_outage(back), "/?plan=steps")
+    expect tab.texts(css(".outcome-card li", showing: "Aisha")) == [row]
+    tab.close()
+  }
 }
