@@ -200,3 +200,23 @@ test "workings that blame the limit give a loss that's over it" (
     .filter_map(line => line.words().list().filter_map(word => word.to_int()).first())
   expect losses.any(lost => lost > limit)
 }
+
+test "a finished pupil is flagged just when she talked, left alone or lost more than the limit" (
+  sketch: Sketch,
+  limit: Few,
+  discussed: Bool,
+  left_alone: Bool,
+) {
+  day = sketch.day()
+  decided = ruling.decide(ruling.Situation { day, discussed, left_alone }, 200, limit)
+  :finished(end) = decided.outcome else return
+
+  // Any minute before her finish that wasn't for work or for lunch was lost.
+  at_lunch = max(0, min(end, day.lunch.until) - max(day.start, day.lunch.from))
+  is_over = end - day.start - at_lunch - day.allowance > limit
+  answers = Incident { policy: policy.Policy { most_minutes_lost: limit } }
+  for told in [instructions(decided).join(" "), conclusion(answers, decided)] {
+    expect told.contains("coordinator has to review") == (discussed or left_alone or is_over)
+    expect told.contains("{limit}-minute limit") == is_over
+  }
+}
