@@ -21,9 +21,6 @@ It's written in Stet, whose pages are experimental. It has only been tried in Ch
 
 ## Questions for the owner
 
-2. **Should a pupil who finished after losing more than the limit be flagged?** After a 60-minute
-   outage, the note says that she "had the full time", and then quotes the 45-minute rule. The
-   alternative is to send her for review, like one who talked.
 3. **Should the plan warn when it's out of date?** "Resume" is true at the plan's own time. If the
    pupil only restarts when she's told, ten minutes later, she may not finish before her bus. The
    alternative is to compare that time with the device's clock.
@@ -56,6 +53,9 @@ The brief leaves the policy open, so this one is made up, and is no real distric
   at lunch. With it, anyone who may work after lunch is told that it's supervised.
 - Discussing the questions, or leaving without an adult, means a makeup on a different form. If the
   pupil has already had her full time, she's finished, and is flagged for the coordinator.
+- A pupil who lost more than the limit before she finished stays finished, and is flagged too, with
+  the limit as the reason. Losing exactly the limit isn't flagged. A flag shows in the finishing
+  times, the table of every pupil, her workings and the note, and not on her own slip.
 - A makeup is for the minutes that are owed, and not for the whole test again.
 - A pupil who is still locked out is never told to resume. She waits, with the latest time at which
   she can get back in and still finish today.
@@ -101,6 +101,8 @@ These hold for any answers, unless they say otherwise. The claims are in site/sr
 - The pupils whom the guide offers to stop all need a makeup, going by what has begun so far, and
   have no later stop on record. Any other pupil who needs one has such a stop, or is owed the same
   however late it gets.
+- A pupil has a flag just when she's finished and talked, left alone or lost more than the limit
+  before she finished. Nobody who lost more is listed under a row that has none.
 - A pupil's form is "the same form" just when she neither talked nor left alone.
 - The note has a line for each pupil that's made from her own ruling, and no line for an outcome
   that nobody has.
@@ -135,8 +137,8 @@ code makes no requests (package.stet).
 ## What's only tested
 
 - The words for each outcome, the summary, the rest of the note, and the chart's stretches.
-- That the page draws what the rules give it: the lists, the chart, the tables, the slips and the
-  note, as shown, copied and downloaded. Page tests read these back and compare them with figures
+- That the page draws what the rules give it: the lists, the flags, the chart, the tables, the slips
+  and the note, as shown, copied and downloaded. Page tests read these back and compare them with figures
   that were worked by hand.
 - That the page shows no plan while a question is open, and that each control changes the answer
   that it's for.

@@ -1,7 +1,7 @@
 // The plan as the proctor gives it out, where pupils who are told the same thing are taken
 // together.
 import ./clock { Minute }
-import ./day { is_locked_out, is_open, open_minutes }
+import ./day { is_locked_out, is_open, lost_minutes, open_minutes }
 import ./incident { Incident, Pupil }
 import ./interruption { is_named }
 import ./plan { Entry }
@@ -17,6 +17,7 @@ pub data Batch { ruling: Ruling, pupils: List<Pupil> }
 pub spec fn stands_for(given: Ruling, own: Ruling) -> Bool {
   given.outcome == own.outcome
     and given.owed == own.owed
+    and given.broken_limit == own.broken_limit
     and (given.situation.discussed or given.situation.left_alone)
       == (own.situation.discussed or own.situation.left_alone)
 }
@@ -26,6 +27,7 @@ fn is_told_the_same(a: Ruling, b: Ruling) -> Bool {
 
   a.outcome == b.outcome
     and a.owed == b.owed
+    and a.broken_limit == b.broken_limit
     and a.situation.is_compromised() == b.situation.is_compromised()
 }
 
@@ -123,6 +125,24 @@ pub fn batches(entries: [Entry], verdict: Verdict) -> List<Batch> {
   }
 
   found.sorted_by(batch => batch.ruling.outcome.rank())
+}
+
+// Nobody who lost more than the limit is reported as finished without a flag, whoever's ruling
+// she's listed under.
+pub proof fn broken_limits_are_flagged(
+  incident: Incident,
+  pupil: Pupil,
+  now: Minute,
+  given: Ruling,
+) {
+  spec own = plan.story_of(incident, pupil, now).ruling
+
+  require stands_for(given, own)
+
+  claim if own.outcome is :finished(end)
+      and lost_minutes(own.situation.day, end) > incident.policy.most_minutes_lost {
+    not wording.flag(given).is_empty()
+  }
 }
 
 // Such as "18 can resume, 2 are waiting and 4 need a makeup."

@@ -54,6 +54,8 @@ pub type Ruling {
   pub readonly worked: Int,
   pub readonly owed: Int,
   pub readonly outcome: Outcome,
+  // The limit on lost minutes, if she finished after losing more than that.
+  pub readonly broken_limit: LostLimit?,
 }
   // Time worked plus time owed is the full allowance, and no minute is counted twice.
   claim @worked + @owed == @situation.day.allowance and @worked >= 0 and @owed >= 0
@@ -104,6 +106,10 @@ pub fn decide(situation: Situation, now: Minute, limit: LostLimit) -> Ruling {
   claim (outcome is :finished(_)) == (result.owed == 0)
   claim if outcome is :finished(end) { end <= now and ends_at(day, end) }
 
+  // She stays finished whatever she lost on the way, but more than the limit goes on record.
+  claim result.broken_limit
+    == if outcome is :finished(end) and lost_minutes(day, end) > limit { some(limit) } else { none }
+
   // Nobody is told to resume unless she gets exactly what she's owed before she must leave.
   claim if outcome is :resume(from, finish) { fits(day, now, from, finish, result.owed) }
 
@@ -146,7 +152,16 @@ pub fn decide(situation: Situation, now: Minute, limit: LostLimit) -> Ruling {
   prove may_finish(at_best, limit) == can_finish(as_if_back(day, now), limit)
   worked = situation.day.worked(now)
   owed = situation.day.allowance - worked
-  Ruling { situation, now, worked, owed, outcome: outcome_of(situation, now, limit) }
+  decided = outcome_of(situation, now, limit)
+  is_over = decided is :finished(end) and situation.day.lost(end) > limit
+  Ruling {
+    situation,
+    now,
+    worked,
+    owed,
+    outcome: decided,
+    broken_limit: if is_over { limit } else { none },
+  }
 }
 
 // Where there are several reasons for a makeup, the first is the one that's given.

@@ -77,6 +77,20 @@ pub fn cautions(decided: Ruling) -> List<Text> {
   found
 }
 
+// What the coordinator has to be told about a finished test.
+pub fn flag(decided: Ruling) -> List<Text> {
+  spec is_trusted = not decided.situation.discussed and not decided.situation.left_alone
+  claim result.is_empty()
+    == (decided.broken_limit is none and (is_trusted or decided.outcome is not :finished(_)))
+
+  review: Text = "The coordinator has to review this test."
+  if decided.broken_limit is some(limit) {
+    return ["Lost more than the {limit}-minute limit.", review]
+  }
+
+  if decided.outcome is :finished(_) and decided.situation.is_compromised() { [review] } else { [] }
+}
+
 // The outcome in full, as it goes on the record.
 pub fn instructions(decided: Ruling) -> List<Text> {
   owed = minutes(decided.owed)
@@ -87,10 +101,7 @@ pub fn instructions(decided: Ruling) -> List<Text> {
       "waiting with {owed} owed. A makeup is needed unless back in by {clock.text(back_by)}.",
     ] + cautions(decided)
     :makeup(why) => ["makeup of {owed}, on {form(decided).lower_ascii()}. {reason(why)}."]
-    :finished(end) if decided.situation.is_compromised() => [
-      "had the full time by {clock.text(end)}. The coordinator has to review this test.",
-    ]
-    :finished(end) => ["had the full time by {clock.text(end)}."]
+    :finished(end) => ["had the full time by {clock.text(end)}."] + flag(decided)
   }
 }
 
@@ -169,6 +180,7 @@ fn leaving(incident: Incident, day: Day) -> Text {
 fn conclusion(incident: Incident, decided: Ruling) -> Text {
   day = decided.situation.day
   match decided.outcome {
+    :finished(end) if decided.broken_limit is some(limit) => "Had the full time by {clock.text(end)}, but lost more than the {limit}-minute limit, so the coordinator has to review the test."
     :finished(end) if decided.situation.is_compromised() =>
       "Had the full time by {clock.text(end)}, but the coordinator has to review the test."
     :finished(end) => "Had the full time by {clock.text(end)}."

@@ -76,9 +76,7 @@ view Finished(batch: Batch) {
   <Figure big={clock.text(end)} small="Nothing owed"/>
   <div class="told">
     <Names batch={batch}/>
-    if batch.ruling.situation.is_compromised() {
-      <small>"The coordinator has to review this test."</small>
-    }
+    for line in wording.flag(batch.ruling) { <small>{line}</small> }
   </div>
 }
 

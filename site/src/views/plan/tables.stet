@@ -24,6 +24,7 @@ Row is fields.Fields
 
 fn row_for(entry: Entry) -> Row {
   decided = entry.story.ruling
+  (headline, flag) = (wording.headline(decided), wording.flag(decided))
   Row {
     id: entry.pupil.id,
     name: entry.pupil.name,
@@ -32,7 +33,7 @@ fn row_for(entry: Entry) -> Row {
     owed: decided.owed,
     lost: wording.lost_so_far(decided),
     verdict: decided.outcome.verdict(),
-    details: wording.headline(decided),
+    details: if flag.is_empty() { headline } else { "{headline}. {flag.join(" ")}" },
     form: wording.form(decided),
   }
 }

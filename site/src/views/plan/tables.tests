@@ -40,3 +40,11 @@ test "an empty makeup list says so" {
   answers.say_nobody_stopped()
   expect open_with(answers, "/?plan=makeups").is_visible("Nobody needs a makeup.")
 }
+
+test "a pupil who finished after talking is flagged in her row too" {
+  var room = example.room_12()
+  room.now = at(11, 15)
+  expect open_with(room, "/?plan=pupils").texts(css("tbody tr", showing: "Caleb")) == [
+    "Caleb 60 0 60 13 Finished Time was up at 11:13 am. The coordinator has to review this test.",
+  ]
+}
