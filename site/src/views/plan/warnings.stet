@@ -1,0 +1,1 @@
+// What the proctor should know before she trusts the plan.
