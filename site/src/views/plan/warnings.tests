@@ -1,9 +1,11 @@
+import json
 import test_tabs { BrowserTab, css, wait }
 import time
 import ../../rules/clock { Minute, at }
 import ../../rules/example
 import ../../rules/incident { Incident }
 import ../helpers { open_with }
+import ./plan_page { Part }
 
 with test_tabs
 
@@ -33,4 +35,55 @@ test "a plan that's five minutes old says so by itself, and keeps its figures" {
   ]
   expect tab.texts(css(".outcome-card li", showing: "Aisha"))[0]
     .starts_with("11:13 am 18 minutes owed")
+}
+
+test "every part of an old plan warns, on screen only, and no answer changes" {
+  set_time_limit(120s)
+  wait_until(at(11, 7))
+  tab = open_with(dated_today(), "/?plan=steps")
+  saved = tab.stored(:local, "incident")
+  for part in Part.all {
+    tab.click(part.label)
+    expect old_plan_warning(tab).size == 1
+    tab.set_printing(true)
+    expect old_plan_warning(tab).is_empty()
+    tab.set_printing(false)
+  }
+
+  expect tab.stored(:local, "incident") == saved and tab.is_disabled("Undo")
+}
+
+type Told = resume | wait | nothing
+
+// Room 12 today, with only such pupils and its makeups.
+fn only_those_told(told: Told) -> Incident {
+  var room = dated_today()
+  room.pupils.retain(
+    pupil => pupil.name is "Caleb" | "Jonah" or match told {
+      :resume => pupil.name == "Mateo"
+      :wait => pupil.name == "Theo"
+      :nothing => false
+    }
+  )
+  if told != :resume { room.interruptions.retain(each => each.cause != :device) }
+  room
+}
+
+test "it warns just when the test is today, someone may go on, and five minutes have passed" {
+  set_time_limit(120s)
+  wait_until(at(11, 0))
+  tab = open_with(dated_today(), "/?plan=note")
+  today = dated_today().sitting.date
+  for date in [today, time.Date.of(2027, 2, 28), time.Date.of(2027, 3, 2), none] {
+    for told in Told.all {
+      for now in [at(10, 55), at(10, 56), at(11, 5)] {
+        var room = only_those_told(told)
+        (room.sitting.date, room.now) = (date, now)
+        tab.store(:local, "incident", json.encode(room))
+        expect tab.value("As of") == clock.text(now)
+        expect old_plan_warning(tab).is_empty()
+          != (date == today and told != :nothing and now == at(10, 55))
+      }
+    }
+  }
 }
