@@ -21,9 +21,6 @@ It's written in Stet, whose pages are experimental. It has only been tried in Ch
 
 ## Questions for the owner
 
-3. **Should the plan warn when it's out of date?** "Resume" is true at the plan's own time. If the
-   pupil only restarts when she's told, ten minutes later, she may not finish before her bus. The
-   alternative is to compare that time with the device's clock.
 4. **How far ahead may a return be?** Any time up to the last bus is taken as a planned restart, and
    the note says "Back at". So 1:41 for 10:41 sends most of Room 12 to a makeup. The alternative is
    to ask whether a time that's still to come was meant.
@@ -61,6 +58,9 @@ The brief leaves the policy open, so this one is made up, and is no real distric
   she can get back in and still finish today.
 - The plan is as of a time that the proctor gives, and doesn't tick by itself. There's no plan while
   an answer is missing or impossible. Once given, that time can be changed but not cleared.
+- Every part of the plan warns that it's old when the test is dated today, someone is told to resume
+  or wait, and the device's clock is five minutes or more past the plan's time. The warning gives
+  both times and offers **Use the clock**. It isn't printed, and changes no answer by itself.
 - The guide doesn't know who has handed in early. Such a pupil is left out of the interruption, and
   is shown with the ordinary finishing time. Handing in early will have a ticket of its own.
 - Answers that were saved before the guide asked about stops open with the plan that they had. If
@@ -93,7 +93,7 @@ These hold for any answers, unless they say otherwise. The claims are in site/sr
   lost before she would finish.
 - A waiting pupil can finish today if she's back at or before her deadline, and can't if she's later.
 
-**What the proctor is given** (`briefing`, `note`, `plan` and `wording`)
+**What the proctor is given** (`briefing`, `doubts`, `note`, `plan` and `wording`)
 
 - In the lists of finishing times, deadlines and makeups, each pupil is in exactly one row, which has
   her own outcome, times and minutes, and her own need for a different form or a review. The times
@@ -106,6 +106,7 @@ These hold for any answers, unless they say otherwise. The claims are in site/sr
 - A pupil's form is "the same form" just when she neither talked nor left alone.
 - The note has a line for each pupil that's made from her own ruling, and no line for an outcome
   that nobody has.
+- Given the device's date and time, a plan counts as old just when the rule above says so.
 - The chart's groups all differ in their facts, none is empty, and each holds just the pupils who
   have its facts. The order in which interruptions were entered splits nobody, once each has a start.
 
@@ -146,6 +147,8 @@ code makes no requests (package.stet).
   were stopped.
 - That each control that changes a return applies that rule to the whole class and asks, also after
   a blank or a mistyped time, and that **No** records the stop.
+- That the warnings show on every part of the plan, follow the device's clock, aren't printed and
+  change no answer.
 - Reading typed times and names, the words for a missing answer, and that no id is used twice.
 - Saving, opening older answers, Undo, two tabs at once, fitting a phone, and what a printout shows
   and hides. If two tabs change the same answer, such as the list of who talked, the later change wins.

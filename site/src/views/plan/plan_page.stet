@@ -10,6 +10,7 @@ import ./next_steps { NextSteps }
 import ./slips { DeskSlips }
 import ./tables { EveryPupil, MakeupList }
 import ./updates { AsOf }
+import ./warnings { OldPlanWarning }
 
 pub table Part | label: Str {
   steps        | "What to do"
@@ -23,6 +24,7 @@ pub view PlanPage(part: Part) {
   <title>"The plan"</title>
   <main class="plan">
     if state.open_steps.is_empty() {
+      <OldPlanWarning/>
       <Heading/>
       <tabs.Tabs
         id="parts"

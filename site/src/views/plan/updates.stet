@@ -28,15 +28,19 @@ fn update(make_change: fn(edit Incident)) -> ignorable Bool {
 
 fn ids(pupils: [Pupil]) -> List<PupilId> { pupils.map(pupil => pupil.id) }
 
-pub view AsOf() {
-  fn propose(minute: Minute) {
-    state.catch_up()
-    if minute > state.now { time_now.propose(minute) } else { update((edit it) => it.now = minute) }
-  }
+fn propose(minute: Minute) {
+  state.catch_up()
+  if minute > state.now { time_now.propose(minute) } else { update((edit it) => it.now = minute) }
+}
 
+pub view AsOf() {
   <label class="as-of">
     "As of" <FixedTimeField minute={state.now} on.change={propose(value)}/>
   </label>
+  <UseTheClock/>
+}
+
+pub view UseTheClock() {
   <button on.click={propose(state.wall_clock())}><Icon name={icons.clock}/>"Use the clock"</button>
 }
 

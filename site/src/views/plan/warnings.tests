@@ -1,5 +1,5 @@
 import json
-import test_tabs { BrowserTab, css, wait }
+import test_tabs { BrowserTab, css, open_blank_tab, wait }
 import time
 import ../../rules/clock { Minute, at }
 import ../../rules/example
@@ -25,8 +25,8 @@ fn old_plan_warning(tab: BrowserTab) -> List<Text> { tab.texts(css(".old-plan p"
 
 test "a plan that's five minutes old says so by itself, and keeps its figures" {
   set_time_limit(120s)
-  wait_until(at(10, 59))
   tab = open_with(dated_today(), "/?plan=steps")
+  wait_until(at(10, 59))
   wait(58s)
   expect old_plan_warning(tab).is_empty()
   wait(3s)
@@ -39,8 +39,8 @@ test "a plan that's five minutes old says so by itself, and keeps its figures" {
 
 test "every part of an old plan warns, on screen only, and no answer changes" {
   set_time_limit(120s)
-  wait_until(at(11, 7))
   tab = open_with(dated_today(), "/?plan=steps")
+  wait_until(at(11, 7))
   saved = tab.stored(:local, "incident")
   for part in Part.all {
     tab.click(part.label)
@@ -71,8 +71,8 @@ fn only_those_told(told: Told) -> Incident {
 
 test "it warns just when the test is today, someone may go on, and five minutes have passed" {
   set_time_limit(120s)
-  wait_until(at(11, 0))
   tab = open_with(dated_today(), "/?plan=note")
+  wait_until(at(11, 0))
   today = dated_today().sitting.date
   for date in [today, time.Date.of(2027, 2, 28), time.Date.of(2027, 3, 2), none] {
     for told in Told.all {
@@ -86,4 +86,24 @@ test "it warns just when the test is today, someone may go on, and five minutes 
       }
     }
   }
+}
+
+test "the warning's own button moves the time on, and asks about the makeups first" {
+  set_time_limit(120s)
+  tab = open_with(dated_today(), "/?plan=steps")
+  wait_until(at(11, 5))
+  tab.click(css(".old-plan button", text: "Use the clock"))
+  tab.click("I stopped them")
+  expect tab.value("As of") == "11:05 am" and old_plan_warning(tab).is_empty()
+  expect tab.texts(css(".verdict-makeup .figure strong")) == ["18 min", "18 min", "29 min"]
+}
+
+test "today and the time are the device's own, and not UTC's" {
+  tab = open_blank_tab()
+  tab.set_time_zone("Pacific/Honolulu")
+  tab.visit("/?plan=note")
+  var room = dated_today()
+  room.sitting.date = time.Date.of(2027, 2, 28)
+  tab.store(:local, "incident", json.encode(room))
+  expect old_plan_warning(tab)[0].starts_with("This plan is as of 10:55 am, and it's now 11:00 pm.")
 }
