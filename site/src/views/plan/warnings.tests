@@ -4,7 +4,7 @@ import time
 import ../../rules/clock { Minute, at }
 import ../../rules/example
 import ../../rules/incident { Incident }
-import ../helpers { open_with }
+import ../helpers { fill, open_with }
 import ./plan_page { Part }
 
 with test_tabs
@@ -106,4 +106,22 @@ test "today and the time are the device's own, and not UTC's" {
   room.sitting.date = time.Date.of(2027, 2, 28)
   tab.store(:local, "incident", json.encode(room))
   expect old_plan_warning(tab)[0].starts_with("This plan is as of 10:55 am, and it's now 11:00 pm.")
+}
+
+const back_first = "Aisha, Ben, Caleb, Elena, Finn, Grace, Hana, Jonah, Mateo, Nora, Priya, Quinn, Rosa, Uma, Victor and Wren"
+
+test "a return that's still to come is pointed out, and the note says that it's due" {
+  set_time_limit(120s)
+  tab = open_with(example.room_12(), "/?ask=back")
+  fill(tab, "Time back for The other 16", "141")
+  tab.visit("/?plan=note")
+  expect tab.texts(css("article p", showing: "Network failure")) == [
+    "Network failure at 10:28 am: everyone except Ivy and Omar. Back at 10:52 am: Dara, Kofi, Lily and Sam. Due back at 1:41 pm: {back_first}. Still out: Theo and Zoe.",
+  ]
+  expect tab.texts(css(".due-back p")) == ["16 pupils are due back at 1:41 pm: {back_first}."]
+
+  tab.click("When did they get back in?")
+  fill(tab, "Time back for The other 16", "1055")
+  tab.visit("/?plan=note")
+  expect tab.count(css("article")) == 1 and not tab.screen().lower_ascii().contains("due back")
 }
