@@ -93,3 +93,23 @@ test "the note quotes the policy with the settings that were applied" {
     "A pupil who discussed the questions, or left the room without an adult, finishes at a makeup on a different form.",
   ]
 }
+
+type Soon = Int where at(10, 50) <= it <= at(11, 0)
+
+test "the note says that pupils were back just if that time has come" (
+  times: (Soon, Soon, Soon, Soon, Soon),
+  now: Soon,
+) {
+  var room = example.room_12()
+  room.stop([3], at(10, 45))
+  for (index, back) in [(0, times.0), (1, times.1), (2, times.2), (3, times.3)] {
+    room.interruptions[index].back = :at(back)
+  }
+
+  room.interruptions[0].waves[0].back = :at(times.4)
+  text = as_text(sections(room, now))
+  for back in [times.0, times.1, times.2, times.3, times.4] {
+    expect text.contains("Back at {clock.text(back)}") == (back <= now)
+    expect text.contains("Due back at {clock.text(back)}") == (back > now)
+  }
+}

@@ -125,3 +125,30 @@ test "a return that's still to come is pointed out, and the note says that it's 
   tab.visit("/?plan=note")
   expect tab.count(css("article")) == 1 and not tab.screen().lower_ascii().contains("due back")
 }
+
+test "every part says who is due back from anything, above the outcomes and with its question" {
+  set_time_limit(120s)
+  var room = example.room_12()
+  room.interruptions[0].waves[1].back = :at(at(11, 5))
+  room.interruptions[1].back = :at(at(11, 5))
+  room.interruptions[2].back = :at(at(10, 56))
+  room.stop([1], at(10, 50))
+  room.bring_back(1, at(11, 10))
+  tab = open_with(room, "/?plan=steps")
+  saved = tab.stored(:local, "incident")
+  for part in Part.all {
+    tab.click(part.label)
+    expect tab.texts(css(".due-back")) == [
+      "1 pupil is due back at 10:56 am: Jonah. Did anyone leave the room?",
+      "3 pupils are due back at 11:05 am: Mateo, Theo and Zoe. When did they get back in?",
+      "1 pupil is due back at 11:10 am: Aisha. When did they get back in?",
+    ]
+    expect tab.bounding_box(css(".due-back", showing: "Aisha")).y < tab.bounding_box(css("h1")).y
+    tab.set_printing(true)
+    expect tab.count(css(".due-back")) == 0
+    tab.set_printing(false)
+  }
+
+  tab.click("Did anyone leave the room?")
+  expect tab.value("Time back for trip 1") == "10:56 am" and tab.stored(:local, "incident") == saved
+}
