@@ -19,12 +19,6 @@ There's no server. Answers stay in the browser, and a released copy opens offlin
 
 It's written in Stet, whose pages are experimental. It has only been tried in Chromium.
 
-## Questions for the owner
-
-4. **How far ahead may a return be?** Any time up to the last bus is taken as a planned restart, and
-   the note says "Back at". So 1:41 for 10:41 sends most of Room 12 to a makeup. The alternative is
-   to ask whether a time that's still to come was meant.
-
 ## The rules
 
 1. Time already worked plus time owed is each pupil's full allowance, and interruptions that overlap
@@ -61,6 +55,9 @@ The brief leaves the policy open, so this one is made up, and is no real distric
 - Every part of the plan warns that it's old when the test is dated today, someone is told to resume
   or wait, and the device's clock is five minutes or more past the plan's time. The warning gives
   both times and offers **Use the clock**. It isn't printed, and changes no answer by itself.
+- A return may be later than the time now, up to the last bus, since a class may be held to restart
+  together. Every part of the plan then says on screen who is due back and when, with a link to the
+  question that holds that time, and the note says "Due back at". No time is guessed to be a slip.
 - The guide doesn't know who has handed in early. Such a pupil is left out of the interruption, and
   is shown with the ordinary finishing time. Handing in early will have a ticket of its own.
 - Answers that were saved before the guide asked about stops open with the plan that they had. If
@@ -107,6 +104,8 @@ These hold for any answers, unless they say otherwise. The claims are in site/sr
 - The note has a line for each pupil that's made from her own ruling, and no line for an outcome
   that nobody has.
 - Given the device's date and time, a plan counts as old just when the rule above says so.
+- The list of who is due back has every return that's later than the plan's time, with its own time
+  and question, and no other.
 - The chart's groups all differ in their facts, none is empty, and each holds just the pupils who
   have its facts. The order in which interruptions were entered splits nobody, once each has a start.
 

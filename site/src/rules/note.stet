@@ -25,9 +25,9 @@ pub fn sections(incident: Incident, now: Minute) -> List<Section> {
     Section { heading: "The test", lines: about_the_test(incident) },
     Section {
       heading: "What happened",
-      lines: incident.disruptions().map(each => account(incident, each)),
+      lines: incident.disruptions().map(each => account(incident, each, now)),
     },
-    Section { heading: "Test security", lines: security(incident) },
+    Section { heading: "Test security", lines: security(incident, now) },
     Section {
       heading: "Outcomes as of {clock.text(now)}",
       lines: [briefing.summary(entries)] + outcomes(entries),
@@ -81,13 +81,18 @@ fn about_the_test(incident: Incident) -> List<Text> {
   lines
 }
 
-fn account(incident: Incident, interruption: Interruption) -> Text {
+fn account(incident: Incident, interruption: Interruption, now: Minute) -> Text {
   affected = incident.pupils_in(interruption.who)
   var text = "{questions.title_of(interruption)}: {whom(incident, affected)}."
   returns = returns_in_order(interruption, affected)
   for back in returns {
     pupils = affected.filter(pupil => interruption.return_of(pupil.id) == back)
-    status = if back is :at(minute) { "Back at {clock.text(minute)}" } else { "Still out" }
+    status = match back {
+      :at(minute) if minute > now => "Due back at {clock.text(minute)}"
+      :at(minute) => "Back at {clock.text(minute)}"
+      else => "Still out"
+    }
+
     if returns.size > 1 {
       text.add(" {status}: {wording.names(pupils)}.")
     } else if interruption.cause != :stopped or back != :still_out {
@@ -119,8 +124,8 @@ fn whom(incident: Incident, some_of_them: [Pupil]) -> Text {
   }
 }
 
-fn security(incident: Incident) -> List<Text> {
-  var lines = incident.trips().map(trip => account(incident, trip))
+fn security(incident: Incident, now: Minute) -> List<Text> {
+  var lines = incident.trips().map(trip => account(incident, trip, now))
   if lines.is_empty() { lines.push("Nobody left the room.") }
   talkers = incident.pupils_in(incident.discussed)
   lines.push(

@@ -10,7 +10,7 @@ import ./next_steps { NextSteps }
 import ./slips { DeskSlips }
 import ./tables { EveryPupil, MakeupList }
 import ./updates { AsOf }
-import ./warnings { OldPlanWarning }
+import ./warnings { DueBackNotices, OldPlanWarning }
 
 pub table Part | label: Str {
   steps        | "What to do"
@@ -25,6 +25,7 @@ pub view PlanPage(part: Part) {
   <main class="plan">
     if state.open_steps.is_empty() {
       <OldPlanWarning/>
+      <DueBackNotices/>
       <Heading/>
       <tabs.Tabs
         id="parts"

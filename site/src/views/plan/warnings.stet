@@ -2,6 +2,7 @@
 import locale
 import ../../rules/clock
 import ../../rules/doubts { DeviceTime }
+import ../../rules/wording
 import ../../state
 import ./updates { UseTheClock }
 
@@ -27,6 +28,19 @@ pub view OldPlanWarning() {
         "What fitted before the bus then may not fit now."
       </p>
       <UseTheClock/>
+    </div>
+  }
+}
+
+pub view DueBackNotices() {
+  for due in doubts.due_back(state.answers, state.now) key "{due.at} {due.step.name}" {
+    count = due.pupils.size
+    <div class="alert warning due-back screen-only" role="status">
+      <p>
+        "{wording.pupils(count)} {if count == 1 { "is" } else { "are" }} due back at "
+        "{clock.text(due.at)}: {wording.names(due.pupils)}."
+      </p>
+      <a href="?ask={due.step.name}">{due.step.question}</a>
     </div>
   }
 }

@@ -145,7 +145,7 @@ test "every part says who is due back from anything, above the outcomes and with
     ]
     expect tab.bounding_box(css(".due-back", showing: "Aisha")).y < tab.bounding_box(css("h1")).y
     tab.set_printing(true)
-    expect tab.count(css(".due-back")) == 0
+    expect tab.texts(css(".due-back")).is_empty()
     tab.set_printing(false)
   }
 
