@@ -46,7 +46,7 @@ The brief leaves the policy open, so this one is made up, and is no real distric
   pupil has already had her full time, she's finished, and is flagged for the coordinator.
 - A pupil who lost more than the limit before she finished stays finished, and is flagged too, with
   the limit as the reason. Losing exactly the limit isn't flagged. A flag shows in the finishing
-  times, the table of every pupil, her workings and the note, and not on her own slip.
+  times, the table of every pupil, her row of the chart and the note, and not on her own slip.
 - A makeup is for the minutes that are owed, and not for the whole test again.
 - A pupil who is still locked out is never told to resume. She waits, with the latest time at which
   she can get back in and still finish today.

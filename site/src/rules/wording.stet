@@ -134,6 +134,7 @@ pub fn tags(group: Group) -> List<Text> {
 
   if story.setbacks.any(met => met.cause.is_trip()) { found.push("Left the room") }
   if situation.discussed { found.push("Talked") }
+  if story.ruling.broken_limit is not none { found.push("Over the limit") }
   found
 }
 

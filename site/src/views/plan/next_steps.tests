@@ -133,6 +133,8 @@ test "a pupil who finished after losing more than the limit is flagged, apart fr
   tab = open_with(long_outage(at(11, 28)), "/?plan=steps")
   expect tab.texts(css(".outcome-card.verdict-finished li"))
     == ["12:30 pm Nothing owed {back_late} {flag}", "12:30 pm Nothing owed Hana"]
+  expect tab.texts(css(".lane .label", showing: "Over the limit"))
+    == ["Aisha, Ben, Caleb and 18 more Over the limit"]
   tab.click(css("summary", showing: "Aisha"))
   expect tab.texts(css(".workings li")).last()
     == "Had the full time by 12:30 pm, but lost more than the 45-minute limit, so the coordinator has to review the test."
