@@ -55,15 +55,20 @@ pub fn due_back(incident: Incident, now: Minute) -> List<DueBack> {
     }
   }
 
-  later_returns(incident, now).map(((at, step)) => DueBack { at, step, pupils: pupils_due(incident, at, step) })
+  later_returns(incident, now)
+    .map(((at, step)) => DueBack { at, step, pupils: pupils_due(incident, at, step) })
 }
 
 fn pupils_due(incident: Incident, at: Minute, step: Step) -> List<Pupil> {
   claim every pupil: Pupil {
-    result.has(pupil) == (incident.pupils.has(pupil) and any each in incident.interruptions { is_due(each, pupil, at, step) })
+    result.has(pupil)
+      == (incident.pupils.has(pupil)
+        and any each in incident.interruptions { is_due(each, pupil, at, step) })
   }
 
-  incident.pupils.filter(pupil => incident.interruptions.any(each => return_of(each, pupil) == some((at, step))))
+  incident.pupils.filter(
+    pupil => incident.interruptions.any(each => return_of(each, pupil) == some((at, step)))
+  )
 }
 
 // Each time and question once, by the clock.
@@ -78,7 +83,9 @@ fn later_returns(incident: Incident, now: Minute) -> List<(Minute, Step)> {
   var later = List<(Minute, Step)>()
   for each in incident.interruptions {
     for pupil in incident.pupils {
-      if return_of(each, pupil) is some(back) and back.0 > now and not later.has(back) { later.push(back) }
+      if return_of(each, pupil) is some(back) and back.0 > now and not later.has(back) {
+        later.push(back)
+      }
     }
   }
 

@@ -36,8 +36,8 @@ pub view WorkQuestion() {
     <dialog.AlertDialog aria-label="Did they go back to work?" on.close={@asking_about = none}>
       <h2>"Did {wording.few_names(pupils)} go back to work at {times}?"</h2>
       <p>
-        "On the makeup list: {wording.names(pupils)}. If they did, the time since then comes off what "
-        "they're owed. If not, they're recorded as stopped then, and keep their minutes."
+        "On the makeup list: {wording.names(pupils)}. If they went back to work, the time since "
+        "then comes off what they're owed. If not, they're recorded as stopped, and keep their minutes."
       </p>
       <footer>
         <button class="ghost" on.click={@asking_about = none}>"Cancel"</button>

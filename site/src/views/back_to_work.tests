@@ -141,7 +141,7 @@ test "however he's given a time, Theo keeps his makeup unless he's said to have 
   ways_that_cost_him = Way.all.filter(way => {
     tab = open_for(way)
     give_theo_a_time(tab, way)
-    if tab.count(css("dialog")) > 0 { tab.click("No") }
+    if way != :in_a_tab_that_is_behind { tab.click("No") }
     tab.visit("/?plan=steps")
     is_kept = theos_makeup(tab).any(row => row.starts_with("32 min"))
     tab.close()
