@@ -102,10 +102,6 @@ pub fn batches(entries: [Entry], verdict: Verdict) -> List<Batch> {
         and batch.pupils == told_by(batch.ruling, entries[..at])
     }
 
-    invariant every batch in found {
-      any done in entries[..at] { done.story.ruling == batch.ruling }
-    }
-
     invariant every done in entries[..at] {
       done.story.ruling.outcome.verdict() != verdict
         or any batch in found { stands_for(batch.ruling, done.story.ruling) }

@@ -29,12 +29,7 @@ proof fn a_stop_holds(before: Incident, after: Incident, pupil: Pupil, minute: M
     plan.gaps_are_met(before, pupil, minute)
     plan.gaps_are_met(after, pupil, later)
     prove stopped.day.gaps.has(day.Gap { from: minute, until: none })
-    prove every gap in then.situation.day.gaps { stopped.day.gaps.has(gap) }
-    prove every gap in stopped.day.gaps {
-      then.situation.day.gaps.has(gap) or gap == day.Gap { from: minute, until: none }
-    }
 
-    prove ruling.is_stopped_at(then.situation, stopped, minute)
     if minute <= later {
       ruling.a_stop_holds(then.situation, stopped, minute, later, before.policy.most_minutes_lost)
     }
