@@ -37,7 +37,8 @@ The brief leaves the policy open, so this one is made up, and is no real distric
 - If a time in place of "Still out" would take minutes from a pupil on the makeup list, the guide
   first asks whether she went back to work. **No** records a stop at that time, **Yes** counts the
   minutes, and **Cancel** changes nothing. That includes moving her to a group that has a time, and
-  giving the time after a blank, an impossible one or one that hasn't come.
+  giving the time after a blank, an impossible one or one that hasn't come. Correcting a time that
+  has come doesn't ask.
 - Extra time is 25%, 50% or 100%, rounded up to a whole minute.
 - Pupils must leave 5 minutes before their bus, and may pause for a supervised lunch. Losing more
   than 45 minutes means a makeup. These three are the settings. Without the pause, pupils must leave
@@ -46,7 +47,7 @@ The brief leaves the policy open, so this one is made up, and is no real distric
   pupil has already had her full time, she's finished, and is flagged for the coordinator.
 - A pupil who lost more than the limit before she finished stays finished, and is flagged too, with
   the limit as the reason. Losing exactly the limit isn't flagged. A flag shows in the finishing
-  times, the table of every pupil, her row of the chart and the note, and not on her own slip.
+  times, the table of every pupil, the chart's workings and the note, and not on her own slip.
 - A makeup is for the minutes that are owed, and not for the whole test again.
 - A pupil who is still locked out is never told to resume. She waits, with the latest time at which
   she can get back in and still finish today.
@@ -115,7 +116,8 @@ These hold for any answers, unless they say otherwise. The claims are in site/sr
 - A return ends each of that pupil's interruptions that was marked "Still out", and keeps the rest.
 - A stopped pupil is owed what she was at the stop, however late it gets, and if she needed a makeup
   then, she still does. That's until she's brought back, or an answer or the policy is corrected.
-  Her minutes are kept by any stop that's among the answers, wherever and whenever it was recorded.
+  Her minutes are kept by any stop that hasn't been ended for her, wherever and whenever it was
+  recorded.
 - When one pupil's "Still out" is replaced with a possible time, the rule picks her to be asked about
   just if she needs a makeup and would be owed less. At the time that it gives, she still had all
   of those minutes, so a stop there keeps them.
@@ -127,7 +129,8 @@ These hold for any answers, unless they say otherwise. The claims are in site/sr
 
 - Some question is open if, and only if, an answer is missing or impossible, as `is_complete` spells
   out. That includes whether anyone was stopped. The next point is proved only for complete answers.
-- A finishing time is the restart plus the minutes owed, plus lunch just when the pupil pauses for it.
+- A finishing time is the restart plus the minutes owed, plus lunch just when the pupil pauses for
+  it.
 
 **Where the proofs stop.** They're about values, and end before those are put into words or drawn.
 The note's claim says whose ruling a line is made from, and not that its words are right. Apart from
@@ -138,19 +141,20 @@ code makes no requests (package.stet).
 
 - The words for each outcome, the summary, the rest of the note, and the chart's stretches.
 - That the page draws what the rules give it: the lists, the flags, the chart, the tables, the slips
-  and the note, as shown, copied and downloaded. Page tests read these back and compare them with figures
-  that were worked by hand.
+  and the note, as shown, copied and downloaded. Page tests read these back and compare them with
+  figures that were worked by hand.
 - That the page shows no plan while a question is open, and that each control changes the answer
   that it's for.
 - That moving the time later, on the plan or on the "Time now" question, asks whether the makeups
   were stopped.
-- That each control that changes a return applies that rule to the whole class and asks, also after
-  a blank or a mistyped time, and that **No** records the stop.
+- That each control that replaces "Still out" asks about all the pupils whom it would cost minutes,
+  also after a blank or a mistyped time, and that **No** records the stop.
 - That the warnings show on every part of the plan, follow the device's clock, aren't printed and
   change no answer.
 - Reading typed times and names, the words for a missing answer, and that no id is used twice.
 - Saving, opening older answers, Undo, two tabs at once, fitting a phone, and what a printout shows
-  and hides. If two tabs change the same answer, such as the list of who talked, the later change wins.
+  and hides. If two tabs change the same answer, such as the list of who talked, the later change
+  wins.
 - That an answer that's being typed is kept by a reload, by closing the tab and by Back. For Back,
   the browser has to have the Navigation API. An entry that still has to be confirmed isn't kept.
 - Opening offline, in a simulated browser.
