@@ -1,14 +1,14 @@
 # The Test Was Interrupted
 
-A guide for a proctor whose exam has been interrupted. It asks nine short questions, and tells her
+A guide for a proctor whose exam has been interrupted. It asks ten short questions, and tells her
 who can resume, how many minutes each pupil is owed and who needs a makeup. She gets finishing
 times, a makeup list, a slip for each desk and an incident note.
 
 Choose **Explore the example** to see a morning in Room 12, or **Start the questions** for your own.
 Each question is put to the whole class, and you only name the pupils whose answer differs. A chart
 beside it shows the class splitting as you go. On the plan, choose a row of the chart to see its
-workings, and record late returns and stopped tests as they happen. **Policy** shows the sample
-policy and its three settings.
+workings, and record late returns, stopped tests and hand-ins as they happen. **Policy** shows the
+sample policy and its three settings.
 
 There's no server. Answers stay in the browser, and a released copy opens offline once it has loaded.
 
@@ -21,10 +21,12 @@ It's written in Stet, whose pages are experimental. It has only been tried in Ch
 
 ## The rules
 
-1. Time already worked plus time owed is each pupil's full allowance, and interruptions that overlap
-   are counted once.
+1. Time already worked plus time owed, waived or not, is each pupil's full allowance, and
+   interruptions that overlap are counted once.
 2. Every pupil gets exactly one outcome: **resume**, **wait**, **makeup** or **finished**.
 3. Nobody is told to resume unless all their remaining time fits before they must leave.
+4. Once a pupil has handed in, nothing that happens later changes her minutes or outcome.
+5. Marking one pupil absent, late or handed in changes nobody else's minutes or outcome.
 
 The brief leaves the policy open, so this one is made up, and is no real district's.
 
@@ -59,12 +61,44 @@ The brief leaves the policy open, so this one is made up, and is no real distric
 - A return may be later than the time now, up to the last bus, since a class may be held to restart
   together. Every part of the plan then says on screen who is due back and when, with a link to the
   question that holds that time, and the note says "Due back at". No time is guessed to be a slip.
-- The guide doesn't know who has handed in early. Such a pupil is left out of the interruption, and
-  is shown with the ordinary finishing time. Handing in early will have a ticket of its own.
-- Answers that were saved before the guide asked about stops open with the plan that they had. If
-  they had no plan yet, the question is asked.
+- Minutes under a stop are shown as "Stopped", apart from "Lost", even if an outage covers them too.
+  They count toward the limit. The table has that column once someone has such minutes.
+- No mark on the chart covers a number. If a stretch on the plan's chart is too short for its
+  number, the row's numbers are also written out below it.
+- Answers that were saved before the guide asked about stops or hand-ins open with the plan that they
+  had. If they had no plan yet, those questions are asked.
 - Answers stay in the browser's local storage. That's a limit: a browser that crashes or is killed,
   as by a power cut, can lose the last minute of entries.
+
+### Absent, late and handed in
+
+- A pupil is on time, late or absent. Giving her one of those marks takes back the other.
+- An absent pupil needs a makeup of her full allowance, on the same form, for the reason "Absent".
+  She has worked and lost nothing, and gets no slip. "Everyone" and "the whole class" mean those
+  present. An outage that names her doesn't touch her, even if it names nobody else, and still
+  names her if the mark is taken off.
+- Later questions don't offer an absent pupil. If one already says that she left, talked, was stopped
+  or handed in, it goes on showing her, so that she can be taken off.
+- A late pupil has her full allowance from her own start, and earlier minutes are neither worked nor
+  lost. One who begins after lunch never has to leave for it. She's never offered a stop before her
+  start, so if she was back in before then, "Did they go back to work?" asks about her start.
+- A pupil who hands in is finished at that time, and the minutes that she was owed are waived.
+  Whatever begins at or after that minute doesn't touch her. She's flagged if she talked, left alone
+  earlier, or had lost more than the limit. The guide doesn't ask when she talked.
+- Recording a hand-in on the plan first asks about anyone on the makeup list, and gives the minutes
+  at stake. A pupil has one hand-in, which is corrected on its question.
+- There's no plan if everyone is absent. Nor is there, and the page names the pupil and says why, if:
+  - a late start is at or before the class's, in lunch, or after the time now;
+  - a pupil left the room or was stopped before her start;
+  - an absent pupil left, talked, was stopped or handed in;
+  - a hand-in is at or before her start, at or after the end of her time, after she had to leave, or
+    after the time now;
+  - a hand-in is in the middle of lunch, or of anything that keeps her out, which includes a stop.
+    The minute when that begins or ends will do.
+- The note counts only those who began. Its account of an outage or a stop leaves out a pupil who was
+  absent, began after it was over or had handed in. A trip after a hand-in stays on record, and the
+  note says that she had handed in.
+- Keeping the class for the next test clears the marks and the hand-ins.
 
 ## What's proved
 
