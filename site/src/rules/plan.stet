@@ -14,6 +14,17 @@ pub data Setback { cause: Cause, gap: Gap }
 // What happened to a pupil, and what follows from it. Pupils with the same story form a group.
 pub data Story { extra: ExtraTime, setbacks: List<Setback>, ruling: Ruling }
 
+// The gaps in her day that were the proctor's doing.
+pub fn Story.stops(self) -> List<Gap> {
+  @setbacks.filter(met => met.cause == :stopped).map(met => met.gap)
+}
+
+// The minutes so far that were under a stop, whether or not something else kept her out as well.
+pub fn Story.stopped(self) -> Int { @ruling.taken_by(@stops()) }
+
+// The rest of the minutes that she was kept out for. The limit is on the two together.
+pub fn Story.lost(self) -> Int { @ruling.kept_out() - @stopped() }
+
 pub data Entry { pupil: Pupil, story: Story }
 
 pub data Group { story: Story, pupils: List<Pupil> }

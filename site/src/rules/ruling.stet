@@ -61,6 +61,13 @@ pub type Ruling {
   claim @worked + @owed == @situation.day.allowance and @worked >= 0 and @owed >= 0
   claim @worked == min(@situation.day.allowance, open_minutes(@situation.day, 0, @now))
 
+// The minutes that these gaps have taken from her, up to now or to when she finished.
+pub fn Ruling.taken_by(self, gaps: [Gap]) -> Int {
+  Day { ..@situation.day, gaps }.lost(if @outcome is :finished(end) { end } else { @now })
+}
+
+pub fn Ruling.kept_out(self) -> Int { @taken_by(@situation.day.gaps) }
+
 spec fn fits(day: Day, now: Int, from: Int, finish: Int, owed: Int) -> Bool {
   now <= from < finish <= day.must_leave
     and is_open(day, from)

@@ -1,11 +1,12 @@
 // Lays a pupil's test out along the day, as the stretches that the chart draws.
 import ./clock { Minute }
-import ./day { Day }
+import ./day { Day, Gap }
 import ./ruling { Ruling }
 
 pub table Kind | label: Str {
   worked       | "Worked"
   lost         | "Lost"
+  stopped      | "Stopped"
   owed         | "Still to work"
   waiting      | "Can wait"
   lunch        | "Lunch"
@@ -21,19 +22,21 @@ pub fn Stretch.text(self) -> Text { "{@kind.label}: {@minutes().with_noun("minut
 // What a screen reader is told in place of the drawing.
 pub fn describe(stretches: [Stretch]) -> Text { stretches.map(each => each.text()).join(". ") }
 
-// What has happened up to now, and nothing of what's to come.
-pub fn past(decided: Ruling) -> List<Stretch> {
+// What has happened up to now, and nothing of what's to come. `stops` are those of her gaps that
+// were the proctor's doing.
+pub fn past(decided: Ruling, stops: [Gap]) -> List<Stretch> {
   day = decided.situation.day
   end = min(decided.now, day.finish() else day.must_leave)
-  runs(day.start, end, minute => kind_of(day, minute, :worked, :lost))
+  runs(day.start, end, minute => kind_of(day, minute, :worked, why_out(stops, minute)))
 }
 
 // Where the minutes that she's owed will go. A waiting pupil's are drawn as late as they can be.
-pub fn future(decided: Ruling) -> List<Stretch> {
+pub fn future(decided: Ruling, stops: [Gap]) -> List<Stretch> {
   (day, now) = (decided.situation.day, max(decided.now, decided.situation.day.start))
   match decided.outcome {
     :finished(_) => []
-    :resume(_, finish) => runs(now, finish, minute => kind_of(day, minute, :owed, :lost))
+    :resume(_, finish) =>
+      runs(now, finish, minute => kind_of(day, minute, :owed, why_out(stops, minute)))
     :wait(back_by) => {
       at_worst = day.back_at(back_by)
       runs(now, at_worst.finish() else now, minute => kind_of(at_worst, minute, :owed, :waiting))
@@ -47,6 +50,10 @@ pub fn future(decided: Ruling) -> List<Stretch> {
 
 fn kind_of(day: Day, minute: Minute, working: Kind, out: Kind) -> Kind {
   if day.can_work(minute) { working } else if day.is_lunch(minute) { :lunch } else { out }
+}
+
+fn why_out(stops: [Gap], minute: Minute) -> Kind {
+  if stops.any(stop => stop.covers(minute)) { :stopped } else { :lost }
 }
 
 // Joins neighboring minutes of the same kind.

@@ -6,8 +6,9 @@ fn decided(day: Day, now: Minute) -> Ruling {
   ruling.decide(Situation { day, discussed: false, left_alone: false }, now, 45)
 }
 
-fn drawn(day: Day, now: Minute) -> List<(Kind, Int)> {
-  (past(decided(day, now)) + future(decided(day, now))).map(each => (each.kind, each.minutes()))
+fn drawn(day: Day, now: Minute, stops: [Gap] = []) -> List<(Kind, Int)> {
+  ruled = decided(day, now)
+  (past(ruled, stops) + future(ruled, stops)).map(each => (each.kind, each.minutes()))
 }
 
 test "overlapping interruptions are one stretch, and lunch splits what's owed" {
@@ -24,17 +25,23 @@ test "a waiting pupil is drawn at her deadline, and a makeup from now" {
     == [(:worked, 40), (:lost, 10), (:deferred, 20)]
 }
 
+test "a stop is drawn apart from the outage that it overlaps, up to a restart that's to come" {
+  stop = gap(at(10, 30), at(10, 50))
+  expect drawn(morning([gap(at(10, 20), at(10, 35)), stop]), at(10, 45), stops: [stop])
+    == [(:worked, 20), (:lost, 10), (:stopped, 15), (:stopped, 5), (:owed, 40)]
+}
+
 test "nothing is drawn before the test began" {
   expect drawn(morning([]), at(9, 0)) == [(:owed, 60)]
   early_bus = Day { ..morning([]), must_leave: at(9, 57) }
-  expect future(decided(early_bus, at(10, 30))).map(each => each.from) == [at(10, 0)]
+  expect future(decided(early_bus, at(10, 30)), []).map(each => each.from) == [at(10, 0)]
 }
 
 type Soon = Int where 10 <= it <= 200
 
 test "the stretches join up, and add up to the ruling's own figures" (sketch: Sketch, now: Soon) {
   ruled = decided(sketch.day(), now)
-  stretches = past(ruled) + future(ruled)
+  stretches = past(ruled, []) + future(ruled, [])
   for index in 1..stretches.size { expect stretches[index].from == stretches[index - 1].until }
   expect stretches.filter(each => each.kind == :worked).sum(each => each.minutes()) == ruled.worked
   expect stretches.filter(each => each.kind is :owed | :deferred).sum(each => each.minutes())

@@ -147,7 +147,8 @@ pub fn workings(incident: Incident, story: Story) -> List<Text> {
     "Allowed {minutes(allowance)}{extra}, from {clock.text(incident.sitting.start)}.",
   ]
   for met in story.setbacks { lines.push("{setback(met)}.") }
-  if loss(decided) is some(line) { lines.push(line) }
+  if loss(story) is some(line) { lines.push(line) }
+  if stoppage(story) is some(line) { lines.push(line) }
   lines.push(
     "Worked {minutes(decided.worked)}, which leaves {allowance} − {decided.worked} = {minutes(decided.owed)} owed."
   )
@@ -155,22 +156,19 @@ pub fn workings(incident: Incident, story: Story) -> List<Text> {
   lines
 }
 
-pub fn lost_so_far(decided: Ruling) -> Int {
-  day = decided.situation.day
-  day.lost(counted_until(decided))
-}
-
-fn counted_until(decided: Ruling) -> Minute {
-  if decided.outcome is :finished(end) { end } else { decided.now }
-}
-
-fn loss(decided: Ruling) -> Text? {
-  day = decided.situation.day
-  if day.gaps.is_empty() { return none }
-  lost = lost_so_far(decided)
-  added_up = day.gaps.sum(gap => Day { ..day, gaps: [gap] }.lost(counted_until(decided)))
+fn loss(story: Story) -> Text? {
+  (decided, stops) = (story.ruling, story.stops())
+  gaps = decided.situation.day.gaps
+  if gaps.size == stops.size { return none }
+  lost = story.lost()
+  added_up = gaps.sum(gap => decided.taken_by([gap])) - stops.sum(gap => decided.taken_by([gap]))
   if added_up == lost { return "Lost {minutes(lost)}." }
   "Lost {minutes(lost)}, and not {added_up}, since time that overlaps is counted once."
+}
+
+fn stoppage(story: Story) -> Text? {
+  if story.stopped() == 0 { return none }
+  "Stopped for {minutes(story.stopped())}, which makes {story.ruling.kept_out()} toward the limit."
 }
 
 fn leaving(incident: Incident, day: Day) -> Text {
@@ -196,7 +194,7 @@ fn conclusion(incident: Incident, decided: Ruling) -> Text {
     :makeup(:out_too_long) => {
       at_best = ruling.as_if_back(day, decided.now)
       in_all = at_best.lost(at_best.finish() else panic("she had the time to finish"))
-      to_come: Text = if in_all > lost_so_far(decided) {
+      to_come: Text = if in_all > decided.kept_out() {
         "Lost time will come to {minutes(in_all)}. "
       } else {
         ""

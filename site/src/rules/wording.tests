@@ -58,7 +58,7 @@ test "nobody pauses for a lunch that begins as she finishes" {
 }
 
 test "an outage after a pupil's time was up costs her nothing" {
-  expect lost_so_far(decided_at(at(11, 20), morning([gap(at(11, 5), none)]))) == 0
+  expect decided_at(at(11, 20), morning([gap(at(11, 5), none)])).kept_out() == 0
 }
 
 // Everything that's said about one ruling: its headline, its line in the note, its slip, and the
@@ -219,4 +219,25 @@ test "a finished pupil is flagged just when she talked, left alone or lost more 
     expect told.contains("coordinator has to review") == (discussed or left_alone or is_over)
     expect told.contains("{limit}-minute limit") == is_over
   }
+}
+
+test "a minute under both a stop and an outage is a stopped one, and counts once toward the limit" {
+  var room = example.room_12()
+  room.stop([room.pupils[19].id], at(10, 45))
+  expect workings_for(room, "Theo")[3..] == [
+    "Lost 17 minutes, and not 27, since time that overlaps is counted once.",
+    "Stopped for 10 minutes, which makes 27 toward the limit.",
+    "Worked 28 minutes, which leaves 60 − 28 = 32 minutes owed.",
+    "Can still finish today if back in by 11:13 am. After that it's a makeup.",
+  ]
+}
+
+test "a stop alone loses nothing, but can break the limit" {
+  var room = example.room_12()
+  room.stop([room.pupils[8].id], at(10, 9))
+  expect workings_for(room, "Ivy")[2..] == [
+    "Stopped for 46 minutes, which makes 46 toward the limit.",
+    "Worked 9 minutes, which leaves 60 − 9 = 51 minutes owed.",
+    "The policy allows 45 minutes to be lost, so the rest is given at a makeup.",
+  ]
 }

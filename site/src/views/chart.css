@@ -66,6 +66,13 @@
   color: var(--lost);
 }
 
+.kind-stopped {
+  background: repeating-linear-gradient(50deg,
+    color-mix(in srgb, var(--foreground) 20%, var(--sheet)) 0 3px,
+    color-mix(in srgb, var(--foreground) 8%, var(--sheet)) 3px 7px);
+  color: var(--foreground);
+}
+
 .kind-waiting { background: color-mix(in srgb, var(--wait) 17%, var(--sheet)); border: 1px dotted var(--wait); color: var(--wait) }
 .kind-deferred { background: color-mix(in srgb, var(--makeup) 8%, var(--sheet)); border: 1px dashed var(--makeup); color: var(--makeup) }
 

@@ -45,9 +45,9 @@ pub view Chart(incident: Incident, groups: List<Group>, now: Minute, detail: Det
 
 // A sketch shows the test as it was planned until something has happened, and then only the past.
 fn stretches_of(group: Group, detail: Detail) -> List<Stretch> {
-  decided = group.story.ruling
-  past = timeline.past(decided)
-  if detail == :sketch and not past.is_empty() { past } else { past + timeline.future(decided) }
+  (decided, stops) = (group.story.ruling, group.story.stops())
+  past = timeline.past(decided, stops)
+  if detail == :sketch and not past.is_empty() { past } else { past + timeline.future(decided, stops) }
 }
 
 view Scale(axis: Axis, now: Minute?) {

@@ -15,6 +15,7 @@ data Row {
   worked: Int,
   owed: Int,
   lost: Int,
+  stopped: Int,
   verdict: Verdict,
   details: Text,
   form: Text,
@@ -31,7 +32,8 @@ fn row_for(entry: Entry) -> Row {
     allowance: decided.situation.day.allowance,
     worked: decided.worked,
     owed: decided.owed,
-    lost: wording.lost_so_far(decided),
+    lost: entry.story.lost(),
+    stopped: entry.story.stopped(),
     verdict: decided.outcome.verdict(),
     details: if flag.is_empty() { headline } else { "{headline}. {flag.join(" ")}" },
     form: wording.form(decided),
@@ -39,17 +41,18 @@ fn row_for(entry: Entry) -> Row {
 }
 
 pub view EveryPupil() {
+  live rows = state.entries.map(row_for)
   live columns = [
     data_table.column("name", "Pupil"),
     data_table.column("worked", "Worked", width: 110),
     data_table.column("owed", "Owed", width: 110),
     data_table.column("allowance", "Allowance", width: 130),
     data_table.column("lost", "Lost", width: 110),
+    data_table.column("stopped", "Stopped", hidden: @rows.all(row => row.stopped == 0), width: 120),
     data_table.column("verdict", "Outcome", width: 140, cell_class: "card-top"),
     data_table.column("details", "Details", sortable: false, cell_class: "wrap"),
   ]
-  live table =
-    data_table.table(state.entries.map(row_for), row => "{row.id}", @columns, is_paged: false)
+  live table = data_table.table(@rows, row => "{row.id}", @columns, is_paged: false)
 
   <Paper title="Every pupil" about="In minutes. Worked plus owed is always the full allowance.">
     <data_table.Table table={@table} label="Every pupil">

@@ -191,3 +191,29 @@ test "Undo on a question shows the plan whose return it takes back" {
   tab.click("Undo")
   expect tab.texts(css(".verdict-wait .told p")) == ["Theo and Zoe"]
 }
+
+test "minutes under a stop are shown apart from lost ones, in the chart, workings and table" {
+  set_time_limit(120s)
+  tab = open_example()
+  tab.resize(1280, 1600)
+  tab.click("Stop at 10:55 am")
+  fill(tab, "As of", "230")
+  expect tab.attribute(css("details:nth-of-type(1) .track"), "aria-label")
+    == "Worked: 28 minutes. Lost: 13 minutes. Worked: 14 minutes. Stopped: 35 minutes. Lunch: 30 minutes. Stopped: 150 minutes. Owed at a makeup: 18 minutes"
+  expect tab.texts(css(".legend li")).has("Stopped")
+  tab.click(css("summary", showing: "Caleb"))
+  expect tab.texts(css(".workings li"))[3..6] == [
+    "Lost 13 minutes.",
+    "Stopped for 185 minutes, which makes 198 toward the limit.",
+    "Worked 42 minutes, which leaves 60 − 42 = 18 minutes owed.",
+  ]
+
+  tab.click("Every pupil")
+  expect tab.texts(css("thead th"))
+    == ["Pupil", "Worked", "Owed", "Allowance", "Lost", "Stopped", "Outcome", "Details"]
+  expect ["Caleb", "Lily", "Theo"].flat_map(name => tab.texts(css("tbody tr", showing: name))) == [
+    "Caleb 42 18 60 13 185 Makeup Discussed the questions",
+    "Lily 31 29 60 24 20 Makeup Not enough time left today",
+    "Theo 28 32 60 212 0 Makeup Not enough time left today",
+  ]
+}
