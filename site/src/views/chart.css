@@ -5,9 +5,9 @@
 
 .lane {
   display: grid;
-  grid-template: "who outcome" auto "track track" auto / minmax(0, 1fr) auto;
+  grid-template: "who outcome" auto "track track" auto "small small" auto / minmax(0, 1fr) auto;
   align-items: center;
-  gap: 0.25rem 0.5rem;
+  gap: 0 0.5rem;
   padding: 0.42rem 0;
   break-inside: avoid;
 }
@@ -33,7 +33,7 @@
 .outcome { grid-area: outcome; display: flex; align-items: center; gap: 0.5rem; background: var(--sheet) }
 .headline { display: none; font-size: 0.85rem; font-weight: 400; line-height: 1.2 }
 
-.track { grid-area: track; position: relative; height: 1.35rem }
+.track { grid-area: track; position: relative; height: 1.35rem; margin-top: 0.45rem }
 .detail-sketch .track { height: 0.9rem }
 
 .stretch {
@@ -48,7 +48,12 @@
   line-height: 1;
 }
 
-@container (width < 0.9rem) { .stretch b { visibility: hidden } }
+.small-print { grid-area: small; container-type: inline-size }
+.small-print span { display: none; max-width: max-content; padding-top: 0.15rem; background: var(--sheet); color: var(--muted-foreground); font-size: 0.76rem; font-weight: 400; line-height: 1.25 }
+
+/* A digit needs 0.45rem. */
+@container (width < 0.9rem) { .stretch:not(.one-digit) b { visibility: hidden } }
+@container (width < 0.45rem) { .stretch b { visibility: hidden } .small-print span { display: block } }
 @container (width < 2.6rem) { .stretch i { visibility: hidden } }
 
 @media (prefers-reduced-motion: no-preference) {
@@ -77,7 +82,8 @@
 .kind-deferred { background: color-mix(in srgb, var(--makeup) 8%, var(--sheet)); border: 1px dashed var(--makeup); color: var(--makeup) }
 
 .must-leave, .swatch.leave { width: 4px; border-radius: 2px; background: var(--foreground) }
-.must-leave { position: absolute; inset-block: -4px; translate: -50% }
+/* The mark stops short of the middle of the track, where the numbers are. */
+.must-leave { position: absolute; top: -7px; height: 11px; translate: -50% }
 
 .scale { position: absolute; inset: 0 var(--after) 0 var(--before); z-index: -1; font-size: 0.74rem }
 .tick, .now { position: absolute; bottom: 0 }
@@ -102,10 +108,10 @@ summary.lane:hover .names, details[open] .names { text-decoration: underline; te
 
 @container (width > 52rem) {
   .lanes { --before: 16rem; --after: 18rem }
-  .lane { grid-template: "who track outcome" auto / var(--before) minmax(0, 1fr) var(--after); gap: 0; min-height: 2.6rem }
+  .lane { grid-template: "who track outcome" 1fr "who small outcome" auto / var(--before) minmax(0, 1fr) var(--after); gap: 0; min-height: 2.6rem }
   .who { padding-right: 0.8rem }
   .outcome { padding-left: 1rem }
   .outcome .verdict { min-width: 4.6rem; text-align: center }
   .headline { display: block }
-  .track { height: 1.55rem }
+  .track { height: 1.55rem; margin-top: 0 }
 }

@@ -47,7 +47,11 @@ pub view Chart(incident: Incident, groups: List<Group>, now: Minute, detail: Det
 fn stretches_of(group: Group, detail: Detail) -> List<Stretch> {
   (decided, stops) = (group.story.ruling, group.story.stops())
   past = timeline.past(decided, stops)
-  if detail == :sketch and not past.is_empty() { past } else { past + timeline.future(decided, stops) }
+  if detail == :sketch and not past.is_empty() {
+    past
+  } else {
+    past + timeline.future(decided, stops)
+  }
 }
 
 view Scale(axis: Axis, now: Minute?) {
@@ -76,6 +80,7 @@ view Lane(group: Group, stretches: List<Stretch>, axis: Axis, detail: Detail) {
     for index, stretch in stretches key index {
       <span
         class="stretch kind-{stretch.kind.name}"
+        class.one-digit={stretch.minutes() < 10}
         style.left="{axis.place(stretch.from)}%"
         style.width="{axis.percent(stretch.minutes())}%"
         data-tip={if detail != :sketch { stretch.text() }}
@@ -93,6 +98,7 @@ view Lane(group: Group, stretches: List<Stretch>, axis: Axis, detail: Detail) {
       ></span>
     }
   </span>
+  if detail == :workings { <SmallPrint stretches={stretches} axis={axis}/> }
   if detail != :sketch {
     verdict = @decided.outcome.verdict()
     <span class="outcome verdict-{verdict.name}">
@@ -100,6 +106,21 @@ view Lane(group: Group, stretches: List<Stretch>, axis: Axis, detail: Detail) {
       <span class="headline">{wording.headline(@decided)}</span>
     </span>
   }
+}
+
+// A lane's numbers in writing, which only shows if a stretch is too short for its own. The outer
+// span is as wide as the least room that a digit has, so that the style sheet can tell.
+view SmallPrint(stretches: List<Stretch>, axis: Axis) {
+  numbered = stretches.filter(each => each.kind != :lunch)
+  rooms =
+    numbered.map(each => if each.minutes() < 10 { each.minutes() * 2 } else { each.minutes() })
+  digit = axis.percent(rooms.min() else return) / 2.0
+
+  <span class="small-print" aria-hidden="true" style.width="{digit}%">
+    <span style.width="{10_000.0 / digit}%">
+      {numbered.map(each => "{each.kind.label} {each.minutes()}").join(" · ")}
+    </span>
+  </span>
 }
 
 view Workings(incident: Incident, group: Group) {
