@@ -1,8 +1,8 @@
 // Reasons not to take the plan at its word. They're only shown, and no ruling depends on them.
 import time
 import ./clock { Minute }
-import ./incident { Incident, Pupil }
-import ./interruption { Interruption, is_named }
+import ./incident { Incident, Pupil, touches }
+import ./interruption { Interruption }
 import ./plan { Entry }
 import ./questions { Step }
 
@@ -29,7 +29,7 @@ pub fn is_old(incident: Incident, entries: [Entry], device: DeviceTime) -> Bool 
 pub data DueBack { at: Minute, step: Step, pupils: List<Pupil> }
 
 spec fn is_due(each: Interruption, pupil: Pupil, minute: Minute, step: Step) -> Bool {
-  is_named(each.who, pupil.id)
+  touches(each, pupil)
     and each.return_of(pupil.id) == :at(minute)
     and step == if each.cause is :left_with_adult | :left_alone { Step.left } else { Step.back }
 }
@@ -40,7 +40,7 @@ pub fn due_back(incident: Incident, now: Minute) -> List<DueBack> {
   // No return that's later than now goes unmentioned.
   claim every each in incident.interruptions {
     every pupil in incident.pupils {
-      if is_named(each.who, pupil.id) and each.return_of(pupil.id) is :at(back) and back > now {
+      if touches(each, pupil) and each.return_of(pupil.id) is :at(back) and back > now {
         any due in result {
           is_due(each, pupil, due.at, due.step) and due.pupils.has(pupil)
         }
@@ -93,6 +93,6 @@ fn later_returns(incident: Incident, now: Minute) -> List<(Minute, Step)> {
 }
 
 fn return_of(each: Interruption, pupil: Pupil) -> (Minute, Step)? {
-  if not each.who.has(pupil.id) { return none }
+  if not pupil.is_touched_by(each) { return none }
   (try each.return_of(pupil.id).minute(), if each.cause.is_trip() { Step.left } else { Step.back })
 }

@@ -30,14 +30,31 @@ pub fn Sitting.heading(self) -> Text {
   [@title, @room].filter(part => not part.is_empty()).join(", ")
 }
 
+pub type Attendance = on_time | absent
+
 pub data Pupil {
   key id: PupilId,
   name: Text,
   extra: ExtraTime = :standard,
   own_bus: Minute? = none,
+  attendance: Attendance = :on_time,
 }
 
 pub Pupil is fields.Fields
+
+pub fn Pupil.is_present(self) -> Bool { @attendance != :absent }
+
+// What the claims mean by an interruption that has a bearing on a pupil. The code has
+// `is_touched_by`.
+pub spec fn touches(each: Interruption, pupil: Pupil) -> Bool {
+  is_named(each.who, pupil.id) and pupil.attendance is not :absent
+}
+
+pub fn Pupil.is_touched_by(self, each: Interruption) -> Bool {
+  claim result == touches(each, self)
+
+  each.who.has(@id) and @is_present()
+}
 
 pub data Incident {
   sitting: Sitting = Sitting {},
@@ -112,7 +129,23 @@ pub fn Incident.pupils_in(self, who: Who) -> List<Pupil> {
   @pupils.filter(pupil => who.has(pupil.id))
 }
 
+pub fn Incident.present(self) -> List<Pupil> { @pupils.filter(pupil => pupil.is_present()) }
+
+pub fn Incident.present_in(self, who: Who) -> List<Pupil> {
+  @pupils.filter(pupil => pupil.is_present() and who.has(pupil.id))
+}
+
+// The pupils to offer for an answer that can't be true of an absent one. If it names her already,
+// she stays, so that she can be taken off.
+pub fn Incident.offered_for(self, who: Who) -> List<Pupil> {
+  @pupils.filter(pupil => pupil.is_present() or (who is :only(ids) and ids.has(pupil.id)))
+}
+
 pub fn Incident.bus_of(self, pupil: Pupil) -> Minute { pupil.own_bus else @sitting.bus }
+
+pub fn Incident.must_leave(self, pupil: Pupil) -> Minute {
+  @policy.must_leave(@sitting.start, @sitting.lunch, @bus_of(pupil))
+}
 
 // A list with a name on each line may have commas in its names, as in "Okafor, Ada".
 pub fn names_in(typed: Str) -> List<Text> {
@@ -310,7 +343,11 @@ pub fn Incident.stop(edit self, take pupils: List<PupilId>, minute: Minute) {
 
 // The same class and policy, ready for another day.
 pub fn Incident.for_next_test(self) -> Incident {
-  claim (result.sitting, result.policy, result.pupils) == (@sitting, @policy, @pupils)
+  claim (result.sitting, result.policy) == (@sitting, @policy)
+  claim result.pupils.size == @pupils.size and every index, pupil in @pupils {
+    result.pupils[index] == Pupil { ..pupil, attendance: :on_time }
+  }
+
   claim result.next_id >= @next_id
 
   // No answer about the last test is taken for granted in the next.
@@ -318,5 +355,6 @@ pub fn Incident.for_next_test(self) -> Incident {
   claim not result.is_sitting_checked and not result.nobody_left and result.remarks.is_empty()
   claim not result.nobody_stopped
 
-  Incident { sitting: @sitting, policy: @policy, pupils: @pupils, next_id: @next_id }
+  pupils = @pupils.map(pupil => Pupil { ..pupil, attendance: :on_time })
+  Incident { sitting: @sitting, policy: @policy, pupils, next_id: @next_id }
 }

@@ -61,8 +61,10 @@ fn about_the_test(incident: Incident) -> List<Text> {
   if sitting.date is some(date) { lines.push("Date: {date}.") }
   if not sitting.proctor.is_empty() { lines.push("Proctor: {sitting.proctor}.") }
   lines.push(
-    "{wording.pupils(incident.pupils.size)} began at {clock.text(sitting.start)}, with a standard time of {wording.minutes(sitting.length)}."
+    "{wording.pupils(incident.present().size)} began at {clock.text(sitting.start)}, with a standard time of {wording.minutes(sitting.length)}."
   )
+  absent = incident.pupils.filter(pupil => not pupil.is_present())
+  if not absent.is_empty() { lines.push("Absent: {wording.names(absent)}.") }
   lines.push(
     "Lunch is from {clock.text(sitting.lunch.from)} to {clock.text(sitting.lunch.until)}, and the buses leave at {clock.text(sitting.bus)}."
   )
@@ -82,7 +84,7 @@ fn about_the_test(incident: Incident) -> List<Text> {
 }
 
 fn account(incident: Incident, interruption: Interruption, now: Minute) -> Text {
-  affected = incident.pupils_in(interruption.who)
+  affected = incident.pupils.filter(pupil => pupil.is_touched_by(interruption))
   var text = "{questions.title_of(interruption)}: {whom(incident, affected)}."
   returns = returns_in_order(interruption, affected)
   for back in returns {
@@ -115,7 +117,8 @@ fn returns_in_order(interruption: Interruption, affected: [Pupil]) -> List<Retur
 
 // Names whichever is shorter: those who were affected, or those who weren't.
 fn whom(incident: Incident, some_of_them: [Pupil]) -> Text {
-  others = incident.pupils.filter(pupil => not some_of_them.has(pupil))
+  if some_of_them.is_empty() { return "nobody's test was affected" }
+  others = incident.present().filter(pupil => not some_of_them.has(pupil))
   if others.is_empty() { return "the whole class" }
   if others.size < some_of_them.size {
     "everyone except {wording.names(others)}"
@@ -127,7 +130,7 @@ fn whom(incident: Incident, some_of_them: [Pupil]) -> Text {
 fn security(incident: Incident, now: Minute) -> List<Text> {
   var lines = incident.trips().map(trip => account(incident, trip, now))
   if lines.is_empty() { lines.push("Nobody left the room.") }
-  talkers = incident.pupils_in(incident.discussed)
+  talkers = incident.present_in(incident.discussed)
   lines.push(
     if talkers.is_empty() {
       "Nobody discussed the questions."

@@ -1,7 +1,7 @@
 // From the proctor's answers to a ruling for every pupil, and the groups that the class falls into.
 import ./clock { Minute }
 import ./day { Day, Gap, is_locked_out, is_open, open_minutes }
-import ./incident { Incident, Pupil }
+import ./incident { Incident, Pupil, touches }
 import ./interruption { Cause, Interruption, is_named }
 import ./policy { ExtraTime }
 import ./ruling { Ruling, Situation }
@@ -32,7 +32,7 @@ pub data Group { story: Story, pupils: List<Pupil> }
 // Whether the proctor's answers say that this pupil was kept from working in this minute.
 spec fn was_kept_out(incident: Incident, pupil: Pupil, minute: Int) -> Bool {
   any each in incident.interruptions {
-    is_named(each.who, pupil.id)
+    touches(each, pupil)
       and (each.from is some(from) and from <= minute)
       and not (each.return_of(pupil.id) is :at(back) and back <= minute)
   }
@@ -41,14 +41,12 @@ spec fn was_kept_out(incident: Incident, pupil: Pupil, minute: Int) -> Bool {
 // Whether they say that something kept her out, and give no time at which she was back.
 spec fn has_no_return(incident: Incident, pupil: Pupil) -> Bool {
   any each in incident.interruptions {
-    is_named(each.who, pupil.id)
-      and each.from is not none
-      and each.return_of(pupil.id) is not :at(_)
+    touches(each, pupil) and each.from is not none and each.return_of(pupil.id) is not :at(_)
   }
 }
 
 pub fn setback_of(interruption: Interruption, pupil: Pupil) -> Setback? {
-  if not interruption.who.has(pupil.id) { return none }
+  if not pupil.is_touched_by(interruption) { return none }
   gap = Gap { from: try interruption.from, until: interruption.return_of(pupil.id).minute() }
   Setback { cause: interruption.cause, gap }
 }
@@ -71,6 +69,16 @@ pub fn story_of(incident: Incident, pupil: Pupil, now: Minute) -> Story {
   claim is_faithful(incident, pupil, now, result.ruling)
   claim is_safe(incident, pupil, result.ruling)
 
+  // An absent pupil has worked and lost nothing, and has the whole test to take on the same form.
+  claim if pupil.attendance == :absent {
+    decided = result.ruling
+    decided.outcome == :makeup(:absent)
+      and decided.owed == policy.allowance(incident.sitting.length, pupil.extra)
+      and result.setbacks.is_empty()
+      and not decided.situation.discussed
+      and not decided.situation.left_alone
+  }
+
   sitting = incident.sitting
   setbacks = by_the_clock(incident.interruptions.filter_map(each => setback_of(each, pupil)))
   day = Day {
@@ -78,15 +86,17 @@ pub fn story_of(incident: Incident, pupil: Pupil, now: Minute) -> Story {
     allowance: policy.allowance(sitting.length, pupil.extra),
     gaps: setbacks.map(setback => setback.gap),
     lunch: sitting.lunch,
-    must_leave: incident.policy.must_leave(sitting.start, sitting.lunch, incident.bus_of(pupil)),
+    // An absent pupil's day has no minutes in it.
+    must_leave: if pupil.is_present() { incident.must_leave(pupil) } else { 0 },
   }
 
   situation = Situation {
     day,
-    discussed: incident.discussed.has(pupil.id),
+    discussed: pupil.is_present() and incident.discussed.has(pupil.id),
     left_alone: incident.interruptions.any(
-      each => each.cause == :left_alone and each.who.has(pupil.id)
+      each => each.cause == :left_alone and pupil.is_touched_by(each)
     ),
+    is_absent: not pupil.is_present(),
   }
 
   Story {
@@ -99,13 +109,18 @@ pub fn story_of(incident: Incident, pupil: Pupil, now: Minute) -> Story {
 // The ruling is the policy's, and is about this pupil's own allowance, bus and interruptions.
 spec fn is_faithful(incident: Incident, pupil: Pupil, now: Minute, decided: Ruling) -> Bool {
   (sitting, day) = (incident.sitting, decided.situation.day)
-  must_leave =
+  is_absent = pupil.attendance == :absent
+  must_leave: Minute = if is_absent {
+    0
+  } else {
     incident.policy.must_leave(sitting.start, sitting.lunch, pupil.own_bus else sitting.bus)
+  }
+
   decided == ruling.decide(decided.situation, now, incident.policy.most_minutes_lost)
-    and decided.situation.discussed == is_named(incident.discussed, pupil.id)
-    and decided.situation.left_alone == (any each in incident.interruptions {
-      each.cause == :left_alone and is_named(each.who, pupil.id)
-    })
+    and decided.situation.is_absent == is_absent
+    and decided.situation.discussed == (is_named(incident.discussed, pupil.id) and not is_absent)
+    and decided.situation.left_alone
+      == (any each in incident.interruptions { each.cause == :left_alone and touches(each, pupil) })
     and decided.worked + decided.owed == policy.allowance(sitting.length, pupil.extra)
     and (day.start, day.lunch, day.must_leave) == (sitting.start, sitting.lunch, must_leave)
     and is_locked_out(day) == has_no_return(incident, pupil)
@@ -118,7 +133,7 @@ spec fn is_faithful(incident: Incident, pupil: Pupil, now: Minute, decided: Ruli
 }
 
 // A pupil who is told to resume doesn't miss her bus, or come back from a lunch that ends the test.
-// She isn't locked out, and hasn't discussed the questions or left the room alone.
+// She isn't absent or locked out, and hasn't discussed the questions or left the room alone.
 spec fn is_safe(incident: Incident, pupil: Pupil, decided: Ruling) -> Bool {
   :resume(_, finish) = decided.outcome else return true
   sitting = incident.sitting
@@ -126,6 +141,7 @@ spec fn is_safe(incident: Incident, pupil: Pupil, decided: Ruling) -> Bool {
     and (incident.policy.may_pause_for_lunch
       or finish <= sitting.lunch.from
       or sitting.lunch.until <= sitting.start)
+    and pupil.attendance != :absent
     and not has_no_return(incident, pupil)
     and not is_named(incident.discussed, pupil.id)
     and every each in incident.interruptions {
@@ -140,7 +156,7 @@ pub spec fn met_by(incident: Incident, pupil: Pupil) -> [Setback] {
 
 // Pupils with the same answers have the same story, in whatever order the answers were given.
 pub proof fn same_answers_are_not_split(incident: Incident, a: Pupil, b: Pupil, now: Minute) {
-  require a.extra == b.extra, incident.bus_of(a) == incident.bus_of(b)
+  require a.extra == b.extra, a.attendance == b.attendance, incident.bus_of(a) == incident.bus_of(b)
   require is_named(incident.discussed, a.id) == is_named(incident.discussed, b.id)
   require every each in incident.interruptions { each.from is not none }
   require is_permutation(met_by(incident, a), met_by(incident, b))

@@ -3,6 +3,7 @@ import unicode
 import ./clock { Minute }
 import ./incident { Incident, Pupil }
 import ./interruption { Interruption, Return, Who, is_named }
+import ./wording
 
 part proofs/questions
 
@@ -54,19 +55,37 @@ fn failures(incident: Incident) -> List<Interruption> {
 // What the claims mean by answers that are all there, and could all be true.
 pub spec fn is_complete(incident: Incident) -> Bool {
   is_sitting_possible(incident)
-    and incident.pupils.size > 0
+    and is_anyone_present(incident)
     and are_pupils_possible(incident.pupils, incident.sitting.start)
     and (any each in incident.interruptions { each.cause is not :left_with_adult | :left_alone })
     and (incident.nobody_left
       or any each in incident.interruptions { each.cause is :left_with_adult | :left_alone })
     and (incident.discussed == :nobody or names_someone(incident, incident.discussed))
+    and names_nobody_absent(incident, incident.discussed)
     and (incident.nobody_stopped or any each in incident.interruptions { each.cause == :stopped })
     and incident.now is some(now)
     and every each in incident.interruptions {
       (each.from is some(from) and incident.sitting.start <= from <= now)
         and names_someone(incident, each.who)
         and are_returns_possible(incident, each)
+        and (each.cause is not :left_with_adult | :left_alone | :stopped
+          or were_all_there(incident, each))
     }
+}
+
+spec fn is_anyone_present(incident: Incident) -> Bool {
+  any pupil in incident.pupils { pupil.attendance != :absent }
+}
+
+// "Everyone" means those present.
+spec fn names_nobody_absent(incident: Incident, who: Who) -> Bool {
+  who == :everyone
+    or every pupil in incident.pupils { pupil.attendance != :absent or not is_named(who, pupil.id) }
+}
+
+// Only a pupil who is there can leave the room, or be stopped.
+spec fn were_all_there(incident: Incident, interruption: Interruption) -> Bool {
+  names_nobody_absent(incident, interruption.who)
 }
 
 spec fn is_sitting_possible(incident: Incident) -> Bool {
@@ -97,12 +116,14 @@ spec fn names_someone(incident: Incident, who: Who) -> Bool {
 // last bus.
 spec fn are_returns_possible(incident: Incident, interruption: Interruption) -> Bool {
   (every wave in interruption.waves { wave.pupils.size > 0 }) and every pupil in incident.pupils {
-    not is_named(interruption.who, pupil.id) or match interruption.return_of(pupil.id) {
-      :unanswered => false
-      :at(back) => (interruption.from else 0) <= back
-        and any rider in incident.pupils { back <= (rider.own_bus else incident.sitting.bus) }
-      :still_out => true
-    }
+    not is_named(interruption.who, pupil.id)
+      or pupil.attendance == :absent
+      or match interruption.return_of(pupil.id) {
+        :unanswered => false
+        :at(back) => (interruption.from else 0) <= back
+          and any rider in incident.pupils { back <= (rider.own_bus else incident.sitting.bus) }
+        :still_out => true
+      }
   }
 }
 
@@ -149,9 +170,14 @@ fn sitting_problems(incident: Incident) -> List<Text> {
 
 fn pupil_problems(incident: Incident) -> List<Text> {
   claim result.is_empty()
-    == (incident.pupils.size > 0 and are_pupils_possible(incident.pupils, incident.sitting.start))
+    == (is_anyone_present(incident)
+      and are_pupils_possible(incident.pupils, incident.sitting.start))
 
   if incident.pupils.is_empty() { return ["Add at least one pupil."] }
+  if incident.present().is_empty() {
+    return ["Everyone is marked absent, so nobody took the test."]
+  }
+
   var found = List<Text>(), seen = Set<Text>()
   for at, pupil in incident.pupils {
     invariant every key: Text {
@@ -186,10 +212,19 @@ fn who_problem(incident: Incident, interruption: Interruption) -> Text? {
   "{title_of(interruption)}: choose at least one pupil."
 }
 
+// `deed` is what the answer says of her, such as "left the room".
+fn absence_problem(incident: Incident, who: Who, deed: Str) -> Text? {
+  claim (result is none) == names_nobody_absent(incident, who)
+
+  absent = incident.pupils_in(who).filter(pupil => not pupil.is_present())
+  if who == :everyone or absent.is_empty() { return none }
+  "{wording.names(absent)} {if absent.size == 1 { "is" } else { "are" }} marked absent, and so can't have {deed}."
+}
+
 fn return_problem(incident: Incident, interruption: Interruption) -> Text? {
   claim (result is none) == are_returns_possible(incident, interruption)
 
-  affected = incident.pupils_in(interruption.who)
+  affected = incident.present_in(interruption.who)
   for pupil in affected {
     if misfit(incident, interruption, interruption.return_of(pupil.id)) is some(why) {
       return "{title_of(interruption)}: {why}"
@@ -221,6 +256,7 @@ fn trip_problems(incident: Incident) -> List<Text> {
     trip => who_problem(incident, trip)
       else start_problem(incident, trip)
       else return_problem(incident, trip)
+      else absence_problem(incident, trip.who, "left the room")
   )
 }
 
@@ -228,6 +264,7 @@ fn talk_problems(incident: Incident) -> List<Text> {
   match incident.discussed {
     :unanswered => ["Say whether anyone discussed the questions."]
     :only(_) if incident.pupils_in(incident.discussed).is_empty() => ["Choose who discussed them."]
+    who if absence_problem(incident, who, "discussed the questions") is some(why) => [why]
     else => []
   }
 }
@@ -238,7 +275,11 @@ fn stop_problems(incident: Incident) -> List<Text> {
     return ["Say whether you stopped anyone's test."]
   }
 
-  stops.filter_map(stop => who_problem(incident, stop) else start_problem(incident, stop))
+  stops.filter_map(
+    stop => who_problem(incident, stop)
+      else start_problem(incident, stop)
+      else absence_problem(incident, stop.who, "been stopped")
+  )
 }
 
 fn now_problems(incident: Incident) -> List<Text> {

@@ -6,9 +6,9 @@ import ./policy { LostLimit }
 part proofs/ruling
 
 // All that the policy needs to know about a pupil.
-pub data Situation { day: Day, discussed: Bool, left_alone: Bool }
+pub data Situation { day: Day, discussed: Bool, left_alone: Bool, is_absent: Bool = false }
 
-pub type Reason = discussed | left_alone | no_time | out_too_long
+pub type Reason = discussed | left_alone | no_time | out_too_long | absent
 
 pub type Outcome =
   | finished(at: Minute)
@@ -105,6 +105,7 @@ pub fn decide(situation: Situation, now: Minute, limit: LostLimit) -> Ruling {
   spec day = situation.day
   spec at_best = day.back_at(now)
   spec is_trusted = not situation.discussed and not situation.left_alone
+  spec may_go_on = is_trusted and not situation.is_absent
   spec outcome = result.outcome
   claim result.situation == situation and result.now == now
 
@@ -130,9 +131,9 @@ pub fn decide(situation: Situation, now: Minute, limit: LostLimit) -> Ruling {
   // Everyone who can resume is told to, and nobody is kept waiting for a chance that she hasn't
   // got.
   claim (outcome is :resume(_, _))
-    == (result.owed > 0 and is_trusted and not is_locked_out(day) and may_finish(day, limit))
+    == (result.owed > 0 and may_go_on and not is_locked_out(day) and may_finish(day, limit))
   claim if outcome is :wait(back_by) {
-    now <= back_by and is_trusted and is_locked_out(day) and may_finish(day.back_at(back_by), limit)
+    now <= back_by and may_go_on and is_locked_out(day) and may_finish(day.back_at(back_by), limit)
   }
 
   // Any return up to a waiting pupil's deadline will do, and none after it will.
@@ -143,17 +144,18 @@ pub fn decide(situation: Situation, now: Minute, limit: LostLimit) -> Ruling {
   // The reason that's given for a makeup is true, and no reason that comes before it is.
   claim if outcome is :makeup(reason) {
     match reason {
-      :discussed => situation.discussed
-      :left_alone => situation.left_alone and not situation.discussed
-      :no_time => is_trusted and open_minutes(at_best, 0, day.must_leave) < day.allowance
-      :out_too_long => is_trusted and any end in 0..=day.must_leave {
+      :absent => situation.is_absent
+      :discussed => situation.discussed and not situation.is_absent
+      :left_alone => situation.left_alone and not situation.discussed and not situation.is_absent
+      :no_time => may_go_on and open_minutes(at_best, 0, day.must_leave) < day.allowance
+      :out_too_long => may_go_on and any end in 0..=day.must_leave {
         ends_at(at_best, end) and lost_minutes(at_best, end) > limit
       }
     }
   }
 
   // Nobody is sent to a makeup if she could be allowed to finish today.
-  claim if outcome is :makeup(_) { not is_trusted or not may_finish(at_best, limit) }
+  claim if outcome is :makeup(_) { not may_go_on or not may_finish(at_best, limit) }
 
   prove may_finish(day, limit) == can_finish(day, limit)
   prove may_finish(at_best, limit) == can_finish(as_if_back(day, now), limit)
@@ -179,6 +181,7 @@ fn outcome_of(situation: Situation, now: Minute, limit: LostLimit) -> Outcome {
 
   day = situation.day
   if day.finish() is some(finish) and finish <= now { return :finished(finish) }
+  if situation.is_absent { return :makeup(:absent) }
   if situation.discussed { return :makeup(:discussed) }
   if situation.left_alone { return :makeup(:left_alone) }
 

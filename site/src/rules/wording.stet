@@ -28,6 +28,7 @@ pub table reason(why: Reason) -> Str {
   :left_alone   => "Left the room without an adult"
   :no_time      => "Not enough time left today"
   :out_too_long => "Kept out for too long"
+  :absent       => "Absent"
 }
 
 // Questions that may have got out aren't used again.
@@ -127,6 +128,7 @@ pub fn tags(group: Group) -> List<Text> {
   story = group.story
   situation = story.ruling.situation
   var found = List<Text>()
+  if situation.is_absent { found.push("Absent") }
   if story.extra != :standard { found.push(story.extra.label) }
   if group.pupils[0].own_bus is some(bus) and group.pupils.all(pupil => pupil.own_bus == bus) {
     found.push("Bus at {clock.text(bus)}")
@@ -143,9 +145,13 @@ pub fn workings(incident: Incident, story: Story) -> List<Text> {
   decided = story.ruling
   allowance = decided.situation.day.allowance
   extra = if story.extra == :standard { "" } else { " ({story.extra.label.lower_ascii()})" }
-  var lines: List<Text> = [
-    "Allowed {minutes(allowance)}{extra}, from {clock.text(incident.sitting.start)}.",
-  ]
+  from: Text = if decided.situation.is_absent {
+    "but was absent"
+  } else {
+    "from {clock.text(incident.sitting.start)}"
+  }
+
+  var lines: List<Text> = ["Allowed {minutes(allowance)}{extra}, {from}."]
   for met in story.setbacks { lines.push("{setback(met)}.") }
   if loss(story) is some(line) { lines.push(line) }
   if stoppage(story) is some(line) { lines.push(line) }
@@ -202,6 +208,7 @@ fn conclusion(incident: Incident, decided: Ruling) -> Text {
 
       "{to_come}The policy allows {minutes(incident.policy.most_minutes_lost)} to be lost, so the rest is given at a makeup."
     }
+    :makeup(:absent) => "Absent, so the whole test is given at a makeup, on the same form."
     :makeup(why) => "{reason(why)}, so the rest is given at a makeup, on a different form."
   }
 }

@@ -1,7 +1,8 @@
 // Steps that several page tests take.
 import json
-import test_tabs { BrowserTab, open_blank_tab, role }
-import ../rules/incident { Incident }
+import test_tabs { BrowserTab, css, open_blank_tab, role }
+import ../rules/example
+import ../rules/incident { Incident, Pupil }
 
 // Opens the page as if these answers had been saved in it earlier.
 pub fn open_with(answers: Incident, address: Str) -> BrowserTab {
@@ -28,4 +29,28 @@ pub fn pick(tab: BrowserTab, field: Str, name: Str) {
   tab.type(field, name)
   tab.click(role(:option, name))
   tab.press("escape")
+}
+
+// Room 12, with one change to each of the pupils who are named.
+pub fn room_12_where(names: [Str], make_change: fn(edit Pupil)) -> Incident {
+  var room = example.room_12()
+  for edit pupil in room.pupils {
+    if names.has(pupil.name) { make_change(edit pupil) }
+  }
+
+  room
+}
+
+// These pupils' rows of the table that's showing.
+pub fn rows_of(tab: BrowserTab, names: [Str]) -> List<Text> {
+  names.flat_map(name => tab.texts(css("tbody tr", showing: name)))
+}
+
+// The plan's reasons for not showing, each after its question.
+pub fn refusals(answers: Incident) -> List<Text> {
+  tab = open_with(answers, "/?plan=steps")
+  found = tab.texts(css(".open-questions li"))
+  expect found.is_empty() == (tab.count(css(".outcome-card")) > 0)
+  tab.close()
+  found
 }

@@ -8,7 +8,7 @@ import ../state
 
 // The question is put to the whole class, and the names only appear if the answer isn't the same
 // for all of them.
-pub view WhoPicker(who: Who, on.change: Who, offers_nobody: Bool = false) {
+pub view WhoPicker(offered: List<Pupil>, who: Who, on.change: Who, offers_nobody: Bool = false) {
   <div class="choices">
     if offers_nobody {
       <button
@@ -38,20 +38,28 @@ pub view WhoPicker(who: Who, on.change: Who, offers_nobody: Bool = false) {
     </button>
   </div>
   if who is :only(chosen) {
-    <Seats chosen={chosen} on.change={on.change(:only(value))}/>
+    <Seats offered={offered} chosen={chosen} on.change={on.change(:only(value))}/>
   }
 }
 
-view Seats(chosen: List<PupilId>, on.change: List<PupilId>) {
-  live all = state.answers.pupils.map(pupil => pupil.id)
+// An absent pupil who isn't offered keeps her answer, in case the mark was a mistake.
+fn with_the_absent(picked: [PupilId], offered: [Pupil], chosen: [PupilId]) -> List<PupilId> {
+  hidden = state.answers.pupils.filter(pupil => not pupil.is_present() and not offered.has(pupil))
+  picked + hidden.map(pupil => pupil.id).filter(id => chosen.has(id))
+}
+
+view Seats(offered: List<Pupil>, chosen: List<PupilId>, on.change: List<PupilId>) {
+  live all = offered.map(pupil => pupil.id)
   live count = @all.count(id => chosen.has(id))
 
+  fn choose(picked: [PupilId]) { on.change(with_the_absent(picked, offered, chosen)) }
+
   fn tick(pupil: PupilId, is_ticked: Bool) {
-    on.change(@all.filter(id => if id == pupil { is_ticked } else { chosen.has(id) }))
+    choose(@all.filter(id => if id == pupil { is_ticked } else { chosen.has(id) }))
   }
 
   <div class="seats" role="group" aria-label="Pupils">
-    for pupil in state.answers.pupils {
+    for pupil in offered {
       <label>
         <input type="checkbox" checked={chosen.has(pupil.id)} on.change={tick(pupil.id, checked)}/>
         <span>{pupil.name}</span>
@@ -60,7 +68,7 @@ view Seats(chosen: List<PupilId>, on.change: List<PupilId>) {
   </div>
   <div class="row tally">
     <span class="muted">"{@count} of {@all.size} chosen"</span>
-    <button type="button" class="link end" on.click={on.change(@all)}>"Tick all"</button>
+    <button type="button" class="link end" on.click={choose(@all)}>"Tick all"</button>
     <button type="button" class="link" on.click={on.change([])}>"Clear"</button>
   </div>
 }
@@ -81,7 +89,9 @@ pub view NamesPicker(
     chosen={offered.filter(pupil => chosen.has(pupil.id)).map(option_for)}
     options={offered.filter(pupil => text_search.contains(pupil.name, @search)).map(option_for)}
     on.search={@search = value}
-    on.change={on.change(value.filter_map(option => option.value.to_int()))}
+    on.change={on.change(
+      with_the_absent(value.filter_map(option => option.value.to_int()), offered, chosen)
+    )}
   />
 }
 

@@ -11,6 +11,6 @@ pub proof fn gaps_are_met(incident: Incident, pupil: Pupil, now: Minute) {
 
 proof fn lone_trips_are_met(incident: Incident, pupil: Pupil) {
   require every each in incident.interruptions { each.from is not none }
-  claim incident.interruptions.any(each => each.cause == :left_alone and each.who.has(pupil.id))
+  claim incident.interruptions.any(each => each.cause == :left_alone and pupil.is_touched_by(each))
     == met_by(incident, pupil).any(met => met.cause == :left_alone)
 }

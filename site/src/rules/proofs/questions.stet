@@ -7,7 +7,7 @@ spec fn is_settled(incident: Incident, step: Step) -> Bool {
   match step {
     :sitting => is_sitting_possible(incident)
     :pupils =>
-      incident.pupils.size > 0 and are_pupils_possible(incident.pupils, incident.sitting.start)
+      is_anyone_present(incident) and are_pupils_possible(incident.pupils, incident.sitting.start)
     :what => (any each in all { not each.cause.is_trip() }) and every each in all {
       each.cause.is_trip() or each.cause == :stopped or began_in_the_test(incident, each)
     }
@@ -20,15 +20,17 @@ spec fn is_settled(incident: Incident, step: Step) -> Bool {
         not each.cause.is_trip()
           or (began_in_the_test(incident, each)
             and names_someone(incident, each.who)
-            and are_returns_possible(incident, each))
+            and are_returns_possible(incident, each)
+            and were_all_there(incident, each))
       }
-    :talk => incident.discussed == :nobody
-      or names_someone(incident, incident.discussed)
-      or incident.discussed == :everyone
+    :talk => names_nobody_absent(incident, incident.discussed)
+      and (incident.discussed is :nobody | :everyone or names_someone(incident, incident.discussed))
     :stopped => (incident.nobody_stopped or any each in all { each.cause == :stopped })
       and every each in all {
         each.cause != :stopped
-          or (began_in_the_test(incident, each) and names_someone(incident, each.who))
+          or (began_in_the_test(incident, each)
+            and names_someone(incident, each.who)
+            and were_all_there(incident, each))
       }
     :now => incident.now is some(now) and every each in all { (each.from else 0) <= now }
   }

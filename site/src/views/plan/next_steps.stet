@@ -101,7 +101,7 @@ view Deferred(batch: Batch) {
 }
 
 view Names(batch: Batch) {
-  live is_everyone = batch.pupils.size == state.entries.size and batch.pupils.size > 4
+  live is_everyone = batch.pupils == state.answers.present() and batch.pupils.size > 4
 
   <p>
     if @is_everyone { "The whole class" } else { {wording.names(batch.pupils)} }

@@ -9,7 +9,7 @@ pub view DeskSlips() {
     about="Print and cut these, so that nobody's extra time or makeup is read out to the room."
   >
     <ul>
-      for entry in state.entries key entry.pupil.id {
+      for entry in state.entries.filter(each => each.pupil.is_present()) key entry.pupil.id {
         decided = entry.story.ruling
         (headline, message) = wording.slip(decided)
         <li class="verdict-{decided.outcome.verdict().name}">

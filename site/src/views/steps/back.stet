@@ -24,7 +24,7 @@ pub view BackFields() {
 }
 
 view Returns(interruption: Interruption) {
-  live affected = state.answers.pupils_in(interruption.who)
+  live affected = state.answers.present_in(interruption.who)
   live rest = @affected.filter(pupil => interruption.wave_of(pupil.id) is none)
   live whose = if @rest.size <= 4 {
     wording.names(@rest)
@@ -36,6 +36,7 @@ view Returns(interruption: Interruption) {
 
   <section class="block" aria-label={questions.title_of(interruption)}>
     <h2>{questions.title_of(interruption)}</h2>
+    if @affected.is_empty() { <p class="hint">"It only names pupils who are absent."</p> }
     if not @rest.is_empty() {
       <div class="wave">
         <strong>{@whose}</strong>

@@ -42,6 +42,8 @@ pub view LeftFields() {
 }
 
 view Trip(trip: Interruption, name: Str) {
+  live offered = state.answers.offered_for(trip.who)
+
   fn change(make_change: fn(edit Interruption)) { state.change_interruption(trip.id, make_change) }
 
   <section class="block" aria-label={name}>
@@ -49,8 +51,8 @@ view Trip(trip: Interruption, name: Str) {
       <div>
         <NamesPicker
           label="Pupils on {name}"
-          offered={state.answers.pupils}
-          chosen={state.answers.pupils_in(trip.who).map(pupil => pupil.id)}
+          offered={@offered}
+          chosen={@offered.map(pupil => pupil.id).filter(id => trip.who.has(id))}
           on.change={change((edit it) => it.who = :only(value))}
         />
       </div>

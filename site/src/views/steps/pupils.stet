@@ -71,12 +71,13 @@ view Roster() {
     data_table.column("name", "Name", sortable: false),
     data_table.column("extra", "Allowance", sortable: false),
     data_table.column("own_bus", "Own bus", sortable: false, has_data: false),
+    data_table.column("absent", "Absent", sortable: false, has_data: false),
     data_table.actions_column("Remove"),
   ]
   live table =
     data_table.table(state.answers.pupils, pupil => "{pupil.id}", @columns, is_paged: false)
 
-  <p class="hint">"Mark anyone who has extra time, or a bus at a different time from the rest."</p>
+  <p class="hint">"Mark anyone who is absent, or has extra time or a bus of her own."</p>
   <data_table.Table table={@table} label="Pupils" class="roster">
     view cell(pupil, field) { <Cell pupil={pupil} field={field}/> }
   </data_table.Table>
@@ -106,6 +107,12 @@ view Cell(pupil: Pupil, field: Str) {
       placeholder={clock.text(state.answers.sitting.bus)}
       minute={pupil.own_bus}
       on.change={change((edit it) => it.own_bus = value)}
+    />
+    "absent" => <input
+      type="checkbox"
+      aria-label="Absent: {pupil.name}"
+      checked={not pupil.is_present()}
+      on.change={change((edit it) => it.attendance = if checked { :absent } else { :on_time })}
     />
     else => <button
       type="button"

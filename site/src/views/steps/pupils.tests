@@ -1,4 +1,9 @@
-import test_tabs { css, open_tab }
+import test_tabs { css, open_tab, role }
+import ../../rules/clock { at }
+import ../../rules/example
+import ../../rules/incident { Incident }
+import ../../rules/interruption { Interruption }
+import ../helpers { fill, open_with, pick, refusals, room_12_where, rows_of }
 
 with test_tabs
 
@@ -63,4 +68,130 @@ test "the class has just the number of seats that was typed, or isn't made" {
       if is_valid { tab.click("Undo") }
     }
   }
+}
+
+fn without(names: [Str]) -> Incident { room_12_where(names, (edit it) => it.attendance = :absent) }
+
+test "absent pupils need a makeup of their whole allowance, and get no slip or stop" {
+  set_time_limit(120s)
+  tab = open_with(example.room_12(), "/?ask=pupils")
+  tab.resize(1280, 1600)
+  tab.click("Absent: Ben")
+  tab.click("Absent: Hana")
+  tab.click("The plan")
+  expect tab.texts(css("h1")) == ["16 can resume, 2 are waiting and 6 need a makeup."]
+  expect tab.texts(css(".outcome-card li", showing: "Absent"))
+    == ["60 min The same form Ben Absent.", "90 min The same form Hana Absent."]
+  expect tab.texts(css(".lane .label", showing: "Absent"))
+    == ["Ben Absent", "Hana Absent 50% extra"]
+  tab.click(css("summary", showing: "Ben"))
+  expect tab.texts(css(".workings li")) == [
+    "Allowed 60 minutes, but was absent.",
+    "Worked 0 minutes, which leaves 60 − 0 = 60 minutes owed.",
+    "Absent, so the whole test is given at a makeup, on the same form.",
+  ]
+
+  tab.click("Stop at 10:55 am")
+  tab.click("Every pupil")
+  expect rows_of(tab, ["Ben", "Hana"])
+    == ["Ben 0 60 60 0 Makeup Absent", "Hana 0 90 90 0 Makeup Absent"]
+  tab.click("Makeup list")
+  expect rows_of(tab, ["Ben", "Hana"])
+    == ["Ben 60 The same form Absent", "Hana 90 The same form Absent"]
+  tab.click("Desk slips")
+  expect tab.texts(css("li .name")) == example.names.filter(name => name is not "Ben" | "Hana")
+
+  tab.click("Incident note")
+  note = tab.texts(css("article p"))
+  expect note[3..5]
+    == ["22 pupils began at 10:00 am, with a standard time of 60 minutes.", "Absent: Ben and Hana."]
+  expect note.any(
+    line => line.starts_with(
+      "Network failure at 10:28 am: everyone except Ivy and Omar. Back at 10:41 am: Aisha, Caleb,"
+    )
+  )
+  expect note.has("Stopped by the proctor at 10:55 am: Caleb, Jonah, Lily and Nora.")
+}
+
+test "taking the marks off brings back the usual plan, though other answers were changed meanwhile" {
+  set_time_limit(120s)
+  tab = open_with(example.room_12(), "/?plan=steps")
+  usual = tab.texts(css(".outcome-card li"))
+  tab.visit("/?ask=pupils")
+  for name in ["Ben", "Dara", "Hana"] { tab.click("Absent: {name}") }
+  tab.click("Who")
+  expect tab.texts(css(".tally .muted")) == ["19 of 21 chosen", "1 of 21 chosen"]
+  for _ in 0..2 {
+    tab.click(css("section:first-of-type .seats label", text: "Aisha"))
+  }
+
+  tab.click("Back in")
+  expect tab.texts(css(".chip")) == ["Kofi ×", "Lily ×", "Sam ×", "Theo ×", "Zoe ×"]
+  pick(tab, "Pupils in group 3", "Kofi")
+  pick(tab, "Pupils in group 2", "Kofi")
+  tab.click("The class")
+  for name in ["Ben", "Dara", "Hana"] { tab.click("Absent: {name}") }
+  tab.click("The plan")
+  expect tab.texts(css(".outcome-card li")) == usual
+}
+
+test "an absent pupil isn't offered, unless she has to be taken off an answer" {
+  set_time_limit(120s)
+  var room = without(["Ben", "Caleb"])
+  room.stop([12], at(10, 55))
+  tab = open_with(room, "/?ask=talk")
+  expect tab.texts(css(".seats label")) == example.names.filter(name => name != "Ben")
+  tab.click("Caleb")
+  expect tab.count(css(".seats label")) == 22
+  for (step, field) in [("Left the room", "Pupils on trip 1"), ("Stopped", "Pupils in stop 1")] {
+    tab.click(step)
+    tab.type(field, "en")
+    expect tab.texts(role(:option)) == ["Elena", "Wren"]
+    tab.press("escape")
+  }
+
+  tab.click("The plan")
+  expect tab.texts(css("h1")) == ["17 can resume, 2 are waiting and 5 need a makeup."]
+}
+
+test "there's no plan if an absent pupil talked, left or was stopped, or if everyone is absent" {
+  set_time_limit(120s)
+  expect refusals(without(["Caleb"])) == [
+    "Did anyone discuss the questions? Caleb is marked absent, and so can't have discussed the questions.",
+  ]
+  expect refusals(without(["Jonah"]))
+    == ["Did anyone leave the room? Jonah is marked absent, and so can't have left the room."]
+  var room = without(["Ben", "Lily"])
+  room.stop([2, 12], at(10, 55))
+  expect refusals(room) == [
+    "Did you stop anyone's test? Ben and Lily are marked absent, and so can't have been stopped.",
+  ]
+  expect refusals(without(example.names.map(name => name[..])))[0]
+    == "Who is taking it? Everyone is marked absent, so nobody took the test."
+}
+
+test "the whole class means those present, and an outage may touch nobody" {
+  var room = without(["Mateo"])
+  room.say_nobody_left()
+  room.discussed = :everyone
+  room.interruptions[0] = Interruption {
+    id: 101,
+    cause: :network,
+    from: at(10, 28),
+    who: :everyone,
+    back: :at(at(11, 0)),
+  }
+
+  for edit pupil in room.pupils { pupil.extra = :standard }
+  tab = open_with(room, "/?plan=steps")
+  expect tab.texts(css(".outcome-card li")) == [
+    "32 min A different form The whole class Discussed the questions.",
+    "60 min The same form Mateo Absent.",
+  ]
+  expect tab.texts(css(".due-back p"))[0].starts_with("23 pupils are due back")
+  tab.click("Incident note")
+  note = tab.texts(css("article p"))
+  expect note.has("Network failure at 10:28 am: the whole class. Due back at 11:00 am.")
+  expect note.has("Device failure at 10:36 am: nobody's test was affected.")
+  expect note.has("Discussed the questions: the whole class.")
 }

@@ -61,7 +61,8 @@ view Reminder() {
 }
 
 view Stop(stop: Interruption, name: Str) {
-  live stopped = state.answers.pupils_in(stop.who)
+  live offered = state.answers.offered_for(stop.who)
+  live stopped = @offered.filter(pupil => stop.who.has(pupil.id))
   live let_back = @stopped.filter(pupil => stop.return_of(pupil.id) is :at(_))
 
   fn change(make_change: fn(edit Interruption)) { state.change_interruption(stop.id, make_change) }
@@ -71,7 +72,7 @@ view Stop(stop: Interruption, name: Str) {
       <div>
         <NamesPicker
           label="Pupils in {name}"
-          offered={state.answers.pupils}
+          offered={@offered}
           chosen={@stopped.map(pupil => pupil.id)}
           on.change={change((edit it) => it.who = :only(value))}
         />

@@ -7,6 +7,7 @@ pub view TalkFields() {
     "a different form. Talk about the outage itself doesn't count."
   </p>
   <WhoPicker
+    offered={state.answers.offered_for(state.answers.discussed)}
     who={state.answers.discussed}
     offers_nobody={true}
     on.change={state.change((edit it) => it.discussed = value)}

@@ -16,6 +16,13 @@ pub view WhoFields() {
     <section class="block" aria-label={questions.title_of(interruption)}>
       <h2>{questions.title_of(interruption)}</h2>
       <WhoPicker
+        offered={
+          if interruption.cause == :stopped {
+            state.answers.offered_for(interruption.who)
+          } else {
+            state.answers.present()
+          }
+        }
         who={interruption.who}
         on.change={state.change_interruption(interruption.id, (edit it) => it.who = value)}
       />
