@@ -159,9 +159,9 @@ fn tally(verdict: Verdict, count: Int) -> Text? {
   "{count} {if count == 1 { one } else { several }}"
 }
 
-// The proctor has said that she stopped this pupil at some time after `minute`.
-spec fn has_later_stop(incident: Incident, pupil: Pupil, minute: Minute) -> Bool {
-  any each in incident.interruptions {
+// The proctor has said that this pupil began, or was stopped, at some time after `minute`.
+spec fn has_later_answer(incident: Incident, pupil: Pupil, minute: Minute) -> Bool {
+  (pupil.attendance is :late(start) and start > minute) or any each in incident.interruptions {
     each.cause == :stopped
       and is_named(each.who, pupil.id)
       and each.from is some(from)
@@ -181,16 +181,18 @@ pub fn not_yet_stopped(incident: Incident, now: Minute) -> List<Pupil> {
     }
   }
 
-  // Nor is she offered an earlier stop in place of one that she has recorded.
-  claim every pupil in result { not has_later_stop(incident, pupil, now) }
+  // Nor is she offered a stop that would contradict what she has recorded, or one for an absent
+  // pupil.
+  claim every pupil in result { not has_later_answer(incident, pupil, now) }
+  claim every pupil in result { pupil.attendance != :absent }
 
-  // Any other pupil who needs a makeup is out, has gone, or is known to have worked until a stop.
+  // Any other pupil who needs a makeup is out, isn't there, or is known to have worked later.
   claim every entry in entries {
     decided = entry.story.ruling
     if decided.outcome is :makeup(_) and not result.has(entry.pupil) {
       is_locked_out(decided.situation.day)
         or decided.situation.day.must_leave <= decided.now
-        or has_later_stop(incident, entry.pupil, now)
+        or has_later_answer(incident, entry.pupil, now)
     }
   }
 
@@ -200,13 +202,14 @@ pub fn not_yet_stopped(incident: Incident, now: Minute) -> List<Pupil> {
       day = entry.story.ruling.situation.day
       not day.is_still_out()
         and now < day.must_leave
+        and (entry.pupil.late_start() else 0) <= now
         and not later_stops.any(stop => stop.who.has(entry.pupil.id))
     })
     .map(entry => entry.pupil)
 }
 
 // A pupil who needs a makeup can't lose minutes to the clock without the proctor being asked,
-// unless she has already said when that pupil was stopped.
+// unless she has already said that that pupil began or was stopped later.
 pub proof fn unlisted_clocks_have_stopped(incident: Incident, now: Minute, later: Minute) {
   require now <= later
 
@@ -214,7 +217,7 @@ pub proof fn unlisted_clocks_have_stopped(incident: Incident, now: Minute, later
   claim every entry in entries {
     if entry.story.ruling.outcome is :makeup(_)
         and not not_yet_stopped(incident, now).has(entry.pupil)
-        and not has_later_stop(incident, entry.pupil, now) {
+        and not has_later_answer(incident, entry.pupil, now) {
       plan.story_of(incident, entry.pupil, later).ruling.owed == entry.story.ruling.owed
     }
   } by {

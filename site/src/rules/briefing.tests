@@ -60,3 +60,8 @@ test "the summary has the right words for one pupil, and for several" {
   expect summary(later.filter(entry => entry.pupil.name is "Ben" | "Ivy" | "Lily" | "Zoe"))
     == "1 can resume, 1 is waiting, 1 needs a makeup and 1 has finished."
 }
+
+test "nobody is offered a stop before her start" {
+  room = plan.room_with_late([("Caleb", at(10, 56)), ("Nora", at(10, 55))])
+  expect wording.names(not_yet_stopped(room, at(10, 55))) == "Jonah, Lily and Nora"
+}

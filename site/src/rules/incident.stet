@@ -30,7 +30,7 @@ pub fn Sitting.heading(self) -> Text {
   [@title, @room].filter(part => not part.is_empty()).join(", ")
 }
 
-pub type Attendance = on_time | absent
+pub type Attendance = on_time | late(Minute) | absent
 
 pub data Pupil {
   key id: PupilId,
@@ -44,16 +44,37 @@ pub Pupil is fields.Fields
 
 pub fn Pupil.is_present(self) -> Bool { @attendance != :absent }
 
-// What the claims mean by an interruption that has a bearing on a pupil. The code has
-// `is_touched_by`.
+pub fn Pupil.late_start(self) -> Minute? {
+  claim every start: Minute { (result == some(start)) == (@attendance == :late(start)) }
+
+  :late(start) = @attendance else return none
+  start
+}
+
+// What the claims mean by an interruption that has a bearing on a pupil: it names her, she's there,
+// and it wasn't over before she began. The code has `is_touched_by`.
 pub spec fn touches(each: Interruption, pupil: Pupil) -> Bool {
-  is_named(each.who, pupil.id) and pupil.attendance is not :absent
+  is_named(each.who, pupil.id) and match pupil.attendance {
+    :on_time => true
+    :late(start) => not (each.from is some(from)
+      and each.return_of(pupil.id) is :at(back)
+      and from < start
+      and back <= start)
+    :absent => false
+  }
 }
 
 pub fn Pupil.is_touched_by(self, each: Interruption) -> Bool {
   claim result == touches(each, self)
 
-  each.who.has(@id) and @is_present()
+  if not each.who.has(@id) or not @is_present() { return false }
+  from = each.from else return true
+  if @late_start() is some(start) and from < start {
+    back = each.return_of(@id).minute() else return true
+    return back > start
+  }
+
+  true
 }
 
 pub data Incident {
@@ -143,8 +164,10 @@ pub fn Incident.offered_for(self, who: Who) -> List<Pupil> {
 
 pub fn Incident.bus_of(self, pupil: Pupil) -> Minute { pupil.own_bus else @sitting.bus }
 
+pub fn Incident.start_of(self, pupil: Pupil) -> Minute { pupil.late_start() else @sitting.start }
+
 pub fn Incident.must_leave(self, pupil: Pupil) -> Minute {
-  @policy.must_leave(@sitting.start, @sitting.lunch, @bus_of(pupil))
+  @policy.must_leave(@start_of(pupil), @sitting.lunch, @bus_of(pupil))
 }
 
 // A list with a name on each line may have commas in its names, as in "Okafor, Ada".

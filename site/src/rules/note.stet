@@ -60,11 +60,7 @@ fn about_the_test(incident: Incident) -> List<Text> {
   if not sitting.heading().is_empty() { lines.push("{sitting.heading()}.") }
   if sitting.date is some(date) { lines.push("Date: {date}.") }
   if not sitting.proctor.is_empty() { lines.push("Proctor: {sitting.proctor}.") }
-  lines.push(
-    "{wording.pupils(incident.present().size)} began at {clock.text(sitting.start)}, with a standard time of {wording.minutes(sitting.length)}."
-  )
-  absent = incident.pupils.filter(pupil => not pupil.is_present())
-  if not absent.is_empty() { lines.push("Absent: {wording.names(absent)}.") }
+  lines.append(attendance(incident))
   lines.push(
     "Lunch is from {clock.text(sitting.lunch.from)} to {clock.text(sitting.lunch.until)}, and the buses leave at {clock.text(sitting.bus)}."
   )
@@ -77,6 +73,24 @@ fn about_the_test(incident: Incident) -> List<Text> {
 
     if pupil.own_bus is some(bus) {
       lines.push("{pupil.name}'s bus leaves at {clock.text(bus)}.")
+    }
+  }
+
+  lines
+}
+
+fn attendance(incident: Incident) -> List<Text> {
+  (sitting, present) = (incident.sitting, incident.present())
+  on_time = present.count(pupil => pupil.attendance == :on_time)
+  of_whom: Text = if on_time == present.size { "" } else { ", {on_time} of them" }
+  var lines: List<Text> = [
+    "{wording.pupils(present.size)} began{of_whom} at {clock.text(sitting.start)}, with a standard time of {wording.minutes(sitting.length)}.",
+  ]
+  absent = incident.pupils.filter(pupil => not pupil.is_present())
+  if not absent.is_empty() { lines.push("Absent: {wording.names(absent)}.") }
+  for pupil in present {
+    if pupil.late_start() is some(start) {
+      lines.push("{pupil.name} began late, at {clock.text(start)}.")
     }
   }
 

@@ -12,7 +12,12 @@ part proofs/plan
 pub data Setback { cause: Cause, gap: Gap }
 
 // What happened to a pupil, and what follows from it. Pupils with the same story form a group.
-pub data Story { extra: ExtraTime, setbacks: List<Setback>, ruling: Ruling }
+pub data Story {
+  extra: ExtraTime,
+  late_start: Minute? = none,
+  setbacks: List<Setback>,
+  ruling: Ruling,
+}
 
 // The gaps in her day that were the proctor's doing.
 pub fn Story.stops(self) -> List<Gap> {
@@ -79,10 +84,13 @@ pub fn story_of(incident: Incident, pupil: Pupil, now: Minute) -> Story {
       and not decided.situation.left_alone
   }
 
+  // A late pupil is charged for no minute from before she began.
+  claim if pupil.attendance is :late(start) { result.ruling.worked <= max(0, now - start) }
+
   sitting = incident.sitting
   setbacks = by_the_clock(incident.interruptions.filter_map(each => setback_of(each, pupil)))
   day = Day {
-    start: sitting.start,
+    start: incident.start_of(pupil),
     allowance: policy.allowance(sitting.length, pupil.extra),
     gaps: setbacks.map(setback => setback.gap),
     lunch: sitting.lunch,
@@ -101,19 +109,22 @@ pub fn story_of(incident: Incident, pupil: Pupil, now: Minute) -> Story {
 
   Story {
     extra: pupil.extra,
+    late_start: pupil.late_start(),
     setbacks,
     ruling: ruling.decide(situation, now, incident.policy.most_minutes_lost),
   }
 }
 
-// The ruling is the policy's, and is about this pupil's own allowance, bus and interruptions.
+// The ruling is the policy's, and is about this pupil's own start, allowance, bus and
+// interruptions.
 spec fn is_faithful(incident: Incident, pupil: Pupil, now: Minute, decided: Ruling) -> Bool {
   (sitting, day) = (incident.sitting, decided.situation.day)
+  start = if pupil.attendance is :late(own) { own } else { sitting.start }
   is_absent = pupil.attendance == :absent
   must_leave: Minute = if is_absent {
     0
   } else {
-    incident.policy.must_leave(sitting.start, sitting.lunch, pupil.own_bus else sitting.bus)
+    incident.policy.must_leave(start, sitting.lunch, pupil.own_bus else sitting.bus)
   }
 
   decided == ruling.decide(decided.situation, now, incident.policy.most_minutes_lost)
@@ -122,11 +133,11 @@ spec fn is_faithful(incident: Incident, pupil: Pupil, now: Minute, decided: Ruli
     and decided.situation.left_alone
       == (any each in incident.interruptions { each.cause == :left_alone and touches(each, pupil) })
     and decided.worked + decided.owed == policy.allowance(sitting.length, pupil.extra)
-    and (day.start, day.lunch, day.must_leave) == (sitting.start, sitting.lunch, must_leave)
+    and (day.start, day.lunch, day.must_leave) == (start, sitting.lunch, must_leave)
     and is_locked_out(day) == has_no_return(incident, pupil)
     and every minute: Int {
       is_open(day, minute)
-        == (sitting.start <= minute < must_leave
+        == (start <= minute < must_leave
           and not (sitting.lunch.from <= minute < sitting.lunch.until)
           and not was_kept_out(incident, pupil, minute))
     }
@@ -140,12 +151,12 @@ spec fn is_safe(incident: Incident, pupil: Pupil, decided: Ruling) -> Bool {
   finish + incident.policy.minutes_to_reach_bus <= (pupil.own_bus else sitting.bus)
     and (incident.policy.may_pause_for_lunch
       or finish <= sitting.lunch.from
-      or sitting.lunch.until <= sitting.start)
+      or sitting.lunch.until <= (pupil.late_start() else sitting.start))
     and pupil.attendance != :absent
     and not has_no_return(incident, pupil)
     and not is_named(incident.discussed, pupil.id)
     and every each in incident.interruptions {
-      each.cause != :left_alone or not is_named(each.who, pupil.id)
+      each.cause != :left_alone or not touches(each, pupil)
     }
 }
 

@@ -50,3 +50,55 @@ test "a pupil who was stopped is owed the same, however late it gets" {
 }
 
 test "an empty class has no groups" { expect summary(Incident {}).is_empty() }
+
+// Room 12, with these pupils' late starts.
+pub fn room_with_late(starts: [(Str, Minute)]) -> Incident {
+  var room = example.room_12()
+  for edit pupil in room.pupils {
+    for (name, start) in starts {
+      if pupil.name == name { pupil.attendance = :late(start) }
+    }
+  }
+
+  room
+}
+
+// What each of these pupils has worked, lost and is owed, and her outcome.
+fn figures(room: Incident, now: Minute, names: [Str]) -> List<(Int, Int, Int, Outcome)> {
+  entries_of(room, now).filter(entry => names.has(entry.pupil.name)).map(entry => {
+    decided = entry.story.ruling
+    (decided.worked, entry.story.lost(), decided.owed, decided.outcome)
+  })
+}
+
+test "a late pupil has her whole allowance from her own start, and the usual lunch rule" {
+  now = at(10, 55)
+  var room = room_with_late([
+    ("Elena", at(10, 10)), ("Finn", at(10, 35)), ("Grace", at(10, 50)), ("Theo", at(10, 50)),
+  ])
+  expect figures(room, now, ["Elena", "Finn", "Grace", "Theo"]) == [
+    (32, 13, 28, :resume(now, at(11, 23))),
+    (14, 6, 46, :resume(now, at(12, 11))),
+    (5, 0, 55, :resume(now, at(12, 20))),
+    (0, 5, 60, :wait(at(12, 5))),
+  ]
+
+  room.policy.may_pause_for_lunch = false
+  expect figures(room, now, ["Elena", "Finn", "Grace", "Theo"]) == [
+    (32, 13, 28, :resume(now, at(11, 23))),
+    (14, 6, 46, :makeup(:no_time)),
+    (5, 0, 55, :makeup(:no_time)),
+    (0, 5, 60, :makeup(:no_time)),
+  ]
+}
+
+test "a pupil who begins after lunch never has to leave for it, but does for her bus" {
+  now = at(12, 10)
+  var room = room_with_late([("Ben", at(12, 0)), ("Grace", at(12, 5)), ("Lily", at(12, 5))])
+  room.policy.may_pause_for_lunch = false
+  expect figures(room, now, ["Ben", "Grace", "Lily"]) == [
+    (10, 0, 50, :resume(now, at(13, 0))),
+    (5, 0, 55, :resume(now, at(13, 5))),
+    (0, 0, 60, :makeup(:no_time)),
+  ]
+}

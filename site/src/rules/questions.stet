@@ -34,7 +34,7 @@ pub fn problems(incident: Incident, step: Step) -> List<Text> {
 
   match step {
     :sitting => sitting_problems(incident)
-    :pupils => pupil_problems(incident)
+    :pupils => pupil_problems(incident) + late_problems(incident)
     :what if incident.disruptions().is_empty() => ["Choose what happened."]
     :what => failures(incident).filter_map(each => start_problem(incident, each))
     :who => failures(incident).filter_map(each => who_problem(incident, each))
@@ -57,6 +57,7 @@ pub spec fn is_complete(incident: Incident) -> Bool {
   is_sitting_possible(incident)
     and is_anyone_present(incident)
     and are_pupils_possible(incident.pupils, incident.sitting.start)
+    and are_starts_possible(incident)
     and (any each in incident.interruptions { each.cause is not :left_with_adult | :left_alone })
     and (incident.nobody_left
       or any each in incident.interruptions { each.cause is :left_with_adult | :left_alone })
@@ -64,6 +65,7 @@ pub spec fn is_complete(incident: Incident) -> Bool {
     and names_nobody_absent(incident, incident.discussed)
     and (incident.nobody_stopped or any each in incident.interruptions { each.cause == :stopped })
     and incident.now is some(now)
+    and is_nobody_ahead_of(incident, now)
     and every each in incident.interruptions {
       (each.from is some(from) and incident.sitting.start <= from <= now)
         and names_someone(incident, each.who)
@@ -77,6 +79,22 @@ spec fn is_anyone_present(incident: Incident) -> Bool {
   any pupil in incident.pupils { pupil.attendance != :absent }
 }
 
+// A late start is after the class's, and isn't in lunch.
+spec fn are_starts_possible(incident: Incident) -> Bool {
+  lunch = incident.sitting.lunch
+  every pupil in incident.pupils {
+    if pupil.attendance is :late(start) {
+      incident.sitting.start < start and (start < lunch.from or lunch.until <= start)
+    }
+  }
+}
+
+spec fn is_nobody_ahead_of(incident: Incident, now: Minute) -> Bool {
+  every pupil in incident.pupils {
+    if pupil.attendance is :late(start) { start <= now }
+  }
+}
+
 // "Everyone" means those present.
 spec fn names_nobody_absent(incident: Incident, who: Who) -> Bool {
   who == :everyone
@@ -85,7 +103,13 @@ spec fn names_nobody_absent(incident: Incident, who: Who) -> Bool {
 
 // Only a pupil who is there can leave the room, or be stopped.
 spec fn were_all_there(incident: Incident, interruption: Interruption) -> Bool {
-  names_nobody_absent(incident, interruption.who)
+  names_nobody_absent(incident, interruption.who) and every pupil in incident.pupils {
+    if is_named(interruption.who, pupil.id)
+        and pupil.attendance is :late(start)
+        and interruption.from is some(from) {
+      start <= from
+    }
+  }
 }
 
 spec fn is_sitting_possible(incident: Incident) -> Bool {
@@ -198,6 +222,22 @@ fn pupil_problems(incident: Incident) -> List<Text> {
   found
 }
 
+fn late_problems(incident: Incident) -> List<Text> {
+  claim result.is_empty() == are_starts_possible(incident)
+
+  (sitting, lunch) = (incident.sitting, incident.sitting.lunch)
+  incident.pupils.filter_map(pupil => {
+    start = try pupil.late_start()
+    began: Text = "{pupil.name} can't have begun late at {clock.text(start)}"
+    if start <= sitting.start {
+      return "{began}: the class began at {clock.text(sitting.start)}."
+    }
+
+    if lunch.from <= start < lunch.until { return "{began}: that's during lunch." }
+    none
+  })
+}
+
 fn start_problem(incident: Incident, interruption: Interruption) -> Text? {
   from = interruption.from else return "{title_of(interruption)}: say when it began."
   start = incident.sitting.start
@@ -219,6 +259,20 @@ fn absence_problem(incident: Incident, who: Who, deed: Str) -> Text? {
   absent = incident.pupils_in(who).filter(pupil => not pupil.is_present())
   if who == :everyone or absent.is_empty() { return none }
   "{wording.names(absent)} {if absent.size == 1 { "is" } else { "are" }} marked absent, and so can't have {deed}."
+}
+
+fn presence_problem(incident: Incident, interruption: Interruption, deed: Str) -> Text? {
+  claim (result is none) == were_all_there(incident, interruption)
+
+  if absence_problem(incident, interruption.who, deed) is some(why) { return why }
+  from = try interruption.from
+  for pupil in incident.pupils_in(interruption.who) {
+    if pupil.late_start() is some(start) and from < start {
+      return "{pupil.name} didn't begin until {clock.text(start)}, and so can't have {deed} at {clock.text(from)}."
+    }
+  }
+
+  none
 }
 
 fn return_problem(incident: Incident, interruption: Interruption) -> Text? {
@@ -256,7 +310,7 @@ fn trip_problems(incident: Incident) -> List<Text> {
     trip => who_problem(incident, trip)
       else start_problem(incident, trip)
       else return_problem(incident, trip)
-      else absence_problem(incident, trip.who, "left the room")
+      else presence_problem(incident, trip, "left the room")
   )
 }
 
@@ -278,13 +332,22 @@ fn stop_problems(incident: Incident) -> List<Text> {
   stops.filter_map(
     stop => who_problem(incident, stop)
       else start_problem(incident, stop)
-      else absence_problem(incident, stop.who, "been stopped")
+      else presence_problem(incident, stop, "been stopped")
   )
 }
 
 fn now_problems(incident: Incident) -> List<Text> {
   now = incident.now else return ["Say what time it is."]
-  incident.interruptions
-    .filter(each => (each.from else 0) > now)
-    .map(each => "{title_of(each)}: that's later than the time now, {clock.text(now)}.")
+  interruptions = incident.interruptions.filter(each => (each.from else 0) > now).map(title_of)
+  (interruptions + incident.pupils.filter_map(pupil => ahead_of(pupil, now))).map(
+    what => "{what}: that's later than the time now, {clock.text(now)}."
+  )
+}
+
+fn ahead_of(pupil: Pupil, now: Minute) -> Text? {
+  if pupil.late_start() is some(start) and start > now {
+    return "{pupil.name} began at {clock.text(start)}"
+  }
+
+  none
 }

@@ -1,6 +1,7 @@
 import ./clock { at }
 import ./example
 import ./interruption { Wave }
+import ./plan { room_with_late }
 
 fn after(step: Step, make_change: fn(edit Incident)) -> List<Text> {
   var incident = example.room_12()
@@ -63,4 +64,32 @@ test "nothing can have begun later than now" {
   expect after(:now, (edit it) => it.now = at(10, 35))
     == ["Device failure at 10:36 am: that's later than the time now, 10:35 am."]
   expect after(:now, (edit it) => it.now = at(10, 36)).is_empty()
+}
+
+fn all_problems(room: Incident) -> List<Text> { Step.all.flat_map(step => problems(room, step)) }
+
+test "a late start is after the class's, outside lunch, and no later than now" {
+  expect all_problems(room_with_late([("Elena", at(10, 0))]))
+    == ["Elena can't have begun late at 10:00 am: the class began at 10:00 am."]
+  expect all_problems(room_with_late([("Elena", at(10, 56))]))
+    == ["Elena began at 10:56 am: that's later than the time now, 10:55 am."]
+  expect all_problems(room_with_late([("Elena", at(10, 1)), ("Finn", at(10, 55))])).is_empty()
+  expect [at(11, 29), at(11, 30), at(11, 59), at(12, 0)].flat_map(
+    start => problems(room_with_late([("Elena", start)]), :pupils)
+  )
+    == [
+      "Elena can't have begun late at 11:30 am: that's during lunch.",
+      "Elena can't have begun late at 11:59 am: that's during lunch.",
+    ]
+}
+
+test "nobody leaves the room, or is stopped, before her start" {
+  expect all_problems(room_with_late([("Jonah", at(10, 35))]))
+    == ["Jonah didn't begin until 10:35 am, and so can't have left the room at 10:33 am."]
+  var room = room_with_late([("Ben", at(10, 50)), ("Jonah", at(10, 33))])
+  room.stop([2], at(10, 50))
+  expect all_problems(room).is_empty()
+  room.stop([2], at(10, 49))
+  expect all_problems(room)
+    == ["Ben didn't begin until 10:50 am, and so can't have been stopped at 10:49 am."]
 }

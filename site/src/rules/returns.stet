@@ -15,6 +15,7 @@ pub type Revision =
   | fill_wave(wave_id: Int, pupils: List<PupilId>)
   | remove_wave(wave_id: Int)
 
+// `at` is when she could go back to work, which is never before her start.
 pub data Comeback { pupil: Pupil, at: Minute }
 
 // When she got back in, if that's a possible time and has come.
@@ -85,7 +86,8 @@ fn costly_return(
   // At the time that she's asked about, she still had them all. So a stop there keeps them.
   claim if result is some(asked) {
     asked.pupil == pupil
-      and after.return_of(pupil.id) == :at(asked.at)
+      and (after.return_of(pupil.id) is :at(back)
+        and asked.at == max(back, pupil.late_start() else 0))
       and asked.at <= now
       and (not is_out or plan.story_of(changed, pupil, asked.at).ruling.owed == listed.owed)
   }
@@ -96,7 +98,7 @@ fn costly_return(
   }
 
   if not is_awaited(before, pupil.id, now) { return none }
-  at = try came_back_at(after, pupil.id, now)
+  at = max(try came_back_at(after, pupil.id, now), pupil.late_start() else 0)
   if_out = replaced(answers, index, Interruption { ..before, back: :still_out, waves: [] })
   proof if is_out { incident.same_answers_same_story(answers, if_out, pupil) }
   kept = plan.story_of(if_out, pupil, now).ruling

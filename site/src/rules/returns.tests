@@ -1,5 +1,6 @@
 import ./clock { at }
 import ./example
+import ./questions
 
 const network = 101
 const theo_and_zoe = 103
@@ -85,4 +86,13 @@ test "after any entries, Theo has his 32 minutes for good if the answer was No" 
       return
     }
   }
+}
+
+test "a late pupil who was back in before her start is asked about, and stopped, at her start" {
+  var room = Incident { ..plan.room_with_late([("Theo", at(10, 50))]), now: at(12, 10) }
+  expect asked(room, back_at(at(10, 45))) == ["Theo 10:50", "Zoe 10:45"]
+  idle = in_doubt(room, network, back_at(at(10, 45)))
+  revise(edit room, network, back_at(at(10, 45)), idle: idle)
+  expect questions.open_steps(room).is_empty()
+  expect plan.story_of(room, room.pupils[19], at(12, 10)).ruling.owed == 60
 }

@@ -129,6 +129,7 @@ pub fn tags(group: Group) -> List<Text> {
   situation = story.ruling.situation
   var found = List<Text>()
   if situation.is_absent { found.push("Absent") }
+  if story.late_start is some(start) { found.push("Began at {clock.text(start)}") }
   if story.extra != :standard { found.push(story.extra.label) }
   if group.pupils[0].own_bus is some(bus) and group.pupils.all(pupil => pupil.own_bus == bus) {
     found.push("Bus at {clock.text(bus)}")
@@ -147,6 +148,8 @@ pub fn workings(incident: Incident, story: Story) -> List<Text> {
   extra = if story.extra == :standard { "" } else { " ({story.extra.label.lower_ascii()})" }
   from: Text = if decided.situation.is_absent {
     "but was absent"
+  } else if story.late_start is some(start) {
+    "from a late start at {clock.text(start)}"
   } else {
     "from {clock.text(incident.sitting.start)}"
   }
@@ -178,7 +181,9 @@ fn stoppage(story: Story) -> Text? {
 }
 
 fn leaving(incident: Incident, day: Day) -> Text {
-  is_for_lunch = not incident.policy.may_pause_for_lunch and day.must_leave == day.lunch.from
+  is_for_lunch = not incident.policy.may_pause_for_lunch
+    and day.start < day.lunch.until
+    and day.must_leave == day.lunch.from
   "leaving for {if is_for_lunch { "lunch" } else { "the bus" }} at {clock.text(day.must_leave)}"
 }
 

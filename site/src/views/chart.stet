@@ -12,7 +12,10 @@ pub view Chart(incident: Incident, groups: List<Group>, now: Minute, detail: Det
   live lanes = groups.map(group => stretches_of(group, detail))
   live stretches = @lanes.flat_map(lane => lane)
   live last = @stretches.map(stretch => stretch.until).max() else 0
-  live axis = timeline.axis(incident.sitting.start, @last)
+
+  // A mistyped late start may be before the class's.
+  live first = groups.map(group => group.story.ruling.situation.day.start).min()
+  live axis = timeline.axis(min(@first else incident.sitting.start, incident.sitting.start), @last)
 
   <div class="chart detail-{detail.name}">
     <div class="lanes">

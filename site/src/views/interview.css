@@ -5,6 +5,11 @@
   aside { position: sticky; top: 1rem }
 }
 
+/* The class list has too many columns to share a small screen with the picture. */
+@media (width < 78rem) {
+  .has-roster { grid-template-columns: minmax(0, 1fr) }
+}
+
 nav { grid-column: 1 / -1; display: flex; flex-wrap: wrap; justify-content: space-between; gap: 0.1rem }
 
 nav a {

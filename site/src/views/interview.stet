@@ -17,7 +17,7 @@ import ./steps/sitting { SittingFields }
 
 pub view Interview(step: Step) {
   <title>{step.question}</title>
-  <main class="interview">
+  <main class="interview" class.has-roster={step == :pupils}>
     <Progress current={step}/>
     <Question key={step} step={step}/>
     <Picture/>

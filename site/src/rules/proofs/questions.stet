@@ -6,8 +6,9 @@ spec fn is_settled(incident: Incident, step: Step) -> Bool {
   all = incident.interruptions
   match step {
     :sitting => is_sitting_possible(incident)
-    :pupils =>
-      is_anyone_present(incident) and are_pupils_possible(incident.pupils, incident.sitting.start)
+    :pupils => is_anyone_present(incident)
+      and are_pupils_possible(incident.pupils, incident.sitting.start)
+      and are_starts_possible(incident)
     :what => (any each in all { not each.cause.is_trip() }) and every each in all {
       each.cause.is_trip() or each.cause == :stopped or began_in_the_test(incident, each)
     }
@@ -32,7 +33,9 @@ spec fn is_settled(incident: Incident, step: Step) -> Bool {
             and names_someone(incident, each.who)
             and were_all_there(incident, each))
       }
-    :now => incident.now is some(now) and every each in all { (each.from else 0) <= now }
+    :now => incident.now is some(now)
+      and is_nobody_ahead_of(incident, now)
+      and every each in all { (each.from else 0) <= now }
   }
 }
 

@@ -5,3 +5,4 @@
 .roster { max-height: 21.5rem }
 @media (width < 40rem) { .roster { max-height: 32.5rem } }
 .name { width: 100%; min-width: 5rem }
+@media (width > 48rem) { .roster :global(:is(th, td):not(:first-child)) { padding-inline: 0.35rem } }

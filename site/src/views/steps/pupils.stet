@@ -69,15 +69,18 @@ view Shortcuts() {
 view Roster() {
   live columns = [
     data_table.column("name", "Name", sortable: false),
-    data_table.column("extra", "Allowance", sortable: false),
-    data_table.column("own_bus", "Own bus", sortable: false, has_data: false),
-    data_table.column("absent", "Absent", sortable: false, has_data: false),
+    data_table.column("extra", "Allowance", sortable: false, width: 156),
+    data_table.column("own_bus", "Own bus", sortable: false, width: 112, has_data: false),
+    data_table.column("late_start", "Late start", sortable: false, width: 112, has_data: false),
+    data_table.column("absent", "Absent", sortable: false, width: 68, has_data: false),
     data_table.actions_column("Remove"),
   ]
   live table =
     data_table.table(state.answers.pupils, pupil => "{pupil.id}", @columns, is_paged: false)
 
-  <p class="hint">"Mark anyone who is absent, or has extra time or a bus of her own."</p>
+  <p class="hint">
+    "Mark anyone who is absent, began late, or has extra time or a bus of her own."
+  </p>
   <data_table.Table table={@table} label="Pupils" class="roster">
     view cell(pupil, field) { <Cell pupil={pupil} field={field}/> }
   </data_table.Table>
@@ -107,6 +110,14 @@ view Cell(pupil: Pupil, field: Str) {
       placeholder={clock.text(state.answers.sitting.bus)}
       minute={pupil.own_bus}
       on.change={change((edit it) => it.own_bus = value)}
+    />
+    "late_start" => <TimeField
+      aria-label="Late start for {pupil.name}"
+      placeholder={if pupil.is_present() { "On time" } else { "Absent" }}
+      minute={pupil.late_start()}
+      on.change={change(
+        (edit it) => it.attendance = if value is some(start) { :late(start) } else { :on_time }
+      )}
     />
     "absent" => <input
       type="checkbox"

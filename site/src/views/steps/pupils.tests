@@ -195,3 +195,57 @@ test "the whole class means those present, and an outage may touch nobody" {
   expect note.has("Device failure at 10:36 am: nobody's test was affected.")
   expect note.has("Discussed the questions: the whole class.")
 }
+
+test "late starts are on the plan, the chart, the workings and the note" {
+  set_time_limit(120s)
+  tab = open_with(example.room_12(), "/?ask=pupils")
+  tab.resize(1280, 1600)
+  for (name, start) in [("Elena", "1010"), ("Finn", "1035"), ("Grace", "1050"), ("Theo", "1050")] {
+    fill(tab, "Late start for {name}", start)
+  }
+
+  tab.click("The plan")
+  expect tab.texts(css(".lane .label", showing: "Began")) == [
+    "Elena Began at 10:10 am",
+    "Finn Began at 10:35 am",
+    "Grace Began at 10:50 am",
+    "Theo Began at 10:50 am",
+  ]
+  tab.click(css("summary", showing: "Grace"))
+  expect tab.texts(css(".workings li"))[..2] == [
+    "Allowed 60 minutes, from a late start at 10:50 am.",
+    "Worked 5 minutes, which leaves 60 − 5 = 55 minutes owed.",
+  ]
+
+  tab.click("Every pupil")
+  expect rows_of(tab, ["Elena", "Finn", "Grace", "Theo"]) == [
+    "Elena 32 28 60 13 Resume Finish at 11:23 am",
+    "Finn 14 46 60 6 Resume Finish at 12:11 pm",
+    "Grace 5 55 60 0 Resume Finish at 12:20 pm",
+    "Theo 0 60 60 5 Wait Must be back by 12:05 pm",
+  ]
+
+  tab.click("Incident note")
+  note = tab.texts(css("article p"))
+  expect note[3..6] == [
+    "24 pupils began, 20 of them at 10:00 am, with a standard time of 60 minutes.",
+    "Elena began late, at 10:10 am.",
+    "Finn began late, at 10:35 am.",
+  ]
+  expect note.any(
+    line => line.starts_with("Network failure at 10:28 am: everyone except Grace, Ivy and Omar.")
+  )
+}
+
+test "either mark takes back the other, and keeping the class clears them" {
+  set_time_limit(120s)
+  tab = open_with(without(["Aisha", "Ben"]), "/?ask=pupils")
+  fill(tab, "Late start for Ben", "1005")
+  expect not tab.is_checked("Absent: Ben")
+  fill(tab, "Late start for Caleb", "1005")
+  tab.click("Absent: Caleb")
+  expect tab.value("Late start for Caleb") == ""
+  tab.click("Start over")
+  tab.click("Keep the class")
+  expect tab.texts(css(".label small")) == ["50% extra", "Bus at 11:20 am"]
+}
