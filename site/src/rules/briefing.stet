@@ -62,7 +62,7 @@ spec fn is_due_before(a: Ruling, b: Ruling) -> Bool {
   match (a.outcome, b.outcome) {
     (:resume(_, first), :resume(_, second)) => first < second
     (:wait(first), :wait(second)) => first < second
-    (:finished(first), :finished(second)) => first < second
+    (:finished(first) | :handed_in(first), :finished(second) | :handed_in(second)) => first < second
     else => false
   }
 }
@@ -135,7 +135,7 @@ pub proof fn broken_limits_are_flagged(
 
   require stands_for(given, own)
 
-  claim if own.outcome is :finished(end)
+  claim if own.outcome is :finished(end) | :handed_in(end)
       and lost_minutes(own.situation.day, end) > incident.policy.most_minutes_lost {
     not wording.flag(given).is_empty()
   }
@@ -159,14 +159,16 @@ fn tally(verdict: Verdict, count: Int) -> Text? {
   "{count} {if count == 1 { one } else { several }}"
 }
 
-// The proctor has said that this pupil began, or was stopped, at some time after `minute`.
+// The proctor has said that this pupil began, was stopped or handed in at some time after `minute`.
 spec fn has_later_answer(incident: Incident, pupil: Pupil, minute: Minute) -> Bool {
-  (pupil.attendance is :late(start) and start > minute) or any each in incident.interruptions {
-    each.cause == :stopped
-      and is_named(each.who, pupil.id)
-      and each.from is some(from)
-      and from > minute
-  }
+  (pupil.attendance is :late(start) and start > minute)
+    or (pupil.hand_in is :at(handed_in) and handed_in > minute)
+    or any each in incident.interruptions {
+      each.cause == :stopped
+        and is_named(each.who, pupil.id)
+        and each.from is some(from)
+        and from > minute
+    }
 }
 
 // Pupils who need a makeup at `now`, but whose clocks would run on if the time were moved later.
@@ -203,13 +205,14 @@ pub fn not_yet_stopped(incident: Incident, now: Minute) -> List<Pupil> {
       not day.is_still_out()
         and now < day.must_leave
         and (entry.pupil.late_start() else 0) <= now
+        and (entry.pupil.handed_in_at() else 0) <= now
         and not later_stops.any(stop => stop.who.has(entry.pupil.id))
     })
     .map(entry => entry.pupil)
 }
 
 // A pupil who needs a makeup can't lose minutes to the clock without the proctor being asked,
-// unless she has already said that that pupil began or was stopped later.
+// unless she has already said that that pupil began, was stopped or handed in later.
 pub proof fn unlisted_clocks_have_stopped(incident: Incident, now: Minute, later: Minute) {
   require now <= later
 

@@ -65,3 +65,9 @@ test "nobody is offered a stop before her start" {
   room = plan.room_with_late([("Caleb", at(10, 56)), ("Nora", at(10, 55))])
   expect wording.names(not_yet_stopped(room, at(10, 55))) == "Jonah, Lily and Nora"
 }
+
+test "nobody is offered a stop before the time that she handed in" {
+  var room = example.room_12()
+  room.pupils[2].hand_in = :at(at(11, 5))
+  expect wording.names(not_yet_stopped(room, at(10, 55))) == "Jonah, Lily and Nora"
+}

@@ -32,12 +32,16 @@ pub fn Sitting.heading(self) -> Text {
 
 pub type Attendance = on_time | late(Minute) | absent
 
+// She's `untimed` once the proctor has named her, until the time is given.
+pub type HandIn = no | untimed | at(Minute)
+
 pub data Pupil {
   key id: PupilId,
   name: Text,
   extra: ExtraTime = :standard,
   own_bus: Minute? = none,
   attendance: Attendance = :on_time,
+  hand_in: HandIn = :no,
 }
 
 pub Pupil is fields.Fields
@@ -51,10 +55,18 @@ pub fn Pupil.late_start(self) -> Minute? {
   start
 }
 
+pub fn Pupil.handed_in_at(self) -> Minute? {
+  claim every minute: Minute { (result == some(minute)) == (@hand_in == :at(minute)) }
+
+  :at(minute) = @hand_in else return none
+  minute
+}
+
 // What the claims mean by an interruption that has a bearing on a pupil: it names her, she's there,
-// and it wasn't over before she began. The code has `is_touched_by`.
+// it began before she handed in, and it wasn't over before she began. The code has `is_touched_by`.
 pub spec fn touches(each: Interruption, pupil: Pupil) -> Bool {
-  is_named(each.who, pupil.id) and match pupil.attendance {
+  is_too_late = each.from is some(began) and pupil.hand_in is :at(minute) and minute <= began
+  is_named(each.who, pupil.id) and not is_too_late and match pupil.attendance {
     :on_time => true
     :late(start) => not (each.from is some(from)
       and each.return_of(pupil.id) is :at(back)
@@ -69,6 +81,7 @@ pub fn Pupil.is_touched_by(self, each: Interruption) -> Bool {
 
   if not each.who.has(@id) or not @is_present() { return false }
   from = each.from else return true
+  if @handed_in_at() is some(minute) and minute <= from { return false }
   if @late_start() is some(start) and from < start {
     back = each.return_of(@id).minute() else return true
     return back > start
@@ -325,13 +338,15 @@ pub fn Incident.bring_back(edit self, pupil: PupilId, minute: Minute) {
   }
 }
 
-// From `minute` on she's owed what she was then, and if she needed a makeup, she still does.
+// From `minute` on she's owed what she was then, and if she needed a makeup, she still does, unless
+// she has handed in.
 spec fn is_held(before: Incident, after: Incident, pupil: Pupil, minute: Minute) -> Bool {
   then = plan.story_of(before, pupil, minute).ruling
   every later: Minute {
     since = plan.story_of(after, pupil, later).ruling
     if minute <= later {
-      since.owed == then.owed and (then.outcome is not :makeup(_) or since.outcome is :makeup(_))
+      since.owed == then.owed
+        and (then.outcome is not :makeup(_) or since.outcome is :makeup(_) | :handed_in(_))
     }
   }
 }
@@ -368,7 +383,7 @@ pub fn Incident.stop(edit self, take pupils: List<PupilId>, minute: Minute) {
 pub fn Incident.for_next_test(self) -> Incident {
   claim (result.sitting, result.policy) == (@sitting, @policy)
   claim result.pupils.size == @pupils.size and every index, pupil in @pupils {
-    result.pupils[index] == Pupil { ..pupil, attendance: :on_time }
+    result.pupils[index] == Pupil { ..pupil, attendance: :on_time, hand_in: :no }
   }
 
   claim result.next_id >= @next_id
@@ -378,6 +393,6 @@ pub fn Incident.for_next_test(self) -> Incident {
   claim not result.is_sitting_checked and not result.nobody_left and result.remarks.is_empty()
   claim not result.nobody_stopped
 
-  pupils = @pupils.map(pupil => Pupil { ..pupil, attendance: :on_time })
+  pupils = @pupils.map(pupil => Pupil { ..pupil, attendance: :on_time, hand_in: :no })
   Incident { sitting: @sitting, policy: @policy, pupils, next_id: @next_id }
 }

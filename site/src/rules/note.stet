@@ -25,7 +25,7 @@ pub fn sections(incident: Incident, now: Minute) -> List<Section> {
     Section { heading: "The test", lines: about_the_test(incident) },
     Section {
       heading: "What happened",
-      lines: incident.disruptions().map(each => account(incident, each, now)),
+      lines: incident.disruptions().map(each => outage(incident, each, now)),
     },
     Section { heading: "Test security", lines: security(incident, now) },
     Section {
@@ -92,13 +92,29 @@ fn attendance(incident: Incident) -> List<Text> {
     if pupil.late_start() is some(start) {
       lines.push("{pupil.name} began late, at {clock.text(start)}.")
     }
+
+    if pupil.handed_in_at() is some(end) {
+      lines.push("{pupil.name} handed in early, at {clock.text(end)}.")
+    }
   }
 
   lines
 }
 
-fn account(incident: Incident, interruption: Interruption, now: Minute) -> Text {
-  affected = incident.pupils.filter(pupil => pupil.is_touched_by(interruption))
+fn outage(incident: Incident, interruption: Interruption, now: Minute) -> Text {
+  touched = incident.pupils.filter(pupil => pupil.is_touched_by(interruption))
+  account(incident, interruption, touched, now)
+}
+
+// One who left after handing in isn't touched by it, but she did leave.
+fn trip(incident: Incident, interruption: Interruption, now: Minute) -> Text {
+  left = incident.present_in(interruption.who)
+  done = left.filter(pupil => not pupil.is_touched_by(interruption))
+  text = account(incident, interruption, left, now)
+  if done.is_empty() { text } else { "{text} {wording.names(done)} had already handed in." }
+}
+
+fn account(incident: Incident, interruption: Interruption, affected: [Pupil], now: Minute) -> Text {
   var text = "{questions.title_of(interruption)}: {whom(incident, affected)}."
   returns = returns_in_order(interruption, affected)
   for back in returns {
@@ -142,7 +158,7 @@ fn whom(incident: Incident, some_of_them: [Pupil]) -> Text {
 }
 
 fn security(incident: Incident, now: Minute) -> List<Text> {
-  var lines = incident.trips().map(trip => account(incident, trip, now))
+  var lines = incident.trips().map(each => trip(incident, each, now))
   if lines.is_empty() { lines.push("Nobody left the room.") }
   talkers = incident.present_in(incident.discussed)
   lines.push(

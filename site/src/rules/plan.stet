@@ -105,6 +105,7 @@ pub fn story_of(incident: Incident, pupil: Pupil, now: Minute) -> Story {
       each => each.cause == :left_alone and pupil.is_touched_by(each)
     ),
     is_absent: not pupil.is_present(),
+    handed_in: pupil.handed_in_at(),
   }
 
   Story {
@@ -129,6 +130,7 @@ spec fn is_faithful(incident: Incident, pupil: Pupil, now: Minute, decided: Ruli
 
   decided == ruling.decide(decided.situation, now, incident.policy.most_minutes_lost)
     and decided.situation.is_absent == is_absent
+    and decided.situation.handed_in == pupil.handed_in_at()
     and decided.situation.discussed == (is_named(incident.discussed, pupil.id) and not is_absent)
     and decided.situation.left_alone
       == (any each in incident.interruptions { each.cause == :left_alone and touches(each, pupil) })
@@ -144,7 +146,8 @@ spec fn is_faithful(incident: Incident, pupil: Pupil, now: Minute, decided: Ruli
 }
 
 // A pupil who is told to resume doesn't miss her bus, or come back from a lunch that ends the test.
-// She isn't absent or locked out, and hasn't discussed the questions or left the room alone.
+// She isn't absent or locked out, and hasn't handed in, discussed the questions or left the room
+// alone.
 spec fn is_safe(incident: Incident, pupil: Pupil, decided: Ruling) -> Bool {
   :resume(_, finish) = decided.outcome else return true
   sitting = incident.sitting
@@ -153,6 +156,7 @@ spec fn is_safe(incident: Incident, pupil: Pupil, decided: Ruling) -> Bool {
       or finish <= sitting.lunch.from
       or sitting.lunch.until <= (pupil.late_start() else sitting.start))
     and pupil.attendance != :absent
+    and not (pupil.hand_in is :at(minute) and minute <= decided.now)
     and not has_no_return(incident, pupil)
     and not is_named(incident.discussed, pupil.id)
     and every each in incident.interruptions {
@@ -167,7 +171,10 @@ pub spec fn met_by(incident: Incident, pupil: Pupil) -> [Setback] {
 
 // Pupils with the same answers have the same story, in whatever order the answers were given.
 pub proof fn same_answers_are_not_split(incident: Incident, a: Pupil, b: Pupil, now: Minute) {
-  require a.extra == b.extra, a.attendance == b.attendance, incident.bus_of(a) == incident.bus_of(b)
+  require a.extra == b.extra,
+    a.attendance == b.attendance,
+    a.hand_in == b.hand_in,
+    incident.bus_of(a) == incident.bus_of(b)
   require is_named(incident.discussed, a.id) == is_named(incident.discussed, b.id)
   require every each in incident.interruptions { each.from is not none }
   require is_permutation(met_by(incident, a), met_by(incident, b))

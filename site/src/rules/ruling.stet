@@ -6,12 +6,19 @@ import ./policy { LostLimit }
 part proofs/ruling
 
 // All that the policy needs to know about a pupil.
-pub data Situation { day: Day, discussed: Bool, left_alone: Bool, is_absent: Bool = false }
+pub data Situation {
+  day: Day,
+  discussed: Bool,
+  left_alone: Bool,
+  is_absent: Bool = false,
+  handed_in: Minute? = none,
+}
 
 pub type Reason = discussed | left_alone | no_time | out_too_long | absent
 
 pub type Outcome =
   | finished(at: Minute)
+  | handed_in(at: Minute)
   | resume(from: Minute, finish: Minute)
   | wait(back_by: Minute)
   | makeup(Reason)
@@ -33,7 +40,7 @@ pub fn Outcome.verdict(self) -> Verdict {
     :resume(_, _) => :resume
     :wait(_) => :wait
     :makeup(_) => :makeup
-    :finished(_) => :finished
+    :finished(_) | :handed_in(_) => :finished
   }
 }
 
@@ -43,7 +50,15 @@ pub fn Outcome.rank(self) -> (Int, Int) {
     :resume(_, finish) => (0, finish)
     :wait(back_by) => (1, back_by)
     :makeup(why) => (2, Int(why))
-    :finished(end) => (3, end)
+    :finished(end) | :handed_in(end) => (3, end)
+  }
+}
+
+// When her test ended, if it has.
+pub fn Outcome.end(self) -> Minute? {
+  match self {
+    :finished(end) | :handed_in(end) => end
+    :resume(_, _) | :wait(_) | :makeup(_) => none
   }
 }
 
@@ -52,6 +67,7 @@ pub type Ruling {
   pub readonly situation: Situation,
   pub readonly now: Minute,
   pub readonly worked: Int,
+  // If she has handed in, these minutes are waived.
   pub readonly owed: Int,
   pub readonly outcome: Outcome,
   // The limit on lost minutes, if she finished after losing more than that.
@@ -59,11 +75,19 @@ pub type Ruling {
 }
   // Time worked plus time owed is the full allowance, and no minute is counted twice.
   claim @worked + @owed == @situation.day.allowance and @worked >= 0 and @owed >= 0
-  claim @worked == min(@situation.day.allowance, open_minutes(@situation.day, 0, @now))
+  claim @worked == min(
+    @situation.day.allowance,
+    open_minutes(@situation.day, 0, counted_until(@situation, @now)),
+  )
+
+// Her clock stops when she hands in.
+pub spec fn counted_until(situation: Situation, now: Minute) -> Minute {
+  if situation.handed_in is some(minute) and minute <= now { minute } else { now }
+}
 
 // The minutes that these gaps have taken from her, up to now or to when she finished.
 pub fn Ruling.taken_by(self, gaps: [Gap]) -> Int {
-  Day { ..@situation.day, gaps }.lost(if @outcome is :finished(end) { end } else { @now })
+  Day { ..@situation.day, gaps }.lost(@outcome.end() else @now)
 }
 
 pub fn Ruling.kept_out(self) -> Int { @taken_by(@situation.day.gaps) }
@@ -89,6 +113,11 @@ pub spec fn may_finish(day: Day, limit: Int) -> Bool {
 
 pub fn Situation.is_compromised(self) -> Bool { @discussed or @left_alone }
 
+// While the questions are being answered, a hand-in may be later than the time that was last given.
+fn Situation.handed_in_by(self, now: Minute) -> Minute? {
+  if @handed_in is some(minute) and minute <= now { minute } else { none }
+}
+
 // Whether the test can be finished today, without her having lost more than the policy allows.
 pub fn can_finish(day: Day, limit: LostLimit) -> Bool {
   claim result == may_finish(day, limit)
@@ -105,18 +134,28 @@ pub fn decide(situation: Situation, now: Minute, limit: LostLimit) -> Ruling {
   spec day = situation.day
   spec at_best = day.back_at(now)
   spec is_trusted = not situation.discussed and not situation.left_alone
-  spec may_go_on = is_trusted and not situation.is_absent
+  spec has_handed_in = situation.handed_in is some(minute) and minute <= now
+  spec may_go_on = is_trusted and not situation.is_absent and not has_handed_in
   spec outcome = result.outcome
   claim result.situation == situation and result.now == now
 
-  // Nobody is called finished while she's owed time, or kept back when she isn't. The time that's
-  // given is when her allowance ran out.
+  // Nobody is said to have had her time while she's owed some, or kept back when she isn't. The
+  // time that's given is when her allowance ran out.
   claim (outcome is :finished(_)) == (result.owed == 0)
   claim if outcome is :finished(end) { end <= now and ends_at(day, end) }
 
+  // One who hands in while she's owed time is finished then, and is offered none of it.
+  claim (outcome is :handed_in(_))
+    == (has_handed_in and result.owed > 0 and not situation.is_absent)
+  claim if outcome is :handed_in(end) { situation.handed_in == some(end) }
+
   // She stays finished whatever she lost on the way, but more than the limit goes on record.
   claim result.broken_limit
-    == if outcome is :finished(end) and lost_minutes(day, end) > limit { some(limit) } else { none }
+    == if outcome is :finished(end) | :handed_in(end) and lost_minutes(day, end) > limit {
+      some(limit)
+    } else {
+      none
+    }
 
   // Nobody is told to resume unless she gets exactly what she's owed before she must leave.
   claim if outcome is :resume(from, finish) { fits(day, now, from, finish, result.owed) }
@@ -159,10 +198,10 @@ pub fn decide(situation: Situation, now: Minute, limit: LostLimit) -> Ruling {
 
   prove may_finish(day, limit) == can_finish(day, limit)
   prove may_finish(at_best, limit) == can_finish(as_if_back(day, now), limit)
-  worked = situation.day.worked(now)
+  worked = situation.day.worked(situation.handed_in_by(now) else now)
   owed = situation.day.allowance - worked
   decided = outcome_of(situation, now, limit)
-  is_over = decided is :finished(end) and situation.day.lost(end) > limit
+  is_over = decided.end() is some(end) and situation.day.lost(end) > limit
   Ruling {
     situation,
     now,
@@ -175,13 +214,16 @@ pub fn decide(situation: Situation, now: Minute, limit: LostLimit) -> Ruling {
 
 // Where there are several reasons for a makeup, the first is the one that's given.
 fn outcome_of(situation: Situation, now: Minute, limit: LostLimit) -> Outcome {
-  spec owed = situation.day.allowance - open_minutes(situation.day, 0, now)
+  spec owed =
+    situation.day.allowance - open_minutes(situation.day, 0, counted_until(situation, now))
   claim (result is :finished(_)) == (owed <= 0)
   claim if result is :resume(from, finish) { fits(situation.day, now, from, finish, owed) }
 
   day = situation.day
-  if day.finish() is some(finish) and finish <= now { return :finished(finish) }
+  handed_in = situation.handed_in_by(now)
+  if day.finish() is some(finish) and finish <= (handed_in else now) { return :finished(finish) }
   if situation.is_absent { return :makeup(:absent) }
+  if handed_in is some(minute) { return :handed_in(minute) }
   if situation.discussed { return :makeup(:discussed) }
   if situation.left_alone { return :makeup(:left_alone) }
 

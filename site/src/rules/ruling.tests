@@ -86,6 +86,7 @@ test "the figures match crossing minutes off on paper" (sketch: Sketch, now: Off
     :resume(from, end) => expect (from, end) == (sheet[ruling.worked], sheet[day.allowance - 1] + 1)
     :makeup(reason) => expect reason == :no_time and sheet.size < day.allowance
     :wait(_) => expect day.gaps.any(each_gap => each_gap.until is none)
+    :handed_in(_) => panic("she didn't hand in")
   }
 }
 
@@ -110,4 +111,20 @@ test "a finishing time doesn't move as the morning goes on" (sketch: Sketch, now
   :resume(_, finish) = outcome(sketch.day(), now) else return
   expect outcome(sketch.day(), finish - 1) == :resume(finish - 1, finish)
   expect outcome(sketch.day(), finish) == :finished(finish)
+}
+
+test "a hand-in's figures match crossing minutes off on paper, however late it gets" (
+  sketch: Sketch,
+  end: Offset,
+  wait: Offset,
+  limit: Short,
+) {
+  day = sketch.day()
+  used = minutes_left_on_paper(day).count(minute => minute < end)
+  if used >= day.allowance { return }
+  lost = minutes_left_on_paper(Day { ..day, gaps: [] }).count(minute => minute < end) - used
+  ruling = decide(Situation { ..plainly(day), handed_in: end }, end + wait, limit)
+  expect (ruling.outcome, ruling.worked, ruling.owed)
+    == (:handed_in(end), used, day.allowance - used)
+  expect ruling.kept_out() == lost and (ruling.broken_limit is none) == (lost <= limit)
 }

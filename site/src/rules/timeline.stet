@@ -11,6 +11,7 @@ pub table Kind | label: Str {
   waiting      | "Can wait"
   lunch        | "Lunch"
   deferred     | "Owed at a makeup"
+  waived       | "Waived"
 }
 
 pub data Stretch { kind: Kind, from: Minute, until: Int }
@@ -26,7 +27,7 @@ pub fn describe(stretches: [Stretch]) -> Text { stretches.map(each => each.text(
 // were the proctor's doing.
 pub fn past(decided: Ruling, stops: [Gap]) -> List<Stretch> {
   day = decided.situation.day
-  end = min(decided.now, day.finish() else day.must_leave)
+  end = min(decided.outcome.end() else decided.now, day.finish() else day.must_leave)
   runs(day.start, end, minute => kind_of(day, minute, :worked, why_out(stops, minute)))
 }
 
@@ -35,6 +36,7 @@ pub fn future(decided: Ruling, stops: [Gap]) -> List<Stretch> {
   (day, now) = (decided.situation.day, max(decided.now, decided.situation.day.start))
   match decided.outcome {
     :finished(_) => []
+    :handed_in(from) => [Stretch { kind: :waived, from, until: from + decided.owed }]
     :resume(_, finish) =>
       runs(now, finish, minute => kind_of(day, minute, :owed, why_out(stops, minute)))
     :wait(back_by) => {

@@ -42,10 +42,16 @@ pub fn form(decided: Ruling) -> Str {
 pub fn headline(decided: Ruling) -> Text {
   match decided.outcome {
     :finished(end) => "Time was up at {clock.text(end)}"
+    :handed_in(end) => "Handed in at {clock.text(end)}"
     :resume(_, finish) => "Finish at {clock.text(finish)}"
     :wait(back_by) => "Must be back by {clock.text(back_by)}"
     :makeup(why) => reason(why)
   }
+}
+
+// What became of the minutes that she didn't work, such as "35 minutes waived".
+pub fn balance(decided: Ruling) -> Text {
+  "{minutes(decided.owed)} {if decided.outcome is :handed_in(_) { "waived" } else { "owed" }}"
 }
 
 pub fn setback(met: Setback) -> Text {
@@ -82,14 +88,19 @@ pub fn cautions(decided: Ruling) -> List<Text> {
 pub fn flag(decided: Ruling) -> List<Text> {
   spec is_trusted = not decided.situation.discussed and not decided.situation.left_alone
   claim result.is_empty()
-    == (decided.broken_limit is none and (is_trusted or decided.outcome is not :finished(_)))
+    == (decided.broken_limit is none
+      and (is_trusted or decided.outcome is not :finished(_) | :handed_in(_)))
 
   review: Text = "The coordinator has to review this test."
   if decided.broken_limit is some(limit) {
     return ["Lost more than the {limit}-minute limit.", review]
   }
 
-  if decided.outcome is :finished(_) and decided.situation.is_compromised() { [review] } else { [] }
+  if decided.outcome.verdict() == :finished and decided.situation.is_compromised() {
+    [review]
+  } else {
+    []
+  }
 }
 
 // The outcome in full, as it goes on the record.
@@ -103,6 +114,7 @@ pub fn instructions(decided: Ruling) -> List<Text> {
     ] + cautions(decided)
     :makeup(why) => ["makeup of {owed}, on {form(decided).lower_ascii()}. {reason(why)}."]
     :finished(end) => ["had the full time by {clock.text(end)}."] + flag(decided)
+    :handed_in(end) => ["handed in at {clock.text(end)}, with {balance(decided)}."] + flag(decided)
   }
 }
 
@@ -120,6 +132,8 @@ pub fn slip(decided: Ruling) -> (Text, Text) {
     }
     :makeup(_) => ("Stop for today", "You still have {owed}, to use on another day.")
     :finished(_) => ("You're finished", "You've had all of your time.")
+    :handed_in(end) =>
+      ("You're finished", "You handed in at {clock.text(end)}, with {balance(decided)}.")
   }
 }
 
@@ -130,6 +144,7 @@ pub fn tags(group: Group) -> List<Text> {
   var found = List<Text>()
   if situation.is_absent { found.push("Absent") }
   if story.late_start is some(start) { found.push("Began at {clock.text(start)}") }
+  if situation.handed_in is some(end) { found.push("Handed in at {clock.text(end)}") }
   if story.extra != :standard { found.push(story.extra.label) }
   if group.pupils[0].own_bus is some(bus) and group.pupils.all(pupil => pupil.own_bus == bus) {
     found.push("Bus at {clock.text(bus)}")
@@ -159,7 +174,7 @@ pub fn workings(incident: Incident, story: Story) -> List<Text> {
   if loss(story) is some(line) { lines.push(line) }
   if stoppage(story) is some(line) { lines.push(line) }
   lines.push(
-    "Worked {minutes(decided.worked)}, which leaves {allowance} − {decided.worked} = {minutes(decided.owed)} owed."
+    "Worked {minutes(decided.worked)}, which leaves {allowance} − {decided.worked} = {balance(decided)}."
   )
   lines.push(conclusion(incident, decided))
   lines
@@ -187,13 +202,21 @@ fn leaving(incident: Incident, day: Day) -> Text {
   "leaving for {if is_for_lunch { "lunch" } else { "the bus" }} at {clock.text(day.must_leave)}"
 }
 
+// How a flag is put at the end of the workings.
+fn reservation(decided: Ruling) -> Text {
+  review = "the coordinator has to review the test"
+  if decided.broken_limit is some(limit) {
+    return ", but lost more than the {limit}-minute limit, so {review}"
+  }
+
+  if decided.situation.is_compromised() { ", but {review}" } else { "" }
+}
+
 fn conclusion(incident: Incident, decided: Ruling) -> Text {
   day = decided.situation.day
   match decided.outcome {
-    :finished(end) if decided.broken_limit is some(limit) => "Had the full time by {clock.text(end)}, but lost more than the {limit}-minute limit, so the coordinator has to review the test."
-    :finished(end) if decided.situation.is_compromised() =>
-      "Had the full time by {clock.text(end)}, but the coordinator has to review the test."
-    :finished(end) => "Had the full time by {clock.text(end)}."
+    :finished(end) => "Had the full time by {clock.text(end)}{reservation(decided)}."
+    :handed_in(end) => "Handed in at {clock.text(end)}{reservation(decided)}."
     :resume(from, finish) => {
       pause = if pauses_for_lunch(decided) { ", with a pause for lunch," } else { "" }
       "Working from {clock.text(from)}{pause} ends at {clock.text(finish)}. That fits before {leaving(incident, day)}."

@@ -168,7 +168,7 @@ test "a pupil is told of a supervised lunch just when she may work after one tha
   may_work_after_lunch = match decided.outcome {
     :resume(_, finish) => finish > day.lunch.until
     :wait(back_by) => back_by >= day.lunch.until
-    :makeup(_) | :finished(_) => false
+    :makeup(_) | :finished(_) | :handed_in(_) => false
   }
 
   for told in [instructions(decided).join(" "), slip(decided).1] {

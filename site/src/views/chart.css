@@ -79,6 +79,7 @@
 }
 
 .kind-waiting { background: color-mix(in srgb, var(--wait) 17%, var(--sheet)); border: 1px dotted var(--wait); color: var(--wait) }
+.kind-waived { background: var(--sheet); border: 1px dashed var(--muted-foreground); color: var(--muted-foreground) }
 .kind-deferred { background: color-mix(in srgb, var(--makeup) 8%, var(--sheet)); border: 1px dashed var(--makeup); color: var(--makeup) }
 
 .must-leave, .swatch.leave { width: 4px; border-radius: 2px; background: var(--foreground) }

@@ -13,8 +13,8 @@ pub view Chart(incident: Incident, groups: List<Group>, now: Minute, detail: Det
   live stretches = @lanes.flat_map(lane => lane)
   live last = @stretches.map(stretch => stretch.until).max() else 0
 
-  // A mistyped late start may be before the class's.
-  live first = groups.map(group => group.story.ruling.situation.day.start).min()
+  // A mistyped late start or hand-in may be before the class's start.
+  live first = @stretches.map(stretch => stretch.from).min()
   live axis = timeline.axis(min(@first else incident.sitting.start, incident.sitting.start), @last)
 
   <div class="chart detail-{detail.name}">
@@ -77,6 +77,9 @@ view Lane(group: Group, stretches: List<Stretch>, axis: Axis, detail: Detail) {
     <span class="label">
       <span class="names">{wording.few_names(group.pupils)}</span>
       for tag in wording.tags(group) { <small>{tag}</small> }
+      if detail != :sketch and @decided.outcome is :handed_in(_) {
+        <small>{wording.balance(@decided)}</small>
+      }
     </span>
   </span>
   <span class="track" role="img" aria-label={timeline.describe(stretches)}>

@@ -1,6 +1,7 @@
 // Steps that several page tests take.
 import json
 import test_tabs { BrowserTab, css, open_blank_tab, role }
+import ../rules/clock { Minute }
 import ../rules/example
 import ../rules/incident { Incident, Pupil }
 
@@ -36,6 +37,18 @@ pub fn room_12_where(names: [Str], make_change: fn(edit Pupil)) -> Incident {
   var room = example.room_12()
   for edit pupil in room.pupils {
     if names.has(pupil.name) { make_change(edit pupil) }
+  }
+
+  room
+}
+
+// Room 12, where these pupils handed in at these times.
+pub fn room_12_handing_in(times: [(Str, Minute)]) -> Incident {
+  var room = example.room_12()
+  for edit pupil in room.pupils {
+    for (name, minute) in times {
+      if pupil.name == name { pupil.hand_in = :at(minute) }
+    }
   }
 
   room

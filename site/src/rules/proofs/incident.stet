@@ -20,7 +20,8 @@ proof fn a_stop_holds(before: Incident, after: Incident, pupil: Pupil, minute: M
   prove every later: Minute {
     since = plan.story_of(after, pupil, later).ruling
     if minute <= later {
-      since.owed == then.owed and (then.outcome is not :makeup(_) or since.outcome is :makeup(_))
+      since.owed == then.owed
+        and (then.outcome is not :makeup(_) or since.outcome is :makeup(_) | :handed_in(_))
     }
   } by {
     stopped = plan.story_of(after, pupil, later).ruling.situation

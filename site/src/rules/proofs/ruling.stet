@@ -44,7 +44,7 @@ pub proof fn a_stop_holds(
   require is_stopped_at(before, after, minute), minute <= later
   claim decide(after, later, limit).owed == decide(before, minute, limit).owed
   claim if decide(before, minute, limit).outcome is :makeup(_) {
-    decide(after, later, limit).outcome is :makeup(_)
+    decide(after, later, limit).outcome is :makeup(_) | :handed_in(_)
   }
 
   prove open_minutes(after.day, 0, minute) == open_minutes(before.day, 0, minute)

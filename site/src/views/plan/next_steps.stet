@@ -71,11 +71,16 @@ view Finishing(batch: Batch) {
 }
 
 view Finished(batch: Batch) {
-  :finished(end) = batch.ruling.outcome else return
+  end = batch.ruling.outcome.end() else return
+  is_early = batch.ruling.outcome is :handed_in(_)
 
-  <Figure big={clock.text(end)} small="Nothing owed"/>
+  <Figure
+    big={clock.text(end)}
+    small={if is_early { wording.balance(batch.ruling) } else { "Nothing owed" }}
+  />
   <div class="told">
     <Names batch={batch}/>
+    if is_early { <small>"Handed in early."</small> }
     for line in wording.flag(batch.ruling) { <small>{line}</small> }
   </div>
 }

@@ -3,7 +3,7 @@ import ../../rules/clock { at }
 import ../../rules/example
 import ../../rules/incident { Incident }
 import ../../rules/interruption { Interruption, Wave }
-import ../helpers { open_with, small_class }
+import ../helpers { fill, open_with, room_12_handing_in, rows_of, small_class }
 
 with test_tabs
 
@@ -162,4 +162,76 @@ test "losing exactly the limit isn't flagged, and a minute more is" {
     expect tab.texts(css(".outcome-card li", showing: "Aisha")) == [row]
     tab.close()
   }
+}
+
+test "pupils who handed in are finished, with their minutes waived on every part of the plan" {
+  set_time_limit(120s)
+  room = room_12_handing_in([
+    ("Ben", at(10, 25)), ("Jonah", at(10, 25)), ("Theo", at(10, 28)), ("Aisha", at(10, 41)),
+  ])
+  tab = open_with(room, "/?plan=steps")
+  tab.resize(1280, 1600)
+  expect tab.texts(css("h1"))
+    == ["16 can resume, 1 is waiting, 3 need a makeup and 4 have finished."]
+  expect tab.texts(css(".outcome-card.verdict-finished li")) == [
+    "10:25 am 35 minutes waived Ben and Jonah Handed in early.",
+    "10:28 am 32 minutes waived Theo Handed in early.",
+    "10:41 am 32 minutes waived Aisha Handed in early.",
+  ]
+  expect tab.texts(css(".verdict-wait .told p")) == ["Zoe"]
+  expect tab.texts(css(".lane .label", showing: "Ben"))
+    == ["Ben and Jonah Handed in at 10:25 am 35 minutes waived"]
+  expect tab.texts(css(".kind-waived b")) == ["35", "32", "32"]
+  tab.click(css("summary", showing: "Ben"))
+  expect tab.texts(css(".workings li")) == [
+    "Allowed 60 minutes, from 10:00 am.",
+    "Worked 25 minutes, which leaves 60 − 25 = 35 minutes waived.",
+    "Handed in at 10:25 am.",
+  ]
+
+  tab.click("Desk slips")
+  expect tab.texts(css("main li", showing: "Ben"))
+    == ["Ben You're finished You handed in at 10:25 am, with 35 minutes waived."]
+
+  tab.click("Incident note")
+  note = tab.texts(css("article p"))
+  expect note.has("Theo handed in early, at 10:28 am.")
+  expect note.has("Ben and Jonah: handed in at 10:25 am, with 35 minutes waived.")
+  expect note.filter(line => line.contains("Still out")) == [
+    "Network failure at 10:28 am: everyone except Ben, Ivy, Jonah, Omar and Theo. Back at 10:41 am: Aisha, Caleb, Elena, Finn, Grace, Hana, Mateo, Nora, Priya, Quinn, Rosa, Uma, Victor and Wren. Back at 10:52 am: Dara, Kofi, Lily and Sam. Still out: Zoe.",
+  ]
+  expect note.has(
+    "Out of the room without an adult at 10:33 am: Jonah. Back at 10:38 am. Jonah had already handed in."
+  )
+
+  tab.click("Every pupil")
+  rows: List<Text> = [
+    "Aisha 28 32 waived 60 13 Finished Handed in at 10:41 am",
+    "Ben 25 35 waived 60 0 Finished Handed in at 10:25 am",
+    "Jonah 25 35 waived 60 0 Finished Handed in at 10:25 am",
+    "Theo 28 32 waived 60 0 Finished Handed in at 10:28 am",
+  ]
+  expect rows_of(tab, ["Aisha", "Ben", "Jonah", "Theo"]) == rows
+  fill(tab, "As of", "230")
+  tab.click("They kept working")
+  expect tab.value("As of") == "2:30 pm" and rows_of(tab, ["Aisha", "Ben", "Jonah", "Theo"]) == rows
+}
+
+test "a pupil who handed in is flagged if she had lost more than the limit, or left alone earlier" {
+  set_time_limit(120s)
+  var room = room_12_handing_in([("Aisha", at(11, 25)), ("Jonah", at(11, 20))])
+  (room.interruptions[0].back, room.now) = (:at(at(11, 20)), at(11, 28))
+  tab = open_with(room, "/?plan=pupils")
+  expect rows_of(tab, ["Aisha", "Ben"]) == [
+    "Aisha 33 27 waived 60 52 Finished Handed in at 11:25 am. {flag}",
+    "Ben 36 24 60 52 Makeup Kept out for too long",
+  ]
+
+  tab.click("Policy")
+  tab.type("Most minutes that may be lost", "52")
+  tab.click("Done")
+  expect rows_of(tab, ["Aisha", "Jonah"]) == [
+    "Aisha 33 27 waived 60 52 Finished Handed in at 11:25 am",
+    "Jonah 28 32 waived 60 52 Finished Handed in at 11:20 am. The coordinator has to review this test.",
+  ]
 }

@@ -14,6 +14,7 @@ data Row {
   allowance: Int,
   worked: Int,
   owed: Int,
+  is_waived: Bool,
   lost: Int,
   stopped: Int,
   verdict: Verdict,
@@ -32,6 +33,7 @@ fn row_for(entry: Entry) -> Row {
     allowance: decided.situation.day.allowance,
     worked: decided.worked,
     owed: decided.owed,
+    is_waived: decided.outcome is :handed_in(_),
     lost: entry.story.lost(),
     stopped: entry.story.stopped(),
     verdict: decided.outcome.verdict(),
@@ -59,6 +61,8 @@ pub view EveryPupil() {
       view cell(row, field) {
         if field == "verdict" {
           <span class="verdict verdict-{row.verdict.name}">{row.verdict.label}</span>
+        } else if field == "owed" and row.is_waived {
+          "{row.owed} waived"
         } else {
           {@table.cell_text(row, field)}
         }
