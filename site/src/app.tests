@@ -52,10 +52,11 @@ test "a proctor goes from the first screen to a plan for her own class" {
   fill(tab, "Time out for trip 1", "1255")
   fill(tab, "Time back for trip 1", "104")
   tab.click("Next")
-  tab.click("Nobody")
-  tab.click("Next")
-  tab.click("Nobody")
-  tab.click("Next")
+  for _ in [Step.talk, Step.stopped, Step.handed_in] {
+    tab.click("Nobody")
+    tab.click("Next")
+  }
+
   tab.type("The time now", "105")
   tab.click("See the plan")
 
@@ -82,6 +83,17 @@ test "every screen fits a small phone" {
   }
 }
 
+test "the questions are in one row on a laptop and a phone" {
+  set_time_limit(120s)
+  tab = open_with(example.room_12(), "/?ask=what")
+  for width in [360, 390, 450, 1024, 1216, 1280] {
+    tab.resize(width, 740)
+    links = tab.bounding_boxes(css("nav a"))
+    expect links.size == 11 and links.all(link => link.y == links[0].y)
+    expect tab.is_visible(css("nav .name", text: "Handed in")) == (width >= 1216)
+  }
+}
+
 test "a new question starts at its top, with the focus on its heading" {
   tab = open_with(example.room_12(), "/?ask=who")
   tab.resize(390, 600)
@@ -101,7 +113,9 @@ test "damaged answers give a blank guide, and not a broken one" {
 
 test "clicking and typing at random breaks nothing" {
   set_time_limit(120s)
-  for address in ["/?ask=what", "/?ask=back", "/?ask=left", "/?ask=stopped", "/?plan=steps"] {
+  for address in [
+    "/?ask=what", "/?ask=back", "/?ask=left", "/?ask=stopped", "/?ask=handed_in", "/?plan=steps",
+  ] {
     tab = open_with(example.room_12(), address)
     tab.run_random_steps(25)
     tab.close()
@@ -263,6 +277,7 @@ test "pupils who were stopped before the time was first given keep their makeups
   tab.click("I stopped someone at another time")
   pick(tab, "Pupils in stop 2", "Jonah")
   fill(tab, "Time of stop 2", "1038")
+  tab.click("Next")
   tab.click("Next")
   tab.type("The time now", "1120")
   tab.click("See the plan")

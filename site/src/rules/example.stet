@@ -66,6 +66,7 @@ pub fn room_12() -> Incident {
     },
     is_sitting_checked: true,
     nobody_stopped: true,
+    nobody_handed_in: true,
     now: at(10, 55),
   }
 

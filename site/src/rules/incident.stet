@@ -102,6 +102,7 @@ pub data Incident {
   nobody_left: Bool = false,
   discussed: Who = :unanswered,
   nobody_stopped: Bool = false,
+  nobody_handed_in: Bool = false,
   now: Minute? = none,
   remarks: Text = "",
   // An id is never used again, so a new pupil can't inherit the answers of one who was removed.
@@ -110,19 +111,22 @@ pub data Incident {
 
 pub Incident is Json
 
-// This has no value in answers that were saved before the guide asked who was stopped.
-data StopAnswer { nobody_stopped: Bool? = none }
+// Each of these has no value in answers that were saved before the guide asked its question.
+data NewerAnswers { nobody_stopped: Bool? = none, nobody_handed_in: Bool? = none }
 
-StopAnswer is Json
+NewerAnswers is Json
 
-// Such answers keep the plan that they had. If they had none yet, the question is asked.
+// Such answers keep the plan that they had. If they had none yet, the questions are asked.
 pub fn from_saved(text: Str) -> Incident? {
   saved = try json.try_decode<Incident>(text)
-  if json.try_decode<StopAnswer>(text)?.nobody_stopped is not none { return saved }
-  Incident {
+  given = try json.try_decode<NewerAnswers>(text)
+  assumed = Incident {
     ..saved,
-    nobody_stopped: questions.open_steps(saved) == [:stopped] and saved.stops().is_empty(),
+    nobody_stopped: given.nobody_stopped else saved.stops().is_empty(),
+    nobody_handed_in: given.nobody_handed_in else true,
   }
+
+  if assumed != saved and questions.open_steps(assumed).is_empty() { assumed } else { saved }
 }
 
 fn Incident.new_id(edit self) -> Int {
@@ -253,6 +257,40 @@ pub fn Incident.say_nobody_stopped(edit self) {
 
   @interruptions = @interruptions.filter(each => each.cause != :stopped)
   @nobody_stopped = true
+}
+
+pub fn Incident.early_finishers(self) -> List<Pupil> {
+  @pupils.filter(pupil => pupil.hand_in != :no)
+}
+
+// Says that just these pupils handed in early. Those who were named already keep their times.
+pub fn Incident.name_early_finishers(edit self, ids: [PupilId]) {
+  claim self == Incident { ..old self, pupils: @pupils, nobody_handed_in: false }
+  claim @pupils.size == (old @pupils).size and every index, pupil in @pupils {
+    before = (old @pupils)[index]
+    pupil == Pupil { ..before, hand_in: pupil.hand_in }
+      and (pupil.hand_in != :no) == ids.has(pupil.id)
+      and (pupil.hand_in == :no or before.hand_in == :no or pupil.hand_in == before.hand_in)
+  }
+
+  for edit pupil in @pupils {
+    if not ids.has(pupil.id) {
+      pupil.hand_in = :no
+    } else if pupil.hand_in == :no {
+      pupil.hand_in = :untimed
+    }
+  }
+
+  @nobody_handed_in = false
+}
+
+pub fn Incident.say_nobody_handed_in(edit self) {
+  claim self == Incident { ..old self, pupils: @pupils, nobody_handed_in: true }
+  claim @pupils.size == (old @pupils).size
+    and every index, pupil in @pupils { pupil == Pupil { ..(old @pupils)[index], hand_in: :no } }
+
+  @name_early_finishers([])
+  @nobody_handed_in = true
 }
 
 // All that the plan says about this pupil is the same, whatever time it's made for.
@@ -391,7 +429,7 @@ pub fn Incident.for_next_test(self) -> Incident {
   // No answer about the last test is taken for granted in the next.
   claim result.interruptions.is_empty() and result.discussed == :unanswered and result.now is none
   claim not result.is_sitting_checked and not result.nobody_left and result.remarks.is_empty()
-  claim not result.nobody_stopped
+  claim not result.nobody_stopped and not result.nobody_handed_in
 
   pupils = @pupils.map(pupil => Pupil { ..pupil, attendance: :on_time, hand_in: :no })
   Incident { sitting: @sitting, policy: @policy, pupils, next_id: @next_id }

@@ -148,9 +148,27 @@ test "an incident reads back as it was saved" (incident: Incident) {
 // What the release before the question about stops would have saved.
 fn reopened(incident: Incident) -> Incident? {
   from_saved(
-    json.encode(Incident { ..incident, nobody_stopped: false })
+    before_hand_ins(Incident { ..incident, nobody_stopped: false })
       .replace(`"nobody_stopped":false,`, "")
   )
+}
+
+// What the release before attendance and hand-ins would have saved.
+fn before_hand_ins(incident: Incident) -> Text {
+  text = json.encode(Incident { ..incident, nobody_handed_in: false })
+    .replace(`"nobody_handed_in":false,`, "")
+    .replace(`,"attendance":"on_time","hand_in":"no"`, "")
+  expect not text.contains("hand") and not text.contains("attendance")
+  text
+}
+
+test "older answers are taken to say that nobody handed in only if they had a plan" {
+  room = example.room_12()
+  expect from_saved(before_hand_ins(room)) == room
+  for unfinished in [Incident { ..room, now: none }, Incident { ..room, nobody_stopped: false }] {
+    expect from_saved(before_hand_ins(unfinished))
+      == Incident { ..unfinished, nobody_handed_in: false }
+  }
 }
 
 test "older answers are taken to say that nobody was stopped only if they had a plan with no stop" {
@@ -176,6 +194,7 @@ test "any one entry is enough for the answers to count as begun" (given: Inciden
     Incident { nobody_left: given.nobody_left },
     Incident { discussed: given.discussed },
     Incident { nobody_stopped: given.nobody_stopped },
+    Incident { nobody_handed_in: given.nobody_handed_in },
     Incident { now: given.now },
     Incident { remarks: given.remarks },
   ]

@@ -1,8 +1,10 @@
 // The guide's questions, and what's still missing or impossible in the answers to each.
 import unicode
 import ./clock { Minute }
+import ./day { open_minutes }
 import ./incident { Incident, Pupil }
 import ./interruption { Interruption, Return, Who, is_named }
+import ./plan
 import ./wording
 
 part proofs/questions
@@ -16,6 +18,7 @@ pub table Step | label: Str      | question: Str {
   left         | "Left the room" | "Did anyone leave the room?"
   talk         | "Talked"        | "Did anyone discuss the questions?"
   stopped      | "Stopped"       | "Did you stop anyone's test?"
+  handed_in    | "Handed in"     | "Did anyone hand in early?"
   now          | "Time now"      | "What time is it now?"
 }
 
@@ -42,6 +45,7 @@ pub fn problems(incident: Incident, step: Step) -> List<Text> {
     :left => trip_problems(incident)
     :talk => talk_problems(incident)
     :stopped => stop_problems(incident)
+    :handed_in => hand_in_problems(incident)
     :now => now_problems(incident)
   }
 }
@@ -64,6 +68,7 @@ pub spec fn is_complete(incident: Incident) -> Bool {
     and (incident.discussed == :nobody or names_someone(incident, incident.discussed))
     and names_nobody_absent(incident, incident.discussed)
     and (incident.nobody_stopped or any each in incident.interruptions { each.cause == :stopped })
+    and are_hand_ins_possible(incident)
     and incident.now is some(now)
     and is_nobody_ahead_of(incident, now)
     and every each in incident.interruptions {
@@ -91,8 +96,30 @@ spec fn are_starts_possible(incident: Incident) -> Bool {
 
 spec fn is_nobody_ahead_of(incident: Incident, now: Minute) -> Bool {
   every pupil in incident.pupils {
-    if pupil.attendance is :late(start) { start <= now }
+    not (pupil.attendance is :late(start) and start > now)
+      and not (pupil.hand_in is :at(minute) and minute > now)
   }
+}
+
+spec fn are_hand_ins_possible(incident: Incident) -> Bool {
+  (incident.nobody_handed_in or any pupil in incident.pupils { pupil.hand_in != :no })
+    and every pupil in incident.pupils { is_hand_in_possible(incident, pupil) }
+}
+
+// She had begun, had time left and hadn't had to go, and wasn't in the middle of lunch or of
+// anything that kept her out.
+spec fn is_hand_in_possible(incident: Incident, pupil: Pupil) -> Bool {
+  :at(minute) = pupil.hand_in else return pupil.hand_in == :no
+  today = plan.story_of(incident, pupil, minute).ruling.situation.day
+  pupil.attendance != :absent
+    and today.start < minute <= today.must_leave
+    and open_minutes(today, 0, minute) < today.allowance
+    and not (today.lunch.from < minute < today.lunch.until)
+    and every each in incident.interruptions {
+      if is_named(each.who, pupil.id) and each.from is some(from) and from < minute {
+        each.return_of(pupil.id) is :at(back) and back <= minute
+      }
+    }
 }
 
 // "Everyone" means those present.
@@ -173,7 +200,8 @@ pub fn latest_time(incident: Incident) -> Minute {
     (returns.map(back => back.minute()) + [each.from]).filter_map(minute => minute)
   })
 
-  latest = times.max() else return incident.sitting.start
+  hand_ins = incident.pupils.filter_map(pupil => pupil.handed_in_at())
+  latest = (times + hand_ins).max() else return incident.sitting.start
   min(latest + 5, clock.last_minute)
 }
 
@@ -336,6 +364,45 @@ fn stop_problems(incident: Incident) -> List<Text> {
   )
 }
 
+fn hand_in_problems(incident: Incident) -> List<Text> {
+  claim result.is_empty() == are_hand_ins_possible(incident)
+
+  if incident.early_finishers().is_empty() and not incident.nobody_handed_in {
+    return ["Say whether anyone handed in early."]
+  }
+
+  incident.pupils.filter_map(pupil => hand_in_problem(incident, pupil))
+}
+
+fn hand_in_problem(incident: Incident, pupil: Pupil) -> Text? {
+  claim (result is none) == is_hand_in_possible(incident, pupil)
+
+  if pupil.hand_in == :no { return none }
+  if not pupil.is_present() {
+    return "{pupil.name} is marked absent, and so can't have handed in."
+  }
+
+  minute = pupil.handed_in_at() else return "Say when {pupil.name} handed in."
+  story = plan.story_of(incident, pupil, minute)
+  today = story.ruling.situation.day
+  refusal: Text = "{pupil.name} can't have handed in early at {clock.text(minute)}"
+  if minute <= today.start {
+    return "{refusal}, having begun at {clock.text(today.start)}."
+  }
+
+  if story.ruling.outcome is :finished(end) {
+    return "{refusal}: time was up at {clock.text(end)}."
+  }
+
+  if minute > today.must_leave {
+    return "{refusal}, having had to leave at {clock.text(today.must_leave)}."
+  }
+
+  if today.lunch.from < minute < today.lunch.until { return "{refusal}: that's during lunch." }
+  met = try story.setbacks.first_where(each => each.gap.covers(minute))
+  "{refusal}, while kept from working. {wording.setback(met)}."
+}
+
 fn now_problems(incident: Incident) -> List<Text> {
   now = incident.now else return ["Say what time it is."]
   interruptions = incident.interruptions.filter(each => (each.from else 0) > now).map(title_of)
@@ -347,6 +414,10 @@ fn now_problems(incident: Incident) -> List<Text> {
 fn ahead_of(pupil: Pupil, now: Minute) -> Text? {
   if pupil.late_start() is some(start) and start > now {
     return "{pupil.name} began at {clock.text(start)}"
+  }
+
+  if pupil.handed_in_at() is some(minute) and minute > now {
+    return "{pupil.name} handed in at {clock.text(minute)}"
   }
 
   none

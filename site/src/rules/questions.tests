@@ -11,7 +11,8 @@ fn after(step: Step, make_change: fn(edit Incident)) -> List<Text> {
 
 test "the example is complete, and a blank incident takes no answer for granted" {
   expect open_steps(example.room_12()).is_empty()
-  expect open_steps(Incident {}) == [:sitting, :pupils, :what, :left, :talk, :stopped, :now]
+  expect open_steps(Incident {})
+    == [:sitting, :pupils, :what, :left, :talk, :stopped, :handed_in, :now]
   expect not Step.all.any(step => is_answered(Incident {}, step))
 }
 
@@ -92,4 +93,46 @@ test "nobody leaves the room, or is stopped, before her start" {
   room.stop([2], at(10, 49))
   expect all_problems(room)
     == ["Ben didn't begin until 10:50 am, and so can't have been stopped at 10:49 am."]
+}
+
+// What's wrong if this pupil handed in at `minute`, and it's 2:00.
+fn on_handing_in(take room: Incident, name: Str, minute: Minute) -> List<Text> {
+  room.now = at(14, 0)
+  for edit pupil in room.pupils {
+    if pupil.name == name { pupil.hand_in = :at(minute) }
+  }
+
+  all_problems(room)
+}
+
+// The minutes of the morning at which she could have, as the first and last of each run.
+fn times_to_hand_in(room: Incident, name: Str) -> List<Text> {
+  possible = List
+    .filled_by(160, n => at(9, 55) + n)
+    .filter(minute => on_handing_in(room, name, minute).is_empty())
+  firsts = possible.filter(minute => not possible.has(minute - 1))
+  lasts = possible.filter(minute => not possible.has(minute + 1))
+  List.filled_by(firsts.size, n => "{clock.face(firsts[n])}-{clock.face(lasts[n])}")
+}
+
+test "a hand-in is within her own time, and at most at the edge of lunch or an outage" {
+  set_time_limit(120s)
+  var room = room_with_late([("Finn", at(10, 35))])
+  room.stop([room.pupils[2].id], at(10, 55))
+  expect times_to_hand_in(room, "Ivy") == ["10:01-10:59"]
+  expect times_to_hand_in(room, "Mateo") == ["10:01-10:28", "10:47-11:18"]
+  expect times_to_hand_in(room, "Zoe") == ["10:01-10:28"]
+  expect times_to_hand_in(room, "Lily") == ["10:01-10:28", "10:52-11:15"]
+  expect times_to_hand_in(room, "Caleb") == ["10:01-10:28", "10:41-10:55"]
+  expect times_to_hand_in(room, "Finn") == ["10:41-11:30", "12:00-12:10"]
+}
+
+test "a hand-in that's refused says why" {
+  room = example.room_12()
+  expect on_handing_in(room, "Ben", at(10, 0))
+    == ["Ben can't have handed in early at 10:00 am, having begun at 10:00 am."]
+  expect on_handing_in(room, "Lily", at(11, 16))
+    == ["Lily can't have handed in early at 11:16 am, having had to leave at 11:15 am."]
+  expect on_handing_in(room, "Hana", at(11, 31))
+    == ["Hana can't have handed in early at 11:31 am: that's during lunch."]
 }

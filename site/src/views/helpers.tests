@@ -44,7 +44,7 @@ pub fn room_12_where(names: [Str], make_change: fn(edit Pupil)) -> Incident {
 
 // Room 12, where these pupils handed in at these times.
 pub fn room_12_handing_in(times: [(Str, Minute)]) -> Incident {
-  var room = example.room_12()
+  var room = Incident { ..example.room_12(), nobody_handed_in: false }
   for edit pupil in room.pupils {
     for (name, minute) in times {
       if pupil.name == name { pupil.hand_in = :at(minute) }

@@ -15,11 +15,11 @@ nav { grid-column: 1 / -1; display: flex; flex-wrap: wrap; justify-content: spac
 nav a {
   display: flex;
   align-items: center;
-  gap: 0.45rem;
-  padding: 0.3rem;
+  gap: 0.3rem;
+  padding: 0.25rem;
   border-radius: 2rem;
   color: var(--muted-foreground);
-  font-size: 0.9rem;
+  font-size: 0.85rem;
   text-decoration: none;
   white-space: nowrap;
 }
@@ -30,9 +30,9 @@ nav a[aria-current] { background: var(--sheet); box-shadow: 0 0 0 1.5px var(--wo
 .dot { display: grid; place-items: center; width: 1.6rem; height: 1.6rem; border-radius: 50%; background: var(--rule); color: var(--foreground); font-size: 0.8rem; font-weight: 700 }
 .answered .dot { background: var(--worked); color: var(--sheet) }
 .ready .dot { background: var(--resume); color: var(--sheet) }
-.name { padding-right: 0.5rem }
-@media (width < 74rem) { .name { display: none } }
-@media (width < 26rem) { nav a { padding: 0.15rem } }
+.name { padding-right: 0.3rem }
+@media (width < 76rem) { .name { display: none } }
+@media (width < 28rem) { nav { gap: 0 } nav a { padding: 0.1rem } }
 
 .question { display: grid; grid-template-columns: minmax(0, 1fr); gap: 1.2rem; max-width: none }
 h1 { margin: 0.15rem 0 0; font-size: clamp(1.6rem, 3vw, 2.1rem); font-weight: 700; line-height: 1.15 }

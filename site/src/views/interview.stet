@@ -8,6 +8,7 @@ import ./chart { Chart }
 import ./steps/what { WhatFields }
 import ./steps/who { WhoFields }
 import ./steps/back { BackFields }
+import ./steps/handed_in { HandedInFields }
 import ./steps/left { LeftFields }
 import ./steps/now { NowFields }
 import ./steps/stopped { StoppedFields }
@@ -77,6 +78,7 @@ view Question(step: Step) {
       :left => <LeftFields/>
       :talk => <TalkFields/>
       :stopped => <StoppedFields/>
+      :handed_in => <HandedInFields/>
       :now => <NowFields/>
     }
     <div class="moves">

@@ -33,6 +33,7 @@ spec fn is_settled(incident: Incident, step: Step) -> Bool {
             and names_someone(incident, each.who)
             and were_all_there(incident, each))
       }
+    :handed_in => are_hand_ins_possible(incident)
     :now => incident.now is some(now)
       and is_nobody_ahead_of(incident, now)
       and every each in all { (each.from else 0) <= now }

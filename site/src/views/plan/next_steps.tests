@@ -70,6 +70,7 @@ test "there's no plan while a question is open" {
     "Did anyone leave the room?",
     "Did anyone discuss the questions?",
     "Did you stop anyone's test?",
+    "Did anyone hand in early?",
     "What time is it now?",
   ]
 }
@@ -83,6 +84,7 @@ test "a time isn't given to the whole class if one pupil has another" {
   ]
   (answers.nobody_left, answers.discussed, answers.now) = (true, :nobody, at(10, 15))
   answers.say_nobody_stopped()
+  answers.say_nobody_handed_in()
   expect open_with(answers, "/?plan=steps").texts(css(".outcome-card li"))
     == ["11:10 am 55 minutes owed Ada, Ben, Cy, Di and Ed", "11:25 am 70 minutes owed Flo"]
 }
@@ -94,6 +96,7 @@ test "a pupil who may still be waiting at lunch is told that it's supervised" {
   ]
   (answers.nobody_left, answers.discussed, answers.now) = (true, :nobody, at(11, 20))
   answers.say_nobody_stopped()
+  answers.say_nobody_handed_in()
   expect open_with(answers, "/?plan=steps").texts(css(".verdict-wait .told")) == [
     "Ada Any later than 12:10 pm, and it's a makeup. If still out, go to a supervised lunch, 11:30 to 12:00.",
   ]

@@ -38,6 +38,7 @@ test "an empty makeup list says so" {
   ]
   (answers.nobody_left, answers.discussed, answers.now) = (true, :nobody, at(10, 15))
   answers.say_nobody_stopped()
+  answers.say_nobody_handed_in()
   expect open_with(answers, "/?plan=makeups").is_visible("Nobody needs a makeup.")
 }
 

@@ -40,6 +40,7 @@ test "a class that's all locked out comes back a few at a time" {
   ]
   (answers.nobody_left, answers.discussed, answers.now) = (true, :nobody, at(10, 25))
   answers.say_nobody_stopped()
+  answers.say_nobody_handed_in()
   tab = open_with(answers, "/?plan=steps")
   expect tab.texts(css(".told p")) == ["The whole class"]
   tab.click("Clear")
@@ -177,6 +178,7 @@ test "two pupils who left together and come back together stay in one group" {
   ]
   (answers.discussed, answers.now, answers.next_id) = (:nobody, at(10, 30), 60)
   answers.say_nobody_stopped()
+  answers.say_nobody_handed_in()
   tab = open_with(answers, "/?plan=steps")
   fill(tab, "Time back for Ada and Ben", "1028")
   tab.click("Back in")

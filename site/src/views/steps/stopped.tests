@@ -21,6 +21,7 @@ test "she's reminded who talked or left alone, and if she stopped nobody they fi
   expect tab.texts(css(".problems li")) == ["Say whether you stopped anyone's test."]
   tab.click("Nobody")
   tab.click("Next")
+  tab.click("Next")
   tab.type("The time now", "1120")
   tab.click("See the plan")
   expect tab.texts(css(".outcome-card.verdict-finished li", showing: "Caleb"))

@@ -8,9 +8,7 @@ pub view WhoFields() {
   if @happened.is_empty() {
     <p class="hint">"First " <a href="?ask=what">"say what happened"</a> "."</p>
   } else {
-    <p class="hint">
-      "Leave out anyone who could keep working, or who had already handed the test in."
-    </p>
+    <p class="hint">"Leave out anyone who could keep working."</p>
   }
   for interruption in @happened {
     <section class="block" aria-label={questions.title_of(interruption)}>

@@ -1,0 +1,70 @@
+import icons { Icon }
+import ../../rules/clock { Minute }
+import ../../rules/incident { Pupil }
+import ../../state
+import ../fields { TimeField }
+import ../pickers { NamesPicker }
+
+pub view HandedInFields() {
+  var has_said_yes = false
+  live early = state.answers.early_finishers()
+  live ids = @early.map(pupil => pupil.id)
+  live is_yes = not @early.is_empty() or (@has_said_yes and not state.answers.nobody_handed_in)
+
+  fn say_yes() {
+    @has_said_yes = true
+    state.change((edit it) => it.nobody_handed_in = false)
+  }
+
+  <p class="hint">
+    "A pupil who handed in is finished at that time. The minutes that she had left are waived."
+  </p>
+  <div class="choices">
+    <button
+      type="button"
+      class="choice"
+      aria-pressed={state.answers.nobody_handed_in}
+      on.click={state.change((edit it) => it.say_nobody_handed_in())}
+    >
+      <Icon name={icons.check}/>"Nobody"
+    </button>
+    <button type="button" class="choice" aria-pressed={@is_yes} on.click={say_yes()}>
+      <Icon name={icons.file_check}/>"Someone handed in"
+    </button>
+  </div>
+  if @is_yes {
+    <section class="block" aria-label="Hand-ins">
+      <div>
+        <NamesPicker
+          label="Pupils who handed in"
+          offered={state.answers.offered_for(:only(@ids))}
+          chosen={@ids}
+          on.change={state.change((edit it) => it.name_early_finishers(value))}
+        />
+      </div>
+      for pupil in @early { <HandIn pupil={pupil}/> }
+    </section>
+  }
+}
+
+view HandIn(pupil: Pupil) {
+  fn give_time(time: Minute?) {
+    state.change((edit it) => {
+      it.change_pupil(
+        pupil.id,
+        (edit her) => her.hand_in = if time is some(minute) { :at(minute) } else { :untimed },
+      )
+      it.nobody_handed_in = false
+    })
+  }
+
+  <div class="hand-in">
+    <strong>{pupil.name}</strong>
+    <TimeField
+      aria-label="Time that {pupil.name} handed in"
+      placeholder="Time"
+      minute={pupil.handed_in_at()}
+      on.change={give_time(value)}
+    />
+  </div>
+}
