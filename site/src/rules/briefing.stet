@@ -3,7 +3,7 @@
 import ./clock { Minute }
 import ./day { is_locked_out, is_open, lost_minutes, open_minutes }
 import ./incident { Incident, Pupil }
-import ./interruption { is_named }
+import ./interruption { PupilId, is_named }
 import ./plan { Entry }
 import ./questions
 import ./ruling { Ruling, Verdict }
@@ -239,6 +239,38 @@ pub proof fn unlisted_clocks_have_stopped(incident: Incident, now: Minute, later
       prove open_minutes(today, now, later) == 0
     }
   }
+}
+
+// What a pupil on the makeup list would give up by handing in. She waives more than her makeup if
+// she has been taken to be working since.
+pub data Stake { pupil: Pupil, makeup: Int, waived: Int }
+
+pub fn at_stake(incident: Incident, now: Minute, ids: [PupilId], minute: Minute) -> List<Stake> {
+  // It has just those of the pupils who are on the makeup list, with the minutes that it gives them.
+  claim every pupil in incident.pupils {
+    if ids.has(pupil.id) and plan.story_of(incident, pupil, now).ruling.outcome is :makeup(_) {
+      any stake in result { stake.pupil == pupil }
+    }
+  }
+
+  claim every stake in result {
+    listed = plan.story_of(incident, stake.pupil, now).ruling
+    ids.has(stake.pupil.id) and listed.outcome is :makeup(_) and stake.makeup == listed.owed
+  }
+
+  incident.pupils.filter_map(pupil => {
+    if not ids.has(pupil.id) { return none }
+    listed = plan.story_of(incident, pupil, now).ruling
+    if listed.outcome is not :makeup(_) { return none }
+    waived = plan.story_of(incident, Pupil { ..pupil, hand_in: :at(minute) }, now).ruling.owed
+    Stake { pupil, makeup: listed.owed, waived }
+  })
+}
+
+// Such as "Lily would give up a makeup of 29 minutes."
+pub fn Stake.text(self) -> Text {
+  in_all: Text = if @waived == @makeup { "" } else { ", and waive {@waived} in all" }
+  "{@pupil.name} would give up a makeup of {wording.minutes(@makeup)}{in_all}."
 }
 
 // From her restart, a pupil's finishing time is her owed minutes on the clock, and lunch as well

@@ -293,6 +293,25 @@ pub fn Incident.say_nobody_handed_in(edit self) {
   @nobody_handed_in = true
 }
 
+// Records that these pupils handed in. A pupil hands in once, so an earlier record stands.
+pub fn Incident.hand_in(edit self, ids: [PupilId], minute: Minute) {
+  claim self == Incident { ..old self, pupils: @pupils, nobody_handed_in: false }
+  claim @pupils.size == (old @pupils).size and every index, pupil in @pupils {
+    before = (old @pupils)[index]
+    pupil == if ids.has(before.id) and before.hand_in == :no {
+      Pupil { ..before, hand_in: :at(minute) }
+    } else {
+      before
+    }
+  }
+
+  for edit pupil in @pupils {
+    if ids.has(pupil.id) and pupil.hand_in == :no { pupil.hand_in = :at(minute) }
+  }
+
+  @nobody_handed_in = false
+}
+
 // All that the plan says about this pupil is the same, whatever time it's made for.
 pub spec fn is_unaffected(before: Incident, after: Incident, pupil: Pupil) -> Bool {
   every now: Minute {

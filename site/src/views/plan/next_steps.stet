@@ -7,7 +7,7 @@ import ../../rules/wording
 import ../../state
 import ../chart { Chart }
 import ./paper { PrintedFor }
-import ./updates { BackIn, StopTests }
+import ./updates { BackIn, HandIn, StopTests }
 
 pub view NextSteps() {
   <PrintedFor/>
@@ -29,6 +29,7 @@ pub view NextSteps() {
       </Card>
     </div>
   </div>
+  <HandIn/>
   <section class="sheet">
     <h2>"Where the minutes went"</h2>
     <p class="hint screen-only">

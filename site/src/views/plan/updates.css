@@ -5,3 +5,6 @@
 
 .back-in { grid-column: 1 / -1; padding: 0.5rem 0.5rem 0.5rem 0.8rem; border-radius: var(--radius); background: var(--desk) }
 .entry { display: flex; gap: 0.5rem; margin-left: auto }
+
+.hand-in { display: flex; flex-flow: row wrap; align-items: center; gap: 0.5rem 1rem; max-width: none; padding-block: 0.8rem }
+.whose { flex: 1 1 14rem; min-width: 0 }

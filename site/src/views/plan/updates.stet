@@ -1,7 +1,8 @@
 // The controls that keep the plan up to date as the morning goes on.
 import icons { Icon }
+import widgets/dialog
 import widgets/toasts
-import ../../rules/briefing
+import ../../rules/briefing { Stake }
 import ../../rules/clock { Minute }
 import ../../rules/incident { Incident, Pupil }
 import ../../rules/interruption { PupilId }
@@ -9,7 +10,12 @@ import ../../rules/questions
 import ../../rules/wording
 import ../../state
 import ../fields { FixedTimeField, TimeField }
+import ../pickers { NamesPicker }
 import ../time_now
+
+fn first_problem(answers: Incident) -> Text? {
+  questions.open_steps(answers).first().map(step => questions.problems(answers, step)[0])
+}
 
 // A change that would reopen a question is refused, so that a slip doesn't take the plan away.
 fn update(make_change: fn(edit Incident)) -> ignorable Bool {
@@ -17,8 +23,7 @@ fn update(make_change: fn(edit Incident)) -> ignorable Bool {
   state.change((edit it) => {
     var changed = copy it
     make_change(edit changed)
-    problem =
-      questions.open_steps(changed).first().map(step => questions.problems(changed, step)[0])
+    problem = first_problem(changed)
     if problem is none { it = changed }
   })
 
@@ -122,6 +127,72 @@ pub view BackIn(pupils: List<Pupil>) {
         on.change={@back = value}
       />
       <button disabled={@returning.is_empty()}>"Back in"</button>
+    </span>
+  </form>
+}
+
+pub view HandIn() {
+  var picked: List<PupilId> = []
+  var handed_in: Minute? = none
+  live offered = state.answers.present().filter(pupil => pupil.hand_in == :no)
+  live chosen = ids(@offered).filter(id => @picked.has(id))
+
+  // Nothing is at stake in a hand-in that will be refused.
+  fn stakes(minute: Minute) -> List<Stake> {
+    var changed = copy state.answers
+    changed.hand_in(@chosen, minute)
+    if first_problem(changed) is not none { return [] }
+    briefing.at_stake(state.answers, state.now, @chosen, minute)
+  }
+
+  action record() {
+    skip if running
+
+    minute = @handed_in else return
+
+    // Another tab may change who is on the makeup list, even while she's being asked.
+    var agreed = List<Stake>()
+    loop {
+      state.catch_up()
+      asked = stakes(minute)
+      if asked.all(stake => agreed.has(stake)) { break }
+      if not await dialog.confirm(
+        "Take {wording.few_names(asked.map(stake => stake.pupil))} off the makeup list?",
+        asked.map(stake => stake.text()).join(" "),
+        accept: "Record the hand-in",
+        is_destructive: true,
+      ) {
+        return
+      }
+
+      agreed = asked
+    }
+
+    pupils = copy @chosen
+    if pupils.is_empty() or not update((edit it) => it.hand_in(pupils, minute)) { return }
+    @picked = []
+    @handed_in = none
+  }
+
+  <form class="sheet hand-in screen-only" aria-label="Record a hand-in" on.submit={record()}>
+    <strong>"Did someone hand in early?"</strong>
+    <div class="whose">
+      <NamesPicker
+        label="Pupils who handed in"
+        offered={@offered}
+        chosen={@chosen}
+        on.change={@picked = value}
+      />
+    </div>
+    <span class="entry">
+      <TimeField
+        aria-label="Time handed in"
+        placeholder="Time"
+        required
+        minute={@handed_in}
+        on.change={@handed_in = value}
+      />
+      <button disabled={@chosen.is_empty()}>"Handed in"</button>
     </span>
   </form>
 }

@@ -1,10 +1,10 @@
 import json
-import test_tabs { BrowserTab, css, wait }
+import test_tabs { BrowserTab, css, role, wait }
 import time
 import ../../rules/clock { at }
 import ../../rules/example
 import ../../rules/interruption { Interruption }
-import ../helpers { fill, open_with, small_class }
+import ../helpers { fill, open_with, pick, rows_of, small_class }
 
 with test_tabs
 
@@ -218,4 +218,76 @@ test "minutes under a stop are shown apart from lost ones, in the chart, working
     "Lily 31 29 60 24 20 Makeup Not enough time left today",
     "Theo 28 32 60 212 0 Makeup Not enough time left today",
   ]
+}
+
+fn hand_in(tab: BrowserTab, names: [Str], typed: Str) {
+  for name in names { pick(tab, "Pupils who handed in", name) }
+  fill(tab, "Time handed in", typed)
+  tab.click("Handed in")
+}
+
+test "a hand-in asks before it takes a pupil off the makeup list, and Undo takes it back" {
+  set_time_limit(120s)
+  tab = open_example()
+  saved = tab.stored(:local, "incident")
+  hand_in(tab, ["Lily"], "1055")
+  expect tab.texts(css("dialog p")) == ["Lily would give up a makeup of 29 minutes."]
+  tab.click("Cancel")
+  expect tab.stored(:local, "incident") == saved and tab.is_disabled("Undo")
+
+  tab.click("Handed in")
+  tab.click("Record the hand-in")
+  tab.click("Every pupil")
+  expect rows_of(tab, ["Lily"]) == ["Lily 31 29 waived 60 24 Finished Handed in at 10:55 am"]
+  tab.click("Change answers")
+  tab.click("Handed in")
+  expect tab.value("Time that Lily handed in") == "10:55 am"
+  expect tab.attribute("Nobody", "aria-pressed") == "false"
+  tab.click("Undo")
+  expect tab.stored(:local, "incident") == saved
+  expect makeup_minutes(tab) == ["18 min", "18 min", "29 min"]
+}
+
+test "it asks only about those on the makeup list, and gives all that an earlier time waives" {
+  set_time_limit(120s)
+  tab = open_example()
+  hand_in(tab, ["Ben", "Caleb"], "1050")
+  expect tab.texts(css("dialog p"))
+    == ["Caleb would give up a makeup of 18 minutes, and waive 23 in all."]
+  tab.click("Record the hand-in")
+  hand_in(tab, ["Ivy"], "1054")
+  expect tab.count(css("dialog")) == 0 and tab.value("Time handed in") == ""
+
+  // Nobody hands in twice.
+  tab.type("Pupils who handed in", "en")
+  expect tab.texts(role(:option)) == ["Elena", "Wren"]
+  tab.press("escape")
+
+  tab.click("Every pupil")
+  expect rows_of(tab, ["Ben", "Caleb", "Ivy"]) == [
+    "Ben 37 23 waived 60 13 Finished Handed in at 10:50 am",
+    "Caleb 37 23 waived 60 13 Finished Handed in at 10:50 am. The coordinator has to review this test.",
+    "Ivy 54 6 waived 60 0 Finished Handed in at 10:54 am",
+  ]
+}
+
+test "an impossible hand-in is refused without asking, and the plan stays" {
+  tab = open_example()
+  hand_in(tab, ["Lily"], "1056")
+  expect tab.is_visible("Lily handed in at 10:56 am: that's later than the time now, 10:55 am.")
+  expect tab.count(css("dialog")) == 0 and tab.is_disabled("Undo")
+}
+
+test "a hand-in asks again if another tab puts more at stake while it's asking" {
+  set_time_limit(120s)
+  tab = open_example()
+  hand_in(tab, ["Ben", "Lily"], "1055")
+  var room = example.room_12()
+  room.discussed = :only([room.pupils[1].id])
+  tab.store(:local, "incident", json.encode(room), is_heard: false)
+  tab.click("Record the hand-in")
+  expect tab.texts(css("dialog p"))
+    == ["Ben would give up a makeup of 18 minutes. Lily would give up a makeup of 29 minutes."]
+  tab.click("Cancel")
+  expect tab.stored(:local, "incident") == json.encode(room)
 }
