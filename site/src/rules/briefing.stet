@@ -246,7 +246,8 @@ pub proof fn unlisted_clocks_have_stopped(incident: Incident, now: Minute, later
 pub data Stake { pupil: Pupil, makeup: Int, waived: Int }
 
 pub fn at_stake(incident: Incident, now: Minute, ids: [PupilId], minute: Minute) -> List<Stake> {
-  // It has just those of the pupils who are on the makeup list, with the minutes that it gives them.
+  // It has just those of the pupils who are on the makeup list, with the minutes that it gives
+  // them.
   claim every pupil in incident.pupils {
     if ids.has(pupil.id) and plan.story_of(incident, pupil, now).ruling.outcome is :makeup(_) {
       any stake in result { stake.pupil == pupil }
@@ -271,6 +272,28 @@ pub fn at_stake(incident: Incident, now: Minute, ids: [PupilId], minute: Minute)
 pub fn Stake.text(self) -> Text {
   in_all: Text = if @waived == @makeup { "" } else { ", and waive {@waived} in all" }
   "{@pupil.name} would give up a makeup of {wording.minutes(@makeup)}{in_all}."
+}
+
+// In a plan that's shown, a pupil who handed in is finished at that time, and waives at least a
+// minute. Nothing that began earlier was still keeping her out, so she can't lose a makeup that
+// way.
+pub proof fn hand_ins_are_freely_made(
+  incident: Incident,
+  pupil: Pupil,
+  minute: Minute,
+  now: Minute,
+) {
+  require questions.is_complete(incident), incident.now == now
+  require incident.pupils.has(pupil), pupil.hand_in == :at(minute)
+
+  spec decided = plan.story_of(incident, pupil, now).ruling
+  claim decided.outcome == :handed_in(minute) and decided.owed > 0
+  claim every gap in decided.situation.day.gaps { gap.until is some(until) and until <= minute }
+
+  plan.gaps_are_met(incident, pupil, now)
+  prove every met in plan.met_by(incident, pupil) {
+    met.gap.until is some(until) and until <= minute
+  }
 }
 
 // From her restart, a pupil's finishing time is her owed minutes on the clock, and lunch as well

@@ -298,11 +298,12 @@ pub fn Incident.hand_in(edit self, ids: [PupilId], minute: Minute) {
   claim self == Incident { ..old self, pupils: @pupils, nobody_handed_in: false }
   claim @pupils.size == (old @pupils).size and every index, pupil in @pupils {
     before = (old @pupils)[index]
-    pupil == if ids.has(before.id) and before.hand_in == :no {
-      Pupil { ..before, hand_in: :at(minute) }
-    } else {
-      before
-    }
+    pupil
+      == if ids.has(before.id) and before.hand_in == :no {
+        Pupil { ..before, hand_in: :at(minute) }
+      } else {
+        before
+      }
   }
 
   for edit pupil in @pupils {

@@ -1,6 +1,6 @@
 // From the proctor's answers to a ruling for every pupil, and the groups that the class falls into.
 import ./clock { Minute }
-import ./day { Day, Gap, is_locked_out, is_open, open_minutes }
+import ./day { Day, Gap, is_locked_out, is_open, lost_minutes, open_minutes }
 import ./incident { Incident, Pupil, touches }
 import ./interruption { Cause, Interruption, is_named }
 import ./policy { ExtraTime }
@@ -83,9 +83,6 @@ pub fn story_of(incident: Incident, pupil: Pupil, now: Minute) -> Story {
       and not decided.situation.discussed
       and not decided.situation.left_alone
   }
-
-  // A late pupil is charged for no minute from before she began.
-  claim if pupil.attendance is :late(start) { result.ruling.worked <= max(0, now - start) }
 
   sitting = incident.sitting
   setbacks = by_the_clock(incident.interruptions.filter_map(each => setback_of(each, pupil)))
@@ -215,8 +212,73 @@ pub proof fn any_stop_holds(
   held = story_of(incident, pupil, later).ruling.situation.day
   free = story_of(unstopped, pupil, minute).ruling.situation.day
   prove every at in 0..minute { is_open(held, at) == is_open(free, at) }
-  prove open_minutes(held, 0, minute) == open_minutes(free, 0, minute)
-  prove open_minutes(held, minute, later) == 0
+  end = pupil.handed_in_at() else later
+  prove open_minutes(held, 0, min(minute, end)) == open_minutes(free, 0, min(minute, end))
+  prove open_minutes(held, min(minute, end), min(later, end)) == 0
+}
+
+// A late pupil is charged for no minute from before she began, and loses none of those either.
+pub proof fn nothing_counts_before_a_start(
+  incident: Incident,
+  pupil: Pupil,
+  start: Minute,
+  now: Minute,
+) {
+  require pupil.attendance == :late(start)
+
+  spec decided = story_of(incident, pupil, now).ruling
+  spec today = decided.situation.day
+  claim decided.worked <= max(0, now - start) and lost_minutes(today, start) == 0
+
+  until = ruling.counted_until(decided.situation, now)
+  prove open_minutes(today, 0, min(start, until)) == 0
+  prove open_minutes(today, min(start, until), until) <= until - min(start, until)
+}
+
+// Leaving out what doesn't touch a pupil never charges her for a minute that she was kept out in.
+pub proof fn no_outage_is_overlooked(
+  incident: Incident,
+  pupil: Pupil,
+  now: Minute,
+  minute: Minute,
+) {
+  spec situation = story_of(incident, pupil, now).ruling.situation
+  claim if minute < ruling.counted_until(situation, now) and is_open(situation.day, minute) {
+    every each in incident.interruptions {
+      if is_named(each.who, pupil.id) and each.from is some(from) and from <= minute {
+        each.return_of(pupil.id) is :at(back) and back <= minute
+      }
+    }
+  }
+}
+
+// Once a pupil has handed in, the plan says of her what it would have said at that minute, knowing
+// only of what had begun before it.
+pub proof fn a_hand_in_is_final(incident: Incident, pupil: Pupil, minute: Minute, later: Minute) {
+  require pupil.hand_in == :at(minute), 0 < minute <= later
+  require every each in incident.interruptions { each.from is not none }
+
+  spec then = story_of(incident.as_of(minute - 1), pupil, minute)
+  spec since = story_of(incident, pupil, later)
+  claim (since.ruling.worked, since.ruling.owed) == (then.ruling.worked, then.ruling.owed)
+  claim since.ruling.outcome == then.ruling.outcome
+  claim since.ruling.broken_limit == then.ruling.broken_limit
+  claim since.ruling.situation == then.ruling.situation and since.setbacks == then.setbacks
+
+  what_begins_later_is_not_met(incident.interruptions, pupil, minute)
+  prove since.setbacks == then.setbacks
+  prove identical(since.ruling.situation, then.ruling.situation)
+}
+
+// However one pupil is marked, the plan has the same entry for each of the others.
+pub proof fn a_mark_is_her_own(before: Incident, after: Incident, marked: Int, now: Minute) {
+  require after
+    == Incident { ..before, pupils: after.pupils, nobody_handed_in: after.nobody_handed_in }
+  require after.pupils.size == before.pupils.size
+  require every index, pupil in before.pupils { index == marked or after.pupils[index] == pupil }
+  claim every index, entry in entries_of(before, now) {
+    index == marked or entries_of(after, now)[index] == entry
+  }
 }
 
 pub fn entries_of(incident: Incident, now: Minute) -> List<Entry> {

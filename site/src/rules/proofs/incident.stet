@@ -29,9 +29,8 @@ proof fn a_stop_holds(before: Incident, after: Incident, pupil: Pupil, minute: M
     // She has the gaps that she had, and the stop.
     plan.gaps_are_met(before, pupil, minute)
     plan.gaps_are_met(after, pupil, later)
-    prove stopped.day.gaps.has(day.Gap { from: minute, until: none })
-
-    if minute <= later {
+    if pupil.is_touched_by(after.interruptions[before.interruptions.size]) and minute <= later {
+      prove stopped.day.gaps.has(day.Gap { from: minute, until: none })
       ruling.a_stop_holds(then.situation, stopped, minute, later, before.policy.most_minutes_lost)
     }
   }

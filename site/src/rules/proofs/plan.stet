@@ -14,3 +14,15 @@ proof fn lone_trips_are_met(incident: Incident, pupil: Pupil) {
   claim incident.interruptions.any(each => each.cause == :left_alone and pupil.is_touched_by(each))
     == met_by(incident, pupil).any(met => met.cause == :left_alone)
 }
+
+proof fn what_begins_later_is_not_met(all: [Interruption], pupil: Pupil, minute: Minute) {
+  require pupil.hand_in == :at(minute)
+  claim all
+      .filter(each => each.from is some(from) and from <= minute - 1)
+      .filter_map(each => setback_of(each, pupil))
+    == all.filter_map(each => setback_of(each, pupil))
+
+  if all.size > 0 {
+    what_begins_later_is_not_met(all[..all.size - 1], pupil, minute)
+  }
+}

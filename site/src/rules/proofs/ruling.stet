@@ -47,7 +47,8 @@ pub proof fn a_stop_holds(
     decide(after, later, limit).outcome is :makeup(_) | :handed_in(_)
   }
 
-  prove open_minutes(after.day, 0, minute) == open_minutes(before.day, 0, minute)
+  until = counted_until(before, minute)
+  prove open_minutes(after.day, 0, until) == open_minutes(before.day, 0, until)
   prove open_minutes(after.day, minute, later) == 0
 
   less_time_never_helps(before.day.back_at(minute), after.day.back_at(later), limit)
