@@ -232,7 +232,6 @@ pub proof fn nothing_counts_before_a_start(
 
   until = ruling.counted_until(decided.situation, now)
   prove open_minutes(today, 0, min(start, until)) == 0
-  prove open_minutes(today, min(start, until), until) <= until - min(start, until)
 }
 
 // Leaving out what doesn't touch a pupil never charges her for a minute that she was kept out in.
