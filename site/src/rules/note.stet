@@ -209,6 +209,10 @@ fn outcomes(entries: [Entry]) -> List<Text> {
   prove every entry in entries {
     any line in lines { is_line_for(line, entry, entries) }
   } by {
+    verdict = entry.story.ruling.outcome.verdict()
+    prove Verdict.all.has(verdict)
+    prove every batch in briefing.batches(entries, verdict) { batches.has(batch) }
+    prove any batch in batches { briefing.stands_for(batch.ruling, entry.story.ruling) }
     if batches.find_where(batch => briefing.stands_for(batch.ruling, entry.story.ruling))
         is some(index) {
       told_in_the_same_words(batches[index].pupils, batches[index].ruling, entry.story.ruling)
