@@ -50,3 +50,16 @@ test "the stretches join up, and add up to the ruling's own figures" (sketch: Sk
 
 expect axis(at(9, 50), at(11, 12)).ticks().map(clock.face)
   == ["10:00", "10:15", "10:30", "10:45", "11:00", "11:15"]
+
+test "a hand-in ends her lane, but for the minutes that she waived" {
+  situation = Situation {
+    day: morning([gap(at(10, 10), at(10, 15))]),
+    discussed: false,
+    left_alone: false,
+    handed_in: at(10, 25),
+  }
+
+  ruled = ruling.decide(situation, at(14, 0), 45)
+  expect (past(ruled, []) + future(ruled, [])).map(each => (each.kind, each.minutes()))
+    == [(:worked, 10), (:lost, 5), (:worked, 10), (:waived, 40)]
+}

@@ -241,3 +241,27 @@ test "a stop alone loses nothing, but can break the limit" {
     "The policy allows 45 minutes to be lost, so the rest is given at a makeup.",
   ]
 }
+
+test "nothing that's said of a hand-in offers its minutes, or says that she had them" (
+  sketch: Sketch,
+  end: Soon,
+  limit: Few,
+  discussed: Bool,
+  left_alone: Bool,
+) {
+  situation = ruling.Situation { day: sketch.day(), discussed, left_alone, handed_in: end }
+  decided = ruling.decide(situation, 200, limit)
+  if decided.owed == 0 { return }
+  lines = workings(Incident {}, Story { extra: :standard, setbacks: [], ruling: decided })
+  for told in said(decided) + lines {
+    expect not ["owed", "full time", "all of your", "makeup", "still have"].any(
+      words => told.replace("Allowed", "").contains(words)
+    )
+  }
+
+  is_flagged = discussed or left_alone or decided.kept_out() > limit
+  for told in [instructions(decided).join(" "), lines.join(" "), slip(decided).1] {
+    expect told.contains("{minutes(decided.owed)} waived")
+    expect told.contains("coordinator has to review") == (is_flagged and told != slip(decided).1)
+  }
+}
