@@ -49,8 +49,8 @@ pub view EveryPupil() {
     data_table.column("worked", "Worked", width: 110),
     data_table.column("owed", "Owed", width: 110),
     data_table.column("allowance", "Allowance", width: 130),
-    data_table.column("lost", "Lost", width: 110),
-    data_table.column("stopped", "Stopped", hidden: @rows.all(row => row.stopped == 0), width: 120),
+    data_table.column("lost", "Lost", width: 80),
+    data_table.column("stopped", "Stopped", hidden: @rows.all(row => row.stopped == 0), width: 105),
     data_table.column("verdict", "Outcome", width: 140, cell_class: "card-top"),
     data_table.column("details", "Details", sortable: false, cell_class: "wrap"),
   ]
