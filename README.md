@@ -96,8 +96,9 @@ The brief leaves the policy open, so this one is made up, and is no real distric
   - a hand-in is in the middle of lunch, or of anything that keeps her out, which includes a stop.
     The minute when that begins or ends will do.
 - The note counts only those who began. Its account of an outage or a stop leaves out a pupil who was
-  absent, began after it was over or had handed in. A trip after a hand-in stays on record, and the
-  note says that she had handed in.
+  absent, began after it was over or had handed in. As before, it names one whose time was already
+  up, if the proctor did. A trip after a hand-in stays on record, and the note says that she had
+  handed in.
 - Keeping the class for the next test clears the marks and the hand-ins.
 
 ## What's proved
@@ -107,19 +108,25 @@ These hold for any answers, unless they say otherwise. The claims are in site/sr
 **Each pupil's ruling** (`day`, `policy`, `interruption`, `ruling` and `plan`)
 
 - Worked plus owed is the allowance, and neither is negative. Worked is the number of minutes so far,
-  up to the allowance, that were after the start, before the pupil had to leave, and outside lunch
-  and every interruption that names her. So no overlap is counted twice.
+  up to the allowance, that were after her own start, before she handed in or had to leave, and
+  outside lunch and every interruption that names her. So no overlap is counted twice.
+- An absent pupil has a makeup of her whole allowance, on the same form, and no interruption touches
+  her. A late pupil has worked and lost no minute from before her start.
+- Once a pupil has handed in, her minutes, outcome and flag are the same at any later time, whatever
+  began at or after that minute. That's once each interruption has a start.
+- Changing one pupil's marks leaves every other pupil's ruling as it was.
 - An interruption ends for her at the time of the first wave that names her, or with the rest of the
   class if none does. If that gives no time, she's locked out. One that has no start counts for
   nothing, and keeps its question open.
 - The allowance is the standard time, plus 25%, 50% or 100% if she has that, rounded up.
 - The plan has exactly one ruling for each pupil, and the four outcomes' counts add up to the class.
   Making the rulings never panics or hangs.
-- A pupil is finished exactly when she's owed nothing, and the time that's given is when her
-  allowance ran out.
+- A pupil is finished exactly when she's owed nothing, or was present and has handed in. The time
+  that's given is when her allowance ran out, or else when she handed in.
 - A pupil who is told to resume restarts at her first free minute, and finishes as her owed minutes
-  run out. That's in time for her bus, and for lunch if she may not pause. By then she has lost no
-  more than the limit. She isn't locked out, and didn't discuss the questions or leave alone.
+  run out. That's in time for her bus, and for lunch if she began before it and may not pause. By
+  then she has lost no more than the limit. She isn't absent or locked out, and didn't hand in,
+  discuss the questions or leave alone.
 - Everyone who can resume under the policy is told to, and nobody is sent to a makeup who could
   finish today. The reason for a makeup is true, and "kept out for too long" counts only the minutes
   lost before she would finish.
@@ -131,8 +138,10 @@ These hold for any answers, unless they say otherwise. The claims are in site/sr
   her own outcome, times and minutes, and her own need for a different form or a review. The times
   are in order. The makeup list has just the pupils who need a makeup.
 - The pupils whom the guide offers to stop all need a makeup, going by what has begun so far, and
-  have no later stop on record. Any other pupil who needs one has such a stop, or is owed the same
-  however late it gets.
+  are present, with no later start, stop or hand-in on record. Any other pupil who needs one has
+  such a record, or is owed the same however late it gets.
+- The list of what a hand-in puts at stake has just the chosen pupils who need a makeup, each with
+  the minutes of her makeup.
 - A pupil has a flag just when she's finished and talked, left alone or lost more than the limit
   before she finished. Nobody who lost more is listed under a row that has none.
 - A pupil's form is "the same form" just when she neither talked nor left alone.
@@ -140,7 +149,7 @@ These hold for any answers, unless they say otherwise. The claims are in site/sr
   that nobody has.
 - Given the device's date and time, a plan counts as old just when the rule above says so.
 - The list of who is due back has every return that's later than the plan's time, with its own time
-  and question, and no other.
+  and question, and no other. It leaves out a pupil whom the interruption doesn't touch.
 - The chart's groups all differ in their facts, none is empty, and each holds just the pupils who
   have its facts. The order in which interruptions were entered splits nobody, once each has a start.
 
@@ -149,20 +158,25 @@ These hold for any answers, unless they say otherwise. The claims are in site/sr
 - Recording a return or a stop leaves every other pupil's ruling as it was, at any time of day.
 - A return ends each of that pupil's interruptions that was marked "Still out", and keeps the rest.
 - A stopped pupil is owed what she was at the stop, however late it gets, and if she needed a makeup
-  then, she still does. That's until she's brought back, or an answer or the policy is corrected.
-  Her minutes are kept by any stop that hasn't been ended for her, wherever and whenever it was
-  recorded.
+  then, she still does. That's until she's brought back or hands in, or an answer or the policy is
+  corrected. Her minutes are kept by any stop that hasn't been ended for her, wherever and whenever
+  it was recorded.
 - When one pupil's "Still out" is replaced with a possible time, the rule picks her to be asked about
   just if she needs a makeup and would be owed less. At the time that it gives, she still had all
   of those minutes, so a stop there keeps them.
 - Giving a wave a time changes no other wave, and filling one only takes its pupils out of the
   others. "Nobody left" removes just the trips, and "Nobody" just the stops. Keeping the class for
-  the next test keeps the policy and the day's times, and no answer about what happened.
+  the next test keeps the policy and the day's times, and no mark, hand-in or answer about what
+  happened.
+- Recording a hand-in on the plan changes just the chosen pupils, and never replaces an earlier one.
 
 **Complete answers** (`questions` and `briefing`)
 
 - Some question is open if, and only if, an answer is missing or impossible, as `is_complete` spells
-  out. That includes whether anyone was stopped. The next point is proved only for complete answers.
+  out. That includes whether anyone was stopped or handed in, and the impossible answers that are
+  listed above. The next two points are proved only for complete answers.
+- A pupil who handed in is finished at that time with at least a minute waived, and all that had
+  kept her out was over by then.
 - A finishing time is the restart plus the minutes owed, plus lunch just when the pupil pauses for
   it.
 
@@ -173,7 +187,8 @@ code makes no requests (package.stet).
 
 ## What's only tested
 
-- The words for each outcome, the summary, the rest of the note, and the chart's stretches.
+- The words for each outcome, the summary, the rest of the note, and the chart's stretches. That
+  includes the word "waived", whom the note counts and names, and which minutes are "Stopped".
 - That the page draws what the rules give it: the lists, the flags, the chart, the tables, the slips
   and the note, as shown, copied and downloaded. Page tests read these back and compare them with
   figures that were worked by hand.
@@ -183,6 +198,9 @@ code makes no requests (package.stet).
   were stopped.
 - That each control that replaces "Still out" asks about all the pupils whom it would cost minutes,
   also after a blank or a mistyped time, and that **No** records the stop.
+- That an absent pupil gets no slip, isn't offered in the questions, and keeps her place in an outage.
+- That a hand-in on the plan asks before it gives up a makeup, and how many minutes it says are waived.
+- That the chart's numbers can be read, in Room 12 at 2:30, on a laptop and a phone.
 - That the warnings show on every part of the plan, follow the device's clock, aren't printed and
   change no answer.
 - Reading typed times and names, the words for a missing answer, and that no id is used twice.
