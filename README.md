@@ -8,7 +8,7 @@ Choose **Explore the example** to see a morning in Room 12, or **Start the quest
 Each question is put to the whole class, and you only name the pupils whose answer differs. A chart
 beside it shows the class splitting as you go. On the plan, choose a row of the chart to see its
 workings, and record late returns, stopped tests and hand-ins as they happen. **Policy** shows the
-sample policy and its three settings.
+sample policy and its four settings.
 
 There's no server. Answers stay in the browser, and a released copy opens offline once it has loaded.
 
@@ -27,6 +27,8 @@ It's written in Stet, whose pages are experimental. It has only been tried in Ch
 3. Nobody is told to resume unless all their remaining time fits before they must leave.
 4. Once a pupil has handed in, nothing that happens later changes her minutes or outcome.
 5. Marking one pupil absent, late or handed in changes nobody else's minutes or outcome.
+6. With no minutes to settle, every plan is what it was before there was such a setting.
+7. A pupil whom no outage touched has the same minutes and outcome, whatever the minutes to settle.
 
 The brief leaves the policy open, so this one is made up, and is no real district's.
 
@@ -43,8 +45,9 @@ The brief leaves the policy open, so this one is made up, and is no real distric
   has come doesn't ask.
 - Extra time is 25%, 50% or 100%, rounded up to a whole minute.
 - Pupils must leave 5 minutes before their bus, and may pause for a supervised lunch. Losing more
-  than 45 minutes means a makeup. These three are the settings. Without the pause, pupils must leave
-  at lunch. With it, anyone who may work after lunch is told that it's supervised.
+  than 45 minutes means a makeup. These three are settings, and the fourth is the minutes to settle
+  back in. Without the pause, pupils must leave at lunch. With it, anyone who may work after lunch is
+  told that it's supervised.
 - Discussing the questions, or leaving without an adult, means a makeup on a different form. If the
   pupil has already had her full time, she's finished, and is flagged for the coordinator.
 - A pupil who lost more than the limit before she finished stays finished, and is flagged too, with
@@ -69,6 +72,25 @@ The brief leaves the policy open, so this one is made up, and is no real distric
   had. If they had no plan yet, those questions are asked.
 - Answers stay in the browser's local storage. That's a limit: a browser that crashes or is killed,
   as by a power cut, can lose the last minute of entries.
+
+### Settling back in
+
+- "Minutes to settle back in" is a whole number from 0 to 10, and anything else is refused. It's 0 in
+  the sample policy, and in answers that were saved before it. Above 0, the policy has a rule for it.
+- Each time that a pupil gets back in after an outage, she has that many minutes before her clock
+  runs again. An outage is anything under "What happened?" but a stop. A stop or a trip earns none.
+- Those minutes are lost, like the outage: in the table, on the chart and toward the limit. They run
+  from her return by the wall clock, so any that fall in lunch, a stop or another interruption are
+  counted once, as that, and aren't put off until it's over.
+- A pupil who is settling is told when to start again, and isn't due back. The questions, the
+  workings and the note keep the time when she really got back in. The workings add the minutes to
+  settle to each outage of hers that has a time back.
+- A waiting pupil's deadline is for getting back in, and leaves her time to settle. So it may fall in
+  lunch, and she's then told to go to the supervised lunch if she's still out.
+- A late pupil settles after an outage that lasted past her start, and not after one that was over by
+  then.
+- Settling doesn't keep a pupil out, so she may hand in during it. Lowering the setting can put the
+  end of her time at or before her hand-in, which is then impossible, and has to be corrected.
 
 ### Absent, late and handed in
 
