@@ -6,12 +6,14 @@ import json { Json }
 import ./clock { Minute }
 
 pub type Allowance = Int where it >= 1
+pub type Settling = Int where 0 <= it <= 10, "Enter from 0 to 10 minutes."
 
 pub data Lunch { from: Minute, until: Minute }
 pub Lunch is Json
 
-// A stretch in which she couldn't work. It has no end while she's still out.
-pub data Gap { from: Minute, until: Minute? }
+// A stretch in which she couldn't work. It has no end while she's still out. `until` is when she
+// got back in, and her clock stays stopped for `settling` minutes more.
+pub data Gap { from: Minute, until: Minute?, settling: Settling = 0 }
 
 pub data Day {
   start: Minute,
@@ -26,7 +28,7 @@ pub spec fn is_open(day: Day, minute: Int) -> Bool {
   day.start <= minute < day.must_leave
     and (minute < day.lunch.from or minute >= day.lunch.until)
     and every gap in day.gaps {
-      minute < gap.from or (gap.until is some(until) and minute >= until)
+      minute < gap.from or (gap.until is some(until) and minute >= until + gap.settling)
     }
 }
 
@@ -53,9 +55,13 @@ pub spec fn is_locked_out(day: Day) -> Bool {
   not every gap in day.gaps { gap.until is not none }
 }
 
+// Whether it stops her clock in this minute.
 pub fn Gap.covers(self, minute: Int) -> Bool {
-  @from <= minute and (@until is none or minute < (@until else 0))
+  @from <= minute and (@until is none or minute < (@until else 0) + @settling)
 }
+
+// A pupil who is settling is back in, though her clock hasn't started.
+pub fn Gap.keeps_out(self, minute: Int) -> Bool { Gap { ..self, settling: 0 }.covers(minute) }
 
 pub fn Day.is_out(self, minute: Int) -> Bool { @gaps.any(gap => gap.covers(minute)) }
 
@@ -118,9 +124,18 @@ pub fn Day.is_still_out(self) -> Bool {
 pub fn Day.back_at(self, minute: Minute) -> Day {
   claim result == Day { ..self, gaps: result.gaps } and result.gaps.size == @gaps.size
   claim every index, gap in @gaps {
+    settling: Settling = if gap.from < @start and minute <= @start { 0 } else { gap.settling }
     result.gaps[index]
-      == Gap { from: gap.from, until: if gap.until is none { some(minute) } else { gap.until } }
+      == if gap.until is none { Gap { from: gap.from, until: minute, settling } } else { gap }
   }
 
-  Day { ..self, gaps: @gaps.map(gap => Gap { from: gap.from, until: gap.until else minute }) }
+  Day { ..self, gaps: @gaps.map(gap => @ended(gap, minute)) }
+}
+
+fn Day.ended(self, gap: Gap, minute: Minute) -> Gap {
+  if gap.until is not none { return gap }
+
+  // What's over by the time that a late pupil begins doesn't touch her, so she doesn't settle.
+  if gap.from < @start and minute <= @start { return Gap { from: gap.from, until: minute } }
+  Gap { ..gap, until: minute }
 }

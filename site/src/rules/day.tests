@@ -1,6 +1,8 @@
 import ./clock { at }
 
-pub fn gap(from: Minute, until: Minute?) -> Gap { Gap { from, until } }
+pub fn gap(from: Minute, until: Minute?, settling: Settling = 0) -> Gap {
+  Gap { from, until, settling }
+}
 
 // An hour's test from 10:00, with lunch from 11:30 to 12:00 and a bus to catch at 2:40.
 pub fn morning(gaps: List<Gap>) -> Day {
@@ -49,4 +51,28 @@ test "a pupil who is still out has no finishing time until she's back" {
   expect day.worked(at(11, 0)) == 25
   expect day.finish() is none
   expect day.back_at(at(10, 45)).finish() == at(11, 20)
+}
+
+test "the minutes to settle are lost, and any that overlap lunch or another gap count once" {
+  outage = gap(at(10, 20), at(10, 30), settling: 3)
+  expect (morning([outage]).lost(at(10, 40)), morning([outage]).finish()) == (13, at(11, 13))
+  expect morning([outage, gap(at(10, 31), at(10, 35))]).finish() == at(11, 15)
+  expect morning([outage, gap(at(10, 31), at(10, 35), settling: 3)]).finish() == at(11, 18)
+  for (back, lost, finish) in [
+    (at(11, 29), 40, at(12, 10)), (at(11, 57), 40, at(12, 10)), (at(11, 58), 41, at(12, 11)),
+  ] {
+    day = morning([gap(at(10, 50), back, settling: 3)])
+    expect (day.lost(at(13, 0)), day.finish()) == (lost, finish)
+  }
+}
+
+test "settling may run past the end of the day" {
+  day = morning([gap(at(10, 50), clock.last_minute, settling: 10)])
+  expect (day.worked(clock.last_minute), day.finish()) == (50, none)
+}
+
+test "a pupil who is still out will settle too, unless she's back by her start" {
+  day = morning([gap(at(9, 50), none, settling: 3)])
+  expect day.back_at(at(10, 0)).finish() == at(11, 0)
+  expect day.back_at(at(10, 1)).finish() == at(11, 4)
 }

@@ -1,5 +1,5 @@
 import ./clock { at }
-import ./day { Gap, Lunch, gap, morning }
+import ./day { Gap, Lunch, Settling, gap, morning }
 
 fn plainly(day: Day) -> Situation { Situation { day, discussed: false, left_alone: false } }
 
@@ -40,6 +40,14 @@ test "a pupil who is still out waits until the limit or the bus rules her out" {
   expect outcome(Day { ..day, must_leave: at(11, 25) }, at(10, 40)) == :wait(at(10, 55))
 }
 
+test "a deadline leaves time to settle, within the limit and before the bus" {
+  day = morning([gap(at(10, 30), none, settling: 3)])
+  expect outcome(day, at(11, 12)) == :wait(at(11, 12))
+  expect outcome(day, at(11, 13)) == :makeup(:out_too_long)
+  expect outcome(Day { ..day, must_leave: at(11, 25) }, at(10, 40)) == :wait(at(10, 52))
+  expect outcome(Day { ..day, must_leave: at(11, 25) }, at(10, 53)) == :makeup(:no_time)
+}
+
 test "talking about the questions, or leaving alone, means a makeup however much time there is" {
   situation = plainly(morning([gap(at(10, 30), at(10, 35))]))
   expect decide(Situation { ..situation, discussed: true }, at(10, 40), 45).outcome
@@ -52,13 +60,20 @@ test "talking about the questions, or leaving alone, means a makeup however much
 type Offset = Int where 0 <= it <= 120
 type Short = Int where 1 <= it <= 40
 
-pub data Sketch { allowance: Short, gaps: List<(Offset, Short?)>, lunch: Offset, leave: Offset }
+pub data Sketch {
+  allowance: Short,
+  gaps: List<(Offset, Short?, Settling?)>,
+  lunch: Offset,
+  leave: Offset,
+}
 
 pub fn Sketch.day(self) -> Day {
   Day {
     start: 10,
     allowance: @allowance,
-    gaps: @gaps[..min(@gaps.size, 4)].map(((from, length)) => gap(from, length.map(n => from + n))),
+    gaps: @gaps[..min(@gaps.size, 4)].map(
+      ((from, length, settling)) => gap(from, length.map(n => from + n), settling: settling else 0)
+    ),
     lunch: Lunch { from: @lunch, until: @lunch + 15 },
     must_leave: 40 + @leave,
   }
@@ -71,6 +86,8 @@ fn minutes_left_on_paper(day: Day) -> List<Int> {
   sheet.retain(minute => minute < day.lunch.from or minute >= day.lunch.until)
   for each_gap in day.gaps {
     sheet.retain(minute => minute < each_gap.from or minute >= (each_gap.until else 9999))
+    back = each_gap.until else continue
+    for settled in 0..each_gap.settling { sheet.retain(minute => minute != back + settled) }
   }
 
   sheet
@@ -95,11 +112,12 @@ test "a waiting pupil can resume if she's back by the deadline, and not after" (
   out_from: Offset,
   waited: Short,
   limit: Offset,
+  settling: Settling,
 ) {
   var day = sketch.day()
   now = out_from / 3 + waited / 4
   day.gaps.retain(each_gap => each_gap.from <= now)
-  day.gaps.push(gap(out_from / 3, none))
+  day.gaps.push(gap(out_from / 3, none, settling: settling))
   :wait(back_by) = decide(plainly(day), now, limit).outcome else return
   for back in now..back_by + 20 {
     later = decide(plainly(day.back_at(back)), now, limit)

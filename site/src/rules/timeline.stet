@@ -41,7 +41,11 @@ pub fn future(decided: Ruling, stops: [Gap]) -> List<Stretch> {
       runs(now, finish, minute => kind_of(day, minute, :owed, why_out(stops, minute)))
     :wait(back_by) => {
       at_worst = day.back_at(back_by)
-      runs(now, at_worst.finish() else now, minute => kind_of(at_worst, minute, :owed, :waiting))
+      runs(
+        now,
+        at_worst.finish() else now,
+        minute => kind_of(at_worst, minute, :owed, why_idle(at_worst, minute)),
+      )
     }
     :makeup(_) => {
       from = max(day.start, min(now, day.must_leave))
@@ -56,6 +60,11 @@ fn kind_of(day: Day, minute: Minute, working: Kind, out: Kind) -> Kind {
 
 fn why_out(stops: [Gap], minute: Minute) -> Kind {
   if stops.any(stop => stop.covers(minute)) { :stopped } else { :lost }
+}
+
+// She can't wait through the minutes that she'll need to settle.
+fn why_idle(at_worst: Day, minute: Minute) -> Kind {
+  if at_worst.gaps.any(gap => gap.keeps_out(minute)) { :waiting } else { :lost }
 }
 
 // Joins neighboring minutes of the same kind.

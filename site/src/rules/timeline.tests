@@ -25,6 +25,18 @@ test "a waiting pupil is drawn at her deadline, and a makeup from now" {
     == [(:worked, 40), (:lost, 10), (:deferred, 20)]
 }
 
+test "settling is drawn as lost, even after a deadline, but not under a stop" {
+  outage = gap(at(10, 20), at(10, 39), settling: 3)
+  expect drawn(morning([outage]), at(10, 40))
+    == [(:worked, 20), (:lost, 20), (:lost, 2), (:owed, 40)]
+  stop = gap(at(10, 40), at(10, 41))
+  expect drawn(morning([outage, stop]), at(10, 45), stops: [stop])
+    == [(:worked, 20), (:lost, 20), (:stopped, 1), (:lost, 1), (:worked, 3), (:owed, 37)]
+  still_out = Day { ..morning([gap(at(10, 40), none, settling: 3)]), must_leave: at(11, 20) }
+  expect drawn(still_out, at(10, 50))
+    == [(:worked, 40), (:lost, 10), (:waiting, 7), (:lost, 3), (:owed, 20)]
+}
+
 test "a stop is drawn apart from the outage that it overlaps, up to a restart that's to come" {
   stop = gap(at(10, 30), at(10, 50))
   expect drawn(morning([gap(at(10, 20), at(10, 35)), stop]), at(10, 45), stops: [stop])

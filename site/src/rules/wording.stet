@@ -76,7 +76,8 @@ pub fn cautions(decided: Ruling) -> List<Text> {
       if from > now { found.push("Start again at {clock.text(from)}{after}.") }
       if pauses_for_lunch(decided) { found.push("Pause for {supervised}.") }
     }
-    :wait(back_by) if now < lunch.until <= back_by =>
+    // Her deadline may be in lunch, since it leaves her time to settle.
+    :wait(back_by) if now < lunch.until and lunch.from <= back_by =>
       found.push("If still out, go to {supervised}.")
     else => {}
   }

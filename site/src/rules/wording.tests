@@ -167,6 +167,9 @@ test "a pupil is told of a supervised lunch just when she may work after one tha
   decided = decided_at(now, day)
   may_work_after_lunch = match decided.outcome {
     :resume(_, finish) => finish > day.lunch.until
+    // Only the time to settle can bring a deadline forward into lunch.
+    :wait(back_by) if day.gaps.any(each => each.until is none and each.settling > 0) =>
+      back_by >= day.lunch.from
     :wait(back_by) => back_by >= day.lunch.until
     :makeup(_) | :finished(_) | :handed_in(_) => false
   }
@@ -174,6 +177,12 @@ test "a pupil is told of a supervised lunch just when she may work after one tha
   for told in [instructions(decided).join(" "), slip(decided).1] {
     expect told.contains("supervised lunch") == (may_work_after_lunch and now < day.lunch.until)
   }
+}
+
+test "a waiting pupil is sent to the supervised lunch if settling puts her deadline in it" {
+  decided = decided_at(at(11, 0), morning([gap(at(10, 45), none, settling: 3)]))
+  expect decided.outcome == :wait(at(11, 57))
+  expect cautions(decided) == ["If still out, go to a supervised lunch, 11:30 to 12:00."]
 }
 
 test "the workings count a late restart that's still to come" {
