@@ -183,6 +183,13 @@ test "older answers are taken to say that nobody was stopped only if they had a 
   expect reopened(room) == room and questions.open_steps(room).is_empty()
 }
 
+test "answers that were saved before there was time to settle open with none" {
+  room = example.room_12()
+  older = json.encode(room).replace(`,"minutes_to_settle":0`, "")
+  expect not older.contains("settle") and room.policy.minutes_to_settle == 0
+  expect from_saved(older) == room
+}
+
 test "any one entry is enough for the answers to count as begun" (given: Incident) {
   blank = Incident {}
   with_one_entry: List<Incident> = [

@@ -22,6 +22,8 @@ pub table Cause   | label: Str                 | noun: Str {
 
 pub fn Cause.is_trip(self) -> Bool { self is :left_with_adult | :left_alone }
 
+pub fn Cause.is_outage(self) -> Bool { self != :stopped and not @is_trip() }
+
 pub type Who = unanswered | nobody | everyone | only(List<PupilId>)
 
 // What the claims mean by an answer that names a pupil. The code has its own version, `Who.has`.

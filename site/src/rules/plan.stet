@@ -1,6 +1,6 @@
 // From the proctor's answers to a ruling for every pupil, and the groups that the class falls into.
 import ./clock { Minute }
-import ./day { Day, Gap, is_locked_out, is_open, lost_minutes, open_minutes }
+import ./day { Day, Gap, Settling, is_locked_out, is_open, lost_minutes, open_minutes }
 import ./incident { Incident, Pupil, touches }
 import ./interruption { Cause, Interruption, is_named }
 import ./policy { ExtraTime }
@@ -34,12 +34,28 @@ pub data Entry { pupil: Pupil, story: Story }
 
 pub data Group { story: Story, pupils: List<Pupil> }
 
+// What the claims mean by an outage. The code has `Cause.is_outage`.
+spec fn is_an_outage(each: Interruption) -> Bool {
+  each.cause is :network | :website | :device | :power | :alarm | :other
+}
+
 // Whether the proctor's answers say that this pupil was kept from working in this minute.
 spec fn was_kept_out(incident: Incident, pupil: Pupil, minute: Int) -> Bool {
   any each in incident.interruptions {
     touches(each, pupil)
       and (each.from is some(from) and from <= minute)
       and not (each.return_of(pupil.id) is :at(back) and back <= minute)
+  }
+}
+
+// Whether this is one of the minutes that the policy gives her after an outage.
+spec fn was_settling(incident: Incident, pupil: Pupil, minute: Int) -> Bool {
+  any each in incident.interruptions {
+    is_an_outage(each)
+      and touches(each, pupil)
+      and (each.from is some(from) and from <= minute)
+      and each.return_of(pupil.id) is :at(back)
+      and back <= minute < back + incident.policy.minutes_to_settle
   }
 }
 
@@ -50,15 +66,20 @@ spec fn has_no_return(incident: Incident, pupil: Pupil) -> Bool {
   }
 }
 
-pub fn setback_of(interruption: Interruption, pupil: Pupil) -> Setback? {
+pub fn setback_of(interruption: Interruption, pupil: Pupil, to_settle: Settling) -> Setback? {
   if not pupil.is_touched_by(interruption) { return none }
-  gap = Gap { from: try interruption.from, until: interruption.return_of(pupil.id).minute() }
+  gap = Gap {
+    from: try interruption.from,
+    until: interruption.return_of(pupil.id).minute(),
+    settling: if interruption.cause.is_outage() { to_settle } else { 0 },
+  }
+
   Setback { cause: interruption.cause, gap }
 }
 
 // Different setbacks never tie, so the order that they were entered in makes no difference.
-fn Setback.rank(self) -> (Int, Int, Int) {
-  (@gap.from, @gap.until else clock.last_minute + 1, Int(@cause))
+fn Setback.rank(self) -> (Int, Int, Int, Int) {
+  (@gap.from, @gap.until else clock.last_minute + 1, Int(@cause), @gap.settling)
 }
 
 fn by_the_clock(setbacks: [Setback]) -> List<Setback> {
@@ -84,8 +105,9 @@ pub fn story_of(incident: Incident, pupil: Pupil, now: Minute) -> Story {
       and not decided.situation.left_alone
   }
 
-  sitting = incident.sitting
-  setbacks = by_the_clock(incident.interruptions.filter_map(each => setback_of(each, pupil)))
+  (sitting, to_settle) = (incident.sitting, incident.policy.minutes_to_settle)
+  setbacks =
+    by_the_clock(incident.interruptions.filter_map(each => setback_of(each, pupil, to_settle)))
   day = Day {
     start: incident.start_of(pupil),
     allowance: policy.allowance(sitting.length, pupil.extra),
@@ -138,7 +160,8 @@ spec fn is_faithful(incident: Incident, pupil: Pupil, now: Minute, decided: Ruli
       is_open(day, minute)
         == (start <= minute < must_leave
           and not (sitting.lunch.from <= minute < sitting.lunch.until)
-          and not was_kept_out(incident, pupil, minute))
+          and not was_kept_out(incident, pupil, minute)
+          and not was_settling(incident, pupil, minute))
     }
 }
 
@@ -163,7 +186,9 @@ spec fn is_safe(incident: Incident, pupil: Pupil, decided: Ruling) -> Bool {
 
 // What a pupil met, in no particular order.
 pub spec fn met_by(incident: Incident, pupil: Pupil) -> [Setback] {
-  incident.interruptions.filter_map(each => setback_of(each, pupil))
+  incident.interruptions.filter_map(
+    each => setback_of(each, pupil, incident.policy.minutes_to_settle)
+  )
 }
 
 // Pupils with the same answers have the same story, in whatever order the answers were given.
@@ -264,7 +289,9 @@ pub proof fn a_hand_in_is_final(incident: Incident, pupil: Pupil, minute: Minute
   claim since.ruling.broken_limit == then.ruling.broken_limit
   claim since.ruling.situation == then.ruling.situation and since.setbacks == then.setbacks
 
-  what_begins_later_is_not_met(incident.interruptions, pupil, minute)
+  what_begins_later_is_not_met(
+    incident.interruptions, pupil, minute, incident.policy.minutes_to_settle,
+  )
   prove since.setbacks == then.setbacks
   prove identical(since.ruling.situation, then.ruling.situation)
 }

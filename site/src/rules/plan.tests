@@ -102,3 +102,114 @@ test "a pupil who begins after lunch never has to leave for it, but does for her
     (0, 0, 60, :makeup(:no_time)),
   ]
 }
+
+// The network failed at 10:20 for all but Di. Ada and Ben were back at 10:30, and Cy at 10:39. It's
+// 10:40, and they have 3 minutes to settle.
+pub fn settling_class() -> Incident {
+  var room = Incident {
+    is_sitting_checked: true,
+    policy: policy.Policy { minutes_to_settle: 3 },
+    nobody_left: true,
+    discussed: :nobody,
+    nobody_stopped: true,
+    nobody_handed_in: true,
+    now: at(10, 40),
+  }
+
+  room.add_pupils(["Ada", "Ben", "Cy", "Di"])
+  room.interruptions = [
+    Interruption {
+      id: 5,
+      cause: :network,
+      from: at(10, 20),
+      who: :only([1, 2, 3]),
+      back: :at(at(10, 30)),
+      waves: [interruption.Wave { id: 6, pupils: [3], back: :at(at(10, 39)) }],
+    },
+  ]
+  room.next_id = 10
+  room
+}
+
+// That class, with one more thing that kept one of them out.
+pub fn settling_class_with(cause: Cause, name: Str, from: Minute, until: Minute) -> Incident {
+  var room = settling_class()
+  who = room.pupils.filter(pupil => pupil.name == name).map(pupil => pupil.id)
+  room.interruptions.push(Interruption { id: 7, cause, from, who: :only(who), back: :at(until) })
+  (room.nobody_left, room.nobody_stopped) = (not cause.is_trip(), cause != :stopped)
+  room
+}
+
+test "every outage earns time to settle, and no stop or trip does" {
+  owed = Cause.all.map(cause => {
+    room = settling_class_with(cause, "Di", at(10, 10), at(10, 15))
+    story_of(room, room.pupils[3], at(10, 40)).ruling.owed
+  })
+
+  expect owed == [28, 28, 28, 28, 28, 28, 25, 25, 25]
+}
+
+test "a late pupil settles only after an outage that lasted past her start" {
+  now = at(10, 40)
+  var room = settling_class()
+  room.pupils[0].attendance = :late(at(10, 29))
+  room.pupils[1].attendance = :late(at(10, 30))
+  expect figures(room, now, ["Ada", "Ben"])
+    == [(7, 4, 53, :resume(now, at(12, 3))), (10, 0, 50, :resume(now, at(11, 30)))]
+}
+
+test "a late pupil who is out at her start can wait, since a return then needs no settling" {
+  now = at(10, 40)
+  var room = settling_class()
+  room.interruptions[0].back = :still_out
+  (room.pupils[0].attendance, room.pupils[0].own_bus) = (:late(now), at(12, 15))
+  expect figures(room, now, ["Ada"]) == [(0, 0, 60, :wait(now))]
+  room.bring_back(1, now)
+  expect figures(room, now, ["Ada"]) == [(0, 0, 60, :resume(now, at(12, 10)))]
+}
+
+test "an outage after a pupil's time was up gives her nothing to settle into" {
+  room = settling_class_with(:power, "Di", at(11, 0), at(11, 5))
+  expect figures(room, at(11, 6), ["Di"]) == [(60, 0, 0, :finished(at(11, 0)))]
+}
+
+type Offset = Int where 0 <= it <= 100
+type Short = Int where 0 <= it <= 20
+
+test "a pupil who is still out can resume just if her return is recorded by her deadline" (
+  met: List<(Cause, Offset, Short?)>,
+  to_settle: Settling,
+  late_by: Short?,
+  waited: Offset,
+  bus: Offset,
+) {
+  (start, now) = (at(10, 0) + (late_by else 0), at(10, 20) + waited)
+  var room = settling_class()
+  room.policy.minutes_to_settle = to_settle
+  room.pupils[0].own_bus = at(11, 10) + bus
+  if late_by is not none { room.pupils[0].attendance = :late(start) }
+  room.interruptions[0].back = :still_out
+  for index, (cause, offset, length) in met[..min(met.size, 3)] {
+    from = min(now, at(10, 0) + offset)
+    back: interruption.Return = if length is some(minutes) {
+      :at(from + minutes)
+    } else {
+      :still_out
+    }
+
+    room.interruptions.push(Interruption { id: 20 + index, cause, from, who: :only([1]), back })
+  }
+
+  ada = copy room.pupils[0]
+  deadline = if story_of(room, ada, now).ruling.outcome is :wait(back_by) {
+    back_by
+  } else {
+    now - 1
+  }
+
+  for back in [now, max(now, deadline), deadline + 1] {
+    var changed = copy room
+    changed.bring_back(ada.id, back)
+    expect (story_of(changed, ada, now).ruling.outcome is :resume(_, _)) == (back <= deadline)
+  }
+}

@@ -1,7 +1,7 @@
 // The sample district policy: the parts that a district might set differently.
 import json { Json }
 import ./clock { Minute }
-import ./day { Allowance, Lunch }
+import ./day { Allowance, Lunch, Settling }
 
 pub type LostLimit = Int where 0 <= it <= 600, "Enter from 0 to 600 minutes."
 pub type BusMargin = Int where 0 <= it <= 60, "Enter from 0 to 60 minutes."
@@ -11,6 +11,7 @@ pub data Policy {
   most_minutes_lost: LostLimit = 45,
   minutes_to_reach_bus: BusMargin = 5,
   may_pause_for_lunch: Bool = true,
+  minutes_to_settle: Settling = 0,
 }
 
 pub Policy is Json
@@ -58,7 +59,7 @@ pub fn Policy.rules(self) -> List<Text> {
     "A test that began before lunch has to end by lunch."
   }
 
-  [
+  var rules: List<Text> = [
     "The clock stops for any pupil who can't work. Interruptions that overlap count once.",
     "Extra time is rounded up to a whole minute.",
     "Pupils resume only if all the time that they're owed fits before they must leave, which is at least {@minutes_to_reach_bus.with_noun("minute", "minutes")} before their bus.",
@@ -66,6 +67,13 @@ pub fn Policy.rules(self) -> List<Text> {
     "A pupil who loses more than {@most_minutes_lost.with_noun("minute", "minutes")} finishes at a makeup.",
     "A pupil who discussed the questions, or left the room without an adult, finishes at a makeup on a different form.",
   ]
+  if @minutes_to_settle > 0 {
+    rules.push(
+      "After an outage, a pupil has {@minutes_to_settle.with_noun("minute", "minutes")} to settle before her clock runs again."
+    )
+  }
+
+  rules
 }
 
 expect ExtraTime.all.map(extra => allowance(45, extra)) == [45, 57, 68, 90]

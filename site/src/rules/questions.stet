@@ -399,7 +399,7 @@ fn hand_in_problem(incident: Incident, pupil: Pupil) -> Text? {
   }
 
   if today.lunch.from < minute < today.lunch.until { return "{refusal}: that's during lunch." }
-  met = try story.setbacks.first_where(each => each.gap.covers(minute))
+  met = try story.setbacks.first_where(each => each.gap.keeps_out(minute))
   "{refusal}, while kept from working. {wording.setback(met)}."
 }
 

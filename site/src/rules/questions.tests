@@ -127,6 +127,15 @@ test "a hand-in is within her own time, and at most at the edge of lunch or an o
   expect times_to_hand_in(room, "Finn") == ["10:41-11:30", "12:00-12:10"]
 }
 
+test "a pupil may hand in while she's settling, and until the later end of her time" {
+  set_time_limit(120s)
+  room = plan.settling_class()
+  expect times_to_hand_in(room, "Ada") == ["10:01-10:20", "10:30-11:12"]
+  expect on_handing_in(room, "Ada", at(10, 29)) == [
+    "Ada can't have handed in early at 10:29 am, while kept from working. Network failure, from 10:20 am to 10:30 am.",
+  ]
+}
+
 test "a hand-in that's refused says why" {
   room = example.room_12()
   expect on_handing_in(room, "Ben", at(10, 0))

@@ -96,3 +96,10 @@ test "a late pupil who was back in before her start is asked about, and stopped,
   expect questions.open_steps(room).is_empty()
   expect plan.story_of(room, room.pupils[19], at(12, 10)).ruling.owed == 60
 }
+
+test "a return is asked about once her clock would have run, and at the time that she was back" {
+  var room = room_at(at(11, 23))
+  room.policy.minutes_to_settle = 3
+  expect asked(room, back_at(at(11, 20))).is_empty()
+  expect asked(room, back_at(at(11, 19))) == ["Theo 11:19", "Zoe 11:19"]
+}

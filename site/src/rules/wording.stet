@@ -1,6 +1,6 @@
 // A ruling in words, for the proctor.
 import ./clock { Minute }
-import ./day { Day }
+import ./day { Day, Gap }
 import ./incident { Incident, Pupil }
 import ./plan { Group, Setback, Story }
 import ./ruling { Reason, Ruling }
@@ -171,7 +171,7 @@ pub fn workings(incident: Incident, story: Story) -> List<Text> {
   }
 
   var lines: List<Text> = ["Allowed {minutes(allowance)}{extra}, {from}."]
-  for met in story.setbacks { lines.push("{setback(met)}.") }
+  for met in story.setbacks { lines.push("{setback(met)}{settling(met.gap)}.") }
   if loss(story) is some(line) { lines.push(line) }
   if stoppage(story) is some(line) { lines.push(line) }
   lines.push(
@@ -179,6 +179,11 @@ pub fn workings(incident: Incident, story: Story) -> List<Text> {
   )
   lines.push(conclusion(incident, decided))
   lines
+}
+
+fn settling(gap: Gap) -> Text {
+  if gap.until is none or gap.settling == 0 { return "" }
+  ", then {minutes(gap.settling)} to settle"
 }
 
 fn loss(story: Story) -> Text? {

@@ -274,3 +274,16 @@ test "nothing that's said of a hand-in offers its minutes, or says that she had 
     expect told.contains("coordinator has to review") == (is_flagged and told != slip(decided).1)
   }
 }
+
+test "the workings add the time to settle to each outage that she's back from, and nothing else" {
+  var room = example.room_12()
+  room.policy.minutes_to_settle = 1
+  expect workings_for(room, "Mateo")[1..4] == [
+    "Network failure, from 10:28 am to 10:41 am, then 1 minute to settle.",
+    "Device failure, from 10:36 am to 10:47 am, then 1 minute to settle.",
+    "Lost 20 minutes, and not 26, since time that overlaps is counted once.",
+  ]
+  expect workings_for(room, "Jonah")[2]
+    == "Out of the room without an adult, from 10:33 am to 10:38 am."
+  expect workings_for(room, "Theo")[1] == "Network failure, from 10:28 am and still out."
+}

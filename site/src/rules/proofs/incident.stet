@@ -58,15 +58,25 @@ pub proof fn same_answers_same_story(before: Incident, after: Incident, pupil: P
   require say_the_same(before.interruptions, after.interruptions, pupil.id)
   claim is_unaffected(before, after, pupil)
 
-  same_setbacks(before.interruptions, after.interruptions, pupil)
+  same_setbacks(before.interruptions, after.interruptions, pupil, before.policy.minutes_to_settle)
 }
 
-proof fn same_setbacks(before: [Interruption], after: [Interruption], pupil: Pupil) {
+proof fn same_setbacks(
+  before: [Interruption],
+  after: [Interruption],
+  pupil: Pupil,
+  to_settle: day.Settling,
+) {
   require say_the_same(before, after, pupil.id)
-  claim after.filter_map(each => plan.setback_of(each, pupil))
-    == before.filter_map(each => plan.setback_of(each, pupil))
+  claim after.filter_map(each => plan.setback_of(each, pupil, to_settle))
+    == before.filter_map(each => plan.setback_of(each, pupil, to_settle))
 
   if after.size > 0 {
-    same_setbacks(before[..min(before.size, after.size - 1)], after[..after.size - 1], pupil)
+    same_setbacks(
+      before[..min(before.size, after.size - 1)],
+      after[..after.size - 1],
+      pupil,
+      to_settle,
+    )
   }
 }

@@ -15,14 +15,19 @@ proof fn lone_trips_are_met(incident: Incident, pupil: Pupil) {
     == met_by(incident, pupil).any(met => met.cause == :left_alone)
 }
 
-proof fn what_begins_later_is_not_met(all: [Interruption], pupil: Pupil, minute: Minute) {
+proof fn what_begins_later_is_not_met(
+  all: [Interruption],
+  pupil: Pupil,
+  minute: Minute,
+  to_settle: Settling,
+) {
   require pupil.hand_in == :at(minute)
   claim all
       .filter(each => each.from is some(from) and from <= minute - 1)
-      .filter_map(each => setback_of(each, pupil))
-    == all.filter_map(each => setback_of(each, pupil))
+      .filter_map(each => setback_of(each, pupil, to_settle))
+    == all.filter_map(each => setback_of(each, pupil, to_settle))
 
   if all.size > 0 {
-    what_begins_later_is_not_met(all[..all.size - 1], pupil, minute)
+    what_begins_later_is_not_met(all[..all.size - 1], pupil, minute, to_settle)
   }
 }
