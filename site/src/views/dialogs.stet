@@ -1,17 +1,29 @@
 // The dialogs that the top bar opens.
 import widgets/dialog
+import ../rules/day { Settling }
 import ../rules/incident { Incident }
 import ../state
 
 pub view PolicyDialog(on.close) {
   live policy = state.answers.policy
 
+  // What was typed for the minutes to settle, if it was refused. That field is read as text, since
+  // a number's field would only say "This isn't valid."
+  var refused: Text? = none
+
+  fn set_settling(typed: Str) {
+    @refused = typed
+    minutes = Settling.of(typed.trim().to_int() else return) else return
+    @refused = none
+    state.change((edit it) => it.policy.minutes_to_settle = minutes)
+  }
+
   <dialog.Dialog aria-label="Sample district policy" class="policy" on.close={on.close()}>
     <h2>"Sample district policy"</h2>
     <ol>
       for index, rule in @policy.rules() key index { <li>{rule}</li> }
     </ol>
-    <form on.submit={on.close()}>
+    <form on.submit={if @refused is none { on.close() } else { Window.focus("settling") }}>
       <div class="block">
         <h3 class="eyebrow">"If your district differs"</h3>
         <label class="setting">
@@ -39,6 +51,19 @@ pub view PolicyDialog(on.close) {
             on.change={state.change((edit it) => it.policy.may_pause_for_lunch = checked)}
           />
         </label>
+        <label class="setting">
+          "Minutes to settle back in"
+          <input
+            id="settling"
+            inputmode="numeric"
+            aria-invalid={@refused is not none}
+            value={@refused else "{@policy.minutes_to_settle}"}
+            on.change={set_settling(value)}
+          />
+        </label>
+        if @refused is not none {
+          <p class="danger" role="alert">"Enter from 0 to 10 minutes."</p>
+        }
       </div>
       <footer><button class="primary" autofocus>"Done"</button></footer>
     </form>

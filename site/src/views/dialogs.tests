@@ -1,7 +1,8 @@
 import json
-import test_tabs { css, open_tab }
+import test_tabs { BrowserTab, css, open_tab }
 import ../rules/clock { at }
 import ../rules/example
+import ../rules/plan { settling_class }
 import ./helpers { fill, open_with }
 
 with test_tabs
@@ -33,6 +34,88 @@ test "a pupil resumes once there's just enough time to reach her bus" {
     fill(tab, "Minutes to reach the bus", margin)
     tab.click("Done")
     expect tab.texts(css(".verdict-resume .told p", showing: "Dara")) == [resuming]
+  }
+}
+
+const settling = "Minutes to settle back in"
+
+fn set_settling(tab: BrowserTab, typed: Str) {
+  tab.click("Policy")
+  fill(tab, settling, typed)
+  tab.click("Done")
+}
+
+fn finishing_times(tab: BrowserTab) -> List<Text> {
+  tab.texts(css(".verdict-resume .figure strong"))
+}
+
+test "the minutes to settle change the plan at once, and Undo takes that back" {
+  tab = open_with(settling_class(), "/?plan=steps")
+  rule = css("dialog li", showing: "settle")
+  tab.click("Policy")
+  expect tab.texts(rule)
+    == ["After an outage, a pupil has 3 minutes to settle before her clock runs again."]
+  fill(tab, settling, "0")
+  expect tab.texts(rule).is_empty()
+  tab.click("Done")
+  expect finishing_times(tab) == ["11:00 am", "11:10 am", "11:19 am"]
+  tab.click(css("details:nth-of-type(2) summary"))
+  expect tab.is_visible("Network failure, from 10:20 am to 10:30 am.")
+  expect not tab.has_text(css("main"), "settl")
+  tab.click("Incident note")
+  expect tab.is_visible("Policy applied") and not tab.has_text(css("main"), "settl")
+
+  tab.click("Undo")
+  expect finishing_times(tab) == ["11:00 am", "11:13 am", "11:22 am"]
+  set_settling(tab, "10")
+  expect finishing_times(tab) == ["11:00 am", "11:20 am", "11:29 am"]
+}
+
+test "anything but 0 to 10 minutes to settle is refused, and leaves the plan" {
+  tab = open_with(settling_class(), "/?plan=steps")
+  for typed in ["11", "-1", "2.5", "", "two", "99999999999999999999"] {
+    set_settling(tab, typed)
+    expect tab.texts(css("dialog [role=alert]")) == ["Enter from 0 to 10 minutes."]
+    expect tab.value(settling) == typed and tab.is_focused(settling)
+    tab.press("escape")
+    expect finishing_times(tab) == ["11:00 am", "11:13 am", "11:22 am"] and tab.is_disabled("Undo")
+  }
+
+  set_settling(tab, "11")
+  fill(tab, settling, " 1 ")
+  expect not tab.is_visible("Enter from 0 to 10 minutes.")
+  tab.click("Done")
+  expect not tab.is_visible(settling)
+  expect finishing_times(tab) == ["11:00 am", "11:11 am", "11:20 am"]
+}
+
+test "the minutes to settle start at 0, and are kept by a reload and with the class" {
+  tab = open_with(example.room_12(), "/?plan=steps")
+  tab.click("Policy")
+  expect tab.value(settling) == "0"
+  tab.type(settling, "3")
+  tab.reload()
+  tab.click("Policy")
+  expect tab.value(settling) == "3"
+  tab.click("Done")
+  tab.click("Start over")
+  tab.click("Keep the class")
+  tab.click("Policy")
+  expect tab.value(settling) == "3"
+}
+
+test "Done closes the policy, though the rule for settling moves it as it's pressed" {
+  set_time_limit(120s)
+  tab = open_with(example.room_12(), "/?plan=steps")
+  tab.resize(390, 800)
+  for typed in ["3", "0"] {
+    tab.click("Policy")
+    tab.type(settling, typed)
+    tab.hover("Done")
+    tab.pointer_down()
+    tab.pointer_up()
+    expect not tab.is_visible(settling)
+    expect (tab.stored(:local, "incident") else "").contains(`"minutes_to_settle":` + typed)
   }
 }
 
