@@ -1,5 +1,6 @@
 import test_tabs { css }
 import ../../rules/example
+import ../../rules/plan { settling_class }
 import ../helpers { fill, open_with }
 
 with test_tabs
@@ -42,4 +43,15 @@ test "remarks that are still being typed aren't lost by a reload" {
   tab.type("Your remarks", "Called the office at 10:30.")
   tab.reload()
   expect tab.value("Your remarks") == "Called the office at 10:30."
+}
+
+test "the note keeps the times when pupils were back, and gives the rule for settling" {
+  tab = open_with(settling_class(), "/?plan=note")
+  expect tab.is_visible(
+    "Network failure at 10:20 am: everyone except Di. Back at 10:30 am: Ada and Ben. Back at 10:39 am: Cy."
+  )
+  expect tab.texts(css("article p", showing: "Start again"))
+    == ["Cy: resume with 40 minutes owed, and finish at 11:22 am. Start again at 10:42 am."]
+  expect tab.texts(css("article p", showing: "settle"))
+    == ["After an outage, a pupil has 3 minutes to settle before her clock runs again."]
 }

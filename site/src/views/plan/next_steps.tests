@@ -3,6 +3,7 @@ import ../../rules/clock { at }
 import ../../rules/example
 import ../../rules/incident { Incident }
 import ../../rules/interruption { Interruption, Wave }
+import ../../rules/plan { settling_class }
 import ../helpers { fill, open_with, room_12_handing_in, rows_of, small_class }
 
 with test_tabs
@@ -237,4 +238,32 @@ test "a pupil who handed in is flagged if she had lost more than the limit, or l
     "Aisha 33 27 waived 60 52 Finished Handed in at 11:25 am",
     "Jonah 28 32 waived 60 52 Finished Handed in at 11:20 am. The coordinator has to review this test.",
   ]
+}
+
+test "only a pupil who is still settling is told when to start again, and she isn't due back" {
+  tab = open_with(settling_class(), "/?plan=steps")
+  expect tab.texts(css(".outcome-card li")) == [
+    "11:00 am 20 minutes owed Di",
+    "11:13 am 33 minutes owed Ada and Ben",
+    "11:22 am 40 minutes owed Cy Start again at 10:42 am.",
+  ]
+  expect tab.count(css(".due-back")) == 0
+  expect tab.texts(css("details .kind-lost b")) == ["13", "20", "2"]
+
+  tab.click(css("details:nth-of-type(2) summary"))
+  expect tab.texts(css("details:nth-of-type(2) .workings li")) == [
+    "Allowed 60 minutes, from 10:00 am.",
+    "Network failure, from 10:20 am to 10:30 am, then 3 minutes to settle.",
+    "Lost 13 minutes.",
+    "Worked 27 minutes, which leaves 60 − 27 = 33 minutes owed.",
+    "Working from 10:40 am ends at 11:13 am. That fits before leaving for the bus at 2:40 pm.",
+  ]
+
+  tab.click("Desk slips")
+  expect tab.texts(css("main li", showing: "Start again"))
+    == ["Cy Finish at 11:22 am At 10:40 am you had 40 minutes left. Start again at 10:42 am."]
+  tab.click("Change answers")
+  tab.click("Back in")
+  expect tab.value("Time back for Ada and Ben") == "10:30 am"
+  expect tab.value("Time back for group 2") == "10:39 am"
 }

@@ -2,7 +2,8 @@ import test_tabs { css }
 import ../../rules/clock { at }
 import ../../rules/example
 import ../../rules/interruption { Interruption }
-import ../helpers { open_with, small_class }
+import ../../rules/plan { settling_class, settling_class_with }
+import ../helpers { fill, open_with, rows_of, small_class }
 
 with test_tabs
 
@@ -48,4 +49,44 @@ test "a pupil who finished after talking is flagged in her row too" {
   expect open_with(room, "/?plan=pupils").texts(css("tbody tr", showing: "Caleb")) == [
     "Caleb 60 0 60 13 Finished Time was up at 11:13 am. The coordinator has to review this test.",
   ]
+}
+
+test "the minutes to settle are lost ones, as they go by" {
+  tab = open_with(settling_class(), "/?plan=pupils")
+  expect rows_of(tab, ["Ada", "Ben", "Cy", "Di"]) == [
+    "Ada 27 33 60 13 Resume Finish at 11:13 am",
+    "Ben 27 33 60 13 Resume Finish at 11:13 am",
+    "Cy 20 40 60 20 Resume Finish at 11:22 am",
+    "Di 40 20 60 0 Resume Finish at 11:00 am",
+  ]
+  fill(tab, "As of", "1125")
+  expect rows_of(tab, ["Ada", "Ben", "Cy", "Di"]) == [
+    "Ada 60 0 60 13 Finished Time was up at 11:13 am",
+    "Ben 60 0 60 13 Finished Time was up at 11:13 am",
+    "Cy 60 0 60 22 Finished Time was up at 11:22 am",
+    "Di 60 0 60 0 Finished Time was up at 11:00 am",
+  ]
+}
+
+test "a pupil settles after each of her outages" {
+  var room = settling_class_with(:device, "Ada", at(10, 45), at(10, 48))
+  room.now = at(10, 55)
+  expect rows_of(open_with(room, "/?plan=pupils"), ["Ada", "Ben"])
+    == ["Ada 36 24 60 19 Resume Finish at 11:19 am", "Ben 42 18 60 13 Resume Finish at 11:13 am"]
+}
+
+test "nobody settles after a trip or a stop" {
+  after_trip = settling_class_with(:left_with_adult, "Di", at(10, 10), at(10, 15))
+  expect rows_of(open_with(after_trip, "/?plan=pupils"), ["Di"])
+    == ["Di 35 25 60 5 Resume Finish at 11:05 am"]
+  after_stop = settling_class_with(:stopped, "Di", at(10, 10), at(10, 15))
+  expect rows_of(open_with(after_stop, "/?plan=pupils"), ["Di"])
+    == ["Di 35 25 60 0 5 Resume Finish at 11:05 am"]
+}
+
+test "the minutes to settle count toward the limit" {
+  var room = settling_class()
+  room.policy.most_minutes_lost = 21
+  expect rows_of(open_with(room, "/?plan=pupils"), ["Cy"])
+    == ["Cy 20 40 60 20 Makeup Kept out for too long"]
 }

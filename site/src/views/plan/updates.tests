@@ -4,6 +4,7 @@ import time
 import ../../rules/clock { at }
 import ../../rules/example
 import ../../rules/interruption { Interruption }
+import ../../rules/plan { settling_class }
 import ../helpers { fill, open_with, pick, rows_of, small_class }
 
 with test_tabs
@@ -290,4 +291,29 @@ test "a hand-in asks again if another tab puts more at stake while it's asking" 
     == ["Ben would give up a makeup of 18 minutes. Lily would give up a makeup of 29 minutes."]
   tab.click("Cancel")
   expect tab.stored(:local, "incident") == json.encode(room)
+}
+
+test "a return that's recorded on the plan earns time to settle, which the deadline leaves" {
+  var room = example.room_12()
+  room.policy.minutes_to_settle = 3
+  tab = open_with(room, "/?plan=steps")
+  expect tab.texts(css(".verdict-wait .figure")) == ["by 11:10 32 minutes owed"]
+  tab.click("Theo")
+  fill(tab, "Time back for Theo and Zoe", "1055")
+  tab.click("Back in")
+  expect tab.texts(css(".verdict-resume li", showing: "Zoe"))
+    == ["11:30 am 32 minutes owed Zoe Start again at 10:58 am."]
+  fill(tab, "Time back for Theo", "1111")
+  tab.click("Back in")
+  expect tab.texts(css(".verdict-makeup li", showing: "Theo"))
+    == ["32 min The same form Theo Kept out for too long."]
+}
+
+test "a pupil who hands in while she's settling has lost only the minutes before it" {
+  tab = open_with(settling_class(), "/?plan=steps")
+  pick(tab, "Pupils who handed in", "Ada")
+  fill(tab, "Time handed in", "1031")
+  tab.click("Handed in")
+  tab.click("Every pupil")
+  expect rows_of(tab, ["Ada"]) == ["Ada 20 40 waived 60 11 Finished Handed in at 10:31 am"]
 }
