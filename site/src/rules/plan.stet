@@ -307,6 +307,103 @@ pub proof fn a_mark_is_her_own(before: Incident, after: Incident, marked: Int, n
   }
 }
 
+// With no minutes to settle, a pupil's clock runs whenever she's in, and no return that's still to
+// come will be followed by any.
+pub proof fn nobody_settles_at_zero(incident: Incident, pupil: Pupil, now: Minute) {
+  require incident.policy.minutes_to_settle == 0
+
+  spec today = story_of(incident, pupil, now).ruling.situation.day
+  claim every gap in today.gaps { gap.settling == 0 }
+  claim every minute in today.start..today.must_leave {
+    is_open(today, minute)
+      == (not today.is_lunch(minute) and not was_kept_out(incident, pupil, minute))
+  }
+}
+
+// The same answers, but for the minutes to settle.
+spec fn differ_in_settling(a: Incident, b: Incident) -> Bool {
+  b == Incident {
+    ..a,
+    policy: policy.Policy { ..a.policy, minutes_to_settle: b.policy.minutes_to_settle },
+  }
+}
+
+// The plan says the same of a pupil whom no outage touched, whatever the minutes to settle.
+pub proof fn only_outages_earn_settling(
+  before: Incident,
+  after: Incident,
+  pupil: Pupil,
+  now: Minute,
+) {
+  require differ_in_settling(before, after)
+  require every each in before.interruptions { not (is_an_outage(each) and touches(each, pupil)) }
+  claim story_of(after, pupil, now) == story_of(before, pupil, now)
+
+  stops_and_trips_are_met_alike(
+    before.interruptions, pupil, before.policy.minutes_to_settle, after.policy.minutes_to_settle,
+  )
+  (first, second) = (story_of(before, pupil, now), story_of(after, pupil, now))
+  prove first.setbacks == second.setbacks
+  prove identical(first.ruling.situation, second.ruling.situation)
+}
+
+// More time to settle never leaves a pupil with fewer of her minutes.
+pub proof fn settling_is_never_charged(less: Incident, more: Incident, pupil: Pupil, now: Minute) {
+  require differ_in_settling(less, more)
+  require less.policy.minutes_to_settle <= more.policy.minutes_to_settle
+  claim story_of(more, pupil, now).ruling.owed >= story_of(less, pupil, now).ruling.owed
+}
+
+// The same interruptions, with a return at `back` wherever this pupil had none.
+spec fn are_ended_at(
+  before: [Interruption],
+  after: [Interruption],
+  pupil: Pupil,
+  back: Minute,
+) -> Bool {
+  after.size == before.size and every index, each in before {
+    (ended, was) = (after[index], each.return_of(pupil.id))
+    (ended.cause, ended.from, ended.who) == (each.cause, each.from, each.who)
+      and ended.return_of(pupil.id) == if was is :at(_) { was } else { :at(back) }
+  }
+}
+
+// A deadline is worked out from a day on which she's back at some time. That day has the minutes
+// that she'll really have once the return is among the answers, so it leaves her time to settle.
+pub proof fn a_return_goes_as_foreseen(
+  before: Incident,
+  after: Incident,
+  pupil: Pupil,
+  back: Minute,
+  now: Minute,
+) {
+  require after == Incident { ..before, interruptions: after.interruptions }
+  require every each in before.interruptions {
+    each.from is some(from) and before.sitting.start <= from
+  }
+
+  require are_ended_at(before.interruptions, after.interruptions, pupil, back)
+
+  spec foreseen = story_of(before, pupil, now).ruling.situation.day.back_at(back)
+  spec actual = story_of(after, pupil, now).ruling.situation.day
+  claim every minute: Int { is_open(foreseen, minute) == is_open(actual, minute) }
+
+  today = story_of(before, pupil, now).ruling.situation.day
+  to_settle = before.policy.minutes_to_settle
+  gaps_are_met(before, pupil, now)
+  gaps_are_met(after, pupil, now)
+  prove every minute: Int { is_open(foreseen, minute) == is_open(actual, minute) } by {
+    if today.start <= minute {
+      returns_cover_alike(
+        before.interruptions, after.interruptions, pupil, to_settle, today, back, minute,
+      )
+      prove foreseen.is_out(minute)
+        == met_by(before, pupil).any(met => would_cover(today, met.gap, back, minute))
+      prove actual.is_out(minute) == met_by(after, pupil).any(met => met.gap.covers(minute))
+    }
+  }
+}
+
 pub fn entries_of(incident: Incident, now: Minute) -> List<Entry> {
   // No answers, however odd, leave the class without rulings.
   claim never panics

@@ -1,4 +1,5 @@
-// Why putting a pupil's setbacks in order neither loses one nor makes one up.
+// Why putting a pupil's setbacks in order neither loses one nor makes one up, and what
+// settling does to them.
 part of plan
 
 pub proof fn gaps_are_met(incident: Incident, pupil: Pupil, now: Minute) {
@@ -29,5 +30,59 @@ proof fn what_begins_later_is_not_met(
 
   if all.size > 0 {
     what_begins_later_is_not_met(all[..all.size - 1], pupil, minute, to_settle)
+  }
+}
+
+proof fn stops_and_trips_are_met_alike(
+  all: [Interruption],
+  pupil: Pupil,
+  a: Settling,
+  b: Settling,
+) {
+  require every each in all { not (is_an_outage(each) and touches(each, pupil)) }
+  claim all.filter_map(each => setback_of(each, pupil, a))
+    == all.filter_map(each => setback_of(each, pupil, b))
+
+  if all.size > 0 {
+    stops_and_trips_are_met_alike(all[..all.size - 1], pupil, a, b)
+  }
+}
+
+// Whether one of today's gaps stops her clock in this minute, if she's back at `back`.
+spec fn would_cover(today: Day, gap: Gap, back: Minute, minute: Int) -> Bool {
+  settling = if gap.from < today.start and back <= today.start { 0 } else { gap.settling }
+  gap.from <= minute
+    and minute < if gap.until is some(until) { until + gap.settling } else { back + settling }
+}
+
+proof fn returns_cover_alike(
+  before: [Interruption],
+  after: [Interruption],
+  pupil: Pupil,
+  to_settle: Settling,
+  today: Day,
+  back: Minute,
+  minute: Int,
+) {
+  require are_ended_at(before, after, pupil, back), today.start <= minute
+  require if pupil.attendance is :late(start) {
+    start == today.start
+  } else {
+    every each in before { each.from is some(from) and today.start <= from }
+  }
+
+  claim before
+      .filter_map(each => setback_of(each, pupil, to_settle))
+      .any(met => would_cover(today, met.gap, back, minute))
+    == after
+      .filter_map(each => setback_of(each, pupil, to_settle))
+      .any(met => met.gap.covers(minute))
+
+  if before.size > 0 {
+    last = before.size - 1
+    returns_cover_alike(before[..last], after[..last], pupil, to_settle, today, back, minute)
+    prove (setback_of(before[last], pupil, to_settle) is some(met)
+        and would_cover(today, met.gap, back, minute))
+      == (setback_of(after[last], pupil, to_settle) is some(met) and met.gap.covers(minute))
   }
 }
