@@ -399,7 +399,6 @@ pub proof fn a_return_goes_as_foreseen(
       )
       prove foreseen.is_out(minute)
         == met_by(before, pupil).any(met => would_cover(today, met.gap, back, minute))
-      prove actual.is_out(minute) == met_by(after, pupil).any(met => met.gap.covers(minute))
     }
   }
 }

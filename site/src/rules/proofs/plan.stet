@@ -81,8 +81,5 @@ proof fn returns_cover_alike(
   if before.size > 0 {
     last = before.size - 1
     returns_cover_alike(before[..last], after[..last], pupil, to_settle, today, back, minute)
-    prove (setback_of(before[last], pupil, to_settle) is some(met)
-        and would_cover(today, met.gap, back, minute))
-      == (setback_of(after[last], pupil, to_settle) is some(met) and met.gap.covers(minute))
   }
 }
