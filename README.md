@@ -131,7 +131,11 @@ These hold for any answers, unless they say otherwise. The claims are in site/sr
 
 - Worked plus owed is the allowance, and neither is negative. Worked is the number of minutes so far,
   up to the allowance, that were after her own start, before she handed in or had to leave, and
-  outside lunch and every interruption that names her. So no overlap is counted twice.
+  outside lunch, every interruption that names her and her minutes to settle. So no overlap is
+  counted twice.
+- Her minutes to settle are the policy's number, from each return after an outage that touched her.
+  At 0, her clock runs whenever she's in. More of them never leaves her owed less. If no outage
+  touched her, her ruling is the same at any setting.
 - An absent pupil has a makeup of her whole allowance, on the same form, and no interruption touches
   her. A late pupil has worked and lost no minute from before her start.
 - Once a pupil has handed in, her minutes, outcome and flag are the same at any later time, whatever
@@ -153,6 +157,8 @@ These hold for any answers, unless they say otherwise. The claims are in site/sr
   finish today. The reason for a makeup is true, and "kept out for too long" counts only the minutes
   lost before she would finish.
 - A waiting pupil can finish today if she's back at or before her deadline, and can't if she's later.
+  The minutes that this counts on are the ones that she has once that return is among the answers,
+  settling included. That's if each interruption began in the test.
 
 **What the proctor is given** (`briefing`, `doubts`, `note`, `plan` and `wording`)
 
@@ -222,6 +228,9 @@ code makes no requests (package.stet).
   also after a blank or a mistyped time, and that **No** records the stop.
 - That an absent pupil gets no slip, isn't offered in the questions, and keeps her place in an outage.
 - That a hand-in on the plan asks before it gives up a makeup, and how many minutes it says are waived.
+- That the minutes to settle show as lost in the table and on the chart, their words in the workings
+  and the policy, and that a bad entry for them is refused. That the whole plan at 0 reads as it did
+  before the setting rests on the tests from then.
 - That the chart's numbers can be read, in Room 12 at 2:30, on a laptop and a phone.
 - That the warnings show on every part of the plan, follow the device's clock, aren't printed and
   change no answer.
