@@ -125,7 +125,9 @@ The brief leaves the policy open, so this one is made up, and is no real distric
 
 ## What's proved
 
-These hold for any answers, unless they say otherwise. The claims are in site/src/rules/.
+These hold for any answers, unless they say otherwise. The claims are in site/src/rules/. A pupil's
+*ruling* is her minutes, outcome and flag. An interruption *touches* her if it names her, unless she
+was absent, began after it was over or had already handed in.
 
 **Each pupil's ruling** (`day`, `policy`, `interruption`, `ruling` and `plan`)
 
@@ -138,12 +140,12 @@ These hold for any answers, unless they say otherwise. The claims are in site/sr
   touched her, her ruling is the same at any setting.
 - An absent pupil has a makeup of her whole allowance, on the same form, and no interruption touches
   her. A late pupil has worked and lost no minute from before her start.
-- Once a pupil has handed in, her minutes, outcome and flag are the same at any later time, whatever
-  began at or after that minute. That's once each interruption has a start.
-- Changing one pupil's marks leaves every other pupil's ruling as it was.
-- An interruption ends for her at the time of the first wave that names her, or with the rest of the
-  class if none does. If that gives no time, she's locked out. One that has no start counts for
-  nothing, and keeps its question open.
+- Once a pupil has handed in, no later time, outage, stop or trip changes her ruling. That's once each
+  interruption has a start. Talk has no time, so it flags her even if it came afterward.
+- Marking one pupil absent, late or handed in leaves every other pupil's ruling as it was.
+- A pupil gets back in with her group on "When did they get back in?", or with the rest if she's in
+  none. If that gives no time, she's locked out. An interruption that has no start takes no minutes,
+  and keeps its question open.
 - The allowance is the standard time, plus 25%, 50% or 100% if she has that, rounded up.
 - The plan has exactly one ruling for each pupil, and the four outcomes' counts add up to the class.
   Making the rulings never panics or hangs.
@@ -165,11 +167,11 @@ These hold for any answers, unless they say otherwise. The claims are in site/sr
 - In the lists of finishing times, deadlines and makeups, each pupil is in exactly one row, which has
   her own outcome, times and minutes, and her own need for a different form or a review. The times
   are in order. The makeup list has just the pupils who need a makeup.
-- The pupils whom the guide offers to stop all need a makeup, going by what has begun so far, and
-  are present, with no later start, stop or hand-in on record. Any other pupil who needs one has
-  such a record, or is owed the same however late it gets.
-- The list of what a hand-in puts at stake has just the chosen pupils who need a makeup, each with
-  the minutes of her makeup.
+- The guide offers to stop only pupils who are present and need a makeup, going by what has begun so
+  far. It offers every one who could otherwise lose minutes, except those with a later start, stop or
+  hand-in on record.
+- The question before a hand-in lists just the chosen pupils who need a makeup, each with the minutes
+  of her makeup.
 - A pupil has a flag just when she's finished and talked, left alone or lost more than the limit
   before she finished. Nobody who lost more is listed under a row that has none.
 - A pupil's form is "the same form" just when she neither talked nor left alone.
@@ -183,19 +185,21 @@ These hold for any answers, unless they say otherwise. The claims are in site/sr
 
 **Changing the answers** (`incident`, `interruption` and `returns`)
 
-- Recording a return or a stop leaves every other pupil's ruling as it was, at any time of day.
-- A return ends each of that pupil's interruptions that was marked "Still out", and keeps the rest.
+- Recording a return or a stop on the plan leaves every other pupil's ruling as it was, at any time
+  of day.
+- **Back in** ends each of that pupil's interruptions that was marked "Still out", stops and trips
+  included, and keeps the rest.
 - A stopped pupil is owed what she was at the stop, however late it gets, and if she needed a makeup
   then, she still does. That's until she's brought back or hands in, or an answer or the policy is
   corrected. Her minutes are kept by any stop that hasn't been ended for her, wherever and whenever
   it was recorded.
-- When one pupil's "Still out" is replaced with a possible time, the rule picks her to be asked about
-  just if she needs a makeup and would be owed less. At the time that it gives, she still had all
-  of those minutes, so a stop there keeps them.
-- Giving a wave a time changes no other wave, and filling one only takes its pupils out of the
-  others. "Nobody left" removes just the trips, and "Nobody" just the stops. Keeping the class for
-  the next test keeps the policy and the day's times, and no mark, hand-in or answer about what
-  happened.
+- When a possible time directly replaces a pupil's "Still out", "Did they go back to work?" is about
+  her just if she needs a makeup and would be owed less. A stop at the time that it asks about keeps
+  all of those minutes. That isn't proved if a blank or another time came in between.
+- Giving one group a time back changes no other group, and adding pupils to one only takes them out
+  of the others. "Nobody left" removes just the trips, and "Nobody" for stops just the stops.
+- Keeping the class for the next test keeps the policy and the day's times. It clears who was absent,
+  was late or handed in, and every answer about what happened.
 - Recording a hand-in on the plan changes just the chosen pupils, and never replaces an earlier one.
 
 **Complete answers** (`questions` and `briefing`)
@@ -208,15 +212,17 @@ These hold for any answers, unless they say otherwise. The claims are in site/sr
 - A finishing time is the restart plus the minutes owed, plus lunch just when the pupil pauses for
   it.
 
-**Where the proofs stop.** They're about values, and end before those are put into words or drawn.
-The note's claim says whose ruling a line is made from, and not that its words are right. Apart from
-making the rulings, they say nothing of a call that panics. The compiler also checks that the page's
-code makes no requests (package.stet).
+**Where the proofs stop.** They start from the saved answers, and don't show that those are what the
+proctor meant: REVIEWS.md has a late pupil who is wrongly left "Still out". They end before the
+figures are put into words or drawn. So a line of the note is proved to come from the right ruling,
+and its words are only tested. Apart from making the rulings, nothing is proved never to panic. The
+compiler also checks that the page's code makes no requests (package.stet).
 
 ## What's only tested
 
 - The words for each outcome, the summary, the rest of the note, and the chart's stretches. That
-  includes the word "waived", whom the note counts and names, and which minutes are "Stopped".
+  includes "Start again at", who is told of a supervised lunch, the word "waived", whom the note
+  counts and names, and the figures for "Lost" and "Stopped".
 - That the page draws what the rules give it: the lists, the flags, the chart, the tables, the slips
   and the note, as shown, copied and downloaded. Page tests read these back and compare them with
   figures that were worked by hand.
@@ -225,7 +231,8 @@ code makes no requests (package.stet).
 - That moving the time later, on the plan or on the "Time now" question, asks whether the makeups
   were stopped.
 - That each control that replaces "Still out" asks about all the pupils whom it would cost minutes,
-  also after a blank or a mistyped time, and that **No** records the stop.
+  also after a blank or a mistyped time on the questions, and that **No** records the stop. After a
+  time that was mistyped on the plan, it doesn't ask (REVIEWS.md).
 - That an absent pupil gets no slip, isn't offered in the questions, and keeps her place in an outage.
 - That a hand-in on the plan asks before it gives up a makeup, and how many minutes it says are waived.
 - That the minutes to settle show as lost in the table and on the chart, their words in the workings
