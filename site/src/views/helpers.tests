@@ -67,3 +67,9 @@ pub fn refusals(answers: Incident) -> List<Text> {
   tab.close()
   found
 }
+
+// Each makeup on the plan, such as "Lily 29".
+pub fn makeups(tab: BrowserTab) -> List<Text> {
+  tab.visit("/?plan=makeups")
+  tab.texts(css("tbody tr")).map(row => row.words().list()[..2].join(" "))
+}

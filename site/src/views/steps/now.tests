@@ -2,7 +2,8 @@ import test_tabs { css, open_blank_tab }
 import time
 import ../../rules/clock
 import ../../rules/example
-import ../helpers { fill, open_with, small_class }
+import ../../rules/incident { Incident }
+import ../helpers { fill, makeups, open_with, small_class }
 
 with test_tabs
 
@@ -32,4 +33,25 @@ test "a later time asks whether the makeups were stopped, and they keep their mi
   tab.click("See the plan")
   expect tab.texts(css(".verdict-makeup li", showing: "Caleb"))
     == ["18 min A different form Caleb and Nora Discussed the questions."]
+}
+
+fn correct_10_25_to_11_25(room: Incident, names: Str) -> List<Text> {
+  tab = open_with(room, "/?ask=now")
+  fill(tab, "The time now", "1025")
+  fill(tab, "The time now", "1125")
+  expect tab.texts(css("dialog h2")) == ["Did you stop them at 10:55 am?"]
+  expect tab.texts(css("dialog p"))[0].starts_with("{names} will finish at a makeup.")
+  tab.click("I stopped them")
+  makeups(tab)
+}
+
+test "correcting an impossible time asks about the time before it" {
+  expect correct_10_25_to_11_25(example.room_12(), "Caleb, Jonah, Lily and Nora")
+    == ["Caleb 18", "Jonah 18", "Lily 29", "Nora 18", "Theo 32", "Zoe 32"]
+}
+
+test "it asks even if nobody would have needed a makeup at the impossible time" {
+  quiet = Incident { ..example.room_12(), discussed: :nobody }
+  expect correct_10_25_to_11_25(quiet, "Jonah and Lily")
+    == ["Jonah 18", "Lily 29", "Theo 32", "Zoe 32"]
 }
