@@ -4,6 +4,7 @@ import router
 import storage
 import time
 import extra/undo
+import ./rules/changes { Change, Question }
 import ./rules/clock { Minute }
 import ./rules/incident { Incident }
 import ./rules/interruption { Interruption }
@@ -14,6 +15,11 @@ import ./rules/questions { Step }
 data Before { answers: Incident, step: Step?, part: Text? }
 
 var history = undo.History<Before>.new(max_steps: 200)
+
+pub data Asking { change: Change, question: Question }
+
+// It isn't a screen's own, since Enter both gives a time and leaves the screen.
+pub var asking: Asking? = none
 
 // Undo would erase what another tab has done, so a change from there ends the history.
 live saved = storage.slot(
@@ -41,10 +47,32 @@ pub fn change(make_change: fn(edit Incident)) {
   catch_up()
   var changed = copy @answers
   make_change(edit changed)
+  propose(:other(@answers, changed))
+}
+
+// Every change comes here, so none can take minutes from a makeup without its question.
+pub fn propose(proposed: Change) {
+  catch_up()
+  var changed = proposed.made_to(@answers) else return
+  if changes.review(edit changed) is some(question) {
+    @asking = Asking { change: proposed, question }
+    return
+  }
+
   if changed == @answers { return }
   @history.record(Before { answers: @answers, step: @step, part: @part })
   @saved.set(changed)
 }
+
+pub fn reply(are_stopped: Bool) {
+  asked = @asking.take() else return
+  catch_up()
+  var changed = asked.change.made_to(@answers) else return
+  asked.question.answer(edit changed, are_stopped)
+  propose(:other(@answers, changed))
+}
+
+pub fn cancel() { @asking = none }
 
 pub fn change_interruption(id: Int, make_change: fn(edit Interruption)) {
   change((edit it) => it.change_interruption(id, make_change))

@@ -90,6 +90,9 @@ pub fn Pupil.is_touched_by(self, each: Interruption) -> Bool {
   true
 }
 
+// A change to the time now. `from` is none if no time had been given.
+pub data Move { from: Minute? }
+
 pub data Incident {
   sitting: Sitting = Sitting {},
   // The sitting starts out with sample times, which mustn't be used until she has looked them over.
@@ -104,6 +107,8 @@ pub data Incident {
   nobody_stopped: Bool = false,
   nobody_handed_in: Bool = false,
   now: Minute? = none,
+  // This is kept until the proctor can be asked whom she stopped.
+  moved: Move? = none,
   remarks: Text = "",
   // An id is never used again, so a new pupil can't inherit the answers of one who was removed.
   next_id: Int = 1,
@@ -137,6 +142,12 @@ fn Incident.new_id(edit self) -> Int {
 // Whether the proctor has entered anything. The date doesn't count, since it's filled in for her.
 pub fn Incident.is_begun(self) -> Bool {
   self != Incident { sitting: Sitting { date: @sitting.date }, next_id: @next_id }
+}
+
+// Several moves that she hasn't been asked about count as one.
+pub fn Incident.move_time(edit self, minute: Minute) {
+  if @moved is none { @moved = Move { from: @now } }
+  @now = minute
 }
 
 pub fn Incident.disruptions(self) -> List<Interruption> {

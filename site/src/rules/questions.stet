@@ -185,6 +185,29 @@ pub fn open_steps(incident: Incident) -> List<Step> {
   Step.all.filter(step => not problems(incident, step).is_empty())
 }
 
+// Whether the times that have been given can't all be true. One that's missing doesn't count.
+pub fn has_impossible_time(incident: Incident) -> Bool {
+  claim if is_complete(incident) { not result }
+
+  not sitting_problems(Incident { ..incident, is_sitting_checked: true }).is_empty()
+    or not late_problems(incident).is_empty()
+    or (incident.now is not none and not now_problems(incident).is_empty())
+    or incident.interruptions.any(each => is_mistimed(incident, each))
+    or incident.pupils.any(
+      pupil => (pupil.own_bus is some(bus) and bus <= incident.sitting.start)
+        or (pupil.hand_in is :at(_) and hand_in_problem(incident, pupil) is not none)
+    )
+}
+
+fn is_mistimed(incident: Incident, each: Interruption) -> Bool {
+  (each.from is not none and start_problem(incident, each) is not none)
+    or (not each.cause.is_outage() and presence_problem(incident, each, "") is not none)
+    or incident.present_in(each.who).any(pupil => {
+      back = each.return_of(pupil.id)
+      back is :at(_) and misfit(incident, each, back) is not none
+    })
+}
+
 // A step that has nothing to ask yet has no problems, but it hasn't been answered either.
 pub fn is_answered(incident: Incident, step: Step) -> Bool {
   if step is :who and incident.disruptions().is_empty() { return false }

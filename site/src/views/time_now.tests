@@ -1,9 +1,11 @@
+import json
 import test_tabs { BrowserTab, css, wait }
 import time
 import ../rules/clock { at }
 import ../rules/example
+import ../rules/incident { Incident }
 import ../rules/interruption { Interruption, Return }
-import ./helpers { fill, open_with }
+import ./helpers { fill, makeups, open_with }
 
 with test_tabs
 
@@ -85,4 +87,45 @@ test "a stop that's recorded afterward isn't replaced by one at the plan's old t
     "18 min A different form Nora Discussed the questions.",
     "18 min A different form Jonah Left the room without an adult.",
   ]
+}
+
+test "the time before a slip outlasts a reload, another slip and Cancel" {
+  tab = open_with(example.room_12(), "/?ask=now")
+  fill(tab, "The time now", "1025")
+  tab.reload()
+  fill(tab, "The time now", "1030")
+  fill(tab, "The time now", "1125")
+  tab.click("Cancel")
+  expect tab.value("The time now") == "10:30 am"
+  give_11_10(tab, "The time now", :tab_away)
+  expect_stop_keeps_their_minutes(tab)
+}
+
+test "a slip in the first time that's given leaves no earlier time to ask about" {
+  tab = open_with(Incident { ..example.room_12(), now: none }, "/?ask=now")
+  fill(tab, "The time now", "1025")
+  fill(tab, "The time now", "1055")
+  expect tab.count(css("dialog")) == 0
+  expect makeups(tab) == ["Caleb 18", "Jonah 18", "Lily 29", "Nora 18"]
+}
+
+test "removing what made the time impossible asks too" {
+  var room = example.room_12()
+  room.interruptions.push(Interruption { id: 150, cause: :alarm, from: at(11, 50) })
+  tab = open_with(room, "/?ask=now")
+  give_11_10(tab, "The time now", :tab_away)
+  expect tab.count(css("dialog")) == 0
+  tab.click("What happened")
+  tab.click("Remove Alarm at 11:50 am")
+  expect_stop_keeps_their_minutes(tab)
+}
+
+test "the answer keeps what another tab saved while she was being asked" {
+  tab = open_with(example.room_12(), "/?plan=steps")
+  give_11_10(tab, "As of", :tab_away)
+  var room = example.room_12()
+  room.bring_back(24, at(10, 54))
+  tab.store(:local, "incident", json.encode(room), is_heard: false)
+  tab.click("I stopped them")
+  expect tab.texts(css(".verdict-wait .told p")) == ["Theo"] and tab.value("As of") == "11:10 am"
 }

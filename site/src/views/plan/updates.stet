@@ -11,7 +11,6 @@ import ../../rules/wording
 import ../../state
 import ../fields { FixedTimeField, TimeField }
 import ../pickers { NamesPicker }
-import ../time_now
 
 fn first_problem(answers: Incident) -> Text? {
   questions.open_steps(answers).first().map(step => questions.problems(answers, step)[0])
@@ -35,7 +34,11 @@ fn ids(pupils: [Pupil]) -> List<PupilId> { pupils.map(pupil => pupil.id) }
 
 fn propose(minute: Minute) {
   state.catch_up()
-  if minute > state.now { time_now.propose(minute) } else { update((edit it) => it.now = minute) }
+  if minute > state.now {
+    state.propose(:time(minute))
+  } else {
+    update((edit it) => it.now = minute)
+  }
 }
 
 pub view AsOf() {
@@ -50,14 +53,16 @@ pub view UseTheClock() {
 }
 
 pub view StopTests() {
+  live not_stopped = briefing.not_yet_stopped(state.answers, state.now)
+
   fn stop() {
     state.catch_up()
-    (stopped, now) = (ids(time_now.not_stopped), state.now)
+    (stopped, now) = (ids(@not_stopped), state.now)
     if not stopped.is_empty() { update((edit it) => it.stop(stopped, now)) }
   }
 
   <div class="follow-up screen-only" tabindex="-1">
-    if time_now.not_stopped.is_empty() {
+    if @not_stopped.is_empty() {
       <span><Icon name={icons.check}/>" Their clocks aren't running."</span>
     } else {
       <span>"Stop their tests, so that these minutes are kept."</span>

@@ -2,7 +2,6 @@ import icons { Icon }
 import ../../rules/questions
 import ../../state
 import ../fields { TimeField }
-import ../time_now
 
 pub view NowFields() {
   <p class="hint">
@@ -14,9 +13,9 @@ pub view NowFields() {
       aria-label="The time now"
       placeholder="Time now"
       minute={state.answers.now}
-      on.change={if value is some(minute) { time_now.propose(minute) }}
+      on.change={if value is some(minute) { state.propose(:time(minute)) }}
     />
-    <button type="button" on.click={time_now.propose(state.wall_clock())}>
+    <button type="button" on.click={state.propose(:time(state.wall_clock()))}>
       <Icon name={icons.clock}/>"Use the clock"
     </button>
   </div>
