@@ -4,7 +4,7 @@ import ../rules/clock { at }
 import ../rules/example
 import ../rules/incident { Incident }
 import ../rules/interruption { Interruption }
-import ./helpers { fill, open_with, pick }
+import ./helpers { fill, makeups, open_with, pick }
 
 with test_tabs
 
@@ -149,4 +149,48 @@ test "however he's given a time, Theo keeps his makeup unless he's said to have 
   })
 
   expect ways_that_cost_him == []
+}
+
+test "correcting a time out asks about the return that it had made impossible" {
+  set_time_limit(120s)
+  for (answer, minutes) in [("No", 20), ("Yes", 7)] {
+    tab = open_with(example.room_12(), "/?ask=left")
+    tab.click("Someone left at another time")
+    pick(tab, "Pupils on trip 2", "Ivy")
+    fill(tab, "Time out for trip 2", "1050")
+    tab.click("Still out: trip 2")
+    fill(tab, "Time back for trip 2", "1042")
+    fill(tab, "Time out for trip 2", "1040")
+    expect tab.texts(css("dialog h2")) == ["Did Ivy go back to work at 10:42 am?"]
+    tab.click(answer)
+    expect makeups(tab).has("Ivy {minutes}")
+    expect tab.texts(css("tbody tr", showing: "Ivy"))[0].contains("A different form")
+    tab.close()
+  }
+}
+
+fn zoes_time(tab: BrowserTab) -> List<Text> {
+  tab.visit("/?plan=steps")
+  tab.texts(css(".verdict-resume li", showing: "Zoe"))
+}
+
+test "so does giving again the time when an outage began" {
+  set_time_limit(120s)
+  began = css("section:first-of-type input")
+  for (answer, minutes) in [("No", 32), ("Yes", 22)] {
+    tab = open_with(example.room_12(), "/?ask=talk")
+    tab.click("Theo")
+    tab.click("What happened")
+    tab.type(began, "")
+    tab.click("Back in")
+    fill(tab, "Time back for group 3", "1045")
+    tab.click("What happened")
+    tab.type(began, "1028")
+    tab.press("tab")
+    expect tab.texts(css("dialog h2")) == ["Did Theo go back to work at 10:45 am?"]
+    tab.click(answer)
+    expect makeups(tab).has("Theo {minutes}")
+    expect zoes_time(tab) == ["11:17 am 22 minutes owed Zoe"]
+    tab.close()
+  }
 }
