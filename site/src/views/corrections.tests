@@ -4,7 +4,7 @@ import test_tabs { css }
 import ../rules/clock { at }
 import ../rules/incident { Incident }
 import ../rules/questions { Step }
-import ./helpers { fill, open_with, room_12_handing_in }
+import ./helpers { open_with, room_12_handing_in }
 
 with test_tabs
 
@@ -20,22 +20,26 @@ fn busy_room() -> Incident {
 data Typing { step: Step, field: Text, text: Text }
 
 // A time that's impossible in that room, and the one that was meant.
-table Slip   | step: Step | field: Str                | wrong: Str | right: Str {
-  start      | :sitting   | "Test began at"           | "1102"     | "1002"
-  lunch_from | :sitting   | "Lunch begins"            | "925"      | "1125"
-  lunch_ends | :sitting   | "Lunch ends"              | "1105"     | "1205"
-  bus        | :sitting   | "Buses leave"             | "930"      | "230"
-  own_bus    | :pupils    | "Bus for Lily"            | "920"      | "1120"
-  late_early | :pupils    | "Late start for Nora"     | "906"      | "1006"
-  late_ahead | :pupils    | "Late start for Nora"     | "1126"     | "1026"
-  back_early | :back      | "Time back for group 2"   | "1015"     | "1051"
-  back_late  | :back      | "Time back for group 2"   | "1051p"    | "1051"
-  out_early  | :left      | "Time out for trip 1"     | "932"      | "1032"
-  out_ahead  | :left      | "Time out for trip 1"     | "1132"     | "1032"
-  stop_early | :stopped   | "Time of stop 1"          | "951"      | "1051"
-  stop_ahead | :stopped   | "Time of stop 1"          | "1151"     | "1051"
-  hand_in    | :handed_in | "Time that Ben handed in" | "1124"     | "1024"
-  now        | :now       | "The time now"            | "1025"     | "1105"
+table Slip    | step: Step | field: Str                | wrong: Str | right: Str {
+  start       | :sitting   | "Test began at"           | "1102"     | "1002"
+  lunch_from  | :sitting   | "Lunch begins"            | "925"      | "1125"
+  lunch_ends  | :sitting   | "Lunch ends"              | "1105"     | "1205"
+  bus         | :sitting   | "Buses leave"             | "930"      | "230"
+  own_bus     | :pupils    | "Bus for Lily"            | "920"      | "1120"
+  theos_bus   | :pupils    | "Bus for Theo"            | "950"      | "1150"
+  late_early  | :pupils    | "Late start for Nora"     | "906"      | "1006"
+  late_ahead  | :pupils    | "Late start for Nora"     | "1126"     | "1026"
+  began_early | :what      | "Began at"                | "927"      | "1027"
+  began_late  | :what      | "Began at"                | "1047"     | "1027"
+  out_late    | :left      | "Time out for trip 1"     | "1042"     | "1032"
+  back_early  | :back      | "Time back for group 2"   | "1015"     | "1051"
+  back_late   | :back      | "Time back for group 2"   | "1051p"    | "1051"
+  out_early   | :left      | "Time out for trip 1"     | "932"      | "1032"
+  out_ahead   | :left      | "Time out for trip 1"     | "1132"     | "1032"
+  stop_early  | :stopped   | "Time of stop 1"          | "951"      | "1051"
+  stop_ahead  | :stopped   | "Time of stop 1"          | "1151"     | "1051"
+  hand_in     | :handed_in | "Time that Ben handed in" | "1124"     | "1024"
+  now         | :now       | "The time now"            | "1025"     | "1105"
 }
 
 fn Slip.typing(self, text: Str) -> Typing { Typing { step: @step, field: @field, text } }
@@ -47,7 +51,13 @@ fn told_after(entries: [Typing]) -> List<Text> {
   var told = List<Text>()
   for entry in entries {
     tab.click(entry.step.label)
-    fill(tab, entry.field, entry.text)
+    if entry.field == "Began at" {
+      tab.type(css("section:first-of-type input"), entry.text)
+    } else {
+      tab.type(entry.field, entry.text)
+    }
+
+    tab.press("tab")
     while tab.count(css("dialog")) > 0 {
       told.append(tab.texts(css("dialog :is(h2, p)")))
       tab.click(css("dialog .primary"))
@@ -75,6 +85,7 @@ const in_the_class = Slip.all.filter(slip => slip.step == :pupils)
 const elsewhere = Slip.all.filter(slip => slip.step != :pupils)
 
 const moving_on = Typing { step: :now, field: "The time now", text: "1110" }
+const theos_return = Typing { step: :back, field: "Time back for group 3", text: "1045" }
 
 test "an impossible time that's corrected at once makes no difference" {
   set_time_limit(240s)
@@ -86,7 +97,13 @@ test "nor does one that's corrected after the time was moved on" {
   expect those_that_matter(elsewhere, [moving_on]) == []
 }
 
+test "nor does one that's corrected after a return was given" {
+  set_time_limit(240s)
+  expect those_that_matter(elsewhere, [theos_return]) == []
+}
+
 test "nor does one in the class list" {
   set_time_limit(240s)
   expect those_that_matter(in_the_class, [moving_on]) == []
+  expect those_that_matter(in_the_class, [theos_return]) == []
 }
