@@ -31,7 +31,7 @@ live saved = storage.slot(
 
 pub live step = Step.from_name(router.query("ask") else "")
 pub live part = router.query("plan")
-pub live answers = @saved.value
+pub live answers = changes.tidied(@saved.value)
 pub live open_steps = questions.open_steps(@answers)
 pub live now = @answers.now else questions.latest_time(@answers)
 pub live entries = plan.entries_of(@answers, @now)

@@ -1,5 +1,5 @@
 // What has to be asked before a change to the answers is saved. Time that passes counts as worked,
-// which would be wrong for a pupil who was stopped.
+// and so does time after a return, which would be wrong for a pupil who was waiting for her makeup.
 //
 // An impossible time can put the wrong pupils on the makeup list. So nothing is asked while there
 // is one. The answers remember what's to be asked, and the change that corrects it brings that up.
@@ -7,9 +7,13 @@ import ./briefing
 import ./clock { Minute }
 import ./incident { Incident, Pupil }
 import ./questions
+import ./returns { Comeback, Revision }
 
 // A change that can be kept while the proctor is asked about it.
-pub type Change = time(Minute) | other(before: Incident, after: Incident)
+pub type Change =
+  | time(Minute)
+  | revision(interruption_id: Int, revision: Revision)
+  | other(before: Incident, after: Incident)
 
 // Another tab may have saved something since the change was proposed. One that can't be made to
 // those answers gives none.
@@ -17,13 +21,20 @@ pub fn Change.made_to(self, answers: Incident) -> Incident? {
   var changed = copy answers
   match self {
     :time(minute) => changed.move_time(minute)
+    :revision(id, revision) => returns.revise(edit changed, id, revision)
     :other(before, after) => changed = if before == answers { after } else { return none }
   }
 
   changed
 }
 
-pub type Question = were_stopped(pupils: List<Pupil>, at: Minute)
+// An earlier release went on remembering a return after it had come. That one has been dealt with.
+pub fn tidied(take answers: Incident) -> Incident {
+  if not questions.has_impossible_time(answers) { returns.forget_those_back(edit answers) }
+  answers
+}
+
+pub type Question = went_back(List<Comeback>) | were_stopped(pupils: List<Pupil>, at: Minute)
 
 // The next thing to ask about the changed answers. They can be saved once this gives none.
 pub fn review(edit answers: Incident) -> Question? {
@@ -31,11 +42,16 @@ pub fn review(edit answers: Incident) -> Question? {
   claim if result is none and questions.is_complete(answers) { answers.moved is none }
 
   if questions.has_impossible_time(answers) { return none }
-  if answers.moved?.from is some(from) and answers.now is some(now) and from < now {
-    running = briefing.not_yet_stopped(answers, from)
+  before = if answers.moved is some(move) { move.from } else { answers.now }
+  if before is some(from) and answers.now is some(now) {
+    // A return that only comes as the time moves on is left to the question about stops.
+    in_doubt = returns.in_doubt(answers, min(from, now))
+    if not in_doubt.is_empty() { return :went_back(in_doubt) }
+    running = if from < now { briefing.not_yet_stopped(answers, from) } else { [] }
     if not running.is_empty() { return :were_stopped(running, from) }
   }
 
+  returns.forget_those_back(edit answers)
   answers.moved = none
   none
 }
@@ -43,11 +59,16 @@ pub fn review(edit answers: Incident) -> Question? {
 // `are_stopped` says that the pupils who were asked about haven't worked since.
 pub fn Question.answer(self, edit answers: Incident, are_stopped: Bool) {
   match self {
+    :went_back(comebacks) => {
+      if are_stopped { returns.stop_on_return(edit answers, comebacks) }
+      returns.forget_those_back(edit answers)
+    }
     :were_stopped(pupils, at) => {
       // Another tab may have stopped some of them already.
       running = briefing.not_yet_stopped(answers, at).map(pupil => pupil.id)
       stopped = pupils.map(pupil => pupil.id).filter(id => running.has(id))
       if are_stopped and not stopped.is_empty() { answers.stop(stopped, at) }
+      returns.forget_those_back(edit answers)
       answers.moved = none
     }
   }

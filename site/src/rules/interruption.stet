@@ -58,8 +58,8 @@ pub data Interruption {
   who: Who = :unanswered,
   back: Return = :unanswered,
   waves: List<Wave> = [],
-  // Pupils whose "Still out" was taken back, and who have had only a blank, an impossible time or
-  // one that's still to come in its place.
+  // Pupils whose "Still out" was taken back. They stay here until their return has come, and the
+  // proctor can be asked whether they went back to work.
   were_still_out: List<PupilId> = [],
 }
 

@@ -1,3 +1,4 @@
+import ./changes
 import ./clock { at }
 import ./example
 import ./questions
@@ -7,8 +8,18 @@ const theo_and_zoe = 103
 
 fn room_at(now: Minute?) -> Incident { Incident { ..example.room_12(), now } }
 
-fn asked(room: Incident, revision: Revision, id: Int = network) -> List<Text> {
-  in_doubt(room, id, revision).map(each => "{each.pupil.name} {clock.face(each.at)}")
+// Makes the change as the page does, and says No for those who are asked about. It gives them.
+fn say_no(edit room: Incident, revision: Revision) -> ignorable List<Comeback> {
+  room = changes.tidied(room)
+  revise(edit room, network, revision)
+  question = changes.review(edit room) else return []
+  :went_back(idle) = question else panic("the time wasn't moved")
+  question.answer(edit room, true)
+  idle
+}
+
+fn asked(take room: Incident, revision: Revision) -> List<Text> {
+  say_no(edit room, revision).map(each => "{each.pupil.name} {clock.face(each.at)}")
 }
 
 fn back_at(minute: Minute) -> Revision { :time_wave(theo_and_zoe, :at(minute)) }
@@ -45,7 +56,7 @@ test "a first answer, or a corrected time, replaces no Still out" {
 
 test "a Still out that was taken back is forgotten once her return has come" {
   var room = room_at(at(11, 20))
-  revise(edit room, network, back_at(at(11, 22)))
+  say_no(edit room, back_at(at(11, 22)))
   expect asked(room, back_at(at(11, 15))) == ["Theo 11:15", "Zoe 11:15"]
   room.now = at(11, 28)
   expect asked(room, back_at(at(11, 15))).is_empty()
@@ -75,8 +86,10 @@ test "after any entries, Theo has his 32 minutes for good if the answer was No" 
       :remove(place) => :remove_wave(waves[place])
     }
 
-    idle = in_doubt(room, network, revision)
-    revise(edit room, network, revision, idle: idle)
+    idle = say_no(edit room, revision)
+
+    // There's no plan, and no question, until another group's time has been corrected.
+    if questions.has_impossible_time(room) { continue }
 
     // Anything after this would correct a time, and not replace Still out.
     if room.interruptions[0].return_of(theo.id) is :at(back) and at(10, 28) <= back <= now {
@@ -91,8 +104,7 @@ test "after any entries, Theo has his 32 minutes for good if the answer was No" 
 test "a late pupil who was back in before her start is asked about, and stopped, at her start" {
   var room = Incident { ..plan.room_with_late([("Theo", at(10, 50))]), now: at(12, 10) }
   expect asked(room, back_at(at(10, 45))) == ["Theo 10:50", "Zoe 10:45"]
-  idle = in_doubt(room, network, back_at(at(10, 45)))
-  revise(edit room, network, back_at(at(10, 45)), idle: idle)
+  say_no(edit room, back_at(at(10, 45)))
   expect questions.open_steps(room).is_empty()
   expect plan.story_of(room, room.pupils[19], at(12, 10)).ruling.owed == 60
 }
@@ -102,4 +114,19 @@ test "a return is asked about once her clock would have run, and at the time tha
   room.policy.minutes_to_settle = 3
   expect asked(room, back_at(at(11, 20))).is_empty()
   expect asked(room, back_at(at(11, 19))) == ["Theo 11:19", "Zoe 11:19"]
+}
+
+test "a return after the last bus is impossible, even once that time has come" {
+  var room = room_at(at(15, 0))
+  expect say_no(edit room, back_at(at(14, 50))).is_empty()
+  expect asked(room, back_at(at(10, 50))) == ["Theo 10:50", "Zoe 10:50"]
+}
+
+test "a pupil with two returns that waited on a slip is asked about once, at the later" {
+  var room = room_at(at(10, 55))
+  room.interruptions[2].who = :only([20])
+  room.interruptions[2].back = :still_out
+  say_no(edit room, back_at(at(10, 15)))
+  revise(edit room, 105, :time_the_rest(:at(at(10, 48))))
+  expect asked(room, back_at(at(10, 45))) == ["Theo 10:48"]
 }

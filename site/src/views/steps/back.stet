@@ -5,7 +5,6 @@ import ../../rules/questions
 import ../../rules/returns { Revision }
 import ../../rules/wording
 import ../../state
-import ../back_to_work
 import ../fields { ReturnField }
 import ../pickers { NamesPicker }
 
@@ -43,7 +42,7 @@ view Returns(interruption: Interruption) {
         <ReturnField
           whose={@whose}
           back={interruption.back}
-          on.change={back_to_work.propose(interruption.id, :time_the_rest(value))}
+          on.change={state.propose(:revision(interruption.id, :time_the_rest(value)))}
         />
       </div>
     }
@@ -68,7 +67,7 @@ view Returns(interruption: Interruption) {
 }
 
 view WaveFields(interruption_id: Int, affected: List<Pupil>, wave: Wave, name: Str) {
-  fn propose(revision: Revision) { back_to_work.propose(interruption_id, revision) }
+  fn propose(revision: Revision) { state.propose(:revision(interruption_id, revision)) }
 
   <div class="wave">
     <div>

@@ -1,7 +1,6 @@
 import icons { Icon }
 import ../../rules/interruption { Cause, Interruption }
 import ../../state
-import ../back_to_work
 import ../fields { ReturnField, TimeField }
 import ../pickers { NamesPicker }
 
@@ -76,7 +75,7 @@ view Trip(trip: Interruption, name: Str) {
       <ReturnField
         whose={name}
         back={trip.back}
-        on.change={back_to_work.propose(trip.id, :time_the_rest(value))}
+        on.change={state.propose(:revision(trip.id, :time_the_rest(value)))}
       />
     </div>
     <div class="choices">
