@@ -194,3 +194,21 @@ test "so does giving again the time when an outage began" {
     tab.close()
   }
 }
+
+test "a return that was recorded on the plan, and hasn't come, is asked about when it's corrected" {
+  set_time_limit(120s)
+  for (answer, minutes) in [("No", 32), ("Yes", 27)] {
+    tab = open_with(example.room_12(), "/?plan=steps")
+    fill(tab, "Time back for Theo and Zoe", "1150")
+    tab.click("Back in")
+    tab.visit("/?ask=talk")
+    tab.click("Theo")
+    tab.click("Back in")
+    fill(tab, "Time back for group 3", "1050")
+    expect tab.texts(css("dialog h2")) == ["Did Theo go back to work at 10:50 am?"]
+    tab.click(answer)
+    expect makeups(tab).has("Theo {minutes}")
+    expect zoes_time(tab) == ["11:22 am 27 minutes owed Zoe"]
+    tab.close()
+  }
+}
