@@ -130,3 +130,43 @@ test "a pupil with two returns that waited on a slip is asked about once, at the
   revise(edit room, 105, :time_the_rest(:at(at(10, 48))))
   expect asked(room, back_at(at(10, 45))) == ["Theo 10:48"]
 }
+
+type ToCome = Int where at(10, 56) <= it <= at(14, 45)
+type Come = Int where at(10, 28) <= it <= at(10, 55)
+
+// Where his return is first given.
+type Screen = the_plan | its_question
+
+test "wherever a return that hasn't come was given, No to its correction keeps a makeup" (
+  screen: Screen,
+  cause: interruption.Cause,
+  is_with_zoe: Bool,
+  wrong: ToCome,
+  right: Come,
+) {
+  var room = example.room_12()
+  theo = copy room.pupils[19]
+  room.interruptions[0] = Interruption {
+    id: network,
+    cause,
+    from: at(10, 28),
+    who: :only(if is_with_zoe { [theo.id, 24] } else { [theo.id] }),
+    back: :still_out,
+  }
+
+  match screen {
+    :the_plan => room.bring_back(theo.id, wrong)
+    :its_question => revise(edit room, network, :time_the_rest(:at(wrong)))
+  }
+
+  expect changes.review(edit room) is none
+  room.discussed = :only([theo.id])
+  his = room.interruptions.first_where(each => each.who.has(theo.id)) else panic("he's left out")
+  revise(edit room, his.id, match his.wave_of(theo.id) {
+    some(wave) => :time_wave(wave.id, :at(right))
+    none => :time_the_rest(:at(right))
+  })
+
+  if changes.review(edit room) is some(question) { question.answer(edit room, true) }
+  expect plan.story_of(room, theo, at(10, 55)).ruling.owed == 32
+}
