@@ -380,8 +380,9 @@ pub fn Incident.bring_back(edit self, pupil: PupilId, minute: Minute) {
       }
     }
 
+    if not @interruptions[index].is_still_out(pupil) { continue }
+    @interruptions[index].were_still_out.push(pupil)
     each = @interruptions[index]
-    if not each.who.has(pupil) or each.return_of(pupil) != :still_out { continue }
     others = @pupils_in(each.who).map(other => other.id).filter(id => id != pupil)
     id = @new_id()
     if others.is_empty() {

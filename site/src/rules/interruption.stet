@@ -83,6 +83,10 @@ pub fn Interruption.return_of(self, pupil: PupilId) -> Return {
   if @wave_of(pupil) is some(wave) { wave.back } else { @back }
 }
 
+pub fn Interruption.is_still_out(self, pupil: PupilId) -> Bool {
+  @who.has(pupil) and @return_of(pupil) == :still_out
+}
+
 // Makes these pupils the wave's members, which takes them out of any other.
 pub fn Interruption.fill_wave(edit self, wave_id: Int, pupils: [PupilId]) {
   claim self == Interruption { ..old self, waves: @waves } and @waves.size == (old @waves).size
