@@ -1,0 +1,80 @@
+import test_tabs { BrowserTab, css }
+import ../rules/example
+import ./helpers { fill, open_with }
+
+with test_tabs
+
+fn reasons(tab: BrowserTab) -> List<Text> {
+  expect tab.texts(css("h1")) == ["The plan needs a few more answers"]
+  tab.texts(css(".open-questions li"))
+}
+
+const daras_bus = `Dara's bus can't be read. Change "11;20" to a time, such as 10:28, or clear it.`
+
+test "there's no plan while a pupil's bus can't be read" {
+  set_time_limit(120s)
+  tab = open_with(example.room_12(), "/?plan=steps")
+  usual = tab.texts(css(".outcome-card li"))
+  for typed in ["", "11:20"] {
+    tab.visit("/?ask=pupils")
+    tab.type("Bus for Dara", "11;20")
+    tab.click("The plan")
+    expect reasons(tab) == ["Who is taking it? {daras_bus}"]
+    tab.click("Who is taking it?")
+    expect tab.value("Bus for Dara") == "11;20"
+    tab.type("Bus for Dara", typed)
+    tab.click("The plan")
+    expect (tab.texts(css(".outcome-card li")) == usual) == typed.is_empty()
+  }
+
+  expect tab.texts(css(".outcome-card li", showing: "Dara"))
+    == ["29 min The same form Dara and Lily Not enough time left today."]
+  expect tab.texts(css(".outcome-card li", showing: "Kofi"))
+    == ["11:24 am 29 minutes owed Kofi and Sam"]
+}
+
+test "Next doesn't pass an entry whose row has been scrolled away" {
+  set_time_limit(120s)
+  var room = example.room_12()
+  room.add_pupils(List.filled_by(96, index => "Seat {index + 1}"))
+  for is_left in [true, false] {
+    tab = open_with(room, "/?ask=pupils")
+    tab.type("Bus for Dara", "11;20")
+    if is_left { tab.click(css("h1")) }
+    tab.scroll_by(css(".roster"), 0, 9000)
+    expect tab.is_visible("Bus for Seat 96")
+    tab.click("Next")
+    expect tab.texts(css(".problems li")) == [daras_bus]
+    tab.close()
+  }
+}
+
+test "there's no plan while the class's bus can't be read" {
+  tab = open_with(example.room_12(), "/?ask=sitting")
+  tab.type("Buses leave", "11;45")
+  tab.click("The plan")
+  expect reasons(tab) == [
+    `Which test is it? "Buses leave" can't be read. Change "11;45" to a time, such as 10:28, or clear it.`,
+  ]
+  tab.click("Which test is it?")
+  tab.type("Buses leave", "11:45")
+  tab.click("The plan")
+  expect tab.texts(css(".verdict-makeup li", showing: "Hana"))
+    == ["48 min The same form Hana and Victor Not enough time left today."]
+  expect tab.texts(css(".verdict-wait .figure strong")) == ["by 10:58"]
+}
+
+test "As of says what it takes, and keeps its time" {
+  tab = open_with(example.room_12(), "/?plan=steps")
+  fill(tab, "As of", "11;20")
+  expect tab.is_visible(`"As of" has to be a time, such as 10:28.`)
+  expect tab.value("As of") == "10:55 am" and tab.is_disabled("Undo")
+}
+
+test "the policy says which limits are allowed, and keeps its own" {
+  tab = open_with(example.room_12(), "/?plan=steps")
+  tab.click("Policy")
+  fill(tab, "Most minutes that may be lost", "700")
+  expect tab.texts(css("dialog [role=alert]")) == ["Enter from 0 to 600 minutes."]
+  expect tab.is_visible("A pupil who loses more than 45 minutes finishes at a makeup.")
+}
