@@ -1,5 +1,8 @@
 import test_tabs { BrowserTab, css }
+import ../rules/clock { at }
 import ../rules/example
+import ../rules/plan
+import ../rules/questions { Step }
 import ./helpers { fill, open_with }
 
 with test_tabs
@@ -77,4 +80,58 @@ test "the policy says which limits are allowed, and keeps its own" {
   fill(tab, "Most minutes that may be lost", "700")
   expect tab.texts(css("dialog [role=alert]")) == ["Enter from 0 to 600 minutes."]
   expect tab.is_visible("A pupil who loses more than 45 minutes finishes at a makeup.")
+}
+
+// Goes through the screen with Tab, and mistypes each time or number in a way of its own. The focus
+// is left in the last. A field that's added later is found too.
+fn mistype_every_number(tab: BrowserTab, scope: Str) -> List<Text> {
+  numbers = "{scope} input[inputmode=numeric]"
+  var typed = List<Text>()
+  while typed.size < tab.count(css(numbers)) {
+    tab.press("tab")
+    if tab.count(css("{numbers}:focus")) == 0 { continue }
+    text = "10;{10 + typed.size}"
+    tab.type(css(":focus"), text)
+    typed.push(text)
+  }
+
+  typed
+}
+
+type WayOn = the_plan | next | reload
+
+fn ignored_entries(way: WayOn) -> List<Text> {
+  var room = plan.settling_class_with(:left_alone, "Di", at(10, 10), at(10, 15))
+  room.stop([4], at(10, 15))
+  room.hand_in([1], at(10, 35))
+  Step.all.flat_map(step => {
+    tab = open_with(room, "/?ask={step.name}")
+    typed = mistype_every_number(tab, "main")
+    expect typed.is_empty() == (step is :who | :talk)
+    match way {
+      :the_plan => {}
+      :next => tab.press("enter")
+      :reload => tab.reload()
+    }
+
+    if tab.address().contains("ask=") { tab.click("The plan") }
+    reasons = tab.texts(css(".open-questions li")).join(" ")
+    tab.close()
+    typed.filter(text => not reasons.contains(text)).map(text => "{step.name} {text}")
+  })
+}
+
+test "however she goes on, whatever can't be read on any question is named in place of a plan" {
+  set_time_limit(240s)
+  expect WayOn.all.flat_map(ignored_entries) == []
+}
+
+test "each of the policy's numbers says what it takes" {
+  tab = open_with(example.room_12(), "/?plan=steps")
+  tab.click("Policy")
+  typed = mistype_every_number(tab, "dialog")
+  tab.click("Done")
+  expect tab.texts(css("dialog [role=alert]")).count(text => text.starts_with("Enter from 0 to"))
+    == typed.size
+  expect tab.is_disabled("Undo")
 }
