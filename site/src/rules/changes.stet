@@ -8,9 +8,11 @@ import ./clock { Minute }
 import ./incident { Incident, Pupil }
 import ./questions
 import ./returns { Comeback, Revision }
+import ./typing { Field }
 
 // A change that can be kept while the proctor is asked about it.
 pub type Change =
+  | entry(field: Field, typed: Text)
   | time(Minute)
   | revision(interruption_id: Int, revision: Revision)
   | other(before: Incident, after: Incident)
@@ -20,11 +22,13 @@ pub type Change =
 pub fn Change.made_to(self, answers: Incident) -> Incident? {
   var changed = copy answers
   match self {
+    :entry(field, typed) => typing.enter(edit changed, field, typed)
     :time(minute) => changed.move_time(minute)
     :revision(id, revision) => returns.revise(edit changed, id, revision)
     :other(before, after) => changed = if before == answers { after } else { return none }
   }
 
+  typing.forget_removed(edit changed)
   changed
 }
 

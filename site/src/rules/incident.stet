@@ -10,6 +10,7 @@ import ./plan
 import ./policy { ExtraTime, Policy, TestLength }
 import ./questions
 import ./ruling
+import ./typing { Field, Unread }
 
 part proofs/incident
 
@@ -110,6 +111,7 @@ pub data Incident {
   // This is kept until the proctor can be asked whom she stopped.
   moved: Move? = none,
   remarks: Text = "",
+  unread: List<Unread> = [],
   // An id is never used again, so a new pupil can't inherit the answers of one who was removed.
   next_id: Int = 1,
 }
@@ -148,7 +150,11 @@ pub fn Incident.is_begun(self) -> Bool {
 pub fn Incident.move_time(edit self, minute: Minute) {
   if @moved is none { @moved = Move { from: @now } }
   @now = minute
+  @take_back(:now)
 }
+
+// Drops what couldn't be read in this field.
+pub fn Incident.take_back(edit self, field: Field) { @unread.retain(entry => entry.field != field) }
 
 pub fn Incident.disruptions(self) -> List<Interruption> {
   @interruptions.filter(each => not each.cause.is_trip())
@@ -458,11 +464,18 @@ pub fn Incident.for_next_test(self) -> Incident {
 
   claim result.next_id >= @next_id
 
+  // What's kept still can't be used while an entry for it can't be read.
+  claim every entry in @unread {
+    result.unread.has(entry)
+      == (entry.field is :start | :length | :lunch_from | :lunch_until | :bus | :own_bus(_))
+  }
+
   // No answer about the last test is taken for granted in the next.
   claim result.interruptions.is_empty() and result.discussed == :unanswered and result.now is none
   claim not result.is_sitting_checked and not result.nobody_left and result.remarks.is_empty()
   claim not result.nobody_stopped and not result.nobody_handed_in
 
   pupils = @pupils.map(pupil => Pupil { ..pupil, attendance: :on_time, hand_in: :no })
-  Incident { sitting: @sitting, policy: @policy, pupils, next_id: @next_id }
+  unread = @unread.filter(entry => entry.field.outlasts_the_test())
+  Incident { sitting: @sitting, policy: @policy, pupils, unread, next_id: @next_id }
 }

@@ -204,6 +204,7 @@ test "any one entry is enough for the answers to count as begun" (given: Inciden
     Incident { nobody_handed_in: given.nobody_handed_in },
     Incident { now: given.now },
     Incident { remarks: given.remarks },
+    Incident { unread: given.unread },
   ]
 
   for answers in with_one_entry { expect answers.is_begun() == (answers != blank) }

@@ -33,6 +33,15 @@ pub fn title_of(interruption: Interruption) -> Text {
 }
 
 pub fn problems(incident: Incident, step: Step) -> List<Text> {
+  claim result.is_empty()
+    == (is_settled(incident, step)
+      and every entry in incident.unread { entry.step(incident) != step })
+
+  unread = incident.unread.filter(entry => entry.step(incident) == step)
+  unread.map(entry => entry.problem(incident)) + answer_problems(incident, step)
+}
+
+fn answer_problems(incident: Incident, step: Step) -> List<Text> {
   claim result.is_empty() == is_settled(incident, step)
 
   match step {
@@ -58,7 +67,8 @@ fn failures(incident: Incident) -> List<Interruption> {
 
 // What the claims mean by answers that are all there, and could all be true.
 pub spec fn is_complete(incident: Incident) -> Bool {
-  is_sitting_possible(incident)
+  incident.unread.is_empty()
+    and is_sitting_possible(incident)
     and is_anyone_present(incident)
     and are_pupils_possible(incident.pupils, incident.sitting.start)
     and are_starts_possible(incident)
@@ -185,11 +195,13 @@ pub fn open_steps(incident: Incident) -> List<Step> {
   Step.all.filter(step => not problems(incident, step).is_empty())
 }
 
-// Whether the times that have been given can't all be true. One that's missing doesn't count.
+// Whether the times that were typed can't all be read, or can't all be true. One that's missing
+// doesn't count.
 pub fn has_impossible_time(incident: Incident) -> Bool {
   claim if is_complete(incident) { not result }
 
-  not sitting_problems(Incident { ..incident, is_sitting_checked: true }).is_empty()
+  not incident.unread.is_empty()
+    or not sitting_problems(Incident { ..incident, is_sitting_checked: true }).is_empty()
     or not late_problems(incident).is_empty()
     or (incident.now is not none and not now_problems(incident).is_empty())
     or incident.interruptions.any(each => is_mistimed(incident, each))

@@ -15,6 +15,11 @@ pub type Revision =
   | fill_wave(wave_id: Int, pupils: List<PupilId>)
   | remove_wave(wave_id: Int)
 
+// With no wave, it's the time for the rest.
+pub fn timing(wave_id: Int?, back: Return) -> Revision {
+  if wave_id is some(id) { :time_wave(id, back) } else { :time_the_rest(back) }
+}
+
 // `at` is when she could go back to work, which is never before her start.
 pub data Comeback { pupil: Pupil, at: Minute }
 
@@ -22,6 +27,8 @@ pub data Comeback { pupil: Pupil, at: Minute }
 pub fn revise(edit answers: Incident, id: Int, revision: Revision) {
   index = answers.interruptions.find_where(each => each.id == id) else return
   before = copy answers.interruptions[index]
+  if revision is :time_the_rest(_) { answers.take_back(:back(id, none)) }
+  if revision is :time_wave(wave_id, _) { answers.take_back(:back(id, wave_id)) }
   named = answers.pupils_in(before.who).map(pupil => pupil.id)
   edit after = answers.interruptions[index]
   match revision {

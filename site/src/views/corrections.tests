@@ -4,7 +4,7 @@ import test_tabs { css }
 import ../rules/clock { at }
 import ../rules/incident { Incident }
 import ../rules/questions { Step }
-import ./helpers { open_with, room_12_handing_in }
+import ./helpers { fill, open_with, room_12_handing_in }
 
 with test_tabs
 
@@ -39,6 +39,7 @@ table Slip    | step: Step | field: Str                | wrong: Str | right: Str
   stop_early  | :stopped   | "Time of stop 1"          | "951"      | "1051"
   stop_ahead  | :stopped   | "Time of stop 1"          | "1151"     | "1051"
   hand_in     | :handed_in | "Time that Ben handed in" | "1124"     | "1024"
+  unreadable  | :sitting   | "Buses leave"             | "11;25"    | "1125"
   now         | :now       | "The time now"            | "1025"     | "1105"
 }
 
@@ -51,13 +52,8 @@ fn told_after(entries: [Typing]) -> List<Text> {
   var told = List<Text>()
   for entry in entries {
     tab.click(entry.step.label)
-    if entry.field == "Began at" {
-      tab.type(css("section:first-of-type input"), entry.text)
-    } else {
-      tab.type(entry.field, entry.text)
-    }
-
-    tab.press("tab")
+    field: Text = if entry.field == "Began at" { css("#began-101") } else { entry.field }
+    fill(tab, field, entry.text)
     while tab.count(css("dialog")) > 0 {
       told.append(tab.texts(css("dialog :is(h2, p)")))
       tab.click(css("dialog .primary"))

@@ -1,6 +1,9 @@
 // The controls that several questions share.
 import ../rules/clock { Minute }
 import ../rules/interruption { Return }
+import ../rules/returns
+import ../rules/typing { Field }
+import ../state
 
 // A field keeps any text that reads as its value. So the spelling is part of the value, and "315"
 // is rewritten as "3:15 pm", which shows how it was understood.
@@ -18,7 +21,7 @@ Typed is FromText {
 
 fn spelled(minute: Minute) -> Typed { Typed { minute, spelling: clock.text(minute) } }
 
-// A time that may be left blank.
+// A time on one of the plan's forms, which isn't an answer until the form is sent.
 pub view TimeField(minute: Minute?, on.change: Minute?, ...input) {
   <input
     class="time"
@@ -42,21 +45,47 @@ pub view FixedTimeField(minute: Minute, on.change: Minute, ...input) {
   />
 }
 
+// A time or a number on a question. If it's `required`, a blank stays in it and stops Next.
+pub view AnswerField(field: Field, required: Bool = false, ...input) {
+  // The answer that it showed before it was left blank.
+  var blanked: Text? = none
+  live shown = typing.shown(state.answers, field)
+  live is_unread = typing.is_unread(state.answers, field)
+
+  fn enter(typed: Str) {
+    @blanked = if required and typed.is_blank() and not @is_unread { @shown } else { none }
+    state.propose(:entry(field, typed))
+  }
+
+  <input
+    class.time={field != :length}
+    inputmode="numeric"
+    autocomplete="off"
+    required={required}
+    aria-invalid={@is_unread}
+    value={if @blanked == @shown { "" } else { @shown }}
+    on.change={enter(value)}
+    ...
+  />
+}
+
 // When some pupils were back, or that they aren't yet. Giving either answer takes back the other.
-pub view ReturnField(whose: Str, back: Return, on.change: Return) {
+pub view ReturnField(whose: Str, interruption_id: Int, wave_id: Int?, back: Return) {
+  live field: Field = :back(interruption_id, wave_id)
+
+  fn tick(is_still_out: Bool) {
+    revision = returns.timing(wave_id, if is_still_out { :still_out } else { :unanswered })
+    state.propose(:revision(interruption_id, revision))
+  }
+
   <div class="row return">
-    <TimeField
-      aria-label="Time back for {whose}"
-      placeholder="Time back"
-      minute={back.minute()}
-      on.change={on.change(if value is some(minute) { :at(minute) } else { :unanswered })}
-    />
+    <AnswerField field={@field} aria-label="Time back for {whose}" placeholder="Time back"/>
     <label>
       <input
         type="checkbox"
         aria-label="Still out: {whose}"
-        checked={back == :still_out}
-        on.change={on.change(if checked { :still_out } else { :unanswered })}
+        checked={back == :still_out and not typing.is_unread(state.answers, @field)}
+        on.change={tick(checked)}
       />
       "Still out"
     </label>

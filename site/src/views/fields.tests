@@ -3,7 +3,7 @@ import ../rules/clock { at }
 import ../rules/example
 import ../rules/plan
 import ../rules/questions { Step }
-import ./helpers { fill, open_with }
+import ./helpers { fill, open_with, pick }
 
 with test_tabs
 
@@ -134,4 +134,64 @@ test "each of the policy's numbers says what it takes" {
   expect tab.texts(css("dialog [role=alert]")).count(text => text.starts_with("Enter from 0 to"))
     == typed.size
   expect tab.is_disabled("Undo")
+}
+
+test "the next question names the entry too, and leads back to it" {
+  tab = open_with(example.room_12(), "/?ask=sitting")
+  fill(tab, "Standard minutes", "6o")
+  problem = `"Standard minutes" can't be read. Change "6o" to a number from 1 to 600, or clear it.`
+  expect tab.texts(css(".problems li")) == [problem]
+  expect tab.attribute("Standard minutes", "aria-invalid") == "true"
+  tab.click("Talked")
+  expect tab.texts(css(".problems li")) == ["{problem} Which test is it?"]
+  tab.click("Which test is it?")
+  fill(tab, "Standard minutes", "75")
+  expect tab.count(css(".problems li")) == 0
+
+  // The correction was one step.
+  tab.click("Undo")
+  expect tab.value("Standard minutes") == "6o"
+}
+
+test "one of the day's times that's left blank stops Next, and keeps its answer" {
+  tab = open_with(example.room_12(), "/?ask=sitting")
+  tab.type("Buses leave", "")
+  tab.click("Next")
+  expect tab.address() == "/?ask=sitting" and tab.value("Buses leave") == ""
+  tab.reload()
+  expect tab.value("Buses leave") == "2:45 pm"
+}
+
+test "clearing an entry leaves the tick beside it, and a tick takes the entry back" {
+  set_time_limit(120s)
+  var room = example.room_12()
+  room.pupils[0].attendance = :absent
+  for (address, field, tick) in [
+    ("/?ask=back", "Time back for group 3", "Still out: group 3"),
+    ("/?ask=pupils", "Late start for Aisha", "Absent: Aisha"),
+  ] {
+    tab = open_with(room, address)
+    saved = tab.stored(:local, "incident")
+    fill(tab, field, "10;50")
+    fill(tab, field, "")
+    expect tab.stored(:local, "incident") == saved
+
+    fill(tab, field, "10;50")
+    if tab.is_checked(tick) { tab.click(tick) }
+    expect tab.value(field) == "10;50"
+    tab.click(tick)
+    expect tab.stored(:local, "incident") == saved and tab.value(field) == ""
+    tab.close()
+  }
+}
+
+test "an entry for the rest can still be cleared once they've all been put in groups" {
+  var room = plan.settling_class()
+  room.interruptions[0].waves[0].pupils = [2, 3]
+  tab = open_with(room, "/?ask=back")
+  fill(tab, "Time back for Ada", "10;35")
+  pick(tab, "Pupils in group 2", "Ada")
+  fill(tab, "Time back for Anyone else", "")
+  tab.click("The plan")
+  expect tab.texts(css("h1")) == ["4 can resume."]
 }

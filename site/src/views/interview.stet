@@ -49,9 +49,11 @@ view Progress(current: Step) {
 }
 
 view Question(step: Step) {
-  // Nothing is called a problem until she has tried to go on.
+  // Until she has tried to go on, the only problems that are shown are entries that can't be read.
   var has_tried = false
   live problems = questions.problems(state.answers, step)
+  live unread =
+    state.answers.unread.filter(entry => not @has_tried or entry.step(state.answers) != step)
 
   fn go_on() {
     @has_tried = true
@@ -93,9 +95,18 @@ view Question(step: Step) {
       </button>
     </div>
     // This is below the buttons, so that they don't move from under a click that mends the answer.
-    if @has_tried and not @problems.is_empty() {
+    if not @unread.is_empty() or (@has_tried and not @problems.is_empty()) {
       <ul class="problems" role="alert">
-        for index, problem in @problems key index { <li>{problem}</li> }
+        if @has_tried {
+          for index, problem in @problems key index { <li>{problem}</li> }
+        }
+        for index, entry in @unread key index {
+          asked_on = entry.step(state.answers)
+          <li>
+            {entry.problem(state.answers)}
+            if asked_on != step { " " <a href="?ask={asked_on.name}">{asked_on.question}</a> }
+          </li>
+        }
       </ul>
     }
   </form>

@@ -31,7 +31,7 @@ test "an impossible answer stops Next until it's mended" {
   expect tab.texts(css("h1")) == ["Who is taking it?"]
 }
 
-test "what isn't a time or a length stops Next, and isn't saved" {
+test "what isn't a time or a length stops Next, and clearing it brings back the answer" {
   tab = open_tab("/?ask=sitting")
   for (field, typed, kept) in [
     ("Test began at", "10:5", "10:00 am"), ("Standard minutes", "0", "60"),
@@ -40,6 +40,8 @@ test "what isn't a time or a length stops Next, and isn't saved" {
     tab.click("Next")
     expect tab.address() == "/?ask=sitting"
     tab.reload()
+    expect tab.value(field) == typed
+    fill(tab, field, "")
     expect tab.value(field) == kept
   }
 }

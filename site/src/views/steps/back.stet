@@ -3,6 +3,7 @@ import ../../rules/incident { Pupil }
 import ../../rules/interruption { Interruption, Wave }
 import ../../rules/questions
 import ../../rules/returns { Revision }
+import ../../rules/typing
 import ../../rules/wording
 import ../../state
 import ../fields { ReturnField }
@@ -25,7 +26,9 @@ pub view BackFields() {
 view Returns(interruption: Interruption) {
   live affected = state.answers.present_in(interruption.who)
   live rest = @affected.filter(pupil => interruption.wave_of(pupil.id) is none)
-  live whose = if @rest.size <= 4 {
+  live whose = if @rest.is_empty() {
+    "Anyone else"
+  } else if @rest.size <= 4 {
     wording.names(@rest)
   } else if @rest.size == @affected.size {
     "All {@rest.size}"
@@ -36,13 +39,15 @@ view Returns(interruption: Interruption) {
   <section class="block" aria-label={questions.title_of(interruption)}>
     <h2>{questions.title_of(interruption)}</h2>
     if @affected.is_empty() { <p class="hint">"It only names pupils who are absent."</p> }
-    if not @rest.is_empty() {
+    // An entry that can't be read has to stay within reach.
+    if not @rest.is_empty() or typing.is_unread(state.answers, :back(interruption.id, none)) {
       <div class="wave">
         <strong>{@whose}</strong>
         <ReturnField
           whose={@whose}
+          interruption_id={interruption.id}
+          wave_id={none}
           back={interruption.back}
-          on.change={state.propose(:revision(interruption.id, :time_the_rest(value)))}
         />
       </div>
     }
@@ -78,7 +83,7 @@ view WaveFields(interruption_id: Int, affected: List<Pupil>, wave: Wave, name: S
         on.change={propose(:fill_wave(wave.id, value))}
       />
     </div>
-    <ReturnField whose={name} back={wave.back} on.change={propose(:time_wave(wave.id, value))}/>
+    <ReturnField whose={name} interruption_id={interruption_id} wave_id={wave.id} back={wave.back}/>
     <button
       type="button"
       class="ghost icon"

@@ -1,8 +1,7 @@
 import icons { Icon }
-import ../../rules/clock { Minute }
 import ../../rules/incident { Pupil }
 import ../../state
-import ../fields { TimeField }
+import ../fields { AnswerField }
 import ../pickers { NamesPicker }
 
 pub view HandedInFields() {
@@ -48,23 +47,12 @@ pub view HandedInFields() {
 }
 
 view HandIn(pupil: Pupil) {
-  fn give_time(time: Minute?) {
-    state.change((edit it) => {
-      it.change_pupil(
-        pupil.id,
-        (edit her) => her.hand_in = if time is some(minute) { :at(minute) } else { :untimed },
-      )
-      it.nobody_handed_in = false
-    })
-  }
-
   <div class="hand-in">
     <strong>{pupil.name}</strong>
-    <TimeField
+    <AnswerField
+      field={:handed_in(pupil.id)}
       aria-label="Time that {pupil.name} handed in"
       placeholder="Time"
-      minute={pupil.handed_in_at()}
-      on.change={give_time(value)}
     />
   </div>
 }

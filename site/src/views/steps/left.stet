@@ -1,7 +1,7 @@
 import icons { Icon }
 import ../../rules/interruption { Cause, Interruption }
 import ../../state
-import ../fields { ReturnField, TimeField }
+import ../fields { AnswerField, ReturnField }
 import ../pickers { NamesPicker }
 
 pub view LeftFields() {
@@ -65,18 +65,9 @@ view Trip(trip: Interruption, name: Str) {
       </button>
     </div>
     <div class="row">
-      <TimeField
-        aria-label="Time out for {name}"
-        placeholder="Time out"
-        minute={trip.from}
-        on.change={change((edit it) => it.from = value)}
-      />
+      <AnswerField field={:began(trip.id)} aria-label="Time out for {name}" placeholder="Time out"/>
       "to"
-      <ReturnField
-        whose={name}
-        back={trip.back}
-        on.change={state.propose(:revision(trip.id, :time_the_rest(value)))}
-      />
+      <ReturnField whose={name} interruption_id={trip.id} wave_id={none} back={trip.back}/>
     </div>
     <div class="choices">
       for cause in [Cause.left_with_adult, Cause.left_alone] {

@@ -1,20 +1,14 @@
 import icons { Icon }
 import ../../rules/questions
 import ../../state
-import ../fields { TimeField }
+import ../fields { AnswerField }
 
 pub view NowFields() {
   <p class="hint">
     "Anyone who is back in is taken to have been working since. What they're owed is counted from this time."
   </p>
   <div class="row">
-    // It can't be cleared, since a stop would be recorded at the time that it held.
-    <TimeField
-      aria-label="The time now"
-      placeholder="Time now"
-      minute={state.answers.now}
-      on.change={if value is some(minute) { state.propose(:time(minute)) }}
-    />
+    <AnswerField field={:now} aria-label="The time now" placeholder="Time now"/>
     <button type="button" on.click={state.propose(:time(state.wall_clock()))}>
       <Icon name={icons.clock}/>"Use the clock"
     </button>

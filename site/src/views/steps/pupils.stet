@@ -5,7 +5,7 @@ import ../../rules/example
 import ../../rules/incident { Pupil }
 import ../../rules/policy { ExtraTime }
 import ../../state
-import ../fields { TimeField }
+import ../fields { AnswerField }
 
 pub view PupilFields() {
   var typed = ""
@@ -91,6 +91,16 @@ view Cell(pupil: Pupil, field: Str) {
     state.change((edit it) => it.change_pupil(pupil.id, make_change))
   }
 
+  fn mark(is_absent: Bool) {
+    state.change((edit it) => {
+      it.change_pupil(
+        pupil.id,
+        (edit her) => her.attendance = if is_absent { :absent } else { :on_time },
+      )
+      if is_absent { it.take_back(:late_start(pupil.id)) }
+    })
+  }
+
   match field {
     "name" => <input
       class="name"
@@ -105,25 +115,21 @@ view Cell(pupil: Pupil, field: Str) {
     >
       for extra in ExtraTime.all { <option value={extra.name}>{extra.label}</option> }
     </select>
-    "own_bus" => <TimeField
+    "own_bus" => <AnswerField
+      field={:own_bus(pupil.id)}
       aria-label="Bus for {pupil.name}"
       placeholder={clock.text(state.answers.sitting.bus)}
-      minute={pupil.own_bus}
-      on.change={change((edit it) => it.own_bus = value)}
     />
-    "late_start" => <TimeField
+    "late_start" => <AnswerField
+      field={:late_start(pupil.id)}
       aria-label="Late start for {pupil.name}"
       placeholder={if pupil.is_present() { "On time" } else { "Absent" }}
-      minute={pupil.late_start()}
-      on.change={change(
-        (edit it) => it.attendance = if value is some(start) { :late(start) } else { :on_time }
-      )}
     />
     "absent" => <input
       type="checkbox"
       aria-label="Absent: {pupil.name}"
       checked={not pupil.is_present()}
-      on.change={change((edit it) => it.attendance = if checked { :absent } else { :on_time })}
+      on.change={mark(checked)}
     />
     else => <button
       type="button"

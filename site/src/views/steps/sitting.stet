@@ -1,5 +1,5 @@
 import ../../state
-import ../fields { FixedTimeField }
+import ../fields { AnswerField }
 
 pub view SittingFields() {
   live sitting = state.answers.sitting
@@ -10,41 +10,25 @@ pub view SittingFields() {
   <div class="fields">
     <label>
       "Test began at"
-      <FixedTimeField
-        minute={@sitting.start}
-        on.change={state.change((edit it) => it.sitting.start = value)}
-      />
+      <AnswerField field={:start} required/>
     </label>
     <label>
       "Standard minutes"
-      <input
-        inputmode="numeric"
-        value={@sitting.length}
-        on.change={state.change((edit it) => it.sitting.length = value)}
-      />
+      <AnswerField field={:length} required/>
     </label>
   </div>
   <div class="fields">
     <label>
       "Lunch begins"
-      <FixedTimeField
-        minute={@sitting.lunch.from}
-        on.change={state.change((edit it) => it.sitting.lunch.from = value)}
-      />
+      <AnswerField field={:lunch_from} required/>
     </label>
     <label>
       "Lunch ends"
-      <FixedTimeField
-        minute={@sitting.lunch.until}
-        on.change={state.change((edit it) => it.sitting.lunch.until = value)}
-      />
+      <AnswerField field={:lunch_until} required/>
     </label>
     <label>
       "Buses leave"
-      <FixedTimeField
-        minute={@sitting.bus}
-        on.change={state.change((edit it) => it.sitting.bus = value)}
-      />
+      <AnswerField field={:bus} required/>
     </label>
   </div>
   <h2 class="eyebrow">"For the incident note, if you like"</h2>

@@ -2,7 +2,7 @@ import icons { Icon }
 import ../../rules/interruption { Interruption }
 import ../../rules/wording
 import ../../state
-import ../fields { TimeField }
+import ../fields { AnswerField }
 import ../pickers { NamesPicker }
 
 pub view StoppedFields() {
@@ -77,12 +77,7 @@ view Stop(stop: Interruption, name: Str) {
           on.change={change((edit it) => it.who = :only(value))}
         />
       </div>
-      <TimeField
-        aria-label="Time of {name}"
-        placeholder="Stopped at"
-        minute={stop.from}
-        on.change={change((edit it) => it.from = value)}
-      />
+      <AnswerField field={:began(stop.id)} aria-label="Time of {name}" placeholder="Stopped at"/>
       <button
         type="button"
         class="ghost icon"

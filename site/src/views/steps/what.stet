@@ -2,7 +2,7 @@ import icons { Icon }
 import ../../rules/interruption { Cause, Interruption }
 import ../../rules/questions
 import ../../state
-import ../fields { TimeField }
+import ../fields { AnswerField }
 
 const offered: List<Cause> = [:network, :website, :device, :power, :alarm, :other]
 
@@ -38,11 +38,7 @@ view Happening(interruption: Interruption) {
       <h2><CauseIcon cause={interruption.cause}/>{interruption.cause.noun}</h2>
       <label>
         "Began at"
-        <TimeField
-          id="began-{interruption.id}"
-          minute={interruption.from}
-          on.change={state.change_interruption(interruption.id, (edit it) => it.from = value)}
-        />
+        <AnswerField field={:began(interruption.id)} id="began-{interruption.id}"/>
       </label>
       <button
         type="button"
