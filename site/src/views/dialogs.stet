@@ -2,46 +2,63 @@
 import widgets/dialog
 import ../rules/day { Settling }
 import ../rules/incident { Incident }
+import ../rules/policy { BusMargin, LostLimit, Policy }
 import ../state
+
+table Setting | label: Str                      | allowed: Str {
+  limit       | "Most minutes that may be lost" | "0 to 600"
+  margin      | "Minutes to reach the bus"      | "0 to 60"
+  settling    | "Minutes to settle back in"     | "0 to 10"
+}
+
+fn Setting.minutes(self, given: Policy) -> Int {
+  match self {
+    :limit => given.most_minutes_lost
+    :margin => given.minutes_to_reach_bus
+    :settling => given.minutes_to_settle
+  }
+}
+
+// This is none if what was typed isn't allowed.
+fn Setting.applied(self, given: Policy, typed: Str) -> Policy? {
+  minutes = try typed.trim().to_int()
+  match self {
+    :limit => Policy { ..given, most_minutes_lost: try LostLimit.of(minutes) }
+    :margin => Policy { ..given, minutes_to_reach_bus: try BusMargin.of(minutes) }
+    :settling => Policy { ..given, minutes_to_settle: try Settling.of(minutes) }
+  }
+}
 
 pub view PolicyDialog(on.close) {
   live policy = state.answers.policy
 
-  // What was typed for the minutes to settle, if it was refused. That field is read as text, since
-  // a number's field would only say "This isn't valid."
-  var refused: Text? = none
+  // What was typed for each setting that was refused.
+  var refused = Map<Setting, Text>()
 
-  fn set_settling(typed: Str) {
-    @refused = typed
-    minutes = Settling.of(typed.trim().to_int() else return) else return
-    @refused = none
-    state.change((edit it) => it.policy.minutes_to_settle = minutes)
+  // Done or a click outside may be what takes an entry, so closing then would hide its message.
+  fn finish() {
+    if @refused.keys().first() is some(setting) {
+      Window.focus("setting-{setting.name}")
+    } else {
+      on.close()
+    }
   }
 
-  <dialog.Dialog aria-label="Sample district policy" class="policy" on.close={on.close()}>
+  <dialog.Dialog
+    aria-label="Sample district policy"
+    class="policy"
+    on.close={finish()}
+    on.keydown.escape={on.close()}
+  >
     <h2>"Sample district policy"</h2>
     <ol>
       for index, rule in @policy.rules() key index { <li>{rule}</li> }
     </ol>
-    <form on.submit={if @refused is none { on.close() } else { Window.focus("settling") }}>
+    <form on.submit={finish()}>
       <div class="block">
         <h3 class="eyebrow">"If your district differs"</h3>
-        <label class="setting">
-          "Most minutes that may be lost"
-          <input
-            inputmode="numeric"
-            value={@policy.most_minutes_lost}
-            on.change={state.change((edit it) => it.policy.most_minutes_lost = value)}
-          />
-        </label>
-        <label class="setting">
-          "Minutes to reach the bus"
-          <input
-            inputmode="numeric"
-            value={@policy.minutes_to_reach_bus}
-            on.change={state.change((edit it) => it.policy.minutes_to_reach_bus = value)}
-          />
-        </label>
+        <SettingField setting={:limit} refused={edit @refused}/>
+        <SettingField setting={:margin} refused={edit @refused}/>
         <label class="setting">
           "Pupils may pause for lunch"
           <input
@@ -51,23 +68,38 @@ pub view PolicyDialog(on.close) {
             on.change={state.change((edit it) => it.policy.may_pause_for_lunch = checked)}
           />
         </label>
-        <label class="setting">
-          "Minutes to settle back in"
-          <input
-            id="settling"
-            inputmode="numeric"
-            aria-invalid={@refused is not none}
-            value={@refused else "{@policy.minutes_to_settle}"}
-            on.change={set_settling(value)}
-          />
-        </label>
-        if @refused is not none {
-          <p class="danger" role="alert">"Enter from 0 to 10 minutes."</p>
-        }
+        <SettingField setting={:settling} refused={edit @refused}/>
       </div>
       <footer><button class="primary" autofocus>"Done"</button></footer>
     </form>
   </dialog.Dialog>
+}
+
+// It's read as text, since a number's field would only say "This isn't valid."
+view SettingField(setting: Setting, edit refused: Map<Setting, Text>) {
+  fn enter(typed: Str) {
+    state.catch_up()
+    if setting.applied(state.answers.policy, typed) is some(changed) {
+      _ = @refused.swap_remove(setting)
+      state.change((edit it) => it.policy = changed)
+    } else {
+      @refused[setting] = typed
+    }
+  }
+
+  <label class="setting">
+    {setting.label}
+    <input
+      id="setting-{setting.name}"
+      inputmode="numeric"
+      aria-invalid={@refused.has(setting)}
+      value={@refused.get(setting) else "{setting.minutes(state.answers.policy)}"}
+      on.change={enter(value)}
+    />
+  </label>
+  if @refused.has(setting) {
+    <p class="danger" role="alert">"Enter from {setting.allowed} minutes."</p>
+  }
 }
 
 pub view StartOverDialog(on.close) {

@@ -163,3 +163,31 @@ test "whatever was saved is shown or said to be unreadable, and no name outlasts
     tab.close()
   }
 }
+
+test "each number is allowed up to the end of the range that the policy gives" {
+  tab = open_with(example.room_12(), "/?plan=steps")
+  tab.click("Policy")
+  for (field, most) in [
+    ("Most minutes that may be lost", 600),
+    ("Minutes to reach the bus", 60),
+    (settling, 10),
+  ] {
+    fill(tab, field, "{most + 1}")
+    expect tab.texts(css("dialog [role=alert]")) == ["Enter from 0 to {most} minutes."]
+    fill(tab, field, "{most}")
+    expect tab.count(css("dialog [role=alert]")) == 0
+  }
+}
+
+test "a click outside closes the policy, unless that would hide a refusal" {
+  set_time_limit(120s)
+  tab = open_with(example.room_12(), "/?plan=steps")
+  tab.click("Policy")
+  for (typed, alerts) in [("700", 1), ("50", 0)] {
+    tab.type("Most minutes that may be lost", typed)
+    tab.point_at(css("dialog"), -20.0, 20.0)
+    tab.pointer_down()
+    tab.pointer_up()
+    expect tab.count(css("dialog")) == alerts and tab.count(css("dialog [role=alert]")) == alerts
+  }
+}

@@ -33,18 +33,6 @@ pub view TimeField(minute: Minute?, on.change: Minute?, ...input) {
   />
 }
 
-// A time that can be changed, but not cleared.
-pub view FixedTimeField(minute: Minute, on.change: Minute, ...input) {
-  <input
-    class="time"
-    inputmode="numeric"
-    autocomplete="off"
-    value={spelled(minute)}
-    on.change={on.change(value.minute)}
-    ...
-  />
-}
-
 // A time or a number on a question. If it's `required`, a blank stays in it and stops Next.
 pub view AnswerField(field: Field, required: Bool = false, ...input) {
   // The answer that it showed before it was left blank.

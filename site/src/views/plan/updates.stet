@@ -9,7 +9,7 @@ import ../../rules/interruption { PupilId }
 import ../../rules/questions
 import ../../rules/wording
 import ../../state
-import ../fields { FixedTimeField, TimeField }
+import ../fields { TimeField }
 import ../pickers { NamesPicker }
 
 fn first_problem(answers: Incident) -> Text? {
@@ -42,8 +42,23 @@ fn propose(minute: Minute) {
 }
 
 pub view AsOf() {
+  fn enter(typed: Str) {
+    if clock.parse(typed) is some(minute) {
+      propose(minute)
+    } else {
+      toasts.show(`"As of" has to be a time, such as 10:28.`, kind: :error)
+    }
+  }
+
   <label class="as-of">
-    "As of" <FixedTimeField minute={state.now} on.change={propose(value)}/>
+    "As of"
+    <input
+      class="time"
+      inputmode="numeric"
+      autocomplete="off"
+      value={clock.text(state.now)}
+      on.change={enter(value)}
+    />
   </label>
   <UseTheClock/>
 }
