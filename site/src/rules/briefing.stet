@@ -226,19 +226,38 @@ pub proof fn unlisted_clocks_have_stopped(incident: Incident, now: Minute, later
   } by {
     prove entry.story == plan.story_of(incident.as_of(now), entry.pupil, now)
     known = entry.story.ruling.situation.day
-    today = plan.story_of(incident, entry.pupil, later).ruling.situation.day
-
-    // What began later changes no minute before now, and opens none after it.
-    prove every minute in 0..now { is_open(today, minute) == is_open(known, minute) }
-    prove every minute in now..later { is_open(known, minute) or not is_open(today, minute) }
-    prove open_minutes(today, 0, now) == open_minutes(known, 0, now)
-
-    // She has gone, or is in a gap that has already begun and doesn't end.
-    prove every gap in known.gaps { gap.from <= now }
-    if is_locked_out(known) or known.must_leave <= now {
-      prove open_minutes(today, now, later) == 0
+    if (is_locked_out(known) or known.must_leave <= now)
+        and not has_later_answer(incident, entry.pupil, now) {
+      a_stopped_clock_stays(incident, entry.pupil, now, later)
     }
   }
+}
+
+proof fn a_stopped_clock_stays(incident: Incident, pupil: Pupil, now: Minute, later: Minute) {
+  spec then = plan.story_of(incident.as_of(now), pupil, now).ruling
+  spec known = then.situation.day
+
+  require now <= later, not (pupil.hand_in is :at(minute) and minute > now)
+  require is_locked_out(known) or known.must_leave <= now
+
+  claim plan.story_of(incident, pupil, later).ruling.owed == then.owed
+
+  today = plan.story_of(incident, pupil, later).ruling.situation.day
+
+  // What began later changes no minute before now.
+  prove every minute in 0..now { is_open(today, minute) == is_open(known, minute) } by {
+    plan.the_future_changes_no_minute(incident, pupil, now, later, minute)
+  }
+
+  end = pupil.handed_in_at() else now
+  prove open_minutes(today, 0, end) == open_minutes(known, 0, end)
+
+  // She has gone, or is in a gap that has already begun and doesn't end.
+  prove every minute in now..later { not is_open(today, minute) } by {
+    plan.the_future_changes_no_minute(incident, pupil, now, later, minute)
+  }
+
+  prove open_minutes(today, now, later) == 0
 }
 
 // What a pupil on the makeup list would give up by handing in. She waives more than her makeup if

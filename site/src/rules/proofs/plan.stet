@@ -83,3 +83,25 @@ proof fn returns_cover_alike(
     returns_cover_alike(before[..last], after[..last], pupil, to_settle, today, back, minute)
   }
 }
+
+// What began after `now` changes no minute before it, and doesn't end what had begun.
+pub proof fn the_future_changes_no_minute(
+  incident: Incident,
+  pupil: Pupil,
+  now: Minute,
+  later: Minute,
+  minute: Int,
+) {
+  spec past = incident.as_of(now)
+  spec known = story_of(past, pupil, now).ruling.situation.day
+  spec today = story_of(incident, pupil, later).ruling.situation.day
+  claim if minute < now { is_open(today, minute) == is_open(known, minute) }
+  claim if minute >= now and is_locked_out(known) { not is_open(today, minute) }
+
+  if minute < now {
+    prove was_kept_out(incident, pupil, minute) == was_kept_out(past, pupil, minute)
+    prove was_settling(incident, pupil, minute) == was_settling(past, pupil, minute)
+  } else if has_no_return(past, pupil) {
+    prove was_kept_out(incident, pupil, minute)
+  }
+}
