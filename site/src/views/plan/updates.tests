@@ -317,3 +317,43 @@ test "a pupil who hands in while she's settling has lost only the minutes before
   tab.click("Every pupil")
   expect rows_of(tab, ["Ada"]) == ["Ada 20 40 waived 60 11 Finished Handed in at 10:31 am"]
 }
+
+// Di was absent when the network failed for everyone, and the others were back in at 10:30. It's
+// 10:45, and the class list is showing.
+fn open_after_the_outage() -> BrowserTab {
+  var answers = small_class()
+  answers.pupils[3].attendance = :absent
+  answers.interruptions = [
+    Interruption { id: 50, cause: :network, from: at(10, 20), who: :everyone, back: :still_out },
+  ]
+  (answers.nobody_left, answers.discussed, answers.now) = (true, :nobody, at(10, 25))
+  answers.say_nobody_stopped()
+  answers.say_nobody_handed_in()
+  tab = open_with(answers, "/?plan=steps")
+  fill(tab, "Time back for Ada, Ben and Cy", "1030")
+  tab.click("Back in")
+  fill(tab, "As of", "1045")
+  tab.visit("/?ask=pupils")
+  tab
+}
+
+test "a pupil who begins after the others were recorded as back in works from her start" {
+  set_time_limit(120s)
+  tab = open_after_the_outage()
+  fill(tab, "Late start for Di", "1040")
+  tab.click("The plan")
+  expect tab.texts(css(".outcome-card li")) == [
+    "11:10 am 25 minutes owed Ada, Ben and Cy",
+    "12:10 pm 55 minutes owed Di Pause for a supervised lunch, 11:30 to 12:00.",
+  ]
+  tab.click("Incident note")
+  expect tab.is_visible("Network failure at 10:20 am: everyone except Di. Back at 10:30 am.")
+}
+
+test "if her absent mark is just taken off, she got back in with them" {
+  set_time_limit(120s)
+  tab = open_after_the_outage()
+  tab.click("Absent: Di")
+  tab.click("The plan")
+  expect tab.texts(css(".outcome-card li")) == ["11:10 am 25 minutes owed Ada, Ben, Cy and Di"]
+}
