@@ -1,0 +1,1 @@
+// Pupils who weren't there while an outage lasted.
