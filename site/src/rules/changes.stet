@@ -6,6 +6,7 @@
 import ./briefing
 import ./clock { Minute }
 import ./incident { Incident, Pupil }
+import ./latecomers
 import ./questions
 import ./returns { Comeback, Revision }
 import ./typing { Field }
@@ -29,6 +30,10 @@ pub fn Change.made_to(self, answers: Incident) -> Incident? {
   }
 
   typing.forget_removed(edit changed)
+  if not questions.has_impossible_time(changed) {
+    latecomers.bring_in(edit changed, changed.now else questions.latest_time(changed))
+  }
+
   changed
 }
 

@@ -136,7 +136,7 @@ pub fn from_saved(text: Str) -> Incident? {
   if assumed != saved and questions.open_steps(assumed).is_empty() { assumed } else { saved }
 }
 
-fn Incident.new_id(edit self) -> Int {
+pub fn Incident.new_id(edit self) -> Int {
   @next_id += 1
   @next_id - 1
 }
@@ -387,9 +387,10 @@ pub fn Incident.bring_back(edit self, pupil: PupilId, minute: Minute) {
     }
 
     if not @interruptions[index].is_still_out(pupil) { continue }
+    others = @pupils_in(@interruptions[index].who).map(other => other.id).filter(id => id != pupil)
     @interruptions[index].were_still_out.push(pupil)
+    @interruptions[index].look_at(others)
     each = @interruptions[index]
-    others = @pupils_in(each.who).map(other => other.id).filter(id => id != pupil)
     id = @new_id()
     if others.is_empty() {
       @interruptions[index] = Interruption {

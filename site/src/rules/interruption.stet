@@ -61,6 +61,10 @@ pub data Interruption {
   // Pupils whose "Still out" was taken back. They stay here until their return has come, and the
   // proctor can be asked whether they went back to work.
   were_still_out: List<PupilId> = [],
+  // Pupils who may have turned out to miss it. They're looked at once no time is impossible.
+  to_look_at: List<PupilId> = [],
+  // Absent pupils whose return is the last of the others', even if that's corrected.
+  with_the_last: List<PupilId> = [],
 }
 
 pub Interruption is Json
@@ -85,6 +89,10 @@ pub fn Interruption.return_of(self, pupil: PupilId) -> Return {
 
 pub fn Interruption.is_still_out(self, pupil: PupilId) -> Bool {
   @who.has(pupil) and @return_of(pupil) == :still_out
+}
+
+pub fn Interruption.look_at(edit self, pupils: [PupilId]) {
+  @to_look_at = @to_look_at.filter(pupil => not pupils.has(pupil)) + pupils
 }
 
 // Makes these pupils the wave's members, which takes them out of any other.

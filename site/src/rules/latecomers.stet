@@ -1,1 +1,76 @@
-// Pupils who weren't there while an outage lasted.
+// Pupils who weren't there while an outage lasted. Its "Still out" was said of those who were, so
+// once they're all back in, a latecomer is taken to have got back in with the last of them.
+import ./clock { Minute }
+import ./incident { Incident, Pupil }
+import ./interruption { Interruption, is_named }
+import ./plan
+
+fn began_after(pupil: Pupil, minute: Minute) -> Bool {
+  pupil.late_start() is some(start) and minute <= start
+}
+
+// When the last pupil got back in, if the outage keeps nobody waiting who was there for it.
+fn end_of(outage: Interruption, answers: Incident, now: Minute) -> Minute? {
+  claim if result is some(end) {
+    (any pupil in answers.pupils { outage.return_of(pupil.id) == :at(end) })
+      and every pupil in answers.pupils {
+        if is_named(outage.who, pupil.id) and pupil.attendance != :absent {
+          match outage.return_of(pupil.id) {
+            :at(back) => back <= end
+            else => (pupil.attendance is :late(start) and end <= start)
+              or plan.story_of(answers, pupil, now).ruling.outcome is :finished(_) | :handed_in(_)
+          }
+        }
+      }
+  }
+
+  present = answers.present_in(outage.who)
+  last = try present.filter_map(pupil => outage.return_of(pupil.id).minute()).max()
+  is_over = present.all(
+    pupil => outage.return_of(pupil.id) is :at(_)
+      or began_after(pupil, last)
+      or plan.story_of(answers, pupil, now).ruling.outcome.end() is not none
+  )
+  if is_over { last } else { none }
+}
+
+// A pupil is only looked at after news of the others' returns, or of her own late start. So a
+// "Still out" that's ticked for her afterward stands, and no pupil's mark brings another back.
+pub fn bring_in(edit answers: Incident, now: Minute) {
+  for index in 0..answers.interruptions.size {
+    outage = copy answers.interruptions[index]
+    named = answers.pupils_in(outage.who)
+    following = named.filter(pupil => not pupil.is_present() and outage.with_the_last.has(pupil.id))
+    answers.interruptions[index].to_look_at = []
+    answers.interruptions[index].with_the_last = following.map(pupil => pupil.id)
+    if not outage.cause.is_outage() { continue }
+    if following.is_empty() and outage.to_look_at.is_empty() { continue }
+    end = end_of(outage, answers, now) else continue
+    for pupil in named {
+      if following.has(pupil) or has_missed(outage, pupil, end) {
+        bring_back(edit answers, index, pupil, end)
+      }
+    }
+  }
+}
+
+fn has_missed(outage: Interruption, pupil: Pupil, end: Minute) -> Bool {
+  outage.to_look_at.has(pupil.id)
+    and if pupil.is_present() {
+      outage.is_still_out(pupil.id) and began_after(pupil, end)
+    } else {
+      outage.return_of(pupil.id) is not :at(_)
+    }
+}
+
+fn bring_back(edit answers: Incident, index: Int, pupil: Pupil, end: Minute) {
+  if answers.interruptions[index].return_of(pupil.id) == :at(end) { return }
+  spare_id = answers.new_id()
+  edit outage = answers.interruptions[index]
+  if outage.is_still_out(pupil.id) { outage.were_still_out.push(pupil.id) }
+  if not pupil.is_present() and not outage.with_the_last.has(pupil.id) {
+    outage.with_the_last.push(pupil.id)
+  }
+
+  outage.bring_back(pupil.id, end, spare_id)
+}

@@ -29,7 +29,7 @@ pub fn revise(edit answers: Incident, id: Int, revision: Revision) {
   before = copy answers.interruptions[index]
   if revision is :time_the_rest(_) { answers.take_back(:back(id, none)) }
   if revision is :time_wave(wave_id, _) { answers.take_back(:back(id, wave_id)) }
-  named = answers.pupils_in(before.who).map(pupil => pupil.id)
+  named = answers.pupils_in(before.who)
   edit after = answers.interruptions[index]
   match revision {
     :time_the_rest(back) => after.back = back
@@ -38,10 +38,20 @@ pub fn revise(edit answers: Incident, id: Int, revision: Revision) {
     :remove_wave(wave_id) => after.waves.retain(wave => wave.id != wave_id)
   }
 
-  after.were_still_out = named.filter(
-    pupil => (before.return_of(pupil) == :still_out or before.were_still_out.has(pupil))
-      and after.return_of(pupil) != :still_out
+  awaited = named.filter(
+    pupil => (before.return_of(pupil.id) == :still_out or before.were_still_out.has(pupil.id))
+      and after.return_of(pupil.id) != :still_out
   )
+  after.were_still_out = awaited.map(pupil => pupil.id)
+
+  // Any change can put a late pupil's start after the others' returns. An absent one only goes with
+  // them as their "Still out" ends, since her mark may be a mistake.
+  left_out = named.filter(
+    pupil => after.return_of(pupil.id) == before.return_of(pupil.id)
+      and after.return_of(pupil.id) is not :at(_)
+      and (pupil.is_present() or not awaited.is_empty())
+  )
+  after.look_at(left_out.map(pupil => pupil.id))
 }
 
 // When she got back in, if that's a possible time and has come.

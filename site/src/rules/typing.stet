@@ -130,10 +130,13 @@ fn give(edit answers: Incident, field: Field, time: Minute?) {
     (:now, some(minute)) => answers.move_time(minute)
     (:start | :length | :lunch_from | :lunch_until | :bus | :now, _) => {}
     (:own_bus(id), _) => answers.change_pupil(id, (edit her) => her.own_bus = time)
-    (:late_start(id), _) => answers.change_pupil(
-      id,
-      (edit her) => her.attendance = if time is some(start) { :late(start) } else { :on_time },
-    )
+    (:late_start(id), _) => {
+      answers.change_pupil(
+        id,
+        (edit her) => her.attendance = if time is some(start) { :late(start) } else { :on_time },
+      )
+      for edit each in answers.interruptions { each.look_at([id]) }
+    }
     (:began(id), _) => answers.change_interruption(id, (edit each) => each.from = time)
     (:back(id, wave_id), _) => {
       back: Return = if time is some(minute) { :at(minute) } else { :unanswered }
