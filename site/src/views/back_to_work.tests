@@ -212,3 +212,28 @@ test "a return that was recorded on the plan, and hasn't come, is asked about wh
     tab.close()
   }
 }
+
+test "a return that had come isn't asked about, though an earlier release still remembered it" {
+  var room = late_morning()
+  room.interruptions[0].waves[1].back = :at(at(11, 0))
+  room.interruptions[0].were_still_out = [20, 24]
+  tab = open_with(room, "/?ask=talk")
+  tab.click("Ben")
+  expect tab.count(css("dialog")) == 0 and tab.is_checked("Ben")
+}
+
+test "one correction can bring up both questions, and is one step to undo" {
+  tab = open_with(Incident { ..example.room_12(), discussed: :only([20]) }, "/?ask=now")
+  fill(tab, "The time now", "1025")
+  tab.click("Back in")
+  fill(tab, "Time back for group 3", "1045")
+  tab.click("Time now")
+  saved = tab.stored(:local, "incident")
+  fill(tab, "The time now", "1105")
+  expect tab.texts(css("dialog h2")) == ["Did Theo go back to work at 10:45 am?"]
+  tab.click("No")
+  expect tab.texts(css("dialog h2")) == ["Did you stop them at 10:55 am?"]
+  tab.click("I stopped them")
+  tab.click("Undo")
+  expect tab.stored(:local, "incident") == saved
+}
