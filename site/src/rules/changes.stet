@@ -47,8 +47,18 @@ pub type Question = went_back(List<Comeback>) | were_stopped(pupils: List<Pupil>
 
 // The next thing to ask about the changed answers. They can be saved once this gives none.
 pub fn review(edit answers: Incident) -> Question? {
-  // There's never a plan that has moved on without its question.
-  claim if result is none and questions.is_complete(answers) { answers.moved is none }
+  spec given = old answers
+
+  // No question is put off once there's a plan, and none is asked about an earlier plan again.
+  claim if result is none and questions.is_complete(given) and given.now is some(now) {
+    answers.moved is none and match given.moved {
+      none => returns.in_doubt(given, now).is_empty()
+      some(move) => if move.from is some(from) and from < now {
+        briefing.not_yet_stopped(given, from).is_empty()
+          and returns.in_doubt(given, from).is_empty()
+      }
+    }
+  }
 
   if questions.has_impossible_time(answers) { return none }
   before = if answers.moved is some(move) { move.from } else { answers.now }
