@@ -10,6 +10,9 @@ beside it shows the class splitting as you go. On the plan, choose a row of the 
 workings, and record late returns, stopped tests and hand-ins as they happen. **Policy** shows the
 sample policy and its four settings.
 
+**If you set up your class the day before, correct the date** on the first question. It's filled in
+with the day that you start, and a plan that isn't dated today never warns that it's old.
+
 There's no server. Answers stay in the browser, and a released copy opens offline once it has loaded.
 
     stet run --watch    # serves it at http://127.0.0.1:8080
@@ -29,6 +32,11 @@ It's written in Stet, whose pages are experimental. It has only been tried in Ch
 5. Marking one pupil absent, late or handed in changes nobody else's minutes or outcome.
 6. With no minutes to settle, every plan is what it was before there was such a setting.
 7. A pupil whom no outage touched has the same minutes and outcome, whatever the minutes to settle.
+8. No question leads on to a plan that ignores, without a word, a time or a number typed there.
+9. Correcting an impossible time, or a return that hadn't come, gives the same questions and plan as
+   without the slip.
+10. A pupil who began after everyone else was back in loses nothing to that outage, unless the
+    proctor then says that it kept her out too.
 
 The brief leaves the policy open, so this one is made up, and is no real district's.
 
@@ -41,8 +49,8 @@ The brief leaves the policy open, so this one is made up, and is no real distric
 - If a time in place of "Still out" would take minutes from a pupil on the makeup list, the guide
   first asks whether she went back to work. **No** records a stop at that time, **Yes** counts the
   minutes, and **Cancel** changes nothing. That includes moving her to a group that has a time, and
-  giving the time after a blank, an impossible one or one that hasn't come. Correcting a time that
-  has come doesn't ask.
+  giving the time after a blank, an impossible one or one that hasn't come, even if that was recorded
+  on the plan. Correcting a time that has come doesn't ask.
 - Extra time is 25%, 50% or 100%, rounded up to a whole minute.
 - Pupils must leave 5 minutes before their bus, and may pause for a supervised lunch. Losing more
   than 45 minutes means a makeup. These three are settings, and the fourth is the minutes to settle
@@ -70,8 +78,21 @@ The brief leaves the policy open, so this one is made up, and is no real distric
   number, the row's numbers are also written out below it.
 - Answers that were saved before the guide asked about stops or hand-ins open with the plan that they
   had. If they had no plan yet, those questions are asked.
-- Answers stay in the browser's local storage. That's a limit: a browser that crashes or is killed,
-  as by a power cut, can lose the last minute of entries.
+
+### Slips of the finger
+
+- A time or a number on a question that can't be read stays in its field, even after a reload. Every
+  question names it, and there's no plan until it's corrected or taken back.
+- Clearing the field takes the entry back, and so do Undo, removing what it was about, and ticking
+  "Absent" or "Still out" beside it. A field that can't be blank goes back to its last answer.
+  Keeping the class keeps such an entry for a bus, the day's times or the standard minutes.
+- "As of" and the policy's numbers refuse a bad entry, keep their old value and say what's allowed.
+  The policy stays open until the number is corrected, or Escape is pressed.
+- "Did you stop them?" and "Did they go back to work?" wait while any time is impossible or can't be
+  read. The change that puts that right brings them up, and they go by the time now as it was before
+  the slip. A return also waits while its interruption has no start. **Cancel** leaves the slip.
+- A slip that was a possible time, such as a return that hadn't come, gives a plan. A stop that's
+  recorded from that plan stays, and has to be removed on its question.
 
 ### Settling back in
 
@@ -104,6 +125,13 @@ The brief leaves the policy open, so this one is made up, and is no real distric
 - A late pupil has her full allowance from her own start, and earlier minutes are neither worked nor
   lost. One who begins after lunch never has to leave for it. She's never offered a stop before her
   start, so if she was back in before then, "Did they go back to work?" asks about her start.
+- **A latecomer got back in when the last of the others did.** That replaces "Still out" for a pupil
+  who was absent as the others came back, or who began at or after the last of their returns,
+  whichever was recorded first. It's only for outages. It waits until everyone who was there has a
+  time back, or had already finished, so one who began while others were out has her own **Back in**.
+- A time that's given for a latecomer herself stands. So does a "Still out" that's ticked for her
+  afterward, until her start or that outage's returns are changed. By rule 5, marking the last pupil
+  who is out as absent or late brings nobody else back.
 - A pupil who hands in is finished at that time, and the minutes that she was owed are waived.
   Whatever begins at or after that minute doesn't touch her. She's flagged if she talked, left alone
   earlier, or had lost more than the limit. The guide doesn't ask when she talked.
@@ -122,6 +150,27 @@ The brief leaves the policy open, so this one is made up, and is no real distric
   up, if the proctor did. A trip after a hand-in stays on record, and the note says that she had
   handed in.
 - Keeping the class for the next test clears the marks and the hand-ins.
+
+## Limits
+
+The page doesn't ask or warn about any of these.
+
+- Correcting a return that has come doesn't move the stop that **No** recorded for it. If the return
+  is made earlier, correct the stop too, or the minutes between them count as worked.
+- The questions don't ask before they give up a makeup, as the plan does. A hand-in that's given on
+  its question waives her minutes, and **Nobody** for stops removes them all, so their clocks run on.
+- A plan that's ahead of the device's clock gets no warning. "105", typed for 11:05, is 1:05 pm.
+- A plan that isn't dated today gets no warning that it's old.
+- **Back in** on the plan ends all that keeps a pupil out, even a trip that the waiting list doesn't
+  mention. If she's still out of the room, give the time on "When did they get back in?" instead.
+- "Everyone" for talk includes a pupil who came afterward. Choose **Only some** to leave her out.
+- A name that's typed in a list of pupils, but not picked from it, isn't part of the answer, and
+  doesn't stop **Next**.
+- A bus or the end of lunch may be as late as midnight. Changing only the digits of "2:45 pm" to
+  11:45 gives 11:45 pm.
+- Answers stay in the browser's local storage. A browser that crashes or is killed, as by a power
+  cut, can lose the last minute of entries. If two tabs change the same answer, such as the list of
+  who talked, the later change wins.
 
 ## What's proved
 
@@ -183,40 +232,47 @@ was absent, began after it was over or had already handed in.
 - The chart's groups all differ in their facts, none is empty, and each holds just the pupils who
   have its facts. The order in which interruptions were entered splits nobody, once each has a start.
 
-**Changing the answers** (`incident`, `interruption` and `returns`)
+**Changing the answers** (`changes`, `incident`, `interruption`, `latecomers`, `returns` and `typing`)
 
 - Recording a return or a stop on the plan leaves every other pupil's ruling as it was, at any time
-  of day.
+  of day. Bringing a latecomer back in with her is a further step, which is only tested.
+- An outage only counts as over for a latecomer at a time when some pupil got back in, and when each
+  pupil present whom it names was back by then, began no sooner, or has finished.
 - **Back in** ends each of that pupil's interruptions that was marked "Still out", stops and trips
   included, and keeps the rest.
 - A stopped pupil is owed what she was at the stop, however late it gets, and if she needed a makeup
   then, she still does. That's until she's brought back or hands in, or an answer or the policy is
   corrected. Her minutes are kept by any stop that hasn't been ended for her, wherever and whenever
   it was recorded.
-- When a possible time directly replaces a pupil's "Still out", "Did they go back to work?" is about
-  her just if she needs a makeup and would be owed less. A stop at the time that it asks about keeps
-  all of those minutes. That isn't proved if a blank or another time came in between.
+- A possible return, for a pupil who is remembered as having been "Still out", is one to ask about
+  just if she needs a makeup without it and is owed less with it. A stop at the time that's asked
+  about keeps all of those minutes. Remembering her, and listing those to ask about, are only tested.
+- A question is only put off while there's no plan. Once the answers are complete, a move to a later
+  time is only passed if, at the earlier time, there's nobody to ask about.
+- An entry that can't be read is kept, and changes no answer. Which texts can be read as times is
+  only tested.
 - Giving one group a time back changes no other group, and adding pupils to one only takes them out
   of the others. "Nobody left" removes just the trips, and "Nobody" for stops just the stops.
 - Keeping the class for the next test keeps the policy and the day's times. It clears who was absent,
-  was late or handed in, and every answer about what happened.
+  was late or handed in, and every answer about what happened. It keeps an entry that can't be
+  read just if it's for one of the things that are kept.
 - Recording a hand-in on the plan changes just the chosen pupils, and never replaces an earlier one.
 
 **Complete answers** (`questions` and `briefing`)
 
-- Some question is open if, and only if, an answer is missing or impossible, as `is_complete` spells
-  out. That includes whether anyone was stopped or handed in, and the impossible answers that are
-  listed above. The next two points are proved only for complete answers.
+- Some question is open if, and only if, an answer is missing, impossible or can't be read, as
+  `is_complete` spells out. That includes whether anyone was stopped or handed in, and the impossible
+  answers that are listed above. The next two points are proved only for complete answers.
 - A pupil who handed in is finished at that time with at least a minute waived, and all that had
   kept her out was over by then.
 - A finishing time is the restart plus the minutes owed, plus lunch just when the pupil pauses for
   it.
 
 **Where the proofs stop.** They start from the saved answers, and don't show that those are what the
-proctor meant: REVIEWS.md has a late pupil who is wrongly left "Still out". They end before the
-figures are put into words or drawn. So a line of the note is proved to come from the right ruling,
-and its words are only tested. Apart from making the rulings, nothing is proved never to panic. The
-compiler also checks that the page's code makes no requests (package.stet).
+proctor meant. They end before the figures are put into words or drawn. So a line of the note is
+proved to come from the right ruling, and its words are only tested. Apart from making the rulings,
+nothing is proved never to panic. The compiler also checks that the page's code makes no requests
+(package.stet).
 
 ## What's only tested
 
@@ -231,8 +287,10 @@ compiler also checks that the page's code makes no requests (package.stet).
 - That moving the time later, on the plan or on the "Time now" question, asks whether the makeups
   were stopped.
 - That each control that replaces "Still out" asks about all the pupils whom it would cost minutes,
-  also after a blank or a mistyped time on the questions, and that **No** records the stop. After a
-  time that was mistyped on the plan, it doesn't ask (REVIEWS.md).
+  also after a blank or a mistyped time, and that **No** records the stop.
+- Rules 8 to 10. Page tests mistype every time and number that they find on each question, and
+  compare a corrected slip in each kind of field with no slip. Generated cases do the same to the
+  answers, and vary how and when a latecomer and the others' returns are recorded.
 - That an absent pupil gets no slip, isn't offered in the questions, and keeps her place in an outage.
 - That a hand-in on the plan asks before it gives up a makeup, and how many minutes it says are waived.
 - That the minutes to settle show as lost in the table and on the chart, their words in the workings
@@ -243,8 +301,7 @@ compiler also checks that the page's code makes no requests (package.stet).
   change no answer.
 - Reading typed times and names, the words for a missing answer, and that no id is used twice.
 - Saving, opening older answers, Undo, two tabs at once, fitting a phone, and what a printout shows
-  and hides. If two tabs change the same answer, such as the list of who talked, the later change
-  wins.
+  and hides.
 - That an answer that's being typed is kept by a reload, by closing the tab and by Back. For Back,
   the browser has to have the Navigation API. An entry that still has to be confirmed isn't kept.
 - Opening offline, in a simulated browser.
@@ -260,7 +317,8 @@ Dark mode, the layout on paper and opening a released copy offline were only che
 ## The code
 
 site/src/rules/ has the rules and the wording, with no vars or views, and its proofs/ has lemmas.
-site/src/state.stet keeps the answers, and site/src/views/ draws them.
+site/src/state.stet keeps the answers, and site/src/views/ draws them. Every change goes through
+rules/changes.stet, which says what has to be asked before it's saved.
 
 A `spec fn` says what a claim means, and is kept apart from the code that it checks, however alike
 they look.
