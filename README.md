@@ -246,7 +246,8 @@ was absent, began after it was over or had already handed in.
   it was recorded.
 - A possible return, for a pupil who is remembered as having been "Still out", is one to ask about
   just if she needs a makeup without it and is owed less with it. A stop at the time that's asked
-  about keeps all of those minutes. Remembering her, and listing those to ask about, are only tested.
+  about keeps all of those minutes. No change to a group or its time forgets her. That **Back in**
+  remembers her, and the list of those to ask about, are only tested.
 - A question is only put off while there's no plan. Once the answers are complete, a move to a later
   time is only passed if, at the earlier time, there's nobody to ask about.
 - An entry that can't be read is kept, and changes no answer. Which texts can be read as times is

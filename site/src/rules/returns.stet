@@ -25,6 +25,18 @@ pub data Comeback { pupil: Pupil, at: Minute }
 
 // Whoever this takes off "Still out" is remembered, so that `in_doubt` can look at her return.
 pub fn revise(edit answers: Incident, id: Int, revision: Revision) {
+  claim answers.interruptions.size == (old answers).interruptions.size
+  claim every place, was in (old answers).interruptions {
+    each = answers.interruptions[place]
+    (each.cause, each.from, each.who) == (was.cause, was.from, was.who)
+      and every pupil in answers.pupils {
+        if is_named(was.who, pupil.id)
+            and (was.return_of(pupil.id) == :still_out or was.were_still_out.has(pupil.id)) {
+          each.return_of(pupil.id) == :still_out or each.were_still_out.has(pupil.id)
+        }
+      }
+  }
+
   index = answers.interruptions.find_where(each => each.id == id) else return
   before = copy answers.interruptions[index]
   if revision is :time_the_rest(_) { answers.take_back(:back(id, none)) }
