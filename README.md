@@ -232,7 +232,7 @@ was absent, began after it was over or had already handed in.
 - The chart's groups all differ in their facts, none is empty, and each holds just the pupils who
   have its facts. The order in which interruptions were entered splits nobody, once each has a start.
 
-**Changing the answers** (`changes`, `incident`, `interruption`, `latecomers`, `returns` and `typing`)
+**Changing the answers** (`changes`, `incident`, `interruption`, `latecomers`, `returns`, `typing`)
 
 - Recording a return or a stop on the plan leaves every other pupil's ruling as it was, at any time
   of day. Bringing a latecomer back in with her is a further step, which is only tested.

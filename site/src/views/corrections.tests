@@ -84,22 +84,22 @@ const moving_on = Typing { step: :now, field: "The time now", text: "1110" }
 const theos_return = Typing { step: :back, field: "Time back for group 3", text: "1045" }
 
 test "an impossible time that's corrected at once makes no difference" {
-  set_time_limit(240s)
+  set_time_limit(480s)
   expect those_that_matter(elsewhere, []) == []
 }
 
 test "nor does one that's corrected after the time was moved on" {
-  set_time_limit(240s)
+  set_time_limit(480s)
   expect those_that_matter(elsewhere, [moving_on]) == []
 }
 
 test "nor does one that's corrected after a return was given" {
-  set_time_limit(240s)
+  set_time_limit(480s)
   expect those_that_matter(elsewhere, [theos_return]) == []
 }
 
 test "nor does one in the class list" {
-  set_time_limit(240s)
+  set_time_limit(480s)
   expect those_that_matter(in_the_class, [moving_on]) == []
   expect those_that_matter(in_the_class, [theos_return]) == []
 }

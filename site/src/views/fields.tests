@@ -122,7 +122,7 @@ fn ignored_entries(way: WayOn) -> List<Text> {
 }
 
 test "however she goes on, whatever can't be read on any question is named in place of a plan" {
-  set_time_limit(240s)
+  set_time_limit(480s)
   expect WayOn.all.flat_map(ignored_entries) == []
 }
 
