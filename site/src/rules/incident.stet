@@ -330,91 +330,6 @@ pub fn Incident.hand_in(edit self, ids: [PupilId], minute: Minute) {
   @nobody_handed_in = false
 }
 
-// All that the plan says about this pupil is the same, whatever time it's made for.
-pub spec fn is_unaffected(before: Incident, after: Incident, pupil: Pupil) -> Bool {
-  every now: Minute {
-    plan.story_of(after, pupil, now) == plan.story_of(before, pupil, now)
-  }
-}
-
-// For this pupil, `after` is the same interruption as `before`, ended at `minute` if it hadn't
-// been.
-spec fn is_ended(
-  before: Interruption,
-  after: Interruption,
-  pupil: PupilId,
-  minute: Minute,
-) -> Bool {
-  back = before.return_of(pupil)
-  is_named(before.who, pupil)
-    and is_named(after.who, pupil)
-    and (after.cause, after.from) == (before.cause, before.from)
-    and after.return_of(pupil) == if back == :still_out { :at(minute) } else { back }
-}
-
-// Ends everything that still keeps this pupil from working.
-pub fn Incident.bring_back(edit self, pupil: PupilId, minute: Minute) {
-  claim self == Incident { ..old self, interruptions: @interruptions, next_id: @next_id }
-  claim every other in @pupils { other.id == pupil or is_unaffected(old self, self, other) } by {
-    if other.id != pupil { same_answers_same_story(old self, self, other) }
-  }
-
-  // None of her own interruptions is lost or made up, and none is left open.
-  claim every before in old @interruptions {
-    not is_named(before.who, pupil)
-      or any after in @interruptions { is_ended(before, after, pupil, minute) }
-  }
-
-  claim every after in @interruptions {
-    not is_named(after.who, pupil)
-      or any before in old @interruptions { is_ended(before, after, pupil, minute) }
-  }
-
-  for index in 0..@interruptions.size {
-    invariant every later in index..(old @interruptions).size {
-      @interruptions[later] == (old @interruptions)[later]
-    }
-
-    invariant every other in @pupils {
-      other.id == pupil or say_the_same(old @interruptions, @interruptions, other.id)
-    }
-
-    invariant every before in (old @interruptions)[..index] {
-      not is_named(before.who, pupil) or any place, after in @interruptions {
-        (place < index or place >= (old @interruptions).size)
-          and is_ended(before, after, pupil, minute)
-      }
-    }
-
-    if not @interruptions[index].is_still_out(pupil) { continue }
-    others = @pupils_in(@interruptions[index].who).map(other => other.id).filter(id => id != pupil)
-    @interruptions[index].were_still_out.push(pupil)
-    @interruptions[index].look_at(others)
-    each = @interruptions[index]
-    id = @new_id()
-    if others.is_empty() {
-      @interruptions[index] = Interruption {
-        ..each,
-        who: :only([pupil]),
-        back: :at(minute),
-        waves: [],
-      }
-    } else if each.cause.is_trip() {
-      // A trip has only one time back, so she gets a trip of her own.
-      @interruptions[index].who = :only(others)
-      @interruptions.push(Interruption {
-        ..each,
-        id,
-        who: :only([pupil]),
-        back: :at(minute),
-        waves: [],
-      })
-    } else {
-      @interruptions[index].bring_back(pupil, minute, id)
-    }
-  }
-}
-
 // From `minute` on she's owed what she was then, and if she needed a makeup, she still does, unless
 // she has handed in.
 spec fn is_held(before: Incident, after: Incident, pupil: Pupil, minute: Minute) -> Bool {
@@ -437,7 +352,10 @@ pub fn Incident.stop(edit self, take pupils: List<PupilId>, minute: Minute) {
     next_id: @next_id,
   }
 
-  claim every other in @pupils { pupils.has(other.id) or is_unaffected(old self, self, other) }
+  claim every other in @pupils {
+    pupils.has(other.id) or plan.is_unaffected(old self, self, other)
+  }
+
   claim every pupil in @pupils {
     if pupils.has(pupil.id) { is_held(old self, self, pupil, minute) }
   } by {

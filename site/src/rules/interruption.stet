@@ -131,7 +131,7 @@ pub fn Interruption.time_wave(edit self, wave_id: Int, back: Return) {
 
 // Records when one pupil got back in, and leaves everyone else's answer as it was. `spare_id` names
 // her wave if nobody else came back at that minute.
-pub fn Interruption.bring_back(edit self, pupil: PupilId, minute: Minute, spare_id: Int) {
+pub fn Interruption.set_return(edit self, pupil: PupilId, minute: Minute, spare_id: Int) {
   claim self == Interruption { ..old self, waves: @waves }
   claim @return_of(pupil) == :at(minute)
   claim every other: PupilId {

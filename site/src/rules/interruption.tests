@@ -30,7 +30,7 @@ test "bringing one pupil back changes nobody else" {
   for moved in 0..5 {
     for back in [610, 620, 630] {
       var changed = outage(), expected = returns(outage())
-      changed.bring_back(moved, back, 9)
+      changed.set_return(moved, back, 9)
       expected[moved] = :at(back)
       expect returns(changed) == expected
       expect changed.waves.all(wave => not wave.pupils.is_empty())

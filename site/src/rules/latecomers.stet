@@ -48,7 +48,7 @@ pub fn bring_in(edit answers: Incident, now: Minute) {
     end = end_of(outage, answers, now) else continue
     for pupil in named {
       if following.has(pupil) or has_missed(outage, pupil, end) {
-        bring_back(edit answers, index, pupil, end)
+        give_last_return(edit answers, index, pupil, end)
       }
     }
   }
@@ -63,7 +63,7 @@ fn has_missed(outage: Interruption, pupil: Pupil, end: Minute) -> Bool {
     }
 }
 
-fn bring_back(edit answers: Incident, index: Int, pupil: Pupil, end: Minute) {
+fn give_last_return(edit answers: Incident, index: Int, pupil: Pupil, end: Minute) {
   if answers.interruptions[index].return_of(pupil.id) == :at(end) { return }
   spare_id = answers.new_id()
   edit outage = answers.interruptions[index]
@@ -72,5 +72,5 @@ fn bring_back(edit answers: Incident, index: Int, pupil: Pupil, end: Minute) {
     outage.with_the_last.push(pupil.id)
   }
 
-  outage.bring_back(pupil.id, end, spare_id)
+  outage.set_return(pupil.id, end, spare_id)
 }

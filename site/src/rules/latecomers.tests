@@ -50,7 +50,7 @@ fn give_return(edit room: Incident, pupil: PupilId, minute: Minute, way: Way) {
   }
 
   first = if way == :corrected { at(10, 44) } else { minute }
-  save_change(edit room, (edit it) => it.bring_back(pupil, first))
+  save_change(edit room, (edit it) => returns.record_back_in(edit it, pupil, first))
   wave = room.interruptions[0].wave_of(pupil)?.id
   save(edit room, :entry(:back(network, wave), clock.text(minute)))
 }

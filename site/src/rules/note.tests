@@ -1,5 +1,6 @@
 import ./clock { at }
 import ./example
+import ./returns
 
 fn section(incident: Incident, heading: Str) -> List<Text> {
   found = sections(incident, at(10, 55)).first_where(each => each.heading.starts_with(heading))
@@ -61,7 +62,7 @@ test "the note says when a whole group is still out, or is back from a stop" {
   room.interruptions[1].back = :still_out
   lily = room.pupils[11].id
   room.stop([lily], at(10, 53))
-  room.bring_back(lily, at(10, 54))
+  returns.record_back_in(edit room, lily, at(10, 54))
   expect section(room, "What happened")[1..] == [
     "Device failure at 10:36 am: Mateo. Still out.",
     "Stopped by the proctor at 10:53 am: Lily. Back at 10:54 am.",

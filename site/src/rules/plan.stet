@@ -2,7 +2,7 @@
 import ./clock { Minute }
 import ./day { Day, Gap, Settling, is_locked_out, is_open, lost_minutes, open_minutes }
 import ./incident { Incident, Pupil, touches }
-import ./interruption { Cause, Interruption, is_named }
+import ./interruption { Cause, Interruption, PupilId, is_named }
 import ./policy { ExtraTime }
 import ./ruling { Ruling, Situation }
 

@@ -1,5 +1,6 @@
 import ./clock { at }
 import ./example
+import ./returns
 import ./ruling { Outcome }
 
 fn summary(incident: Incident) -> List<(Text, Int, Int, Outcome)> {
@@ -164,7 +165,7 @@ test "a late pupil who is out at her start can wait, since a return then needs n
   room.interruptions[0].back = :still_out
   (room.pupils[0].attendance, room.pupils[0].own_bus) = (:late(now), at(12, 15))
   expect figures(room, now, ["Ada"]) == [(0, 0, 60, :wait(now))]
-  room.bring_back(1, now)
+  returns.record_back_in(edit room, 1, now)
   expect figures(room, now, ["Ada"]) == [(0, 0, 60, :resume(now, at(12, 10)))]
 }
 
@@ -209,7 +210,7 @@ test "a pupil who is still out can resume just if her return is recorded by her 
 
   for back in [now, max(now, deadline), deadline + 1] {
     var changed = copy room
-    changed.bring_back(ada.id, back)
+    returns.record_back_in(edit changed, ada.id, back)
     expect (story_of(changed, ada, now).ruling.outcome is :resume(_, _)) == (back <= deadline)
   }
 }

@@ -66,6 +66,90 @@ pub fn revise(edit answers: Incident, id: Int, revision: Revision) {
   after.look_at(left_out.map(pupil => pupil.id))
 }
 
+// For this pupil, `after` is the same interruption as `before`, ended at `minute` if it hadn't
+// been.
+spec fn is_ended(
+  before: Interruption,
+  after: Interruption,
+  pupil: PupilId,
+  minute: Minute,
+) -> Bool {
+  back = before.return_of(pupil)
+  is_named(before.who, pupil)
+    and is_named(after.who, pupil)
+    and (after.cause, after.from) == (before.cause, before.from)
+    and after.return_of(pupil) == if back == :still_out { :at(minute) } else { back }
+}
+
+// What "Back in" on the plan does: it ends everything that still keeps this pupil from working.
+pub fn record_back_in(edit answers: Incident, pupil: PupilId, minute: Minute) {
+  claim answers
+    == Incident { ..old answers, interruptions: answers.interruptions, next_id: answers.next_id }
+  claim every other in answers.pupils {
+    other.id == pupil or plan.is_unaffected(old answers, answers, other)
+  } by {
+    if other.id != pupil { plan.same_answers_same_story(old answers, answers, other) }
+  }
+
+  // None of her own interruptions is lost or made up, and none is left open.
+  claim every before in old answers.interruptions {
+    not is_named(before.who, pupil)
+      or any after in answers.interruptions { is_ended(before, after, pupil, minute) }
+  }
+
+  claim every after in answers.interruptions {
+    not is_named(after.who, pupil)
+      or any before in old answers.interruptions { is_ended(before, after, pupil, minute) }
+  }
+
+  for index in 0..answers.interruptions.size {
+    invariant every later in index..(old answers.interruptions).size {
+      answers.interruptions[later] == (old answers.interruptions)[later]
+    }
+
+    invariant every other in answers.pupils {
+      other.id == pupil
+        or plan.say_the_same(old answers.interruptions, answers.interruptions, other.id)
+    }
+
+    invariant every before in (old answers.interruptions)[..index] {
+      not is_named(before.who, pupil) or any place, after in answers.interruptions {
+        (place < index or place >= (old answers.interruptions).size)
+          and is_ended(before, after, pupil, minute)
+      }
+    }
+
+    if not answers.interruptions[index].is_still_out(pupil) { continue }
+    others = answers.pupils_in(answers.interruptions[index].who)
+      .map(other => other.id)
+      .filter(id => id != pupil)
+    answers.interruptions[index].were_still_out.push(pupil)
+    answers.interruptions[index].look_at(others)
+    each = answers.interruptions[index]
+    id = answers.new_id()
+    if others.is_empty() {
+      answers.interruptions[index] = Interruption {
+        ..each,
+        who: :only([pupil]),
+        back: :at(minute),
+        waves: [],
+      }
+    } else if each.cause.is_trip() {
+      // A trip has only one time back, so she gets a trip of her own.
+      answers.interruptions[index].who = :only(others)
+      answers.interruptions.push(Interruption {
+        ..each,
+        id,
+        who: :only([pupil]),
+        back: :at(minute),
+        waves: [],
+      })
+    } else {
+      answers.interruptions[index].set_return(pupil, minute, id)
+    }
+  }
+}
+
 // When she got back in, if that's a possible time and has come.
 fn came_back_at(each: Interruption, pupil: PupilId, now: Minute) -> Minute? {
   back = try each.return_of(pupil).minute()

@@ -155,7 +155,7 @@ test "wherever a return that hasn't come was given, No to its correction keeps a
   }
 
   match screen {
-    :the_plan => room.bring_back(theo.id, wrong)
+    :the_plan => record_back_in(edit room, theo.id, wrong)
     :its_question => revise(edit room, network, :time_the_rest(:at(wrong)))
   }
 
@@ -169,4 +169,57 @@ test "wherever a return that hasn't come was given, No to its correction keeps a
 
   if changes.review(edit room) is some(question) { question.answer(edit room, true) }
   expect plan.story_of(room, theo, at(10, 55)).ruling.owed == 32
+}
+
+test "bringing a pupil back ends only what still keeps her out" {
+  var incident = Incident {
+    pupils: [Pupil { id: 7, name: "Ada" }, Pupil { id: 8, name: "Ben" }],
+    interruptions: [
+      Interruption { id: 1, cause: :network, from: 600, who: :everyone, back: :at(605) },
+      Interruption { id: 2, cause: :power, from: 610, who: :everyone, back: :still_out },
+      Interruption { id: 3, cause: :device, from: 610, who: :only([7]), back: :still_out },
+      Interruption { id: 4, cause: :device, from: 610, who: :only([8]), back: :still_out },
+    ],
+    next_id: 9,
+  }
+
+  record_back_in(edit incident, 7, 620)
+  expect incident.interruptions.map(each => each.return_of(7))
+    == [:at(605), :at(620), :at(620), :still_out]
+  expect incident.interruptions[1].return_of(8) == :still_out
+}
+
+test "one of two pupils who left together comes back on a trip of her own" {
+  var incident = Incident {}
+  incident.add_pupils(["Ada", "Ben"])
+  incident.interruptions = [
+    Interruption {
+      id: 9,
+      cause: :left_with_adult,
+      from: 610,
+      who: :only([1, 2]),
+      back: :still_out,
+    },
+  ]
+  record_back_in(edit incident, 2, 620)
+  expect incident.trips().map(trip => (trip.who, trip.from, trip.back))
+    == [(:only([1]), 610, :still_out), (:only([2]), 610, :at(620))]
+}
+
+test "a pupil comes back from a trip even if it was saved with a wave that has her still out" {
+  var incident = Incident {}
+  incident.add_pupils(["Ada", "Ben"])
+  incident.interruptions = [
+    Interruption {
+      id: 9,
+      cause: :left_with_adult,
+      from: 610,
+      who: :only([1, 2]),
+      back: :at(615),
+      waves: [interruption.Wave { id: 10, pupils: [2], back: :still_out }],
+    },
+  ]
+  record_back_in(edit incident, 2, 620)
+  expect incident.trips().filter(trip => trip.who.has(2)).map(trip => trip.return_of(2))
+    == [:at(620)]
 }

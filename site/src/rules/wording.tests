@@ -2,6 +2,7 @@ import ./clock { at }
 import ./day { gap, morning }
 import ./example
 import ./policy
+import ./returns
 import ./ruling { Sketch }
 
 fn workings_for(incident: Incident, name: Str) -> List<Text> {
@@ -187,7 +188,7 @@ test "a waiting pupil is sent to the supervised lunch if settling puts her deadl
 
 test "the workings count a late restart that's still to come" {
   var room = example.room_12()
-  room.bring_back(room.pupils[19].id, at(11, 14))
+  returns.record_back_in(edit room, room.pupils[19].id, at(11, 14))
   expect workings_for(room, "Theo").last()
     == "Lost time will come to 46 minutes. The policy allows 45 minutes to be lost, so the rest is given at a makeup."
 }

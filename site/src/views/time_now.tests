@@ -5,6 +5,7 @@ import ../rules/clock { at }
 import ../rules/example
 import ../rules/incident { Incident }
 import ../rules/interruption { Interruption, Return }
+import ../rules/returns
 import ./helpers { fill, makeups, open_with }
 
 with test_tabs
@@ -124,7 +125,7 @@ test "the answer keeps what another tab saved while she was being asked" {
   tab = open_with(example.room_12(), "/?plan=steps")
   give_11_10(tab, "As of", :tab_away)
   var room = example.room_12()
-  room.bring_back(24, at(10, 54))
+  returns.record_back_in(edit room, 24, at(10, 54))
   tab.store(:local, "incident", json.encode(room), is_heard: false)
   tab.click("I stopped them")
   expect tab.texts(css(".verdict-wait .told p")) == ["Theo"] and tab.value("As of") == "11:10 am"

@@ -1,5 +1,5 @@
-// Why putting a pupil's setbacks in order neither loses one nor makes one up, and what
-// settling does to them.
+// Why putting a pupil's setbacks in order neither loses one nor makes one up, what settling does to
+// them, and which changes to the answers leave them alone.
 part of plan
 
 pub proof fn gaps_are_met(incident: Incident, pupil: Pupil, now: Minute) {
@@ -103,5 +103,55 @@ pub proof fn the_future_changes_no_minute(
     prove was_settling(incident, pupil, minute) == was_settling(past, pupil, minute)
   } else if has_no_return(past, pupil) {
     prove was_kept_out(incident, pupil, minute)
+  }
+}
+
+// All that the plan says about this pupil is the same, whatever time it's made for.
+pub spec fn is_unaffected(before: Incident, after: Incident, pupil: Pupil) -> Bool {
+  every now: Minute { story_of(after, pupil, now) == story_of(before, pupil, now) }
+}
+
+spec fn says_the_same(before: Interruption, after: Interruption, pupil: PupilId) -> Bool {
+  is_named(after.who, pupil) == is_named(before.who, pupil)
+    and (after.cause, after.from) == (before.cause, before.from)
+    and (not is_named(before.who, pupil) or after.return_of(pupil) == before.return_of(pupil))
+}
+
+// Each interruption says of this pupil what it did before, and any new ones don't name her.
+pub spec fn say_the_same(before: [Interruption], after: [Interruption], pupil: PupilId) -> Bool {
+  before.size <= after.size and every index, each in after {
+    if index < before.size {
+      says_the_same(before[index], each, pupil)
+    } else {
+      not is_named(each.who, pupil)
+    }
+  }
+}
+
+pub proof fn same_answers_same_story(before: Incident, after: Incident, pupil: Pupil) {
+  require after == Incident { ..before, interruptions: after.interruptions, next_id: after.next_id }
+  require say_the_same(before.interruptions, after.interruptions, pupil.id)
+  claim is_unaffected(before, after, pupil)
+
+  same_setbacks(before.interruptions, after.interruptions, pupil, before.policy.minutes_to_settle)
+}
+
+proof fn same_setbacks(
+  before: [Interruption],
+  after: [Interruption],
+  pupil: Pupil,
+  to_settle: Settling,
+) {
+  require say_the_same(before, after, pupil.id)
+  claim after.filter_map(each => setback_of(each, pupil, to_settle))
+    == before.filter_map(each => setback_of(each, pupil, to_settle))
+
+  if after.size > 0 {
+    same_setbacks(
+      before[..min(before.size, after.size - 1)],
+      after[..after.size - 1],
+      pupil,
+      to_settle,
+    )
   }
 }

@@ -7,6 +7,7 @@ import ../../rules/clock { Minute }
 import ../../rules/incident { Incident, Pupil }
 import ../../rules/interruption { PupilId }
 import ../../rules/questions
+import ../../rules/returns
 import ../../rules/wording
 import ../../state
 import ../fields { TimeField }
@@ -101,7 +102,12 @@ pub view BackIn(pupils: List<Pupil>) {
     state.catch_up()
     makeups = briefing.with_verdict(state.entries, :makeup).map(entry => entry.pupil.id)
     back_in = @returning.filter(id => not makeups.has(id))
-    if not update((edit it) => for pupil in back_in { it.bring_back(pupil, minute) }) { return }
+    if not update(
+      (edit it) => for pupil in back_in { returns.record_back_in(edit it, pupil, minute) }
+    ) {
+      return
+    }
+
     @back = none
     @still_out = []
   }

@@ -5,6 +5,7 @@ import ../../rules/clock { at }
 import ../../rules/example
 import ../../rules/interruption { Interruption }
 import ../../rules/plan { settling_class }
+import ../../rules/returns
 import ../helpers { fill, open_with, pick, rows_of, small_class }
 
 with test_tabs
@@ -123,7 +124,7 @@ test "the time can't be moved to before something happened" {
 // Another tab saves Zoe's return, and this one isn't told, as if it had been frozen.
 fn bring_zoe_back_unheard(tab: BrowserTab) {
   var room = json.decode<Incident>(tab.stored(:local, "incident") else "")
-  room.bring_back(room.pupils[23].id, at(10, 54))
+  returns.record_back_in(edit room, room.pupils[23].id, at(10, 54))
   tab.store(:local, "incident", json.encode(room), is_heard: false)
 }
 

@@ -2,6 +2,7 @@ import test_tabs { BrowserTab, css, open_tab }
 import ../../rules/clock { at }
 import ../../rules/example
 import ../../rules/incident { Incident }
+import ../../rules/returns
 import ../helpers { fill, open_with, pick }
 
 with test_tabs
@@ -83,7 +84,7 @@ test "a stop that was made on the plan can be corrected or removed" {
 test "a stop that has ended says so" {
   var room = example.room_12()
   room.stop([1, 3], at(10, 45))
-  room.bring_back(1, at(10, 50))
+  returns.record_back_in(edit room, 1, at(10, 50))
   expect open_with(room, "/?ask=stopped").texts(css("section .hint"))
     == ["This stop ends for Aisha, who got back in."]
 }
