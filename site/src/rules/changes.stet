@@ -2,11 +2,12 @@
 // and so does time after a return, which would be wrong for a pupil who was waiting for her makeup.
 //
 // An impossible time can put the wrong pupils on the makeup list. So nothing is asked while there
-// is one. The answers remember what's to be asked, and the change that corrects it brings that up.
+// is one. pending.stet keeps what's to be asked, and the change that corrects it brings that up.
 import ./briefing
 import ./clock { Minute }
 import ./incident { Incident, Pupil }
 import ./latecomers
+import ./pending
 import ./questions
 import ./returns { Comeback, Revision }
 import ./typing { Field }
@@ -39,7 +40,7 @@ pub fn Change.made_to(self, answers: Incident) -> Incident? {
 
 // An earlier release went on remembering a return after it had come. That one has been dealt with.
 pub fn tidied(take answers: Incident) -> Incident {
-  if not questions.has_impossible_time(answers) { returns.forget_those_back(edit answers) }
+  if not questions.has_impossible_time(answers) { pending.forget_those_back(edit answers) }
   answers
 }
 
@@ -70,8 +71,8 @@ pub fn review(edit answers: Incident) -> Question? {
     if not running.is_empty() { return :were_stopped(running, from) }
   }
 
-  returns.forget_those_back(edit answers)
-  answers.moved = none
+  pending.forget_those_back(edit answers)
+  pending.forget_move(edit answers)
   none
 }
 
@@ -80,15 +81,15 @@ pub fn Question.answer(self, edit answers: Incident, are_stopped: Bool) {
   match self {
     :went_back(comebacks) => {
       if are_stopped { returns.stop_on_return(edit answers, comebacks) }
-      returns.forget_those_back(edit answers)
+      pending.forget_those_back(edit answers)
     }
     :were_stopped(pupils, at) => {
       // Another tab may have stopped some of them already.
       running = briefing.not_yet_stopped(answers, at).map(pupil => pupil.id)
       stopped = pupils.map(pupil => pupil.id).filter(id => running.has(id))
       if are_stopped and not stopped.is_empty() { answers.stop(stopped, at) }
-      returns.forget_those_back(edit answers)
-      answers.moved = none
+      pending.forget_those_back(edit answers)
+      pending.forget_move(edit answers)
     }
   }
 }

@@ -6,6 +6,7 @@ import unicode
 import ./clock { Minute, at }
 import ./day { Lunch }
 import ./interruption { Cause, Interruption, PupilId, Wave, Who, is_named }
+import ./pending
 import ./plan
 import ./policy { ExtraTime, Policy, TestLength }
 import ./questions
@@ -108,7 +109,7 @@ pub data Incident {
   nobody_stopped: Bool = false,
   nobody_handed_in: Bool = false,
   now: Minute? = none,
-  // This is kept until the proctor can be asked whom she stopped.
+  // pending.stet keeps this until the proctor can be asked whom she stopped.
   moved: Move? = none,
   remarks: Text = "",
   unread: List<Unread> = [],
@@ -146,9 +147,8 @@ pub fn Incident.is_begun(self) -> Bool {
   self != Incident { sitting: Sitting { date: @sitting.date }, next_id: @next_id }
 }
 
-// Several moves that she hasn't been asked about count as one.
 pub fn Incident.move_time(edit self, minute: Minute) {
-  if @moved is none { @moved = Move { from: @now } }
+  pending.note_move(edit self)
   @now = minute
   @take_back(:now)
 }

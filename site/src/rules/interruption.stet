@@ -58,16 +58,13 @@ pub data Interruption {
   who: Who = :unanswered,
   back: Return = :unanswered,
   waves: List<Wave> = [],
-  // Pupils whose "Still out" was taken back. They stay here until their return has come, and the
-  // proctor can be asked whether they went back to work.
+  // These are what's left to do after a change. pending.stet keeps them, and says who is in which.
   were_still_out: List<PupilId> = [],
-  // Pupils who may have turned out to miss it. They're looked at once no time is impossible.
-  to_look_at: List<PupilId> = [],
-  // Absent pupils whose return is the last of the others', even if that's corrected.
+  may_have_missed_it: List<PupilId> = [],
   with_the_last: List<PupilId> = [],
 }
 
-pub Interruption is Json
+pub Interruption is Json { may_have_missed_it as "to_look_at" }
 
 pub fn Interruption.wave_of(self, pupil: PupilId) -> Wave? {
   @waves.first_where(wave => wave.pupils.has(pupil))
@@ -91,8 +88,10 @@ pub fn Interruption.is_still_out(self, pupil: PupilId) -> Bool {
   @who.has(pupil) and @return_of(pupil) == :still_out
 }
 
-pub fn Interruption.look_at(edit self, pupils: [PupilId]) {
-  @to_look_at = @to_look_at.filter(pupil => not pupils.has(pupil)) + pupils
+// When she got back in, if that's a possible time and has come.
+pub fn Interruption.came_back_at(self, pupil: PupilId, now: Minute) -> Minute? {
+  back = try @return_of(pupil).minute()
+  if (try @from) <= back <= now { back } else { none }
 }
 
 // Makes these pupils the wave's members, which takes them out of any other.

@@ -3,6 +3,7 @@
 import ./clock { Minute }
 import ./incident { Incident, Pupil }
 import ./interruption { Interruption, is_named }
+import ./pending
 import ./plan
 
 fn began_after(pupil: Pupil, minute: Minute) -> Bool {
@@ -34,20 +35,19 @@ fn end_of(outage: Interruption, answers: Incident, now: Minute) -> Minute? {
   if is_over { last } else { none }
 }
 
-// A pupil is only looked at after news of the others' returns, or of her own late start. So a
+// A pupil is only checked after news of the others' returns, or of her own late start. So a
 // "Still out" that's ticked for her afterward stands, and no pupil's mark brings another back.
 pub fn bring_in(edit answers: Incident, now: Minute) {
   for index in 0..answers.interruptions.size {
     outage = copy answers.interruptions[index]
     named = answers.pupils_in(outage.who)
-    following = named.filter(pupil => not pupil.is_present() and outage.with_the_last.has(pupil.id))
-    answers.interruptions[index].to_look_at = []
-    answers.interruptions[index].with_the_last = following.map(pupil => pupil.id)
+    pending.note_latecomer_check(edit answers.interruptions[index], named)
+    following = copy answers.interruptions[index].with_the_last
     if not outage.cause.is_outage() { continue }
-    if following.is_empty() and outage.to_look_at.is_empty() { continue }
+    if following.is_empty() and outage.may_have_missed_it.is_empty() { continue }
     end = end_of(outage, answers, now) else continue
     for pupil in named {
-      if following.has(pupil) or has_missed(outage, pupil, end) {
+      if following.has(pupil.id) or has_missed(outage, pupil, end) {
         give_last_return(edit answers, index, pupil, end)
       }
     }
@@ -55,7 +55,7 @@ pub fn bring_in(edit answers: Incident, now: Minute) {
 }
 
 fn has_missed(outage: Interruption, pupil: Pupil, end: Minute) -> Bool {
-  outage.to_look_at.has(pupil.id)
+  outage.may_have_missed_it.has(pupil.id)
     and if pupil.is_present() {
       outage.is_still_out(pupil.id) and began_after(pupil, end)
     } else {
@@ -67,10 +67,6 @@ fn give_last_return(edit answers: Incident, index: Int, pupil: Pupil, end: Minut
   if answers.interruptions[index].return_of(pupil.id) == :at(end) { return }
   spare_id = answers.new_id()
   edit outage = answers.interruptions[index]
-  if outage.is_still_out(pupil.id) { outage.were_still_out.push(pupil.id) }
-  if not pupil.is_present() and not outage.with_the_last.has(pupil.id) {
-    outage.with_the_last.push(pupil.id)
-  }
-
+  pending.note_latecomer_back(edit outage, pupil)
   outage.set_return(pupil.id, end, spare_id)
 }

@@ -4,6 +4,7 @@ import ./clock { Minute }
 import ./day
 import ./incident { Incident, Pupil }
 import ./interruption { Interruption, PupilId, Return, is_named }
+import ./pending
 import ./plan
 
 part proofs/returns
@@ -50,20 +51,7 @@ pub fn revise(edit answers: Incident, id: Int, revision: Revision) {
     :remove_wave(wave_id) => after.waves.retain(wave => wave.id != wave_id)
   }
 
-  awaited = named.filter(
-    pupil => (before.return_of(pupil.id) == :still_out or before.were_still_out.has(pupil.id))
-      and after.return_of(pupil.id) != :still_out
-  )
-  after.were_still_out = awaited.map(pupil => pupil.id)
-
-  // Any change can put a late pupil's start after the others' returns. An absent one only goes with
-  // them as their "Still out" ends, since her mark may be a mistake.
-  left_out = named.filter(
-    pupil => after.return_of(pupil.id) == before.return_of(pupil.id)
-      and after.return_of(pupil.id) is not :at(_)
-      and (pupil.is_present() or not awaited.is_empty())
-  )
-  after.look_at(left_out.map(pupil => pupil.id))
+  pending.note_revision(edit after, before, named)
 }
 
 // For this pupil, `after` is the same interruption as `before`, ended at `minute` if it hadn't
@@ -123,8 +111,7 @@ pub fn record_back_in(edit answers: Incident, pupil: PupilId, minute: Minute) {
     others = answers.pupils_in(answers.interruptions[index].who)
       .map(other => other.id)
       .filter(id => id != pupil)
-    answers.interruptions[index].were_still_out.push(pupil)
-    answers.interruptions[index].look_at(others)
+    pending.note_back_in(edit answers.interruptions[index], pupil, others)
     each = answers.interruptions[index]
     id = answers.new_id()
     if others.is_empty() {
@@ -147,20 +134,6 @@ pub fn record_back_in(edit answers: Incident, pupil: PupilId, minute: Minute) {
     } else {
       answers.interruptions[index].set_return(pupil, minute, id)
     }
-  }
-}
-
-// When she got back in, if that's a possible time and has come.
-fn came_back_at(each: Interruption, pupil: PupilId, now: Minute) -> Minute? {
-  back = try each.return_of(pupil).minute()
-  if (try each.from) <= back <= now { back } else { none }
-}
-
-// Once a return has come and been dealt with, changing it only corrects a time.
-pub fn forget_those_back(edit answers: Incident) {
-  now = answers.now else clock.last_minute
-  for edit each in answers.interruptions {
-    each.were_still_out = each.were_still_out.filter(id => came_back_at(each, id, now) is none)
   }
 }
 
@@ -201,7 +174,7 @@ fn costly_return(answers: Incident, index: Int, pupil: Pupil, now: Minute) -> Co
   each = answers.interruptions[index]
   if not each.were_still_out.has(pupil.id) or not each.who.has(pupil.id) { return none }
   proof nothing_is_worked_before_a_return(answers, index, pupil, now)
-  at = max(try came_back_at(each, pupil.id, now), pupil.late_start() else 0)
+  at = max(try each.came_back_at(pupil.id, now), pupil.late_start() else 0)
   kept = plan.story_of(if_still_out(answers, index), pupil, now).ruling
   owed = plan.story_of(answers, pupil, now).ruling.owed
   if kept.outcome is :makeup(_) and owed < kept.owed { Comeback { pupil, at } } else { none }

@@ -3,6 +3,7 @@
 import ./clock { Minute }
 import ./incident { Incident, Pupil }
 import ./interruption { Interruption, PupilId, Return }
+import ./pending
 import ./policy { TestLength }
 import ./questions { Step }
 import ./returns
@@ -135,7 +136,7 @@ fn give(edit answers: Incident, field: Field, time: Minute?) {
         id,
         (edit her) => her.attendance = if time is some(start) { :late(start) } else { :on_time },
       )
-      for edit each in answers.interruptions { each.look_at([id]) }
+      pending.note_late_start(edit answers, id)
     }
     (:began(id), _) => answers.change_interruption(id, (edit each) => each.from = time)
     (:back(id, wave_id), _) => {
