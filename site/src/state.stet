@@ -10,6 +10,7 @@ import ./rules/incident { Incident }
 import ./rules/interruption { Interruption }
 import ./rules/plan
 import ./rules/questions { Step }
+import ./rules/saves
 
 // The answers before a change, and the question or the part of the plan that was on the screen.
 data Before { answers: Incident, step: Step?, part: Text? }
@@ -25,13 +26,13 @@ pub var asking: Asking? = none
 live saved = storage.slot(
   "incident",
   Incident {},
-  from_text: incident.from_saved,
+  from_text: saves.from_saved,
   on.outside_change: @history.clear(),
 )
 
 pub live step = Step.from_name(router.query("ask") else "")
 pub live part = router.query("plan")
-pub live answers = changes.tidied(@saved.value)
+pub live answers = @saved.value
 pub live open_steps = questions.open_steps(@answers)
 pub live now = @answers.now else questions.latest_time(@answers)
 pub live entries = plan.entries_of(@answers, @now)

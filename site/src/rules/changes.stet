@@ -38,12 +38,6 @@ pub fn Change.made_to(self, answers: Incident) -> Incident? {
   changed
 }
 
-// An earlier release went on remembering a return after it had come. That one has been dealt with.
-pub fn tidied(take answers: Incident) -> Incident {
-  if not questions.has_impossible_time(answers) { pending.forget_those_back(edit answers) }
-  answers
-}
-
 pub type Question = went_back(List<Comeback>) | were_stopped(pupils: List<Pupil>, at: Minute)
 
 // The next thing to ask about the changed answers. They can be saved once this gives none.

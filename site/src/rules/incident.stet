@@ -9,7 +9,6 @@ import ./interruption { Cause, Interruption, PupilId, Wave, Who, is_named }
 import ./pending
 import ./plan
 import ./policy { ExtraTime, Policy, TestLength }
-import ./questions
 import ./ruling
 import ./typing { Field, Unread }
 
@@ -118,24 +117,6 @@ pub data Incident {
 }
 
 pub Incident is Json
-
-// Each of these has no value in answers that were saved before the guide asked its question.
-data NewerAnswers { nobody_stopped: Bool? = none, nobody_handed_in: Bool? = none }
-
-NewerAnswers is Json
-
-// Such answers keep the plan that they had. If they had none yet, the questions are asked.
-pub fn from_saved(text: Str) -> Incident? {
-  saved = try json.try_decode<Incident>(text)
-  given = try json.try_decode<NewerAnswers>(text)
-  assumed = Incident {
-    ..saved,
-    nobody_stopped: given.nobody_stopped else saved.stops().is_empty(),
-    nobody_handed_in: given.nobody_handed_in else true,
-  }
-
-  if assumed != saved and questions.open_steps(assumed).is_empty() { assumed } else { saved }
-}
 
 pub fn Incident.new_id(edit self) -> Int {
   @next_id += 1

@@ -2,7 +2,8 @@
 // remember it until changes.stet can. Only this file sets or clears the four fields that hold it.
 //
 // `Incident.moved`: ask "Did you stop them?" about the time that it was before.
-//   It's set when the time now is changed, and cleared once that has been asked, or needn't be.
+//   It's set when the time now is changed, unless "As of" is put back, which passes no minutes.
+//   It's cleared once that has been asked, or needn't be.
 //
 // The three lists are each interruption's own, so they go when it's removed.
 //

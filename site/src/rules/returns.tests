@@ -1,7 +1,9 @@
+import json
 import ./changes
 import ./clock { at }
 import ./example
 import ./questions
+import ./saves
 
 const network = 101
 const theo_and_zoe = 103
@@ -10,7 +12,7 @@ fn room_at(now: Minute?) -> Incident { Incident { ..example.room_12(), now } }
 
 // Makes the change as the page does, and says No for those who are asked about. It gives them.
 fn say_no(edit room: Incident, revision: Revision) -> ignorable List<Comeback> {
-  room = changes.tidied(room)
+  room = saves.from_saved(json.encode(room)) else panic("what was saved can be read")
   revise(edit room, network, revision)
   question = changes.review(edit room) else return []
   :went_back(idle) = question else panic("the time wasn't moved")

@@ -33,7 +33,9 @@ fn update(make_change: fn(edit Incident)) -> ignorable Bool {
 
 fn ids(pupils: [Pupil]) -> List<PupilId> { pupils.map(pupil => pupil.id) }
 
-fn propose(minute: Minute) {
+// Minutes pass in a move to a later time, so that's asked about like any other. An earlier time only
+// corrects the plan's, which leaves no stop to ask about, but may come before something that happened.
+fn set_as_of(minute: Minute) {
   state.catch_up()
   if minute > state.now {
     state.propose(:time(minute))
@@ -45,7 +47,7 @@ fn propose(minute: Minute) {
 pub view AsOf() {
   fn enter(typed: Str) {
     if clock.parse(typed) is some(minute) {
-      propose(minute)
+      set_as_of(minute)
     } else {
       toasts.show(`"As of" has to be a time, such as 10:28.`, kind: :error)
     }
@@ -65,7 +67,7 @@ pub view AsOf() {
 }
 
 pub view UseTheClock() {
-  <button on.click={propose(state.wall_clock())}><Icon name={icons.clock}/>"Use the clock"</button>
+  <button on.click={set_as_of(state.wall_clock())}><Icon name={icons.clock}/>"Use the clock"</button>
 }
 
 pub view StopTests() {
