@@ -3,7 +3,7 @@ import test_tabs { BrowserTab, css, open_tab }
 import ./rules/example
 import ./rules/incident { Incident }
 import ./rules/policy
-import ./rules/questions { Step }
+import ./rules/steps { Step }
 import ./views/helpers { fill, open_with, pick }
 
 with test_tabs

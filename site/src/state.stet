@@ -9,8 +9,9 @@ import ./rules/clock { Minute }
 import ./rules/incident { Incident }
 import ./rules/interruption { Interruption }
 import ./rules/plan
-import ./rules/questions { Step }
+import ./rules/questions
 import ./rules/saves
+import ./rules/steps { Step }
 
 // The answers before a change, and the question or the part of the plan that was on the screen.
 data Before { answers: Incident, step: Step?, part: Text? }

@@ -10,7 +10,8 @@ import ./latecomers
 import ./pending
 import ./questions
 import ./returns { Comeback, Revision }
-import ./typing { Field }
+import ./typing
+import ./unread { Field }
 
 // A change that can be kept while the proctor is asked about it.
 pub type Change =

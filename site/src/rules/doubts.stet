@@ -4,7 +4,7 @@ import ./clock { Minute }
 import ./incident { Incident, Pupil, touches }
 import ./interruption { Interruption }
 import ./plan { Entry }
-import ./questions { Step }
+import ./steps { Step }
 
 const minutes_until_old = 5
 

@@ -2,7 +2,6 @@
 import fields
 import json { Json }
 import time
-import unicode
 import ./clock { Minute, at }
 import ./day { Lunch }
 import ./interruption { Cause, Interruption, PupilId, Wave, Who, is_named }
@@ -10,7 +9,7 @@ import ./pending
 import ./plan
 import ./policy { ExtraTime, Policy, TestLength }
 import ./ruling
-import ./typing { Field, Unread }
+import ./unread { Field, Unread }
 
 part proofs/incident
 
@@ -183,16 +182,6 @@ pub fn Incident.start_of(self, pupil: Pupil) -> Minute { pupil.late_start() else
 
 pub fn Incident.must_leave(self, pupil: Pupil) -> Minute {
   @policy.must_leave(@start_of(pupil), @sitting.lunch, @bus_of(pupil))
-}
-
-// A list with a name on each line may have commas in its names, as in "Okafor, Ada".
-pub fn names_in(typed: Str) -> List<Text> {
-  text = unicode.trim(typed)
-  separator: u8 = if text.has('\n') { '\n' } else { ',' }
-  text.split(separator)
-    .list()
-    .map(name => Text(unicode.trim(name)))
-    .filter(name => not name.is_empty())
 }
 
 pub fn Incident.add_pupils(edit self, names: [Text]) {

@@ -1,9 +1,5 @@
 import ./returns
 
-expect names_in(" Ada, Ben ,,Cy\n") == ["Ada", "Ben", "Cy"]
-expect names_in("Okafor, Ada\r\n\r\nLi, Ben\r\n") == ["Okafor, Ada", "Li, Ben"]
-expect names_in(" \n ").is_empty()
-
 test "a new pupil doesn't inherit the answers of one who was removed" {
   var incident = Incident {}
   incident.add_pupils(["Ada", "Ben"])

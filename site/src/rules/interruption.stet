@@ -66,6 +66,12 @@ pub data Interruption {
 
 pub Interruption is Json { may_have_missed_it as "to_look_at" }
 
+// Such as "Network failure at 10:28 am".
+pub fn Interruption.title(self) -> Text {
+  from = @from else return @cause.noun
+  "{@cause.noun} at {clock.text(from)}"
+}
+
 pub fn Interruption.wave_of(self, pupil: PupilId) -> Wave? {
   @waves.first_where(wave => wave.pupils.has(pupil))
 }

@@ -115,7 +115,7 @@ fn trip(incident: Incident, interruption: Interruption, now: Minute) -> Text {
 }
 
 fn account(incident: Incident, interruption: Interruption, affected: [Pupil], now: Minute) -> Text {
-  var text = "{questions.title_of(interruption)}: {whom(incident, affected)}."
+  var text = "{interruption.title()}: {whom(incident, affected)}."
   returns = returns_in_order(interruption, affected)
   for back in returns {
     pupils = affected.filter(pupil => interruption.return_of(pupil.id) == back)

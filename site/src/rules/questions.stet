@@ -1,44 +1,23 @@
-// The guide's questions, and what's still missing or impossible in the answers to each.
+// What's still missing or impossible in the answers to each question.
 import unicode
 import ./clock { Minute }
 import ./day { open_minutes }
 import ./incident { Incident, Pupil }
 import ./interruption { Interruption, Return, Who, is_named }
+import ./places
 import ./plan
+import ./steps { Step }
 import ./wording
 
 part proofs/questions
 
-pub table Step | label: Str      | question: Str {
-  sitting      | "The test"      | "Which test is it?"
-  pupils       | "The class"     | "Who is taking it?"
-  what         | "What happened" | "What happened?"
-  who          | "Who"           | "Who was affected?"
-  back         | "Back in"       | "When did they get back in?"
-  left         | "Left the room" | "Did anyone leave the room?"
-  talk         | "Talked"        | "Did anyone discuss the questions?"
-  stopped      | "Stopped"       | "Did you stop anyone's test?"
-  handed_in    | "Handed in"     | "Did anyone hand in early?"
-  now          | "Time now"      | "What time is it now?"
-}
-
-pub fn Step.next(self) -> Step? { Step.all.get(Int(self) + 1) }
-
-pub fn Step.previous(self) -> Step? { Step.all.get(Int(self) - 1) }
-
-// Such as "Network failure at 10:28 am".
-pub fn title_of(interruption: Interruption) -> Text {
-  from = interruption.from else return interruption.cause.noun
-  "{interruption.cause.noun} at {clock.text(from)}"
-}
-
 pub fn problems(incident: Incident, step: Step) -> List<Text> {
   claim result.is_empty()
     == (is_settled(incident, step)
-      and every entry in incident.unread { entry.step(incident) != step })
+      and every entry in incident.unread { places.step_of(incident, entry) != step })
 
-  unread = incident.unread.filter(entry => entry.step(incident) == step)
-  unread.map(entry => entry.problem(incident)) + answer_problems(incident, step)
+  unread = incident.unread.filter(entry => places.step_of(incident, entry) == step)
+  unread.map(entry => places.problem_with(incident, entry)) + answer_problems(incident, step)
 }
 
 fn answer_problems(incident: Incident, step: Step) -> List<Text> {
@@ -302,17 +281,17 @@ fn late_problems(incident: Incident) -> List<Text> {
 }
 
 fn start_problem(incident: Incident, interruption: Interruption) -> Text? {
-  from = interruption.from else return "{title_of(interruption)}: say when it began."
+  from = interruption.from else return "{interruption.title()}: say when it began."
   start = incident.sitting.start
   if from >= start { return none }
-  "{title_of(interruption)}: the test didn't begin until {clock.text(start)}."
+  "{interruption.title()}: the test didn't begin until {clock.text(start)}."
 }
 
 fn who_problem(incident: Incident, interruption: Interruption) -> Text? {
   claim (result is none) == names_someone(incident, interruption.who)
 
   if not incident.pupils_in(interruption.who).is_empty() { return none }
-  "{title_of(interruption)}: choose at least one pupil."
+  "{interruption.title()}: choose at least one pupil."
 }
 
 // `deed` is what the answer says of her, such as "left the room".
@@ -344,12 +323,12 @@ fn return_problem(incident: Incident, interruption: Interruption) -> Text? {
   affected = incident.present_in(interruption.who)
   for pupil in affected {
     if misfit(incident, interruption, interruption.return_of(pupil.id)) is some(why) {
-      return "{title_of(interruption)}: {why}"
+      return "{interruption.title()}: {why}"
     }
   }
 
   if interruption.waves.all(wave => not wave.pupils.is_empty()) { return none }
-  "{title_of(interruption)}: say who got back in at the other time, or remove it."
+  "{interruption.title()}: say who got back in at the other time, or remove it."
 }
 
 fn misfit(incident: Incident, interruption: Interruption, back: Return) -> Text? {
@@ -440,7 +419,8 @@ fn hand_in_problem(incident: Incident, pupil: Pupil) -> Text? {
 
 fn now_problems(incident: Incident) -> List<Text> {
   now = incident.now else return ["Say what time it is."]
-  interruptions = incident.interruptions.filter(each => (each.from else 0) > now).map(title_of)
+  interruptions =
+    incident.interruptions.filter(each => (each.from else 0) > now).map(each => each.title())
   (interruptions + incident.pupils.filter_map(pupil => ahead_of(pupil, now))).map(
     what => "{what}: that's later than the time now, {clock.text(now)}."
   )

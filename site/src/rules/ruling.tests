@@ -1,5 +1,5 @@
 import ./clock { at }
-import ./day { Gap, Lunch, Settling, gap, morning }
+import ./day { Lunch, Settling, gap, morning }
 
 fn plainly(day: Day) -> Situation { Situation { day, discussed: false, left_alone: false } }
 

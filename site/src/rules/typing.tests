@@ -1,6 +1,8 @@
 import ./changes { Change }
 import ./clock { at }
 import ./example
+import ./places
+import ./questions
 
 // Every field of Room 12, where Ben handed in, Theo talked and Caleb was stopped.
 const fields: List<Field> = [
@@ -47,12 +49,12 @@ test "whatever is typed in a field is shown there, and is used or leaves no plan
   ] {
     if typed.is_blank() { continue }
     (room, _) = after([(field, typed)])
-    if is_unread(room, field) {
-      expect shown(room, field) == typed and not questions.open_steps(room).is_empty()
+    if places.is_unread(room, field) {
+      expect places.shown(room, field) == typed and not questions.open_steps(room).is_empty()
     } else if field == :length {
       expect typed.trim().to_int() == room.sitting.length
     } else {
-      expect shown(room, field) == clock.parse(typed).map(clock.text)
+      expect places.shown(room, field) == clock.parse(typed).map(clock.text)
     }
   }
 }
@@ -75,7 +77,7 @@ test "an entry goes with what it was about" {
   room.say_nobody_handed_in()
   _ = room.pupils.remove(11)
   forget_removed(edit room)
-  expect room.unread.map(entry => entry.problem(room)) == [
+  expect room.unread.map(entry => places.problem_with(room, entry)) == [
     `Network failure at 10:28 am: the time back for group 2 can't be read. Change "x" to a time, such as 10:28, or clear it.`,
   ]
 }

@@ -1,5 +1,5 @@
 // A ruling in words, for the proctor.
-import ./clock { Minute }
+import ./clock
 import ./day { Day, Gap }
 import ./incident { Incident, Pupil }
 import ./plan { Group, Setback, Story }

@@ -1,4 +1,4 @@
-import ./clock { at }
+import ./clock { Minute, at }
 import ./day { gap, morning }
 import ./example
 import ./policy

@@ -3,7 +3,7 @@
 import test_tabs { css }
 import ../rules/clock { at }
 import ../rules/incident { Incident }
-import ../rules/questions { Step }
+import ../rules/steps { Step }
 import ./helpers { fill, open_with, room_12_handing_in }
 
 with test_tabs

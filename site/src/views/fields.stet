@@ -1,8 +1,9 @@
 // The controls that several questions share.
 import ../rules/clock { Minute }
 import ../rules/interruption { Return }
+import ../rules/places
 import ../rules/returns
-import ../rules/typing { Field }
+import ../rules/unread { Field }
 import ../state
 
 // A field keeps any text that reads as its value. So the spelling is part of the value, and "315"
@@ -37,8 +38,8 @@ pub view TimeField(minute: Minute?, on.change: Minute?, ...input) {
 pub view AnswerField(field: Field, required: Bool = false, ...input) {
   // The answer that it showed before it was left blank.
   var blanked: Text? = none
-  live shown = typing.shown(state.answers, field)
-  live is_unread = typing.is_unread(state.answers, field)
+  live shown = places.shown(state.answers, field)
+  live is_unread = places.is_unread(state.answers, field)
 
   fn enter(typed: Str) {
     @blanked = if required and typed.is_blank() and not @is_unread { @shown } else { none }
@@ -72,7 +73,7 @@ pub view ReturnField(whose: Str, interruption_id: Int, wave_id: Int?, back: Retu
       <input
         type="checkbox"
         aria-label="Still out: {whose}"
-        checked={back == :still_out and not typing.is_unread(state.answers, @field)}
+        checked={back == :still_out and not places.is_unread(state.answers, @field)}
         on.change={tick(checked)}
       />
       "Still out"

@@ -2,7 +2,7 @@ import test_tabs { BrowserTab, css }
 import ../rules/clock { at }
 import ../rules/example
 import ../rules/plan
-import ../rules/questions { Step }
+import ../rules/steps { Step }
 import ./helpers { fill, open_with, pick }
 
 with test_tabs

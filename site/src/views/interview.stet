@@ -1,7 +1,9 @@
 // One question at a time, beside a picture of the class that splits as the answers differ.
 import icons { Icon }
 import router
-import ../rules/questions { Step }
+import ../rules/places
+import ../rules/questions
+import ../rules/steps { Step }
 import ../rules/wording
 import ../state
 import ./chart { Chart }
@@ -52,8 +54,9 @@ view Question(step: Step) {
   // Until she has tried to go on, the only problems that are shown are entries that can't be read.
   var has_tried = false
   live problems = questions.problems(state.answers, step)
-  live unread =
-    state.answers.unread.filter(entry => not @has_tried or entry.step(state.answers) != step)
+  live unread = state.answers.unread.filter(
+    entry => not @has_tried or places.step_of(state.answers, entry) != step
+  )
 
   fn go_on() {
     @has_tried = true
@@ -101,9 +104,9 @@ view Question(step: Step) {
           for index, problem in @problems key index { <li>{problem}</li> }
         }
         for index, entry in @unread key index {
-          asked_on = entry.step(state.answers)
+          asked_on = places.step_of(state.answers, entry)
           <li>
-            {entry.problem(state.answers)}
+            {places.problem_with(state.answers, entry)}
             if asked_on != step { " " <a href="?ask={asked_on.name}">{asked_on.question}</a> }
           </li>
         }

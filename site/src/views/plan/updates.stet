@@ -33,8 +33,9 @@ fn update(make_change: fn(edit Incident)) -> ignorable Bool {
 
 fn ids(pupils: [Pupil]) -> List<PupilId> { pupils.map(pupil => pupil.id) }
 
-// Minutes pass in a move to a later time, so that's asked about like any other. An earlier time only
-// corrects the plan's, which leaves no stop to ask about, but may come before something that happened.
+// Minutes pass in a move to a later time, so that's asked about like any other. An earlier time
+// only corrects the plan's, which leaves no stop to ask about, but may come before something that
+// happened.
 fn set_as_of(minute: Minute) {
   state.catch_up()
   if minute > state.now {
@@ -67,7 +68,9 @@ pub view AsOf() {
 }
 
 pub view UseTheClock() {
-  <button on.click={set_as_of(state.wall_clock())}><Icon name={icons.clock}/>"Use the clock"</button>
+  <button on.click={set_as_of(state.wall_clock())}>
+    <Icon name={icons.clock}/>"Use the clock"
+  </button>
 }
 
 pub view StopTests() {

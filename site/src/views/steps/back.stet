@@ -1,9 +1,8 @@
 import icons { Icon }
 import ../../rules/incident { Pupil }
 import ../../rules/interruption { Interruption, Wave }
-import ../../rules/questions
+import ../../rules/places
 import ../../rules/returns { Revision }
-import ../../rules/typing
 import ../../rules/wording
 import ../../state
 import ../fields { ReturnField }
@@ -36,11 +35,11 @@ view Returns(interruption: Interruption) {
     "The other {@rest.size}"
   }
 
-  <section class="block" aria-label={questions.title_of(interruption)}>
-    <h2>{questions.title_of(interruption)}</h2>
+  <section class="block" aria-label={interruption.title()}>
+    <h2>{interruption.title()}</h2>
     if @affected.is_empty() { <p class="hint">"It only names pupils who are absent."</p> }
     // An entry that can't be read has to stay within reach.
-    if not @rest.is_empty() or typing.is_unread(state.answers, :back(interruption.id, none)) {
+    if not @rest.is_empty() or places.is_unread(state.answers, :back(interruption.id, none)) {
       <div class="wave">
         <strong>{@whose}</strong>
         <ReturnField

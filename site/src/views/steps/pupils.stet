@@ -3,6 +3,7 @@ import extra/data_table
 import ../../rules/clock
 import ../../rules/example
 import ../../rules/incident { Pupil }
+import ../../rules/names
 import ../../rules/policy { ExtraTime }
 import ../../state
 import ../fields { AnswerField }
@@ -11,8 +12,8 @@ pub view PupilFields() {
   var typed = ""
 
   fn add_typed() {
-    names = incident.names_in(@typed)
-    state.change((edit it) => it.add_pupils(names))
+    added = names.split(@typed)
+    state.change((edit it) => it.add_pupils(added))
     @typed = ""
   }
 
@@ -39,8 +40,8 @@ view Shortcuts() {
 
   fn add_seats() {
     count = @seats else return
-    names = List.filled_by(count, index => "Seat {index + 1}")
-    state.change((edit it) => it.add_pupils(names))
+    added = List.filled_by(count, index => "Seat {index + 1}")
+    state.change((edit it) => it.add_pupils(added))
   }
 
   <p class="hint">"No time for names? Go by seat numbers, and rename them later."</p>

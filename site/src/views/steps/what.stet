@@ -1,6 +1,5 @@
 import icons { Icon }
 import ../../rules/interruption { Cause, Interruption }
-import ../../rules/questions
 import ../../state
 import ../fields { AnswerField }
 
@@ -33,7 +32,7 @@ pub view WhatFields() {
 }
 
 view Happening(interruption: Interruption) {
-  <section class="block" aria-label={questions.title_of(interruption)}>
+  <section class="block" aria-label={interruption.title()}>
     <div class="happening">
       <h2><CauseIcon cause={interruption.cause}/>{interruption.cause.noun}</h2>
       <label>
@@ -43,7 +42,7 @@ view Happening(interruption: Interruption) {
       <button
         type="button"
         class="ghost icon"
-        aria-label="Remove {questions.title_of(interruption)}"
+        aria-label="Remove {interruption.title()}"
         on.click={state.remove_interruption(interruption.id)}
       >
         <Icon name={icons.x}/>

@@ -1,4 +1,3 @@
-import ../../rules/questions
 import ../../state
 import ../pickers { WhoPicker }
 
@@ -11,8 +10,8 @@ pub view WhoFields() {
     <p class="hint">"Leave out anyone who could keep working."</p>
   }
   for interruption in @happened {
-    <section class="block" aria-label={questions.title_of(interruption)}>
-      <h2>{questions.title_of(interruption)}</h2>
+    <section class="block" aria-label={interruption.title()}>
+      <h2>{interruption.title()}</h2>
       <WhoPicker
         offered={
           if interruption.cause == :stopped {
