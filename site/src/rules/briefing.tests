@@ -44,30 +44,9 @@ test "every pupil is in exactly one batch, and is told her own figures" (
   }
 }
 
-test "a pupil who has gone for her bus has no clock to stop" {
-  running = [at(11, 5), at(11, 15)].map(now => {
-    var room = example.room_12()
-    room.pupils.retain(pupil => pupil.name == "Lily")
-    wording.names(not_yet_stopped(room, now))
-  })
-
-  expect running == ["Lily", ""]
-}
-
 test "the summary has the right words for one pupil, and for several" {
   later = plan.entries_of(example.room_12(), at(11, 5))
   expect summary(later) == "16 can resume, 2 are waiting, 4 need a makeup and 2 have finished."
   expect summary(later.filter(entry => entry.pupil.name is "Ben" | "Ivy" | "Lily" | "Zoe"))
     == "1 can resume, 1 is waiting, 1 needs a makeup and 1 has finished."
-}
-
-test "nobody is offered a stop before her start" {
-  room = plan.room_with_late([("Caleb", at(10, 56)), ("Nora", at(10, 55))])
-  expect wording.names(not_yet_stopped(room, at(10, 55))) == "Jonah, Lily and Nora"
-}
-
-test "nobody is offered a stop before the time that she handed in" {
-  var room = example.room_12()
-  room.pupils[2].hand_in = :at(at(11, 5))
-  expect wording.names(not_yet_stopped(room, at(10, 55))) == "Jonah, Lily and Nora"
 }

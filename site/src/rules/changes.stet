@@ -3,13 +3,13 @@
 //
 // An impossible time can put the wrong pupils on the makeup list. So nothing is asked while there
 // is one. pending.stet keeps what's to be asked, and the change that corrects it brings that up.
-import ./briefing
 import ./clock { Minute }
 import ./incident { Incident, Pupil }
 import ./latecomers
 import ./pending
 import ./questions
 import ./returns { Comeback, Revision }
+import ./stops
 import ./typing
 import ./unread { Field }
 
@@ -50,8 +50,7 @@ pub fn review(edit answers: Incident) -> Question? {
     answers.moved is none and match given.moved {
       none => returns.in_doubt(given, now).is_empty()
       some(move) => if move.from is some(from) and from < now {
-        briefing.not_yet_stopped(given, from).is_empty()
-          and returns.in_doubt(given, from).is_empty()
+        stops.not_yet_stopped(given, from).is_empty() and returns.in_doubt(given, from).is_empty()
       }
     }
   }
@@ -62,7 +61,7 @@ pub fn review(edit answers: Incident) -> Question? {
     // A return that only comes as the time moves on is left to the question about stops.
     in_doubt = returns.in_doubt(answers, min(from, now))
     if not in_doubt.is_empty() { return :went_back(in_doubt) }
-    running = if from < now { briefing.not_yet_stopped(answers, from) } else { [] }
+    running = if from < now { stops.not_yet_stopped(answers, from) } else { [] }
     if not running.is_empty() { return :were_stopped(running, from) }
   }
 
@@ -80,9 +79,9 @@ pub fn Question.answer(self, edit answers: Incident, are_stopped: Bool) {
     }
     :were_stopped(pupils, at) => {
       // Another tab may have stopped some of them already.
-      running = briefing.not_yet_stopped(answers, at).map(pupil => pupil.id)
+      running = stops.not_yet_stopped(answers, at).map(pupil => pupil.id)
       stopped = pupils.map(pupil => pupil.id).filter(id => running.has(id))
-      if are_stopped and not stopped.is_empty() { answers.stop(stopped, at) }
+      if are_stopped and not stopped.is_empty() { stops.record(edit answers, stopped, at) }
       pending.forget_those_back(edit answers)
       pending.forget_move(edit answers)
     }

@@ -6,12 +6,8 @@ import ./clock { Minute, at }
 import ./day { Lunch }
 import ./interruption { Cause, Interruption, PupilId, Wave, Who, is_named }
 import ./pending
-import ./plan
 import ./policy { ExtraTime, Policy, TestLength }
-import ./ruling
 import ./unread { Field, Unread }
-
-part proofs/incident
 
 // The test, and the fixed times of the school day.
 pub data Sitting {
@@ -248,100 +244,6 @@ pub fn Incident.say_nobody_stopped(edit self) {
 
 pub fn Incident.early_finishers(self) -> List<Pupil> {
   @pupils.filter(pupil => pupil.hand_in != :no)
-}
-
-// Says that just these pupils handed in early. Those who were named already keep their times.
-pub fn Incident.name_early_finishers(edit self, ids: [PupilId]) {
-  claim self == Incident { ..old self, pupils: @pupils, nobody_handed_in: false }
-  claim @pupils.size == (old @pupils).size and every index, pupil in @pupils {
-    before = (old @pupils)[index]
-    pupil == Pupil { ..before, hand_in: pupil.hand_in }
-      and (pupil.hand_in != :no) == ids.has(pupil.id)
-      and (pupil.hand_in == :no or before.hand_in == :no or pupil.hand_in == before.hand_in)
-  }
-
-  for edit pupil in @pupils {
-    if not ids.has(pupil.id) {
-      pupil.hand_in = :no
-    } else if pupil.hand_in == :no {
-      pupil.hand_in = :untimed
-    }
-  }
-
-  @nobody_handed_in = false
-}
-
-pub fn Incident.say_nobody_handed_in(edit self) {
-  claim self == Incident { ..old self, pupils: @pupils, nobody_handed_in: true }
-  claim @pupils.size == (old @pupils).size
-    and every index, pupil in @pupils { pupil == Pupil { ..(old @pupils)[index], hand_in: :no } }
-
-  @name_early_finishers([])
-  @nobody_handed_in = true
-}
-
-// Records that these pupils handed in. A pupil hands in once, so an earlier record stands.
-pub fn Incident.hand_in(edit self, ids: [PupilId], minute: Minute) {
-  claim self == Incident { ..old self, pupils: @pupils, nobody_handed_in: false }
-  claim @pupils.size == (old @pupils).size and every index, pupil in @pupils {
-    before = (old @pupils)[index]
-    pupil
-      == if ids.has(before.id) and before.hand_in == :no {
-        Pupil { ..before, hand_in: :at(minute) }
-      } else {
-        before
-      }
-  }
-
-  for edit pupil in @pupils {
-    if ids.has(pupil.id) and pupil.hand_in == :no { pupil.hand_in = :at(minute) }
-  }
-
-  @nobody_handed_in = false
-}
-
-// From `minute` on she's owed what she was then, and if she needed a makeup, she still does, unless
-// she has handed in.
-spec fn is_held(before: Incident, after: Incident, pupil: Pupil, minute: Minute) -> Bool {
-  then = plan.story_of(before, pupil, minute).ruling
-  every later: Minute {
-    since = plan.story_of(after, pupil, later).ruling
-    if minute <= later {
-      since.owed == then.owed
-        and (then.outcome is not :makeup(_) or since.outcome is :makeup(_) | :handed_in(_))
-    }
-  }
-}
-
-// Stops these pupils' clocks, so that what they're owed stays the same however late it gets.
-pub fn Incident.stop(edit self, take pupils: List<PupilId>, minute: Minute) {
-  claim self == Incident {
-    ..old self,
-    interruptions: @interruptions,
-    nobody_stopped: false,
-    next_id: @next_id,
-  }
-
-  claim every other in @pupils {
-    pupils.has(other.id) or plan.is_unaffected(old self, self, other)
-  }
-
-  claim every pupil in @pupils {
-    if pupils.has(pupil.id) { is_held(old self, self, pupil, minute) }
-  } by {
-    a_stop_holds(old self, self, pupil, minute)
-  }
-
-  id = @new_id()
-  @interruptions.push(Interruption {
-    id,
-    cause: :stopped,
-    from: minute,
-    who: :only(pupils),
-    back: :still_out,
-  })
-
-  @nobody_stopped = false
 }
 
 // The same class and policy, ready for another day.

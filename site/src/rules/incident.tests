@@ -1,4 +1,5 @@
 import ./returns
+import ./stops
 
 test "a new pupil doesn't inherit the answers of one who was removed" {
   var incident = Incident {}
@@ -52,7 +53,7 @@ fn make(edit incident: Incident, change: Change) {
     :split(place) => if pick(incident.interruptions.map(each => each.id), place) is some(id) {
       incident.add_wave(id)
     }
-    :stop(place) => if pick(pupils, place) is some(id) { incident.stop([id], 620) }
+    :stop(place) => if pick(pupils, place) is some(id) { stops.record(edit incident, [id], 620) }
     :bring_back(place) => if pick(pupils, place) is some(id) {
       returns.record_back_in(edit incident, id, 630 + Int(place))
     }

@@ -1,5 +1,6 @@
 import ./changes { Change }
 import ./clock { Minute, at }
+import ./hand_ins
 import ./incident { Incident }
 import ./interruption { Interruption, PupilId }
 import ./plan
@@ -158,7 +159,7 @@ test "a mistaken absent mark brings nobody back, and nor does another pupil's la
 
 test "one who had handed in doesn't keep the outage open" {
   var room = without_di()
-  room.hand_in([3], at(10, 15))
+  hand_ins.record(edit room, [3], at(10, 15))
   for pupil in [1, 2] { give_return(edit room, pupil, at(10, 30), :on_the_plan) }
   expect dis_return(room) == :at(at(10, 30))
 }

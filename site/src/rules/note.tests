@@ -1,6 +1,7 @@
 import ./clock { at }
 import ./example
 import ./returns
+import ./stops
 
 fn section(incident: Incident, heading: Str) -> List<Text> {
   found = sections(incident, at(10, 55)).first_where(each => each.heading.starts_with(heading))
@@ -51,7 +52,7 @@ test "a quiet room, and a stopped test, are put on the record too" {
   var room = example.room_12()
   room.say_nobody_left()
   room.discussed = :nobody
-  room.stop([room.pupils[11].id], at(10, 55))
+  stops.record(edit room, [room.pupils[11].id], at(10, 55))
   expect section(room, "Test security")
     == ["Nobody left the room.", "Nobody discussed the questions."]
   expect section(room, "What happened").last() == "Stopped by the proctor at 10:55 am: Lily."
@@ -61,7 +62,7 @@ test "the note says when a whole group is still out, or is back from a stop" {
   var room = example.room_12()
   room.interruptions[1].back = :still_out
   lily = room.pupils[11].id
-  room.stop([lily], at(10, 53))
+  stops.record(edit room, [lily], at(10, 53))
   returns.record_back_in(edit room, lily, at(10, 54))
   expect section(room, "What happened")[1..] == [
     "Device failure at 10:36 am: Mateo. Still out.",
@@ -102,7 +103,7 @@ test "the note says that pupils were back just if that time has come" (
   now: Soon,
 ) {
   var room = example.room_12()
-  room.stop([3], at(10, 45))
+  stops.record(edit room, [3], at(10, 45))
   for (index, back) in [(0, times.0), (1, times.1), (2, times.2), (3, times.3)] {
     room.interruptions[index].back = :at(back)
   }

@@ -4,7 +4,7 @@ import ./day { Day, Gap, Settling, is_locked_out, is_open, lost_minutes, open_mi
 import ./incident { Incident, Pupil, touches }
 import ./interruption { Cause, Interruption, PupilId, is_named }
 import ./policy { ExtraTime }
-import ./ruling { Ruling, Situation }
+import ./ruling { Ruling, Situation, Verdict }
 
 part proofs/plan
 
@@ -414,6 +414,29 @@ pub fn entries_of(incident: Incident, now: Minute) -> List<Entry> {
   claim every entry in result { is_safe(incident, entry.pupil, entry.story.ruling) }
 
   incident.pupils.map(pupil => Entry { pupil, story: story_of(incident, pupil, now) })
+}
+
+pub fn with_verdict(entries: [Entry], verdict: Verdict) -> List<Entry> {
+  claim every entry in result {
+    entries.has(entry) and entry.story.ruling.outcome.verdict() == verdict
+  }
+
+  claim every entry in entries {
+    entry.story.ruling.outcome.verdict() != verdict or result.has(entry)
+  }
+
+  entries.filter(entry => entry.story.ruling.outcome.verdict() == verdict)
+}
+
+// The four lists between them hold the whole class, and nobody twice.
+pub proof fn verdicts_cover_the_class(entries: [Entry]) {
+  claim with_verdict(entries, :resume).size
+      + with_verdict(entries, :wait).size
+      + with_verdict(entries, :makeup).size
+      + with_verdict(entries, :finished).size
+    == entries.size
+
+  if entries.size > 0 { verdicts_cover_the_class(entries[..entries.size - 1]) }
 }
 
 pub fn groups_of(entries: [Entry]) -> List<Group> {

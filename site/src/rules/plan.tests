@@ -43,13 +43,6 @@ test "a class with the same answers stays whole, even if they were given in wave
   expect summary(incident) == [("Ada Ben Cy", 45, 15, :resume(at(10, 55), at(11, 10)))]
 }
 
-test "a pupil who was stopped is owed the same, however late it gets" {
-  var incident = example.room_12()
-  incident.stop([incident.pupils[2].id], at(10, 55))
-  caleb = entries_of(incident, at(13, 0))[2].story.ruling
-  expect (caleb.owed, caleb.outcome) == (18, :makeup(:discussed))
-}
-
 test "an empty class has no groups" { expect summary(Incident {}).is_empty() }
 
 // Room 12, with these pupils' late starts.

@@ -2,6 +2,7 @@ import ./clock { at }
 import ./example
 import ./interruption { Wave }
 import ./plan { room_with_late }
+import ./stops
 
 fn after(step: Step, make_change: fn(edit Incident)) -> List<Text> {
   var incident = example.room_12()
@@ -88,9 +89,9 @@ test "nobody leaves the room, or is stopped, before her start" {
   expect all_problems(room_with_late([("Jonah", at(10, 35))]))
     == ["Jonah didn't begin until 10:35 am, and so can't have left the room at 10:33 am."]
   var room = room_with_late([("Ben", at(10, 50)), ("Jonah", at(10, 33))])
-  room.stop([2], at(10, 50))
+  stops.record(edit room, [2], at(10, 50))
   expect all_problems(room).is_empty()
-  room.stop([2], at(10, 49))
+  stops.record(edit room, [2], at(10, 49))
   expect all_problems(room)
     == ["Ben didn't begin until 10:50 am, and so can't have been stopped at 10:49 am."]
 }
@@ -118,7 +119,7 @@ fn times_to_hand_in(room: Incident, name: Str) -> List<Text> {
 test "a hand-in is within her own time, and at most at the edge of lunch or an outage" {
   set_time_limit(120s)
   var room = room_with_late([("Finn", at(10, 35))])
-  room.stop([room.pupils[2].id], at(10, 55))
+  stops.record(edit room, [room.pupils[2].id], at(10, 55))
   expect times_to_hand_in(room, "Ivy") == ["10:01-10:59"]
   expect times_to_hand_in(room, "Mateo") == ["10:01-10:28", "10:47-11:18"]
   expect times_to_hand_in(room, "Zoe") == ["10:01-10:28"]

@@ -6,6 +6,7 @@ import ./incident { Incident, Pupil }
 import ./interruption { Interruption, PupilId, Return, is_named }
 import ./pending
 import ./plan
+import ./stops
 
 part proofs/returns
 
@@ -205,6 +206,10 @@ pub fn times_of(comebacks: [Comeback]) -> List<Minute> {
 // These pupils didn't go back to work, so they're stopped at the time that they got back in.
 pub fn stop_on_return(edit answers: Incident, idle: [Comeback]) {
   for minute in times_of(idle) {
-    answers.stop(idle.filter(each => each.at == minute).map(each => each.pupil.id), minute)
+    stops.record(
+      edit answers,
+      idle.filter(each => each.at == minute).map(each => each.pupil.id),
+      minute,
+    )
   }
 }

@@ -4,6 +4,7 @@ import ./clock { at }
 import ./example
 import ./questions
 import ./saves
+import ./stops
 
 const network = 101
 const theo_and_zoe = 103
@@ -45,7 +46,7 @@ test "nobody is asked about who is only waiting, or before there's a time now" {
 
 test "a pupil whom something else keeps out loses nothing, and isn't asked about" {
   var room = room_at(at(11, 28))
-  room.stop([20], at(11, 15))
+  stops.record(edit room, [20], at(11, 15))
   expect asked(room, back_at(at(11, 20))) == ["Zoe 11:20"]
 }
 

@@ -1,6 +1,7 @@
 import ./clock { at }
 import ./example
 import ./returns
+import ./stops
 
 test "an incident reads back as it was saved" (incident: Incident) {
   expect with_newer_answers(json.encode(incident)) == incident
@@ -48,7 +49,7 @@ test "older answers are taken to say that nobody was stopped only if they had a 
   var room = example.room_12()
   expect reopened(room) == room
   expect reopened(Incident { ..room, now: none })?.nobody_stopped == false
-  room.stop([3], at(10, 55))
+  stops.record(edit room, [3], at(10, 55))
   expect reopened(room) == room and questions.open_steps(room).is_empty()
 
   // A stop could be all that had happened.

@@ -1,8 +1,10 @@
 import ./changes { Change }
 import ./clock { at }
 import ./example
+import ./hand_ins
 import ./places
 import ./questions
+import ./stops
 
 // Every field of Room 12, where Ben handed in, Theo talked and Caleb was stopped.
 const fields: List<Field> = [
@@ -13,9 +15,9 @@ const fields: List<Field> = [
 
 fn busy_room() -> Incident {
   var room = example.room_12()
-  room.hand_in([2], at(10, 25))
+  hand_ins.record(edit room, [2], at(10, 25))
   room.discussed = :only([3, 14, 20])
-  room.stop([3], at(10, 50))
+  stops.record(edit room, [3], at(10, 50))
   room
 }
 
@@ -74,7 +76,7 @@ test "correcting any slip gives the answers and the questions that there'd be wi
 
 test "an entry goes with what it was about" {
   var (room, _) = after([(:own_bus(12), "x"), (:back(101, 102), "x"), (:handed_in(2), "x")])
-  room.say_nobody_handed_in()
+  hand_ins.say_nobody_did(edit room)
   _ = room.pupils.remove(11)
   forget_removed(edit room)
   expect room.unread.map(entry => places.problem_with(room, entry)) == [

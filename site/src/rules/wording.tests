@@ -4,6 +4,7 @@ import ./example
 import ./policy
 import ./returns
 import ./ruling { Sketch }
+import ./stops
 
 fn workings_for(incident: Incident, name: Str) -> List<Text> {
   entries = plan.entries_of(incident, at(10, 55))
@@ -233,7 +234,7 @@ test "a finished pupil is flagged just when she talked, left alone or lost more 
 
 test "a minute under both a stop and an outage is a stopped one, and counts once toward the limit" {
   var room = example.room_12()
-  room.stop([room.pupils[19].id], at(10, 45))
+  stops.record(edit room, [room.pupils[19].id], at(10, 45))
   expect workings_for(room, "Theo")[3..] == [
     "Lost 17 minutes, and not 27, since time that overlaps is counted once.",
     "Stopped for 10 minutes, which makes 27 toward the limit.",
@@ -244,7 +245,7 @@ test "a minute under both a stop and an outage is a stopped one, and counts once
 
 test "a stop alone loses nothing, but can break the limit" {
   var room = example.room_12()
-  room.stop([room.pupils[8].id], at(10, 9))
+  stops.record(edit room, [room.pupils[8].id], at(10, 9))
   expect workings_for(room, "Ivy")[2..] == [
     "Stopped for 46 minutes, which makes 46 toward the limit.",
     "Worked 9 minutes, which leaves 60 − 9 = 51 minutes owed.",

@@ -1,6 +1,7 @@
 import test_tabs { BrowserTab, css }
 import ../rules/clock { at }
 import ../rules/example
+import ../rules/stops
 import ./helpers { open_with }
 
 with test_tabs
@@ -9,7 +10,7 @@ with test_tabs
 // the third.
 fn open_afternoon(width: Int) -> BrowserTab {
   var room = example.room_12()
-  room.stop([3, 10, 12, 14], at(10, 55))
+  stops.record(edit room, [3, 10, 12, 14], at(10, 55))
   room.now = at(14, 30)
   tab = open_with(room, "/?plan=steps")
   tab.resize(width, 900)

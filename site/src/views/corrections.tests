@@ -4,6 +4,7 @@ import test_tabs { css }
 import ../rules/clock { at }
 import ../rules/incident { Incident }
 import ../rules/steps { Step }
+import ../rules/stops
 import ./helpers { fill, open_with, room_12_handing_in }
 
 with test_tabs
@@ -13,7 +14,7 @@ fn busy_room() -> Incident {
   var room = room_12_handing_in([("Ben", at(10, 25))])
   room.discussed = :only([3, 14, 20])
   room.pupils[13].attendance = :late(at(10, 5))
-  room.stop([3], at(10, 50))
+  stops.record(edit room, [3], at(10, 50))
   room
 }
 

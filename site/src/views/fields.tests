@@ -1,8 +1,10 @@
 import test_tabs { BrowserTab, css }
 import ../rules/clock { at }
 import ../rules/example
+import ../rules/hand_ins
 import ../rules/plan
 import ../rules/steps { Step }
+import ../rules/stops
 import ./helpers { fill, open_with, pick }
 
 with test_tabs
@@ -102,8 +104,8 @@ type WayOn = the_plan | next | reload
 
 fn ignored_entries(way: WayOn) -> List<Text> {
   var room = plan.settling_class_with(:left_alone, "Di", at(10, 10), at(10, 15))
-  room.stop([4], at(10, 15))
-  room.hand_in([1], at(10, 35))
+  stops.record(edit room, [4], at(10, 15))
+  hand_ins.record(edit room, [1], at(10, 35))
   Step.all.flat_map(step => {
     tab = open_with(room, "/?ask={step.name}")
     typed = mistype_every_number(tab, "main")

@@ -6,6 +6,7 @@ import ../rules/example
 import ../rules/incident { Incident }
 import ../rules/interruption { Interruption, Return }
 import ../rules/returns
+import ../rules/stops
 import ./helpers { fill, makeups, open_with }
 
 with test_tabs
@@ -78,7 +79,7 @@ test "she keeps them when the time is moved on for a second interruption, howeve
 
 test "a stop that's recorded afterward isn't replaced by one at the plan's old time" {
   var room = example.room_12()
-  room.stop([room.pupils[2].id], at(11, 5))
+  stops.record(edit room, [room.pupils[2].id], at(11, 5))
   tab = open_with(room, "/?ask=now")
   give_11_10(tab, "The time now", :tab_away)
   tab.click("I stopped them")

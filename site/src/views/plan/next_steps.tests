@@ -1,6 +1,7 @@
 import test_tabs { css, open_tab }
 import ../../rules/clock { at }
 import ../../rules/example
+import ../../rules/hand_ins
 import ../../rules/incident { Incident }
 import ../../rules/interruption { Interruption, Wave }
 import ../../rules/plan { settling_class }
@@ -85,7 +86,7 @@ test "a time isn't given to the whole class if one pupil has another" {
   ]
   (answers.nobody_left, answers.discussed, answers.now) = (true, :nobody, at(10, 15))
   answers.say_nobody_stopped()
-  answers.say_nobody_handed_in()
+  hand_ins.say_nobody_did(edit answers)
   expect open_with(answers, "/?plan=steps").texts(css(".outcome-card li"))
     == ["11:10 am 55 minutes owed Ada, Ben, Cy, Di and Ed", "11:25 am 70 minutes owed Flo"]
 }
@@ -97,7 +98,7 @@ test "a pupil who may still be waiting at lunch is told that it's supervised" {
   ]
   (answers.nobody_left, answers.discussed, answers.now) = (true, :nobody, at(11, 20))
   answers.say_nobody_stopped()
-  answers.say_nobody_handed_in()
+  hand_ins.say_nobody_did(edit answers)
   expect open_with(answers, "/?plan=steps").texts(css(".verdict-wait .told")) == [
     "Ada Any later than 12:10 pm, and it's a makeup. If still out, go to a supervised lunch, 11:30 to 12:00.",
   ]

@@ -1,7 +1,6 @@
 // The plan with a row for each pupil: the whole class's minutes, and the makeup list.
 import fields
 import extra/data_table
-import ../../rules/briefing
 import ../../rules/plan { Entry }
 import ../../rules/ruling { Verdict }
 import ../../rules/wording
@@ -78,9 +77,9 @@ pub view MakeupList() {
     data_table.column("form", "Test form"),
     data_table.column("details", "Reason", cell_class: "wrap"),
   ]
-  live rows = briefing.with_verdict(state.entries, :makeup).map(row_for)
+  live rows = plan.with_verdict(state.entries, :makeup).map(row_for)
   live table = data_table.table(@rows, row => "{row.id}", @columns, is_paged: false)
-  live waiting = briefing.with_verdict(state.entries, :wait).map(entry => entry.pupil)
+  live waiting = plan.with_verdict(state.entries, :wait).map(entry => entry.pupil)
 
   <Paper
     title="Makeup list"

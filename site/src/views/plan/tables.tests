@@ -1,6 +1,7 @@
 import test_tabs { css }
 import ../../rules/clock { at }
 import ../../rules/example
+import ../../rules/hand_ins
 import ../../rules/interruption { Interruption }
 import ../../rules/plan { settling_class, settling_class_with }
 import ../helpers { fill, open_with, rows_of, small_class }
@@ -39,7 +40,7 @@ test "an empty makeup list says so" {
   ]
   (answers.nobody_left, answers.discussed, answers.now) = (true, :nobody, at(10, 15))
   answers.say_nobody_stopped()
-  answers.say_nobody_handed_in()
+  hand_ins.say_nobody_did(edit answers)
   expect open_with(answers, "/?plan=makeups").is_visible("Nobody needs a makeup.")
 }
 

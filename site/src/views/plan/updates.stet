@@ -2,12 +2,14 @@
 import icons { Icon }
 import widgets/dialog
 import widgets/toasts
-import ../../rules/briefing { Stake }
 import ../../rules/clock { Minute }
+import ../../rules/hand_ins { Stake }
 import ../../rules/incident { Incident, Pupil }
 import ../../rules/interruption { PupilId }
+import ../../rules/plan
 import ../../rules/questions
 import ../../rules/returns
+import ../../rules/stops
 import ../../rules/wording
 import ../../state
 import ../fields { TimeField }
@@ -74,12 +76,12 @@ pub view UseTheClock() {
 }
 
 pub view StopTests() {
-  live not_stopped = briefing.not_yet_stopped(state.answers, state.now)
+  live not_stopped = stops.not_yet_stopped(state.answers, state.now)
 
   fn stop() {
     state.catch_up()
     (stopped, now) = (ids(@not_stopped), state.now)
-    if not stopped.is_empty() { update((edit it) => it.stop(stopped, now)) }
+    if not stopped.is_empty() { update((edit it) => stops.record(edit it, stopped, now)) }
   }
 
   <div class="follow-up screen-only" tabindex="-1">
@@ -105,7 +107,7 @@ pub view BackIn(pupils: List<Pupil>) {
     // Another tab may have moved the time on, and so put a pupil who was waiting on the makeup
     // list.
     state.catch_up()
-    makeups = briefing.with_verdict(state.entries, :makeup).map(entry => entry.pupil.id)
+    makeups = plan.with_verdict(state.entries, :makeup).map(entry => entry.pupil.id)
     back_in = @returning.filter(id => not makeups.has(id))
     if not update(
       (edit it) => for pupil in back_in { returns.record_back_in(edit it, pupil, minute) }
@@ -171,9 +173,9 @@ pub view HandIn() {
   // Nothing is at stake in a hand-in that will be refused.
   fn stakes(minute: Minute) -> List<Stake> {
     var changed = copy state.answers
-    changed.hand_in(@chosen, minute)
+    hand_ins.record(edit changed, @chosen, minute)
     if first_problem(changed) is not none { return [] }
-    briefing.at_stake(state.answers, state.now, @chosen, minute)
+    hand_ins.at_stake(state.answers, state.now, @chosen, minute)
   }
 
   action record() {
@@ -200,7 +202,10 @@ pub view HandIn() {
     }
 
     pupils = copy @chosen
-    if pupils.is_empty() or not update((edit it) => it.hand_in(pupils, minute)) { return }
+    if pupils.is_empty() or not update((edit it) => hand_ins.record(edit it, pupils, minute)) {
+      return
+    }
+
     @picked = []
     @handed_in = none
   }

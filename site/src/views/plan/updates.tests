@@ -3,6 +3,7 @@ import test_tabs { BrowserTab, css, role, wait }
 import time
 import ../../rules/clock { at }
 import ../../rules/example
+import ../../rules/hand_ins
 import ../../rules/interruption { Interruption }
 import ../../rules/plan { settling_class }
 import ../../rules/returns
@@ -42,7 +43,7 @@ test "a class that's all locked out comes back a few at a time" {
   ]
   (answers.nobody_left, answers.discussed, answers.now) = (true, :nobody, at(10, 25))
   answers.say_nobody_stopped()
-  answers.say_nobody_handed_in()
+  hand_ins.say_nobody_did(edit answers)
   tab = open_with(answers, "/?plan=steps")
   expect tab.texts(css(".told p")) == ["The whole class"]
   tab.click("Clear")
@@ -180,7 +181,7 @@ test "two pupils who left together and come back together stay in one group" {
   ]
   (answers.discussed, answers.now, answers.next_id) = (:nobody, at(10, 30), 60)
   answers.say_nobody_stopped()
-  answers.say_nobody_handed_in()
+  hand_ins.say_nobody_did(edit answers)
   tab = open_with(answers, "/?plan=steps")
   fill(tab, "Time back for Ada and Ben", "1028")
   tab.click("Back in")
@@ -329,7 +330,7 @@ fn open_after_the_outage() -> BrowserTab {
   ]
   (answers.nobody_left, answers.discussed, answers.now) = (true, :nobody, at(10, 25))
   answers.say_nobody_stopped()
-  answers.say_nobody_handed_in()
+  hand_ins.say_nobody_did(edit answers)
   tab = open_with(answers, "/?plan=steps")
   fill(tab, "Time back for Ada, Ben and Cy", "1030")
   tab.click("Back in")

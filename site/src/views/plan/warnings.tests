@@ -5,6 +5,7 @@ import ../../rules/clock { Minute, at }
 import ../../rules/example
 import ../../rules/incident { Incident }
 import ../../rules/returns
+import ../../rules/stops
 import ../helpers { fill, open_with }
 import ./plan_page { Part }
 
@@ -133,7 +134,7 @@ test "every part says who is due back from anything, above the outcomes and with
   room.interruptions[0].waves[1].back = :at(at(11, 5))
   room.interruptions[1].back = :at(at(11, 5))
   room.interruptions[2].back = :at(at(10, 56))
-  room.stop([1], at(10, 50))
+  stops.record(edit room, [1], at(10, 50))
   returns.record_back_in(edit room, 1, at(11, 10))
   tab = open_with(room, "/?plan=steps")
   saved = tab.stored(:local, "incident")

@@ -1,4 +1,5 @@
 import icons { Icon }
+import ../../rules/hand_ins
 import ../../rules/incident { Pupil }
 import ../../state
 import ../fields { AnswerField }
@@ -23,7 +24,7 @@ pub view HandedInFields() {
       type="button"
       class="choice"
       aria-pressed={state.answers.nobody_handed_in}
-      on.click={state.change((edit it) => it.say_nobody_handed_in())}
+      on.click={state.change((edit it) => hand_ins.say_nobody_did(edit it))}
     >
       <Icon name={icons.check}/>"Nobody"
     </button>
@@ -38,7 +39,7 @@ pub view HandedInFields() {
           label="Pupils who handed in"
           offered={state.answers.offered_for(:only(@ids))}
           chosen={@ids}
-          on.change={state.change((edit it) => it.name_early_finishers(value))}
+          on.change={state.change((edit it) => hand_ins.name_early_finishers(edit it, value))}
         />
       </div>
       for pupil in @early { <HandIn pupil={pupil}/> }

@@ -3,6 +3,7 @@ import ../../rules/clock { at }
 import ../../rules/example
 import ../../rules/incident { Incident }
 import ../../rules/interruption { Interruption }
+import ../../rules/stops
 import ../helpers { fill, open_with, pick, refusals, room_12_where, rows_of }
 
 with test_tabs
@@ -138,7 +139,7 @@ test "taking the marks off brings back the usual plan, though other answers were
 test "an absent pupil isn't offered, unless she has to be taken off an answer" {
   set_time_limit(120s)
   var room = without(["Ben", "Caleb"])
-  room.stop([12], at(10, 55))
+  stops.record(edit room, [12], at(10, 55))
   tab = open_with(room, "/?ask=talk")
   expect tab.texts(css(".seats label")) == example.names.filter(name => name != "Ben")
   tab.click("Caleb")
@@ -162,7 +163,7 @@ test "there's no plan if an absent pupil talked, left or was stopped, or if ever
   expect refusals(without(["Jonah"]))
     == ["Did anyone leave the room? Jonah is marked absent, and so can't have left the room."]
   var room = without(["Ben", "Lily"])
-  room.stop([2, 12], at(10, 55))
+  stops.record(edit room, [2, 12], at(10, 55))
   expect refusals(room) == [
     "Did you stop anyone's test? Ben and Lily are marked absent, and so can't have been stopped.",
   ]

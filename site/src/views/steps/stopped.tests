@@ -3,6 +3,7 @@ import ../../rules/clock { at }
 import ../../rules/example
 import ../../rules/incident { Incident }
 import ../../rules/returns
+import ../../rules/stops
 import ../helpers { fill, open_with, pick }
 
 with test_tabs
@@ -83,7 +84,7 @@ test "a stop that was made on the plan can be corrected or removed" {
 
 test "a stop that has ended says so" {
   var room = example.room_12()
-  room.stop([1, 3], at(10, 45))
+  stops.record(edit room, [1, 3], at(10, 45))
   returns.record_back_in(edit room, 1, at(10, 50))
   expect open_with(room, "/?ask=stopped").texts(css("section .hint"))
     == ["This stop ends for Aisha, who got back in."]

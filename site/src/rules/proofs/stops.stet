@@ -1,5 +1,5 @@
 // Why a stop does to the plan just what its claims say.
-part of incident
+part of stops
 
 proof fn a_stop_holds(before: Incident, after: Incident, pupil: Pupil, minute: Minute) {
   require after == Incident {

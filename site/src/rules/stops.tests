@@ -1,0 +1,31 @@
+import ./clock { at }
+import ./example
+import ./wording
+
+test "a pupil who was stopped is owed the same, however late it gets" {
+  var incident = example.room_12()
+  record(edit incident, [incident.pupils[2].id], at(10, 55))
+  caleb = plan.entries_of(incident, at(13, 0))[2].story.ruling
+  expect (caleb.owed, caleb.outcome) == (18, :makeup(:discussed))
+}
+
+test "a pupil who has gone for her bus has no clock to stop" {
+  running = [at(11, 5), at(11, 15)].map(now => {
+    var room = example.room_12()
+    room.pupils.retain(pupil => pupil.name == "Lily")
+    wording.names(not_yet_stopped(room, now))
+  })
+
+  expect running == ["Lily", ""]
+}
+
+test "nobody is offered a stop before her start" {
+  room = plan.room_with_late([("Caleb", at(10, 56)), ("Nora", at(10, 55))])
+  expect wording.names(not_yet_stopped(room, at(10, 55))) == "Jonah, Lily and Nora"
+}
+
+test "nobody is offered a stop before the time that she handed in" {
+  var room = example.room_12()
+  room.pupils[2].hand_in = :at(at(11, 5))
+  expect wording.names(not_yet_stopped(room, at(10, 55))) == "Jonah, Lily and Nora"
+}
