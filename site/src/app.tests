@@ -1,5 +1,6 @@
 import json
 import test_tabs { BrowserTab, css, open_tab }
+import ./rules/edits
 import ./rules/example
 import ./rules/incident { Incident }
 import ./rules/policy
@@ -204,7 +205,7 @@ test "a command does the same whether or not its tab has heard what another has 
   set_time_limit(120s)
   room = example.room_12()
   var quiet = copy room
-  quiet.say_nobody_left()
+  edits.say_nobody_left(edit quiet)
   quiet.discussed = :nobody
   quiet.pupils.retain(pupil => pupil.name != "Lily")
   strict = Incident { policy: policy.Policy { most_minutes_lost: 20 } }

@@ -6,6 +6,7 @@ import time
 import extra/undo
 import ./rules/changes { Change, Question }
 import ./rules/clock { Minute }
+import ./rules/edits
 import ./rules/incident { Incident }
 import ./rules/interruption { Interruption }
 import ./rules/plan
@@ -77,7 +78,7 @@ pub fn reply(are_stopped: Bool) {
 pub fn cancel() { @asking = none }
 
 pub fn change_interruption(id: Int, make_change: fn(edit Interruption)) {
-  change((edit it) => it.change_interruption(id, make_change))
+  change((edit it) => edits.change_interruption(edit it, id, make_change))
 }
 
 pub fn remove_interruption(id: Int) {

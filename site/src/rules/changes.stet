@@ -4,6 +4,7 @@
 // An impossible time can put the wrong pupils on the makeup list. So nothing is asked while there
 // is one. pending.stet keeps what's to be asked, and the change that corrects it brings that up.
 import ./clock { Minute }
+import ./edits
 import ./incident { Incident, Pupil }
 import ./latecomers
 import ./pending
@@ -26,7 +27,7 @@ pub fn Change.made_to(self, answers: Incident) -> Incident? {
   var changed = copy answers
   match self {
     :entry(field, typed) => typing.enter(edit changed, field, typed)
-    :time(minute) => changed.move_time(minute)
+    :time(minute) => edits.move_time(edit changed, minute)
     :revision(id, revision) => returns.revise(edit changed, id, revision)
     :other(before, after) => changed = if before == answers { after } else { return none }
   }

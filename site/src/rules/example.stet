@@ -1,6 +1,7 @@
 // A morning in Room 12, with one of each thing that the guide can deal with.
 import time
 import ./clock { at }
+import ./edits
 import ./incident { Incident, Sitting }
 import ./interruption { Interruption, PupilId, Wave }
 
@@ -70,13 +71,13 @@ pub fn room_12() -> Incident {
     now: at(10, 55),
   }
 
-  room.add_pupils(names)
+  edits.add_pupils(edit room, names)
   for id in ids_of(room, ["Hana", "Victor"]) {
-    room.change_pupil(id, (edit pupil) => pupil.extra = :half)
+    edits.change_pupil(edit room, id, (edit pupil) => pupil.extra = :half)
   }
 
   lily = id_of(room, "Lily")
-  room.change_pupil(lily, (edit pupil) => pupil.own_bus = at(11, 20))
+  edits.change_pupil(edit room, lily, (edit pupil) => pupil.own_bus = at(11, 20))
   room.interruptions = interruptions(room)
   room.discussed = :only(ids_of(room, ["Caleb", "Nora"]))
   room.next_id = 200

@@ -4,10 +4,9 @@ import json { Json }
 import time
 import ./clock { Minute, at }
 import ./day { Lunch }
-import ./interruption { Cause, Interruption, PupilId, Wave, Who, is_named }
-import ./pending
+import ./interruption { Interruption, PupilId, Who, is_named }
 import ./policy { ExtraTime, Policy, TestLength }
-import ./unread { Field, Unread }
+import ./unread { Unread }
 
 // The test, and the fixed times of the school day.
 pub data Sitting {
@@ -113,24 +112,10 @@ pub data Incident {
 
 pub Incident is Json
 
-pub fn Incident.new_id(edit self) -> Int {
-  @next_id += 1
-  @next_id - 1
-}
-
 // Whether the proctor has entered anything. The date doesn't count, since it's filled in for her.
 pub fn Incident.is_begun(self) -> Bool {
   self != Incident { sitting: Sitting { date: @sitting.date }, next_id: @next_id }
 }
-
-pub fn Incident.move_time(edit self, minute: Minute) {
-  pending.note_move(edit self)
-  @now = minute
-  @take_back(:now)
-}
-
-// Drops what couldn't be read in this field.
-pub fn Incident.take_back(edit self, field: Field) { @unread.retain(entry => entry.field != field) }
 
 pub fn Incident.disruptions(self) -> List<Interruption> {
   @interruptions.filter(each => not each.cause.is_trip())
@@ -166,6 +151,10 @@ pub fn Incident.present_in(self, who: Who) -> List<Pupil> {
   @pupils.filter(pupil => pupil.is_present() and who.has(pupil.id))
 }
 
+pub fn Incident.early_finishers(self) -> List<Pupil> {
+  @pupils.filter(pupil => pupil.hand_in != :no)
+}
+
 // The pupils to offer for an answer that can't be true of an absent one. If it names her already,
 // she stays, so that she can be taken off.
 pub fn Incident.offered_for(self, who: Who) -> List<Pupil> {
@@ -178,95 +167,4 @@ pub fn Incident.start_of(self, pupil: Pupil) -> Minute { pupil.late_start() else
 
 pub fn Incident.must_leave(self, pupil: Pupil) -> Minute {
   @policy.must_leave(@start_of(pupil), @sitting.lunch, @bus_of(pupil))
-}
-
-pub fn Incident.add_pupils(edit self, names: [Text]) {
-  // The new pupils come after the others, and each has an id that hadn't been given out.
-  spec size = (old @pupils).size
-  claim self == Incident { ..old self, pupils: @pupils, next_id: old @next_id + names.size }
-  claim @pupils.size == size + names.size and @pupils[..size] == old @pupils
-  claim every index, name in names {
-    @pupils[size + index] == Pupil { id: old @next_id + index, name }
-  }
-
-  for name in names {
-    id = @new_id()
-    @pupils.push(Pupil { id, name })
-  }
-}
-
-pub fn Incident.change_pupil(edit self, id: PupilId, make_change: fn(edit Pupil)) {
-  for edit pupil in @pupils {
-    if pupil.id == id { make_change(edit pupil) }
-  }
-}
-
-pub fn Incident.add_interruption(edit self, cause: Cause) {
-  id = @new_id()
-  @interruptions.push(Interruption {
-    id,
-    cause,
-    who: if cause.is_trip() or cause == :stopped { :only([]) } else { :unanswered },
-    back: if cause == :stopped { :still_out } else { :unanswered },
-  })
-
-  if cause.is_trip() { @nobody_left = false }
-  if cause == :stopped { @nobody_stopped = false }
-}
-
-pub fn Incident.change_interruption(edit self, id: Int, make_change: fn(edit Interruption)) {
-  for edit each in @interruptions {
-    if each.id == id { make_change(edit each) }
-  }
-}
-
-pub fn Incident.add_wave(edit self, interruption_id: Int) {
-  id = @new_id()
-  @change_interruption(interruption_id, (edit each) => each.waves.push(Wave { id }))
-}
-
-pub fn Incident.say_nobody_left(edit self) {
-  claim self == Incident { ..old self, interruptions: @interruptions, nobody_left: true }
-  claim @interruptions
-    == (old @interruptions).filter(each => each.cause is not :left_with_adult | :left_alone)
-
-  @interruptions = @disruptions()
-  @nobody_left = true
-}
-
-pub fn Incident.say_nobody_stopped(edit self) {
-  claim self == Incident { ..old self, interruptions: @interruptions, nobody_stopped: true }
-  claim @interruptions == (old @interruptions).filter(each => each.cause is not :stopped)
-
-  @interruptions = @interruptions.filter(each => each.cause != :stopped)
-  @nobody_stopped = true
-}
-
-pub fn Incident.early_finishers(self) -> List<Pupil> {
-  @pupils.filter(pupil => pupil.hand_in != :no)
-}
-
-// The same class and policy, ready for another day.
-pub fn Incident.for_next_test(self) -> Incident {
-  claim (result.sitting, result.policy) == (@sitting, @policy)
-  claim result.pupils.size == @pupils.size and every index, pupil in @pupils {
-    result.pupils[index] == Pupil { ..pupil, attendance: :on_time, hand_in: :no }
-  }
-
-  claim result.next_id >= @next_id
-
-  // What's kept still can't be used while an entry for it can't be read.
-  claim every entry in @unread {
-    result.unread.has(entry)
-      == (entry.field is :start | :length | :lunch_from | :lunch_until | :bus | :own_bus(_))
-  }
-
-  // No answer about the last test is taken for granted in the next.
-  claim result.interruptions.is_empty() and result.discussed == :unanswered and result.now is none
-  claim not result.is_sitting_checked and not result.nobody_left and result.remarks.is_empty()
-  claim not result.nobody_stopped and not result.nobody_handed_in
-
-  pupils = @pupils.map(pupil => Pupil { ..pupil, attendance: :on_time, hand_in: :no })
-  unread = @unread.filter(entry => entry.field.outlasts_the_test())
-  Incident { sitting: @sitting, policy: @policy, pupils, unread, next_id: @next_id }
 }

@@ -1,6 +1,7 @@
 // Pupils who weren't there while an outage lasted. Its "Still out" was said of those who were, so
 // once they're all back in, a latecomer is taken to have got back in with the last of them.
 import ./clock { Minute }
+import ./edits
 import ./incident { Incident, Pupil }
 import ./interruption { Interruption, is_named }
 import ./pending
@@ -65,7 +66,7 @@ fn has_missed(outage: Interruption, pupil: Pupil, end: Minute) -> Bool {
 
 fn give_last_return(edit answers: Incident, index: Int, pupil: Pupil, end: Minute) {
   if answers.interruptions[index].return_of(pupil.id) == :at(end) { return }
-  spare_id = answers.new_id()
+  spare_id = edits.new_id(edit answers)
   edit outage = answers.interruptions[index]
   pending.note_latecomer_back(edit outage, pupil)
   outage.set_return(pupil.id, end, spare_id)

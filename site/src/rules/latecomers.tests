@@ -1,5 +1,6 @@
 import ./changes { Change }
 import ./clock { Minute, at }
+import ./edits
 import ./hand_ins
 import ./incident { Incident }
 import ./interruption { Interruption, PupilId }
@@ -13,7 +14,7 @@ const di = 4
 // The network failed for everyone at 10:20, and it's 10:45.
 fn locked_out(names: List<Text>) -> Incident {
   var room = Incident { ..plan.settling_class(), pupils: [], now: at(10, 45), next_id: 1 }
-  room.add_pupils(names)
+  edits.add_pupils(edit room, names)
   room.interruptions = [
     Interruption {
       id: network,
@@ -44,7 +45,7 @@ type Way = on_the_plan | in_a_group | corrected
 fn give_return(edit room: Incident, pupil: PupilId, minute: Minute, way: Way) {
   if way == :in_a_group {
     wave = room.next_id
-    save_change(edit room, (edit it) => it.add_wave(network))
+    save_change(edit room, (edit it) => edits.add_wave(edit it, network))
     save(edit room, :revision(network, :fill_wave(wave, [pupil])))
     save(edit room, :entry(:back(network, wave), clock.text(minute)))
     return
@@ -76,7 +77,10 @@ test "a pupil who began after everyone else was back in loses nothing, and nobod
   }
 
   for index, (minute, way) in times { give_return(edit room, index + 1, minute, way) }
-  if known == :not_listed { save_change(edit room, (edit it) => it.add_pupils(["Di"])) }
+  if known == :not_listed {
+    save_change(edit room, (edit it) => edits.add_pupils(edit it, ["Di"]))
+  }
+
   if known != :late {
     save(edit room, :entry(:late_start(room.pupils[3].id), clock.text(start)))
   }

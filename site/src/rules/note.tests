@@ -1,4 +1,5 @@
 import ./clock { at }
+import ./edits
 import ./example
 import ./returns
 import ./stops
@@ -50,7 +51,7 @@ test "the note gives every pupil's outcome" {
 
 test "a quiet room, and a stopped test, are put on the record too" {
   var room = example.room_12()
-  room.say_nobody_left()
+  edits.say_nobody_left(edit room)
   room.discussed = :nobody
   stops.record(edit room, [room.pupils[11].id], at(10, 55))
   expect section(room, "Test security")

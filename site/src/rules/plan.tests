@@ -1,4 +1,5 @@
 import ./clock { at }
+import ./edits
 import ./example
 import ./returns
 import ./ruling { Outcome }
@@ -27,7 +28,7 @@ test "Room 12 comes out as it does when it's worked by hand" {
 
 test "a class with the same answers stays whole, even if they were given in waves" {
   var incident = Incident {}
-  incident.add_pupils(["Ada", "Ben", "Cy"])
+  edits.add_pupils(edit incident, ["Ada", "Ben", "Cy"])
   back = interruption.Return.at(at(10, 40))
   incident.interruptions = [
     Interruption {
@@ -110,7 +111,7 @@ pub fn settling_class() -> Incident {
     now: at(10, 40),
   }
 
-  room.add_pupils(["Ada", "Ben", "Cy", "Di"])
+  edits.add_pupils(edit room, ["Ada", "Ben", "Cy", "Di"])
   room.interruptions = [
     Interruption {
       id: 5,

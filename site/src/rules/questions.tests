@@ -1,4 +1,5 @@
 import ./clock { at }
+import ./edits
 import ./example
 import ./interruption { Wave }
 import ./plan { room_with_late }
@@ -27,7 +28,7 @@ test "a school day has to be in order" {
 }
 
 test "pupils have to be told apart, and can't leave before the test" {
-  expect after(:pupils, (edit it) => it.add_pupils(["ben"]))
+  expect after(:pupils, (edit it) => edits.add_pupils(edit it, ["ben"]))
     == ["Two pupils are called ben. Add an initial to tell them apart."]
   expect after(:pupils, (edit it) => it.pupils[0].own_bus = at(1, 0))
     == ["Aisha's bus leaves at 1:00 am, before the test has begun."]
@@ -55,9 +56,9 @@ test "each affected pupil needs a return that's possible" {
 }
 
 test "a yes needs names" {
-  expect after(:left, (edit it) => it.add_interruption(:left_with_adult))
+  expect after(:left, (edit it) => edits.add_interruption(edit it, :left_with_adult))
     == ["Out of the room with an adult: choose at least one pupil."]
-  expect after(:stopped, (edit it) => it.add_interruption(:stopped))
+  expect after(:stopped, (edit it) => edits.add_interruption(edit it, :stopped))
     == ["Stopped by the proctor: choose at least one pupil."]
   expect after(:talk, (edit it) => it.discussed = :only([])) == ["Choose who discussed them."]
 }

@@ -2,6 +2,7 @@
 // minutes of a makeup if she wasn't.
 import ./clock { Minute }
 import ./day
+import ./edits
 import ./incident { Incident, Pupil }
 import ./interruption { Interruption, PupilId, Return, is_named }
 import ./pending
@@ -41,8 +42,8 @@ pub fn revise(edit answers: Incident, id: Int, revision: Revision) {
 
   index = answers.interruptions.find_where(each => each.id == id) else return
   before = copy answers.interruptions[index]
-  if revision is :time_the_rest(_) { answers.take_back(:back(id, none)) }
-  if revision is :time_wave(wave_id, _) { answers.take_back(:back(id, wave_id)) }
+  if revision is :time_the_rest(_) { edits.take_back(edit answers, :back(id, none)) }
+  if revision is :time_wave(wave_id, _) { edits.take_back(edit answers, :back(id, wave_id)) }
   named = answers.pupils_in(before.who)
   edit after = answers.interruptions[index]
   match revision {
@@ -114,7 +115,7 @@ pub fn record_back_in(edit answers: Incident, pupil: PupilId, minute: Minute) {
       .filter(id => id != pupil)
     pending.note_back_in(edit answers.interruptions[index], pupil, others)
     each = answers.interruptions[index]
-    id = answers.new_id()
+    id = edits.new_id(edit answers)
     if others.is_empty() {
       answers.interruptions[index] = Interruption {
         ..each,

@@ -1,6 +1,7 @@
 import json
 import ./changes
 import ./clock { at }
+import ./edits
 import ./example
 import ./questions
 import ./saves
@@ -78,7 +79,7 @@ test "after any entries, Theo has his 32 minutes for good if the answer was No" 
   now: Late,
 ) {
   var room = room_at(now)
-  room.add_wave(network)
+  edits.add_wave(edit room, network)
   waves = room.interruptions[0].waves.map(wave => wave.id)
   theo = copy room.pupils[19]
   for entry in entries {
@@ -194,7 +195,7 @@ test "bringing a pupil back ends only what still keeps her out" {
 
 test "one of two pupils who left together comes back on a trip of her own" {
   var incident = Incident {}
-  incident.add_pupils(["Ada", "Ben"])
+  edits.add_pupils(edit incident, ["Ada", "Ben"])
   incident.interruptions = [
     Interruption {
       id: 9,
@@ -211,7 +212,7 @@ test "one of two pupils who left together comes back on a trip of her own" {
 
 test "a pupil comes back from a trip even if it was saved with a wave that has her still out" {
   var incident = Incident {}
-  incident.add_pupils(["Ada", "Ben"])
+  edits.add_pupils(edit incident, ["Ada", "Ben"])
   incident.interruptions = [
     Interruption {
       id: 9,

@@ -1,6 +1,7 @@
 // Stopping a pupil's test, and whom the proctor has to be asked about before the time moves on.
 import ./clock { Minute }
 import ./day { is_locked_out, is_open, open_minutes }
+import ./edits
 import ./incident { Incident, Pupil }
 import ./interruption { Cause, Interruption, PupilId, is_named }
 import ./plan
@@ -40,7 +41,7 @@ pub fn record(edit answers: Incident, take pupils: List<PupilId>, minute: Minute
     a_stop_holds(old answers, answers, pupil, minute)
   }
 
-  id = answers.new_id()
+  id = edits.new_id(edit answers)
   answers.interruptions.push(Interruption {
     id,
     cause: :stopped,

@@ -1,6 +1,7 @@
 // The times and numbers that are typed on the questions. One that can't be read is kept among the
 // answers, where it holds its question open until it's corrected or taken back.
 import ./clock { Minute }
+import ./edits
 import ./incident { Incident }
 import ./interruption { Return }
 import ./pending
@@ -22,7 +23,7 @@ pub fn enter(edit answers: Incident, field: Field, typed: Str) {
       and answers == Incident { ..old answers, unread: answers.unread }
   }
 
-  answers.take_back(field)
+  edits.take_back(edit answers, field)
   if field == :length and length_in(typed) is some(length) {
     answers.sitting.length = length
   } else if field != :length and clock.parse(typed) is some(minute) {
@@ -44,23 +45,25 @@ fn give(edit answers: Incident, field: Field, time: Minute?) {
     (:lunch_from, some(minute)) => answers.sitting.lunch.from = minute
     (:lunch_until, some(minute)) => answers.sitting.lunch.until = minute
     (:bus, some(minute)) => answers.sitting.bus = minute
-    (:now, some(minute)) => answers.move_time(minute)
+    (:now, some(minute)) => edits.move_time(edit answers, minute)
     (:start | :length | :lunch_from | :lunch_until | :bus | :now, _) => {}
-    (:own_bus(id), _) => answers.change_pupil(id, (edit her) => her.own_bus = time)
+    (:own_bus(id), _) => edits.change_pupil(edit answers, id, (edit her) => her.own_bus = time)
     (:late_start(id), _) => {
-      answers.change_pupil(
+      edits.change_pupil(
+        edit answers,
         id,
         (edit her) => her.attendance = if time is some(start) { :late(start) } else { :on_time },
       )
       pending.note_late_start(edit answers, id)
     }
-    (:began(id), _) => answers.change_interruption(id, (edit each) => each.from = time)
+    (:began(id), _) => edits.change_interruption(edit answers, id, (edit each) => each.from = time)
     (:back(id, wave_id), _) => {
       back: Return = if time is some(minute) { :at(minute) } else { :unanswered }
       returns.revise(edit answers, id, returns.timing(wave_id, back))
     }
     (:handed_in(id), _) => {
-      answers.change_pupil(
+      edits.change_pupil(
+        edit answers,
         id,
         (edit her) => her.hand_in = if time is some(minute) { :at(minute) } else { :untimed },
       )

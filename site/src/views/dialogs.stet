@@ -1,6 +1,7 @@
 // The dialogs that the top bar opens.
 import widgets/dialog
 import ../rules/day { Settling }
+import ../rules/edits
 import ../rules/incident { Incident }
 import ../rules/policy { BusMargin, LostLimit, Policy }
 import ../state
@@ -121,9 +122,7 @@ pub view StartOverDialog(on.close) {
     <footer>
       <button class="ghost" on.click={on.close()}>"Cancel"</button>
       <button class="danger" on.click={erase()}>"Erase everything"</button>
-      <button class="primary" on.click={start_with(it => it.for_next_test())}>
-        "Keep the class"
-      </button>
+      <button class="primary" on.click={start_with(edits.for_next_test)}>"Keep the class"</button>
     </footer>
   </dialog.Dialog>
 }

@@ -1,5 +1,6 @@
 import test_tabs { BrowserTab, css }
 import ../rules/clock { at }
+import ../rules/edits
 import ../rules/example
 import ../rules/hand_ins
 import ../rules/plan
@@ -41,7 +42,7 @@ test "there's no plan while a pupil's bus can't be read" {
 test "Next doesn't pass an entry whose row has been scrolled away" {
   set_time_limit(120s)
   var room = example.room_12()
-  room.add_pupils(List.filled_by(96, index => "Seat {index + 1}"))
+  edits.add_pupils(edit room, List.filled_by(96, index => "Seat {index + 1}"))
   for is_left in [true, false] {
     tab = open_with(room, "/?ask=pupils")
     tab.type("Bus for Dara", "11;20")

@@ -2,6 +2,7 @@
 import json
 import test_tabs { BrowserTab, css, open_blank_tab, role }
 import ../rules/clock { Minute }
+import ../rules/edits
 import ../rules/example
 import ../rules/incident { Incident, Pupil }
 
@@ -16,7 +17,7 @@ pub fn open_with(answers: Incident, address: Str) -> BrowserTab {
 
 pub fn small_class() -> Incident {
   var answers = Incident { is_sitting_checked: true }
-  answers.add_pupils(["Ada", "Ben", "Cy", "Di"])
+  edits.add_pupils(edit answers, ["Ada", "Ben", "Cy", "Di"])
   answers
 }
 

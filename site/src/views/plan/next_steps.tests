@@ -1,5 +1,6 @@
 import test_tabs { css, open_tab }
 import ../../rules/clock { at }
+import ../../rules/edits
 import ../../rules/example
 import ../../rules/hand_ins
 import ../../rules/incident { Incident }
@@ -79,13 +80,13 @@ test "there's no plan while a question is open" {
 
 test "a time isn't given to the whole class if one pupil has another" {
   var answers = small_class()
-  answers.add_pupils(["Ed", "Flo"])
+  edits.add_pupils(edit answers, ["Ed", "Flo"])
   answers.pupils[5].extra = :quarter
   answers.interruptions = [
     Interruption { id: 50, cause: :alarm, from: at(10, 5), who: :everyone, back: :at(at(10, 15)) },
   ]
   (answers.nobody_left, answers.discussed, answers.now) = (true, :nobody, at(10, 15))
-  answers.say_nobody_stopped()
+  edits.say_nobody_stopped(edit answers)
   hand_ins.say_nobody_did(edit answers)
   expect open_with(answers, "/?plan=steps").texts(css(".outcome-card li"))
     == ["11:10 am 55 minutes owed Ada, Ben, Cy, Di and Ed", "11:25 am 70 minutes owed Flo"]
@@ -97,7 +98,7 @@ test "a pupil who may still be waiting at lunch is told that it's supervised" {
     Interruption { id: 50, cause: :device, from: at(10, 55), who: :only([1]), back: :still_out },
   ]
   (answers.nobody_left, answers.discussed, answers.now) = (true, :nobody, at(11, 20))
-  answers.say_nobody_stopped()
+  edits.say_nobody_stopped(edit answers)
   hand_ins.say_nobody_did(edit answers)
   expect open_with(answers, "/?plan=steps").texts(css(".verdict-wait .told")) == [
     "Ada Any later than 12:10 pm, and it's a makeup. If still out, go to a supervised lunch, 11:30 to 12:00.",

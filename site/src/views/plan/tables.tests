@@ -1,5 +1,6 @@
 import test_tabs { css }
 import ../../rules/clock { at }
+import ../../rules/edits
 import ../../rules/example
 import ../../rules/hand_ins
 import ../../rules/interruption { Interruption }
@@ -39,7 +40,7 @@ test "an empty makeup list says so" {
     Interruption { id: 50, cause: :alarm, from: at(10, 5), who: :everyone, back: :at(at(10, 15)) },
   ]
   (answers.nobody_left, answers.discussed, answers.now) = (true, :nobody, at(10, 15))
-  answers.say_nobody_stopped()
+  edits.say_nobody_stopped(edit answers)
   hand_ins.say_nobody_did(edit answers)
   expect open_with(answers, "/?plan=makeups").is_visible("Nobody needs a makeup.")
 }

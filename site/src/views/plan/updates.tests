@@ -2,6 +2,7 @@ import json
 import test_tabs { BrowserTab, css, role, wait }
 import time
 import ../../rules/clock { at }
+import ../../rules/edits
 import ../../rules/example
 import ../../rules/hand_ins
 import ../../rules/interruption { Interruption }
@@ -37,12 +38,12 @@ test "a waiting pupil gets a finishing time when she's back, and the other goes 
 
 test "a class that's all locked out comes back a few at a time" {
   var answers = small_class()
-  answers.add_pupils(["Ed"])
+  edits.add_pupils(edit answers, ["Ed"])
   answers.interruptions = [
     Interruption { id: 50, cause: :network, from: at(10, 20), who: :everyone, back: :still_out },
   ]
   (answers.nobody_left, answers.discussed, answers.now) = (true, :nobody, at(10, 25))
-  answers.say_nobody_stopped()
+  edits.say_nobody_stopped(edit answers)
   hand_ins.say_nobody_did(edit answers)
   tab = open_with(answers, "/?plan=steps")
   expect tab.texts(css(".told p")) == ["The whole class"]
@@ -97,7 +98,7 @@ test "moving the time on asks whether the makeups were stopped" {
 
 test "one minute, and one pupil whose clock is running, are enough for it to ask" {
   var room = example.room_12()
-  room.say_nobody_left()
+  edits.say_nobody_left(edit room)
   room.discussed = :nobody
   tab = open_with(room, "/?plan=steps")
   expect not tab.is_visible("Their clocks aren't running.") and tab.is_visible("Stop at 10:55 am")
@@ -180,7 +181,7 @@ test "two pupils who left together and come back together stay in one group" {
     },
   ]
   (answers.discussed, answers.now, answers.next_id) = (:nobody, at(10, 30), 60)
-  answers.say_nobody_stopped()
+  edits.say_nobody_stopped(edit answers)
   hand_ins.say_nobody_did(edit answers)
   tab = open_with(answers, "/?plan=steps")
   fill(tab, "Time back for Ada and Ben", "1028")
@@ -329,7 +330,7 @@ fn open_after_the_outage() -> BrowserTab {
     Interruption { id: 50, cause: :network, from: at(10, 20), who: :everyone, back: :still_out },
   ]
   (answers.nobody_left, answers.discussed, answers.now) = (true, :nobody, at(10, 25))
-  answers.say_nobody_stopped()
+  edits.say_nobody_stopped(edit answers)
   hand_ins.say_nobody_did(edit answers)
   tab = open_with(answers, "/?plan=steps")
   fill(tab, "Time back for Ada, Ben and Cy", "1030")

@@ -1,4 +1,5 @@
 import icons { Icon }
+import ../../rules/edits
 import ../../rules/incident { Pupil }
 import ../../rules/interruption { Interruption, Wave }
 import ../../rules/places
@@ -62,7 +63,7 @@ view Returns(interruption: Interruption) {
       <button
         type="button"
         class="link more"
-        on.click={state.change((edit it) => it.add_wave(interruption.id))}
+        on.click={state.change((edit it) => edits.add_wave(edit it, interruption.id))}
       >
         <Icon name={icons.split}/>"Some got back in at a different time"
       </button>

@@ -24,7 +24,7 @@ pub view HandedInFields() {
       type="button"
       class="choice"
       aria-pressed={state.answers.nobody_handed_in}
-      on.click={state.change((edit it) => hand_ins.say_nobody_did(edit it))}
+      on.click={state.change(hand_ins.say_nobody_did)}
     >
       <Icon name={icons.check}/>"Nobody"
     </button>

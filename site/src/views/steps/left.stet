@@ -1,4 +1,5 @@
 import icons { Icon }
+import ../../rules/edits
 import ../../rules/interruption { Cause, Interruption }
 import ../../state
 import ../fields { AnswerField, ReturnField }
@@ -9,7 +10,9 @@ pub view LeftFields() {
 
   // Going alone is the answer until she says otherwise, since it's the one that keeps the test
   // safe.
-  fn add_trip() { state.change((edit it) => it.add_interruption(:left_alone)) }
+  fn add_trip() {
+    state.change((edit it) => edits.add_interruption(edit it, :left_alone))
+  }
 
   <p class="hint">
     "The clock stops for anyone who is out. If no adult was with them, they finish at a makeup."
@@ -19,7 +22,7 @@ pub view LeftFields() {
       type="button"
       class="choice"
       aria-pressed={state.answers.nobody_left}
-      on.click={state.change((edit it) => it.say_nobody_left())}
+      on.click={state.change(edits.say_nobody_left)}
     >
       <Icon name={icons.check}/>"Nobody left"
     </button>

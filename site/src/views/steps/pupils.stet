@@ -1,6 +1,7 @@
 import icons { Icon }
 import extra/data_table
 import ../../rules/clock
+import ../../rules/edits
 import ../../rules/example
 import ../../rules/incident { Pupil }
 import ../../rules/names
@@ -13,7 +14,7 @@ pub view PupilFields() {
 
   fn add_typed() {
     added = names.split(@typed)
-    state.change((edit it) => it.add_pupils(added))
+    state.change((edit it) => edits.add_pupils(edit it, added))
     @typed = ""
   }
 
@@ -41,7 +42,7 @@ view Shortcuts() {
   fn add_seats() {
     count = @seats else return
     added = List.filled_by(count, index => "Seat {index + 1}")
-    state.change((edit it) => it.add_pupils(added))
+    state.change((edit it) => edits.add_pupils(edit it, added))
   }
 
   <p class="hint">"No time for names? Go by seat numbers, and rename them later."</p>
@@ -57,7 +58,7 @@ view Shortcuts() {
     <button
       type="button"
       class="ghost end"
-      on.click={state.change((edit it) => it.add_pupils(example.names))}
+      on.click={state.change((edit it) => edits.add_pupils(edit it, example.names))}
     >
       "Use a sample class"
     </button>
@@ -89,16 +90,17 @@ view Roster() {
 
 view Cell(pupil: Pupil, field: Str) {
   fn change(make_change: fn(edit Pupil)) {
-    state.change((edit it) => it.change_pupil(pupil.id, make_change))
+    state.change((edit it) => edits.change_pupil(edit it, pupil.id, make_change))
   }
 
   fn mark(is_absent: Bool) {
     state.change((edit it) => {
-      it.change_pupil(
+      edits.change_pupil(
+        edit it,
         pupil.id,
         (edit her) => her.attendance = if is_absent { :absent } else { :on_time },
       )
-      if is_absent { it.take_back(:late_start(pupil.id)) }
+      if is_absent { edits.take_back(edit it, :late_start(pupil.id)) }
     })
   }
 

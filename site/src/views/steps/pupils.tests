@@ -1,5 +1,6 @@
 import test_tabs { css, open_tab, role }
 import ../../rules/clock { at }
+import ../../rules/edits
 import ../../rules/example
 import ../../rules/incident { Incident }
 import ../../rules/interruption { Interruption }
@@ -173,7 +174,7 @@ test "there's no plan if an absent pupil talked, left or was stopped, or if ever
 
 test "the whole class means those present, and an outage may touch nobody" {
   var room = without(["Mateo"])
-  room.say_nobody_left()
+  edits.say_nobody_left(edit room)
   room.discussed = :everyone
   room.interruptions[0] = Interruption {
     id: 101,

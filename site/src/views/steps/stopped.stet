@@ -1,4 +1,5 @@
 import icons { Icon }
+import ../../rules/edits
 import ../../rules/interruption { Interruption }
 import ../../rules/wording
 import ../../state
@@ -8,7 +9,9 @@ import ../pickers { NamesPicker }
 pub view StoppedFields() {
   live stops = state.answers.stops()
 
-  fn add_stop() { state.change((edit it) => it.add_interruption(:stopped)) }
+  fn add_stop() {
+    state.change((edit it) => edits.add_interruption(edit it, :stopped))
+  }
 
   <p class="hint">
     "A pupil whom you stopped, or held back, keeps the minutes that she had then. Anyone else is "
@@ -20,7 +23,7 @@ pub view StoppedFields() {
       type="button"
       class="choice"
       aria-pressed={state.answers.nobody_stopped}
-      on.click={state.change((edit it) => it.say_nobody_stopped())}
+      on.click={state.change(edits.say_nobody_stopped)}
     >
       <Icon name={icons.check}/>"Nobody"
     </button>

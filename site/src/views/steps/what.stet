@@ -1,4 +1,5 @@
 import icons { Icon }
+import ../../rules/edits
 import ../../rules/interruption { Cause, Interruption }
 import ../../state
 import ../fields { AnswerField }
@@ -10,7 +11,7 @@ pub view WhatFields() {
 
   fn add(cause: Cause) {
     id = state.answers.next_id
-    state.change((edit it) => it.add_interruption(cause))
+    state.change((edit it) => edits.add_interruption(edit it, cause))
     Window.focus("began-{id}")
   }
 
