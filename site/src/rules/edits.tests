@@ -1,4 +1,5 @@
 import ./returns
+import ./rooms { interrupt, stop }
 import ./stops
 
 test "a new pupil doesn't inherit the answers of one who was removed" {

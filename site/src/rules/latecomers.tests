@@ -3,27 +3,19 @@ import ./clock { Minute, at }
 import ./edits
 import ./hand_ins
 import ./incident { Incident }
-import ./interruption { Interruption, PupilId }
+import ./interruption { PupilId }
 import ./plan
 import ./questions
 import ./returns
+import ./rooms { caused_by, locked_out_class }
 
-const network = 50
+const network = caused_by(locked_out(), :network).id
 const di = 4
 
-// The network failed for everyone at 10:20, and it's 10:45.
-fn locked_out(names: List<Text>) -> Incident {
-  var room = Incident { ..plan.settling_class(), pupils: [], now: at(10, 45), next_id: 1 }
-  edits.add_pupils(edit room, names)
-  room.interruptions = [
-    Interruption {
-      id: network,
-      cause: :network,
-      from: at(10, 20),
-      who: :everyone,
-      back: :still_out,
-    },
-  ]
+// It's 10:45, and they'll have 3 minutes to settle.
+fn locked_out() -> Incident {
+  var room = locked_out_class(at(10, 45))
+  room.policy.minutes_to_settle = 3
   room
 }
 
@@ -68,7 +60,7 @@ test "a pupil who began after everyone else was back in loses nothing, and nobod
   times: [(Back, Way); 3],
   start: Start,
 ) {
-  var room = locked_out(["Ada", "Ben", "Cy", "Di"])
+  var room = locked_out()
   match known {
     :absent => room.pupils[3].attendance = :absent
     :on_time => {}
@@ -95,7 +87,7 @@ test "a pupil who began after everyone else was back in loses nothing, and nobod
 }
 
 fn without_di() -> Incident {
-  var room = locked_out(["Ada", "Ben", "Cy", "Di"])
+  var room = locked_out()
   room.pupils[3].attendance = :absent
   room
 }
@@ -129,7 +121,7 @@ test "an absent pupil gets back in with the last of the others, whichever was mi
 
 // Nobody is marked, and Ada and Ben were back in at 10:30.
 fn two_back() -> Incident {
-  var room = locked_out(["Ada", "Ben", "Cy", "Di"])
+  var room = locked_out()
   for pupil in [1, 2] { give_return(edit room, pupil, at(10, 30), :on_the_plan) }
   room
 }
@@ -183,7 +175,7 @@ test "a time or a Still out that's given for her afterward stands" {
 }
 
 test "nor does a mistaken mark while the others are due back" {
-  var room = locked_out(["Ada", "Ben", "Cy", "Di"])
+  var room = locked_out()
   for pupil in [1, 2, 3] { give_return(edit room, pupil, at(10, 50), :on_the_plan) }
   for attendance in [incident.Attendance.absent, :on_time] {
     save_change(edit room, (edit it) => it.pupils[3].attendance = attendance)

@@ -2,6 +2,7 @@ import ./clock { at }
 import ./edits
 import ./example
 import ./returns
+import ./rooms { room_12_where, settling_class, settling_class_with }
 import ./ruling { Outcome }
 
 fn summary(incident: Incident) -> List<(Text, Int, Int, Outcome)> {
@@ -46,18 +47,6 @@ test "a class with the same answers stays whole, even if they were given in wave
 
 test "an empty class has no groups" { expect summary(Incident {}).is_empty() }
 
-// Room 12, with these pupils' late starts.
-pub fn room_with_late(starts: [(Str, Minute)]) -> Incident {
-  var room = example.room_12()
-  for edit pupil in room.pupils {
-    for (name, start) in starts {
-      if pupil.name == name { pupil.attendance = :late(start) }
-    }
-  }
-
-  room
-}
-
 // What each of these pupils has worked, lost and is owed, and her outcome.
 fn figures(room: Incident, now: Minute, names: [Str]) -> List<(Int, Int, Int, Outcome)> {
   entries_of(room, now).filter(entry => names.has(entry.pupil.name)).map(entry => {
@@ -68,8 +57,9 @@ fn figures(room: Incident, now: Minute, names: [Str]) -> List<(Int, Int, Int, Ou
 
 test "a late pupil has her whole allowance from her own start, and the usual lunch rule" {
   now = at(10, 55)
-  var room = room_with_late([
-    ("Elena", at(10, 10)), ("Finn", at(10, 35)), ("Grace", at(10, 50)), ("Theo", at(10, 50)),
+  var room = room_12_where([
+    ("Elena", :late(at(10, 10))), ("Finn", :late(at(10, 35))), ("Grace", :late(at(10, 50))),
+    ("Theo", :late(at(10, 50))),
   ])
   expect figures(room, now, ["Elena", "Finn", "Grace", "Theo"]) == [
     (32, 13, 28, :resume(now, at(11, 23))),
@@ -89,50 +79,15 @@ test "a late pupil has her whole allowance from her own start, and the usual lun
 
 test "a pupil who begins after lunch never has to leave for it, but does for her bus" {
   now = at(12, 10)
-  var room = room_with_late([("Ben", at(12, 0)), ("Grace", at(12, 5)), ("Lily", at(12, 5))])
+  var room = room_12_where([
+    ("Ben", :late(at(12, 0))), ("Grace", :late(at(12, 5))), ("Lily", :late(at(12, 5))),
+  ])
   room.policy.may_pause_for_lunch = false
   expect figures(room, now, ["Ben", "Grace", "Lily"]) == [
     (10, 0, 50, :resume(now, at(13, 0))),
     (5, 0, 55, :resume(now, at(13, 5))),
     (0, 0, 60, :makeup(:no_time)),
   ]
-}
-
-// The network failed at 10:20 for all but Di. Ada and Ben were back at 10:30, and Cy at 10:39. It's
-// 10:40, and they have 3 minutes to settle.
-pub fn settling_class() -> Incident {
-  var room = Incident {
-    is_sitting_checked: true,
-    policy: policy.Policy { minutes_to_settle: 3 },
-    nobody_left: true,
-    discussed: :nobody,
-    nobody_stopped: true,
-    nobody_handed_in: true,
-    now: at(10, 40),
-  }
-
-  edits.add_pupils(edit room, ["Ada", "Ben", "Cy", "Di"])
-  room.interruptions = [
-    Interruption {
-      id: 5,
-      cause: :network,
-      from: at(10, 20),
-      who: :only([1, 2, 3]),
-      back: :at(at(10, 30)),
-      waves: [interruption.Wave { id: 6, pupils: [3], back: :at(at(10, 39)) }],
-    },
-  ]
-  room.next_id = 10
-  room
-}
-
-// That class, with one more thing that kept one of them out.
-pub fn settling_class_with(cause: Cause, name: Str, from: Minute, until: Minute) -> Incident {
-  var room = settling_class()
-  who = room.pupils.filter(pupil => pupil.name == name).map(pupil => pupil.id)
-  room.interruptions.push(Interruption { id: 7, cause, from, who: :only(who), back: :at(until) })
-  (room.nobody_left, room.nobody_stopped) = (not cause.is_trip(), cause != :stopped)
-  room
 }
 
 test "every outage earns time to settle, and no stop or trip does" {

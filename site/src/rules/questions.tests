@@ -2,7 +2,7 @@ import ./clock { at }
 import ./edits
 import ./example
 import ./interruption { Wave }
-import ./plan { room_with_late }
+import ./rooms { room_12_where, settling_class }
 import ./stops
 
 fn after(step: Step, make_change: fn(edit Incident)) -> List<Text> {
@@ -72,13 +72,14 @@ test "nothing can have begun later than now" {
 fn all_problems(room: Incident) -> List<Text> { Step.all.flat_map(step => problems(room, step)) }
 
 test "a late start is after the class's, outside lunch, and no later than now" {
-  expect all_problems(room_with_late([("Elena", at(10, 0))]))
+  expect all_problems(room_12_where([("Elena", :late(at(10, 0)))]))
     == ["Elena can't have begun late at 10:00 am: the class began at 10:00 am."]
-  expect all_problems(room_with_late([("Elena", at(10, 56))]))
+  expect all_problems(room_12_where([("Elena", :late(at(10, 56)))]))
     == ["Elena began at 10:56 am: that's later than the time now, 10:55 am."]
-  expect all_problems(room_with_late([("Elena", at(10, 1)), ("Finn", at(10, 55))])).is_empty()
+  expect all_problems(room_12_where([("Elena", :late(at(10, 1))), ("Finn", :late(at(10, 55)))]))
+    .is_empty()
   expect [at(11, 29), at(11, 30), at(11, 59), at(12, 0)].flat_map(
-    start => problems(room_with_late([("Elena", start)]), :pupils)
+    start => problems(room_12_where([("Elena", :late(start))]), :pupils)
   )
     == [
       "Elena can't have begun late at 11:30 am: that's during lunch.",
@@ -87,9 +88,9 @@ test "a late start is after the class's, outside lunch, and no later than now" {
 }
 
 test "nobody leaves the room, or is stopped, before her start" {
-  expect all_problems(room_with_late([("Jonah", at(10, 35))]))
+  expect all_problems(room_12_where([("Jonah", :late(at(10, 35)))]))
     == ["Jonah didn't begin until 10:35 am, and so can't have left the room at 10:33 am."]
-  var room = room_with_late([("Ben", at(10, 50)), ("Jonah", at(10, 33))])
+  var room = room_12_where([("Ben", :late(at(10, 50))), ("Jonah", :late(at(10, 33)))])
   stops.record(edit room, [2], at(10, 50))
   expect all_problems(room).is_empty()
   stops.record(edit room, [2], at(10, 49))
@@ -119,7 +120,7 @@ fn times_to_hand_in(room: Incident, name: Str) -> List<Text> {
 
 test "a hand-in is within her own time, and at most at the edge of lunch or an outage" {
   set_time_limit(120s)
-  var room = room_with_late([("Finn", at(10, 35))])
+  var room = room_12_where([("Finn", :late(at(10, 35)))])
   stops.record(edit room, [room.pupils[2].id], at(10, 55))
   expect times_to_hand_in(room, "Ivy") == ["10:01-10:59"]
   expect times_to_hand_in(room, "Mateo") == ["10:01-10:28", "10:47-11:18"]
@@ -131,7 +132,7 @@ test "a hand-in is within her own time, and at most at the edge of lunch or an o
 
 test "a pupil may hand in while she's settling, and until the later end of her time" {
   set_time_limit(120s)
-  room = plan.settling_class()
+  room = settling_class()
   expect times_to_hand_in(room, "Ada") == ["10:01-10:20", "10:30-11:12"]
   expect on_handing_in(room, "Ada", at(10, 29)) == [
     "Ada can't have handed in early at 10:29 am, while kept from working. Network failure, from 10:20 am to 10:30 am.",

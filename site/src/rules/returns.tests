@@ -4,6 +4,7 @@ import ./clock { at }
 import ./edits
 import ./example
 import ./questions
+import ./rooms { room_12_where }
 import ./saves
 import ./stops
 
@@ -106,7 +107,7 @@ test "after any entries, Theo has his 32 minutes for good if the answer was No" 
 }
 
 test "a late pupil who was back in before her start is asked about, and stopped, at her start" {
-  var room = Incident { ..plan.room_with_late([("Theo", at(10, 50))]), now: at(12, 10) }
+  var room = Incident { ..room_12_where([("Theo", :late(at(10, 50)))]), now: at(12, 10) }
   expect asked(room, back_at(at(10, 45))) == ["Theo 10:50", "Zoe 10:45"]
   say_no(edit room, back_at(at(10, 45)))
   expect questions.open_steps(room).is_empty()

@@ -1,5 +1,6 @@
 import ./clock { at }
 import ./example
+import ./rooms { room_12_where }
 import ./wording
 
 test "a pupil who was stopped is owed the same, however late it gets" {
@@ -20,7 +21,7 @@ test "a pupil who has gone for her bus has no clock to stop" {
 }
 
 test "nobody is offered a stop before her start" {
-  room = plan.room_with_late([("Caleb", at(10, 56)), ("Nora", at(10, 55))])
+  room = room_12_where([("Caleb", :late(at(10, 56))), ("Nora", :late(at(10, 55)))])
   expect wording.names(not_yet_stopped(room, at(10, 55))) == "Jonah, Lily and Nora"
 }
 

@@ -1,25 +1,16 @@
 import ./changes { Change }
 import ./clock { at }
-import ./example
 import ./hand_ins
 import ./places
 import ./questions
-import ./stops
+import ./rooms { busy_room }
 
-// Every field of Room 12, where Ben handed in, Theo talked and Caleb was stopped.
+// Every kind of field in the busy room.
 const fields: List<Field> = [
   :start, :length, :lunch_from, :lunch_until, :bus, :own_bus(12), :own_bus(20), :late_start(14),
   :late_start(20), :began(101), :began(105), :began(200), :back(101, none), :back(101, 102),
   :back(101, 103), :back(105, none), :handed_in(2), :now,
 ]
-
-fn busy_room() -> Incident {
-  var room = example.room_12()
-  hand_ins.record(edit room, [2], at(10, 25))
-  room.discussed = :only([3, 14, 20])
-  stops.record(edit room, [3], at(10, 50))
-  room
-}
 
 // The answers after these entries, and what was asked. She always says that they were stopped.
 fn after(entries: [(Field, Text)]) -> (Incident, List<changes.Question>) {

@@ -4,18 +4,12 @@ import ../rules/clock { at }
 import ../rules/example
 import ../rules/incident { Incident }
 import ../rules/interruption { Interruption }
-import ../rules/stops
+import ../rules/rooms { room_12_stopped }
 import ./helpers { fill, makeups, open_with, pick }
 
 with test_tabs
 
-// Room 12 at 11:28, with its four makeups stopped at 10:55. Theo and Zoe are still out.
-fn late_morning() -> Incident {
-  var room = example.room_12()
-  stops.record(edit room, [3, 10, 12, 14], at(10, 55))
-  room.now = at(11, 28)
-  room
-}
+fn late_morning() -> Incident { room_12_stopped(at(11, 28)) }
 
 fn theos_makeup(tab: BrowserTab) -> List<Text> {
   tab.texts(css(".outcome-card.verdict-makeup li", showing: "Theo"))

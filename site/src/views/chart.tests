@@ -1,7 +1,6 @@
 import test_tabs { BrowserTab, css }
 import ../rules/clock { at }
-import ../rules/example
-import ../rules/stops
+import ../rules/rooms { room_12_stopped }
 import ./helpers { open_with }
 
 with test_tabs
@@ -9,10 +8,7 @@ with test_tabs
 // Room 12 at 2:30, with its four makeups stopped at 10:55. Caleb's is the first lane, and Lily's
 // the third.
 fn open_afternoon(width: Int) -> BrowserTab {
-  var room = example.room_12()
-  stops.record(edit room, [3, 10, 12, 14], at(10, 55))
-  room.now = at(14, 30)
-  tab = open_with(room, "/?plan=steps")
+  tab = open_with(room_12_stopped(at(14, 30)), "/?plan=steps")
   tab.resize(width, 900)
   tab
 }

@@ -2,21 +2,11 @@
 // have got by typing the right time at once.
 import test_tabs { css }
 import ../rules/clock { at }
-import ../rules/incident { Incident }
+import ../rules/rooms { busy_room }
 import ../rules/steps { Step }
-import ../rules/stops
-import ./helpers { fill, open_with, room_12_handing_in }
+import ./helpers { fill, open_with }
 
 with test_tabs
-
-// Room 12, with an answer in every kind of field. Theo, who is still out, talked too.
-fn busy_room() -> Incident {
-  var room = room_12_handing_in([("Ben", at(10, 25))])
-  room.discussed = :only([3, 14, 20])
-  room.pupils[13].attendance = :late(at(10, 5))
-  stops.record(edit room, [3], at(10, 50))
-  room
-}
 
 data Typing { step: Step, field: Text, text: Text }
 

@@ -2,7 +2,7 @@ import json
 import test_tabs { BrowserTab, css, open_tab }
 import ../rules/clock { at }
 import ../rules/example
-import ../rules/plan { settling_class }
+import ../rules/rooms { settling_class }
 import ./helpers { fill, open_with }
 
 with test_tabs

@@ -3,7 +3,7 @@ import ../rules/clock { at }
 import ../rules/edits
 import ../rules/example
 import ../rules/hand_ins
-import ../rules/plan
+import ../rules/rooms { settling_class, settling_class_with }
 import ../rules/steps { Step }
 import ../rules/stops
 import ./helpers { fill, open_with, pick }
@@ -104,7 +104,7 @@ fn mistype_every_number(tab: BrowserTab, scope: Str) -> List<Text> {
 type WayOn = the_plan | next | reload
 
 fn ignored_entries(way: WayOn) -> List<Text> {
-  var room = plan.settling_class_with(:left_alone, "Di", at(10, 10), at(10, 15))
+  var room = settling_class_with(:left_alone, "Di", at(10, 10), at(10, 15))
   stops.record(edit room, [4], at(10, 15))
   hand_ins.record(edit room, [1], at(10, 35))
   Step.all.flat_map(step => {
@@ -189,7 +189,7 @@ test "clearing an entry leaves the tick beside it, and a tick takes the entry ba
 }
 
 test "an entry for the rest can still be cleared once they've all been put in groups" {
-  var room = plan.settling_class()
+  var room = settling_class()
   room.interruptions[0].waves[0].pupils = [2, 3]
   tab = open_with(room, "/?ask=back")
   fill(tab, "Time back for Ada", "10;35")

@@ -1,10 +1,7 @@
 // Steps that several page tests take.
 import json
 import test_tabs { BrowserTab, css, open_blank_tab, role }
-import ../rules/clock { Minute }
-import ../rules/edits
-import ../rules/example
-import ../rules/incident { Incident, Pupil }
+import ../rules/incident { Incident }
 
 // Opens the page as if these answers had been saved in it earlier.
 pub fn open_with(answers: Incident, address: Str) -> BrowserTab {
@@ -13,12 +10,6 @@ pub fn open_with(answers: Incident, address: Str) -> BrowserTab {
   tab.store(:local, "incident", json.encode(answers))
   tab.visit(address)
   tab
-}
-
-pub fn small_class() -> Incident {
-  var answers = Incident { is_sitting_checked: true }
-  edits.add_pupils(edit answers, ["Ada", "Ben", "Cy", "Di"])
-  answers
 }
 
 // Types in a field and leaves it, which is when the page takes the entry.
@@ -31,28 +22,6 @@ pub fn pick(tab: BrowserTab, field: Str, name: Str) {
   tab.type(field, name)
   tab.click(role(:option, name))
   tab.press("escape")
-}
-
-// Room 12, with one change to each of the pupils who are named.
-pub fn room_12_where(names: [Str], make_change: fn(edit Pupil)) -> Incident {
-  var room = example.room_12()
-  for edit pupil in room.pupils {
-    if names.has(pupil.name) { make_change(edit pupil) }
-  }
-
-  room
-}
-
-// Room 12, where these pupils handed in at these times.
-pub fn room_12_handing_in(times: [(Str, Minute)]) -> Incident {
-  var room = Incident { ..example.room_12(), nobody_handed_in: false }
-  for edit pupil in room.pupils {
-    for (name, minute) in times {
-      if pupil.name == name { pupil.hand_in = :at(minute) }
-    }
-  }
-
-  room
 }
 
 // These pupils' rows of the table that's showing.

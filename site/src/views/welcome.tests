@@ -1,6 +1,7 @@
 import json
 import test_tabs { css, open_tab }
-import ./helpers { open_with, small_class }
+import ../rules/rooms { small_class }
+import ./helpers { open_with }
 
 with test_tabs
 

@@ -1,6 +1,6 @@
 import test_tabs { css }
 import ../../rules/example
-import ../../rules/plan { settling_class }
+import ../../rules/rooms { settling_class }
 import ../helpers { fill, open_with }
 
 with test_tabs

@@ -2,11 +2,12 @@ import test_tabs { css, open_tab }
 import ../../rules/clock { at }
 import ../../rules/edits
 import ../../rules/example
-import ../../rules/hand_ins
 import ../../rules/incident { Incident }
 import ../../rules/interruption { Interruption, Wave }
-import ../../rules/plan { settling_class }
-import ../helpers { fill, open_with, room_12_handing_in, rows_of, small_class }
+import ../../rules/rooms {
+  interrupt, named, only, quiet_class, room_12_where, settling_class, small_class,
+}
+import ../helpers { fill, open_with, rows_of }
 
 with test_tabs
 
@@ -79,27 +80,17 @@ test "there's no plan while a question is open" {
 }
 
 test "a time isn't given to the whole class if one pupil has another" {
-  var answers = small_class()
+  var answers = quiet_class(at(10, 15))
+  interrupt(edit answers, :alarm, at(10, 5), :everyone, :at(at(10, 15)))
   edits.add_pupils(edit answers, ["Ed", "Flo"])
-  answers.pupils[5].extra = :quarter
-  answers.interruptions = [
-    Interruption { id: 50, cause: :alarm, from: at(10, 5), who: :everyone, back: :at(at(10, 15)) },
-  ]
-  (answers.nobody_left, answers.discussed, answers.now) = (true, :nobody, at(10, 15))
-  edits.say_nobody_stopped(edit answers)
-  hand_ins.say_nobody_did(edit answers)
+  named(edit answers, "Flo").extra = :quarter
   expect open_with(answers, "/?plan=steps").texts(css(".outcome-card li"))
     == ["11:10 am 55 minutes owed Ada, Ben, Cy, Di and Ed", "11:25 am 70 minutes owed Flo"]
 }
 
 test "a pupil who may still be waiting at lunch is told that it's supervised" {
-  var answers = small_class()
-  answers.interruptions = [
-    Interruption { id: 50, cause: :device, from: at(10, 55), who: :only([1]), back: :still_out },
-  ]
-  (answers.nobody_left, answers.discussed, answers.now) = (true, :nobody, at(11, 20))
-  edits.say_nobody_stopped(edit answers)
-  hand_ins.say_nobody_did(edit answers)
+  var answers = quiet_class(at(11, 20))
+  interrupt(edit answers, :device, at(10, 55), only(answers, ["Ada"]), :still_out)
   expect open_with(answers, "/?plan=steps").texts(css(".verdict-wait .told")) == [
     "Ada Any later than 12:10 pm, and it's a makeup. If still out, go to a supervised lunch, 11:30 to 12:00.",
   ]
@@ -172,8 +163,9 @@ test "losing exactly the limit isn't flagged, and a minute more is" {
 
 test "pupils who handed in are finished, with their minutes waived on every part of the plan" {
   set_time_limit(120s)
-  room = room_12_handing_in([
-    ("Ben", at(10, 25)), ("Jonah", at(10, 25)), ("Theo", at(10, 28)), ("Aisha", at(10, 41)),
+  room = room_12_where([
+    ("Ben", :handed_in(at(10, 25))), ("Jonah", :handed_in(at(10, 25))),
+    ("Theo", :handed_in(at(10, 28))), ("Aisha", :handed_in(at(10, 41))),
   ])
   tab = open_with(room, "/?plan=steps")
   tab.resize(1280, 1600)
@@ -225,7 +217,7 @@ test "pupils who handed in are finished, with their minutes waived on every part
 
 test "a pupil who handed in is flagged if she had lost more than the limit, or left alone earlier" {
   set_time_limit(120s)
-  var room = room_12_handing_in([("Aisha", at(11, 25)), ("Jonah", at(11, 20))])
+  var room = room_12_where([("Aisha", :handed_in(at(11, 25))), ("Jonah", :handed_in(at(11, 20)))])
   (room.interruptions[0].back, room.now) = (:at(at(11, 20)), at(11, 28))
   tab = open_with(room, "/?plan=pupils")
   expect rows_of(tab, ["Aisha", "Ben"]) == [

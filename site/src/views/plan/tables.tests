@@ -1,11 +1,8 @@
 import test_tabs { css }
 import ../../rules/clock { at }
-import ../../rules/edits
 import ../../rules/example
-import ../../rules/hand_ins
-import ../../rules/interruption { Interruption }
-import ../../rules/plan { settling_class, settling_class_with }
-import ../helpers { fill, open_with, rows_of, small_class }
+import ../../rules/rooms { interrupt, quiet_class, settling_class, settling_class_with }
+import ../helpers { fill, open_with, rows_of }
 
 with test_tabs
 
@@ -35,13 +32,8 @@ test "the makeup list gives each pupil's minutes and form, and warns of who may 
 }
 
 test "an empty makeup list says so" {
-  var answers = small_class()
-  answers.interruptions = [
-    Interruption { id: 50, cause: :alarm, from: at(10, 5), who: :everyone, back: :at(at(10, 15)) },
-  ]
-  (answers.nobody_left, answers.discussed, answers.now) = (true, :nobody, at(10, 15))
-  edits.say_nobody_stopped(edit answers)
-  hand_ins.say_nobody_did(edit answers)
+  var answers = quiet_class(at(10, 15))
+  interrupt(edit answers, :alarm, at(10, 5), :everyone, :at(at(10, 15)))
   expect open_with(answers, "/?plan=makeups").is_visible("Nobody needs a makeup.")
 }
 

@@ -4,11 +4,9 @@ import time
 import ../../rules/clock { at }
 import ../../rules/edits
 import ../../rules/example
-import ../../rules/hand_ins
-import ../../rules/interruption { Interruption }
-import ../../rules/plan { settling_class }
 import ../../rules/returns
-import ../helpers { fill, open_with, pick, rows_of, small_class }
+import ../../rules/rooms { interrupt, locked_out_class, mark, only, quiet_class, settling_class }
+import ../helpers { fill, open_with, pick, rows_of }
 
 with test_tabs
 
@@ -37,14 +35,8 @@ test "a waiting pupil gets a finishing time when she's back, and the other goes 
 }
 
 test "a class that's all locked out comes back a few at a time" {
-  var answers = small_class()
+  var answers = locked_out_class(at(10, 25))
   edits.add_pupils(edit answers, ["Ed"])
-  answers.interruptions = [
-    Interruption { id: 50, cause: :network, from: at(10, 20), who: :everyone, back: :still_out },
-  ]
-  (answers.nobody_left, answers.discussed, answers.now) = (true, :nobody, at(10, 25))
-  edits.say_nobody_stopped(edit answers)
-  hand_ins.say_nobody_did(edit answers)
   tab = open_with(answers, "/?plan=steps")
   expect tab.texts(css(".told p")) == ["The whole class"]
   tab.click("Clear")
@@ -163,26 +155,9 @@ test "Undo doesn't erase what another tab has saved, even before this one hears 
 }
 
 test "two pupils who left together and come back together stay in one group" {
-  var answers = small_class()
-  answers.interruptions = [
-    Interruption {
-      id: 50,
-      cause: :left_with_adult,
-      from: at(10, 10),
-      who: :only([1, 2]),
-      back: :still_out,
-    },
-    Interruption {
-      id: 51,
-      cause: :network,
-      from: at(10, 20),
-      who: :everyone,
-      back: :at(at(10, 25)),
-    },
-  ]
-  (answers.discussed, answers.now, answers.next_id) = (:nobody, at(10, 30), 60)
-  edits.say_nobody_stopped(edit answers)
-  hand_ins.say_nobody_did(edit answers)
+  var answers = quiet_class(at(10, 30))
+  interrupt(edit answers, :left_with_adult, at(10, 10), only(answers, ["Ada", "Ben"]), :still_out)
+  interrupt(edit answers, :network, at(10, 20), :everyone, :at(at(10, 25)))
   tab = open_with(answers, "/?plan=steps")
   fill(tab, "Time back for Ada and Ben", "1028")
   tab.click("Back in")
@@ -324,14 +299,8 @@ test "a pupil who hands in while she's settling has lost only the minutes before
 // Di was absent when the network failed for everyone, and the others were back in at 10:30. It's
 // 10:45, and the class list is showing.
 fn open_after_the_outage() -> BrowserTab {
-  var answers = small_class()
-  answers.pupils[3].attendance = :absent
-  answers.interruptions = [
-    Interruption { id: 50, cause: :network, from: at(10, 20), who: :everyone, back: :still_out },
-  ]
-  (answers.nobody_left, answers.discussed, answers.now) = (true, :nobody, at(10, 25))
-  edits.say_nobody_stopped(edit answers)
-  hand_ins.say_nobody_did(edit answers)
+  var answers = locked_out_class(at(10, 25))
+  mark(edit answers, "Di", :absent)
   tab = open_with(answers, "/?plan=steps")
   fill(tab, "Time back for Ada, Ben and Cy", "1030")
   tab.click("Back in")

@@ -1,6 +1,7 @@
 import test_tabs { BrowserTab, css }
 import ../../rules/clock { at }
-import ../helpers { fill, open_with, pick, small_class }
+import ../../rules/rooms { small_class }
+import ../helpers { fill, open_with, pick }
 
 with test_tabs
 

@@ -2,7 +2,8 @@ import test_tabs { css, role }
 import ../../rules/clock { at }
 import ../../rules/example
 import ../../rules/incident { Incident }
-import ../helpers { fill, open_with, pick, refusals, room_12_handing_in }
+import ../../rules/rooms { room_12_where }
+import ../helpers { fill, open_with, pick, refusals }
 
 with test_tabs
 
@@ -37,24 +38,24 @@ test "the question needs Nobody, or a time for each pupil, and comes before the 
 test "an impossible hand-in leaves no plan, and the reason names the pupil" {
   set_time_limit(120s)
   asked = "Did anyone hand in early?"
-  expect refusals(room_12_handing_in([("Aisha", at(10, 35))])) == [
+  expect refusals(room_12_where([("Aisha", :handed_in(at(10, 35)))])) == [
     "{asked} Aisha can't have handed in early at 10:35 am, while kept from working. Network failure, from 10:28 am to 10:41 am.",
   ]
-  expect refusals(room_12_handing_in([("Mateo", at(10, 41))])) == [
+  expect refusals(room_12_where([("Mateo", :handed_in(at(10, 41)))])) == [
     "{asked} Mateo can't have handed in early at 10:41 am, while kept from working. Device failure, from 10:36 am to 10:47 am.",
   ]
-  expect refusals(room_12_handing_in([("Zoe", at(10, 50))])) == [
+  expect refusals(room_12_where([("Zoe", :handed_in(at(10, 50)))])) == [
     "{asked} Zoe can't have handed in early at 10:50 am, while kept from working. Network failure, from 10:28 am and still out.",
   ]
-  expect refusals(room_12_handing_in([("Ben", at(10, 56))]))
+  expect refusals(room_12_where([("Ben", :handed_in(at(10, 56)))]))
     == ["What time is it now? Ben handed in at 10:56 am: that's later than the time now, 10:55 am."]
-  expect refusals(Incident { ..room_12_handing_in([("Ivy", at(11, 0))]), now: at(11, 5) })
+  expect refusals(Incident { ..room_12_where([("Ivy", :handed_in(at(11, 0)))]), now: at(11, 5) })
     == ["{asked} Ivy can't have handed in early at 11:00 am: time was up at 11:00 am."]
 }
 
 test "an absent pupil isn't offered, and can be taken off if she was named" {
   set_time_limit(120s)
-  var room = room_12_handing_in([("Aisha", at(10, 20))])
+  var room = room_12_where([("Aisha", :handed_in(at(10, 20)))])
   for edit pupil in room.pupils[..2] { pupil.attendance = :absent }
   expect refusals(room)
     == ["Did anyone hand in early? Aisha is marked absent, and so can't have handed in."]
@@ -67,7 +68,7 @@ test "an absent pupil isn't offered, and can be taken off if she was named" {
 }
 
 test "keeping the class for the next test asks the question again" {
-  for room in [example.room_12(), room_12_handing_in([("Ben", at(10, 25))])] {
+  for room in [example.room_12(), room_12_where([("Ben", :handed_in(at(10, 25)))])] {
     tab = open_with(room, "/?plan=steps")
     tab.click("Start over")
     tab.click("Keep the class")

@@ -3,7 +3,8 @@ import time
 import ../../rules/clock
 import ../../rules/example
 import ../../rules/incident { Incident }
-import ../helpers { fill, makeups, open_with, small_class }
+import ../../rules/rooms { small_class }
+import ../helpers { fill, makeups, open_with }
 
 with test_tabs
 

@@ -4,8 +4,9 @@ import ../../rules/edits
 import ../../rules/example
 import ../../rules/incident { Incident }
 import ../../rules/interruption { Interruption }
+import ../../rules/rooms { Mark, room_12_where }
 import ../../rules/stops
-import ../helpers { fill, open_with, pick, refusals, room_12_where, rows_of }
+import ../helpers { fill, open_with, pick, refusals, rows_of }
 
 with test_tabs
 
@@ -72,7 +73,7 @@ test "the class has just the number of seats that was typed, or isn't made" {
   }
 }
 
-fn without(names: [Str]) -> Incident { room_12_where(names, (edit it) => it.attendance = :absent) }
+fn without(names: [Str]) -> Incident { room_12_where(names.map(name => (name, Mark.absent))) }
 
 test "absent pupils need a makeup of their whole allowance, and get no slip or stop" {
   set_time_limit(120s)

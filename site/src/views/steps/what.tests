@@ -1,5 +1,6 @@
 import test_tabs { css }
-import ../helpers { fill, open_with, small_class }
+import ../../rules/rooms { small_class }
+import ../helpers { fill, open_with }
 
 with test_tabs
 
