@@ -4,6 +4,7 @@ import ./rules/edits
 import ./rules/example
 import ./rules/incident { Incident }
 import ./rules/policy
+import ./rules/rooms { only }
 import ./rules/steps { Step }
 import ./views/helpers { fill, open_with, pick }
 
@@ -221,7 +222,7 @@ test "a command does the same whether or not its tab has heard what another has 
   expect_hearing_changes_nothing(quiet, room, "/?ask=now", tab => fill(tab, "The time now", "1110"))
   expect_hearing_changes_nothing(quiet, room, "/?plan=note", tab => fill(tab, "As of", "1110"))
   var one_talker = copy quiet
-  one_talker.discussed = :only([quiet.pupils[0].id])
+  one_talker.discussed = only(quiet, ["Aisha"])
   expect_hearing_changes_nothing(
     one_talker,
     room,

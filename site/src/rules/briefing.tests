@@ -1,6 +1,7 @@
 import ./clock { at }
 import ./example
 import ./incident { Incident }
+import ./rooms { named }
 
 fn told(room: Incident, verdict: Verdict) -> List<Text> {
   batches(plan.entries_of(room, at(10, 55)), verdict).map(batch => wording.names(batch.pupils))
@@ -18,7 +19,7 @@ test "finishing times come in the order that they'll be called" {
 
 test "a different bus doesn't split a finishing time that it has no effect on" {
   var room = example.room_12()
-  room.pupils[8].own_bus = at(13, 0)
+  named(edit room, "Ivy").own_bus = at(13, 0)
   expect told(room, :resume)[0] == "Ivy and Omar"
 }
 

@@ -1,11 +1,11 @@
 import ./returns
-import ./rooms { interrupt, stop }
+import ./rooms { back_in, caused_by, interrupt, named, only, stop }
 import ./stops
 
 test "a new pupil doesn't inherit the answers of one who was removed" {
   var incident = Incident {}
   add_pupils(edit incident, ["Ada", "Ben"])
-  incident.discussed = :only([incident.pupils[1].id])
+  incident.discussed = only(incident, ["Ben"])
   _ = incident.pupils.pop()
   add_pupils(edit incident, ["Cy"])
   expect incident.pupils_in(incident.discussed).is_empty()
@@ -15,7 +15,7 @@ test "changing one pupil or one interruption leaves those on either side of it a
   var incident = Incident {}
   add_pupils(edit incident, ["Ada", "Ben", "Cy"])
   for cause in [Cause.network, Cause.power, Cause.alarm] { add_interruption(edit incident, cause) }
-  (ben, power) = (incident.pupils[1].id, incident.interruptions[1].id)
+  (ben, power) = (named(incident, "Ben").id, caused_by(incident, :power).id)
   change_pupil(edit incident, ben, (edit pupil) => pupil.own_bus = 700)
   change_interruption(edit incident, power, (edit each) => each.from = 610)
   add_wave(edit incident, power)

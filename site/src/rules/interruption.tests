@@ -1,3 +1,12 @@
+const ada = 0
+const ben = 1
+const cy = 2
+const di = 3
+const ed = 4
+const class = [ada, ben, cy, di, ed]
+
+const dis_wave = 3
+
 fn outage() -> Interruption {
   Interruption {
     id: 1,
@@ -6,14 +15,14 @@ fn outage() -> Interruption {
     who: :everyone,
     back: :at(610),
     waves: [
-      Wave { id: 2, pupils: [1, 2], back: :at(620) },
-      Wave { id: 3, pupils: [3], back: :still_out },
+      Wave { id: 2, pupils: [ben, cy], back: :at(620) },
+      Wave { id: dis_wave, pupils: [di], back: :still_out },
     ],
   }
 }
 
 fn returns(interruption: Interruption) -> List<Return> {
-  List.filled_by(5, pupil => interruption.return_of(pupil))
+  class.map(pupil => interruption.return_of(pupil))
 }
 
 test "a pupil who isn't in a wave got back in with the rest" {
@@ -22,12 +31,12 @@ test "a pupil who isn't in a wave got back in with the rest" {
 
 test "putting a pupil in one wave takes her out of another" {
   var changed = outage()
-  changed.fill_wave(3, [2, 3])
+  changed.fill_wave(dis_wave, [cy, di])
   expect returns(changed) == [:at(610), :at(620), :still_out, :still_out, :at(610)]
 }
 
 test "bringing one pupil back changes nobody else" {
-  for moved in 0..5 {
+  for moved in class {
     for back in [610, 620, 630] {
       var changed = outage(), expected = returns(outage())
       changed.set_return(moved, back, 9)

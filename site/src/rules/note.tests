@@ -1,8 +1,8 @@
 import ./clock { at }
 import ./edits
 import ./example
-import ./returns
-import ./stops
+import ./interruption { Cause }
+import ./rooms { back_in, caused_by, group_with, stop }
 
 fn section(incident: Incident, heading: Str) -> List<Text> {
   found = sections(incident, at(10, 55)).first_where(each => each.heading.starts_with(heading))
@@ -53,7 +53,7 @@ test "a quiet room, and a stopped test, are put on the record too" {
   var room = example.room_12()
   edits.say_nobody_left(edit room)
   room.discussed = :nobody
-  stops.record(edit room, [room.pupils[11].id], at(10, 55))
+  stop(edit room, ["Lily"], at(10, 55))
   expect section(room, "Test security")
     == ["Nobody left the room.", "Nobody discussed the questions."]
   expect section(room, "What happened").last() == "Stopped by the proctor at 10:55 am: Lily."
@@ -61,10 +61,9 @@ test "a quiet room, and a stopped test, are put on the record too" {
 
 test "the note says when a whole group is still out, or is back from a stop" {
   var room = example.room_12()
-  room.interruptions[1].back = :still_out
-  lily = room.pupils[11].id
-  stops.record(edit room, [lily], at(10, 53))
-  returns.record_back_in(edit room, lily, at(10, 54))
+  caused_by(edit room, :device).back = :still_out
+  stop(edit room, ["Lily"], at(10, 53))
+  back_in(edit room, "Lily", at(10, 54))
   expect section(room, "What happened")[1..] == [
     "Device failure at 10:36 am: Mateo. Still out.",
     "Stopped by the proctor at 10:53 am: Lily. Back at 10:54 am.",
@@ -75,7 +74,7 @@ test "the note only speaks of the whole class if nobody is left out" {
   var room = example.room_12()
   room.discussed = :everyone
   expect section(room, "Test security").last() == "Discussed the questions: the whole class."
-  room.discussed = :only(room.pupils[1..].map(pupil => pupil.id))
+  room.discussed = :only(room.pupils.filter(pupil => pupil.name != "Aisha").map(pupil => pupil.id))
   expect section(room, "Test security").last() == "Discussed the questions: everyone except Aisha."
 }
 
@@ -104,12 +103,17 @@ test "the note says that pupils were back just if that time has come" (
   now: Soon,
 ) {
   var room = example.room_12()
-  stops.record(edit room, [3], at(10, 45))
-  for (index, back) in [(0, times.0), (1, times.1), (2, times.2), (3, times.3)] {
-    room.interruptions[index].back = :at(back)
+  stop(edit room, ["Caleb"], at(10, 45))
+  for (cause, back) in [
+    (Cause.network, times.0),
+    (Cause.device, times.1),
+    (Cause.left_alone, times.2),
+    (Cause.stopped, times.3),
+  ] {
+    caused_by(edit room, cause).back = :at(back)
   }
 
-  room.interruptions[0].waves[0].back = :at(times.4)
+  group_with(edit room, "Dara").back = :at(times.4)
   text = as_text(sections(room, now))
   for back in [times.0, times.1, times.2, times.3, times.4] {
     expect text.contains("Back at {clock.text(back)}") == (back <= now)

@@ -1,8 +1,10 @@
 import ./clock { at }
 import ./edits
 import ./example
-import ./returns
-import ./rooms { room_12_where, settling_class, settling_class_with }
+import ./rooms {
+  back_in, caused_by, interrupt, mark, named, only, room_12_where, settling_class,
+  settling_class_with, split_off,
+}
 import ./ruling { Outcome }
 
 fn summary(incident: Incident) -> List<(Text, Int, Int, Outcome)> {
@@ -30,18 +32,8 @@ test "Room 12 comes out as it does when it's worked by hand" {
 test "a class with the same answers stays whole, even if they were given in waves" {
   var incident = Incident {}
   edits.add_pupils(edit incident, ["Ada", "Ben", "Cy"])
-  back = interruption.Return.at(at(10, 40))
-  incident.interruptions = [
-    Interruption {
-      id: 7,
-      cause: :network,
-      from: at(10, 30),
-      who: :everyone,
-      back,
-      waves: [interruption.Wave { id: 8, pupils: [2], back }],
-    },
-  ]
-
+  interrupt(edit incident, :network, at(10, 30), :everyone, :at(at(10, 40)))
+  split_off(edit incident, ["Ben"], :at(at(10, 40)))
   expect summary(incident) == [("Ada Ben Cy", 45, 15, :resume(at(10, 55), at(11, 10)))]
 }
 
@@ -93,7 +85,7 @@ test "a pupil who begins after lunch never has to leave for it, but does for her
 test "every outage earns time to settle, and no stop or trip does" {
   owed = Cause.all.map(cause => {
     room = settling_class_with(cause, "Di", at(10, 10), at(10, 15))
-    story_of(room, room.pupils[3], at(10, 40)).ruling.owed
+    story_of(room, named(room, "Di"), at(10, 40)).ruling.owed
   })
 
   expect owed == [28, 28, 28, 28, 28, 28, 25, 25, 25]
@@ -102,8 +94,8 @@ test "every outage earns time to settle, and no stop or trip does" {
 test "a late pupil settles only after an outage that lasted past her start" {
   now = at(10, 40)
   var room = settling_class()
-  room.pupils[0].attendance = :late(at(10, 29))
-  room.pupils[1].attendance = :late(at(10, 30))
+  mark(edit room, "Ada", :late(at(10, 29)))
+  mark(edit room, "Ben", :late(at(10, 30)))
   expect figures(room, now, ["Ada", "Ben"])
     == [(7, 4, 53, :resume(now, at(12, 3))), (10, 0, 50, :resume(now, at(11, 30)))]
 }
@@ -111,10 +103,11 @@ test "a late pupil settles only after an outage that lasted past her start" {
 test "a late pupil who is out at her start can wait, since a return then needs no settling" {
   now = at(10, 40)
   var room = settling_class()
-  room.interruptions[0].back = :still_out
-  (room.pupils[0].attendance, room.pupils[0].own_bus) = (:late(now), at(12, 15))
+  caused_by(edit room, :network).back = :still_out
+  mark(edit room, "Ada", :late(now))
+  named(edit room, "Ada").own_bus = at(12, 15)
   expect figures(room, now, ["Ada"]) == [(0, 0, 60, :wait(now))]
-  returns.record_back_in(edit room, 1, now)
+  back_in(edit room, "Ada", now)
   expect figures(room, now, ["Ada"]) == [(0, 0, 60, :resume(now, at(12, 10)))]
 }
 
@@ -136,10 +129,10 @@ test "a pupil who is still out can resume just if her return is recorded by her 
   (start, now) = (at(10, 0) + (late_by else 0), at(10, 20) + waited)
   var room = settling_class()
   room.policy.minutes_to_settle = to_settle
-  room.pupils[0].own_bus = at(11, 10) + bus
-  if late_by is not none { room.pupils[0].attendance = :late(start) }
-  room.interruptions[0].back = :still_out
-  for index, (cause, offset, length) in met[..min(met.size, 3)] {
+  named(edit room, "Ada").own_bus = at(11, 10) + bus
+  if late_by is not none { mark(edit room, "Ada", :late(start)) }
+  caused_by(edit room, :network).back = :still_out
+  for (cause, offset, length) in met[..min(met.size, 3)] {
     from = min(now, at(10, 0) + offset)
     back: interruption.Return = if length is some(minutes) {
       :at(from + minutes)
@@ -147,10 +140,10 @@ test "a pupil who is still out can resume just if her return is recorded by her 
       :still_out
     }
 
-    room.interruptions.push(Interruption { id: 20 + index, cause, from, who: :only([1]), back })
+    interrupt(edit room, cause, from, only(room, ["Ada"]), back)
   }
 
-  ada = copy room.pupils[0]
+  ada = copy named(room, "Ada")
   deadline = if story_of(room, ada, now).ruling.outcome is :wait(back_by) {
     back_by
   } else {
@@ -159,7 +152,7 @@ test "a pupil who is still out can resume just if her return is recorded by her 
 
   for back in [now, max(now, deadline), deadline + 1] {
     var changed = copy room
-    returns.record_back_in(edit changed, ada.id, back)
+    back_in(edit changed, "Ada", back)
     expect (story_of(changed, ada, now).ruling.outcome is :resume(_, _)) == (back <= deadline)
   }
 }

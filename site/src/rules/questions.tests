@@ -2,8 +2,7 @@ import ./clock { at }
 import ./edits
 import ./example
 import ./interruption { Wave }
-import ./rooms { room_12_where, settling_class }
-import ./stops
+import ./rooms { caused_by, group_with, mark, named, room_12_where, settling_class, stop }
 
 fn after(step: Step, make_change: fn(edit Incident)) -> List<Text> {
   var incident = example.room_12()
@@ -30,14 +29,14 @@ test "a school day has to be in order" {
 test "pupils have to be told apart, and can't leave before the test" {
   expect after(:pupils, (edit it) => edits.add_pupils(edit it, ["ben"]))
     == ["Two pupils are called ben. Add an initial to tell them apart."]
-  expect after(:pupils, (edit it) => it.pupils[0].own_bus = at(1, 0))
+  expect after(:pupils, (edit it) => named(edit it, "Aisha").own_bus = at(1, 0))
     == ["Aisha's bus leaves at 1:00 am, before the test has begun."]
 }
 
 test "an interruption needs a start within the test, and someone whom it affected" {
-  expect after(:what, (edit it) => it.interruptions[0].from = none)
+  expect after(:what, (edit it) => caused_by(edit it, :network).from = none)
     == ["Network failure: say when it began."]
-  expect after(:what, (edit it) => it.interruptions[0].from = at(9, 59))
+  expect after(:what, (edit it) => caused_by(edit it, :network).from = at(9, 59))
     == ["Network failure at 9:59 am: the test didn't begin until 10:00 am."]
   expect after(:who, (edit it) => it.pupils.retain(pupil => pupil.name != "Mateo"))
     == ["Device failure at 10:36 am: choose at least one pupil."]
@@ -45,13 +44,13 @@ test "an interruption needs a start within the test, and someone whom it affecte
 
 test "each affected pupil needs a return that's possible" {
   prefix = "Network failure at 10:28 am:"
-  expect after(:back, (edit it) => it.interruptions[0].waves[0].back = :unanswered)
+  expect after(:back, (edit it) => group_with(edit it, "Dara").back = :unanswered)
     == ["{prefix} give a time that they were back, or tick \"Still out\"."]
-  expect after(:back, (edit it) => it.interruptions[0].back = :at(at(10, 27)))
+  expect after(:back, (edit it) => caused_by(edit it, :network).back = :at(at(10, 27)))
     == ["{prefix} 10:27 am is before it began."]
-  expect after(:back, (edit it) => it.interruptions[0].back = :at(at(22, 41)))
+  expect after(:back, (edit it) => caused_by(edit it, :network).back = :at(at(22, 41)))
     == ["{prefix} 10:41 pm is after the last bus."]
-  expect after(:back, (edit it) => it.interruptions[0].waves.push(Wave { id: 300 }))
+  expect after(:back, (edit it) => caused_by(edit it, :network).waves.push(Wave { id: 300 }))
     == ["{prefix} say who got back in at the other time, or remove it."]
 }
 
@@ -91,9 +90,9 @@ test "nobody leaves the room, or is stopped, before her start" {
   expect all_problems(room_12_where([("Jonah", :late(at(10, 35)))]))
     == ["Jonah didn't begin until 10:35 am, and so can't have left the room at 10:33 am."]
   var room = room_12_where([("Ben", :late(at(10, 50))), ("Jonah", :late(at(10, 33)))])
-  stops.record(edit room, [2], at(10, 50))
+  stop(edit room, ["Ben"], at(10, 50))
   expect all_problems(room).is_empty()
-  stops.record(edit room, [2], at(10, 49))
+  stop(edit room, ["Ben"], at(10, 49))
   expect all_problems(room)
     == ["Ben didn't begin until 10:50 am, and so can't have been stopped at 10:49 am."]
 }
@@ -101,10 +100,7 @@ test "nobody leaves the room, or is stopped, before her start" {
 // What's wrong if this pupil handed in at `minute`, and it's 2:00.
 fn on_handing_in(take room: Incident, name: Str, minute: Minute) -> List<Text> {
   room.now = at(14, 0)
-  for edit pupil in room.pupils {
-    if pupil.name == name { pupil.hand_in = :at(minute) }
-  }
-
+  mark(edit room, name, :handed_in(minute))
   all_problems(room)
 }
 
@@ -121,7 +117,7 @@ fn times_to_hand_in(room: Incident, name: Str) -> List<Text> {
 test "a hand-in is within her own time, and at most at the edge of lunch or an outage" {
   set_time_limit(120s)
   var room = room_12_where([("Finn", :late(at(10, 35)))])
-  stops.record(edit room, [room.pupils[2].id], at(10, 55))
+  stop(edit room, ["Caleb"], at(10, 55))
   expect times_to_hand_in(room, "Ivy") == ["10:01-10:59"]
   expect times_to_hand_in(room, "Mateo") == ["10:01-10:28", "10:47-11:18"]
   expect times_to_hand_in(room, "Zoe") == ["10:01-10:28"]

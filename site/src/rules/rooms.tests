@@ -5,6 +5,7 @@ import ./example
 import ./hand_ins
 import ./incident { Incident, Pupil }
 import ./interruption { Cause, Interruption, PupilId, Return, Wave, Who }
+import ./returns
 import ./stops
 
 pub fn named(room: Incident, name: Str) -> edit Pupil {
@@ -31,6 +32,14 @@ pub fn interrupt(edit room: Incident, cause: Cause, from: Minute, take who: Who,
   if cause == :stopped { room.nobody_stopped = false }
 }
 
+// The group that she got back in with, after the network failure.
+pub fn group_with(room: Incident, name: Str) -> edit Wave {
+  id = named(room, name).id
+  outage = room.interruptions.find_where(each => each.cause == :network) else panic("no failure")
+  index = room.interruptions[outage].waves.find_where(wave => wave.pupils.has(id))
+  room.interruptions[outage].waves[index else panic("{name} is with the rest")]
+}
+
 // These pupils got back in from the network failure at a time of their own.
 pub fn split_off(edit room: Incident, names: [Str], back: Return) {
   wave = Wave { id: edits.new_id(edit room), pupils: ids_of(room, names), back }
@@ -40,6 +49,11 @@ pub fn split_off(edit room: Incident, names: [Str], back: Return) {
 pub fn stop(edit room: Incident, names: [Str], minute: Minute) {
   stopped = ids_of(room, names)
   stops.record(edit room, stopped, minute)
+}
+
+pub fn back_in(edit room: Incident, name: Str, minute: Minute) {
+  id = named(room, name).id
+  returns.record_back_in(edit room, id, minute)
 }
 
 pub type Mark = absent | late(Minute) | handed_in(Minute)

@@ -1,7 +1,6 @@
 import ./clock { at }
 import ./example
-import ./returns
-import ./stops
+import ./rooms { back_in, caused_by, stop }
 
 test "an incident reads back as it was saved" (incident: Incident) {
   expect with_newer_answers(json.encode(incident)) == incident
@@ -9,10 +8,10 @@ test "an incident reads back as it was saved" (incident: Incident) {
 
 test "a return that has come is forgotten on opening, unless it's waiting on an impossible time" {
   var room = example.room_12()
-  returns.revise(edit room, 101, :time_wave(103, :at(at(10, 50))))
+  for name in ["Theo", "Zoe"] { back_in(edit room, name, at(10, 50)) }
   for (now, remembered) in [(at(10, 55), 0), (at(10, 45), 2)] {
     opened = from_saved(json.encode(Incident { ..room, now })) else panic("it can be read")
-    expect opened.interruptions[0].were_still_out.size == remembered
+    expect caused_by(opened, :network).were_still_out.size == remembered
   }
 
   room.sitting.bus = at(9, 0)
@@ -49,7 +48,7 @@ test "older answers are taken to say that nobody was stopped only if they had a 
   var room = example.room_12()
   expect reopened(room) == room
   expect reopened(Incident { ..room, now: none })?.nobody_stopped == false
-  stops.record(edit room, [3], at(10, 55))
+  stop(edit room, ["Caleb"], at(10, 55))
   expect reopened(room) == room and questions.open_steps(room).is_empty()
 
   // A stop could be all that had happened.

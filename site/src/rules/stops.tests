@@ -1,12 +1,12 @@
 import ./clock { at }
 import ./example
-import ./rooms { room_12_where }
+import ./rooms { named, room_12_where, stop }
 import ./wording
 
 test "a pupil who was stopped is owed the same, however late it gets" {
   var incident = example.room_12()
-  record(edit incident, [incident.pupils[2].id], at(10, 55))
-  caleb = plan.entries_of(incident, at(13, 0))[2].story.ruling
+  stop(edit incident, ["Caleb"], at(10, 55))
+  caleb = plan.story_of(incident, named(incident, "Caleb"), at(13, 0)).ruling
   expect (caleb.owed, caleb.outcome) == (18, :makeup(:discussed))
 }
 
@@ -26,7 +26,6 @@ test "nobody is offered a stop before her start" {
 }
 
 test "nobody is offered a stop before the time that she handed in" {
-  var room = example.room_12()
-  room.pupils[2].hand_in = :at(at(11, 5))
+  room = room_12_where([("Caleb", :handed_in(at(11, 5)))])
   expect wording.names(not_yet_stopped(room, at(10, 55))) == "Jonah, Lily and Nora"
 }

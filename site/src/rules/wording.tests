@@ -2,9 +2,8 @@ import ./clock { Minute, at }
 import ./day { gap, morning }
 import ./example
 import ./policy
-import ./returns
+import ./rooms { back_in, named, stop }
 import ./ruling { Sketch }
-import ./stops
 
 fn workings_for(incident: Incident, name: Str) -> List<Text> {
   entries = plan.entries_of(incident, at(10, 55))
@@ -44,7 +43,7 @@ test "the workings name what a pupil has to leave for" {
 
 test "a bus that means leaving just as lunch begins is still called a bus" {
   var room = example.room_12()
-  room.pupils[7].own_bus = at(11, 35)
+  named(edit room, "Hana").own_bus = at(11, 35)
   expect workings_for(room, "Hana").last()
     == "That doesn't fit before leaving for the bus at 11:30 am, so it's given at a makeup."
 }
@@ -147,7 +146,7 @@ test "a group is only tagged with what's true of everyone in it" {
   var room = example.room_12()
 
   // Ivy's own bus leaves with the others, so she's still in a group with Omar.
-  room.pupils[8].own_bus = room.sitting.bus
+  named(edit room, "Ivy").own_bus = room.sitting.bus
   tagged = plan.groups_of(plan.entries_of(room, at(10, 55)))
     .filter(group => not tags(group).is_empty())
     .map(group => "{names(group.pupils)}: {tags(group).join(", ")}")
@@ -189,7 +188,7 @@ test "a waiting pupil is sent to the supervised lunch if settling puts her deadl
 
 test "the workings count a late restart that's still to come" {
   var room = example.room_12()
-  returns.record_back_in(edit room, room.pupils[19].id, at(11, 14))
+  back_in(edit room, "Theo", at(11, 14))
   expect workings_for(room, "Theo").last()
     == "Lost time will come to 46 minutes. The policy allows 45 minutes to be lost, so the rest is given at a makeup."
 }
@@ -234,7 +233,7 @@ test "a finished pupil is flagged just when she talked, left alone or lost more 
 
 test "a minute under both a stop and an outage is a stopped one, and counts once toward the limit" {
   var room = example.room_12()
-  stops.record(edit room, [room.pupils[19].id], at(10, 45))
+  stop(edit room, ["Theo"], at(10, 45))
   expect workings_for(room, "Theo")[3..] == [
     "Lost 17 minutes, and not 27, since time that overlaps is counted once.",
     "Stopped for 10 minutes, which makes 27 toward the limit.",
@@ -245,7 +244,7 @@ test "a minute under both a stop and an outage is a stopped one, and counts once
 
 test "a stop alone loses nothing, but can break the limit" {
   var room = example.room_12()
-  stops.record(edit room, [room.pupils[8].id], at(10, 9))
+  stop(edit room, ["Ivy"], at(10, 9))
   expect workings_for(room, "Ivy")[2..] == [
     "Stopped for 46 minutes, which makes 46 toward the limit.",
     "Worked 9 minutes, which leaves 60 − 9 = 51 minutes owed.",

@@ -3,8 +3,7 @@ import test_tabs { BrowserTab, css, role }
 import ../rules/clock { at }
 import ../rules/example
 import ../rules/incident { Incident }
-import ../rules/interruption { Interruption }
-import ../rules/rooms { room_12_stopped }
+import ../rules/rooms { caused_by, group_with, ids_of, interrupt, only, room_12_stopped }
 import ./helpers { fill, makeups, open_with, pick }
 
 with test_tabs
@@ -61,27 +60,15 @@ type Way =
 fn open_for(way: Way) -> BrowserTab {
   var room = late_morning()
   match way {
-    :with_the_rest => room.interruptions = [
-      Interruption {
-        id: 101,
-        cause: :device,
-        from: at(10, 28),
-        who: :only([20]),
-        back: :still_out,
-      },
-      room.interruptions[2],
-      room.interruptions[3],
-    ]
+    :with_the_rest => {
+      room.interruptions.retain(each => not each.cause.is_outage())
+      interrupt(edit room, :device, at(10, 28), only(room, ["Theo"]), :still_out)
+    }
     :from_a_trip => {
-      room.interruptions[0].waves[1].pupils = [24]
-      room.interruptions[2] = Interruption {
-        id: 105,
-        cause: :left_with_adult,
-        from: at(10, 28),
-        who: :only([20]),
-        back: :still_out,
-      }
-
+      just_zoe = ids_of(room, ["Zoe"])
+      group_with(edit room, "Zoe").pupils = just_zoe
+      room.interruptions.retain(each => not each.cause.is_trip())
+      interrupt(edit room, :left_with_adult, at(10, 28), only(room, ["Theo"]), :still_out)
       return open_with(room, "/?ask=left")
     }
     :in_a_tab_that_is_behind => {
@@ -210,15 +197,17 @@ test "a return that was recorded on the plan, and hasn't come, is asked about wh
 
 test "a return that had come isn't asked about, though an earlier release still remembered it" {
   var room = late_morning()
-  room.interruptions[0].waves[1].back = :at(at(11, 0))
-  room.interruptions[0].were_still_out = [20, 24]
+  group_with(edit room, "Theo").back = :at(at(11, 0))
+  remembered = ids_of(room, ["Theo", "Zoe"])
+  caused_by(edit room, :network).were_still_out = remembered
   tab = open_with(room, "/?ask=talk")
   tab.click("Ben")
   expect tab.count(css("dialog")) == 0 and tab.is_checked("Ben")
 }
 
 test "one correction can bring up both questions, and is one step to undo" {
-  tab = open_with(Incident { ..example.room_12(), discussed: :only([20]) }, "/?ask=now")
+  room = example.room_12()
+  tab = open_with(Incident { ..room, discussed: only(room, ["Theo"]) }, "/?ask=now")
   fill(tab, "The time now", "1025")
   tab.click("Back in")
   fill(tab, "Time back for group 3", "1045")

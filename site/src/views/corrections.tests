@@ -2,11 +2,14 @@
 // have got by typing the right time at once.
 import test_tabs { css }
 import ../rules/clock { at }
-import ../rules/rooms { busy_room }
+import ../rules/rooms { busy_room, caused_by }
 import ../rules/steps { Step }
 import ./helpers { fill, open_with }
 
 with test_tabs
+
+// Each outage has a field called "Began at".
+const network_began = css("#began-{caused_by(busy_room(), :network).id}")
 
 data Typing { step: Step, field: Text, text: Text }
 
@@ -43,7 +46,7 @@ fn told_after(entries: [Typing]) -> List<Text> {
   var told = List<Text>()
   for entry in entries {
     tab.click(entry.step.label)
-    field: Text = if entry.field == "Began at" { css("#began-101") } else { entry.field }
+    field: Text = if entry.field == "Began at" { network_began } else { entry.field }
     fill(tab, field, entry.text)
     while tab.count(css("dialog")) > 0 {
       told.append(tab.texts(css("dialog :is(h2, p)")))

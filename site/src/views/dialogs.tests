@@ -2,7 +2,7 @@ import json
 import test_tabs { BrowserTab, css, open_tab }
 import ../rules/clock { at }
 import ../rules/example
-import ../rules/rooms { settling_class }
+import ../rules/rooms { named, settling_class }
 import ./helpers { fill, open_with }
 
 with test_tabs
@@ -27,7 +27,7 @@ test "each setting of the policy changes its wording, and the plan" {
 
 test "a pupil resumes once there's just enough time to reach her bus" {
   var room = example.room_12()
-  room.pupils[11].own_bus = at(11, 26)
+  named(edit room, "Lily").own_bus = at(11, 26)
   tab = open_with(room, "/?plan=steps")
   for (margin, resuming) in [("3", "Dara, Kofi and Sam"), ("2", "Dara, Kofi, Lily and Sam")] {
     tab.click("Policy")

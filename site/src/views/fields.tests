@@ -2,10 +2,10 @@ import test_tabs { BrowserTab, css }
 import ../rules/clock { at }
 import ../rules/edits
 import ../rules/example
-import ../rules/hand_ins
-import ../rules/rooms { settling_class, settling_class_with }
+import ../rules/rooms {
+  group_with, ids_of, mark, room_12_where, settling_class, settling_class_with, stop,
+}
 import ../rules/steps { Step }
-import ../rules/stops
 import ./helpers { fill, open_with, pick }
 
 with test_tabs
@@ -105,8 +105,8 @@ type WayOn = the_plan | next | reload
 
 fn ignored_entries(way: WayOn) -> List<Text> {
   var room = settling_class_with(:left_alone, "Di", at(10, 10), at(10, 15))
-  stops.record(edit room, [4], at(10, 15))
-  hand_ins.record(edit room, [1], at(10, 35))
+  stop(edit room, ["Di"], at(10, 15))
+  mark(edit room, "Ada", :handed_in(at(10, 35)))
   Step.all.flat_map(step => {
     tab = open_with(room, "/?ask={step.name}")
     typed = mistype_every_number(tab, "main")
@@ -167,8 +167,7 @@ test "one of the day's times that's left blank stops Next, and keeps its answer"
 
 test "clearing an entry leaves the tick beside it, and a tick takes the entry back" {
   set_time_limit(120s)
-  var room = example.room_12()
-  room.pupils[0].attendance = :absent
+  room = room_12_where([("Aisha", :absent)])
   for (address, field, tick) in [
     ("/?ask=back", "Time back for group 3", "Still out: group 3"),
     ("/?ask=pupils", "Late start for Aisha", "Absent: Aisha"),
@@ -190,7 +189,8 @@ test "clearing an entry leaves the tick beside it, and a tick takes the entry ba
 
 test "an entry for the rest can still be cleared once they've all been put in groups" {
   var room = settling_class()
-  room.interruptions[0].waves[0].pupils = [2, 3]
+  ben_and_cy = ids_of(room, ["Ben", "Cy"])
+  group_with(edit room, "Cy").pupils = ben_and_cy
   tab = open_with(room, "/?ask=back")
   fill(tab, "Time back for Ada", "10;35")
   pick(tab, "Pupils in group 2", "Ada")

@@ -4,9 +4,8 @@ import time
 import ../rules/clock { at }
 import ../rules/example
 import ../rules/incident { Incident }
-import ../rules/interruption { Interruption, Return }
-import ../rules/returns
-import ../rules/stops
+import ../rules/interruption { Return }
+import ../rules/rooms { back_in, interrupt, stop }
 import ./helpers { fill, makeups, open_with }
 
 with test_tabs
@@ -62,14 +61,7 @@ test "she keeps them when the time is moved on for a second interruption, howeve
   set_time_limit(120s)
   for back in [Return.at(at(11, 8)), Return.at(at(13, 0)), Return.still_out] {
     var room = example.room_12()
-    room.interruptions.push(Interruption {
-      id: 150,
-      cause: :power,
-      from: at(11, 5),
-      who: :everyone,
-      back,
-    })
-
+    interrupt(edit room, :power, at(11, 5), :everyone, back)
     tab = open_with(room, "/?ask=now")
     give_11_10(tab, "The time now", :tab_away)
     expect_stop_keeps_their_minutes(tab)
@@ -79,7 +71,7 @@ test "she keeps them when the time is moved on for a second interruption, howeve
 
 test "a stop that's recorded afterward isn't replaced by one at the plan's old time" {
   var room = example.room_12()
-  stops.record(edit room, [room.pupils[2].id], at(11, 5))
+  stop(edit room, ["Caleb"], at(11, 5))
   tab = open_with(room, "/?ask=now")
   give_11_10(tab, "The time now", :tab_away)
   tab.click("I stopped them")
@@ -113,7 +105,7 @@ test "a slip in the first time that's given leaves no earlier time to ask about"
 
 test "removing what made the time impossible asks too" {
   var room = example.room_12()
-  room.interruptions.push(Interruption { id: 150, cause: :alarm, from: at(11, 50) })
+  interrupt(edit room, :alarm, at(11, 50), :unanswered, :unanswered)
   tab = open_with(room, "/?ask=now")
   give_11_10(tab, "The time now", :tab_away)
   expect tab.count(css("dialog")) == 0
@@ -126,7 +118,7 @@ test "the answer keeps what another tab saved while she was being asked" {
   tab = open_with(example.room_12(), "/?plan=steps")
   give_11_10(tab, "As of", :tab_away)
   var room = example.room_12()
-  returns.record_back_in(edit room, 24, at(10, 54))
+  back_in(edit room, "Zoe", at(10, 54))
   tab.store(:local, "incident", json.encode(room), is_heard: false)
   tab.click("I stopped them")
   expect tab.texts(css(".verdict-wait .told p")) == ["Theo"] and tab.value("As of") == "11:10 am"

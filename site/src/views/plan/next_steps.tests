@@ -3,9 +3,12 @@ import ../../rules/clock { at }
 import ../../rules/edits
 import ../../rules/example
 import ../../rules/incident { Incident }
-import ../../rules/interruption { Interruption, Wave }
 import ../../rules/rooms {
   interrupt, named, only, quiet_class, room_12_where, settling_class, small_class,
+}
+import ../../rules/rooms {
+  caused_by, interrupt, named, only, quiet_class, room_12_where, settling_class, small_class,
+  split_off,
 }
 import ../helpers { fill, open_with, rows_of }
 
@@ -104,22 +107,17 @@ test "printed finishing times say which room and time they're for" {
 
 // Room 12 at 12:40, after one outage from 10:28. Hana was back at 10:58, and the rest at `back`.
 fn long_outage(back: clock.Minute) -> Incident {
-  outage = Interruption {
-    id: 101,
-    cause: :network,
-    from: at(10, 28),
-    who: :everyone,
-    back: :at(back),
-    waves: [Wave { id: 102, pupils: [8], back: :at(at(10, 58)) }],
-  }
-
-  Incident {
+  var room = Incident {
     ..example.room_12(),
-    interruptions: [outage],
+    interruptions: [],
     nobody_left: true,
     discussed: :nobody,
     now: at(12, 40),
   }
+
+  interrupt(edit room, :network, at(10, 28), :everyone, :at(back))
+  split_off(edit room, ["Hana"], :at(at(10, 58)))
+  room
 }
 
 const back_late = "Aisha, Ben, Caleb, Dara, Elena, Finn, Grace, Ivy, Jonah, Kofi, Mateo, Nora, Omar, Priya, Quinn, Rosa, Sam, Theo, Uma, Wren and Zoe"
@@ -218,7 +216,8 @@ test "pupils who handed in are finished, with their minutes waived on every part
 test "a pupil who handed in is flagged if she had lost more than the limit, or left alone earlier" {
   set_time_limit(120s)
   var room = room_12_where([("Aisha", :handed_in(at(11, 25))), ("Jonah", :handed_in(at(11, 20)))])
-  (room.interruptions[0].back, room.now) = (:at(at(11, 20)), at(11, 28))
+  caused_by(edit room, :network).back = :at(at(11, 20))
+  room.now = at(11, 28)
   tab = open_with(room, "/?plan=pupils")
   expect rows_of(tab, ["Aisha", "Ben"]) == [
     "Aisha 33 27 waived 60 52 Finished Handed in at 11:25 am. {flag}",

@@ -1,19 +1,24 @@
-import test_tabs { css }
+import test_tabs { BrowserTab, css }
 import ../../rules/clock { at }
 import ../../rules/example
 import ../helpers { open_with }
 
 with test_tabs
 
+fn slip_for(tab: BrowserTab, name: Str) -> Text {
+  tab.texts(css("main li", showing: name)).join("")
+}
+
 test "each pupil gets one slip, with her own time and no reason for a makeup" {
   tab = open_with(example.room_12(), "/?plan=slips")
   expect tab.texts(css("li .name")) == example.names
-  slips = tab.texts(css("main li"))
-  expect slips[0] == "Aisha Finish at 11:13 am At 10:55 am you had 18 minutes left."
-  expect slips[2] == "Caleb Stop for today You still have 18 minutes, to use on another day."
-  expect slips[7]
+  expect slip_for(tab, "Aisha") == "Aisha Finish at 11:13 am At 10:55 am you had 18 minutes left."
+  expect slip_for(tab, "Caleb")
+    == "Caleb Stop for today You still have 18 minutes, to use on another day."
+  expect slip_for(tab, "Hana")
     == "Hana Finish at 12:13 pm At 10:55 am you had 48 minutes left. Pause for a supervised lunch, 11:30 to 12:00."
-  expect slips[23] == "Zoe Please wait quietly Your clock is stopped. You still have 32 minutes."
+  expect slip_for(tab, "Zoe")
+    == "Zoe Please wait quietly Your clock is stopped. You still have 32 minutes."
 }
 
 test "a printout has the room and the time that it's as of, and no controls" {
@@ -28,6 +33,6 @@ test "a printout has the room and the time that it's as of, and no controls" {
 test "a slip that's made as lunch begins still says that lunch is supervised" {
   var room = example.room_12()
   room.now = at(11, 30)
-  expect open_with(room, "/?plan=slips").texts(css("main li"))[7]
+  expect slip_for(open_with(room, "/?plan=slips"), "Hana")
     == "Hana Finish at 12:13 pm At 11:30 am you had 13 minutes left. Start again at 12:00 pm, after a supervised lunch."
 }

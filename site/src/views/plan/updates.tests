@@ -4,8 +4,9 @@ import time
 import ../../rules/clock { at }
 import ../../rules/edits
 import ../../rules/example
-import ../../rules/returns
-import ../../rules/rooms { interrupt, locked_out_class, mark, only, quiet_class, settling_class }
+import ../../rules/rooms {
+  back_in, interrupt, locked_out_class, mark, only, quiet_class, settling_class,
+}
 import ../helpers { fill, open_with, pick, rows_of }
 
 with test_tabs
@@ -118,7 +119,7 @@ test "the time can't be moved to before something happened" {
 // Another tab saves Zoe's return, and this one isn't told, as if it had been frozen.
 fn bring_zoe_back_unheard(tab: BrowserTab) {
   var room = json.decode<Incident>(tab.stored(:local, "incident") else "")
-  returns.record_back_in(edit room, room.pupils[23].id, at(10, 54))
+  back_in(edit room, "Zoe", at(10, 54))
   tab.store(:local, "incident", json.encode(room), is_heard: false)
 }
 
@@ -262,7 +263,7 @@ test "a hand-in asks again if another tab puts more at stake while it's asking" 
   tab = open_example()
   hand_in(tab, ["Ben", "Lily"], "1055")
   var room = example.room_12()
-  room.discussed = :only([room.pupils[1].id])
+  room.discussed = only(room, ["Ben"])
   tab.store(:local, "incident", json.encode(room), is_heard: false)
   tab.click("Record the hand-in")
   expect tab.texts(css("dialog p"))

@@ -4,8 +4,7 @@ import time
 import ../../rules/clock { Minute, at }
 import ../../rules/example
 import ../../rules/incident { Incident }
-import ../../rules/returns
-import ../../rules/stops
+import ../../rules/rooms { back_in, caused_by, group_with, stop }
 import ../helpers { fill, open_with }
 import ./plan_page { Part }
 
@@ -131,11 +130,11 @@ test "a return that's still to come is pointed out, and the note says that it's 
 test "every part says who is due back from anything, above the outcomes and with its question" {
   set_time_limit(120s)
   var room = example.room_12()
-  room.interruptions[0].waves[1].back = :at(at(11, 5))
-  room.interruptions[1].back = :at(at(11, 5))
-  room.interruptions[2].back = :at(at(10, 56))
-  stops.record(edit room, [1], at(10, 50))
-  returns.record_back_in(edit room, 1, at(11, 10))
+  group_with(edit room, "Theo").back = :at(at(11, 5))
+  caused_by(edit room, :device).back = :at(at(11, 5))
+  caused_by(edit room, :left_alone).back = :at(at(10, 56))
+  stop(edit room, ["Aisha"], at(10, 50))
+  back_in(edit room, "Aisha", at(11, 10))
   tab = open_with(room, "/?plan=steps")
   saved = tab.stored(:local, "incident")
   for part in Part.all {

@@ -1,15 +1,13 @@
 import test_tabs { BrowserTab, css }
 import ../../rules/clock { at }
-import ../../rules/rooms { small_class }
+import ../../rules/rooms { interrupt, small_class }
 import ../helpers { fill, open_with, pick }
 
 with test_tabs
 
 fn open_outage() -> BrowserTab {
   var answers = small_class()
-  answers.interruptions = [
-    Interruption { id: 50, cause: :network, from: at(10, 28), who: :everyone },
-  ]
+  interrupt(edit answers, :network, at(10, 28), :everyone, :unanswered)
   open_with(answers, "/?ask=back")
 }
 

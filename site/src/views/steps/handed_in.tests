@@ -55,8 +55,7 @@ test "an impossible hand-in leaves no plan, and the reason names the pupil" {
 
 test "an absent pupil isn't offered, and can be taken off if she was named" {
   set_time_limit(120s)
-  var room = room_12_where([("Aisha", :handed_in(at(10, 20)))])
-  for edit pupil in room.pupils[..2] { pupil.attendance = :absent }
+  room = room_12_where([("Aisha", :handed_in(at(10, 20))), ("Aisha", :absent), ("Ben", :absent)])
   expect refusals(room)
     == ["Did anyone hand in early? Aisha is marked absent, and so can't have handed in."]
   tab = open_with(room, "/?ask=handed_in")

@@ -3,9 +3,7 @@ import ../../rules/clock { at }
 import ../../rules/edits
 import ../../rules/example
 import ../../rules/incident { Incident }
-import ../../rules/interruption { Interruption }
-import ../../rules/rooms { Mark, room_12_where }
-import ../../rules/stops
+import ../../rules/rooms { Mark, interrupt, room_12_where, stop }
 import ../helpers { fill, open_with, pick, refusals, rows_of }
 
 with test_tabs
@@ -141,7 +139,7 @@ test "taking the marks off brings back the usual plan, though other answers were
 test "an absent pupil isn't offered, unless she has to be taken off an answer" {
   set_time_limit(120s)
   var room = without(["Ben", "Caleb"])
-  stops.record(edit room, [12], at(10, 55))
+  stop(edit room, ["Lily"], at(10, 55))
   tab = open_with(room, "/?ask=talk")
   expect tab.texts(css(".seats label")) == example.names.filter(name => name != "Ben")
   tab.click("Caleb")
@@ -165,7 +163,7 @@ test "there's no plan if an absent pupil talked, left or was stopped, or if ever
   expect refusals(without(["Jonah"]))
     == ["Did anyone leave the room? Jonah is marked absent, and so can't have left the room."]
   var room = without(["Ben", "Lily"])
-  stops.record(edit room, [2, 12], at(10, 55))
+  stop(edit room, ["Ben", "Lily"], at(10, 55))
   expect refusals(room) == [
     "Did you stop anyone's test? Ben and Lily are marked absent, and so can't have been stopped.",
   ]
@@ -177,14 +175,8 @@ test "the whole class means those present, and an outage may touch nobody" {
   var room = without(["Mateo"])
   edits.say_nobody_left(edit room)
   room.discussed = :everyone
-  room.interruptions[0] = Interruption {
-    id: 101,
-    cause: :network,
-    from: at(10, 28),
-    who: :everyone,
-    back: :at(at(11, 0)),
-  }
-
+  room.interruptions.retain(each => each.cause != :network)
+  interrupt(edit room, :network, at(10, 28), :everyone, :at(at(11, 0)))
   for edit pupil in room.pupils { pupil.extra = :standard }
   tab = open_with(room, "/?plan=steps")
   expect tab.texts(css(".outcome-card li")) == [

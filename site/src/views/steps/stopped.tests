@@ -2,8 +2,7 @@ import test_tabs { BrowserTab, css, open_tab }
 import ../../rules/clock { at }
 import ../../rules/example
 import ../../rules/incident { Incident }
-import ../../rules/returns
-import ../../rules/stops
+import ../../rules/rooms { back_in, stop }
 import ../helpers { fill, open_with, pick }
 
 with test_tabs
@@ -84,8 +83,8 @@ test "a stop that was made on the plan can be corrected or removed" {
 
 test "a stop that has ended says so" {
   var room = example.room_12()
-  stops.record(edit room, [1, 3], at(10, 45))
-  returns.record_back_in(edit room, 1, at(10, 50))
+  stop(edit room, ["Aisha", "Caleb"], at(10, 45))
+  back_in(edit room, "Aisha", at(10, 50))
   expect open_with(room, "/?ask=stopped").texts(css("section .hint"))
     == ["This stop ends for Aisha, who got back in."]
 }
