@@ -4,7 +4,7 @@ import router
 import storage
 import time
 import extra/undo
-import ./rules/changes { Change, Question }
+import ./rules/changes { Asking, Change, Next, Reply }
 import ./rules/clock { Minute }
 import ./rules/edits
 import ./rules/incident { Incident }
@@ -18,8 +18,6 @@ import ./rules/steps { Step }
 data Before { answers: Incident, step: Step?, part: Text? }
 
 var history = undo.History<Before>.new(max_steps: 200)
-
-pub data Asking { change: Change, question: Question }
 
 // It isn't a screen's own, since Enter both gives a time and leaves the screen.
 pub var asking: Asking? = none
@@ -53,26 +51,26 @@ pub fn change(make_change: fn(edit Incident)) {
   propose(:other(@answers, changed))
 }
 
-// Every change comes here, so none can take minutes from a makeup without its question.
 pub fn propose(proposed: Change) {
   catch_up()
-  var changed = proposed.made_to(@answers) else return
-  if changes.review(edit changed) is some(question) {
-    @asking = Asking { change: proposed, question }
-    return
-  }
-
-  if changed == @answers { return }
-  @history.record(Before { answers: @answers, step: @step, part: @part })
-  @saved.set(changed)
+  carry_out(proposed.next(@answers))
 }
 
-pub fn reply(are_stopped: Bool) {
+pub fn reply(given: Reply) {
   asked = @asking.take() else return
   catch_up()
-  var changed = asked.change.made_to(@answers) else return
-  asked.question.answer(edit changed, are_stopped)
-  propose(:other(@answers, changed))
+  carry_out(asked.next(@answers, given))
+}
+
+fn carry_out(take next: Next) {
+  match take next {
+    :save(changed) => {
+      @history.record(Before { answers: @answers, step: @step, part: @part })
+      @saved.set(changed)
+    }
+    :ask(asked) => @asking = asked
+    :nothing => {}
+  }
 }
 
 pub fn cancel() { @asking = none }

@@ -21,9 +21,33 @@ pub type Change =
   | revision(interruption_id: Int, revision: Revision)
   | other(before: Incident, after: Incident)
 
+pub type Question = went_back(List<Comeback>) | were_stopped(pupils: List<Pupil>, at: Minute)
+
+// Both questions come down to whether the pupils have worked since the time that's asked about.
+pub type Reply = worked | stopped
+
+pub data Asking { change: Change, question: Question }
+
+// What the page has to do about a change.
+pub type Next = save(Incident) | ask(Asking) | nothing
+
+// Every change comes here, so none can take minutes from a makeup without its question.
+pub fn Change.next(self, answers: Incident) -> Next {
+  var changed = @made_to(answers) else return :nothing
+  if review(edit changed) is some(question) { return :ask(Asking { change: self, question }) }
+  if changed == answers { :nothing } else { :save(changed) }
+}
+
+// The change and the reply are saved together, unless there's another question first.
+pub fn Asking.next(self, answers: Incident, reply: Reply) -> Next {
+  var changed = @change.made_to(answers) else return :nothing
+  @question.answer(edit changed, reply)
+  Change.other(answers, changed).next(answers)
+}
+
 // Another tab may have saved something since the change was proposed. One that can't be made to
 // those answers gives none.
-pub fn Change.made_to(self, answers: Incident) -> Incident? {
+fn Change.made_to(self, answers: Incident) -> Incident? {
   var changed = copy answers
   match self {
     :entry(field, typed) => typing.enter(edit changed, field, typed)
@@ -40,10 +64,8 @@ pub fn Change.made_to(self, answers: Incident) -> Incident? {
   changed
 }
 
-pub type Question = went_back(List<Comeback>) | were_stopped(pupils: List<Pupil>, at: Minute)
-
 // The next thing to ask about the changed answers. They can be saved once this gives none.
-pub fn review(edit answers: Incident) -> Question? {
+fn review(edit answers: Incident) -> Question? {
   spec given = old answers
 
   // No question is put off once there's a plan, and none is asked about an earlier plan again.
@@ -71,18 +93,17 @@ pub fn review(edit answers: Incident) -> Question? {
   none
 }
 
-// `are_stopped` says that the pupils who were asked about haven't worked since.
-pub fn Question.answer(self, edit answers: Incident, are_stopped: Bool) {
+fn Question.answer(self, edit answers: Incident, reply: Reply) {
   match self {
     :went_back(comebacks) => {
-      if are_stopped { returns.stop_on_return(edit answers, comebacks) }
+      if reply == :stopped { returns.stop_on_return(edit answers, comebacks) }
       pending.forget_those_back(edit answers)
     }
     :were_stopped(pupils, at) => {
       // Another tab may have stopped some of them already.
       running = stops.not_yet_stopped(answers, at).map(pupil => pupil.id)
       stopped = pupils.map(pupil => pupil.id).filter(id => running.has(id))
-      if are_stopped and not stopped.is_empty() { stops.record(edit answers, stopped, at) }
+      if reply == :stopped and not stopped.is_empty() { stops.record(edit answers, stopped, at) }
       pending.forget_those_back(edit answers)
       pending.forget_move(edit answers)
     }

@@ -1,26 +1,25 @@
-import json
-import ./changes
+import ./changes { Change }
 import ./clock { at }
 import ./edits
 import ./example
 import ./questions
-import ./rooms { room_12_where }
-import ./saves
-import ./stops
+import ./rooms {
+  back_in, caused_by, change_to, group_with, interrupt, named, only, room_12_where, save,
+  small_class, stop,
+}
 
-const network = 101
-const theo_and_zoe = 103
+const network = caused_by(example.room_12(), :network).id
+const theo_and_zoe = group_with(example.room_12(), "Theo").id
 
 fn room_at(now: Minute?) -> Incident { Incident { ..example.room_12(), now } }
 
-// Makes the change as the page does, and says No for those who are asked about. It gives them.
+// Says No for those who are asked about, and gives them.
 fn say_no(edit room: Incident, revision: Revision) -> ignorable List<Comeback> {
-  room = saves.from_saved(json.encode(room)) else panic("what was saved can be read")
-  revise(edit room, network, revision)
-  question = changes.review(edit room) else return []
-  :went_back(idle) = question else panic("the time wasn't moved")
-  question.answer(edit room, true)
-  idle
+  match save(edit room, :revision(network, revision)) {
+    [] => []
+    [:went_back(idle)] => idle
+    else => panic("there's only one return to ask about, and the time wasn't moved")
+  }
 }
 
 fn asked(take room: Incident, revision: Revision) -> List<Text> {
@@ -48,14 +47,14 @@ test "nobody is asked about who is only waiting, or before there's a time now" {
 
 test "a pupil whom something else keeps out loses nothing, and isn't asked about" {
   var room = room_at(at(11, 28))
-  stops.record(edit room, [20], at(11, 15))
+  stop(edit room, ["Theo"], at(11, 15))
   expect asked(room, back_at(at(11, 20))) == ["Zoe 11:20"]
 }
 
 test "a first answer, or a corrected time, replaces no Still out" {
   var room = room_at(at(11, 28))
   expect asked(room, :time_the_rest(:at(at(10, 30)))).is_empty()
-  room.interruptions[0].waves[1].back = :unanswered
+  group_with(edit room, "Theo").back = :unanswered
   expect asked(room, back_at(at(11, 20))).is_empty()
 }
 
@@ -63,7 +62,7 @@ test "a Still out that was taken back is forgotten once her return has come" {
   var room = room_at(at(11, 20))
   say_no(edit room, back_at(at(11, 22)))
   expect asked(room, back_at(at(11, 15))) == ["Theo 11:15", "Zoe 11:15"]
-  room.now = at(11, 28)
+  save(edit room, :time(at(11, 28)), reply: :worked)
   expect asked(room, back_at(at(11, 15))).is_empty()
 }
 
@@ -81,8 +80,8 @@ test "after any entries, Theo has his 32 minutes for good if the answer was No" 
 ) {
   var room = room_at(now)
   edits.add_wave(edit room, network)
-  waves = room.interruptions[0].waves.map(wave => wave.id)
-  theo = copy room.pupils[19]
+  waves = caused_by(room, :network).waves.map(wave => wave.id)
+  theo = copy named(room, "Theo")
   for entry in entries {
     revision: Revision = match entry {
       :blank(place) => :time_wave(waves[place], :unanswered)
@@ -97,7 +96,7 @@ test "after any entries, Theo has his 32 minutes for good if the answer was No" 
     if questions.has_impossible_time(room) { continue }
 
     // Anything after this would correct a time, and not replace Still out.
-    if room.interruptions[0].return_of(theo.id) is :at(back) and at(10, 28) <= back <= now {
+    if caused_by(room, :network).return_of(theo.id) is :at(back) and at(10, 28) <= back <= now {
       until = if idle.any(each => each.pupil == theo) { clock.last_minute } else { now }
       decided = plan.story_of(room, theo, until).ruling
       expect decided.owed == 32 and decided.outcome is :makeup(_)
@@ -111,7 +110,7 @@ test "a late pupil who was back in before her start is asked about, and stopped,
   expect asked(room, back_at(at(10, 45))) == ["Theo 10:50", "Zoe 10:45"]
   say_no(edit room, back_at(at(10, 45)))
   expect questions.open_steps(room).is_empty()
-  expect plan.story_of(room, room.pupils[19], at(12, 10)).ruling.owed == 60
+  expect plan.story_of(room, named(room, "Theo"), at(12, 10)).ruling.owed == 60
 }
 
 test "a return is asked about once her clock would have run, and at the time that she was back" {
@@ -129,10 +128,12 @@ test "a return after the last bus is impossible, even once that time has come" {
 
 test "a pupil with two returns that waited on a slip is asked about once, at the later" {
   var room = room_at(at(10, 55))
-  room.interruptions[2].who = :only([20])
-  room.interruptions[2].back = :still_out
+  theo = only(room, ["Theo"])
+  edit trip = caused_by(edit room, :left_alone)
+  (trip.who, trip.back) = (theo, :still_out)
+  his_return = Change.revision(trip.id, :time_the_rest(:at(at(10, 48))))
   say_no(edit room, back_at(at(10, 15)))
-  revise(edit room, 105, :time_the_rest(:at(at(10, 48))))
+  save(edit room, his_return)
   expect asked(room, back_at(at(10, 45))) == ["Theo 10:48"]
 }
 
@@ -150,81 +151,67 @@ test "wherever a return that hasn't come was given, No to its correction keeps a
   right: Come,
 ) {
   var room = example.room_12()
-  theo = copy room.pupils[19]
-  room.interruptions[0] = Interruption {
+  theo = copy named(room, "Theo")
+  who = only(room, if is_with_zoe { ["Theo", "Zoe"] } else { ["Theo"] })
+  caused_by(edit room, :network) = Interruption {
     id: network,
     cause,
     from: at(10, 28),
-    who: :only(if is_with_zoe { [theo.id, 24] } else { [theo.id] }),
+    who,
     back: :still_out,
   }
 
-  match screen {
-    :the_plan => record_back_in(edit room, theo.id, wrong)
-    :its_question => revise(edit room, network, :time_the_rest(:at(wrong)))
+  slip = match screen {
+    :the_plan => change_to(room, (edit it) => back_in(edit it, "Theo", wrong))
+    :its_question => Change.revision(network, :time_the_rest(:at(wrong)))
   }
 
-  expect changes.review(edit room) is none
-  room.discussed = :only([theo.id])
-  his = room.interruptions.first_where(each => each.who.has(theo.id)) else panic("he's left out")
-  revise(edit room, his.id, match his.wave_of(theo.id) {
-    some(wave) => :time_wave(wave.id, :at(right))
-    none => :time_the_rest(:at(right))
-  })
-
-  if changes.review(edit room) is some(question) { question.answer(edit room, true) }
+  expect save(edit room, slip).is_empty()
+  room.discussed = only(room, ["Theo"])
+  his = copy (room.interruptions.first_where(each => each.who.has(theo.id))
+    else panic("he's left out"))
+  save(edit room, :revision(his.id, timing(his.wave_of(theo.id)?.id, :at(right))))
   expect plan.story_of(room, theo, at(10, 55)).ruling.owed == 32
 }
 
+fn returns_of(room: Incident, name: Str) -> List<Return> {
+  room.interruptions.map(each => each.return_of(named(room, name).id))
+}
+
 test "bringing a pupil back ends only what still keeps her out" {
-  var incident = Incident {
-    pupils: [Pupil { id: 7, name: "Ada" }, Pupil { id: 8, name: "Ben" }],
-    interruptions: [
-      Interruption { id: 1, cause: :network, from: 600, who: :everyone, back: :at(605) },
-      Interruption { id: 2, cause: :power, from: 610, who: :everyone, back: :still_out },
-      Interruption { id: 3, cause: :device, from: 610, who: :only([7]), back: :still_out },
-      Interruption { id: 4, cause: :device, from: 610, who: :only([8]), back: :still_out },
-    ],
-    next_id: 9,
+  var room = small_class()
+  interrupt(edit room, :network, at(10, 0), :everyone, :at(at(10, 5)))
+  interrupt(edit room, :power, at(10, 10), :everyone, :still_out)
+  for name in ["Ada", "Ben"] {
+    interrupt(edit room, :device, at(10, 10), only(room, [name]), :still_out)
   }
 
-  record_back_in(edit incident, 7, 620)
-  expect incident.interruptions.map(each => each.return_of(7))
-    == [:at(605), :at(620), :at(620), :still_out]
-  expect incident.interruptions[1].return_of(8) == :still_out
+  back_in(edit room, "Ada", at(10, 20))
+  expect returns_of(room, "Ada") == [:at(at(10, 5)), :at(at(10, 20)), :at(at(10, 20)), :still_out]
+  expect caused_by(room, :power).is_still_out(named(room, "Ben").id)
+}
+
+fn ada_and_ben_on_a_trip(back: Return) -> Incident {
+  var room = small_class()
+  interrupt(edit room, :left_with_adult, at(10, 10), only(room, ["Ada", "Ben"]), back)
+  room
 }
 
 test "one of two pupils who left together comes back on a trip of her own" {
-  var incident = Incident {}
-  edits.add_pupils(edit incident, ["Ada", "Ben"])
-  incident.interruptions = [
-    Interruption {
-      id: 9,
-      cause: :left_with_adult,
-      from: 610,
-      who: :only([1, 2]),
-      back: :still_out,
-    },
+  var room = ada_and_ben_on_a_trip(:still_out)
+  back_in(edit room, "Ben", at(10, 20))
+  expect room.trips().map(trip => (trip.who, trip.from, trip.back)) == [
+    (only(room, ["Ada"]), at(10, 10), :still_out),
+    (only(room, ["Ben"]), at(10, 10), :at(at(10, 20))),
   ]
-  record_back_in(edit incident, 2, 620)
-  expect incident.trips().map(trip => (trip.who, trip.from, trip.back))
-    == [(:only([1]), 610, :still_out), (:only([2]), 610, :at(620))]
 }
 
 test "a pupil comes back from a trip even if it was saved with a wave that has her still out" {
-  var incident = Incident {}
-  edits.add_pupils(edit incident, ["Ada", "Ben"])
-  incident.interruptions = [
-    Interruption {
-      id: 9,
-      cause: :left_with_adult,
-      from: 610,
-      who: :only([1, 2]),
-      back: :at(615),
-      waves: [interruption.Wave { id: 10, pupils: [2], back: :still_out }],
-    },
-  ]
-  record_back_in(edit incident, 2, 620)
-  expect incident.trips().filter(trip => trip.who.has(2)).map(trip => trip.return_of(2))
-    == [:at(620)]
+  var room = ada_and_ben_on_a_trip(:at(at(10, 15)))
+  ben = named(room, "Ben").id
+  wave = interruption.Wave { id: edits.new_id(edit room), pupils: [ben], back: :still_out }
+  caused_by(edit room, :left_with_adult).waves.push(wave)
+  back_in(edit room, "Ben", at(10, 20))
+  expect room.trips().filter(trip => trip.who.has(ben)).map(trip => trip.return_of(ben))
+    == [:at(at(10, 20))]
 }

@@ -1,4 +1,5 @@
-// The classes that the tests share, and ways to speak of their pupils by name.
+// The classes that the tests share, and ways to change them that name their pupils.
+import ./changes { Change, Question, Reply }
 import ./clock { Minute, at }
 import ./edits
 import ./example
@@ -65,6 +66,28 @@ pub fn mark(edit room: Incident, name: Str, given: Mark) {
     :late(start) => named(edit room, name).attendance = :late(start)
     :handed_in(minute) => hand_ins.record(edit room, [id], minute)
   }
+}
+
+// Saves the change by the page's own steps, and gives what was asked on the way.
+pub fn save(
+  edit room: Incident,
+  change: Change,
+  reply: Reply = :stopped,
+) -> ignorable List<Question> {
+  var next = change.next(room), asked = List<Question>()
+  while copy next is :ask(asking) {
+    asked.push(asking.question)
+    next = asking.next(room, reply)
+  }
+
+  if next is :save(changed) { room = changed }
+  asked
+}
+
+pub fn change_to(room: Incident, make_change: fn(edit Incident)) -> Change {
+  var changed = copy room
+  make_change(edit changed)
+  :other(room, changed)
 }
 
 pub fn room_12_where(marks: [(Str, Mark)]) -> Incident {

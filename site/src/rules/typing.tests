@@ -1,28 +1,42 @@
-import ./changes { Change }
+import ./changes { Change, Question }
 import ./clock { at }
 import ./hand_ins
 import ./places
 import ./questions
-import ./rooms { busy_room }
+import ./rooms { busy_room, caused_by, group_with, named, save }
 
-// Every kind of field in the busy room.
-const fields: List<Field> = [
-  :start, :length, :lunch_from, :lunch_until, :bus, :own_bus(12), :own_bus(20), :late_start(14),
-  :late_start(20), :began(101), :began(105), :began(200), :back(101, none), :back(101, 102),
-  :back(101, 103), :back(105, none), :handed_in(2), :now,
-]
+fn every_kind_of_field(room: Incident) -> List<Field> {
+  (ben, lily) = (named(room, "Ben").id, named(room, "Lily").id)
+  (nora, theo) = (named(room, "Nora").id, named(room, "Theo").id)
+  (network, trip) = (caused_by(room, :network).id, caused_by(room, :left_alone).id)
+  [
+    :start,
+    :length,
+    :lunch_from,
+    :lunch_until,
+    :bus,
+    :own_bus(lily),
+    :own_bus(theo),
+    :late_start(nora),
+    :late_start(theo),
+    :began(network),
+    :began(trip),
+    :began(caused_by(room, :stopped).id),
+    :back(network, none),
+    :back(network, group_with(room, "Dara").id),
+    :back(network, group_with(room, "Theo").id),
+    :back(trip, none),
+    :handed_in(ben),
+    :now,
+  ]
+}
+
+const fields = every_kind_of_field(busy_room())
 
 // The answers after these entries, and what was asked. She always says that they were stopped.
-fn after(entries: [(Field, Text)]) -> (Incident, List<changes.Question>) {
-  var room = busy_room(), asked = List<changes.Question>()
-  for (field, typed) in entries {
-    room = Change.entry(field, typed).made_to(room) else panic("an entry can always be made")
-    while changes.review(edit room) is some(question) {
-      question.answer(edit room, true)
-      asked.push(question)
-    }
-  }
-
+fn after(entries: [(Field, Text)]) -> (Incident, List<Question>) {
+  var room = busy_room(), asked = List<Question>()
+  for (field, typed) in entries { asked.append(save(edit room, :entry(field, typed))) }
   (room, asked)
 }
 
@@ -66,9 +80,14 @@ test "correcting any slip gives the answers and the questions that there'd be wi
 }
 
 test "an entry goes with what it was about" {
-  var (room, _) = after([(:own_bus(12), "x"), (:back(101, 102), "x"), (:handed_in(2), "x")])
+  busy = busy_room()
+  var (room, _) = after([
+    (:own_bus(named(busy, "Lily").id), "x"),
+    (:back(caused_by(busy, :network).id, group_with(busy, "Dara").id), "x"),
+    (:handed_in(named(busy, "Ben").id), "x"),
+  ])
   hand_ins.say_nobody_did(edit room)
-  _ = room.pupils.remove(11)
+  room.pupils.retain(pupil => pupil.name != "Lily")
   forget_removed(edit room)
   expect room.unread.map(entry => places.problem_with(room, entry)) == [
     `Network failure at 10:28 am: the time back for group 2 can't be read. Change "x" to a time, such as 10:28, or clear it.`,

@@ -17,8 +17,8 @@ pub view WorkQuestion() {
       </p>
       <footer>
         <button class="ghost" on.click={state.cancel()}>"Cancel"</button>
-        <button on.click={state.reply(false)}>"Yes"</button>
-        <button class="primary" on.click={state.reply(true)}>"No"</button>
+        <button on.click={state.reply(:worked)}>"Yes"</button>
+        <button class="primary" on.click={state.reply(:stopped)}>"No"</button>
       </footer>
     </dialog.AlertDialog>
   }

@@ -14,8 +14,8 @@ pub view StopQuestion() {
       </p>
       <footer>
         <button class="ghost" on.click={state.cancel()}>"Cancel"</button>
-        <button on.click={state.reply(false)}>"They kept working"</button>
-        <button class="primary" on.click={state.reply(true)}>"I stopped them"</button>
+        <button on.click={state.reply(:worked)}>"They kept working"</button>
+        <button class="primary" on.click={state.reply(:stopped)}>"I stopped them"</button>
       </footer>
     </dialog.AlertDialog>
   }

@@ -4,7 +4,8 @@ import ../../rules/edits
 import ../../rules/example
 import ../../rules/incident { Incident }
 import ../../rules/rooms {
-  interrupt, named, only, quiet_class, room_12_where, settling_class, small_class,
+  caused_by, interrupt, named, only, quiet_class, room_12_where, settling_class, small_class,
+  split_off,
 }
 import ../../rules/rooms {
   caused_by, interrupt, named, only, quiet_class, room_12_where, settling_class, small_class,
