@@ -126,7 +126,7 @@ fn two_back() -> Incident {
   room
 }
 
-test "she waits if she began while anyone was still out" {
+test "a late pupil waits if she began while anyone was still out" {
   var room = two_back()
   give_start(edit room, "Di", "1040")
   expect return_of(room, "Di") == :still_out

@@ -156,7 +156,7 @@ fn zoes_time(tab: BrowserTab) -> List<Text> {
   tab.texts(css(".verdict-resume li", showing: "Zoe"))
 }
 
-test "so does giving again the time when an outage began" {
+test "giving again the time when an outage began asks about a return that was waiting for it" {
   set_time_limit(120s)
   began = css("section:first-of-type input")
   for (answer, minutes) in [("No", 32), ("Yes", 22)] {

@@ -82,17 +82,17 @@ test "an impossible time that's corrected at once makes no difference" {
   expect those_that_matter(elsewhere, []) == []
 }
 
-test "nor does one that's corrected after the time was moved on" {
+test "an impossible time that's corrected after the time was moved on makes no difference" {
   set_time_limit(480s)
   expect those_that_matter(elsewhere, [moving_on]) == []
 }
 
-test "nor does one that's corrected after a return was given" {
+test "an impossible time that's corrected after a return was given makes no difference" {
   set_time_limit(480s)
   expect those_that_matter(elsewhere, [theos_return]) == []
 }
 
-test "nor does one in the class list" {
+test "an impossible time in the class list makes no difference, once it's corrected" {
   set_time_limit(480s)
   expect those_that_matter(in_the_class, [moving_on]) == []
   expect those_that_matter(in_the_class, [theos_return]) == []

@@ -57,7 +57,7 @@ test "wherever and however a later time is given, a stopped pupil keeps her minu
 }
 
 // The longer outage sends others to a makeup too, but nobody had been told that at 10:55.
-test "she keeps them when the time is moved on for a second interruption, however that ends" {
+test "a stopped pupil keeps her minutes when the time is moved on for a second interruption" {
   set_time_limit(120s)
   for back in [Return.at(at(11, 8)), Return.at(at(13, 0)), Return.still_out] {
     var room = example.room_12()
@@ -103,7 +103,7 @@ test "a slip in the first time that's given leaves no earlier time to ask about"
   expect makeups(tab) == ["Caleb 18", "Jonah 18", "Lily 29", "Nora 18"]
 }
 
-test "removing what made the time impossible asks too" {
+test "removing what made the time impossible asks whether the makeups were stopped" {
   var room = example.room_12()
   interrupt(edit room, :alarm, at(11, 50), :unanswered, :unanswered)
   tab = open_with(room, "/?ask=now")

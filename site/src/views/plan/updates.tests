@@ -89,7 +89,7 @@ test "moving the time on asks whether the makeups were stopped" {
   expect makeup_minutes(tab) == ["18 min", "18 min", "29 min"] and tab.value("As of") == "11:00 am"
 }
 
-test "one minute, and one pupil whose clock is running, are enough for it to ask" {
+test "one minute, and one pupil whose clock is running, are enough to ask about a stop" {
   var room = example.room_12()
   edits.say_nobody_left(edit room)
   room.discussed = :nobody
@@ -100,7 +100,7 @@ test "one minute, and one pupil whose clock is running, are enough for it to ask
   expect makeup_minutes(tab) == ["29 min"] and tab.is_visible("Their clocks aren't running.")
 }
 
-test "taking the time from the clock asks too" {
+test "taking the time from the clock asks whether the makeups were stopped" {
   tab = open_example()
   clock_shows = time.time_of_day(Clock.now())
   wait(1m * (at(11, 5) - at(clock_shows.hour, clock_shows.minute)))
@@ -228,7 +228,7 @@ test "a hand-in asks before it takes a pupil off the makeup list, and Undo takes
   expect makeup_minutes(tab) == ["18 min", "18 min", "29 min"]
 }
 
-test "it asks only about those on the makeup list, and gives all that an earlier time waives" {
+test "a hand-in asks only about those on the makeup list, and gives all that an earlier time waives" {
   set_time_limit(120s)
   tab = open_example()
   hand_in(tab, ["Ben", "Caleb"], "1050")
@@ -323,7 +323,7 @@ test "a pupil who begins after the others were recorded as back in works from he
   expect tab.is_visible("Network failure at 10:20 am: everyone except Di. Back at 10:30 am.")
 }
 
-test "if her absent mark is just taken off, she got back in with them" {
+test "a pupil whose absent mark is just taken off got back in with the others" {
   set_time_limit(120s)
   tab = open_after_the_outage()
   tab.click("Absent: Di")

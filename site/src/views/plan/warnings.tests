@@ -70,7 +70,7 @@ fn only_those_told(told: Told) -> Incident {
   room
 }
 
-test "it warns just when the test is today, someone may go on, and five minutes have passed" {
+test "a plan is old just when the test is today, someone may go on, and five minutes have passed" {
   set_time_limit(120s)
   tab = open_with(dated_today(), "/?plan=note")
   wait_until(at(11, 0))

@@ -51,7 +51,7 @@ test "correcting an impossible time asks about the time before it" {
     == ["Caleb 18", "Jonah 18", "Lily 29", "Nora 18", "Theo 32", "Zoe 32"]
 }
 
-test "it asks even if nobody would have needed a makeup at the impossible time" {
+test "correcting an impossible time asks about stops, even if nobody needed a makeup at that time" {
   quiet = Incident { ..example.room_12(), discussed: :nobody }
   expect correct_10_25_to_11_25(quiet, "Jonah and Lily")
     == ["Jonah 18", "Lily 29", "Theo 32", "Zoe 32"]

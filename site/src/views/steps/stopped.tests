@@ -12,7 +12,7 @@ fn unasked() -> Incident {
   Incident { ..example.room_12(), nobody_stopped: false, now: none }
 }
 
-fn makeups(tab: BrowserTab) -> List<Text> { tab.texts(css(".outcome-card.verdict-makeup li")) }
+fn makeup_cards(tab: BrowserTab) -> List<Text> { tab.texts(css(".outcome-card.verdict-makeup li")) }
 
 test "she's reminded who talked or left alone, and if she stopped nobody they finish flagged" {
   tab = open_with(unasked(), "/?ask=stopped")
@@ -65,7 +65,7 @@ test "a stop that was made on the plan can be corrected or removed" {
     and tab.attribute("Nobody", "aria-pressed") == "false"
   fill(tab, "Time of stop 1", "1052")
   tab.click("The plan")
-  expect makeups(tab) == [
+  expect makeup_cards(tab) == [
     "21 min A different form Caleb and Nora Discussed the questions.",
     "21 min A different form Jonah Left the room without an adult.",
     "32 min The same form Lily Not enough time left today.",
