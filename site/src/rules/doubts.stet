@@ -94,5 +94,5 @@ fn later_returns(incident: Incident, now: Minute) -> List<(Minute, Step)> {
 
 fn return_of(each: Interruption, pupil: Pupil) -> (Minute, Step)? {
   if not pupil.is_touched_by(each) { return none }
-  (try each.return_of(pupil.id).minute(), if each.cause.is_trip() { Step.left } else { Step.back })
+  (try each.return_of(pupil.id).minute(), steps.for_return(each.cause))
 }

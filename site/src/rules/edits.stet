@@ -73,7 +73,7 @@ pub fn say_nobody_left(edit answers: Incident) {
   claim answers.interruptions
     == (old answers.interruptions).filter(each => each.cause is not :left_with_adult | :left_alone)
 
-  answers.interruptions = answers.disruptions()
+  answers.interruptions = answers.outages_and_stops()
   answers.nobody_left = true
 }
 

@@ -117,7 +117,12 @@ pub fn Incident.is_begun(self) -> Bool {
   self != Incident { sitting: Sitting { date: @sitting.date }, next_id: @next_id }
 }
 
-pub fn Incident.disruptions(self) -> List<Interruption> {
+pub fn Incident.outages(self) -> List<Interruption> {
+  @interruptions.filter(each => each.cause.is_outage())
+}
+
+// All that's listed under "What happened?".
+pub fn Incident.outages_and_stops(self) -> List<Interruption> {
   @interruptions.filter(each => not each.cause.is_trip())
 }
 

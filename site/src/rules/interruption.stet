@@ -22,6 +22,7 @@ pub table Cause   | label: Str                 | noun: Str {
 
 pub fn Cause.is_trip(self) -> Bool { self is :left_with_adult | :left_alone }
 
+// Every interruption is a trip, a stop or an outage.
 pub fn Cause.is_outage(self) -> Bool { self != :stopped and not @is_trip() }
 
 pub type Who = unanswered | nobody | everyone | only(List<PupilId>)

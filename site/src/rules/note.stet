@@ -25,7 +25,7 @@ pub fn sections(incident: Incident, now: Minute) -> List<Section> {
     Section { heading: "The test", lines: about_the_test(incident) },
     Section {
       heading: "What happened",
-      lines: incident.disruptions().map(each => outage(incident, each, now)),
+      lines: incident.outages_and_stops().map(each => outage_or_stop(incident, each, now)),
     },
     Section { heading: "Test security", lines: security(incident, now) },
     Section {
@@ -101,7 +101,7 @@ fn attendance(incident: Incident) -> List<Text> {
   lines
 }
 
-fn outage(incident: Incident, interruption: Interruption, now: Minute) -> Text {
+fn outage_or_stop(incident: Incident, interruption: Interruption, now: Minute) -> Text {
   touched = incident.pupils.filter(pupil => pupil.is_touched_by(interruption))
   account(incident, interruption, touched, now)
 }

@@ -44,16 +44,18 @@ fn interruption(answers: Incident, id: Int) -> Interruption? {
 }
 
 fn place_of_start(each: Interruption) -> Place {
-  title = each.title()
-  match each.cause {
-    :left_with_adult | :left_alone => timed(:left, "{title}: the time out", each.from)
-    :stopped => timed(:stopped, "{title}: the time of the stop", each.from)
-    else => timed(:what, "{title}: the time when it began", each.from)
+  step = steps.for_start(each.cause)
+  what = match step {
+    :left => "the time out"
+    :stopped => "the time of the stop"
+    else => "the time when it began"
   }
+
+  timed(step, "{each.title()}: {what}", each.from)
 }
 
 fn place_of_return(each: Interruption, wave_id: Int?) -> Place? {
-  step: Step = if each.cause.is_trip() { :left } else { :back }
+  step = steps.for_return(each.cause)
   name: Text = "{each.title()}: the time back"
   id = wave_id else return timed(step, name, each.back.minute())
   index = try each.waves.find_where(wave => wave.id == id)

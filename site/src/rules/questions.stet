@@ -26,22 +26,17 @@ fn answer_problems(incident: Incident, step: Step) -> List<Text> {
   match step {
     :sitting => sitting_problems(incident)
     :pupils => pupil_problems(incident) + late_problems(incident)
-    :what if incident.disruptions().is_empty() => ["Choose what happened."]
-    :what => failures(incident).filter_map(each => start_problem(incident, each))
-    :who => failures(incident).filter_map(each => who_problem(incident, each))
-    :back => incident.disruptions().filter_map(each => return_problem(incident, each))
+    :what if incident.outages_and_stops().is_empty() => ["Choose what happened."]
+    // A stop is listed on these two, but its own question asks for its pupils and time.
+    :what => incident.outages().filter_map(each => start_problem(incident, each))
+    :who => incident.outages().filter_map(each => who_problem(incident, each))
+    :back => incident.outages_and_stops().filter_map(each => return_problem(incident, each))
     :left => trip_problems(incident)
     :talk => talk_problems(incident)
     :stopped => stop_problems(incident)
     :handed_in => hand_in_problems(incident)
     :now => now_problems(incident)
   }
-}
-
-// A stop is listed with the rest of what happened, but its own question asks for its pupils and
-// time.
-fn failures(incident: Incident) -> List<Interruption> {
-  incident.disruptions().filter(each => each.cause != :stopped)
 }
 
 // What the claims mean by answers that are all there, and could all be true.
@@ -201,7 +196,7 @@ fn is_mistimed(incident: Incident, each: Interruption) -> Bool {
 
 // A step that has nothing to ask yet has no problems, but it hasn't been answered either.
 pub fn is_answered(incident: Incident, step: Step) -> Bool {
-  if step is :who and incident.disruptions().is_empty() { return false }
+  if step is :who and incident.outages_and_stops().is_empty() { return false }
   if step is :back and not is_answered(incident, :who) { return false }
   problems(incident, step).is_empty()
 }

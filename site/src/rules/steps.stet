@@ -1,4 +1,5 @@
 // The guide's questions, in the order that they're asked.
+import ./interruption { Cause }
 
 pub table Step | label: Str      | question: Str {
   sitting      | "The test"      | "Which test is it?"
@@ -16,3 +17,13 @@ pub table Step | label: Str      | question: Str {
 pub fn Step.next(self) -> Step? { Step.all.get(Int(self) + 1) }
 
 pub fn Step.previous(self) -> Step? { Step.all.get(Int(self) - 1) }
+
+// The question that holds the time when an interruption began.
+pub fn for_start(cause: Cause) -> Step {
+  if cause.is_trip() { :left } else if cause == :stopped { :stopped } else { :what }
+}
+
+// The question that holds the times when its pupils were back.
+pub fn for_return(cause: Cause) -> Step {
+  if cause.is_trip() { :left } else { :back }
+}

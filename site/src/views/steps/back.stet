@@ -10,8 +10,8 @@ import ../fields { ReturnField }
 import ../pickers { NamesPicker }
 
 pub view BackFields() {
-  live happened =
-    state.answers.disruptions().filter(each => not state.answers.pupils_in(each.who).is_empty())
+  live happened = state.answers.outages_and_stops()
+    .filter(each => not state.answers.pupils_in(each.who).is_empty())
 
   if @happened.is_empty() {
     <p class="hint">"First " <a href="?ask=who">"say who was affected"</a> "."</p>

@@ -4,10 +4,10 @@ import ../../rules/interruption { Cause, Interruption }
 import ../../state
 import ../fields { AnswerField }
 
-const offered: List<Cause> = [:network, :website, :device, :power, :alarm, :other]
+const offered = Cause.all.filter(cause => cause.is_outage())
 
 pub view WhatFields() {
-  live happened = state.answers.disruptions()
+  live happened = state.answers.outages_and_stops()
 
   fn add(cause: Cause) {
     id = state.answers.next_id

@@ -41,3 +41,14 @@ test "the class splits only if some weren't affected" {
   expect tab.is_visible("3 of 4 chosen")
   expect tab.texts(css(".names")) == ["Ada, Ben and Di", "Cy"]
 }
+
+test "every kind of outage is offered, and no stop or trip is" {
+  expect open_with(small_class(), "/?ask=what").texts(css(".choice")) == [
+    "The network failed",
+    "The test site went down",
+    "A device stopped working",
+    "The power went out",
+    "An alarm went off",
+    "Something else",
+  ]
+}

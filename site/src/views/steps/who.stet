@@ -2,7 +2,7 @@ import ../../state
 import ../pickers { WhoPicker }
 
 pub view WhoFields() {
-  live happened = state.answers.disruptions()
+  live happened = state.answers.outages_and_stops()
 
   if @happened.is_empty() {
     <p class="hint">"First " <a href="?ask=what">"say what happened"</a> "."</p>
