@@ -2,6 +2,9 @@
 //
 // Everything is counted a minute at a time. A minute is either one that she could work in or not,
 // so interruptions that overlap can't be counted twice.
+//
+// A minute is *lost* to any interruption, a stop included, or to settling after one. She's only
+// *kept out* until she's back in, which is before she settles.
 import json { Json }
 import ./clock { Minute }
 
@@ -63,14 +66,14 @@ pub fn Gap.covers(self, minute: Int) -> Bool {
 // A pupil who is settling is back in, though her clock hasn't started.
 pub fn Gap.keeps_out(self, minute: Int) -> Bool { Gap { ..self, settling: 0 }.covers(minute) }
 
-pub fn Day.is_out(self, minute: Int) -> Bool { @gaps.any(gap => gap.covers(minute)) }
+pub fn Day.is_in_a_gap(self, minute: Int) -> Bool { @gaps.any(gap => gap.covers(minute)) }
 
 pub fn Day.is_lunch(self, minute: Int) -> Bool { @lunch.from <= minute < @lunch.until }
 
 pub fn Day.can_work(self, minute: Int) -> Bool {
   claim result == is_open(self, minute)
 
-  @start <= minute < @must_leave and not @is_lunch(minute) and not @is_out(minute)
+  @start <= minute < @must_leave and not @is_lunch(minute) and not @is_in_a_gap(minute)
 }
 
 // How much of her allowance she has used by `now`.
@@ -108,7 +111,9 @@ pub fn Day.lost(self, end: Minute) -> Int {
 
   var total = 0
   for minute in 0..end {
-    if @start <= minute < @must_leave and @is_out(minute) and not @is_lunch(minute) { total += 1 }
+    if @start <= minute < @must_leave and @is_in_a_gap(minute) and not @is_lunch(minute) {
+      total += 1
+    }
   }
 
   total

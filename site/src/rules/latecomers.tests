@@ -84,7 +84,7 @@ test "a pupil who began after everyone else was back in loses nothing, and nobod
 
   expect questions.open_steps(room).is_empty()
   story = plan.story_of(room, named(room, "Di"), at(10, 45))
-  expect (story.lost(), story.ruling.worked) == (0, at(10, 45) - start)
+  expect (story.lost_outside_stops(), story.ruling.worked) == (0, at(10, 45) - start)
   expect story.ruling.outcome is :resume(_, _)
   for index, (minute, _) in times { expect return_of(room, the_others[index]) == :at(minute) }
 }

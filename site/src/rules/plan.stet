@@ -24,11 +24,12 @@ pub fn Story.stops(self) -> List<Gap> {
   @setbacks.filter(met => met.cause == :stopped).map(met => met.gap)
 }
 
-// The minutes so far that were under a stop, whether or not something else kept her out as well.
-pub fn Story.stopped(self) -> Int { @ruling.taken_by(@stops()) }
+// Her lost minutes that were under a stop, whether or not something else kept her out as well. The
+// page shows these as "Stopped".
+pub fn Story.lost_to_stops(self) -> Int { @ruling.lost_to(@stops()) }
 
-// The rest of the minutes that she was kept out for. The limit is on the two together.
-pub fn Story.lost(self) -> Int { @ruling.kept_out() - @stopped() }
+// The rest of them, which are all that the page shows as "Lost". The limit is on the two together.
+pub fn Story.lost_outside_stops(self) -> Int { @ruling.lost() - @lost_to_stops() }
 
 pub data Entry { pupil: Pupil, story: Story }
 
@@ -397,7 +398,7 @@ pub proof fn a_return_goes_as_foreseen(
       returns_cover_alike(
         before.interruptions, after.interruptions, pupil, to_settle, today, back, minute,
       )
-      prove foreseen.is_out(minute)
+      prove foreseen.is_in_a_gap(minute)
         == met_by(before, pupil).any(met => would_cover(today, met.gap, back, minute))
     }
   }

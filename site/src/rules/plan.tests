@@ -43,7 +43,7 @@ test "an empty class has no groups" { expect summary(Incident {}).is_empty() }
 fn figures(room: Incident, now: Minute, names: [Str]) -> List<(Int, Int, Int, Outcome)> {
   entries_of(room, now).filter(entry => names.has(entry.pupil.name)).map(entry => {
     decided = entry.story.ruling
-    (decided.worked, entry.story.lost(), decided.owed, decided.outcome)
+    (decided.worked, entry.story.lost_outside_stops(), decided.owed, decided.outcome)
   })
 }
 

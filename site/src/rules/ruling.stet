@@ -86,11 +86,12 @@ pub spec fn counted_until(situation: Situation, now: Minute) -> Minute {
 }
 
 // The minutes that these gaps have taken from her, up to now or to when she finished.
-pub fn Ruling.taken_by(self, gaps: [Gap]) -> Int {
+pub fn Ruling.lost_to(self, gaps: [Gap]) -> Int {
   Day { ..@situation.day, gaps }.lost(@outcome.end() else @now)
 }
 
-pub fn Ruling.kept_out(self) -> Int { @taken_by(@situation.day.gaps) }
+// All that counts toward the limit so far.
+pub fn Ruling.lost(self) -> Int { @lost_to(@situation.day.gaps) }
 
 spec fn fits(day: Day, now: Int, from: Int, finish: Int, owed: Int) -> Bool {
   now <= from < finish <= day.must_leave

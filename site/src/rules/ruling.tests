@@ -144,5 +144,5 @@ test "a hand-in's figures match crossing minutes off on paper, however late it g
   ruling = decide(Situation { ..plainly(day), handed_in: end }, end + wait, limit)
   expect (ruling.outcome, ruling.worked, ruling.owed)
     == (:handed_in(end), used, day.allowance - used)
-  expect ruling.kept_out() == lost and (ruling.broken_limit is none) == (lost <= limit)
+  expect ruling.lost() == lost and (ruling.broken_limit is none) == (lost <= limit)
 }

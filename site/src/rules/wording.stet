@@ -190,15 +190,15 @@ fn loss(story: Story) -> Text? {
   (decided, stops) = (story.ruling, story.stops())
   gaps = decided.situation.day.gaps
   if gaps.size == stops.size { return none }
-  lost = story.lost()
-  added_up = gaps.sum(gap => decided.taken_by([gap])) - stops.sum(gap => decided.taken_by([gap]))
+  lost = story.lost_outside_stops()
+  added_up = gaps.sum(gap => decided.lost_to([gap])) - stops.sum(gap => decided.lost_to([gap]))
   if added_up == lost { return "Lost {minutes(lost)}." }
   "Lost {minutes(lost)}, and not {added_up}, since time that overlaps is counted once."
 }
 
 fn stoppage(story: Story) -> Text? {
-  if story.stopped() == 0 { return none }
-  "Stopped for {minutes(story.stopped())}, which makes {story.ruling.kept_out()} toward the limit."
+  if story.lost_to_stops() == 0 { return none }
+  "Stopped for {minutes(story.lost_to_stops())}, which makes {story.ruling.lost()} toward the limit."
 }
 
 fn leaving(incident: Incident, day: Day) -> Text {
@@ -234,7 +234,7 @@ fn conclusion(incident: Incident, decided: Ruling) -> Text {
     :makeup(:out_too_long) => {
       at_best = ruling.as_if_back(day, decided.now)
       in_all = at_best.lost(at_best.finish() else panic("she had the time to finish"))
-      to_come: Text = if in_all > decided.kept_out() {
+      to_come: Text = if in_all > decided.lost() {
         "Lost time will come to {minutes(in_all)}. "
       } else {
         ""

@@ -59,7 +59,7 @@ test "nobody pauses for a lunch that begins as she finishes" {
 }
 
 test "an outage after a pupil's time was up costs her nothing" {
-  expect decided_at(at(11, 20), morning([gap(at(11, 5), none)])).kept_out() == 0
+  expect decided_at(at(11, 20), morning([gap(at(11, 5), none)])).lost() == 0
 }
 
 // Everything that's said about one ruling: its headline, its line in the note, its slip, and the
@@ -269,7 +269,7 @@ test "nothing that's said of a hand-in offers its minutes, or says that she had 
     )
   }
 
-  is_flagged = discussed or left_alone or decided.kept_out() > limit
+  is_flagged = discussed or left_alone or decided.lost() > limit
   for told in [instructions(decided).join(" "), lines.join(" "), slip(decided).1] {
     expect told.contains("{minutes(decided.owed)} waived")
     expect told.contains("coordinator has to review") == (is_flagged and told != slip(decided).1)

@@ -33,8 +33,8 @@ fn row_for(entry: Entry) -> Row {
     worked: decided.worked,
     owed: decided.owed,
     is_waived: decided.outcome is :handed_in(_),
-    lost: entry.story.lost(),
-    stopped: entry.story.stopped(),
+    lost: entry.story.lost_outside_stops(),
+    stopped: entry.story.lost_to_stops(),
     verdict: decided.outcome.verdict(),
     details: if flag.is_empty() { headline } else { "{headline}. {flag.join(" ")}" },
     form: wording.form(decided),
