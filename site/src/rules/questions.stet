@@ -6,6 +6,7 @@ import ./incident { Incident, Pupil }
 import ./interruption { Interruption, Return, Who, is_named }
 import ./places
 import ./plan
+import ./problem { Problem, first_of, mistimed, unsettled }
 import ./steps { Step }
 import ./wording
 
@@ -17,16 +18,17 @@ pub fn problems(incident: Incident, step: Step) -> List<Text> {
       and every entry in incident.unread { places.step_of(incident, entry) != step })
 
   unread = incident.unread.filter(entry => places.step_of(incident, entry) == step)
-  unread.map(entry => places.problem_with(incident, entry)) + answer_problems(incident, step)
+  unread.map(entry => places.problem_with(incident, entry))
+    + answer_problems(incident, step).map(each => each.text)
 }
 
-fn answer_problems(incident: Incident, step: Step) -> List<Text> {
+fn answer_problems(incident: Incident, step: Step) -> List<Problem> {
   claim result.is_empty() == is_settled(incident, step)
 
   match step {
     :sitting => sitting_problems(incident)
     :pupils => pupil_problems(incident) + late_problems(incident)
-    :what if incident.outages_and_stops().is_empty() => ["Choose what happened."]
+    :what if incident.outages_and_stops().is_empty() => [unsettled("Choose what happened.")]
     // A stop is listed on these two, but its own question asks for its pupils and time.
     :what => incident.outages().filter_map(each => start_problem(incident, each))
     :who => incident.outages().filter_map(each => who_problem(incident, each))
@@ -175,23 +177,7 @@ pub fn has_impossible_time(incident: Incident) -> Bool {
   claim if is_complete(incident) { not result }
 
   not incident.unread.is_empty()
-    or not sitting_problems(Incident { ..incident, is_sitting_checked: true }).is_empty()
-    or not late_problems(incident).is_empty()
-    or (incident.now is not none and not now_problems(incident).is_empty())
-    or incident.interruptions.any(each => is_mistimed(incident, each))
-    or incident.pupils.any(
-      pupil => (pupil.own_bus is some(bus) and bus <= incident.sitting.start)
-        or (pupil.hand_in is :at(_) and hand_in_problem(incident, pupil) is not none)
-    )
-}
-
-fn is_mistimed(incident: Incident, each: Interruption) -> Bool {
-  (each.from is not none and start_problem(incident, each) is not none)
-    or (not each.cause.is_outage() and presence_problem(incident, each, "") is not none)
-    or incident.present_in(each.who).any(pupil => {
-      back = each.return_of(pupil.id)
-      back is :at(_) and misfit(incident, each, back) is not none
-    })
+    or Step.all.any(step => answer_problems(incident, step).any(each => each.has_impossible_time))
 }
 
 // A step that has nothing to ask yet has no problems, but it hasn't been answered either.
@@ -214,32 +200,37 @@ pub fn latest_time(incident: Incident) -> Minute {
   min(latest + 5, clock.last_minute)
 }
 
-fn sitting_problems(incident: Incident) -> List<Text> {
+fn sitting_problems(incident: Incident) -> List<Problem> {
   claim result.is_empty() == is_sitting_possible(incident)
 
   sitting = incident.sitting
-  var found = List<Text>()
-  if not incident.is_sitting_checked { found.push("Look over the times, and press Next.") }
-  if sitting.lunch.until <= sitting.lunch.from { found.push("Lunch has to end after it begins.") }
-  if sitting.lunch.from <= sitting.start < sitting.lunch.until {
-    found.push("The test can't begin during lunch.")
+  var found = List<Problem>()
+  if not incident.is_sitting_checked {
+    found.push(unsettled("Look over the times, and press Next."))
   }
 
-  if sitting.bus <= sitting.start { found.push("The buses have to leave after the test begins.") }
+  if sitting.lunch.until <= sitting.lunch.from {
+    found.push(mistimed("Lunch has to end after it begins."))
+  }
+
+  if sitting.lunch.from <= sitting.start < sitting.lunch.until {
+    found.push(mistimed("The test can't begin during lunch."))
+  }
+
+  if sitting.bus <= sitting.start {
+    found.push(mistimed("The buses have to leave after the test begins."))
+  }
+
   found
 }
 
-fn pupil_problems(incident: Incident) -> List<Text> {
+fn pupil_problems(incident: Incident) -> List<Problem> {
   claim result.is_empty()
     == (is_anyone_present(incident)
       and are_pupils_possible(incident.pupils, incident.sitting.start))
 
-  if incident.pupils.is_empty() { return ["Add at least one pupil."] }
-  if incident.present().is_empty() {
-    return ["Everyone is marked absent, so nobody took the test."]
-  }
-
-  var found = List<Text>(), seen = Set<Text>()
+  if incident.pupils.is_empty() { return [unsettled("Add at least one pupil.")] }
+  var found = List<Problem>(), seen = Set<Text>()
   for at, pupil in incident.pupils {
     invariant every key: Text {
       seen.has(key) == any done in incident.pupils[..at] { unicode.name_key(done.name) == key }
@@ -247,19 +238,25 @@ fn pupil_problems(incident: Incident) -> List<Text> {
 
     name_key = unicode.name_key(pupil.name)
     if seen.has(name_key) {
-      found.push("Two pupils are called {pupil.name}. Add an initial to tell them apart.")
+      found.push(
+        unsettled("Two pupils are called {pupil.name}. Add an initial to tell them apart.")
+      )
     }
 
     seen.add(name_key)
     if pupil.own_bus is some(bus) and bus <= incident.sitting.start {
-      found.push("{pupil.name}'s bus leaves at {clock.text(bus)}, before the test has begun.")
+      found.push(
+        mistimed("{pupil.name}'s bus leaves at {clock.text(bus)}, before the test has begun.")
+      )
     }
   }
 
-  found
+  if not incident.present().is_empty() { return found }
+  nobody = unsettled("Everyone is marked absent, so nobody took the test.")
+  [nobody.hiding(found)]
 }
 
-fn late_problems(incident: Incident) -> List<Text> {
+fn late_problems(incident: Incident) -> List<Problem> {
   claim result.is_empty() == are_starts_possible(incident)
 
   (sitting, lunch) = (incident.sitting, incident.sitting.lunch)
@@ -267,26 +264,26 @@ fn late_problems(incident: Incident) -> List<Text> {
     start = try pupil.late_start()
     began: Text = "{pupil.name} can't have begun late at {clock.text(start)}"
     if start <= sitting.start {
-      return "{began}: the class began at {clock.text(sitting.start)}."
+      return mistimed("{began}: the class began at {clock.text(sitting.start)}.")
     }
 
-    if lunch.from <= start < lunch.until { return "{began}: that's during lunch." }
+    if lunch.from <= start < lunch.until { return mistimed("{began}: that's during lunch.") }
     none
   })
 }
 
-fn start_problem(incident: Incident, interruption: Interruption) -> Text? {
-  from = interruption.from else return "{interruption.title()}: say when it began."
+fn start_problem(incident: Incident, interruption: Interruption) -> Problem? {
+  from = interruption.from else return unsettled("{interruption.title()}: say when it began.")
   start = incident.sitting.start
   if from >= start { return none }
-  "{interruption.title()}: the test didn't begin until {clock.text(start)}."
+  mistimed("{interruption.title()}: the test didn't begin until {clock.text(start)}.")
 }
 
-fn who_problem(incident: Incident, interruption: Interruption) -> Text? {
+fn who_problem(incident: Incident, interruption: Interruption) -> Problem? {
   claim (result is none) == names_someone(incident, interruption.who)
 
   if not incident.pupils_in(interruption.who).is_empty() { return none }
-  "{interruption.title()}: choose at least one pupil."
+  unsettled("{interruption.title()}: choose at least one pupil.")
 }
 
 // `deed` is what the answer says of her, such as "left the room".
@@ -298,40 +295,44 @@ fn absence_problem(incident: Incident, who: Who, deed: Str) -> Text? {
   "{wording.names(absent)} {if absent.size == 1 { "is" } else { "are" }} marked absent, and so can't have {deed}."
 }
 
-fn presence_problem(incident: Incident, interruption: Interruption, deed: Str) -> Text? {
+fn presence_problem(incident: Incident, interruption: Interruption, deed: Str) -> Problem? {
   claim (result is none) == were_all_there(incident, interruption)
 
-  if absence_problem(incident, interruption.who, deed) is some(why) { return why }
+  if absence_problem(incident, interruption.who, deed) is some(why) { return mistimed(why) }
   from = try interruption.from
   for pupil in incident.pupils_in(interruption.who) {
     if pupil.late_start() is some(start) and from < start {
-      return "{pupil.name} didn't begin until {clock.text(start)}, and so can't have {deed} at {clock.text(from)}."
+      return mistimed(
+        "{pupil.name} didn't begin until {clock.text(start)}, and so can't have {deed} at {clock.text(from)}."
+      )
     }
   }
 
   none
 }
 
-fn return_problem(incident: Incident, interruption: Interruption) -> Text? {
+fn return_problem(incident: Incident, interruption: Interruption) -> Problem? {
   claim (result is none) == are_returns_possible(incident, interruption)
 
-  affected = incident.present_in(interruption.who)
-  for pupil in affected {
-    if misfit(incident, interruption, interruption.return_of(pupil.id)) is some(why) {
-      return "{interruption.title()}: {why}"
-    }
-  }
-
-  if interruption.waves.all(wave => not wave.pupils.is_empty()) { return none }
-  "{interruption.title()}: say who got back in at the other time, or remove it."
+  (title, latest) = (interruption.title(), last_bus(incident))
+  returns = incident.present_in(interruption.who).map(pupil => interruption.return_of(pupil.id))
+  first_of([
+    first_of(returns.map(back => misfit(title, back, interruption.from else 0, latest))),
+    if interruption.waves.any(wave => wave.pupils.is_empty()) {
+      unsettled("{title}: say who got back in at the other time, or remove it.")
+    } else {
+      none
+    },
+  ])
 }
 
-fn misfit(incident: Incident, interruption: Interruption, back: Return) -> Text? {
+fn misfit(title: Str, back: Return, began: Minute, latest: Minute) -> Problem? {
   match back {
-    :unanswered => "give a time that they were back, or tick \"Still out\"."
-    :at(minute) if minute < (interruption.from else 0) => "{clock.text(minute)} is before it began."
+    :unanswered => unsettled("{title}: give a time that they were back, or tick \"Still out\".")
+    :at(minute) if minute < began => mistimed("{title}: {clock.text(minute)} is before it began.")
     // This is nearly always "pm" where "am" was meant.
-    :at(minute) if minute > last_bus(incident) => "{clock.text(minute)} is after the last bus."
+    :at(minute) if minute > latest =>
+      mistimed("{title}: {clock.text(minute)} is after the last bus.")
     else => none
   }
 }
@@ -340,84 +341,95 @@ pub fn last_bus(incident: Incident) -> Minute {
   incident.pupils.map(pupil => incident.bus_of(pupil)).max() else incident.sitting.bus
 }
 
-fn trip_problems(incident: Incident) -> List<Text> {
+fn trip_problems(incident: Incident) -> List<Problem> {
   trips = incident.trips()
-  if trips.is_empty() and not incident.nobody_left { return ["Say whether anyone left the room."] }
-  trips.filter_map(
-    trip => who_problem(incident, trip)
-      else start_problem(incident, trip)
-      else return_problem(incident, trip)
-      else presence_problem(incident, trip, "left the room")
-  )
+  if trips.is_empty() and not incident.nobody_left {
+    return [unsettled("Say whether anyone left the room.")]
+  }
+
+  trips.filter_map(trip => first_of([
+    who_problem(incident, trip),
+    start_problem(incident, trip),
+    return_problem(incident, trip),
+    presence_problem(incident, trip, "left the room"),
+  ]))
 }
 
-fn talk_problems(incident: Incident) -> List<Text> {
+fn talk_problems(incident: Incident) -> List<Problem> {
   match incident.discussed {
-    :unanswered => ["Say whether anyone discussed the questions."]
-    :only(_) if incident.pupils_in(incident.discussed).is_empty() => ["Choose who discussed them."]
-    who if absence_problem(incident, who, "discussed the questions") is some(why) => [why]
+    :unanswered => [unsettled("Say whether anyone discussed the questions.")]
+    :only(_) if incident.pupils_in(incident.discussed).is_empty() => [
+      unsettled("Choose who discussed them."),
+    ]
+    who if absence_problem(incident, who, "discussed the questions") is some(why) => [
+      unsettled(why),
+    ]
     else => []
   }
 }
 
-fn stop_problems(incident: Incident) -> List<Text> {
+fn stop_problems(incident: Incident) -> List<Problem> {
   stops = incident.stops()
   if stops.is_empty() and not incident.nobody_stopped {
-    return ["Say whether you stopped anyone's test."]
+    return [unsettled("Say whether you stopped anyone's test.")]
   }
 
-  stops.filter_map(
-    stop => who_problem(incident, stop)
-      else start_problem(incident, stop)
-      else presence_problem(incident, stop, "been stopped")
-  )
+  stops.filter_map(stop => first_of([
+    who_problem(incident, stop),
+    start_problem(incident, stop),
+    presence_problem(incident, stop, "been stopped"),
+  ]))
 }
 
-fn hand_in_problems(incident: Incident) -> List<Text> {
+fn hand_in_problems(incident: Incident) -> List<Problem> {
   claim result.is_empty() == are_hand_ins_possible(incident)
 
   if incident.early_finishers().is_empty() and not incident.nobody_handed_in {
-    return ["Say whether anyone handed in early."]
+    return [unsettled("Say whether anyone handed in early.")]
   }
 
   incident.pupils.filter_map(pupil => hand_in_problem(incident, pupil))
 }
 
-fn hand_in_problem(incident: Incident, pupil: Pupil) -> Text? {
+fn hand_in_problem(incident: Incident, pupil: Pupil) -> Problem? {
   claim (result is none) == is_hand_in_possible(incident, pupil)
 
   if pupil.hand_in == :no { return none }
   if not pupil.is_present() {
-    return "{pupil.name} is marked absent, and so can't have handed in."
+    why: Text = "{pupil.name} is marked absent, and so can't have handed in."
+    return if pupil.hand_in == :untimed { unsettled(why) } else { mistimed(why) }
   }
 
-  minute = pupil.handed_in_at() else return "Say when {pupil.name} handed in."
+  minute = pupil.handed_in_at() else return unsettled("Say when {pupil.name} handed in.")
   story = plan.story_of(incident, pupil, minute)
   today = story.ruling.situation.day
   refusal: Text = "{pupil.name} can't have handed in early at {clock.text(minute)}"
   if minute <= today.start {
-    return "{refusal}, having begun at {clock.text(today.start)}."
+    return mistimed("{refusal}, having begun at {clock.text(today.start)}.")
   }
 
   if story.ruling.outcome is :finished(end) {
-    return "{refusal}: time was up at {clock.text(end)}."
+    return mistimed("{refusal}: time was up at {clock.text(end)}.")
   }
 
   if minute > today.must_leave {
-    return "{refusal}, having had to leave at {clock.text(today.must_leave)}."
+    return mistimed("{refusal}, having had to leave at {clock.text(today.must_leave)}.")
   }
 
-  if today.lunch.from < minute < today.lunch.until { return "{refusal}: that's during lunch." }
+  if today.lunch.from < minute < today.lunch.until {
+    return mistimed("{refusal}: that's during lunch.")
+  }
+
   met = try story.setbacks.first_where(each => each.gap.keeps_out(minute))
-  "{refusal}, while kept from working. {wording.setback(met)}."
+  mistimed("{refusal}, while kept from working. {wording.setback(met)}.")
 }
 
-fn now_problems(incident: Incident) -> List<Text> {
-  now = incident.now else return ["Say what time it is."]
+fn now_problems(incident: Incident) -> List<Problem> {
+  now = incident.now else return [unsettled("Say what time it is.")]
   interruptions =
     incident.interruptions.filter(each => (each.from else 0) > now).map(each => each.title())
   (interruptions + incident.pupils.filter_map(pupil => ahead_of(pupil, now))).map(
-    what => "{what}: that's later than the time now, {clock.text(now)}."
+    what => mistimed("{what}: that's later than the time now, {clock.text(now)}.")
   )
 }
 

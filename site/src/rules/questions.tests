@@ -2,7 +2,10 @@ import ./clock { at }
 import ./edits
 import ./example
 import ./interruption { Wave }
-import ./rooms { caused_by, group_with, mark, named, room_12_where, settling_class, stop }
+import ./rooms {
+  caused_by, group_with, interrupt, mark, named, room_12_where, settling_class, small_class,
+  split_off, stop,
+}
 
 fn after(step: Step, make_change: fn(edit Incident)) -> List<Text> {
   var incident = example.room_12()
@@ -143,4 +146,54 @@ test "a hand-in that's refused says why" {
     == ["Lily can't have handed in early at 11:16 am, having had to leave at 11:15 am."]
   expect on_handing_in(room, "Hana", at(11, 31))
     == ["Hana can't have handed in early at 11:31 am: that's during lunch."]
+}
+
+fn is_mistimed_after(make_change: fn(edit Incident)) -> Bool {
+  var room = example.room_12()
+  make_change(edit room)
+  expect not open_steps(room).is_empty()
+  has_impossible_time(room)
+}
+
+test "an answer that's missing, or isn't about a time, is no impossible time" {
+  expect not has_impossible_time(Incident {})
+  expect not is_mistimed_after((edit it) => edits.add_pupils(edit it, ["ben"]))
+  expect not is_mistimed_after((edit it) => caused_by(edit it, :network).from = none)
+  expect not is_mistimed_after((edit it) => caused_by(edit it, :network).back = :unanswered)
+  expect not is_mistimed_after((edit it) => split_off(edit it, [], :at(at(9, 0))))
+  expect not is_mistimed_after((edit it) => mark(edit it, "Caleb", :absent))
+  expect not is_mistimed_after((edit it) => {
+    mark(edit it, "Ben", :absent)
+    named(edit it, "Ben").hand_in = :untimed
+  })
+}
+
+test "a trip, a stop or a hand-in that a pupil wasn't there for is an impossible time" {
+  expect has_impossible_time(room_12_where([("Jonah", :absent)]))
+  expect has_impossible_time(room_12_where([("Ben", :absent), ("Ben", :handed_in(at(10, 20)))]))
+  var room = room_12_where([("Ben", :late(at(10, 50)))])
+  stop(edit room, ["Ben"], at(10, 49))
+  expect has_impossible_time(room)
+}
+
+test "an impossible time counts even while another problem is told in its place" {
+  expect is_mistimed_after(
+    (edit it) => interrupt(edit it, :stopped, at(9, 0), :only([]), :still_out)
+  )
+  expect is_mistimed_after((edit it) => {
+    edit trip = caused_by(edit it, :left_alone)
+    (trip.from, trip.back) = (none, :at(at(22, 0)))
+  })
+
+  expect is_mistimed_after((edit it) => {
+    caused_by(edit it, :network).back = :unanswered
+    group_with(edit it, "Zoe").back = :at(at(10, 0))
+  })
+
+  var empty_room = small_class()
+  for edit pupil in empty_room.pupils { pupil.attendance = :absent }
+  expect not has_impossible_time(empty_room)
+  named(edit empty_room, "Ada").own_bus = at(9, 0)
+  expect has_impossible_time(empty_room)
+  expect problems(empty_room, :pupils) == ["Everyone is marked absent, so nobody took the test."]
 }
