@@ -5,37 +5,26 @@ import widgets/combobox
 import ../rules/incident { Pupil }
 import ../rules/interruption { PupilId, Who }
 import ../state
+import ./buttons { Choice }
 
 // The question is put to the whole class, and the names only appear if the answer isn't the same
 // for all of them.
 pub view WhoPicker(offered: List<Pupil>, who: Who, on.change: Who, offers_nobody: Bool = false) {
   <div class="choices">
     if offers_nobody {
-      <button
-        type="button"
-        class="choice"
-        aria-pressed={who == :nobody}
-        on.click={on.change(:nobody)}
-      >
+      <Choice aria-pressed={who == :nobody} on.click={on.change(:nobody)}>
         <Icon name={icons.check}/>"Nobody"
-      </button>
+      </Choice>
     }
-    <button
-      type="button"
-      class="choice"
-      aria-pressed={who == :everyone}
-      on.click={on.change(:everyone)}
-    >
+    <Choice aria-pressed={who == :everyone} on.click={on.change(:everyone)}>
       <Icon name={icons.users}/>"Everyone"
-    </button>
-    <button
-      type="button"
-      class="choice"
+    </Choice>
+    <Choice
       aria-pressed={who is :only(_)}
       on.click={if who is not :only(_) { on.change(:only([])) }}
     >
       <Icon name={icons.split}/>"Only some"
-    </button>
+    </Choice>
   </div>
   if who is :only(chosen) {
     <Seats offered={offered} chosen={chosen} on.change={on.change(:only(value))}/>

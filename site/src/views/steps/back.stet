@@ -6,6 +6,7 @@ import ../../rules/places
 import ../../rules/returns { Revision }
 import ../../rules/wording
 import ../../state
+import ../buttons { RemoveButton }
 import ../fields { ReturnField }
 import ../pickers { NamesPicker }
 
@@ -84,13 +85,6 @@ view WaveFields(interruption_id: Int, affected: List<Pupil>, wave: Wave, name: S
       />
     </div>
     <ReturnField whose={name} interruption_id={interruption_id} wave_id={wave.id} back={wave.back}/>
-    <button
-      type="button"
-      class="ghost icon"
-      aria-label="Remove {name}"
-      on.click={propose(:remove_wave(wave.id))}
-    >
-      <Icon name={icons.x}/>
-    </button>
+    <RemoveButton what={name} on.click={propose(:remove_wave(wave.id))}/>
   </div>
 }

@@ -2,6 +2,7 @@ import icons { Icon }
 import ../../rules/hand_ins
 import ../../rules/incident { Pupil }
 import ../../state
+import ../buttons { Choice }
 import ../fields { AnswerField }
 import ../pickers { NamesPicker }
 
@@ -20,17 +21,15 @@ pub view HandedInFields() {
     "A pupil who handed in is finished at that time. The minutes that she had left are waived."
   </p>
   <div class="choices">
-    <button
-      type="button"
-      class="choice"
+    <Choice
       aria-pressed={state.answers.nobody_handed_in}
       on.click={state.change(hand_ins.say_nobody_did)}
     >
       <Icon name={icons.check}/>"Nobody"
-    </button>
-    <button type="button" class="choice" aria-pressed={@is_yes} on.click={say_yes()}>
+    </Choice>
+    <Choice aria-pressed={@is_yes} on.click={say_yes()}>
       <Icon name={icons.file_check}/>"Someone handed in"
-    </button>
+    </Choice>
   </div>
   if @is_yes {
     <section class="block" aria-label="Hand-ins">

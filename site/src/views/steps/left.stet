@@ -2,6 +2,7 @@ import icons { Icon }
 import ../../rules/edits
 import ../../rules/interruption { Cause, Interruption }
 import ../../state
+import ../buttons { Choice, RemoveButton }
 import ../fields { AnswerField, ReturnField }
 import ../pickers { NamesPicker }
 
@@ -18,22 +19,12 @@ pub view LeftFields() {
     "The clock stops for anyone who is out. If no adult was with them, they finish at a makeup."
   </p>
   <div class="choices">
-    <button
-      type="button"
-      class="choice"
-      aria-pressed={state.answers.nobody_left}
-      on.click={state.change(edits.say_nobody_left)}
-    >
+    <Choice aria-pressed={state.answers.nobody_left} on.click={state.change(edits.say_nobody_left)}>
       <Icon name={icons.check}/>"Nobody left"
-    </button>
-    <button
-      type="button"
-      class="choice"
-      aria-pressed={not @trips.is_empty()}
-      on.click={if @trips.is_empty() { add_trip() }}
-    >
+    </Choice>
+    <Choice aria-pressed={not @trips.is_empty()} on.click={if @trips.is_empty() { add_trip() }}>
       <Icon name={icons.door_open}/>"Someone left"
-    </button>
+    </Choice>
   </div>
   for index, trip in @trips { <Trip trip={trip} name="trip {index + 1}"/> }
   if not @trips.is_empty() {
@@ -58,14 +49,7 @@ view Trip(trip: Interruption, name: Str) {
           on.change={change((edit it) => it.who = :only(value))}
         />
       </div>
-      <button
-        type="button"
-        class="ghost icon"
-        aria-label="Remove {name}"
-        on.click={state.remove_interruption(trip.id)}
-      >
-        <Icon name={icons.x}/>
-      </button>
+      <RemoveButton what={name} on.click={state.remove_interruption(trip.id)}/>
     </div>
     <div class="row">
       <AnswerField field={:began(trip.id)} aria-label="Time out for {name}" placeholder="Time out"/>
@@ -74,14 +58,9 @@ view Trip(trip: Interruption, name: Str) {
     </div>
     <div class="choices">
       for cause in [Cause.left_with_adult, Cause.left_alone] {
-        <button
-          type="button"
-          class="choice"
-          aria-pressed={trip.cause == cause}
-          on.click={change((edit it) => it.cause = cause)}
-        >
+        <Choice aria-pressed={trip.cause == cause} on.click={change((edit it) => it.cause = cause)}>
           {cause.label}
-        </button>
+        </Choice>
       }
     </div>
   </section>

@@ -7,6 +7,7 @@ import ../../rules/incident { Pupil }
 import ../../rules/names
 import ../../rules/policy { ExtraTime }
 import ../../state
+import ../buttons { RemoveButton }
 import ../fields { AnswerField }
 
 pub view PupilFields() {
@@ -134,13 +135,9 @@ view Cell(pupil: Pupil, field: Str) {
       checked={not pupil.is_present()}
       on.change={mark(checked)}
     />
-    else => <button
-      type="button"
-      class="ghost icon"
-      aria-label="Remove {pupil.name}"
+    else => <RemoveButton
+      what={pupil.name}
       on.click={state.change((edit it) => it.pupils.retain(other => other.id != pupil.id))}
-    >
-      <Icon name={icons.x}/>
-    </button>
+    />
   }
 }

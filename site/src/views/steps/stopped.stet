@@ -3,6 +3,7 @@ import ../../rules/edits
 import ../../rules/interruption { Interruption }
 import ../../rules/wording
 import ../../state
+import ../buttons { Choice, RemoveButton }
 import ../fields { AnswerField }
 import ../pickers { NamesPicker }
 
@@ -19,22 +20,15 @@ pub view StoppedFields() {
   </p>
   <Reminder/>
   <div class="choices">
-    <button
-      type="button"
-      class="choice"
+    <Choice
       aria-pressed={state.answers.nobody_stopped}
       on.click={state.change(edits.say_nobody_stopped)}
     >
       <Icon name={icons.check}/>"Nobody"
-    </button>
-    <button
-      type="button"
-      class="choice"
-      aria-pressed={not @stops.is_empty()}
-      on.click={if @stops.is_empty() { add_stop() }}
-    >
+    </Choice>
+    <Choice aria-pressed={not @stops.is_empty()} on.click={if @stops.is_empty() { add_stop() }}>
       <Icon name={icons.hand}/>"I stopped someone"
-    </button>
+    </Choice>
   </div>
   for index, stop in @stops { <Stop stop={stop} name="stop {index + 1}"/> }
   if not @stops.is_empty() {
@@ -81,14 +75,7 @@ view Stop(stop: Interruption, name: Str) {
         />
       </div>
       <AnswerField field={:began(stop.id)} aria-label="Time of {name}" placeholder="Stopped at"/>
-      <button
-        type="button"
-        class="ghost icon"
-        aria-label="Remove {name}"
-        on.click={state.remove_interruption(stop.id)}
-      >
-        <Icon name={icons.x}/>
-      </button>
+      <RemoveButton what={name} on.click={state.remove_interruption(stop.id)}/>
     </div>
     if not @let_back.is_empty() {
       <p class="hint">

@@ -2,6 +2,7 @@ import icons { Icon }
 import ../../rules/edits
 import ../../rules/interruption { Cause, Interruption }
 import ../../state
+import ../buttons { Choice, RemoveButton }
 import ../fields { AnswerField }
 
 const offered = Cause.all.filter(cause => cause.is_outage())
@@ -25,9 +26,9 @@ pub view WhatFields() {
   </p>
   <div class="choices">
     for cause in offered {
-      <button type="button" class="choice" on.click={add(cause)}>
+      <Choice on.click={add(cause)}>
         <CauseIcon cause={cause}/>{cause.label}
-      </button>
+      </Choice>
     }
   </div>
 }
@@ -40,14 +41,10 @@ view Happening(interruption: Interruption) {
         "Began at"
         <AnswerField field={:began(interruption.id)} id="began-{interruption.id}"/>
       </label>
-      <button
-        type="button"
-        class="ghost icon"
-        aria-label="Remove {interruption.title()}"
+      <RemoveButton
+        what={interruption.title()}
         on.click={state.remove_interruption(interruption.id)}
-      >
-        <Icon name={icons.x}/>
-      </button>
+      />
     </div>
   </section>
 }
