@@ -6,11 +6,10 @@ import widgets/dialog
 import widgets/toasts
 import widgets/tooltips
 import ./state
-import ./views/back_to_work { WorkQuestion }
+import ./views/before_saving { QuestionBeforeSaving }
 import ./views/dialogs { PolicyDialog, StartOverDialog }
 import ./views/interview { Interview }
 import ./views/plan/plan_page { Part, PlanPage }
-import ./views/time_now { StopQuestion }
 import ./views/welcome { Welcome }
 
 // The page has one address, so that any host can serve it from any folder. It opens offline, since
@@ -63,8 +62,7 @@ view Page() {
       "This follows a sample policy, and your district's own comes first. What you enter stays in "
       "this browser, and the page opens offline once it has loaded."
     </footer>
-    <StopQuestion/>
-    <WorkQuestion/>
+    <QuestionBeforeSaving/>
     <dialog.ConfirmDialog/>
     <toasts.ToastList/>
     <tooltips.Tooltips/>
