@@ -6,6 +6,11 @@ import ../rules/returns
 import ../rules/unread { Field }
 import ../state
 
+// Every time is typed in one of these. Its caller says what's shown, and what becomes of an entry.
+pub view TimeInput(is_number: Bool = false, ...input) {
+  <input class.time={not is_number} inputmode="numeric" autocomplete="off" .../>
+}
+
 // A field keeps any text that reads as its value. So the spelling is part of the value, and "315"
 // is rewritten as "3:15 pm", which shows how it was understood.
 data Typed { minute: Minute, spelling: Text }
@@ -24,14 +29,7 @@ fn spelled(minute: Minute) -> Typed { Typed { minute, spelling: clock.text(minut
 
 // A time on one of the plan's forms, which isn't an answer until the form is sent.
 pub view TimeField(minute: Minute?, on.change: Minute?, ...input) {
-  <input
-    class="time"
-    inputmode="numeric"
-    autocomplete="off"
-    value={minute.map(spelled)}
-    on.change={on.change(value?.minute)}
-    ...
-  />
+  <TimeInput value={minute.map(spelled)} on.change={on.change(value?.minute)} .../>
 }
 
 // A time or a number on a question. If it's `required`, a blank stays in it and stops Next.
@@ -46,10 +44,8 @@ pub view AnswerField(field: Field, required: Bool = false, ...input) {
     state.propose(:entry(field, typed))
   }
 
-  <input
-    class.time={field != :length}
-    inputmode="numeric"
-    autocomplete="off"
+  <TimeInput
+    is_number={field == :length}
     required={required}
     aria-invalid={@is_unread}
     value={if @blanked == @shown { "" } else { @shown }}

@@ -12,7 +12,7 @@ import ../../rules/returns
 import ../../rules/stops
 import ../../rules/wording
 import ../../state
-import ../fields { TimeField }
+import ../fields { TimeField, TimeInput }
 import ../pickers { NamesPicker }
 
 fn first_problem(answers: Incident) -> Text? {
@@ -58,13 +58,7 @@ pub view AsOf() {
 
   <label class="as-of">
     "As of"
-    <input
-      class="time"
-      inputmode="numeric"
-      autocomplete="off"
-      value={clock.text(state.now)}
-      on.change={enter(value)}
-    />
+    <TimeInput value={clock.text(state.now)} on.change={enter(value)}/>
   </label>
   <UseTheClock/>
 }
