@@ -7,9 +7,12 @@
 // *kept out* until she's back in, which is before she settles.
 import json { Json }
 import ./clock { Minute }
+import ./range { Range }
+
+pub const settling_times = Range { least: 0, most: 10 }
 
 pub type Allowance = Int where it >= 1
-pub type Settling = Int where 0 <= it <= 10, "Enter from 0 to 10 minutes."
+pub type Settling = Int where settling_times.least <= it <= settling_times.most
 
 pub data Lunch { from: Minute, until: Minute }
 pub Lunch is Json

@@ -2,6 +2,7 @@
 import ./clock { Minute }
 import ./incident { Incident, Pupil }
 import ./interruption { Interruption, PupilId }
+import ./policy
 import ./steps { Step }
 import ./unread { Field, Unread }
 
@@ -81,6 +82,11 @@ pub fn step_of(answers: Incident, entry: Unread) -> Step {
 
 pub fn problem_with(answers: Incident, entry: Unread) -> Text {
   name = place_of(answers, entry.field)?.name else "An entry"
-  wanted = if entry.field == :length { "a number from 1 to 600" } else { "a time, such as 10:28" }
+  wanted: Text = if entry.field == :length {
+    "a number {policy.test_lengths.text()}"
+  } else {
+    "a time, such as 10:28"
+  }
+
   "{name} can't be read. Change \"{entry.typed}\" to {wanted}, or clear it."
 }

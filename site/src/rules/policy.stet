@@ -2,10 +2,15 @@
 import json { Json }
 import ./clock { Minute }
 import ./day { Allowance, Lunch, Settling }
+import ./range { Range }
 
-pub type LostLimit = Int where 0 <= it <= 600, "Enter from 0 to 600 minutes."
-pub type BusMargin = Int where 0 <= it <= 60, "Enter from 0 to 60 minutes."
-pub type TestLength = Int where 1 <= it <= 600, "Enter from 1 to 600 minutes."
+pub const lost_limits = Range { least: 0, most: 600 }
+pub const bus_margins = Range { least: 0, most: 60 }
+pub const test_lengths = Range { least: 1, most: 600 }
+
+pub type LostLimit = Int where lost_limits.least <= it <= lost_limits.most
+pub type BusMargin = Int where bus_margins.least <= it <= bus_margins.most
+pub type TestLength = Int where test_lengths.least <= it <= test_lengths.most
 
 pub data Policy {
   most_minutes_lost: LostLimit = 45,

@@ -1,15 +1,16 @@
 // The dialogs that the top bar opens.
 import widgets/dialog
-import ../rules/day { Settling }
+import ../rules/day { Settling, settling_times }
 import ../rules/edits
 import ../rules/incident { Incident }
-import ../rules/policy { BusMargin, LostLimit, Policy }
+import ../rules/policy { BusMargin, LostLimit, Policy, bus_margins, lost_limits }
+import ../rules/range { Range }
 import ../state
 
-table Setting | label: Str                      | allowed: Str {
-  limit       | "Most minutes that may be lost" | "0 to 600"
-  margin      | "Minutes to reach the bus"      | "0 to 60"
-  settling    | "Minutes to settle back in"     | "0 to 10"
+table Setting | label: Str                      | allowed: Range {
+  limit       | "Most minutes that may be lost" | lost_limits
+  margin      | "Minutes to reach the bus"      | bus_margins
+  settling    | "Minutes to settle back in"     | settling_times
 }
 
 fn Setting.minutes(self, given: Policy) -> Int {
@@ -99,7 +100,7 @@ view SettingField(setting: Setting, edit refused: Map<Setting, Text>) {
     />
   </label>
   if @refused.has(setting) {
-    <p class="danger" role="alert">"Enter from {setting.allowed} minutes."</p>
+    <p class="danger" role="alert">"Enter {setting.allowed.text()} minutes."</p>
   }
 }
 

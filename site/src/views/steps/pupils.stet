@@ -1,4 +1,5 @@
 import icons { Icon }
+import json
 import extra/data_table
 import ../../rules/clock
 import ../../rules/edits
@@ -37,6 +38,10 @@ pub view PupilFields() {
 
 type SeatCount = Int where 1 <= it <= 200, "Enter from 1 to 200 seats."
 
+// The field gives the type's own message, which has to be written out there. The hint borrows it.
+const seats_hint: Text = json.find_read_error<SeatCount>("-1").map(refusal => "{refusal.reason}")
+  else panic("a count can't be negative")
+
 view Shortcuts() {
   var seats: SeatCount? = 24
 
@@ -65,7 +70,7 @@ view Shortcuts() {
     </button>
   </div>
   if @seats is none {
-    <p class="hint" role="status">"Enter from 1 to 200 seats."</p>
+    <p class="hint" role="status">{seats_hint}</p>
   }
 }
 

@@ -55,6 +55,7 @@ test "too many seats don't turn into a class of 24" {
   tab.type("Number of seats", "300")
   tab.click("Add numbered seats")
   expect tab.count(css(".names")) == 0
+  expect tab.texts(css("form [role=status]")) == ["Enter from 1 to 200 seats."]
 }
 
 test "the class has just the number of seats that was typed, or isn't made" {
