@@ -1,5 +1,4 @@
 import icons { Icon }
-import json
 import extra/data_table
 import ../../rules/clock
 import ../../rules/edits
@@ -7,6 +6,7 @@ import ../../rules/example
 import ../../rules/incident { Pupil }
 import ../../rules/names
 import ../../rules/policy { ExtraTime }
+import ../../rules/range { Range }
 import ../../state
 import ../buttons { RemoveButton }
 import ../fields { AnswerField }
@@ -36,11 +36,9 @@ pub view PupilFields() {
   if state.answers.pupils.is_empty() { <Shortcuts/> } else { <Roster/> }
 }
 
-type SeatCount = Int where 1 <= it <= 200, "Enter from 1 to 200 seats."
+const seat_counts = Range { least: 1, most: 200 }
 
-// The field gives the type's own message, which has to be written out there. The hint borrows it.
-const seats_hint: Text = json.find_read_error<SeatCount>("-1").map(refusal => "{refusal.reason}")
-  else panic("a count can't be negative")
+type SeatCount = Int where seat_counts.least <= it <= seat_counts.most
 
 view Shortcuts() {
   var seats: SeatCount? = 24
@@ -70,7 +68,7 @@ view Shortcuts() {
     </button>
   </div>
   if @seats is none {
-    <p class="hint" role="status">{seats_hint}</p>
+    <p class="hint" role="status">"Enter {seat_counts.text()} seats."</p>
   }
 }
 
