@@ -27,11 +27,11 @@ test "a question that was put off in an earlier release is asked once both slips
 }
 
 // Takes the sample times, and names the class.
-fn start_with_four() -> BrowserTab {
+fn start_with(names: Str) -> BrowserTab {
   tab = open_tab("/")
   tab.click("Start the questions")
   tab.click("Next")
-  tab.type("Names", "Ada, Ben, Cy, Di")
+  tab.type("Names", names)
   tab.click("Add")
   tab
 }
@@ -40,10 +40,31 @@ fn click_through(tab: BrowserTab, labels: [Str]) {
   for label in labels { tab.click(label) }
 }
 
+test "the incident in README.md gives the plan that it shows" {
+  set_time_limit(120s)
+  tab = start_with("Ada, Ben, Cy")
+  click_through(tab, ["Next", "The network failed"])
+  tab.type("Began at", "10:20")
+  click_through(tab, ["Next", "Everyone", "Next"])
+  tab.type("Time back for Ada, Ben and Cy", "10:30")
+  tab.click("Some got back in at a different time")
+  pick(tab, "Pupils in group 2", "Cy")
+  click_through(tab, ["Still out: group 2", "Next", "Nobody left", "Next"])
+  click_through(tab, ["Only some", "Ben", "Next", "Nobody", "Next", "Nobody", "Next"])
+  tab.type("The time now", "10:35")
+  tab.click("See the plan")
+  expect tab.texts(css("h1")) == ["1 can resume, 1 is waiting and 1 needs a makeup."]
+  expect tab.texts(css(".verdict-resume li")) == ["11:10 am 35 minutes owed Ada"]
+  expect tab.texts(css(".verdict-wait :is(.figure, .told)"))
+    == ["by 11:05 40 minutes owed", "Cy Any later than 11:05 am, and it's a makeup."]
+  expect tab.texts(css(".verdict-makeup li"))
+    == ["35 min A different form Ben Discussed the questions."]
+}
+
 // Di is absent, and the network failed at 10:20. Ada was back in at 10:30, and Ben and Cy at 10:35.
 // It's 10:45.
 fn open_after_two_returns() -> BrowserTab {
-  tab = start_with_four()
+  tab = start_with("Ada, Ben, Cy, Di")
   click_through(tab, ["Absent: Di", "Next", "The network failed"])
   fill(tab, "Began at", "1020")
   click_through(tab, ["Next", "Everyone", "Next", "Still out: Ada, Ben and Cy", "Next"])
@@ -119,7 +140,7 @@ test "a stop is listed after the outages, and a time back for it is asked about"
 
 test "a stop can be all that happened" {
   set_time_limit(120s)
-  tab = start_with_four()
+  tab = start_with("Ada, Ben, Cy, Di")
   click_through(tab, ["Left the room", "Nobody left", "Next", "Nobody", "Next"])
   tab.click("I stopped someone")
   pick(tab, "Pupils in stop 1", "Ada")
